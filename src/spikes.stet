@@ -1,0 +1,77 @@
+// Sorts edges into the transitions between bits and the spikes that disturb them. What counts as a
+// spike depends on the speed, so each call is given the length of a bit, in samples.
+import ./edges { Edge, Glitch, Line }
+
+// A change of level that lasted. It happened between the samples `earliest` and `latest`, and
+// `time` is the best guess. Decoding goes by the guess, and measuring by the bounds.
+pub data Transition { time: F64, earliest: Size, latest: Size, to: Line }
+
+pub type Cursor { pub readonly rest: [Edge], pub readonly spikes: List<Glitch> = [] }
+
+pub fn Cursor.new(edges: [Edge]) -> Cursor { Cursor { rest: edges } }
+
+pub fn Cursor.next_time(self) -> F64 { @rest.first()?.middle() else F64.infinity() }
+
+// Moves past the next edge, and as many more as it takes to tell what that edge is. Returns none if
+// it began a spike.
+//
+// Of two neighboring short pulses, the shorter is the spike. So a bit survives however many spikes
+// cut it up, as long as they're thinner than its pieces.
+pub fn Cursor.advance(edit self, bit: F64) -> Transition? {
+  require not @rest.is_empty()
+
+  // No edge is dropped: each is the transition, or one side of a recorded spike.
+  claim (old @rest).size - @rest.size
+    == 2 * (@spikes.size - (old @spikes).size) + Int(result is not none)
+  claim @rest.size < (old @rest).size
+
+  first = @rest[0]
+  var unpaired = List<Edge>()
+  spec edge_count = @rest.size + 2 * @spikes.size
+  loop {
+    invariant @rest.size + 2 * @spikes.size + unpaired.size == edge_count
+
+    unpaired.push(@rest[0])
+    @rest = @rest[1..]
+    next = @next_time()
+    while unpaired.size >= 2 {
+      invariant @rest.size + 2 * @spikes.size + unpaired.size == edge_count
+
+      (leaving, returning) = (unpaired[unpaired.size - 2], unpaired[unpaired.size - 1])
+      if returning.middle() - leaving.middle() > next - returning.middle() { break }
+      @spikes.push(Glitch { kind: :spike, start: leaving.before + 1, end: returning.after })
+      unpaired.truncate(unpaired.size - 2)
+    }
+
+    if unpaired.is_empty() { return none }
+    if unpaired.size == 1 and next - first.middle() >= bit / 2.0 {
+      return transition_among(@spikes, first, bit)
+    }
+  }
+}
+
+// Moves past spikes to the next transition, unless that comes at or after `deadline`.
+pub fn Cursor.transition_before(edit self, deadline: F64, bit: F64) -> Transition? {
+  while @next_time() < deadline {
+    if @advance(bit) is some(transition) { return transition }
+  }
+
+  none
+}
+
+// Where a spike is within a quarter of a bit of an edge, as in ringing, either could be the real
+// change, so the transition's bounds cover both. `spikes` is in the order of their ends.
+fn transition_among(spikes: [Glitch], edge: Edge, bit: F64) -> Transition {
+  claim result.earliest <= edge.before and edge.after <= result.latest
+
+  time = edge.middle()
+  var earliest = edge.before, latest = edge.after
+  for spike in reverse spikes {
+    if F64(spike.end) <= time - bit / 4.0 { break }
+    if F64(spike.start) < time + bit / 4.0 {
+      (earliest, latest) = (min(earliest, spike.start - 1), max(latest, spike.end))
+    }
+  }
+
+  Transition { time, earliest, latest, to: edge.to }
+}
