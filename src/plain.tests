@@ -25,3 +25,25 @@ pub fn waveform(samples: [u8], low: u8 = 96, high: u8 = 160) -> Waveform {
 
   found
 }
+
+// A receiver that's told the length of a bit, and looks at the sample in the middle of each.
+pub fn bytes(samples: [u8], bit: F64, low: u8 = 96, high: u8 = 160) -> List<u8> {
+  var received = List<u8>(), is_lit = false, next_bit = 0, value = 0
+  var start: Int? = none
+  for position, sample in samples {
+    if sample <= low or sample >= high { is_lit = sample >= high }
+    if start is none and is_lit { (start, next_bit, value) = (position, 0, 0) }
+    began = start else continue
+    if F64(position - began) < (F64(next_bit) + 0.5) * bit { continue }
+    if next_bit == 9 {
+      received.push(u8(value))
+      start = none
+    } else if next_bit > 0 and not is_lit {
+      value += 1 << (next_bit - 1)
+    }
+
+    next_bit += 1
+  }
+
+  received
+}
