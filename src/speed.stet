@@ -1,0 +1,112 @@
+// Estimates the bit rate, by trying to read the next few characters at each likely bit length.
+import ./characters { Character, average_bit, read_character }
+import ./edges { Edge }
+import ./spikes { Cursor }
+
+pub type Baud = Int where 300 <= it <= 115_200
+pub type SampleRate = Int where it >= 1
+
+pub const standard_speeds: List<Baud> = [
+  300, 600, 1200, 2400, 4800, 9600, 19_200, 38_400, 57_600, 115_200,
+]
+
+const trial_characters = 5  // The shortest request, "/?!" and CR LF, has five.
+const trial_edges = 1024    // This bounds the work that noise can cause.
+const guessed_pulses = 12   // One of so many pulses is nearly always a single bit.
+
+// The length of a bit, in samples.
+pub fn bit_at(baud: Baud, sample_rate: SampleRate) -> F64 { F64(sample_rate) / F64(baud) }
+
+// The larger of two lengths or rates, divided by the smaller.
+pub fn ratio(a: F64, b: F64) -> F64 {
+  if a > b { a / b } else { b / a }
+}
+
+pub fn nearest(speeds: [Baud], measured: F64) -> Baud {
+  speeds.min_by(baud => ratio(F64(baud), measured)) else panic("there's a speed to choose")
+}
+
+pub data Estimator { sample_rate: SampleRate, sample_count: Size }
+
+// What one bit length made of the edges.
+data Trial { clean: List<Character> = [], spike_count: Int = 0 }
+
+// Returns the bit length of the characters that begin at the first edge, or none if none do.
+//
+// One clean character confirms an `expected` length. Any other has to be convincing, since a few
+// glitches look like a character at some speed or other.
+pub fn Estimator.estimate(self, edges: [Edge], expected: [F64]) -> F64? {
+  window = edges.first_items(trial_edges)
+  var best = Trial {}
+  for bit in expected {
+    trial = @try_bit(window, bit)
+    if trial.score() > best.score() { best = trial }
+  }
+
+  for bit in @guesses(window) {
+    trial = @try_bit(window, bit)
+    if trial.is_convincing() and trial.score() > best.score() { best = trial }
+  }
+
+  average_bit(best.clean)
+}
+
+// The standard bit lengths and, for a sender that's far from them all, those of the next pulses.
+fn Estimator.guesses(self, edges: [Edge]) -> List<F64> {
+  var guesses = standard_speeds.map(baud => bit_at(baud, @sample_rate))
+  (longest, shortest) = (guesses[0] * 2.0, guesses[guesses.size - 1] / 2.0)
+  for index in 1..min(edges.size, guessed_pulses + 1) {
+    width = edges[index].middle() - edges[index - 1].middle()
+    if shortest <= width <= longest { guesses.push(width) }
+  }
+
+  guesses
+}
+
+fn Estimator.try_bit(self, edges: [Edge], bit: F64) -> Trial {
+  if edges.first()?.to != :active { return Trial {} }
+
+  var cursor = Cursor(edges), clean = List<Character>()
+  for count in 1..=trial_characters {
+    // No spike may come first, or a slow trial would pass over a whole fast message.
+    next = if count == 1 {
+      cursor.advance(bit)
+    } else {
+      cursor.transition_before(F64.infinity(), bit)
+    }
+
+    start = next else break
+    character = read_character(edit cursor, start, bit, @sample_count)
+    if is_clean(character) { clean.push(character) }
+    if count - clean.size == 2 { break }
+  }
+
+  Trial { clean, spike_count: cursor.spikes.size }
+}
+
+// Whether a character is undamaged, with each pulse within a quarter bit of a whole number of bits.
+fn is_clean(character: Character) -> Bool {
+  if character.ending is not :stopped or not character.has_even_parity() { return false }
+
+  last = character.last_boundary()
+  bit = (last.transition.time - character.start().time) / F64(last.position)
+  for index in 1..character.boundaries.size {
+    (from, to) = (character.boundaries[index - 1], character.boundaries[index])
+    bits = (to.transition.time - from.transition.time) / bit
+    if (bits - F64(to.position - from.position)).abs() > 0.25 { return false }
+  }
+
+  true
+}
+
+// Lone pulses don't count, and nor does one repeated character, which is how a hum decodes.
+fn Trial.is_convincing(self) -> Bool {
+  @clean.count(character => not character.is_one_pulse()) >= 3
+    and @clean.size >= trial_characters - 1
+    and @clean.any(character => character.raw != @clean[0].raw)
+}
+
+// This counts transitions and not characters, since too short a bit makes many characters of a few.
+fn Trial.score(self) -> (Int, Int) {
+  (@clean.sum(character => character.boundaries.size), -@spike_count)
+}
