@@ -1,0 +1,203 @@
+// What IEC 62056-21 says about messages: where each ends, who sends it, and at what speed.
+import ./characters { Character }
+import ./speed { Baud, standard_speeds }
+
+const nul: u8 = 0x00
+const soh: u8 = 0x01
+const stx: u8 = 0x02
+const etx: u8 = 0x03
+const eot: u8 = 0x04
+const ack: u8 = 0x06
+const nak: u8 = 0x15
+
+// These are the standard's, in seconds. They only tell messages apart, and judge nothing.
+pub const shortest_turnaround = 0.02
+const timeout = 1.5
+
+pub table Kind   | title: Str {
+  wake_up        | "wake-up"
+  request        | "request"
+  identification | "identification"
+  option_select  | "option select"
+  command        | "command"
+  block          | "data"
+  acknowledgment | "acknowledgment"
+  text           | "text"
+  garbled        | "garbled"
+}
+
+pub type Sender = reader | meter | unknown
+
+pub data Message {
+  kind: Kind,
+  sender: Sender,
+  baud: Baud,  // The speed that it should have had.
+  characters: List<Character>,
+  wants_reply: Bool,
+} where characters.size > 0
+
+// What a character says, or none if it's damaged.
+pub fn value(character: Character) -> u8? {
+  if character.ending is :stopped and character.has_even_parity() {
+    character.ascii()
+  } else {
+    none
+  }
+}
+
+fn value_at(characters: [Character], index: Int) -> u8? { value(try characters.get(index)) }
+
+fn ends_with(characters: [Character], suffix: [u8]) -> Bool {
+  for index, byte in suffix {
+    if value_at(characters, characters.size - suffix.size + index) != byte { return false }
+  }
+
+  true
+}
+
+pub fn Kind.is_finished(self, characters: [Character]) -> Bool {
+  match self {
+    :request | :identification | :option_select => ends_with(characters, "\n")
+    // The last character is a checksum, and may be anything.
+    :command | :block =>
+      value_at(characters, characters.size - 2) is some(end) and (end == etx or end == eot)
+    :acknowledgment => true
+    :text => ends_with(characters, "!\r\n")
+    :wake_up | :garbled => false
+  }
+}
+
+pub fn Message.is_unfinished(self) -> Bool {
+  not (@kind is :wake_up | :text | :garbled or @kind.is_finished(@characters))
+}
+
+pub fn can_begin_message(character: Character) -> Bool {
+  value(character) is some(byte) and [soh, stx, ack, nak, '/'].has(byte)
+}
+
+// Whether `next`, after `silence` seconds, begins a new message though this one has had no ending.
+pub fn Kind.gives_way_to(self, next: Character, silence: F64) -> Bool {
+  byte = value(next)
+  if self is :wake_up { return byte != nul }
+  if silence < shortest_turnaround { return false }
+
+  // As in imp/kWh.
+  if self is :command | :block | :text and byte == '/' { return silence > timeout }
+  if self is :command and byte == stx { return false }
+  self is :garbled or can_begin_message(next)
+}
+
+// What the messages so far say about the next one.
+pub type Session {
+  pub readonly speeds: List<Baud> = [],  // Those it may use. If none was agreed, any standard one.
+  pub readonly opening_speed: Baud = 300,
+  last_kind: Kind? = none,
+  last_sender: Sender = :unknown,
+  is_reply_due: Bool = false,
+  is_more_data_due: Bool = false,
+}
+
+pub fn Session.new() -> Session { Session {} }
+
+// The kind of the next message, given its characters so far.
+pub fn Session.kind_of(self, characters: [Character]) -> Kind {
+  first = value_at(characters, 0) else return :garbled
+  if first == '/' or first == soh {
+    // The second character says who is sending.
+    second = value_at(characters, 1)
+    if second is none and characters.size > 1 { return :garbled }
+    return if first == soh { :command } else if second == '?' { :request } else { :identification }
+  }
+
+  if first == ack {
+    is_programming = @last_kind is some(:command | :block | :acknowledgment)
+    return if is_programming { :acknowledgment } else { :option_select }
+  }
+
+  if first == nak { return :acknowledgment }
+  if first == stx { :block } else if first == nul { :wake_up } else { :text }
+}
+
+// Makes a message of these characters, and notes what it announces.
+pub fn Session.add(edit self, take characters: List<Character>, measured_baud: F64) -> Message {
+  require characters.size > 0
+
+  // The sender's own speed never replaces the agreed one as the standard that it's held to.
+  claim (old @speeds).is_empty()
+    or (old @speeds).has(result.baud)
+    or (old self).begins_again(result.kind)
+
+  kind = @kind_of(characters)
+  is_opening = @speeds.is_empty() or @begins_again(kind)
+  baud = speed.nearest(if is_opening { standard_speeds } else { @speeds }, measured_baud)
+  sender = @sender_of(kind, characters)
+  wants_reply = sender is :reader and @wants_reply(kind, characters)
+
+  if @begins_again(kind) { @opening_speed = baud }
+  @speeds = speeds_after(kind, characters, baud, @speeds)
+  (@last_kind, @last_sender, @is_reply_due) = (kind, sender, wants_reply)
+  @is_more_data_due = value_at(characters, characters.size - 2) == eot
+  Message { kind, sender, baud, characters, wants_reply }
+}
+
+fn Session.begins_again(self, kind: Kind) -> Bool {
+  kind is :wake_up | :request or (kind is :identification and @last_kind != :request)
+}
+
+fn Session.sender_of(self, kind: Kind, characters: [Character]) -> Sender {
+  match kind {
+    :wake_up | :request | :option_select => :reader
+    :identification | :block | :text => :meter
+    :command => {
+      is_challenge = value_at(characters, 1) == 'P' and value_at(characters, 2) == '0'
+      if is_challenge or (is_break(characters) and @is_reply_due) { :meter } else { :reader }
+    }
+    :acknowledgment if @last_sender is :meter => :reader
+    :acknowledgment | :garbled => if @is_reply_due { :meter } else { :unknown }
+  }
+}
+
+fn is_break(command: [Character]) -> Bool { value_at(command, 1) == 'B' }
+
+// Whether the meter has to answer this message of the reader's.
+fn Session.wants_reply(self, kind: Kind, characters: [Character]) -> Bool {
+  match kind {
+    :request | :option_select => true
+    :command => not is_break(characters)
+    :acknowledgment => value_at(characters, 0) == nak or @is_more_data_due
+    :wake_up | :identification | :block | :text | :garbled => false
+  }
+}
+
+// The speeds that may follow a message, which was sent at `baud` while `allowed` were allowed.
+fn speeds_after(kind: Kind, characters: [Character], baud: Baud, allowed: [Baud]) -> List<Baud> {
+  match kind {
+    :identification => {
+      code = value_at(characters, 4) else return []
+      if not (code is '0'..='9' | 'A'..='I') { return [baud] }  // Mode A never switches.
+      offered = announced_speed(code) else return []
+
+      // Mode B switches at once. Mode C waits for the reader, whose light may not be recorded.
+      if code.is_letter() { [offered] } else { [baud, offered] }
+    }
+    :option_select => {
+      chosen = announced_speed(value_at(characters, 2) else return []) else return []
+
+      // A meter needn't switch to a speed that it didn't offer.
+      if allowed.has(chosen) { [chosen] } else { [chosen, baud] }
+    }
+    :garbled => []
+    else => [baud]
+  }
+}
+
+table announced_speed(code: u8) -> Baud? {
+  '0'        => 300
+  '1' or 'A' => 600
+  '2' or 'B' => 1200
+  '3' or 'C' => 2400
+  '4' or 'D' => 4800
+  '5' or 'E' => 9600
+  '6' or 'F' => 19_200
+  else       => none
+}

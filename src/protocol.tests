@@ -1,0 +1,72 @@
+import ./characters { Boundary }
+import ./spikes { Transition }
+
+// Characters without times. A # stands for one with the wrong parity.
+fn spelled(text: [u8]) -> List<Character> {
+  transition = Transition { time: 0.5, earliest: 0, latest: 1, to: :active }
+  text.map(byte => Character {
+    raw: if (byte.count_ones() % 2 == 1) != (byte == '#') { byte | 0x80 } else { byte },
+    boundaries: [Boundary { position: 0, transition }],
+    ending: :stopped,
+  })
+}
+
+fn speeds_following(messages: [Str]) -> List<Baud> {
+  var session = Session()
+  for text in messages { _ = session.add(spelled(text), 300.0) }
+  session.speeds
+}
+
+test "modes A, B and C each announce their speed" {
+  expect speeds_following(["/?!\r\n"]) == [300]
+  expect speeds_following(["/ABC x\r\n"]) == [300]
+  expect speeds_following(["/ABC5x\r\n"]) == [300, 9600]
+  for code in 0..=6 {
+    expect speeds_following(["/ABC{code}x\r\n", "\x060{code}0\r\n"]) == [300 << code]
+    if code > 0 {
+      expect speeds_following(["/ABC{Char(u8(64 + code))}x\r\n"]) == [300 << code]
+    }
+  }
+}
+
+test "a meter may ignore a speed that it didn't offer" {
+  expect speeds_following(["/ABC5x\r\n", "\x06030\r\n"]) == [2400, 300]
+}
+
+test "a damaged or reserved code agrees on no speed" {
+  expect speeds_following([each("/ABC#x\r\n", "/ABC9x\r\n", "\x060#0\r\n", "#050\r\n")]).is_empty()
+}
+
+test "knows who sends each message in programming mode, and which need a reply" {
+  conversation: List<(Str, Sender, Bool)> = [
+    ("/?!\r\n", :reader, true),
+    ("/ABC5x\r\n", :meter, false),
+    ("\x06051\r\n", :reader, true),
+    ("\x01P0\x02(1)\x03x", :meter, false),
+    ("\x01P1\x02(2)\x03x", :reader, true),
+    ("\x06", :meter, false),
+    ("\x01R3\x021()\x03\x03", :reader, true),
+    ("\x02(1)\x04x", :meter, false),
+    ("\x06", :reader, true),
+    ("\x02(2)\x03x", :meter, false),
+    ("\x15", :reader, true),
+    ("\x02(2)\x03x", :meter, false),
+    ("\x01B0\x03q", :reader, false),
+  ]
+
+  var session = Session()
+  for (text, sender, wants_reply) in conversation {
+    message = session.add(spelled(text), 300.0)
+    expect (message.sender, message.wants_reply) == (sender, wants_reply)
+    for size in 1..=text.size {
+      expect message.kind.is_finished(message.characters[..size]) == (size == text.size)
+    }
+  }
+}
+
+test "a slash in data begins a message only after the timeout" {
+  slash = spelled("/")[0]
+  expect not Kind.block.gives_way_to(slash, 1.0)
+  expect Kind.block.gives_way_to(slash, 2.0)
+  expect not Kind.block.gives_way_to(spelled("1")[0], 60.0)
+}
