@@ -13,6 +13,7 @@ pub fn Edge.middle(self) -> F64 { F64(@before + @after) / 2.0 }
 pub type GlitchKind =
   | runt   // The light became uncertain, without crossing to the other level.
   | spike  // It crossed and came back in less than half a bit.
+  | flash  // It crossed for longer, but as no part of a message.
 
 // The samples `start..end` strayed from the level around them.
 pub data Glitch { kind: GlitchKind, start: Size, end: Size }

@@ -1,6 +1,6 @@
 // Estimates the bit rate, by trying to read the next few characters at each likely bit length.
 import ./characters { Character, average_bit, read_character }
-import ./edges { Edge }
+import ./edges { Edge, Glitch }
 import ./spikes { Cursor }
 
 pub type Baud = Int where 300 <= it <= 115_200
@@ -77,7 +77,7 @@ fn Estimator.try_bit(self, edges: [Edge], bit: F64) -> Trial {
 
     start = next else break
     character = read_character(edit cursor, start, bit, @sample_count)
-    if is_clean(character) { clean.push(character) }
+    if is_clean(character) and not is_riddled(character, cursor.spikes) { clean.push(character) }
     if count - clean.size == 2 { break }
   }
 
@@ -97,6 +97,13 @@ fn is_clean(character: Character) -> Bool {
   }
 
   true
+}
+
+// Whether spikes fill over an eighth of a character, as when a faster message is taken for one.
+fn is_riddled(character: Character, spikes: [Glitch]) -> Bool {
+  (start, end) = (character.start().earliest, character.last_boundary().transition.latest)
+  filled = spikes.sum(spike => if start < spike.start < end { spike.end - spike.start } else { 0 })
+  filled * 8 > end - start
 }
 
 // Lone pulses don't count, and nor does one repeated character, which is how a hum decodes.

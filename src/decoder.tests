@@ -1,0 +1,133 @@
+import /demo/light { Light, sample_at }
+import /demo/readout { Meter, add_readout, readout }
+import ./edges
+import ./levels { Thresholds }
+import ./plain
+import ./sampling { megahertz }
+
+const readout_texts: List<Text> = ["/?!\r\n", "/ABC5Demo\r\n", "\x06050\r\n", Meter {}.block]
+
+fn transcribe(light: Light) -> Transcript { decode(sampling.waveform(light), megahertz) }
+
+fn Transcript.texts(self) -> List<Text> {
+  @messages.map(message => message.characters.map(character => character.ascii()).utf8_lossy())
+}
+
+fn Transcript.speeds(self) -> List<Int> { @messages.map(message => Int(message.baud)) }
+
+type Permille = Int where -200 <= it <= 200
+
+test "follows two sessions, however far off the meter's clock is" (drift: Permille) {
+  meter = Meter { clock: F64(1000 + drift) / 1000.0 }
+  var light = readout(meter)
+  add_readout(edit light, meter)
+  transcript = transcribe(light)
+  expect transcript.texts() == readout_texts + readout_texts
+  expect transcript.speeds() == [300, 300, 300, 9600, 300, 300, 300, 9600]
+  expect transcript.glitches.is_empty()
+}
+
+test "from samples to bytes, a readout matches the plain pass" {
+  samples = readout(Meter { clock: each(0.98, 1.02) }).samples(150_000, blur: 2)
+  var finder = edges.Finder(Thresholds { low: 96, high: 160 })
+  finder.add(samples)
+  waveform = finder.finish()
+  expect waveform == plain.waveform(samples)
+
+  switch = sample_at(1.5, 150_000)
+  decoded = decode(waveform, 150_000).messages
+    .flat_map(message => message.characters.map(character => character.raw))
+  expect decoded == plain.bytes(samples[..switch], 500.0) + plain.bytes(samples[switch..], 15.625)
+}
+
+test "a meter at the wrong speed is decoded, and held to the announced one" {
+  transcript = transcribe(readout(Meter { baud: each(300.0, 4800.0, 7000.0, 19_200.0) }))
+  expect transcript.texts() == readout_texts
+  expect transcript.speeds() == [300, 300, 300, 9600]
+}
+
+type BitIndex = Int where 0 <= it < 50
+type Percent = Int where 10 <= it <= 85
+type MessageIndex = Int where 0 <= it < 4
+
+test "a spike in any bit is reported, and its character still decodes" (
+  message: MessageIndex,
+  bit: BitIndex,
+  phase: Percent,
+) {
+  var light = readout()
+  target = transcribe(light).messages[message]
+  time =
+    target.characters[0].start().time / 1e6 + (F64(bit) + F64(phase) / 100.0) / F64(target.baud)
+  light.flip(time, 3e-6)
+
+  transcript = transcribe(light)
+  expect transcript.texts() == readout_texts
+  (start, end) = (sample_at(time, megahertz), sample_at(time + 3e-6, megahertz))
+  expect transcript.glitches == [Glitch { kind: :spike, start, end }]
+}
+
+test "a spike in every millisecond loses nothing" {
+  var light = readout()
+  for index in 0..1700 { light.flip(0.000_123 + F64(index) / 1000.0, 2e-6) }
+  transcript = transcribe(light)
+  expect transcript.texts() == readout_texts
+  expect transcript.glitches.size == 1700
+}
+
+test "a flash between messages is a glitch, and not a character" {
+  var light = readout()
+  light.flip(each(0.01, 0.3, 1.4, 1.57), each(70e-6, 140e-6, 0.002, 0.01))
+  transcript = transcribe(light)
+  expect transcript.texts() == readout_texts
+  expect transcript.glitches.size == 1
+}
+
+test "a new session is found after a meter stops in the middle of its data" {
+  var light = readout(Meter { block: "\x021.8.0(00" })
+  add_readout(edit light, Meter {})
+  transcript = transcribe(light)
+  expect transcript.texts()[4..] == readout_texts[..]
+  expect transcript.messages[3].is_unfinished()
+}
+
+test "a wake-up and a lone acknowledgment are messages" {
+  var light = Light()
+  for (text, baud) in [
+    ("\x00\x00\x00", 300.0),
+    ("\x06051\r\n", 300.0),
+    ("\x01P0\x03x", 9600.0),
+    ("\x06", 9600.0),
+    ("/?!\r\n", 300.0),
+  ] {
+    light.send(text, baud)
+    light.wait(0.2)
+  }
+
+  transcript = transcribe(light)
+  expect transcript.messages.map(message => message.kind)
+    == [:wake_up, :option_select, :command, :acknowledgment, :request]
+  expect transcript.glitches.is_empty()
+}
+
+test "in any noise, each edge is in a character or in a reported glitch" (
+  gaps: List<u16>,
+  is_lit: Bool,
+) {
+  var waveform = Waveform { sample_count: 1 }
+  for index, gap in gaps {
+    after = waveform.sample_count + gap
+    to: edges.Line = if (index % 2 == 0) == is_lit { :idle } else { :active }
+    waveform.edges.push(edges.Edge { before: after - 1, after, to })
+    waveform.sample_count = after + 1
+  }
+
+  transcript = decode(waveform, each(1, 10_000, megahertz))
+  boundaries = transcript.messages
+    .flat_map(message => message.characters)
+    .flat_map(character => character.boundaries)
+  for edge in waveform.edges {
+    expect boundaries.any(boundary => boundary.transition.time == edge.middle())
+      or transcript.glitches.any(glitch => glitch.start <= edge.after <= glitch.end)
+  }
+}
