@@ -1,0 +1,80 @@
+// The lab's limits, and the verdict on one measurement.
+import json { Json }
+
+// Milliseconds or percent, to six places. Measurements count in its `units`.
+pub type Amount = Decimal(6)
+pub type Bound = Amount where it >= 0, "can't be negative"
+
+// The true value is somewhere from `low` to `high`.
+pub data Interval { low: i128, high: i128 } where low <= high
+
+// A value that's exactly on a limit is allowed.
+pub data Limit { min: Bound? = none, max: Bound? = none }
+  where is_ordered(min, max), "min is above max"
+
+fn is_ordered(min: Bound?, max: Bound?) -> Bool {
+  not (min is some(low) and max is some(high) and low > high)
+}
+
+pub data Limits { bit_length_percent: Limit, pause_ms: Limit, reply_delay_ms: Limit }
+
+Limits is Json
+
+// Unknown fields are refused, so that a misspelled limit can't go unenforced.
+pub fn parse(text: [u8]) -> Limits { json.decode_strict<Limits>(text) }
+
+// From the best to the worst.
+pub type Verdict = passed | inconclusive | failed
+
+pub fn worse(a: Verdict, b: Verdict) -> Verdict {
+  if Int(a) > Int(b) { a } else { b }
+}
+
+pub fn Limit.is_set(self) -> Bool { @min is not none or @max is not none }
+
+pub spec fn Limit.allows(self, value: i128) -> Bool {
+  (if @min is some(min) { min.units <= value }) and (if @max is some(max) { value <= max.units })
+}
+
+pub spec fn Interval.has(self, value: i128) -> Bool { @low <= value <= @high }
+
+pub fn Limit.judge(self, measured: Interval) -> Verdict {
+  // Nobody is passed or failed because of sampling uncertainty.
+  claim if result is :passed {
+    every value: i128 {
+      if measured.has(value) { @allows(value) }
+    }
+  }
+
+  claim if result is :failed {
+    every value: i128 {
+      if measured.has(value) { not @allows(value) }
+    }
+  }
+
+  // A measurement is inconclusive only if it really could go either way.
+  claim if result is :inconclusive {
+    any value: i128 { measured.has(value) and @allows(value) }
+  }
+
+  claim if result is :inconclusive { not (@allows(measured.low) and @allows(measured.high)) }
+
+  if @min is some(min) and measured.high < min.units { return :failed }
+  if @max is some(max) and measured.low > max.units { return :failed }
+
+  // Some value is allowed: the lowest that was measured, or else the minimum itself.
+  prove (measured.has(measured.low) and @allows(measured.low))
+    or (@min is some(min) and measured.has(min.units) and @allows(min.units))
+  if @margin(measured) is some(margin) and margin < 0 { :inconclusive } else { :passed }
+}
+
+// A margin is how far inside the limit a measurement is at worst, and is negative outside it.
+pub fn Limit.margin_to_min(self, measured: Interval) -> i128? { measured.low - (try @min).units }
+
+pub fn Limit.margin_to_max(self, measured: Interval) -> i128? { (try @max).units - measured.high }
+
+pub fn Limit.margin(self, measured: Interval) -> i128? {
+  below = @margin_to_min(measured) else return @margin_to_max(measured)
+  above = @margin_to_max(measured) else return below
+  min(below, above)
+}
