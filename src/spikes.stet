@@ -4,7 +4,7 @@ import ./edges { Edge, Glitch, Line }
 
 // A change of level that lasted. It happened between the samples `earliest` and `latest`, and
 // `time` is the best guess. Decoding goes by the guess, and measuring by the bounds.
-pub data Transition { time: F64, earliest: Size, latest: Size, to: Line }
+pub data Transition { time: F64, earliest: Size, latest: Size, to: Line } where earliest <= latest
 
 pub type Cursor { pub readonly rest: [Edge], pub readonly spikes: List<Glitch> = [] }
 

@@ -1,0 +1,80 @@
+// Turns sample positions into intervals that hold the true value. The arithmetic is exact, and is
+// rounded outward just once, to millionths of a percent or of a millisecond.
+import ./characters { Boundary, character_bits }
+import ./limits { Interval }
+import ./speed { Baud, SampleRate }
+import ./spikes { Transition }
+
+const whole_bit = 100_000_000  // 100 percent
+const second = 1_000_000_000
+
+// The average length of the `bits` between two transitions, as a share of a bit at `baud`.
+pub fn bit_length(
+  from: Transition,
+  to: Transition,
+  bits: Int,
+  baud: Baud,
+  sample_rate: SampleRate,
+) -> Interval {
+  require 1 <= bits <= character_bits
+
+  // Wherever the two transitions really were, the result holds the length.
+  claim every start in from.earliest..=from.latest {
+    every end in to.earliest..=to.latest {
+      holds(result, (end - start) * baud * 100 * 1_000_000, bits * sample_rate)
+    }
+  }
+
+  scale = i128(baud) * whole_bit
+  divide_outward(
+    i128(to.earliest - from.latest) * scale,
+    i128(to.latest - from.earliest) * scale,
+    i128(bits) * sample_rate,
+  )
+}
+
+// The time from the end of a character's stop bit until `next`. That end has no edge, so the bits
+// after the character's `last` transition are taken to be as long as those since its `start`.
+//
+// If `next` comes early there's no silence, and it's the stop bit that is short.
+pub fn silence(
+  start: Transition,
+  last: Boundary,
+  next: Transition,
+  sample_rate: SampleRate,
+) -> Interval {
+  require 1 <= last.position < character_bits
+
+  // Wherever the three transitions really were, the result holds the silence.
+  claim every began in start.earliest..=start.latest {
+    every settled in last.transition.earliest..=last.transition.latest {
+      every resumed in next.earliest..=next.latest {
+        holds(
+          result,
+          max((resumed - began) * last.position - 10 * (settled - began), 0) * 1000 * 1_000_000,
+          last.position * sample_rate,
+        )
+      }
+    }
+  }
+
+  seen = i128(last.position)
+  unseen = character_bits - seen
+  least = seen * next.earliest + unseen * start.earliest - character_bits * last.transition.latest
+  most = seen * next.latest + unseen * start.latest - character_bits * last.transition.earliest
+  divide_outward(max(least, 0) * second, max(most, 0) * second, seen * sample_rate)
+}
+
+spec fn holds(interval: Interval, numerator: Int, denominator: Int) -> Bool {
+  interval.low * denominator <= numerator <= interval.high * denominator
+}
+
+fn divide_outward(low: i128, high: i128, divisor: i128) -> Interval {
+  require low <= high, divisor > 0
+
+  // Rounding only ever widens the interval, and by less than one unit on each side.
+  claim result.low * divisor <= low < (result.low + 1) * divisor
+  claim (result.high - 1) * divisor < high <= result.high * divisor
+
+  Interval { low: low.floor_div(divisor), high: (high + divisor - 1).floor_div(divisor) }
+}
