@@ -1,0 +1,61 @@
+// Sums up the measurements of one kind, and keeps the worst of them.
+import ./limits { Interval, Limit, Verdict }
+
+pub table Check | title: Str    | unit: Str {
+  bit_length    | "bit length"  | "%"
+  stop_bit      | "stop bit"    | "%"
+  pause         | "pause"       | "ms"
+  reply_delay   | "reply delay" | "ms"
+}
+
+// A sample, and the indexes of the message and the character that it belongs to.
+pub data Place { position: Size, message: Size, character: Size }
+
+pub data Finding { place: Place, measured: Interval, verdict: Verdict, margin: i128 }
+
+// The worst finding has the lowest rank.
+fn Finding.rank(self) -> (Int, i128) { (-Int(@verdict), @margin) }
+
+pub type Tally {
+  pub readonly check: Check,
+  pub readonly limit: Limit,
+  pub readonly passed: Size = 0,
+  pub readonly inconclusive: Size = 0,
+  pub readonly failed: Size = 0,
+  pub readonly extent: Interval? = none,   // It covers every measurement.
+  pub readonly worst: List<Finding> = [],  // Of two that are as bad, the earlier comes first.
+  worst_count: Size,
+}
+
+pub fn Tally.new(check: Check, limit: Limit, worst_count: Size) -> Tally {
+  Tally { check, limit, worst_count }
+}
+
+pub fn Tally.add(edit self, measured: Interval, place: Place) {
+  // One bad measurement is enough, and no number of good ones makes up for it.
+  claim (@failed > 0) == (old @failed > 0 or @limit.judge(measured) is :failed)
+  claim (@inconclusive > 0) == (old @inconclusive > 0 or @limit.judge(measured) is :inconclusive)
+
+  verdict = @limit.judge(measured)
+  match verdict {
+    :passed => @passed += 1
+    :inconclusive => @inconclusive += 1
+    :failed => @failed += 1
+  }
+
+  so_far = @extent else measured
+  @extent = Interval { low: min(so_far.low, measured.low), high: max(so_far.high, measured.high) }
+  if @limit.margin(measured) is some(margin) { @keep(Finding { place, measured, verdict, margin }) }
+}
+
+fn Tally.keep(edit self, finding: Finding) {
+  @worst.insert(@worst.partition_point(kept => kept.rank() <= finding.rank()), finding)
+  @worst.truncate(@worst_count)
+}
+
+pub fn Tally.is_untried(self) -> Bool { @limit.is_set() and @extent is none }
+
+pub fn Tally.verdict(self) -> Verdict {
+  if @failed > 0 { return :failed }
+  if @inconclusive > 0 or @is_untried() { :inconclusive } else { :passed }
+}
