@@ -18,6 +18,9 @@ pub fn Character.start(self) -> Transition { @boundaries[0].transition }
 
 pub fn Character.last_boundary(self) -> Boundary { @boundaries[@boundaries.size - 1] }
 
+// The first sample that's certainly after the character's last transition.
+pub fn Character.settled(self) -> Size { @last_boundary().transition.latest }
+
 pub fn Character.has_even_parity(self) -> Bool { @raw.count_ones() % 2 == 0 }
 
 // The seven bits before the parity bit.

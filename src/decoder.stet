@@ -32,7 +32,7 @@ pub fn decode(waveform: Waveform, sample_rate: SampleRate) -> Transcript {
     sample_rate,
     sample_count: waveform.sample_count,
     cursor: Cursor(waveform.edges),
-    bit: bit_at(300, sample_rate),
+    bit: bit_at(protocol.initial_speed, sample_rate),
   }
 
   while not decoder.cursor.rest.is_empty() {

@@ -26,10 +26,6 @@ pub fn parse(text: [u8]) -> Limits { json.decode_strict<Limits>(text) }
 // From the best to the worst.
 pub type Verdict = passed | inconclusive | failed
 
-pub fn worse(a: Verdict, b: Verdict) -> Verdict {
-  if Int(a) > Int(b) { a } else { b }
-}
-
 pub fn Limit.is_set(self) -> Bool { @min is not none or @max is not none }
 
 pub spec fn Limit.allows(self, value: i128) -> Bool {

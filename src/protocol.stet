@@ -1,6 +1,7 @@
 // What IEC 62056-21 says about messages: where each ends, who sends it, and at what speed.
 import ./characters { Character }
 import ./speed { Baud, standard_speeds }
+import ./spikes { Transition }
 
 const nul: u8 = 0x00
 const soh: u8 = 0x01
@@ -9,6 +10,8 @@ const etx: u8 = 0x03
 const eot: u8 = 0x04
 const ack: u8 = 0x06
 const nak: u8 = 0x15
+
+pub const initial_speed: Baud = 300
 
 // These are the standard's, in seconds. They only tell messages apart, and judge nothing.
 pub const shortest_turnaround = 0.02
@@ -34,7 +37,12 @@ pub data Message {
   baud: Baud,  // The speed that it should have had.
   characters: List<Character>,
   wants_reply: Bool,
+  next_baud: Baud,  // The fastest speed that's expected after it.
 } where characters.size > 0
+
+pub fn Message.start(self) -> Transition { @characters[0].start() }
+
+pub fn Message.last_character(self) -> read Character { @characters[@characters.size - 1] }
 
 // What a character says, or none if it's damaged.
 pub fn value(character: Character) -> u8? {
@@ -90,7 +98,7 @@ pub fn Kind.gives_way_to(self, next: Character, silence: F64) -> Bool {
 // What the messages so far say about the next one.
 pub type Session {
   pub readonly speeds: List<Baud> = [],  // Those it may use. If none was agreed, any standard one.
-  pub readonly opening_speed: Baud = 300,
+  pub readonly opening_speed: Baud = initial_speed,
   last_kind: Kind? = none,
   last_sender: Sender = :unknown,
   is_reply_due: Bool = false,
@@ -115,7 +123,12 @@ pub fn Session.kind_of(self, characters: [Character]) -> Kind {
   }
 
   if first == nak { return :acknowledgment }
-  if first == stx { :block } else if first == nul { :wake_up } else { :text }
+  if first == stx { return :block }
+  if first == nul { return :wake_up }
+
+  // Data needs no STX straight after an identification. Elsewhere it's the tail of something
+  // missed.
+  if @last_kind == :identification { :text } else { :garbled }
 }
 
 // Makes a message of these characters, and notes what it announces.
@@ -137,7 +150,7 @@ pub fn Session.add(edit self, take characters: List<Character>, measured_baud: F
   @speeds = speeds_after(kind, characters, baud, @speeds)
   (@last_kind, @last_sender, @is_reply_due) = (kind, sender, wants_reply)
   @is_more_data_due = value_at(characters, characters.size - 2) == eot
-  Message { kind, sender, baud, characters, wants_reply }
+  Message { kind, sender, baud, characters, wants_reply, next_baud: @speeds.max() else baud }
 }
 
 fn Session.begins_again(self, kind: Kind) -> Bool {
@@ -186,8 +199,9 @@ fn speeds_after(kind: Kind, characters: [Character], baud: Baud, allowed: [Baud]
       // A meter needn't switch to a speed that it didn't offer.
       if allowed.has(chosen) { [chosen] } else { [chosen, baud] }
     }
-    :garbled => []
-    else => [baud]
+    :request => [baud]
+    :command | :block | :acknowledgment => if allowed.is_empty() { [] } else { [baud] }
+    :wake_up | :text | :garbled => []
   }
 }
 

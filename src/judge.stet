@@ -1,0 +1,200 @@
+// Measures the meter's timing throughout a transcript, and reaches the verdict on the recording.
+import ./characters { Character, character_bits }
+import ./decoder { Transcript }
+import ./edges { Glitch }
+import ./limits { Interval, Limit, Limits, Verdict }
+import ./measure
+import ./protocol { Message }
+import ./speed { Baud, bit_at }
+import ./spikes { Transition }
+import ./tally { Check, Place, Tally }
+
+// With fewer, a pulse can be rounded to the wrong number of bits, or be missed altogether.
+const min_samples_per_bit = 4
+
+// Why a part of the recording couldn't be judged.
+pub table Reason  | text: Str {
+  wrong_parity    | "a character has the wrong parity"
+  no_stop_bit     | "a character has no stop bit"
+  cut_off         | "the recording ends within a character"
+  unfinished      | "a message is unfinished"
+  unrecognized    | "a message doesn't fit the protocol"
+  too_few_samples | "a message has too few samples in each bit"
+  no_reply        | "the meter doesn't reply"
+  long_glitch     | "a glitch is long enough to hide a bit"
+}
+
+pub data Doubt { position: Size, reason: Reason }
+
+// There's a tally for each check, in the order of `Check.all`.
+pub data Judgment { tallies: List<Tally>, doubts: List<Doubt>, has_meter_spoken: Bool }
+
+pub fn Judgment.verdict(self) -> Verdict {
+  // A recording fails exactly when a measurement does.
+  claim (result is :failed) == @tallies.any(tally => tally.failed > 0)
+
+  // It never passes with anything left open.
+  claim if result is :passed {
+    @has_meter_spoken
+      and @doubts.is_empty()
+      and every tally in @tallies { tally.inconclusive == 0 and not tally.is_untried() }
+  }
+
+  if @tallies.any(tally => tally.verdict() is :failed) { return :failed }
+  is_clear = @has_meter_spoken and @doubts.is_empty()
+  if is_clear and @tallies.all(tally => tally.verdict() is :passed) {
+    :passed
+  } else {
+    :inconclusive
+  }
+}
+
+type Judge {
+  transcript: read Transcript,
+  long_glitches: List<Glitch>,
+  tallies: List<Tally>,
+  doubts: List<Doubt>,
+}
+
+pub fn judge(transcript: Transcript, limits: Limits, worst_count: Size) -> Judgment {
+  long_glitches = transcript.glitches.filter(glitch => can_hide_bit(glitch, transcript))
+  var state = Judge {
+    transcript,
+    tallies: Check.all.map(check => Tally(check, limit_for(check, limits), worst_count)),
+    doubts: long_glitches.map(glitch => Doubt { position: glitch.start, reason: :long_glitch }),
+    long_glitches,
+  }
+
+  for index, message in transcript.messages {
+    state.note_damage(message)
+    if state.is_too_fast(message.baud) { continue }
+    if message.sender is :meter { state.time_characters(message, index) }
+    if message.wants_reply { state.time_reply(message, index) }
+  }
+
+  state.doubts.sort_by_int(doubt => doubt.position)
+  has_meter_spoken = transcript.messages.any(message => message.sender is :meter)
+  Judgment { tallies: state.tallies, doubts: state.doubts, has_meter_spoken }
+}
+
+fn limit_for(check: Check, limits: Limits) -> Limit {
+  match check {
+    :bit_length => limits.bit_length_percent
+    :stop_bit => Limit { min: limits.bit_length_percent.min }  // A long one is a pause.
+    :pause => limits.pause_ms
+    :reply_delay => limits.reply_delay_ms
+  }
+}
+
+// This goes by the speed of the message that the glitch is in, or else the one that's expected.
+fn can_hide_bit(glitch: Glitch, transcript: Transcript) -> Bool {
+  if glitch.kind is :spike { return false }
+  messages = transcript.messages
+  ended = messages.partition_point(message => message.last_character().settled() < glitch.start)
+  baud = if messages.get(ended) is some(message) and message.start().earliest < glitch.start {
+    message.baud
+  } else {
+    messages.get(ended - 1)?.next_baud else messages.first()?.baud else protocol.initial_speed
+  }
+
+  F64(glitch.end - glitch.start) >= bit_at(baud, transcript.sample_rate) / 2.0
+}
+
+fn damage(character: Character) -> Reason? {
+  match character.ending {
+    :no_stop_bit => :no_stop_bit
+    :cut_off => :cut_off
+    :stopped => if character.has_even_parity() { none } else { :wrong_parity }
+  }
+}
+
+fn Judge.is_too_fast(self, baud: Baud) -> Bool {
+  @transcript.sample_rate < baud * min_samples_per_bit
+}
+
+fn Judge.note_damage(edit self, message: Message) {
+  start = message.start().latest
+  if message.kind is :garbled or message.sender is :unknown { @doubt(start, :unrecognized) }
+  if @is_too_fast(message.baud) { @doubt(start, :too_few_samples) }
+  for character in message.characters {
+    if damage(character) is some(reason) { @doubt(character.start().latest, reason) }
+  }
+
+  if message.is_unfinished() { @doubt(message.last_character().settled(), :unfinished) }
+}
+
+// A damaged character isn't timed, since it isn't known how many bits its pulses stand for.
+fn Judge.time_characters(edit self, message: Message, message_index: Size) {
+  (baud, sample_rate) = (message.baud, @transcript.sample_rate)
+  for index, character in message.characters {
+    if damage(character) is not none { continue }
+    place = Place { position: character.settled(), message: message_index, character: index }
+    for pulse in 1..character.boundaries.size {
+      (from, to) = (character.boundaries[pulse - 1], character.boundaries[pulse])
+      bits = to.position - from.position
+      length = measure.bit_length(from.transition, to.transition, bits, baud, sample_rate)
+      @record(:bit_length, length, Place { ..place, position: from.transition.latest })
+    }
+
+    following = message.characters.get(index + 1) else break
+    next = @end_of_silence(character, following.start())
+    last = character.last_boundary()
+    idle_bits = character_bits - last.position
+    @record(
+      :stop_bit,
+      measure.bit_length(last.transition, next, idle_bits, baud, sample_rate),
+      place,
+    )
+    @record(:pause, measure.silence(character.start(), last, next, sample_rate), place)
+  }
+}
+
+fn Judge.time_reply(edit self, request: Message, index: Size) {
+  character = request.last_character()
+  following = @transcript.messages.get(index + 1)
+  is_answered = following?.sender == :meter
+  if not is_answered { @doubt(character.settled(), :no_reply) }
+  if damage(character) is not none or request.is_unfinished() or @is_too_fast(request.next_baud) {
+    return
+  }
+
+  next = if following is some(message) { message.start() } else { @end_of_recording() }
+
+  delay = measure.silence(
+    character.start(),
+    character.last_boundary(),
+    @end_of_silence(character, next),
+    @transcript.sample_rate,
+  )
+
+  // With no reply, the silence can only show that one is overdue.
+  deadline = Limit { max: @tallies[Int(Check.reply_delay)].limit.max }
+  if is_answered or deadline.judge(delay) is :failed {
+    last_index = request.characters.size - 1
+    @record(:reply_delay, delay, Place {
+      position: character.settled(),
+      message: index,
+      character: last_index,
+    })
+  }
+}
+
+// A long glitch between `character` and `next` may be a dim character, which would end the silence.
+fn Judge.end_of_silence(self, character: Character, next: Transition) -> Transition {
+  ended = @long_glitches.partition_point(glitch => glitch.start < character.settled())
+  glitch = @long_glitches.get(ended) else return next
+  Transition { ..next, earliest: min(next.earliest, glitch.start - 1) }
+}
+
+fn Judge.end_of_recording(self) -> Transition {
+  count = @transcript.sample_count
+  Transition { time: F64(count), earliest: count - 1, latest: count, to: :active }
+}
+
+fn Judge.record(edit self, check: Check, measured: Interval, place: Place) {
+  @tallies[Int(check)].add(measured, place)
+}
+
+fn Judge.doubt(edit self, position: Size, reason: Reason) {
+  @doubts.push(Doubt { position, reason })
+}
