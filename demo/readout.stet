@@ -4,7 +4,8 @@ import ./light { Light }
 pub data Meter {
   clock: F64 = 1.0,         // Its speed, as a share of the right one.
   reply_delay: F64 = 0.25,  // In seconds.
-  baud: F64 = 9600.0,       // What it switches to, when it should switch to 9600.
+  speed_code: Int = 5,      // What it announces. 5 stands for 9600 baud.
+  baud: F64 = 9600.0,       // What it switches to.
   block: Text = "\x021.8.0(001234.5*kWh)\r\n!\r\n\x03\{",
 }
 
@@ -17,9 +18,9 @@ pub fn readout(meter: Meter = Meter {}) -> Light {
 pub fn add_readout(edit light: Light, meter: Meter) {
   light.send("/?!\r\n", 300.0)
   light.wait(meter.reply_delay)
-  light.send("/ABC5Demo\r\n", 300.0 * meter.clock)
+  light.send("/ABC{meter.speed_code}Demo\r\n", 300.0 * meter.clock)
   light.wait(0.25)
-  light.send("\x06050\r\n", 300.0)
+  light.send("\x060{meter.speed_code}0\r\n", 300.0)
   light.wait(meter.reply_delay)
   light.send(meter.block, meter.baud * meter.clock)
   light.wait(0.1)

@@ -151,7 +151,7 @@ fn Judge.time_characters(edit self, message: Message, message_index: Size) {
 
 fn Judge.time_reply(edit self, request: Message, index: Size) {
   character = request.last_character()
-  following = @transcript.messages.get(index + 1)
+  following: read Message? = @transcript.messages.get(index + 1)
   is_answered = following?.sender == :meter
   if not is_answered { @doubt(character.settled(), :no_reply) }
   if damage(character) is not none or request.is_unfinished() or @is_too_fast(request.next_baud) {

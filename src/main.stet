@@ -1,25 +1,48 @@
 // The command itself. Only this file reads and prints.
 import cli
 import io
+import json
 import system
+import ./decoder
 import ./edges { Waveform }
+import ./judge
 import ./levels { Thresholds }
+import ./limits { Verdict }
+import ./report
+import ./speed { SampleRate }
+
+type Command =
+  | judge(recording: cli.FileOrDash, JudgeOptions)  // decode the messages, and judge their timing
+  | edges(recording: cli.FileOrDash)                // list the samples on either side of each edge
+
+// Judges the timing in a recording of a meter's optical port, which has a brightness byte for each
+// sample. For standard input, give - as the recording.
+data Options {
+  low: u8 = 96,    // a sample at or below this is low
+  high: u8 = 160,  // a sample at or above this is high
+  invert: Bool,    // the sensor reads high when the line is idle
+  command: Command,
+} where low < high, "--low must be below --high"
+
+data JudgeOptions {
+  sample_rate: SampleRate,  // samples in a second
+  limits: cli.File,         // the lab's limits, as JSON
+  worst: Size = 3,          // how many offenders to list for each check
+}
+
+Options is cli.Cli { command as "COMMAND" }
+
+table exit_code(verdict: Verdict) -> u8 {
+  :passed       => 0
+  :failed       => 1
+  :inconclusive => 3
+}
 
 const trouble_exit_code: u8 = 2
 
-// Finds the edges in a recording of a meter's optical port.
-data Options {
-  recording: cli.FileOrDash,  // one brightness byte for each sample, or - for standard input
-  low: u8 = 96,               // a sample at or below this is low
-  high: u8 = 160,             // a sample at or above this is high
-  invert: Bool,               // the sensor reads high in the dark
-} where low < high, "--low must be below --high"
-
-Options is cli.Cli { recording as "RECORDING" }
-
-fn read_waveform(options: Options) -> Waveform {
+fn read_waveform(path: Path?, options: Options) -> Waveform {
   var finder = edges.Finder(Thresholds { low: options.low, high: options.high }, options.invert)
-  var reader = io.reader_or_stdin(options.recording.path())
+  var reader = io.reader_or_stdin(path)
   while reader.fill(1) > 0 {
     finder.add(reader.buffered())
     reader.skip(reader.buffered().size)
@@ -28,13 +51,31 @@ fn read_waveform(options: Options) -> Waveform {
   finder.finish()
 }
 
-fn complain(message: Str) -> u8 {
-  io.report(trouble_exit_code, "portjudge: {system.unquoted_line(message)}")
+fn run(options: Options) -> u8 {
+  match options.command {
+    :judge(recording, judging) => {
+      lab_limits = limits.parse(io.read(judging.limits.path()))
+      transcript = decoder.decode(read_waveform(recording.path(), options), judging.sample_rate)
+      judgment = judge.judge(transcript, lab_limits, judging.worst)
+      io.with_stdout(add => report.write(transcript, judgment, add))
+      exit_code(judgment.verdict())
+    }
+    :edges(recording) => {
+      waveform = read_waveform(recording.path(), options)
+      io.with_stdout(add => report.write_edges(waveform.edges, add))
+      0
+    }
+  }
 }
 
 fn main() -> u8 {
   options = cli.read<Options>("portjudge") catch e { return cli.report(e) }
-  waveform = read_waveform(options) catch e { return complain("{e}") }
-  for edge in waveform.edges { Console.print("{edge.before} {edge.after} {edge.to.name}") }
-  0
+  run(options) catch e {
+    message = match e {
+      json.Error(problem) => "in the limits: {problem}"
+      io.Error(problem) => "{problem}"
+    }
+
+    io.report(trouble_exit_code, "portjudge: {system.unquoted_line(message)}")
+  }
 }

@@ -1,22 +1,109 @@
 // These tests run the real main on a simulated machine.
-import server/scenarios { CommandResult, run_command }
+import server/scenarios { CommandResult, run_command, write_file }
+import /demo/readout { Meter, readout }
 
-fn with_tool(scene: fn()) {
-  scenarios.run(main, autostart: false, files: [("in", "aazzma")], scene)
+const lab = `{"bit_length_percent": {"min": 97, "max": 103}, "pause_ms": {}, "reply_delay_ms": {"min": 200, "max": 1500}}`
+const judge_it = "judge in --sample-rate 60000 --limits lab"
+
+// The meter switches to 600 baud, which keeps the recording small.
+fn recording(meter: Meter) -> List<u8> {
+  readout(Meter { ..meter, speed_code: 1, baud: 600.0 }).samples(60_000)
 }
 
-test "lists the edges of a file or of standard input" with scenarios {
-  with_tool(() => {
-    listed = CommandResult { stdout: "1 2 active\n3 5 idle\n" }
-    expect run_command("in --low 100 --high 120") == listed
-    expect run_command("- --low 100 --high 120", input: "aazzma") == listed
+fn with_recording(samples: [u8], scene: fn()) {
+  scenarios.run(main, autostart: false, files: [("lab", lab)], () => {
+    write_file("in", samples)
+    scene()
   })
 }
 
-test "refuses a missing file and thresholds that overlap" with scenarios {
-  with_tool(() => {
-    expect run_command("x")
-      == CommandResult { exit_code: 2, stderr: "portjudge: \"x\": no such file or folder\n" }
-    expect run_command("in --low 160").stderr.contains("--low must be below --high")
+test "the whole report" with scenarios {
+  var samples = recording(Meter { reply_delay: 0.15, block: "\x02<1>\r\n\x03x" })
+  samples[10] = 128
+  samples[25_100..25_103].fill(0)
+  with_recording(samples, () => {
+    expected = """
+      Recording: 97,001 samples at 60,000 a second (1.616683 s)
+
+      Messages: 4
+        1. 0.100000 s: request from reader, 300 baud (measured 300.0)
+             /?!<CR><LF>
+        2. 0.416667 s: identification from meter, 300 baud (measured 300.0)
+             /ABC1Demo<CR><LF>
+        3. 1.033333 s: option select from reader, 300 baud (measured 300.0)
+             <ACK>010<CR><LF>
+        4. 1.383350 s: data from meter, 600 baud (measured 600.0)
+             <STX><LT>1><CR><LF>
+             <ETX>x
+
+      Margins
+        check        limits               to min         to max  pass  inconclusive  fail  verdict
+        bit length   97 to 103 %       +2.0000 %      +2.0000 %    85             0     0  pass
+        stop bit     at least 97 %     +2.0000 %              -    17             0     0  pass
+        pause        none
+        reply delay  200 to 1500 ms  -50.0186 ms  +1349.9814 ms     0             0     2  FAIL
+
+      Worst offenders
+        check                       measured       margin  verdict  at
+        bit length     99.0000 to 101.0000 %    +2.0000 %  pass     1.386683 s, message 4, character 1 '<STX>'
+        stop bit       99.0000 to 101.0000 %    +2.0000 %  pass     1.415017 s, message 4, character 2 '<LT>'
+        reply delay  149.9814 to 150.0186 ms  -50.0186 ms  FAIL     0.263333 s, message 1, character 5 '<LF>'
+
+      Glitches: 2
+        0.000167 s (sample 10): runt of 1 sample, before any message
+        0.418333 s (sample 25100): spike of 3 samples, in message 2, character 1 '/'
+
+      Verdict: FAIL
+      """
+    expect run_command("{judge_it} --worst 1")
+      == CommandResult { exit_code: 1, stdout: "{expected}\n" }
+  })
+}
+
+test "each verdict has its exit code" with scenarios {
+  (reply_delay, code, word) = each((0.25, 0, "pass"), (0.1, 1, "FAIL"), (0.2, 3, "INCONCLUSIVE"))
+  with_recording(recording(Meter { reply_delay }), () => {
+    outcome = run_command(judge_it)
+    expect outcome.exit_code == code and outcome.stdout.ends_with("Verdict: {word}\n")
+  })
+}
+
+test "an inverted sensor gives the same report" with scenarios {
+  samples = recording(Meter {})
+  with_recording(samples, () => {
+    upright = run_command(judge_it)
+    write_file("in", samples.map(sample => 255 - sample))
+    expect run_command("{judge_it} --invert") == upright
+  })
+}
+
+test "an empty recording says what wasn't judged" with scenarios {
+  with_recording([], () => {
+    outcome = run_command(judge_it)
+    expect outcome.exit_code == 3
+    expect outcome.stdout.contains(
+      "Not judged\n  no message from the meter was found\n  no bit length was measured\n"
+    )
+  })
+}
+
+test "lists the edges of a file or of standard input" with scenarios {
+  with_recording("aazzma", () => {
+    listed = CommandResult { stdout: "1 2 active\n3 5 idle\n" }
+    expect run_command("edges in --low 100 --high 120") == listed
+    expect run_command("edges - --low 100 --high 120", input: "aazzma") == listed
+  })
+}
+
+test "refuses a missing file, bad limits and bad options" with scenarios {
+  (arguments, message) = each(
+    ("edges x", "portjudge: \"x\": no such file or folder\n"),
+    ("edges in --low 160", "--low must be below --high"),
+    ("judge in --sample-rate 0 --limits lab", "--sample-rate"),
+    ("judge in --sample-rate 1 --limits in", "portjudge: in the limits: "),
+  )
+  with_recording("not JSON", () => {
+    outcome = run_command(arguments)
+    expect outcome.exit_code == 2 and outcome.stdout == "" and outcome.stderr.contains(message)
   })
 }

@@ -20,10 +20,10 @@ expect_text() {
 
 printf '\000\377' > in
 echo '0 1 active' > expected
-expect_exit 0 "$PROGRAM" in
+expect_exit 0 "$PROGRAM" edges in
 diff expected out
 
-expect_exit 2 "$PROGRAM" missing
+expect_exit 2 "$PROGRAM" edges missing
 expect_text err 'no such file or folder'
 
 expect_exit 0 "$PROGRAM" --help
