@@ -53,7 +53,12 @@ pub fn decode(waveform: Waveform, sample_rate: SampleRate) -> Transcript {
 }
 
 fn Decoder.choose_bit(edit self) {
-  estimator = Estimator { sample_rate: @sample_rate, sample_count: @sample_count }
+  estimator = Estimator {
+    sample_rate: @sample_rate,
+    sample_count: @sample_count,
+    has_parity: not @session.is_binary,
+  }
+
   if not @open.is_empty() {
     // Within a message, the speed can only change if the sender gave up, or was never sending.
     is_stray = @is_stray()
@@ -98,7 +103,7 @@ fn Decoder.gives_way_to(self, next: Character) -> Bool {
     return true
   }
 
-  @session.kind_of(@open).gives_way_to(next, silence)
+  @session.kind_of(@open).gives_way_to(@open, next, silence)
 }
 
 // Whether the open message is only one pulse so far, and so may be just a flash.

@@ -100,11 +100,15 @@ fn can_hide_bit(glitch: Glitch, transcript: Transcript) -> Bool {
   F64(glitch.end - glitch.start) >= bit_at(baud, transcript.sample_rate) / 2.0
 }
 
-fn damage(character: Character) -> Reason? {
+fn damage(character: Character, message: Message) -> Reason? {
   match character.ending {
     :no_stop_bit => :no_stop_bit
     :cut_off => :cut_off
-    :stopped => if character.has_even_parity() { none } else { :wrong_parity }
+    :stopped => if character.has_even_parity() or not message.kind.has_parity() {
+      none
+    } else {
+      :wrong_parity
+    }
   }
 }
 
@@ -117,7 +121,7 @@ fn Judge.note_damage(edit self, message: Message) {
   if message.kind is :garbled or message.sender is :unknown { @doubt(start, :unrecognized) }
   if @is_too_fast(message.baud) { @doubt(start, :too_few_samples) }
   for character in message.characters {
-    if damage(character) is some(reason) { @doubt(character.start().latest, reason) }
+    if damage(character, message) is some(reason) { @doubt(character.start().latest, reason) }
   }
 
   if message.is_unfinished() { @doubt(message.last_character().settled(), :unfinished) }
@@ -127,7 +131,7 @@ fn Judge.note_damage(edit self, message: Message) {
 fn Judge.time_characters(edit self, message: Message, message_index: Size) {
   (baud, sample_rate) = (message.baud, @transcript.sample_rate)
   for index, character in message.characters {
-    if damage(character) is not none { continue }
+    if damage(character, message) is not none { continue }
     place = Place { position: character.settled(), message: message_index, character: index }
     for pulse in 1..character.boundaries.size {
       (from, to) = (character.boundaries[pulse - 1], character.boundaries[pulse])
@@ -154,7 +158,9 @@ fn Judge.time_reply(edit self, request: Message, index: Size) {
   following: read Message? = @transcript.messages.get(index + 1)
   is_answered = following?.sender == :meter
   if not is_answered { @doubt(character.settled(), :no_reply) }
-  if damage(character) is not none or request.is_unfinished() or @is_too_fast(request.next_baud) {
+  if damage(character, request) is not none
+      or request.is_unfinished()
+      or @is_too_fast(request.next_baud) {
     return
   }
 

@@ -161,3 +161,36 @@ test "a good meter never fails because its recording begins late" {
     expect (first, judge_waveform(late).verdict()) != (first, :failed)
   }
 }
+
+const connect: List<u8> = [0x7e, 0xa0, 0x07, 0x03, 0x21, 0x93, 0x0f, 0x01, 0x7e]
+const accept: List<u8> = [0x7e, 0xa0, 0x07, 0x21, 0x03, 0x73, 0x7e, 0x40, 0x7e]  // It holds a flag.
+
+fn mode_e(frames: [List<u8>], gap: F64) -> Light {
+  var light = exchange()
+  for baud in [300.0, 9600.0] {
+    light.wait(0.25)
+    light.send("\x06252\r\n", baud)
+  }
+
+  for frame in frames {
+    light.wait(gap)
+    light.send_bytes(frame, 9600.0)
+  }
+
+  light
+}
+
+test "mode E switches to binary frames, which are timed too" {
+  light = mode_e([connect, accept, connect, accept], 0.25)
+  messages = decode(sampling.waveform(light), megahertz).messages
+  expect messages[4..].map(message => message.characters.map(character => character.raw))
+    == [connect, accept, connect, accept]
+
+  judgment = judge_light(light)
+  expect judgment.verdict() == :passed and judgment.tallies[Int(Check.reply_delay)].passed == 4
+  expect judge_light(mode_e([connect, accept], 0.1)).on(:reply_delay) == :failed
+}
+
+test "a repeated frame isn't taken for the meter's reply" {
+  expect judge_light(mode_e([connect, connect, accept], 0.25)).reasons() == [:no_reply]
+}

@@ -10,6 +10,7 @@ const etx: u8 = 0x03
 const eot: u8 = 0x04
 const ack: u8 = 0x06
 const nak: u8 = 0x15
+const flag: u8 = 0x7e  // Mode E's HDLC frames begin and end with this.
 
 pub const initial_speed: Baud = 300
 
@@ -26,8 +27,12 @@ pub table Kind   | title: Str {
   block          | "data"
   acknowledgment | "acknowledgment"
   text           | "text"
+  frame          | "frame"
   garbled        | "garbled"
 }
+
+// A frame's characters have eight data bits.
+pub fn Kind.has_parity(self) -> Bool { self is not :frame }
 
 pub type Sender = reader | meter | unknown
 
@@ -71,8 +76,17 @@ pub fn Kind.is_finished(self, characters: [Character]) -> Bool {
       value_at(characters, characters.size - 2) is some(end) and (end == etx or end == eot)
     :acknowledgment => true
     :text => ends_with(characters, "!\r\n")
+    :frame => frame_size(characters) is some(size)
+      and characters.size >= size
+      and ends_with(characters, [flag])
     :wake_up | :garbled => false
   }
+}
+
+// The 11 bits of a frame's length leave out its two flags.
+fn frame_size(frame: [Character]) -> Int? {
+  [_, high, low, ..] = frame else return none
+  Int(high.raw & 7) * 256 + low.raw + 2
 }
 
 pub fn Message.is_unfinished(self) -> Bool {
@@ -80,25 +94,29 @@ pub fn Message.is_unfinished(self) -> Bool {
 }
 
 pub fn can_begin_message(character: Character) -> Bool {
-  value(character) is some(byte) and [soh, stx, ack, nak, '/'].has(byte)
+  value(character) is some(byte) and [soh, stx, ack, nak, flag, '/'].has(byte)
 }
 
 // Whether `next`, after `silence` seconds, begins a new message though this one has had no ending.
-pub fn Kind.gives_way_to(self, next: Character, silence: F64) -> Bool {
+pub fn Kind.gives_way_to(self, characters: [Character], next: Character, silence: F64) -> Bool {
   byte = value(next)
   if self is :wake_up { return byte != nul }
   if silence < shortest_turnaround { return false }
+  if self is :garbled { return true }
+  if self is :frame { return byte == flag and ends_with(characters, [flag]) }
 
   // As in imp/kWh.
   if self is :command | :block | :text and byte == '/' { return silence > timeout }
   if self is :command and byte == stx { return false }
-  self is :garbled or can_begin_message(next)
+  can_begin_message(next) and byte != flag
 }
 
 // What the messages so far say about the next one.
 pub type Session {
   pub readonly speeds: List<Baud> = [],  // Those it may use. If none was agreed, any standard one.
   pub readonly opening_speed: Baud = initial_speed,
+  pub readonly is_binary: Bool = false,
+  last_frame: List<u8> = [],
   last_kind: Kind? = none,
   last_sender: Sender = :unknown,
   is_reply_due: Bool = false,
@@ -123,6 +141,7 @@ pub fn Session.kind_of(self, characters: [Character]) -> Kind {
   }
 
   if first == nak { return :acknowledgment }
+  if first == flag and @is_binary { return :frame }
   if first == stx { return :block }
   if first == nul { return :wake_up }
 
@@ -146,9 +165,11 @@ pub fn Session.add(edit self, take characters: List<Character>, measured_baud: F
   sender = @sender_of(kind, characters)
   wants_reply = sender is :reader and @wants_reply(kind, characters)
 
-  if @begins_again(kind) { @opening_speed = baud }
+  if @begins_again(kind) { (@opening_speed, @is_binary) = (baud, false) }
   @speeds = speeds_after(kind, characters, baud, @speeds)
   (@last_kind, @last_sender, @is_reply_due) = (kind, sender, wants_reply)
+  if kind is :option_select { @is_binary = value_at(characters, 1) == '2' }
+  if kind is :frame { @last_frame = raw_bytes(characters) }
   @is_more_data_due = value_at(characters, characters.size - 2) == eot
   Message { kind, sender, baud, characters, wants_reply, next_baud: @speeds.max() else baud }
 }
@@ -159,7 +180,11 @@ fn Session.begins_again(self, kind: Kind) -> Bool {
 
 fn Session.sender_of(self, kind: Kind, characters: [Character]) -> Sender {
   match kind {
+    // In mode E, the meter repeats the option select at the new speed.
+    :option_select if @is_binary and @is_reply_due => :meter
     :wake_up | :request | :option_select => :reader
+    // The two take turns, unless the reader gets no answer and tries again.
+    :frame => if @is_reply_due and raw_bytes(characters) != @last_frame { :meter } else { :reader }
     :identification | :block | :text => :meter
     :command => {
       is_challenge = value_at(characters, 1) == 'P' and value_at(characters, 2) == '0'
@@ -170,12 +195,14 @@ fn Session.sender_of(self, kind: Kind, characters: [Character]) -> Sender {
   }
 }
 
+fn raw_bytes(characters: [Character]) -> List<u8> { characters.map(character => character.raw) }
+
 fn is_break(command: [Character]) -> Bool { value_at(command, 1) == 'B' }
 
 // Whether the meter has to answer this message of the reader's.
 fn Session.wants_reply(self, kind: Kind, characters: [Character]) -> Bool {
   match kind {
-    :request | :option_select => true
+    :request | :option_select | :frame => true
     :command => not is_break(characters)
     :acknowledgment => value_at(characters, 0) == nak or @is_more_data_due
     :wake_up | :identification | :block | :text | :garbled => false
@@ -200,7 +227,7 @@ fn speeds_after(kind: Kind, characters: [Character], baud: Baud, allowed: [Baud]
       if allowed.has(chosen) { [chosen] } else { [chosen, baud] }
     }
     :request => [baud]
-    :command | :block | :acknowledgment => if allowed.is_empty() { [] } else { [baud] }
+    :command | :block | :acknowledgment | :frame => if allowed.is_empty() { [] } else { [baud] }
     :wake_up | :text | :garbled => []
   }
 }

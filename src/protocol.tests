@@ -1,5 +1,4 @@
 import ./characters { Boundary }
-import ./spikes { Transition }
 
 // Characters without times. A # stands for one with the wrong parity.
 fn spelled(text: [u8]) -> List<Character> {
@@ -65,8 +64,8 @@ test "knows who sends each message in programming mode, and which need a reply" 
 }
 
 test "a slash in data begins a message only after the timeout" {
-  slash = spelled("/")[0]
-  expect not Kind.block.gives_way_to(slash, 1.0)
-  expect Kind.block.gives_way_to(slash, 2.0)
-  expect not Kind.block.gives_way_to(spelled("1")[0], 60.0)
+  (block, slash) = (spelled("\x02imp"), spelled("/")[0])
+  expect not Kind.block.gives_way_to(block, slash, 1.0)
+  expect Kind.block.gives_way_to(block, slash, 2.0)
+  expect not Kind.block.gives_way_to(block, spelled("1")[0], 60.0)
 }

@@ -6,7 +6,7 @@ import ./decoder { Transcript }
 import ./edges { Edge }
 import ./judge { Judgment }
 import ./limits { Interval, Limit, Verdict }
-import ./protocol { Message }
+import ./protocol { Kind, Message }
 import ./speed { bit_at }
 import ./tally { Tally }
 
@@ -55,8 +55,8 @@ fn write_messages(transcript: Transcript, add: fn([u8]) fails io.Error) {
     var begins_line = true
     for character in message.characters {
       if begins_line { add("\n       ") }
-      add(glyph(character))
-      begins_line = protocol.value(character) == '\n'
+      add(glyph(character, message.kind))
+      begins_line = message.kind.has_parity() and protocol.value(character) == '\n'
     }
 
     add("\n")
@@ -130,11 +130,13 @@ fn surroundings(position: Size, transcript: Transcript) -> Text {
 }
 
 fn character_text(messages: [Message], message: Size, character: Size) -> Text {
-  "message {message + 1}, character {character + 1} '{glyph(messages[message].characters[character])}'"
+  shown = glyph(messages[message].characters[character], messages[message].kind)
+  "message {message + 1}, character {character + 1} '{shown}'"
 }
 
-// A damaged character shows all eight of its bits, as in <?c1>.
-fn glyph(character: Character) -> Text {
+// A frame is shown in hex, and so is a damaged character, as in <?c1>.
+fn glyph(character: Character, kind: Kind) -> Text {
+  if not kind.has_parity() and character.ending is :stopped { return Int(character.raw).hex(2) }
   byte = protocol.value(character) else return "<?{Int(character.raw).hex(2)}>"
   match byte {
     0..=31 => "<{control_names[byte]}>"

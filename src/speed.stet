@@ -26,7 +26,7 @@ pub fn nearest(speeds: [Baud], measured: F64) -> Baud {
   speeds.min_by(baud => ratio(F64(baud), measured)) else panic("there's a speed to choose")
 }
 
-pub data Estimator { sample_rate: SampleRate, sample_count: Size }
+pub data Estimator { sample_rate: SampleRate, sample_count: Size, has_parity: Bool = true }
 
 // What one bit length made of the edges.
 data Trial { clean: List<Character> = [], spike_count: Int = 0 }
@@ -77,7 +77,7 @@ fn Estimator.try_bit(self, edges: [Edge], bit: F64) -> Trial {
 
     start = next else break
     character = read_character(edit cursor, start, bit, @sample_count)
-    if is_clean(character) and not is_riddled(character, cursor.spikes) { clean.push(character) }
+    if @is_clean(character) and not is_riddled(character, cursor.spikes) { clean.push(character) }
     if count - clean.size == 2 { break }
   }
 
@@ -85,8 +85,10 @@ fn Estimator.try_bit(self, edges: [Edge], bit: F64) -> Trial {
 }
 
 // Whether a character is undamaged, with each pulse within a quarter bit of a whole number of bits.
-fn is_clean(character: Character) -> Bool {
-  if character.ending is not :stopped or not character.has_even_parity() { return false }
+fn Estimator.is_clean(self, character: Character) -> Bool {
+  if character.ending is not :stopped or (@has_parity and not character.has_even_parity()) {
+    return false
+  }
 
   last = character.last_boundary()
   bit = (last.transition.time - character.start().time) / F64(last.position)
