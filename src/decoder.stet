@@ -1,8 +1,8 @@
 // Reads a whole waveform into messages and glitches, changing speed as the conversation does.
 import ./characters { Character, character_bits, read_character }
 import ./edges { Glitch, Waveform }
-import ./protocol { Message, Session, shortest_turnaround }
-import ./speed { Estimator, SampleRate, bit_at }
+import ./protocol { Message, Session }
+import ./speed { Estimator, SampleRate, bit_at, shortest_turnaround }
 import ./spikes { Cursor }
 
 // Bit lengths that differ by more than this ratio are different speeds, and not drift.

@@ -1,3 +1,4 @@
+import random { Rng }
 import /demo/light { Light, sample_at }
 import /demo/readout { Meter, add_readout, readout }
 import ./edges
@@ -44,6 +45,34 @@ test "a meter at the wrong speed is decoded, and held to the announced one" {
   transcript = transcribe(readout(Meter { baud: each(300.0, 4800.0, 7000.0, 19_200.0) }))
   expect transcript.texts() == readout_texts
   expect transcript.speeds() == [300, 300, 300, 9600]
+}
+
+type AnyRate = Int where 200 <= it <= 40_000
+
+test "data decodes at any rate, whatever was announced" (rate: AnyRate) {
+  expect transcribe(readout(Meter { baud: F64(rate) })).texts() == readout_texts
+}
+
+test "without the reader's light, the meter is held to the speed that it offered" {
+  code = each(1..=6)
+  var light = Light()
+  light.send("/ABC{code}\r\n", 300.0)
+  light.wait(0.7)
+  light.send(Meter {}.block, F64(300 << code))
+  transcript = transcribe(light)
+  expect transcript.texts()[1] == Meter {}.block and transcript.speeds() == [300, 300 << code]
+}
+
+test "fast characters with pauses aren't taken for the pulses of slow ones" {
+  for pause in 1..100 {
+    var light = readout(Meter { speed_code: 3, block: "" })
+    for byte in Meter {}.block.bytes {
+      light.send([byte], 2400.0)
+      light.wait(F64(pause) * 0.0003)
+    }
+
+    expect transcribe(light).texts().last() == Meter {}.block
+  }
 }
 
 type BitIndex = Int where 0 <= it < 50
@@ -110,6 +139,19 @@ test "a wake-up and a lone acknowledgment are messages" {
   expect transcript.glitches.is_empty()
 }
 
+test "a paused last character isn't read at the next session's speed" {
+  speed_code = each(1..=6)
+  baud = F64(300 << speed_code)
+  for checksum in 0..128 {
+    var light = readout(Meter { speed_code, baud, block: "\x021.8\x03" })
+    light.send([u8(checksum)], baud)
+    light.wait(0.025)
+    light.send("/?!\r\n", 300.0)
+    expected: List<Text> = ["\x021.8\x03{Char(u8(checksum))}", "/?!\r\n"]
+    expect transcribe(light).texts()[3..] == expected[..]
+  }
+}
+
 test "in any noise, each edge is in a character or in a reported glitch" (
   gaps: List<u16>,
   is_lit: Bool,
@@ -130,4 +172,67 @@ test "in any noise, each edge is in a character or in a reported glitch" (
     expect boundaries.any(boundary => boundary.transition.time == edge.middle())
       or transcript.glitches.any(glitch => glitch.start <= edge.after <= glitch.end)
   }
+}
+
+// Random sessions, and a record of what was said in them.
+type Conversation {
+  rng: Rng,
+  light: Light = Light(),
+  texts: List<Text> = [],
+  speeds: List<Int> = [],
+}
+
+fn Conversation.say(edit self, text: Str, baud: Int) {
+  clock = 0.95 + 0.1 * @rng.float()
+  longest_pause = [0.0, 3.0 / F64(baud), 0.04][@rng.below(3)]
+  for byte in text.bytes {
+    @light.send([byte], F64(baud) * clock)
+    @light.wait(longest_pause * @rng.float())
+  }
+
+  @light.wait(0.021 + 0.3 * @rng.float())
+  @texts.push(text)
+  @speeds.push(baud)
+}
+
+fn Conversation.add_session(edit self) {
+  (code, is_programming) = (@rng.below(7), @rng.chance(0.5))
+  (baud, checksum) = (300 << code, Char(u8(@rng.below(128))))
+  @say("/?!\r\n", 300)
+  @say("/ABC{code}\r\n", 300)
+  @say("\x060{code}{Int(is_programming)}\r\n", 300)
+  if not is_programming {
+    return @say("\x02({@rng.below(1000)}*imp/kWh)!\r\n\x03{checksum}", baud)
+  }
+
+  @say("\x01P0\x02(1)\x03{checksum}", baud)
+  @say("\x01P1\x02(2)\x03{checksum}", baud)
+  @say("\x06", baud)
+  if @rng.chance(0.5) { @say("\x01B0\x03q", baud) }
+}
+
+test "random sessions with drift, pauses and spikes decode, and every spike is reported" (
+  seed: u32,
+) {
+  var conversation = Conversation { rng: random.new(seed) }
+  for _ in 0..2 { conversation.add_session() }
+
+  edit light = conversation.light
+  var spikes = List<Glitch>(), start = 1
+  while F64(start) < light.now * 1e6 - 10.0 {
+    time = (F64(start) - 0.5) / 1e6
+
+    // A spike that touches an edge can't be told from it.
+    if light.changes.all(change => (change - time).abs() > 8e-6) {
+      light.flip(time, 2e-6)
+      spikes.push(Glitch { kind: :spike, start, end: start + 2 })
+    }
+
+    start += conversation.rng.between(1, 40_000)
+  }
+
+  transcript = transcribe(light)
+  expect transcript.texts() == conversation.texts
+  expect transcript.speeds() == conversation.speeds
+  expect transcript.glitches == spikes
 }

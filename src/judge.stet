@@ -68,7 +68,10 @@ pub fn judge(transcript: Transcript, limits: Limits, worst_count: Size) -> Judgm
   for index, message in transcript.messages {
     state.note_damage(message)
     if state.is_too_fast(message.baud) { continue }
-    if message.sender is :meter { state.time_characters(message, index) }
+    if message.sender is :meter and message.kind is not :garbled {
+      state.time_characters(message, index)
+    }
+
     if message.wants_reply { state.time_reply(message, index) }
   }
 

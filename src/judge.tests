@@ -118,6 +118,16 @@ test "a damaged character keeps a recording from passing" {
   expect judgment.reasons() == [:wrong_parity]
 }
 
+test "a garbled reply has a delay, but its bits aren't timed" {
+  var light = Light()
+  light.send("/?!\r\n", 300.0)
+  light.wait(0.25)
+  light.send("hello", 320.0)
+  judgment = judge_light(light)
+  expect judgment.on(:reply_delay) == :passed and judgment.verdict() == :inconclusive
+  expect judgment.reasons() == [:unrecognized]
+}
+
 test "a recording of nothing doesn't pass" {
   expect judge_waveform(Waveform { sample_count: each(0, 1000) }).verdict() == :inconclusive
 }

@@ -1,6 +1,6 @@
 // What IEC 62056-21 says about messages: where each ends, who sends it, and at what speed.
 import ./characters { Character }
-import ./speed { Baud, standard_speeds }
+import ./speed { Baud, shortest_turnaround, standard_speeds }
 import ./spikes { Transition }
 
 const nul: u8 = 0x00
@@ -14,8 +14,7 @@ const flag: u8 = 0x7e  // Mode E's HDLC frames begin and end with this.
 
 pub const initial_speed: Baud = 300
 
-// These are the standard's, in seconds. They only tell messages apart, and judge nothing.
-pub const shortest_turnaround = 0.02
+// The standard's timeout, in seconds. It only tells messages apart, and judges nothing.
 const timeout = 1.5
 
 pub table Kind   | title: Str {
@@ -72,8 +71,7 @@ pub fn Kind.is_finished(self, characters: [Character]) -> Bool {
   match self {
     :request | :identification | :option_select => ends_with(characters, "\n")
     // The last character is a checksum, and may be anything.
-    :command | :block =>
-      value_at(characters, characters.size - 2) is some(end) and (end == etx or end == eot)
+    :command | :block => is_block_end(value_at(characters, characters.size - 2))
     :acknowledgment => true
     :text => ends_with(characters, "!\r\n")
     :frame => frame_size(characters) is some(size)
@@ -82,6 +80,8 @@ pub fn Kind.is_finished(self, characters: [Character]) -> Bool {
     :wake_up | :garbled => false
   }
 }
+
+fn is_block_end(byte: u8?) -> Bool { byte == etx or byte == eot }
 
 // The 11 bits of a frame's length leave out its two flags.
 fn frame_size(frame: [Character]) -> Int? {
@@ -107,6 +107,10 @@ pub fn Kind.gives_way_to(self, characters: [Character], next: Character, silence
 
   // As in imp/kWh.
   if self is :command | :block | :text and byte == '/' { return silence > timeout }
+  if self is :command | :block and is_block_end(value_at(characters, characters.size - 1)) {
+    return false
+  }
+
   if self is :command and byte == stx { return false }
   can_begin_message(next) and byte != flag
 }

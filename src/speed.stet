@@ -10,6 +10,9 @@ pub const standard_speeds: List<Baud> = [
   300, 600, 1200, 2400, 4800, 9600, 19_200, 38_400, 57_600, 115_200,
 ]
 
+// The standard has at least so many seconds between a message and its reply.
+pub const shortest_turnaround = 0.02
+
 const trial_characters = 5  // The shortest request, "/?!" and CR LF, has five.
 const trial_edges = 1024    // This bounds the work that noise can cause.
 const guessed_pulses = 12   // One of so many pulses is nearly always a single bit.
@@ -29,18 +32,27 @@ pub fn nearest(speeds: [Baud], measured: F64) -> Baud {
 pub data Estimator { sample_rate: SampleRate, sample_count: Size, has_parity: Bool = true }
 
 // What one bit length made of the edges.
-data Trial { clean: List<Character> = [], spike_count: Int = 0 }
+data Trial {
+  clean: List<Character> = [],
+  begins_exactly: Bool = false,  // Its first character leaves no doubt about the length.
+
+  // These stop at the first gap that could end a message, since the next may have another speed.
+  // Pulses within characters are what count, since too short a bit makes a character of each pulse.
+  clean_pulses: Int = 0,
+  spike_count: Int = 0,
+}
 
 // Returns the bit length of the characters that begin at the first edge, or none if none do.
 //
 // One clean character confirms an `expected` length. Any other has to be convincing, since a few
-// glitches look like a character at some speed or other.
+// glitches look like a character at some speed or other. A tie goes to the earlier length.
 pub fn Estimator.estimate(self, edges: [Edge], expected: [F64]) -> F64? {
   window = edges.first_items(trial_edges)
   var best = Trial {}
   for bit in expected {
     trial = @try_bit(window, bit)
     if trial.score() > best.score() { best = trial }
+    if best.begins_exactly { return average_bit(best.clean) }
   }
 
   for bit in @guesses(window) {
@@ -66,7 +78,8 @@ fn Estimator.guesses(self, edges: [Edge]) -> List<F64> {
 fn Estimator.try_bit(self, edges: [Edge], bit: F64) -> Trial {
   if edges.first()?.to != :active { return Trial {} }
 
-  var cursor = Cursor(edges), clean = List<Character>()
+  var cursor = Cursor(edges), trial = Trial {}
+  var last_time = cursor.next_time(), is_past_gap = false
   for count in 1..=trial_characters {
     // No spike may come first, or a slow trial would pass over a whole fast message.
     next = if count == 1 {
@@ -76,29 +89,50 @@ fn Estimator.try_bit(self, edges: [Edge], bit: F64) -> Trial {
     }
 
     start = next else break
+    if (start.time - last_time) / F64(@sample_rate) >= shortest_turnaround { is_past_gap = true }
     character = read_character(edit cursor, start, bit, @sample_count)
-    if @is_clean(character) and not is_riddled(character, cursor.spikes) { clean.push(character) }
-    if count - clean.size == 2 { break }
+    last_time = character.last_boundary().transition.time
+    if @is_clean(character) and not is_riddled(character, cursor.spikes) {
+      if count == 1 { trial.begins_exactly = is_exact(character, bit) }
+
+      trial.clean.push(character)
+    }
+
+    if not is_past_gap {
+      trial.clean_pulses = trial.clean.sum(clean => clean.boundaries.size - 1)
+      trial.spike_count = cursor.spikes.count(spike => F64(spike.start) < last_time)
+    }
+
+    if count - trial.clean.size == 2 { break }
   }
 
-  Trial { clean, spike_count: cursor.spikes.size }
+  trial
 }
 
-// Whether a character is undamaged, with each pulse within a quarter bit of a whole number of bits.
+// Whether a character is undamaged, with each pulse within a third of a whole number of bits.
 fn Estimator.is_clean(self, character: Character) -> Bool {
   if character.ending is not :stopped or (@has_parity and not character.has_even_parity()) {
     return false
   }
 
-  last = character.last_boundary()
-  bit = (last.transition.time - character.start().time) / F64(last.position)
+  bit = own_bit(character)
   for index in 1..character.boundaries.size {
     (from, to) = (character.boundaries[index - 1], character.boundaries[index])
     bits = (to.transition.time - from.transition.time) / bit
-    if (bits - F64(to.position - from.position)).abs() > 0.25 { return false }
+    if (bits - F64(to.position - from.position)).abs() > 1.0 / 3.0 { return false }
   }
 
   true
+}
+
+// One pulse fits too many lengths to count.
+fn is_exact(character: Character, bit: F64) -> Bool {
+  not character.is_one_pulse() and ratio(own_bit(character), bit) < 1.06
+}
+
+fn own_bit(character: Character) -> F64 {
+  last = character.last_boundary()
+  (last.transition.time - character.start().time) / F64(last.position)
 }
 
 // Whether spikes fill over an eighth of a character, as when a faster message is taken for one.
@@ -115,7 +149,4 @@ fn Trial.is_convincing(self) -> Bool {
     and @clean.any(character => character.raw != @clean[0].raw)
 }
 
-// This counts transitions and not characters, since too short a bit makes many characters of a few.
-fn Trial.score(self) -> (Int, Int) {
-  (@clean.sum(character => character.boundaries.size), -@spike_count)
-}
+fn Trial.score(self) -> (Int, Int) { (@clean_pulses, -@spike_count) }

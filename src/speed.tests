@@ -22,6 +22,16 @@ test "an expected speed that makes a clean character of each slow pulse isn't ch
   expect estimated_baud(light, 900)?.to_fixed(0) == "200"
 }
 
+test "a slow character isn't taken for a row of NULs at eight times the speed" {
+  var light = Light()
+  for byte in "/?!\r\n".bytes {
+    light.send([byte], 300.0)
+    light.wait(0.03)
+  }
+
+  expect estimated_baud(light, 2400)?.to_fixed(0) == "300"
+}
+
 test "spikes aren't mistaken for bits" {
   var light = Light()
   light.send("/ABC5\r\n", 2400.0)
