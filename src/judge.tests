@@ -81,7 +81,7 @@ test "pauses around the limit" {
   )
   judgment = judge_light(exchange(pause))
   expect (judgment.on(:pause), judgment.verdict()) == (verdict, verdict)
-  place = judgment.tallies[Int(Check.pause)].worst[0].place
+  place = judgment.tallies[Int(Check.pause)].worst()[0].place
   expect (place.message, place.character) == (1, 3)
 }
 

@@ -23,7 +23,7 @@ pub fn write(transcript: Transcript, judgment: Judgment, add: fn([u8]) fails io.
   )
   write_messages(transcript, add)
   add("\nMargins\n{margins(judgment.tallies)}")
-  if judgment.tallies.any(tally => not tally.worst.is_empty()) {
+  if judgment.tallies.any(tally => not tally.worst().is_empty()) {
     add("\nWorst offenders\n{offenders(judgment.tallies, transcript)}")
   }
 
@@ -91,7 +91,7 @@ fn margins(tallies: [Tally]) -> Text {
 fn offenders(tallies: [Tally], transcript: Transcript) -> Text {
   var rows: List<List<Text>> = [["check", "measured", "margin", "verdict", "at"]]
   for tally in tallies {
-    for finding in tally.worst {
+    for finding in tally.worst() {
       place = finding.place
       rows.push([
         tally.check.title,

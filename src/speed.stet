@@ -69,7 +69,7 @@ fn Estimator.guesses(self, edges: [Edge]) -> List<F64> {
   (longest, shortest) = (guesses[0] * 2.0, guesses[guesses.size - 1] / 2.0)
   for index in 1..min(edges.size, guessed_pulses + 1) {
     width = edges[index].middle() - edges[index - 1].middle()
-    if shortest <= width <= longest { guesses.push(width) }
+    if shortest <= width <= longest and not guesses.has(width) { guesses.push(width) }
   }
 
   guesses

@@ -22,8 +22,8 @@ pub type Tally {
   pub readonly passed: Size = 0,
   pub readonly inconclusive: Size = 0,
   pub readonly failed: Size = 0,
-  pub readonly extent: Interval? = none,   // It covers every measurement.
-  pub readonly worst: List<Finding> = [],  // Of two that are as bad, the earlier comes first.
+  pub readonly extent: Interval? = none,  // It covers every measurement.
+  candidates: List<Finding> = [],         // The worst are among these.
   worst_count: Size,
 }
 
@@ -48,9 +48,15 @@ pub fn Tally.add(edit self, measured: Interval, place: Place) {
   if @limit.margin(measured) is some(margin) { @keep(Finding { place, measured, verdict, margin }) }
 }
 
+// Sorting only now and then keeps this quick, however many offenders are asked for.
 fn Tally.keep(edit self, finding: Finding) {
-  @worst.insert(@worst.partition_point(kept => kept.rank() <= finding.rank()), finding)
-  @worst.truncate(@worst_count)
+  @candidates.push(finding)
+  if @candidates.size > 2 * @worst_count { @candidates = @worst() }
+}
+
+// The worst comes first, and of two that are as bad, the earlier.
+pub fn Tally.worst(self) -> List<Finding> {
+  @candidates.sorted_by(finding => finding.rank()).first_items(@worst_count)
 }
 
 pub fn Tally.is_untried(self) -> Bool { @limit.is_set() and @extent is none }

@@ -15,7 +15,7 @@ test "agrees with sorting every measurement" (measurements: List<(u8, u8)>, wors
   }
 
   model.sort()
-  expect tally.worst.map(finding => (Int(finding.margin), Int(finding.place.position)))
+  expect tally.worst().map(finding => (Int(finding.margin), Int(finding.place.position)))
     == model.first_items(worst_count).map(row => (row.1, row.2))
   for grade, count in [tally.failed, tally.inconclusive, tally.passed] {
     expect count == model.count(row => row.0 == grade)
