@@ -67,7 +67,7 @@ pub fn judge(transcript: Transcript, limits: Limits, worst_count: Size) -> Judgm
 
   for index, message in transcript.messages {
     state.note_damage(message)
-    if state.is_too_fast(message.baud) { continue }
+    if state.is_too_fast(message.baud) or is_noise(message) { continue }
     if message.sender is :meter and message.kind is not :garbled {
       state.time_characters(message, index)
     }
@@ -113,6 +113,12 @@ fn damage(character: Character, message: Message) -> Reason? {
       :wrong_parity
     }
   }
+}
+
+// Where so many characters are damaged, the others may have the right parity only by chance.
+fn is_noise(message: Message) -> Bool {
+  damaged = message.characters.count(character => damage(character, message) is not none)
+  damaged * 3 > message.characters.size
 }
 
 fn Judge.is_too_fast(self, baud: Baud) -> Bool {

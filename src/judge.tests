@@ -128,6 +128,13 @@ test "a garbled reply has a delay, but its bits aren't timed" {
   expect judgment.reasons() == [:unrecognized]
 }
 
+test "a message that's mostly damaged isn't timed" {
+  var light = Light()
+  light.send_bytes([0x82, 0x31, 0x32, 0x34, 0x33], 320.0)
+  judgment = judge_light(light)
+  expect judgment.has_meter_spoken and judgment.verdict() == :inconclusive
+}
+
 test "a recording of nothing doesn't pass" {
   expect judge_waveform(Waveform { sample_count: each(0, 1000) }).verdict() == :inconclusive
 }
