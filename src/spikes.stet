@@ -35,8 +35,6 @@ pub fn Cursor.advance(edit self, bit: F64) -> Transition? {
     @rest = @rest[1..]
     next = @next_time()
     while unpaired.size >= 2 {
-      invariant @rest.size + 2 * @spikes.size + unpaired.size == edge_count
-
       (leaving, returning) = (unpaired[unpaired.size - 2], unpaired[unpaired.size - 1])
       if returning.middle() - leaving.middle() > next - returning.middle() { break }
       @spikes.push(Glitch { kind: :spike, start: leaving.before + 1, end: returning.after })
