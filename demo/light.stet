@@ -3,7 +3,7 @@
 // The light begins dark, and goes on or off at each of `changes`.
 pub type Light { pub readonly changes: List<F64> = [], pub readonly now: F64 = 0.0 }
 
-pub fn Light.new() -> Light { Light { now: 0.1 } }
+pub fn Light.new(lead_in: F64 = 0.1) -> Light { Light { now: lead_in } }
 
 pub fn Light.wait(edit self, seconds: F64) { @now += seconds }
 

@@ -1,5 +1,6 @@
 // These tests run the real main on a simulated machine.
 import server/scenarios { CommandResult, run_command, write_file }
+import /demo/light { Light }
 import /demo/readout { Meter, readout }
 
 const lab = `{"bit_length_percent": {"min": 97, "max": 103}, "pause_ms": {}, "reply_delay_ms": {"min": 200, "max": 1500}}`
@@ -106,4 +107,53 @@ test "refuses a missing file, bad limits and bad options" with scenarios {
     outcome = run_command(arguments)
     expect outcome.exit_code == 2 and outcome.stdout == "" and outcome.stderr.contains(message)
   })
+}
+
+const reports = embed "reports/"
+
+// Compares all that's printed for a recording with a file in reports/.
+fn expect_report(
+  light: Light,
+  exit_code: u8,
+  file: Str,
+  sample_rate: Int = 4800,
+  reply_limit: Str = `{"min": 20, "max": 200}`,
+) {
+  (_, report) = reports.first_where(((name, _)) => name == file) else panic("the file exists")
+  with_recording(light.samples(sample_rate), () => {
+    write_file("lab", concat([
+      `{"bit_length_percent": {"min": 85, "max": 115}, "pause_ms": {"max": 100}, "reply_delay_ms": `,
+      reply_limit,
+      "}",
+    ]))
+    expect run_command("judge in --sample-rate {sample_rate} --limits lab --worst 1")
+      == CommandResult { exit_code, stdout: report.utf8_lossy() }
+  })
+}
+
+// A request, the identification that answers it, and then `silence` seconds.
+fn opening(identification: Str, silence: F64) -> Light {
+  var light = Light(lead_in: 0.0101)
+  light.send("/?!\r\n", 300.0)
+  light.wait(0.05)
+  light.send(identification, 300.0)
+  light.wait(silence)
+  light
+}
+
+test "in mode B, late or missing data is a late or missing reply" with scenarios {
+  var light = opening("/ABCAM\r\n", 0.3)
+  expect_report(light, 1, "mode_b_overdue.txt")
+  light.send("\x02(12)!\r\n\x03'", 600.0)
+  light.wait(0.01)
+  expect_report(light, 1, "mode_b_late.txt")
+  expect_report(opening("/ABCAM\r\n", 0.15), 3, "mode_b_awaited.txt")
+}
+
+test "in mode A, the wait for data is a pause" with scenarios {
+  var light = opening("/ABC:M\r\n", 0.01)
+  light.send("\x02(12)!\r\n\x03'", 300.0)
+  light.wait(0.01)
+  expect_report(light, 0, "mode_a_good.txt")
+  expect_report(opening("/ABC:M\r\n", 0.15), 1, "mode_a_overdue.txt")
 }

@@ -1,0 +1,28 @@
+Recording: 3,089 samples at 4,800 a second (0.643542 s)
+
+Messages: 2
+  1. 0.010208 s: request from reader, 300 baud (measured 300.0)
+       /?!<CR><LF>
+  2. 0.226875 s: identification from meter, 300 baud (measured 300.0)
+       /ABC:M<CR><LF>
+
+Margins
+  check        limits               to min        to max  pass  inconclusive  fail  verdict
+  bit length   85 to 115 %       +8.7500 %     +8.7500 %    40             0     0  pass
+  stop bit     at least 85 %     +8.7500 %             -     7             0     0  pass
+  pause        at most 100 ms            -   -50.2315 ms     7             0     1  FAIL
+  reply delay  20 to 200 ms    +29.7685 ms  +149.7685 ms     1             0     0  pass
+
+Worst offenders
+  check                       measured       margin  verdict  at
+  bit length     93.7500 to 106.2500 %    +8.7500 %  pass     0.226875 s, message 2, character 1 '/'
+  stop bit       93.7500 to 106.2500 %    +8.7500 %  pass     0.290208 s, message 2, character 2 'A'
+  pause        149.7685 to 150.2315 ms  -50.2315 ms  FAIL     0.490208 s, message 2, character 8 '<LF>'
+  reply delay    49.7685 to 50.2315 ms  +29.7685 ms  pass     0.173542 s, message 1, character 5 '<LF>'
+
+Glitches: 0
+
+Not judged
+  0.490208 s (sample 2353): the meter doesn't reply
+
+Verdict: FAIL
