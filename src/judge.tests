@@ -211,3 +211,118 @@ test "mode E switches to binary frames, which are timed too" {
 test "a repeated frame isn't taken for the meter's reply" {
   expect judge_light(mode_e([connect, connect, accept], 0.25)).reasons() == [:no_reply]
 }
+
+// The verdict of each check that measured the silence after a message.
+fn gap_verdicts(light: Light, message: Size) -> List<(Check, Verdict)> {
+  transcript = decode(sampling.waveform(light), megahertz)
+  characters = transcript.messages[message].characters
+  character = characters.size - 1
+  end = Place { position: characters[character].settled(), message, character }
+  judge(transcript, lab, light.changes.size).tallies.flat_map(tally => {
+    tally.worst().filter(found => found.place == end).map(found => (tally.check, found.verdict))
+  })
+}
+
+// Half a millisecond is added to each, which keeps it off the limits.
+type Milliseconds = Int where 0 <= it <= 3000
+
+fn Light.wait_just_over(edit self, gap: Milliseconds) { @wait((F64(gap) + 0.5) / 1000.0) }
+
+fn is_overdue(check: Check, gap: Milliseconds) -> Bool {
+  gap >= if check is :pause { 50 } else { 1500 }
+}
+
+fn right_verdict(check: Check, gap: Milliseconds) -> Verdict {
+  if is_overdue(check, gap) or (check is :reply_delay and gap < 200) { :failed } else { :passed }
+}
+
+// A speed code, the speed of the data after it, and the check that the code puts on the wait for
+// it.
+table Code     | character: Char | baud: F64 | check: Check? {
+  colon        | ':'             | 300.0     | :pause
+  before_a     | '@'             | 300.0     | :pause
+  first_letter | 'A'             | 600.0     | :reply_delay
+  fastest      | 'F'             | 19_200.0  | :reply_delay
+  reserved     | 'I'             | 38_400.0  | :reply_delay
+  after_i      | 'J'             | 300.0     | :pause
+  lowercase    | 'a'             | 300.0     | :pause
+  first_digit  | '0'             | 300.0     | none
+  last_digit   | '9'             | 300.0     | none
+}
+
+table Data    | text: Str {
+  with_stx    | "\x021.8.0(12)\r\n!\r\n\x03x"
+  bare        | "1.8.0(12)\r\n!\r\n"
+  after_cr_lf | "\r\n1.8.0(12)\r\n!\r\n"
+}
+
+fn Light.identify(edit self, code: Code, is_requested: Bool) {
+  if is_requested {
+    @send("/?!\r\n", 300.0)
+    @wait(0.25)
+  }
+
+  @send("/ABC{code.character}M\r\n", 300.0)
+}
+
+test "in every mode, the wait for data is held to that mode's check and no other" (
+  code: Code,
+  gap: Milliseconds,
+) {
+  (is_requested, form) = (each(false, true), each(Data.all))
+  var light = Light()
+  light.identify(code, is_requested)
+  light.wait_just_over(gap)
+  light.send(form.text, code.baud)
+
+  is_mode_d = code.character.is_digit() and not is_requested and form is :after_cr_lf
+  applies: Check? = if is_mode_d { :pause } else { code.check }
+  var expected = List<(Check, Verdict)>()
+  if applies is some(check) { expected.push((check, right_verdict(check, gap))) }
+  expect gap_verdicts(light, Int(is_requested)) == expected
+  expect judge_light(light).reasons().is_empty()
+}
+
+test "data that's due and missing never passes, whatever comes in its place" (
+  code: Code,
+  gap: Milliseconds,
+  is_requested: Bool,
+) {
+  var light = Light()
+  light.identify(code, is_requested)
+  light.wait_just_over(gap)
+  light.send(each("", "/ABC5M\r\n", "\x00\x00\x00", "\x01B0\x03q"), 300.0)
+
+  var expected = List<(Check, Verdict)>()
+  if code.check is some(check) and is_overdue(check, gap) { expected.push((check, :failed)) }
+  expect gap_verdicts(light, Int(is_requested)) == expected
+  expect judge_light(light).reasons().has(:no_reply) == (code.check is not none)
+}
+
+test "late data fails, though a speed that was named and not used is too fast to sample" {
+  var light = Light()
+  if each(false, true) {
+    light.send("/ABC6M\r\n", 300.0)
+    light.wait(2.0)
+    light.send(Data.after_cr_lf.text, 300.0)
+  } else {
+    light.identify(:first_digit, is_requested: true)
+    light.wait(0.25)
+    light.send("\x06060\r\n", 300.0)
+    light.wait(2.0)
+    light.send(Data.with_stx.text, 300.0)
+  }
+
+  expect judge_light(light, 60_000).verdict() == :failed
+}
+
+test "after a damaged speed code, the wait for data isn't judged" {
+  var light = Light()
+  light.send("/ABC", 300.0)
+  light.send_bytes([0xc1], 300.0)
+  light.send("M\r\n", 300.0)
+  light.wait(2.0)
+  light.send(each("", Data.with_stx.text, Data.after_cr_lf.text), 300.0)
+  expect gap_verdicts(light, 0).is_empty()
+  expect judge_light(light).reasons() == [:wrong_parity]
+}
