@@ -1,10 +1,7 @@
 # Notes
 
 ## Open questions
-- **Which protocol?** SPEC.md names none. The program follows IEC 62056-21, the usual one for a meter's optical port, which has announced speed changes and reply delays. Other traffic is listed as garbled, and is inconclusive.
-- **Whose light is in the recording?** A reply delay needs the request too, so one sensor is taken to see both the meter and the lab's reader. Only the meter's timing is judged.
-- **Does a glitch fail the meter?** SPEC.md only says to report it, and gives the lab no limit for glitches. So a recording with glitches can pass.
-- **Is the gap between two of the meter's own messages a pause or a reply delay?** It's judged as neither. That includes the gap between the identification and the data in modes A, B and D.
+None.
 
 ## Rules that must always hold
 1. Edge positions and decoded bytes are those that a plain sample-by-sample pass finds.
@@ -13,8 +10,11 @@
 4. After a speed change is announced, the meter's bits are judged against the announced speed.
 5. A recording passes only if every measurement passes and nothing in it was unreadable.
 6. No recording, however noisy or cut short, crashes or hangs the command.
+7. A recording never passes when the meter's data is due and is late or missing.
 
 ## Other rules
+- Traffic that isn't IEC 62056-21 is listed as garbled, and is inconclusive.
+- A short glitch is reported, and doesn't fail the meter.
 - A value that's exactly on a limit is allowed.
 - Characters have seven data bits, even parity and one stop bit. Mode E's frames have eight data bits, and are shown in hex. Checksums aren't checked.
 - A damaged character is shown as its eight bits in hex, as in `<?c1>`, and `<` as `<LT>`.
@@ -23,7 +23,10 @@
 - A stop bit ends where the character's own measured bit length puts it. A pause is never negative: an early character shows as a short stop bit.
 - A spike within a quarter of a bit of an edge could be the edge itself, so it widens that edge's uncertainty.
 - A runt or a flash of half a bit or more could hide a bit. It keeps the recording from passing, and a silence may have ended where it began.
-- A missing reply fails once the silence is certainly over the maximum, and is inconclusive before that.
+- A missing reply is listed as "the meter doesn't reply". It fails once the silence is certainly over its check's maximum, and is inconclusive before that.
+- In modes A and B, it's a missing reply if the message after the identification isn't data, or there's none. A garbled message isn't data.
+- The gap after an identification is placed at its last character, and adds no stop bit measurement.
+- If the agreed speed has under four samples in a bit, the wait for the meter is timed only if a readable answer comes at a slower one.
 - These keep a recording from passing, and their bits aren't timed: a damaged character, a garbled message, a message with over a third of its characters damaged, and one with under four samples in a bit.
 - An unfinished message, a limit with nothing to measure, and a recording with no message from the meter also keep it from passing.
 - The worst offenders are ordered by verdict and then by margin, so a check that passes lists its closest calls.

@@ -4,7 +4,7 @@ import ./decoder { Transcript }
 import ./edges { Glitch }
 import ./limits { Interval, Limit, Limits, Verdict }
 import ./measure
-import ./protocol { Message }
+import ./protocol { Due, Message }
 import ./speed { Baud, bit_at }
 import ./spikes { Transition }
 import ./tally { Check, Place, Tally }
@@ -72,7 +72,7 @@ pub fn judge(transcript: Transcript, limits: Limits, worst_count: Size) -> Judgm
       state.time_characters(message, index)
     }
 
-    if message.wants_reply { state.time_reply(message, index) }
+    if check_for(message.due) is some(check) { state.time_wait(message, index, check) }
   }
 
   state.doubts.sort_by_int(doubt => doubt.position)
@@ -87,6 +87,13 @@ fn limit_for(check: Check, limits: Limits) -> Limit {
     :pause => limits.pause_ms
     :reply_delay => limits.reply_delay_ms
   }
+}
+
+// The check that times the wait for what's due.
+table check_for(due: Due) -> Check? {
+  :nothing                     => none
+  :reply or :mode_b_data       => :reply_delay
+  :mode_a_data or :mode_d_data => :pause
 }
 
 // This goes by the speed of the message that the glitch is in, or else the one that's expected.
@@ -123,6 +130,10 @@ fn is_noise(message: Message) -> Bool {
 
 fn Judge.is_too_fast(self, baud: Baud) -> Bool {
   @transcript.sample_rate < baud * min_samples_per_bit
+}
+
+fn Judge.is_readable(self, message: Message) -> Bool {
+  not (message.kind is :garbled or @is_too_fast(message.baud) or is_noise(message))
 }
 
 fn Judge.note_damage(edit self, message: Message) {
@@ -162,31 +173,34 @@ fn Judge.time_characters(edit self, message: Message, message_index: Size) {
   }
 }
 
-fn Judge.time_reply(edit self, request: Message, index: Size) {
-  character = request.last_character()
+// Times the silence between a message and what's due from the meter after it.
+fn Judge.time_wait(edit self, message: Message, index: Size, check: Check) {
+  character = message.last_character()
   following: read Message? = @transcript.messages.get(index + 1)
-  is_answered = following?.sender == :meter
-  if not is_answered { @doubt(character.settled(), :no_reply) }
-  if damage(character, request) is not none
-      or request.is_unfinished()
-      or @is_too_fast(request.next_baud) {
-    return
+  is_answered = following is some(answer) and message.due.is_met_by(answer)
+  if not is_answered {
+    if message.due is :mode_d_data { return }
+    @doubt(character.settled(), :no_reply)
   }
 
-  next = if following is some(message) { message.start() } else { @end_of_recording() }
+  if damage(character, message) is not none or message.is_unfinished() { return }
 
-  delay = measure.silence(
+  // An answer that's too fast to sample may have gone unseen, unless a slower one was read.
+  is_answer_readable = is_answered and following is some(answer) and @is_readable(answer)
+  if @is_too_fast(message.next_baud) and not is_answer_readable { return }
+
+  wait = measure.silence(
     character.start(),
     character.last_boundary(),
-    @end_of_silence(character, next),
+    @end_of_silence(character, following?.start() else @end_of_recording()),
     @transcript.sample_rate,
   )
 
-  // With no reply, the silence can only show that one is overdue.
-  deadline = Limit { max: @tallies[Int(Check.reply_delay)].limit.max }
-  if is_answered or deadline.judge(delay) is :failed {
-    last_index = request.characters.size - 1
-    @record(:reply_delay, delay, Place {
+  // With no answer, the silence can only show that one is overdue.
+  deadline = Limit { max: @tallies[Int(check)].limit.max }
+  if is_answered or deadline.judge(wait) is :failed {
+    last_index = message.characters.size - 1
+    @record(check, wait, Place {
       position: character.settled(),
       message: index,
       character: last_index,

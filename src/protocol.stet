@@ -35,18 +35,35 @@ pub fn Kind.has_parity(self) -> Bool { self is not :frame }
 
 pub type Sender = reader | meter | unknown
 
+// What the meter should send after a message.
+pub type Due =
+  | nothing
+  | reply
+  | mode_a_data
+  | mode_b_data
+  | mode_d_data  // Unless it comes, this may be mode C with the reader's light unseen.
+
 pub data Message {
   kind: Kind,
   sender: Sender,
   baud: Baud,  // The speed that it should have had.
   characters: List<Character>,
-  wants_reply: Bool,
+  due: Due,
   next_baud: Baud,  // The fastest speed that's expected after it.
 } where characters.size > 0
 
 pub fn Message.start(self) -> Transition { @characters[0].start() }
 
 pub fn Message.last_character(self) -> read Character { @characters[@characters.size - 1] }
+
+pub fn Due.is_met_by(self, next: Message) -> Bool {
+  match self {
+    :nothing => false
+    :reply => next.sender is :meter
+    :mode_a_data | :mode_b_data => next.kind is :block | :text
+    :mode_d_data => has_at(next.characters, 0, "\r\n")
+  }
+}
 
 // What a character says, or none if it's damaged.
 pub fn value(character: Character) -> u8? {
@@ -59,12 +76,16 @@ pub fn value(character: Character) -> u8? {
 
 fn value_at(characters: [Character], index: Int) -> u8? { value(try characters.get(index)) }
 
-fn ends_with(characters: [Character], suffix: [u8]) -> Bool {
-  for index, byte in suffix {
-    if value_at(characters, characters.size - suffix.size + index) != byte { return false }
+fn has_at(characters: [Character], start: Int, bytes: [u8]) -> Bool {
+  for index, byte in bytes {
+    if value_at(characters, start + index) != byte { return false }
   }
 
   true
+}
+
+fn ends_with(characters: [Character], suffix: [u8]) -> Bool {
+  has_at(characters, characters.size - suffix.size, suffix)
 }
 
 pub fn Kind.is_finished(self, characters: [Character]) -> Bool {
@@ -123,7 +144,7 @@ pub type Session {
   last_frame: List<u8> = [],
   last_kind: Kind? = none,
   last_sender: Sender = :unknown,
-  is_reply_due: Bool = false,
+  due: Due = :nothing,
   is_more_data_due: Bool = false,
 }
 
@@ -167,41 +188,62 @@ pub fn Session.add(edit self, take characters: List<Character>, measured_baud: F
   is_opening = @speeds.is_empty() or @begins_again(kind)
   baud = speed.nearest(if is_opening { standard_speeds } else { @speeds }, measured_baud)
   sender = @sender_of(kind, characters)
-  wants_reply = sender is :reader and @wants_reply(kind, characters)
+  due = @due_after(kind, sender, characters)
 
   if @begins_again(kind) { (@opening_speed, @is_binary) = (baud, false) }
   @speeds = speeds_after(kind, characters, baud, @speeds)
-  (@last_kind, @last_sender, @is_reply_due) = (kind, sender, wants_reply)
+  (@last_kind, @last_sender, @due) = (kind, sender, due)
   if kind is :option_select { @is_binary = value_at(characters, 1) == '2' }
   if kind is :frame { @last_frame = raw_bytes(characters) }
   @is_more_data_due = value_at(characters, characters.size - 2) == eot
-  Message { kind, sender, baud, characters, wants_reply, next_baud: @speeds.max() else baud }
+  Message { kind, sender, baud, characters, due, next_baud: @speeds.max() else baud }
 }
 
 fn Session.begins_again(self, kind: Kind) -> Bool {
   kind is :wake_up | :request or (kind is :identification and @last_kind != :request)
 }
 
+fn Session.is_reply_due(self) -> Bool { @due is :reply }
+
 fn Session.sender_of(self, kind: Kind, characters: [Character]) -> Sender {
   match kind {
     // In mode E, the meter repeats the option select at the new speed.
-    :option_select if @is_binary and @is_reply_due => :meter
+    :option_select if @is_binary and @is_reply_due() => :meter
     :wake_up | :request | :option_select => :reader
     // The two take turns, unless the reader gets no answer and tries again.
-    :frame => if @is_reply_due and raw_bytes(characters) != @last_frame { :meter } else { :reader }
+    :frame => if @is_reply_due() and raw_bytes(characters) != @last_frame {
+      :meter
+    } else {
+      :reader
+    }
     :identification | :block | :text => :meter
     :command => {
       is_challenge = value_at(characters, 1) == 'P' and value_at(characters, 2) == '0'
-      if is_challenge or (is_break(characters) and @is_reply_due) { :meter } else { :reader }
+      if is_challenge or (is_break(characters) and @is_reply_due()) { :meter } else { :reader }
     }
     :acknowledgment if @last_sender is :meter => :reader
-    :acknowledgment | :garbled => if @is_reply_due { :meter } else { :unknown }
+    :acknowledgment | :garbled => if @is_reply_due() { :meter } else { :unknown }
   }
 }
 
 fn raw_bytes(characters: [Character]) -> List<u8> { characters.map(character => character.raw) }
 
 fn is_break(command: [Character]) -> Bool { value_at(command, 1) == 'B' }
+
+fn Session.due_after(self, kind: Kind, sender: Sender, characters: [Character]) -> Due {
+  if kind is :identification {
+    return data_due(value_at(characters, 4) else return :nothing, @last_kind == :request)
+  }
+
+  if sender is :reader and @wants_reply(kind, characters) { :reply } else { :nothing }
+}
+
+table data_due(speed_code: u8, is_requested: Bool) -> Due {
+  '0'..='9' | true  => :nothing  // Mode C waits for the reader.
+  '0'..='9' | false => :mode_d_data
+  'A'..='I' | _     => :mode_b_data
+  _         | _     => :mode_a_data
+}
 
 // Whether the meter has to answer this message of the reader's.
 fn Session.wants_reply(self, kind: Kind, characters: [Character]) -> Bool {

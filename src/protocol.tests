@@ -56,7 +56,7 @@ test "knows who sends each message in programming mode, and which need a reply" 
   var session = Session()
   for (text, sender, wants_reply) in conversation {
     message = session.add(spelled(text), 300.0)
-    expect (message.sender, message.wants_reply) == (sender, wants_reply)
+    expect (message.sender, message.due) == (sender, if wants_reply { Due.reply } else { :nothing })
     for size in 1..=text.size {
       expect message.kind.is_finished(message.characters[..size]) == (size == text.size)
     }
