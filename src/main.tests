@@ -157,3 +157,21 @@ test "in mode A, the wait for data is a pause" with scenarios {
   expect_report(light, 0, "mode_a_good.txt")
   expect_report(opening("/ABC:M\r\n", 0.15), 1, "mode_a_overdue.txt")
 }
+
+// The meter doesn't repeat the option select. The silences come before and after each frame.
+fn unrepeated_mode_e(silences: [F64; 3]) -> Light {
+  var light = opening("/ABC1\\2M\r\n", 0.05)
+  light.send("\x06212\r\n", 300.0)
+  light.wait(silences[0])
+  light.send_bytes([0x7e, 0xa0, 0x07, 0x03, 0x21, 0x93, 0x0f, 0x01, 0x7e], 600.0)
+  light.wait(silences[1])
+  light.send_bytes([0x7e, 0xa0, 0x07, 0x21, 0x03, 0x73, 0x01, 0x40, 0x7e], 600.0)
+  light.wait(silences[2])
+  light
+}
+
+test "in mode E, a meter that doesn't repeat the option select is still the one judged"
+    with scenarios {
+  expect_report(unrepeated_mode_e([0.3, 0.06, 0.25]), 0, "mode_e_good.txt")
+  expect_report(unrepeated_mode_e([0.06, 0.25, 0.01]), 1, "mode_e_late.txt")
+}
