@@ -3,6 +3,7 @@ import /demo/readout { Meter, readout }
 import ./decoder { decode }
 import ./edges { Waveform }
 import ./plain
+import ./protocol { Sender }
 import ./sampling { megahertz }
 
 const lab = Limits {
@@ -325,4 +326,87 @@ test "after a damaged speed code, the wait for data isn't judged" {
   light.send(each("", Data.with_stx.text, Data.after_cr_lf.text), 300.0)
   expect gap_verdicts(light, 0).is_empty()
   expect judge_light(light).reasons() == [:wrong_parity]
+}
+
+// A session as far as mode E's option select, and the silence after it.
+fn Light.select_mode_e(edit self, gap: Milliseconds) {
+  @send("/?!\r\n", 300.0)
+  @wait(0.25)
+  @send("/ABC5\\2M\r\n", 300.0)
+  @wait(0.25)
+  @send("\x06252\r\n", 300.0)
+  @wait_just_over(gap)
+}
+
+data BinarySession { repeats: Bool, first_gap: Milliseconds, reply_delays: [Milliseconds; 2] }
+
+test "a mode E meter is judged on its own frames, with or without the repeat" (
+  sessions: [BinarySession; 2],
+) {
+  var light = Light(), senders = List<Sender>(), delays = List<Milliseconds>()
+  for session in sessions {
+    light.select_mode_e(session.first_gap)
+    senders.extend([:reader, :meter, :reader])
+    delays.push(250)
+    if session.repeats {
+      light.send("\x06252\r\n", 9600.0)
+      light.wait(2.0)
+      senders.push(:meter)
+      delays.push(session.first_gap)
+    }
+
+    // The reader's speed and its delays would both fail.
+    for delay in session.reply_delays {
+      light.send_bytes(connect, 10_100.0)
+      light.wait_just_over(delay)
+      light.send_bytes(accept, 9600.0)
+      light.wait(2.0)
+      senders.extend([:reader, :meter])
+      delays.push(delay)
+    }
+  }
+
+  expect decode(sampling.waveform(light), megahertz).messages.map(message => message.sender)
+    == senders
+
+  judgment = judge_light(light)
+  tally = judgment.tallies[Int(Check.reply_delay)]
+  bad_delays = delays.count(delay => right_verdict(:reply_delay, delay) is :failed)
+  expect (tally.passed, tally.failed) == (delays.size - bad_delays, bad_delays)
+  expect judgment.on(:bit_length) == :passed and judgment.reasons().is_empty()
+}
+
+test "the silence after mode E's option select is listed, but never fails" (gap: Milliseconds) {
+  var light = Light()
+  light.select_mode_e(gap)
+  light.wait(each(0.0, 60.0))
+  if each(false, true) { light.identify(:first_digit, is_requested: true) }
+  judgment = judge_light(light)
+  expect (judgment.verdict(), judgment.reasons()) == (:inconclusive, [:no_reply])
+}
+
+test "a good meter never fails because the reader's first frame is cut short" {
+  var light = Light()
+  light.select_mode_e(2000)
+  start = sampling.waveform(light).sample_count
+  light.send_bytes(connect, 9600.0)
+  whole = sampling.waveform(light)
+  for end in start..whole.sample_count by 50 {
+    cut = Waveform { sample_count: end, edges: whole.edges.filter(edge => edge.after < end) }
+    expect (end, judge_waveform(cut).verdict()) == (end, :inconclusive)
+  }
+}
+
+test "a damaged repeat is timed, and the reader's damaged frame isn't taken for one" {
+  var light = Light()
+  light.select_mode_e(2000)
+  if each(false, true) {
+    light.send_bytes([0x86], 9600.0)
+    light.send("252\r\n", 9600.0)
+    expect gap_verdicts(light, 2) == [(:reply_delay, :failed)]
+  } else {
+    light.send_bytes([0x7c], 9600.0)
+    light.send_bytes(connect[1..], 9600.0)
+    expect judge_light(light).verdict() == :inconclusive
+  }
 }

@@ -69,3 +69,13 @@ test "a slash in data begins a message only after the timeout" {
   expect Kind.block.gives_way_to(block, slash, 2.0)
   expect not Kind.block.gives_way_to(block, spelled("1")[0], 60.0)
 }
+
+test "mode E's first frame is the reader's, whatever came since the option select" {
+  others: List<Str> = ["", "\x06252\r\n", "#252\r\n", "\x15", "\x01R1\x03x", "\x02(1)\x03x"]
+  var session = Session()
+  for text in ["\x06252\r\n", each(others), each(others)] {
+    if not text.is_empty() { _ = session.add(spelled(text), 300.0) }
+  }
+
+  expect session.add(spelled("~1~"), 300.0).sender == :reader
+}
