@@ -11,6 +11,7 @@ None.
 5. A recording passes only if every measurement passes and nothing in it was unreadable.
 6. No recording, however noisy or cut short, crashes or hangs the command.
 7. A recording never passes when the meter's data is due and is late or missing.
+8. A mode E meter is judged on its own frames, whether or not it repeats the option select.
 
 ## Other rules
 - Traffic that isn't IEC 62056-21 is listed as garbled, and is inconclusive.
@@ -25,7 +26,9 @@ None.
 - A runt or a flash of half a bit or more could hide a bit. It keeps the recording from passing, and a silence may have ended where it began.
 - A missing reply is listed as "the meter doesn't reply". It fails once the silence is certainly over its check's maximum, and is inconclusive before that.
 - In modes A and B, it's a missing reply if the message after the identification isn't data, or there's none. A garbled message isn't data.
-- The gap after an identification is placed at its last character, and adds no stop bit measurement.
+- If mode E's option select gets neither a message from the meter nor the reader's first frame, "the meter doesn't reply" is listed, but that silence never fails.
+- A garbled message straight after that option select is the meter's repeat only if it ends in LF. Otherwise its sender is unknown.
+ is placed at its last character, and adds no stop bit measurement.
 - If the agreed speed has under four samples in a bit, the wait for the meter is timed only if a readable answer comes at a slower one.
 - These keep a recording from passing, and their bits aren't timed: a damaged character, a garbled message, a message with over a third of its characters damaged, and one with under four samples in a bit.
 - An unfinished message, a limit with nothing to measure, and a recording with no message from the meter also keep it from passing.

@@ -91,9 +91,9 @@ fn limit_for(check: Check, limits: Limits) -> Limit {
 
 // The check that times the wait for what's due.
 table check_for(due: Due) -> Check? {
-  :nothing                     => none
-  :reply or :mode_b_data       => :reply_delay
-  :mode_a_data or :mode_d_data => :pause
+  :nothing                          => none
+  :reply or :repeat or :mode_b_data => :reply_delay
+  :mode_a_data or :mode_d_data      => :pause
 }
 
 // This goes by the speed of the message that the glitch is in, or else the one that's expected.
@@ -179,8 +179,9 @@ fn Judge.time_wait(edit self, message: Message, index: Size, check: Check) {
   following: read Message? = @transcript.messages.get(index + 1)
   is_answered = following is some(answer) and message.due.is_met_by(answer)
   if not is_answered {
-    if message.due is :mode_d_data { return }
+    if message.due.is_waived_by(following?.kind) { return }
     @doubt(character.settled(), :no_reply)
+    if message.due is :repeat { return }  // It's optional, so it's never overdue.
   }
 
   if damage(character, message) is not none or message.is_unfinished() { return }

@@ -39,6 +39,7 @@ pub type Sender = reader | meter | unknown
 pub type Due =
   | nothing
   | reply
+  | repeat  // Of mode E's option select. The meter may leave it out.
   | mode_a_data
   | mode_b_data
   | mode_d_data  // Unless it comes, this may be mode C with the reader's light unseen.
@@ -59,9 +60,18 @@ pub fn Message.last_character(self) -> read Character { @characters[@characters.
 pub fn Due.is_met_by(self, next: Message) -> Bool {
   match self {
     :nothing => false
-    :reply => next.sender is :meter
+    :reply | :repeat => next.sender is :meter
     :mode_a_data | :mode_b_data => next.kind is :block | :text
     :mode_d_data => has_at(next.characters, 0, "\r\n")
+  }
+}
+
+// Whether it's in order for `next` to follow, though it isn't what was due.
+pub fn Due.is_waived_by(self, next: Kind?) -> Bool {
+  match self {
+    :nothing | :mode_d_data => true
+    :repeat => next == :frame
+    :reply | :mode_a_data | :mode_b_data => false
   }
 }
 
@@ -141,7 +151,7 @@ pub type Session {
   pub readonly speeds: List<Baud> = [],  // Those it may use. If none was agreed, any standard one.
   pub readonly opening_speed: Baud = initial_speed,
   pub readonly is_binary: Bool = false,
-  last_frame: List<u8> = [],
+  last_frame: List<u8>? = none,  // The latest since the option select.
   last_kind: Kind? = none,
   last_sender: Sender = :unknown,
   due: Due = :nothing,
@@ -193,7 +203,10 @@ pub fn Session.add(edit self, take characters: List<Character>, measured_baud: F
   if @begins_again(kind) { (@opening_speed, @is_binary) = (baud, false) }
   @speeds = speeds_after(kind, characters, baud, @speeds)
   (@last_kind, @last_sender, @due) = (kind, sender, due)
-  if kind is :option_select { @is_binary = value_at(characters, 1) == '2' }
+  if kind is :option_select {
+    (@is_binary, @last_frame) = (selects_mode_e(characters), none)
+  }
+
   if kind is :frame { @last_frame = raw_bytes(characters) }
   @is_more_data_due = value_at(characters, characters.size - 2) == eot
   Message { kind, sender, baud, characters, due, next_baud: @speeds.max() else baud }
@@ -203,18 +216,17 @@ fn Session.begins_again(self, kind: Kind) -> Bool {
   kind is :wake_up | :request or (kind is :identification and @last_kind != :request)
 }
 
-fn Session.is_reply_due(self) -> Bool { @due is :reply }
+fn Session.is_reply_due(self) -> Bool { @due is :reply | :repeat }
 
 fn Session.sender_of(self, kind: Kind, characters: [Character]) -> Sender {
   match kind {
-    // In mode E, the meter repeats the option select at the new speed.
+    // In mode E, the meter may repeat the option select at the new speed.
     :option_select if @is_binary and @is_reply_due() => :meter
     :wake_up | :request | :option_select => :reader
-    // The two take turns, unless the reader gets no answer and tries again.
-    :frame => if @is_reply_due() and raw_bytes(characters) != @last_frame {
-      :meter
-    } else {
-      :reader
+    // The reader begins. Then the two take turns, unless it gets no answer and tries again.
+    :frame => {
+      is_next_turn = @last_frame is some(last) and raw_bytes(characters) != last
+      if is_next_turn and @is_reply_due() { :meter } else { :reader }
     }
     :identification | :block | :text => :meter
     :command => {
@@ -222,11 +234,15 @@ fn Session.sender_of(self, kind: Kind, characters: [Character]) -> Sender {
       if is_challenge or (is_break(characters) and @is_reply_due()) { :meter } else { :reader }
     }
     :acknowledgment if @last_sender is :meter => :reader
+    // Unless it ends as the repeat would, it may be the reader's first frame.
+    :garbled if @due is :repeat and not Kind.option_select.is_finished(characters) => :unknown
     :acknowledgment | :garbled => if @is_reply_due() { :meter } else { :unknown }
   }
 }
 
 fn raw_bytes(characters: [Character]) -> List<u8> { characters.map(character => character.raw) }
+
+fn selects_mode_e(option_select: [Character]) -> Bool { value_at(option_select, 1) == '2' }
 
 fn is_break(command: [Character]) -> Bool { value_at(command, 1) == 'B' }
 
@@ -235,7 +251,8 @@ fn Session.due_after(self, kind: Kind, sender: Sender, characters: [Character]) 
     return data_due(value_at(characters, 4) else return :nothing, @last_kind == :request)
   }
 
-  if sender is :reader and @wants_reply(kind, characters) { :reply } else { :nothing }
+  if sender is not :reader or not @wants_reply(kind, characters) { return :nothing }
+  if kind is :option_select and selects_mode_e(characters) { :repeat } else { :reply }
 }
 
 table data_due(speed_code: u8, is_requested: Bool) -> Due {
