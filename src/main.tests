@@ -175,3 +175,12 @@ test "in mode E, a meter that doesn't repeat the option select is still the one 
   expect_report(unrepeated_mode_e([0.3, 0.06, 0.25]), 0, "mode_e_good.txt")
   expect_report(unrepeated_mode_e([0.06, 0.25, 0.01]), 1, "mode_e_late.txt")
 }
+
+test "a readout in mode D that breaks off is unfinished" with scenarios {
+  var light = Light(lead_in: 0.0101)
+  light.send("/ABC3M\r\n", 2400.0)
+  light.wait(0.005)
+  light.send("\r\n1.8.0(0012", 2400.0)
+  light.wait(0.05)
+  expect_report(light, 3, "mode_d_unfinished.txt", sample_rate: 19_200, reply_limit: `{}`)
+}
