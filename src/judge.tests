@@ -410,3 +410,40 @@ test "a damaged repeat is timed, and the reader's damaged frame isn't taken for 
     expect judge_light(light).verdict() == :inconclusive
   }
 }
+
+test "data that breaks off anywhere is listed, even if the meter then starts again" (
+  code: Code,
+  is_requested: Bool,
+  gap: Milliseconds,
+) {
+  form = each(Data.all)
+  size = each(1..form.text.size)
+  var light = Light()
+  light.identify(code, is_requested)
+  light.wait(0.01)
+  light.send(form.text[..size], code.baud)
+  light.wait(0.02)
+  light.wait_just_over(gap)
+  broken = judge_light(light)
+  expect broken.reasons() == [:unfinished]
+
+  // Each character but a message's last has its stop bit timed.
+  stop_bits = broken.tallies[Int(Check.stop_bit)]
+  expect stop_bits.passed + stop_bits.inconclusive == 7 + size - 1
+
+  light.identify(code, is_requested)
+  light.wait(0.01)
+  light.send(form.text, code.baud)
+  reasons = judge_light(light).reasons()
+
+  // Any character can stand in for a missing checksum, which leaves its own message garbled.
+  lacks_only_checksum = form is :with_stx and size == form.text.size - 1
+  expect reasons.has(:unfinished) or (lacks_only_checksum and reasons.has(:unrecognized))
+}
+
+test "a slash within data doesn't make it unfinished" {
+  var light = Light()
+  light.identify(:colon, is_requested: true)
+  light.send(each("(1*imp/kWh)!\r\n", "(a/?b)!\r\n", "(/?)\r\n!\r\n", "(/ABC:M)\r\n!\r\n"), 300.0)
+  expect judge_light(light).verdict() == :passed
+}
