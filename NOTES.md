@@ -10,7 +10,7 @@ None.
 4. After a speed change is announced, the meter's bits are judged against the announced speed.
 5. A recording passes only if every measurement passes and nothing in it was unreadable.
 6. No recording, however noisy or cut short, crashes or hangs the command.
-7. A recording never passes when the meter's data is due and is late or missing.
+7. A recording never passes when the meter's data is due and is late, missing or unfinished.
 8. A mode E meter is judged on its own frames, whether or not it repeats the option select.
 
 ## Other rules
@@ -31,5 +31,7 @@ None.
  is placed at its last character, and adds no stop bit measurement.
 - If the agreed speed has under four samples in a bit, the wait for the meter is timed only if a readable answer comes at a slower one.
 - These keep a recording from passing, and their bits aren't timed: a damaged character, a garbled message, a message with over a third of its characters damaged, and one with under four samples in a bit.
+- Data without STX is unfinished unless it ends in `!` CR LF. Unfinished data's characters are still timed.
+- A session that begins within 1.5 s of broken-off data, at the same speed, is shown and timed as part of that data. So data that ends in a request, or holds the meter's whole identification again, is unfinished too.
 - An unfinished message, a limit with nothing to measure, and a recording with no message from the meter also keep it from passing.
 - The worst offenders are ordered by verdict and then by margin, so a check that passes lists its closest calls.

@@ -425,6 +425,13 @@ test "data that breaks off anywhere is listed, even if the meter then starts aga
   light.wait(0.02)
   light.wait_just_over(gap)
   broken = judge_light(light)
+
+  // It takes four characters to find a speed that wasn't announced. Fewer are just glitches.
+  if code is :reserved and size < 4 {
+    expect broken.reasons() == [:no_reply]
+    return
+  }
+
   expect broken.reasons() == [:unfinished]
 
   // Each character but a message's last has its stop bit timed.
@@ -446,4 +453,13 @@ test "a slash within data doesn't make it unfinished" {
   light.identify(:colon, is_requested: true)
   light.send(each("(1*imp/kWh)!\r\n", "(a/?b)!\r\n", "(/?)\r\n!\r\n", "(/ABC:M)\r\n!\r\n"), 300.0)
   expect judge_light(light).verdict() == :passed
+}
+
+test "an unanswered request doesn't finish the data before it" {
+  var light = Light()
+  light.identify(:colon, is_requested: true)
+  light.send("1.8.0(00", 300.0)
+  light.wait(0.03)
+  light.send(each("/?!\r\n", "/?12 Ab!\r\n"), 300.0)
+  expect judge_light(light).reasons() == [:unfinished]
 }

@@ -33,6 +33,8 @@ pub table Kind   | title: Str {
 // A frame's characters have eight data bits.
 pub fn Kind.has_parity(self) -> Bool { self is not :frame }
 
+fn Kind.is_data(self) -> Bool { self is :block | :text }
+
 pub type Sender = reader | meter | unknown
 
 // What the meter should send after a message.
@@ -49,6 +51,7 @@ pub data Message {
   sender: Sender,
   baud: Baud,  // The speed that it should have had.
   characters: List<Character>,
+  has_restart: Bool,  // It's data that broke off, and ran into the next session.
   due: Due,
   next_baud: Baud,  // The fastest speed that's expected after it.
 } where characters.size > 0
@@ -61,7 +64,7 @@ pub fn Due.is_met_by(self, next: Message) -> Bool {
   match self {
     :nothing => false
     :reply | :repeat => next.sender is :meter
-    :mode_a_data | :mode_b_data => next.kind is :block | :text
+    :mode_a_data | :mode_b_data => next.kind.is_data()
     :mode_d_data => has_at(next.characters, 0, "\r\n")
   }
 }
@@ -121,7 +124,7 @@ fn frame_size(frame: [Character]) -> Int? {
 }
 
 pub fn Message.is_unfinished(self) -> Bool {
-  not (@kind is :wake_up | :text | :garbled or @kind.is_finished(@characters))
+  @has_restart or not (@kind is :wake_up | :garbled or @kind.is_finished(@characters))
 }
 
 pub fn can_begin_message(character: Character) -> Bool {
@@ -151,7 +154,8 @@ pub type Session {
   pub readonly speeds: List<Baud> = [],  // Those it may use. If none was agreed, any standard one.
   pub readonly opening_speed: Baud = initial_speed,
   pub readonly is_binary: Bool = false,
-  last_frame: List<u8>? = none,  // The latest since the option select.
+  last_frame: List<u8>? = none,      // The latest since the option select.
+  identification: List<u8>? = none,  // The latest that was finished.
   last_kind: Kind? = none,
   last_sender: Sender = :unknown,
   due: Due = :nothing,
@@ -199,6 +203,7 @@ pub fn Session.add(edit self, take characters: List<Character>, measured_baud: F
   baud = speed.nearest(if is_opening { standard_speeds } else { @speeds }, measured_baud)
   sender = @sender_of(kind, characters)
   due = @due_after(kind, sender, characters)
+  has_restart = kind.is_data() and @restarts_within(characters)
 
   if @begins_again(kind) { (@opening_speed, @is_binary) = (baud, false) }
   @speeds = speeds_after(kind, characters, baud, @speeds)
@@ -207,13 +212,30 @@ pub fn Session.add(edit self, take characters: List<Character>, measured_baud: F
     (@is_binary, @last_frame) = (selects_mode_e(characters), none)
   }
 
+  if kind is :identification and kind.is_finished(characters) {
+    @identification = ascii_bytes(characters)
+  }
+
   if kind is :frame { @last_frame = raw_bytes(characters) }
   @is_more_data_due = value_at(characters, characters.size - 2) == eot
-  Message { kind, sender, baud, characters, due, next_baud: @speeds.max() else baud }
+  Message { kind, sender, baud, characters, has_restart, due, next_baud: @speeds.max() else baud }
 }
 
 fn Session.begins_again(self, kind: Kind) -> Bool {
   kind is :wake_up | :request or (kind is :identification and @last_kind != :request)
+}
+
+// A slash doesn't end data until the timeout, so a session that begins sooner is read as part of
+// it. The data's ending is then not its own. Even a request ends as data without STX does.
+fn Session.restarts_within(self, data: [Character]) -> Bool {
+  text = ascii_bytes(data)
+  ends_with_request(text) or (@identification is some(opening) and text.contains(opening))
+}
+
+fn ends_with_request(text: [u8]) -> Bool {
+  (_, some(tail)) = text.cut_last('/') else return false
+  address = tail.strip_prefix("?")?.strip_suffix("!\r\n") else return false
+  address.all(byte => byte.is_letter() or byte.is_digit() or byte == ' ')
 }
 
 fn Session.is_reply_due(self) -> Bool { @due is :reply | :repeat }
@@ -241,6 +263,10 @@ fn Session.sender_of(self, kind: Kind, characters: [Character]) -> Sender {
 }
 
 fn raw_bytes(characters: [Character]) -> List<u8> { characters.map(character => character.raw) }
+
+fn ascii_bytes(characters: [Character]) -> List<u8> {
+  characters.map(character => character.ascii())
+}
 
 fn selects_mode_e(option_select: [Character]) -> Bool { value_at(option_select, 1) == '2' }
 
