@@ -1,8 +1,10 @@
 // Marks brightness samples as low, uncertain or high, and finds where each run of one level begins.
 // This is the only code that visits every sample.
 import masks
+import cpu/simd512
 
 const block_size = 64
+const stretch_blocks = 256  // The marks of so many blocks stay in the fastest cache.
 
 pub type Level = low | uncertain | high
 
@@ -15,56 +17,73 @@ pub fn Thresholds.level(self, sample: u8) -> Level {
 
 // Returns the position of each sample whose level differs from that of the sample before it.
 // `previous` is the level before the first one.
+//
+// Nobody can predict which blocks hold a change, so it never branches on that. It marks a whole
+// stretch, lists the blocks that have a mark, and only then lists their marks.
 pub simd fn run_starts(samples: [u8], thresholds: Thresholds, previous: Level) -> List<Size> {
-  claim same as plain_run_starts
+  tested claim same as plain_run_starts
 
-  var starts = List<Size>(), at: Size = 0
-  var low_carry = u64(Int(previous is :low)), high_carry = u64(Int(previous is :high))
+  simd512.enable()
+  var starts = List<Size>(), busy_blocks = List<Size>(), at: Size = 0
+
+  // These have a bit for each sample. `lows` and `highs` begin with the block before the stretch.
+  var lows = [u64(0); stretch_blocks + 1], highs = [u64(0); stretch_blocks + 1]
+  var changes = [u64(0); stretch_blocks]
   while at + block_size <= samples.size {
-    invariant starts == plain_run_starts.after(at).starts
-    invariant plain_run_starts.after(at).before == level_before(samples, thresholds, previous, at)
-    invariant low_carry == Int(level_before(samples, thresholds, previous, at) is :low)
-    invariant high_carry == Int(level_before(samples, thresholds, previous, at) is :high)
+    count = min((samples.size - at) / block_size, stretch_blocks)
+    stretch = samples[at..at + count * block_size]
+    before = level_before(samples, thresholds, previous, at)
+    (lows[0], highs[0]) = (u64(Int(before is :low)) << 63, u64(Int(before is :high)) << 63)
 
-    lows = masks.bitmask_x64(lane => samples[at + lane] <= thresholds.low)
-    highs = masks.bitmask_x64(lane => samples[at + lane] >= thresholds.high)
-    var changes = changed_lanes(lows, low_carry) | changed_lanes(highs, high_carry)
-    prove every i in at..at + 65 {
-      plain_run_starts.after(i).before == level_before(samples, thresholds, previous, i)
+    for block in 0..count {
+      first = block * block_size
+      lows[block + 1] = masks.bitmask_x64(lane => stretch[first + lane] <= thresholds.low)
+      highs[block + 1] = masks.bitmask_x64(lane => stretch[first + lane] >= thresholds.high)
     }
 
-    spec var from = 0
-    while changes != 0 {
-      invariant 0 <= from <= 64 and starts == plain_run_starts.after(at + from).starts
-      invariant every lane in 0..64 {
-        has_bit(changes, lane)
-          == (lane >= from
-            and thresholds.level(samples[at + lane])
-              != level_before(samples, thresholds, previous, at + lane))
-      }
-
-      first = masks.first_set_bit(changes)
-      prove every lane in from..first + 1 { plain_run_starts.after(at + lane).starts == starts }
-      starts.push(at + first)
-      spec from = first + 1
-      changes = masks.clear_first_set_bit(changes)
+    // As a loop of its own, this is vectorized too.
+    for block in 0..count {
+      changes[block] = changed_lanes(lows[block + 1], lows[block] >> 63)
+        | changed_lanes(highs[block + 1], highs[block] >> 63)
     }
 
-    prove every lane in from..65 { plain_run_starts.after(at + lane).starts == starts }
-    (low_carry, high_carry) = (lows >> 63, highs >> 63)
-    at += block_size
+    changes[count..].fill(0)
+    busy_blocks.clear()
+    for group in 0..stretch_blocks / 64 {
+      busy = masks.bitmask_x64(lane => changes[group * 64 + lane] != 0)
+      push_set_bits<6>(edit busy_blocks, busy, group * 64)
+    }
+
+    for block in busy_blocks {
+      push_set_bits<4>(edit starts, changes[block], at + block * block_size)
+    }
+
+    at += count * block_size
   }
 
   for position in at..samples.size {
-    invariant starts == plain_run_starts.after(position).starts
-    invariant plain_run_starts.after(position).before
-      == level_before(samples, thresholds, previous, position)
-
     before = level_before(samples, thresholds, previous, position)
     if thresholds.level(samples[position]) != before { starts.push(position) }
   }
 
   starts
+}
+
+// Pushes `base` plus the position of each set bit. It writes `batch` at a time and drops those that
+// were too many, so the loop nearly always runs once.
+inline fn push_set_bits<batch>(edit positions: List<Size>, mask: u64, base: Size) {
+  end = positions.size + mask.count_ones()
+  var rest = mask
+  loop {
+    for _ in 0..batch {
+      positions.push(base + rest.trailing_zeros())
+      rest &= rest -% 1
+    }
+
+    if rest == 0 { break }
+  }
+
+  positions.truncate(end)
 }
 
 fn level_before(samples: [u8], thresholds: Thresholds, previous: Level, position: Size) -> Level {

@@ -30,3 +30,10 @@ test "runs of any length match the plain pass" (
   expect run_starts(samples, thresholds, previous)
     == plain_run_starts(samples, thresholds, previous)
 }
+
+test "sparse and crowded changes are found on both sides of a stretch's end" {
+  size = 2 * stretch_blocks * block_size + each(0, 1, 64, 200)
+  step = each(1, 7, 61, 700, stretch_blocks * block_size)
+  samples = List.filled_by(size, position => [u8(0), 128, 255, 0, 255][position / step % 5])
+  expect run_starts(samples, usual, :low) == plain_run_starts(samples, usual, :low)
+}
