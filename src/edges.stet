@@ -21,32 +21,59 @@ pub data Glitch { kind: GlitchKind, start: Size, end: Size }
 // All that's kept of a recording. The edges and the runts are each in order of time.
 pub data Waveform { sample_count: Size = 0, edges: List<Edge> = [], runts: List<Glitch> = [] }
 
-// The latest sample that was low or high.
+// A sample that was low or high.
 data Certain { line: Line, position: Size }
 
+// Finders can work side by side on parts of a recording, and then be appended in order.
 pub type Finder {
   thresholds: Thresholds,
   is_inverted: Bool,
-  level: Level = :uncertain,  // The level of the run that is still open.
-  certain: Certain? = none,   // This leaves out the open run.
-  waveform: Waveform = Waveform {},
+  start: Size,             // The position of its part's first sample.
+  first: Certain? = none,  // What this sample ends depends on the parts before, if there are any.
+  last: Certain? = none,
+  waveform: Waveform,
 }
 
 // Light is active, unless `is_inverted`.
 pub fn Finder.new(thresholds: Thresholds, is_inverted: Bool = false) -> Finder {
-  Finder { thresholds, is_inverted }
+  Finder { thresholds, is_inverted, start: 0, waveform: Waveform {} }
+}
+
+// A finder like this one, for the part of the recording that begins at `start`.
+pub fn Finder.for_part(self, start: Size) -> Finder {
+  waveform = Waveform { sample_count: start }
+  Finder { thresholds: @thresholds, is_inverted: @is_inverted, start, waveform }
 }
 
 pub fn Finder.add(edit self, samples: [u8]) {
-  for offset in levels.run_starts(samples, @thresholds, @level) {
-    @begin_run(@thresholds.level(samples[offset]), @waveform.sample_count + offset)
+  base = @waveform.sample_count
+  var open_run: Line? = none
+  for offset in levels.run_starts(samples, @thresholds, :uncertain) {
+    if open_run is some(line) { @last = Certain { line, position: base + offset - 1 } }
+    open_run = @line(@thresholds.level(samples[offset]))
+    if open_run is some(line) { @reach(Certain { line, position: base + offset }) }
   }
 
   @waveform.sample_count += samples.size
+  if open_run is some(line) {
+    @last = Certain { line, position: @waveform.sample_count - 1 }
+  }
+}
+
+pub fn Finder.append(edit self, next: Finder) {
+  require next.start == @waveform.sample_count
+
+  if next.first is some(first) { @reach(first) }
+  @last = next.last else @last
+  @waveform.sample_count = next.waveform.sample_count
+  @waveform.edges.extend(next.waveform.edges)
+  @waveform.runts.extend(next.waveform.runts)
 }
 
 pub fn Finder.finish(take self) -> Waveform {
-  if @level is :uncertain { @add_runt(@waveform.sample_count) }
+  require @start == 0
+
+  @add_runt(@waveform.sample_count)
   @waveform
 }
 
@@ -55,20 +82,19 @@ fn Finder.line(self, level: Level) -> Line? {
   if (level is :high) == @is_inverted { :idle } else { :active }
 }
 
-fn Finder.begin_run(edit self, level: Level, position: Size) {
-  if @line(@level) is some(ended) { @certain = Certain { line: ended, position: position - 1 } }
-  @level = level
-
-  line = @line(level) else return
-  if @certain is some(certain) and certain.line != line {
-    @waveform.edges.push(Edge { before: certain.position, after: position, to: line })
+// Records what lies between the last certain sample and the next one.
+inline fn Finder.reach(edit self, next: Certain) {
+  if @last is some(last) and last.line != next.line {
+    @waveform.edges.push(Edge { before: last.position, after: next.position, to: next.line })
+  } else if @last is none and @start > 0 {
+    @first = next
   } else {
-    @add_runt(position)
+    @add_runt(next.position)
   }
 }
 
 // Records the uncertain samples that come just before `end`, if there are any.
-fn Finder.add_runt(edit self, end: Size) {
-  start = if @certain is some(certain) { certain.position + 1 } else { 0 }
+inline fn Finder.add_runt(edit self, end: Size) {
+  start = if @last is some(last) { last.position + 1 } else { 0 }
   if start < end { @waveform.runts.push(Glitch { kind: :runt, start, end }) }
 }

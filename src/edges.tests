@@ -45,3 +45,23 @@ test "matches the plain pass, wherever the recording is cut into pieces" (
   finder.add(samples[at..])
   expect finder.finish() == plain.waveform(samples, thresholds.low, thresholds.high)
 }
+
+test "matches the plain pass, wherever the recording is cut into parts that are found apart" (
+  runs: List<(u8, u8)>,
+  part_sizes: List<u8>,
+  thresholds: Thresholds,
+) {
+  var samples = List<u8>()
+  for (sample, length) in runs { samples.grow_by(length, sample) }
+
+  var whole = Finder(thresholds), at = 0
+  for size in part_sizes.map(size => Int(size)) + [samples.size] {
+    end = min(at + size, samples.size)
+    var part = whole.for_part(at)
+    part.add(samples[at..end])
+    whole.append(part)
+    at = end
+  }
+
+  expect whole.finish() == plain.waveform(samples, thresholds.low, thresholds.high)
+}

@@ -1,4 +1,4 @@
-// The command itself. Only this file reads and prints.
+// The command itself. Only this file and recording.stet read, and only this one prints.
 import cli
 import io
 import json
@@ -8,6 +8,7 @@ import ./edges { Waveform }
 import ./judge
 import ./levels { Thresholds }
 import ./limits { Verdict }
+import ./recording
 import ./report
 import ./speed { SampleRate }
 
@@ -41,27 +42,21 @@ table exit_code(verdict: Verdict) -> u8 {
 const trouble_exit_code: u8 = 2
 
 fn read_waveform(path: Path?, options: Options) -> Waveform {
-  var finder = edges.Finder(Thresholds { low: options.low, high: options.high }, options.invert)
-  var reader = io.reader_or_stdin(path)
-  while reader.fill(1) > 0 {
-    finder.add(reader.buffered())
-    reader.skip(reader.buffered().size)
-  }
-
-  finder.finish()
+  finder = edges.Finder(Thresholds { low: options.low, high: options.high }, options.invert)
+  recording.read(path, finder).finish()
 }
 
 fn run(options: Options) -> u8 {
   match options.command {
-    :judge(recording, judging) => {
+    :judge(input, judging) => {
       lab_limits = limits.parse(io.read(judging.limits.path()))
-      transcript = decoder.decode(read_waveform(recording.path(), options), judging.sample_rate)
+      transcript = decoder.decode(read_waveform(input.path(), options), judging.sample_rate)
       judgment = judge.judge(transcript, lab_limits, judging.worst)
       io.with_stdout(add => report.write(transcript, judgment, add))
       exit_code(judgment.verdict())
     }
-    :edges(recording) => {
-      waveform = read_waveform(recording.path(), options)
+    :edges(input) => {
+      waveform = read_waveform(input.path(), options)
       io.with_stdout(add => report.write_edges(waveform.edges, add))
       0
     }

@@ -33,7 +33,7 @@ fn main() {
   io.save("lab.json", lab, durable: false)
 
   var rng = random.new(1)
-  noise = rng.bytes(3_000_017)
+  noise = rng.bytes(4_500_017)  // That's more than one core's part.
   io.save("noise.bin", noise, durable: false)
   listed = exec.output("{program} edges noise.bin", timeout: 2m)
   check(listed == plain_edges(noise), "the plain pass's edges")

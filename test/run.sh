@@ -23,6 +23,17 @@ echo '0 1 active' > expected
 expect_exit 0 "$PROGRAM" edges in
 diff expected out
 
+# A file of several parts gives the same edges by name, redirected, piped and through a named pipe.
+{ head -c 4194303 /dev/zero; printf '\200\200\377'; head -c 5000000 /dev/zero; } > long
+printf '4194302 4194305 active\n4194305 4194306 idle\n' > expected
+"$PROGRAM" edges long | diff expected -
+"$PROGRAM" edges - < long | diff expected -
+cat long | "$PROGRAM" edges - | diff expected -
+mkfifo fifo
+cat long > fifo &
+"$PROGRAM" edges fifo | diff expected -
+wait
+
 expect_exit 2 "$PROGRAM" edges missing
 expect_text err 'no such file or folder'
 
