@@ -1,6 +1,7 @@
 import random { Rng }
 import /demo/light { Light, sample_at }
 import /demo/readout { Meter, add_readout, readout }
+import ./compared
 import ./edges
 import ./levels { Thresholds }
 import ./plain
@@ -8,7 +9,7 @@ import ./sampling { megahertz }
 
 const readout_texts: List<Text> = ["/?!\r\n", "/ABC5Demo\r\n", "\x06050\r\n", Meter {}.block]
 
-fn transcribe(light: Light) -> Transcript { decode(sampling.waveform(light), megahertz) }
+fn transcribe(light: Light) -> Transcript { compared.decode(sampling.waveform(light), megahertz) }
 
 fn Transcript.texts(self) -> List<Text> {
   @messages.map(message => message.characters.map(character => character.ascii()).utf8_lossy())
@@ -36,7 +37,7 @@ test "from samples to bytes, a readout matches the plain pass" {
   expect waveform == plain.waveform(samples)
 
   switch = sample_at(1.5, 150_000)
-  decoded = decode(waveform, 150_000).messages
+  decoded = compared.decode(waveform, 150_000).messages
     .flat_map(message => message.characters.map(character => character.raw))
   expect decoded == plain.bytes(samples[..switch], 500.0) + plain.bytes(samples[switch..], 15.625)
 }
@@ -164,7 +165,7 @@ test "in any noise, each edge is in a character or in a reported glitch" (
     waveform.sample_count = after + 1
   }
 
-  transcript = decode(waveform, each(1, 10_000, megahertz))
+  transcript = compared.decode(waveform, each(1, 10_000, megahertz))
   boundaries = transcript.messages
     .flat_map(message => message.characters)
     .flat_map(character => character.boundaries)

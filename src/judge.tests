@@ -1,7 +1,8 @@
 import /demo/light { Light }
 import /demo/readout { Meter, readout }
-import ./decoder { decode }
+import ./compared { decode }
 import ./edges { Waveform }
+import ./messy
 import ./plain
 import ./protocol { Sender }
 import ./sampling { megahertz }
@@ -13,7 +14,7 @@ const lab = Limits {
 }
 
 fn judge_waveform(waveform: Waveform, sample_rate: Int = megahertz) -> Judgment {
-  judge(decode(waveform, sample_rate), lab, 3)
+  compared.judgment(waveform, sample_rate, lab, 3)
 }
 
 fn judge_light(light: Light, sample_rate: Int = megahertz) -> Judgment {
@@ -219,7 +220,8 @@ fn gap_verdicts(light: Light, message: Size) -> List<(Check, Verdict)> {
   characters = transcript.messages[message].characters
   character = characters.size - 1
   end = Place { position: characters[character].settled(), message, character }
-  judge(transcript, lab, light.changes.size).tallies.flat_map(tally => {
+  judgment = compared.judgment(sampling.waveform(light), megahertz, lab, light.changes.size)
+  judgment.tallies.flat_map(tally => {
     tally.worst().filter(found => found.place == end).map(found => (tally.check, found.verdict))
   })
 }
@@ -462,4 +464,15 @@ test "an unanswered request doesn't finish the data before it" {
   light.wait(0.03)
   light.send(each("/?!\r\n", "/?12 Ab!\r\n"), 300.0)
   expect judge_light(light).reasons() == [:unfinished]
+}
+
+test "a messy recording gets the plain version's judgment" (seed: u32) {
+  recording = messy.recording(seed)
+  loose = Limits {
+    bit_length_percent: Limit { min: 80, max: 110 },
+    pause_ms: Limit { min: 0 },
+    reply_delay_ms: Limit {},
+  }
+
+  _ = compared.judgment(recording.waveform, recording.sample_rate, each(lab, loose), seed % 4)
 }

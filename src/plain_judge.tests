@@ -1,0 +1,186 @@
+// The plain judge, which sees the whole transcript and works out every measurement in full.
+// judge.stet has to agree with it, and its comments explain the rules.
+import ./characters { Character, character_bits }
+import ./decoder { Transcript }
+import ./edges { Glitch }
+import ./judge { Doubt, Judgment, Reason }
+import ./limits { Interval, Limit, Limits }
+import ./measure
+import ./protocol { Due, Message }
+import ./speed { Baud, bit_at }
+import ./spikes { Transition }
+import ./tally { Check, Place, Tally }
+
+const min_samples_per_bit = 4
+
+type Judge {
+  transcript: read Transcript,
+  long_glitches: List<Glitch>,
+  tallies: List<Tally>,
+  doubts: List<Doubt>,
+}
+
+pub fn judge(transcript: Transcript, limits: Limits, worst_count: Size) -> Judgment {
+  long_glitches = transcript.glitches.filter(glitch => can_hide_bit(glitch, transcript))
+  var state = Judge {
+    transcript,
+    tallies: Check.all.map(check => Tally(check, limit_for(check, limits), worst_count)),
+    doubts: long_glitches.map(glitch => Doubt { position: glitch.start, reason: :long_glitch }),
+    long_glitches,
+  }
+
+  for index, message in transcript.messages {
+    state.note_damage(message)
+    if state.is_too_fast(message.baud) or is_noise(message) { continue }
+    if message.sender is :meter and message.kind is not :garbled {
+      state.time_characters(message, index)
+    }
+
+    if check_for(message.due) is some(check) { state.time_wait(message, index, check) }
+  }
+
+  state.doubts.sort_by_int(doubt => doubt.position)
+  has_meter_spoken = transcript.messages.any(message => message.sender is :meter)
+  Judgment { tallies: state.tallies, doubts: state.doubts, has_meter_spoken }
+}
+
+fn limit_for(check: Check, limits: Limits) -> Limit {
+  match check {
+    :bit_length => limits.bit_length_percent
+    :stop_bit => Limit { min: limits.bit_length_percent.min }  // A long one is a pause.
+    :pause => limits.pause_ms
+    :reply_delay => limits.reply_delay_ms
+  }
+}
+
+table check_for(due: Due) -> Check? {
+  :nothing                          => none
+  :reply or :repeat or :mode_b_data => :reply_delay
+  :mode_a_data or :mode_d_data      => :pause
+}
+
+fn can_hide_bit(glitch: Glitch, transcript: Transcript) -> Bool {
+  if glitch.kind is :spike { return false }
+  messages = transcript.messages
+  ended = messages.partition_point(message => message.last_character().settled() < glitch.start)
+  baud = if messages.get(ended) is some(message) and message.start().earliest < glitch.start {
+    message.baud
+  } else {
+    messages.get(ended - 1)?.next_baud else messages.first()?.baud else protocol.initial_speed
+  }
+
+  F64(glitch.end - glitch.start) >= bit_at(baud, transcript.sample_rate) / 2.0
+}
+
+fn damage(character: Character, message: Message) -> Reason? {
+  match character.ending {
+    :no_stop_bit => :no_stop_bit
+    :cut_off => :cut_off
+    :stopped => if character.has_even_parity() or not message.kind.has_parity() {
+      none
+    } else {
+      :wrong_parity
+    }
+  }
+}
+
+fn is_noise(message: Message) -> Bool {
+  damaged = message.characters.count(character => damage(character, message) is not none)
+  damaged * 3 > message.characters.size
+}
+
+fn Judge.is_too_fast(self, baud: Baud) -> Bool {
+  @transcript.sample_rate < baud * min_samples_per_bit
+}
+
+fn Judge.is_readable(self, message: Message) -> Bool {
+  not (message.kind is :garbled or @is_too_fast(message.baud) or is_noise(message))
+}
+
+fn Judge.note_damage(edit self, message: Message) {
+  start = message.start().latest
+  if message.kind is :garbled or message.sender is :unknown { @doubt(start, :unrecognized) }
+  if @is_too_fast(message.baud) { @doubt(start, :too_few_samples) }
+  for character in message.characters {
+    if damage(character, message) is some(reason) { @doubt(character.start().latest, reason) }
+  }
+
+  if message.is_unfinished() { @doubt(message.last_character().settled(), :unfinished) }
+}
+
+fn Judge.time_characters(edit self, message: Message, message_index: Size) {
+  (baud, sample_rate) = (message.baud, @transcript.sample_rate)
+  for index, character in message.characters {
+    if damage(character, message) is not none { continue }
+    place = Place { position: character.settled(), message: message_index, character: index }
+    for pulse in 1..character.boundaries.size {
+      (from, to) = (character.boundaries[pulse - 1], character.boundaries[pulse])
+      bits = to.position - from.position
+      length = measure.bit_length(from.transition, to.transition, bits, baud, sample_rate)
+      @record(:bit_length, length, Place { ..place, position: from.transition.latest })
+    }
+
+    following = message.characters.get(index + 1) else break
+    next = @end_of_silence(character, following.start())
+    last = character.last_boundary()
+    idle_bits = character_bits - last.position
+    @record(
+      :stop_bit,
+      measure.bit_length(last.transition, next, idle_bits, baud, sample_rate),
+      place,
+    )
+    @record(:pause, measure.silence(character.start(), last, next, sample_rate), place)
+  }
+}
+
+fn Judge.time_wait(edit self, message: Message, index: Size, check: Check) {
+  character = message.last_character()
+  following: read Message? = @transcript.messages.get(index + 1)
+  is_answered = following is some(answer) and message.due.is_met_by(answer)
+  if not is_answered {
+    if message.due.is_waived_by(following?.kind) { return }
+    @doubt(character.settled(), :no_reply)
+    if message.due is :repeat { return }  // It's optional, so it's never overdue.
+  }
+
+  if damage(character, message) is not none or message.is_unfinished() { return }
+
+  is_answer_readable = is_answered and following is some(answer) and @is_readable(answer)
+  if @is_too_fast(message.next_baud) and not is_answer_readable { return }
+
+  wait = measure.silence(
+    character.start(),
+    character.last_boundary(),
+    @end_of_silence(character, following?.start() else @end_of_recording()),
+    @transcript.sample_rate,
+  )
+
+  deadline = Limit { max: @tallies[Int(check)].limit.max }
+  if is_answered or deadline.judge(wait) is :failed {
+    last_index = message.characters.size - 1
+    @record(check, wait, Place {
+      position: character.settled(),
+      message: index,
+      character: last_index,
+    })
+  }
+}
+
+fn Judge.end_of_silence(self, character: Character, next: Transition) -> Transition {
+  ended = @long_glitches.partition_point(glitch => glitch.start < character.settled())
+  glitch = @long_glitches.get(ended) else return next
+  Transition { ..next, earliest: min(next.earliest, glitch.start - 1) }
+}
+
+fn Judge.end_of_recording(self) -> Transition {
+  count = @transcript.sample_count
+  Transition { time: F64(count), earliest: count - 1, latest: count, to: :active }
+}
+
+fn Judge.record(edit self, check: Check, measured: Interval, place: Place) {
+  @tallies[Int(check)].add(measured, place)
+}
+
+fn Judge.doubt(edit self, position: Size, reason: Reason) {
+  @doubts.push(Doubt { position, reason })
+}
