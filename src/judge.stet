@@ -5,6 +5,7 @@ import ./edges { Glitch }
 import ./limits { Interval, Limit, Limits, Verdict }
 import ./measure
 import ./protocol { Due, Message }
+import ./routine { Routine }
 import ./speed { Baud, bit_at }
 import ./spikes { Transition }
 import ./tally { Check, Place, Tally }
@@ -150,26 +151,45 @@ fn Judge.note_damage(edit self, message: Message) {
 // A damaged character isn't timed, since it isn't known how many bits its pulses stand for.
 fn Judge.time_characters(edit self, message: Message, message_index: Size) {
   (baud, sample_rate) = (message.baud, @transcript.sample_rate)
+  var bit_lengths = Routine(), stop_bits = Routine(), pauses = Routine()
   for index, character in message.characters {
     if damage(character, message) is not none { continue }
     place = Place { position: character.settled(), message: message_index, character: index }
     for pulse in 1..character.boundaries.size {
-      (from, to) = (character.boundaries[pulse - 1], character.boundaries[pulse])
-      bits = to.position - from.position
-      length = measure.bit_length(from.transition, to.transition, bits, baud, sample_rate)
-      @record(:bit_length, length, Place { ..place, position: from.transition.latest })
+      (from, to) =
+        (character.boundaries[pulse - 1].transition, character.boundaries[pulse].transition)
+      bits = character.boundaries[pulse].position - character.boundaries[pulse - 1].position
+      bit_lengths.add(
+        edit @tallies[Int(Check.bit_length)],
+        bits,
+        measure.bit_length_count(from, to),
+        () => {
+          (
+            measure.bit_length(from, to, bits, baud, sample_rate),
+            Place { ..place, position: from.latest },
+          )
+        },
+      )
     }
 
     following = message.characters.get(index + 1) else break
     next = @end_of_silence(character, following.start())
-    last = character.last_boundary()
+    (start, last) = (character.start(), character.last_boundary())
     idle_bits = character_bits - last.position
-    @record(
-      :stop_bit,
-      measure.bit_length(last.transition, next, idle_bits, baud, sample_rate),
-      place,
+    stop_bits.add(
+      edit @tallies[Int(Check.stop_bit)],
+      idle_bits,
+      measure.bit_length_count(last.transition, next),
+      () => {
+        (measure.bit_length(last.transition, next, idle_bits, baud, sample_rate), place)
+      },
     )
-    @record(:pause, measure.silence(character.start(), last, next, sample_rate), place)
+    pauses.add(
+      edit @tallies[Int(Check.pause)],
+      last.position,
+      measure.silence_count(start, last, next),
+      () => { (measure.silence(start, last, next, sample_rate), place) },
+    )
   }
 }
 

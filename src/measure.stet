@@ -8,6 +8,24 @@ import ./spikes { Transition }
 const whole_bit = 100_000_000  // 100 percent
 const second = 1_000_000_000
 
+// A measurement before it's scaled and rounded. For a given number of bits, speed and sample rate,
+// a wider count never gives a narrower interval.
+pub data Count { least: Int, most: Int }
+
+pub inline fn bit_length_count(from: Transition, to: Transition) -> Count {
+  Count { least: to.earliest - from.latest, most: to.latest - from.earliest }
+}
+
+pub inline fn silence_count(start: Transition, last: Boundary, next: Transition) -> Count {
+  require 1 <= last.position < character_bits
+
+  (seen, unseen) = (last.position, character_bits - last.position)
+  Count {
+    least: seen * next.earliest + unseen * start.earliest - character_bits * last.transition.latest,
+    most: seen * next.latest + unseen * start.latest - character_bits * last.transition.earliest,
+  }
+}
+
 // The average length of the `bits` between two transitions, as a share of a bit at `baud`.
 pub fn bit_length(
   from: Transition,
@@ -26,11 +44,8 @@ pub fn bit_length(
   }
 
   scale = i128(baud) * whole_bit
-  divide_outward(
-    i128(to.earliest - from.latest) * scale,
-    i128(to.latest - from.earliest) * scale,
-    i128(bits) * sample_rate,
-  )
+  count = bit_length_count(from, to)
+  divide_outward(i128(count.least) * scale, i128(count.most) * scale, i128(bits) * sample_rate)
 }
 
 // The time from the end of a character's stop bit until `next`. That end has no edge, so the bits
@@ -58,11 +73,12 @@ pub fn silence(
     }
   }
 
-  seen = i128(last.position)
-  unseen = character_bits - seen
-  least = seen * next.earliest + unseen * start.earliest - character_bits * last.transition.latest
-  most = seen * next.latest + unseen * start.latest - character_bits * last.transition.earliest
-  divide_outward(max(least, 0) * second, max(most, 0) * second, seen * sample_rate)
+  count = silence_count(start, last, next)
+  divide_outward(
+    i128(max(count.least, 0)) * second,
+    i128(max(count.most, 0)) * second,
+    i128(last.position) * sample_rate,
+  )
 }
 
 spec fn holds(interval: Interval, numerator: Int, denominator: Int) -> Bool {

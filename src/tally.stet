@@ -14,7 +14,11 @@ pub data Place { position: Size, message: Size, character: Size }
 pub data Finding { place: Place, measured: Interval, verdict: Verdict, margin: i128 }
 
 // The worst finding has the lowest rank.
-fn Finding.rank(self) -> (Int, i128) { (-Int(@verdict), @margin) }
+type Rank = (Int, i128)
+
+fn rank(verdict: Verdict, margin: i128) -> Rank { (-Int(verdict), margin) }
+
+fn Finding.rank(self) -> Rank { rank(@verdict, @margin) }
 
 pub type Tally {
   pub readonly check: Check,
@@ -24,6 +28,7 @@ pub type Tally {
   pub readonly failed: Size = 0,
   pub readonly extent: Interval? = none,  // It covers every measurement.
   candidates: List<Finding> = [],         // The worst are among these.
+  cutoff: Rank? = none,                   // `worst_count` candidates have this rank or a lower one.
   worst_count: Size,
 }
 
@@ -45,13 +50,34 @@ pub fn Tally.add(edit self, measured: Interval, place: Place) {
 
   so_far = @extent else measured
   @extent = Interval { low: min(so_far.low, measured.low), high: max(so_far.high, measured.high) }
-  if @limit.margin(measured) is some(margin) { @keep(Finding { place, measured, verdict, margin }) }
+  if @limit.margin(measured) is some(margin) and @is_candidate(rank(verdict, margin)) {
+    @keep(Finding { place, measured, verdict, margin })
+  }
+}
+
+// Whether adding this would only count a pass. If so, that goes for any interval inside it too, and
+// for one that spans two such, whatever else is added later.
+pub fn Tally.is_routine(self, measured: Interval) -> Bool {
+  extent = @extent else return false
+  extent.low <= measured.low
+    and measured.high <= extent.high
+    and @limit.judge(measured) is :passed
+    and not (@limit.margin(measured) is some(margin) and @is_candidate(rank(:passed, margin)))
+}
+
+pub inline fn Tally.add_routine(edit self) { @passed += 1 }
+
+fn Tally.is_candidate(self, found: Rank) -> Bool {
+  @worst_count > 0 and not (@cutoff is some(cutoff) and found >= cutoff)
 }
 
 // Sorting only now and then keeps this quick, however many offenders are asked for.
 fn Tally.keep(edit self, finding: Finding) {
   @candidates.push(finding)
-  if @candidates.size > 2 * @worst_count { @candidates = @worst() }
+  if @candidates.size > 2 * @worst_count {
+    @candidates = @worst()
+    @cutoff = @candidates.last()?.rank()
+  }
 }
 
 // The worst comes first, and of two that are as bad, the earlier.
