@@ -1,4 +1,4 @@
-// The command itself. Only this file and recording.stet read, and only this one prints.
+// The command itself. Only this file, recording.stet and report.stet read or print.
 import cli
 import io
 import json
@@ -8,6 +8,7 @@ import ./edges { Waveform }
 import ./judge
 import ./levels { Thresholds }
 import ./limits { Verdict }
+import ./listing
 import ./recording
 import ./report
 import ./speed { SampleRate }
@@ -52,7 +53,7 @@ fn run(options: Options) -> u8 {
       lab_limits = limits.parse(io.read(judging.limits.path()))
       transcript = decoder.decode(read_waveform(input.path(), options), judging.sample_rate)
       judgment = judge.judge(transcript, lab_limits, judging.worst)
-      io.with_stdout(add => report.write(transcript, judgment, add))
+      report.print(listing.of(transcript), judgment)
       exit_code(judgment.verdict())
     }
     :edges(input) => {

@@ -1,66 +1,59 @@
-// Words the report. It's written a piece at a time, since a noisy recording has a long one.
+// Words the report, and prints it. It's written a piece at a time, since it can be very long.
+import cores
 import io
 import unicode
-import ./characters { Character, average_bit, character_bits }
-import ./decoder { Transcript }
 import ./edges { Edge }
 import ./judge { Judgment }
 import ./limits { Interval, Limit, Verdict }
-import ./protocol { Kind, Message }
-import ./speed { bit_at }
+import ./listing { Listing, add_character, seconds }
 import ./tally { Tally }
 
-const control_names: [Str; 32] = [
-  "NUL", "SOH", "STX", "ETX", "EOT", "ENQ", "ACK", "BEL", "BS", "HT", "LF", "VT", "FF", "CR", "SO",
-  "SI", "DLE", "DC1", "DC2", "DC3", "DC4", "NAK", "SYN", "ETB", "CAN", "EM", "SUB", "ESC", "FS",
-  "GS", "RS", "US",
-]
+const messages_per_page = 8
 
-pub fn write(transcript: Transcript, judgment: Judgment, add: fn([u8]) fails io.Error) {
-  (count, rate) = (transcript.sample_count, transcript.sample_rate)
-  add(
-    "Recording: {count.with_commas()} samples at {rate.with_commas()} a second ({seconds(count, rate)})\n"
-  )
-  write_messages(transcript, add)
-  add("\nMargins\n{margins(judgment.tallies)}")
-  if judgment.tallies.any(tally => not tally.worst().is_empty()) {
-    add("\nWorst offenders\n{offenders(judgment.tallies, transcript)}")
-  }
-
-  add("\nGlitches: {transcript.glitches.size}\n")
-  for glitch in transcript.glitches {
-    width = (glitch.end - glitch.start).with_noun("sample", "samples")
+pub fn print(listing: Listing, judgment: Judgment) {
+  (count, rate) = (listing.sample_count, listing.sample_rate)
+  message_count = listing.messages.entries.size
+  io.with_stdout(add => {
     add(
-      "  {moment(glitch.start, rate)}: {glitch.kind.name} of {width}, {surroundings(glitch.start, transcript)}\n"
+      "Recording: {count.with_commas()} samples at {rate.with_commas()} a second ({seconds(count, rate)})\n"
     )
-  }
+    add("\nMessages: {message_count}\n")
+  })
 
-  write_doubts(judgment, rate, add)
-  add("\nVerdict: {word(judgment.verdict())}\n")
+  print_pages(message_count.ceil_div(messages_per_page), page => {
+    first = page * messages_per_page
+    listing.message_lines(first, min(first + messages_per_page, message_count))
+  })
+
+  io.with_stdout(add => {
+    add("\nMargins\n{margins(judgment.tallies)}")
+    if judgment.tallies.any(tally => not tally.worst().is_empty()) {
+      add("\nWorst offenders\n{offenders(judgment.tallies, listing)}")
+    }
+
+    add("\nGlitches: {listing.glitches.size}\n")
+  })
+
+  print_pages(listing.glitches.page_count(), page => listing.glitch_lines(page))
+  io.with_stdout(add => {
+    write_doubts(judgment, rate, add)
+    add("\nVerdict: {word(judgment.verdict())}\n")
+  })
+}
+
+// Words the pages on every core, and prints them in order.
+fn print_pages(count: Size, word_page: concurrent fn(Size) -> Text) {
+  _ = cores.fold(
+    List.filled_by(count, page => page),
+    :in_order,
+    0,
+    page => word_page(page),
+    (edit _, take lines) => { io.with_stdout(add => add(lines)) },
+  )
 }
 
 pub fn write_edges(edges: [Edge], add: fn([u8]) fails io.Error) {
   for edge in edges { add("{edge.before} {edge.after} {edge.to.name}\n") }
-}
-
-fn write_messages(transcript: Transcript, add: fn([u8]) fails io.Error) {
-  add("\nMessages: {transcript.messages.size}\n")
-  for index, message in transcript.messages {
-    add("  {index + 1}. {seconds(message.start().latest, transcript.sample_rate)}: ")
-    add("{message.kind.title} from {message.sender.name}, {message.baud} baud")
-    if average_bit(message.characters) is some(bit) {
-      add(" (measured {(F64(transcript.sample_rate) / bit).to_fixed(1)})")
-    }
-
-    var begins_line = true
-    for character in message.characters {
-      if begins_line { add("\n       ") }
-      add(glyph(character, message.kind))
-      begins_line = message.kind.has_parity() and protocol.value(character) == '\n'
-    }
-
-    add("\n")
-  }
 }
 
 fn margins(tallies: [Tally]) -> Text {
@@ -88,17 +81,24 @@ fn margins(tallies: [Tally]) -> Text {
   indent(unicode.format_table(rows, [:left, :left, :right, :right, :right, :right, :right]))
 }
 
-fn offenders(tallies: [Tally], transcript: Transcript) -> Text {
+fn offenders(tallies: [Tally], listing: Listing) -> Text {
   var rows: List<List<Text>> = [["check", "measured", "margin", "verdict", "at"]]
   for tally in tallies {
     for finding in tally.worst() {
       place = finding.place
+      var at = "{seconds(place.position, listing.sample_rate)}, "
+      add_character(
+        edit at,
+        place.message,
+        place.character,
+        listing.messages.symbol(place.message, place.character),
+      )
       rows.push([
         tally.check.title,
         "{interval_text(finding.measured)} {tally.check.unit}",
         margin_text(finding.margin, tally.check.unit),
         word(finding.verdict),
-        "{seconds(place.position, transcript.sample_rate)}, {character_text(transcript.messages, place.message, place.character)}",
+        at,
       ])
     }
   }
@@ -115,34 +115,6 @@ fn write_doubts(judgment: Judgment, sample_rate: Int, add: fn([u8]) fails io.Err
   for tally in untried { add("  no {tally.check.title} was measured\n") }
   for doubt in judgment.doubts {
     add("  {moment(doubt.position, sample_rate)}: {doubt.reason.text}\n")
-  }
-}
-
-// Names the character that a sample is in or after.
-fn surroundings(position: Size, transcript: Transcript) -> Text {
-  begun = transcript.messages.partition_point(message => message.start().earliest < position)
-  message = transcript.messages.get(begun - 1) else return "before any message"
-  index = message.characters.partition_point(character => character.start().earliest < position) - 1
-  bit = average_bit(message.characters[index..=index])
-    else bit_at(message.baud, transcript.sample_rate)
-  end = message.characters[index].start().time + F64(character_bits) * bit
-  "{if F64(position) < end { "in" } else { "after" }} {character_text(transcript.messages, begun - 1, index)}"
-}
-
-fn character_text(messages: [Message], message: Size, character: Size) -> Text {
-  shown = glyph(messages[message].characters[character], messages[message].kind)
-  "message {message + 1}, character {character + 1} '{shown}'"
-}
-
-// A frame is shown in hex, and so is a damaged character, as in <?c1>.
-fn glyph(character: Character, kind: Kind) -> Text {
-  if not kind.has_parity() and character.ending is :stopped { return Int(character.raw).hex(2) }
-  byte = protocol.value(character) else return "<?{Int(character.raw).hex(2)}>"
-  match byte {
-    0..=31 => "<{control_names[byte]}>"
-    '<' => "<LT>"
-    127 => "<DEL>"
-    else => "{Char(byte)}"
   }
 }
 
@@ -178,10 +150,6 @@ fn four_places(millionths: i128) -> Text {
   rounded = millionths.floor_div(100)
   sign = if rounded < 0 { "-" } else { "" }
   "{sign}{rounded.abs() / 10_000}.{Int(rounded.abs() % 10_000).zero_pad(4)}"
-}
-
-fn seconds(position: Size, sample_rate: Int) -> Text {
-  "{(F64(position) / F64(sample_rate)).to_fixed(6)} s"
 }
 
 fn moment(position: Size, sample_rate: Int) -> Text {
