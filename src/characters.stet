@@ -1,5 +1,5 @@
 // Reads one character: a start bit, eight bits with the lowest first, and a stop bit.
-import ./spikes { Cursor, Transition }
+import ./spikes { Cursor, Span, Transition }
 
 pub const character_bits = 10
 const stop_position = character_bits - 1
@@ -12,44 +12,46 @@ pub type Ending =
   | no_stop_bit
   | cut_off  // The recording ended first.
 
-pub data Character { raw: u8, boundaries: List<Boundary>, ending: Ending } where boundaries.size > 0
+// Its pulses aren't part of it, so that reading one allocates nothing.
+pub data Character { raw: u8, ending: Ending, start: Transition, last: Boundary, pulse_count: Size }
 
-pub fn Character.start(self) -> Transition { @boundaries[0].transition }
-
-pub fn Character.last_boundary(self) -> Boundary { @boundaries[@boundaries.size - 1] }
+// A light or dark pulse within a character. It begins where the one before it ends.
+pub data Pulse { end: Span, bits: Int }
 
 // The first sample that's certainly after the character's last transition.
-pub fn Character.settled(self) -> Size { @last_boundary().transition.latest }
+pub fn Character.settled(self) -> Size { @last.transition.latest }
 
 pub fn Character.has_even_parity(self) -> Bool { @raw.count_ones() % 2 == 0 }
 
 // The seven bits before the parity bit.
 pub fn Character.ascii(self) -> u8 { @raw & 0x7f }
 
-pub fn Character.is_one_pulse(self) -> Bool { @boundaries.size <= 2 }
+pub fn Character.is_one_pulse(self) -> Bool { @pulse_count <= 1 }
 
 // The average length of a bit in samples, or none if no character is whole.
 pub fn average_bit(characters: [Character]) -> F64? {
   var samples = 0.0, bits = 0
   for character in characters {
     if character.ending is not :stopped { continue }
-    samples += character.last_boundary().transition.time - character.start().time
-    bits += character.last_boundary().position
+    samples += character.last.transition.time - character.start.time
+    bits += character.last.position
   }
 
   if bits == 0 { none } else { samples / F64(bits) }
 }
 
 // Reads the character whose start bit begins at `start`. Each pulse is rounded to whole bits by
-// itself, so a bit of the wrong length doesn't shift those after it.
-pub fn read_character(
+// itself, so a bit of the wrong length doesn't shift those after it. `on_pulse` gets each
+// pulse's end, and its number of bits.
+pub inline fn read_character(
   edit cursor: Cursor,
   start: Transition,
   bit: F64,
   sample_count: Size,
+  on_pulse: fn(Transition, Int),
 ) -> Character {
   var last = Boundary { position: 0, transition: start }
-  var boundaries: List<Boundary> = [last], raw: u8 = 0xff
+  var pulse_count: Size = 0, raw: u8 = 0xff
   loop {
     is_active = last.transition.to is :active
     middle_of_stop = last.transition.time + (F64(stop_position - last.position) + 0.5) * bit
@@ -65,18 +67,21 @@ pub fn read_character(
         :stopped
       }
 
-      return Character { raw, boundaries, ending }
+      return Character { raw, ending, start, last, pulse_count }
     }
 
     bits =
       ((next.time - last.transition.time) / bit).round().to_int() else panic("a bit has a length")
     if is_active {
-      for position in max(last.position, 1)..min(last.position + bits, stop_position) {
-        raw &= ~(u8(1) << (position - 1))
-      }
+      raw &= ~(data_bits_before(last.position + bits) ^ data_bits_before(last.position))
     }
 
     last = Boundary { position: last.position + bits, transition: next }
-    boundaries.push(last)
+    pulse_count += 1
+    on_pulse(next, bits)
   }
+}
+
+inline fn data_bits_before(position: Int) -> u8 {
+  u8(((1 << min(position, stop_position)) - 1) >> 1)
 }

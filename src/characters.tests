@@ -9,7 +9,7 @@ fn read_all(samples: [u8], bit: F64) -> List<Character> {
   waveform = finder.finish()
   var cursor = Cursor(waveform.edges), characters = List<Character>()
   while cursor.transition_before(F64.infinity(), bit) is some(start) {
-    characters.push(read_character(edit cursor, start, bit, samples.size))
+    characters.push(read_character(edit cursor, start, bit, samples.size, (_, _) => {}))
   }
 
   characters

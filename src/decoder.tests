@@ -5,6 +5,7 @@ import ./compared
 import ./edges
 import ./levels { Thresholds }
 import ./plain
+import ./plain_decoder { Transcript }
 import ./sampling { megahertz }
 
 const readout_texts: List<Text> = ["/?!\r\n", "/ABC5Demo\r\n", "\x06050\r\n", Meter {}.block]
@@ -15,7 +16,7 @@ fn Transcript.texts(self) -> List<Text> {
   @messages.map(message => message.characters.map(character => character.ascii()).utf8_lossy())
 }
 
-fn Transcript.speeds(self) -> List<Int> { @messages.map(message => Int(message.baud)) }
+fn Transcript.speeds(self) -> List<Int> { @messages.map(message => Int(message.head.baud)) }
 
 type Permille = Int where -200 <= it <= 200
 
@@ -88,7 +89,7 @@ test "a spike in any bit is reported, and its character still decodes" (
   var light = readout()
   target = transcribe(light).messages[message]
   time =
-    target.characters[0].start().time / 1e6 + (F64(bit) + F64(phase) / 100.0) / F64(target.baud)
+    target.characters[0].start.time / 1e6 + (F64(bit) + F64(phase) / 100.0) / F64(target.head.baud)
   light.flip(time, 3e-6)
 
   transcript = transcribe(light)
@@ -118,7 +119,7 @@ test "a new session is found after a meter stops in the middle of its data" {
   add_readout(edit light, Meter {})
   transcript = transcribe(light)
   expect transcript.texts()[4..] == readout_texts[..]
-  expect transcript.messages[3].is_unfinished()
+  expect transcript.messages[3].head.is_unfinished
 }
 
 test "a wake-up and a lone acknowledgment are messages" {
@@ -135,7 +136,7 @@ test "a wake-up and a lone acknowledgment are messages" {
   }
 
   transcript = transcribe(light)
-  expect transcript.messages.map(message => message.kind)
+  expect transcript.messages.map(message => message.head.kind)
     == [:wake_up, :option_select, :command, :acknowledgment, :request]
   expect transcript.glitches.is_empty()
 }
@@ -166,9 +167,7 @@ test "in any noise, each edge is in a character or in a reported glitch" (
   }
 
   transcript = compared.decode(waveform, each(1, 10_000, megahertz))
-  boundaries = transcript.messages
-    .flat_map(message => message.characters)
-    .flat_map(character => character.boundaries)
+  boundaries = transcript.messages.flat_map(message => message.boundaries.flatten())
   for edge in waveform.edges {
     expect boundaries.any(boundary => boundary.transition.time == edge.middle())
       or transcript.glitches.any(glitch => glitch.start <= edge.after <= glitch.end)

@@ -1,12 +1,12 @@
-// Measures the meter's timing throughout a transcript, and reaches the verdict on the recording.
-import ./characters { Character, character_bits }
-import ./decoder { Transcript }
+// Measures the meter's timing a message at a time, and reaches the verdict on the recording.
+import ./characters { Character, Pulse, character_bits }
+import ./decoder { Passage }
 import ./edges { Glitch }
-import ./limits { Interval, Limit, Limits, Verdict }
+import ./limits { Limit, Limits, Verdict }
 import ./measure
-import ./protocol { Due, Message }
+import ./protocol { Due, Kind, Message }
 import ./routine { Routine }
-import ./speed { Baud, bit_at }
+import ./speed { Baud, SampleRate, bit_at }
 import ./spikes { Transition }
 import ./tally { Check, Place, Tally }
 
@@ -50,35 +50,62 @@ pub fn Judgment.verdict(self) -> Verdict {
   }
 }
 
-type Judge {
-  transcript: read Transcript,
-  long_glitches: List<Glitch>,
+pub type Judge {
+  sample_rate: SampleRate,
   tallies: List<Tally>,
-  doubts: List<Doubt>,
+  long_glitches: List<Size> = [],  // Where each starts.
+  doubts: List<Doubt> = [],        // These leave out the long glitches.
+  has_meter_spoken: Bool = false,
+  message_count: Size = 0,
+  previous: Message? = none,
+  wait_check: Check? = none,  // For the wait after the previous message, if that is to be timed.
 }
 
-pub fn judge(transcript: Transcript, limits: Limits, worst_count: Size) -> Judgment {
-  long_glitches = transcript.glitches.filter(glitch => can_hide_bit(glitch, transcript))
-  var state = Judge {
-    transcript,
+pub fn Judge.new(sample_rate: SampleRate, limits: Limits, worst_count: Size) -> Judge {
+  Judge {
+    sample_rate,
     tallies: Check.all.map(check => Tally(check, limit_for(check, limits), worst_count)),
-    doubts: long_glitches.map(glitch => Doubt { position: glitch.start, reason: :long_glitch }),
-    long_glitches,
   }
+}
 
-  for index, message in transcript.messages {
-    state.note_damage(message)
-    if state.is_too_fast(message.baud) or is_noise(message) { continue }
-    if message.sender is :meter and message.kind is not :garbled {
-      state.time_characters(message, index)
+pub fn Judge.add(edit self, passage: Passage) {
+  message = passage.message
+
+  // A glitch goes by the speed of the message that it's in, or else the one that's expected.
+  inside = passage.glitches.partition_point(glitch => glitch.start <= message.start.earliest)
+  @note_long_glitches(passage.glitches[..inside], @previous?.next_baud else message.baud)
+  @note_long_glitches(passage.glitches[inside..], message.baud)
+
+  is_timed = not (@is_too_fast(message.baud) or is_noise(passage))
+  is_readable = is_timed and message.kind is not :garbled
+  is_answer = @previous is some(previous) and previous.due.is_met_by(message, passage.characters)
+  @time_wait(Sequel { kind: message.kind, start: message.start, is_answer, is_readable })
+
+  @note_damage(passage)
+  if is_readable and message.sender is :meter { @time_characters(passage) }
+  if message.sender is :meter { @has_meter_spoken = true }
+  @message_count += 1
+  (@previous, @wait_check) = (message, if is_timed { check_for(message.due) } else { none })
+}
+
+// `glitches` are those after the last message.
+pub fn Judge.finish(take self, glitches: [Glitch], sample_count: Size) -> Judgment {
+  @note_long_glitches(glitches, @previous?.next_baud else protocol.initial_speed)
+  if @previous is not none {
+    start = Transition {
+      time: F64(sample_count),
+      earliest: sample_count - 1,
+      latest: sample_count,
+      to: :active,
     }
 
-    if check_for(message.due) is some(check) { state.time_wait(message, index, check) }
+    @time_wait(Sequel { kind: none, start, is_answer: false, is_readable: false })
   }
 
-  state.doubts.sort_by_int(doubt => doubt.position)
-  has_meter_spoken = transcript.messages.any(message => message.sender is :meter)
-  Judgment { tallies: state.tallies, doubts: state.doubts, has_meter_spoken }
+  var doubts = @long_glitches.map(position => Doubt { position, reason: :long_glitch })
+  doubts.extend(@doubts)
+  doubts.sort_by_int(doubt => doubt.position)
+  Judgment { tallies: @tallies, doubts, has_meter_spoken: @has_meter_spoken }
 }
 
 fn limit_for(check: Check, limits: Limits) -> Limit {
@@ -97,18 +124,14 @@ table check_for(due: Due) -> Check? {
   :mode_a_data or :mode_d_data      => :pause
 }
 
-// This goes by the speed of the message that the glitch is in, or else the one that's expected.
-fn can_hide_bit(glitch: Glitch, transcript: Transcript) -> Bool {
-  if glitch.kind is :spike { return false }
-  messages = transcript.messages
-  ended = messages.partition_point(message => message.last_character().settled() < glitch.start)
-  baud = if messages.get(ended) is some(message) and message.start().earliest < glitch.start {
-    message.baud
-  } else {
-    messages.get(ended - 1)?.next_baud else messages.first()?.baud else protocol.initial_speed
+// A runt or a flash of half a bit could hide one.
+fn Judge.note_long_glitches(edit self, glitches: [Glitch], baud: Baud) {
+  half_bit = bit_at(baud, @sample_rate) / 2.0
+  for glitch in glitches {
+    if glitch.kind is not :spike and F64(glitch.end - glitch.start) >= half_bit {
+      @long_glitches.push(glitch.start)
+    }
   }
-
-  F64(glitch.end - glitch.start) >= bit_at(baud, transcript.sample_rate) / 2.0
 }
 
 fn damage(character: Character, message: Message) -> Reason? {
@@ -124,125 +147,110 @@ fn damage(character: Character, message: Message) -> Reason? {
 }
 
 // Where so many characters are damaged, the others may have the right parity only by chance.
-fn is_noise(message: Message) -> Bool {
-  damaged = message.characters.count(character => damage(character, message) is not none)
-  damaged * 3 > message.characters.size
+fn is_noise(passage: Passage) -> Bool {
+  damaged = passage.characters.count(character => damage(character, passage.message) is not none)
+  damaged * 3 > passage.characters.size
 }
 
-fn Judge.is_too_fast(self, baud: Baud) -> Bool {
-  @transcript.sample_rate < baud * min_samples_per_bit
-}
+fn Judge.is_too_fast(self, baud: Baud) -> Bool { @sample_rate < baud * min_samples_per_bit }
 
-fn Judge.is_readable(self, message: Message) -> Bool {
-  not (message.kind is :garbled or @is_too_fast(message.baud) or is_noise(message))
-}
-
-fn Judge.note_damage(edit self, message: Message) {
-  start = message.start().latest
+fn Judge.note_damage(edit self, passage: Passage) {
+  message = passage.message
+  start = message.start.latest
   if message.kind is :garbled or message.sender is :unknown { @doubt(start, :unrecognized) }
   if @is_too_fast(message.baud) { @doubt(start, :too_few_samples) }
-  for character in message.characters {
-    if damage(character, message) is some(reason) { @doubt(character.start().latest, reason) }
+  for character in passage.characters {
+    if damage(character, message) is some(reason) { @doubt(character.start.latest, reason) }
   }
 
-  if message.is_unfinished() { @doubt(message.last_character().settled(), :unfinished) }
+  if message.is_unfinished { @doubt(message.last_character.settled(), :unfinished) }
 }
 
 // A damaged character isn't timed, since it isn't known how many bits its pulses stand for.
-fn Judge.time_characters(edit self, message: Message, message_index: Size) {
-  (baud, sample_rate) = (message.baud, @transcript.sample_rate)
+fn Judge.time_characters(edit self, passage: Passage) {
+  (baud, sample_rate) = (passage.message.baud, @sample_rate)
   var bit_lengths = Routine(), stop_bits = Routine(), pauses = Routine()
-  for index, character in message.characters {
-    if damage(character, message) is not none { continue }
-    place = Place { position: character.settled(), message: message_index, character: index }
-    for pulse in 1..character.boundaries.size {
-      (from, to) =
-        (character.boundaries[pulse - 1].transition, character.boundaries[pulse].transition)
-      bits = character.boundaries[pulse].position - character.boundaries[pulse - 1].position
-      bit_lengths.add(
-        edit @tallies[Int(Check.bit_length)],
-        bits,
-        measure.bit_length_count(from, to),
-        () => {
-          (
-            measure.bit_length(from, to, bits, baud, sample_rate),
-            Place { ..place, position: from.latest },
-          )
-        },
-      )
+  var later_pulses = passage.pulses
+  for index, character in passage.characters {
+    pulses = later_pulses[..character.pulse_count]
+    later_pulses = later_pulses[character.pulse_count..]
+    if damage(character, passage.message) is not none { continue }
+
+    place = Place { position: character.settled(), message: @message_count, character: index }
+    var from = character.start.span()
+    for Pulse { end, bits } in pulses {
+      count = measure.bit_length_count(from, end)
+      bit_lengths.add(edit @tallies[Int(Check.bit_length)], bits, count, () => {
+        (
+          measure.bit_length(from, end, bits, baud, sample_rate),
+          Place { ..place, position: from.latest },
+        )
+      })
+
+      from = end
     }
 
-    following = message.characters.get(index + 1) else break
-    next = @end_of_silence(character, following.start())
-    (start, last) = (character.start(), character.last_boundary())
-    idle_bits = character_bits - last.position
-    stop_bits.add(
-      edit @tallies[Int(Check.stop_bit)],
-      idle_bits,
-      measure.bit_length_count(last.transition, next),
-      () => {
-        (measure.bit_length(last.transition, next, idle_bits, baud, sample_rate), place)
-      },
-    )
-    pauses.add(
-      edit @tallies[Int(Check.pause)],
-      last.position,
-      measure.silence_count(start, last, next),
-      () => { (measure.silence(start, last, next, sample_rate), place) },
-    )
+    following = passage.characters.get(index + 1) else break
+    next = @end_of_silence(character, following.start)
+    idle_bits = character_bits - character.last.position
+    stop_count = measure.bit_length_count(from, next.span())
+    stop_bits.add(edit @tallies[Int(Check.stop_bit)], idle_bits, stop_count, () => {
+      (measure.bit_length(from, next.span(), idle_bits, baud, sample_rate), place)
+    })
+
+    pause_count = measure.silence_count(character.start, character.last, next)
+    pauses.add(edit @tallies[Int(Check.pause)], character.last.position, pause_count, () => {
+      (measure.silence(character.start, character.last, next, sample_rate), place)
+    })
   }
 }
 
-// Times the silence between a message and what's due from the meter after it.
-fn Judge.time_wait(edit self, message: Message, index: Size, check: Check) {
-  character = message.last_character()
-  following: read Message? = @transcript.messages.get(index + 1)
-  is_answered = following is some(answer) and message.due.is_met_by(answer)
-  if not is_answered {
-    if message.due.is_waived_by(following?.kind) { return }
+// What comes after a message: another one or, if there's no `kind`, the end of the recording.
+data Sequel {
+  kind: Kind?,
+  start: Transition,
+  is_answer: Bool,  // It's what was due.
+  is_readable: Bool,
+}
+
+// Times the silence between the previous message and what's due from the meter after it.
+fn Judge.time_wait(edit self, sequel: Sequel) {
+  (some(message), some(check)) = (@previous, @wait_check) else return
+  character = message.last_character
+  if not sequel.is_answer {
+    if message.due.is_waived_by(sequel.kind) { return }
     @doubt(character.settled(), :no_reply)
     if message.due is :repeat { return }  // It's optional, so it's never overdue.
   }
 
-  if damage(character, message) is not none or message.is_unfinished() { return }
+  if damage(character, message) is not none or message.is_unfinished { return }
 
   // An answer that's too fast to sample may have gone unseen, unless a slower one was read.
-  is_answer_readable = is_answered and following is some(answer) and @is_readable(answer)
-  if @is_too_fast(message.next_baud) and not is_answer_readable { return }
+  if @is_too_fast(message.next_baud) and not (sequel.is_answer and sequel.is_readable) { return }
 
   wait = measure.silence(
-    character.start(),
-    character.last_boundary(),
-    @end_of_silence(character, following?.start() else @end_of_recording()),
-    @transcript.sample_rate,
+    character.start,
+    character.last,
+    @end_of_silence(character, sequel.start),
+    @sample_rate,
   )
 
   // With no answer, the silence can only show that one is overdue.
   deadline = Limit { max: @tallies[Int(check)].limit.max }
-  if is_answered or deadline.judge(wait) is :failed {
-    last_index = message.characters.size - 1
-    @record(check, wait, Place {
+  if sequel.is_answer or deadline.judge(wait) is :failed {
+    @tallies[Int(check)].add(wait, Place {
       position: character.settled(),
-      message: index,
-      character: last_index,
+      message: @message_count - 1,
+      character: message.character_count - 1,
     })
   }
 }
 
 // A long glitch between `character` and `next` may be a dim character, which would end the silence.
-fn Judge.end_of_silence(self, character: Character, next: Transition) -> Transition {
-  ended = @long_glitches.partition_point(glitch => glitch.start < character.settled())
-  glitch = @long_glitches.get(ended) else return next
-  Transition { ..next, earliest: min(next.earliest, glitch.start - 1) }
-}
-
-fn Judge.end_of_recording(self) -> Transition {
-  count = @transcript.sample_count
-  Transition { time: F64(count), earliest: count - 1, latest: count, to: :active }
-}
-
-fn Judge.record(edit self, check: Check, measured: Interval, place: Place) {
-  @tallies[Int(check)].add(measured, place)
+inline fn Judge.end_of_silence(self, character: Character, next: Transition) -> Transition {
+  if not (@long_glitches.last() is some(latest) and latest >= character.settled()) { return next }
+  start = @long_glitches[@long_glitches.partition_point(start => start < character.settled())]
+  Transition { ..next, earliest: min(next.earliest, start - 1) }
 }
 
 fn Judge.doubt(edit self, position: Size, reason: Reason) {

@@ -368,7 +368,7 @@ test "a mode E meter is judged on its own frames, with or without the repeat" (
     }
   }
 
-  expect decode(sampling.waveform(light), megahertz).messages.map(message => message.sender)
+  expect decode(sampling.waveform(light), megahertz).messages.map(message => message.head.sender)
     == senders
 
   judgment = judge_light(light)

@@ -1,6 +1,5 @@
 // Words the report's two long lists: the messages and the glitches. Each function writes a run of
 // lines that doesn't depend on any other, so that several cores can share the work.
-import ./decoder { Transcript }
 import ./edges { Glitch }
 import ./glitch_log { GlitchLog }
 import ./message_log { Locator, MessageLog, Symbol, first_binary, first_damaged, symbol_count }
@@ -20,17 +19,6 @@ pub data Listing {
   sample_count: Size = 0,
   messages: MessageLog = MessageLog(),
   glitches: GlitchLog = GlitchLog(),
-}
-
-pub fn of(transcript: Transcript) -> Listing {
-  var listing = Listing {
-    sample_rate: transcript.sample_rate,
-    sample_count: transcript.sample_count,
-  }
-
-  for message in transcript.messages { listing.messages.add(message, transcript.sample_rate) }
-  listing.glitches.add(transcript.glitches)
-  listing
 }
 
 pub fn Listing.message_lines(self, first: Size, end: Size) -> Text {

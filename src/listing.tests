@@ -1,14 +1,17 @@
 import /demo/light { Light }
 import /demo/readout { Meter, readout }
+import ./analysis { Analysis }
 import ./compared
 import ./edges { Waveform }
+import ./limits { Limit, Limits }
 import ./messy
 import ./plain_listing
 import ./sampling { megahertz }
 
 fn expect_plain_lines(waveform: Waveform, sample_rate: SampleRate) -> Listing {
   transcript = compared.decode(waveform, sample_rate)
-  listing = of(transcript)
+  no_limits = Limits { bit_length_percent: Limit {}, pause_ms: Limit {}, reply_delay_ms: Limit {} }
+  (listing, _) = Analysis(sample_rate, no_limits, 0).finish(waveform)
   expect listing.message_lines(0, transcript.messages.size)
     == plain_listing.message_lines(transcript)
   pages = List.filled_by(listing.glitches.page_count(), page => listing.glitch_lines(page))

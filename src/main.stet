@@ -3,12 +3,10 @@ import cli
 import io
 import json
 import system
-import ./decoder
+import ./analysis { Analysis }
 import ./edges { Waveform }
-import ./judge
 import ./levels { Thresholds }
 import ./limits { Verdict }
-import ./listing
 import ./recording
 import ./report
 import ./speed { SampleRate }
@@ -51,9 +49,9 @@ fn run(options: Options) -> u8 {
   match options.command {
     :judge(input, judging) => {
       lab_limits = limits.parse(io.read(judging.limits.path()))
-      transcript = decoder.decode(read_waveform(input.path(), options), judging.sample_rate)
-      judgment = judge.judge(transcript, lab_limits, judging.worst)
-      report.print(listing.of(transcript), judgment)
+      analysis = Analysis(judging.sample_rate, lab_limits, judging.worst)
+      (listing, judgment) = analysis.finish(read_waveform(input.path(), options))
+      report.print(listing, judgment)
       exit_code(judgment.verdict())
     }
     :edges(input) => {

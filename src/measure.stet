@@ -3,7 +3,7 @@
 import ./characters { Boundary, character_bits }
 import ./limits { Interval }
 import ./speed { Baud, SampleRate }
-import ./spikes { Transition }
+import ./spikes { Span, Transition }
 
 const whole_bit = 100_000_000  // 100 percent
 const second = 1_000_000_000
@@ -12,7 +12,7 @@ const second = 1_000_000_000
 // a wider count never gives a narrower interval.
 pub data Count { least: Int, most: Int }
 
-pub inline fn bit_length_count(from: Transition, to: Transition) -> Count {
+pub inline fn bit_length_count(from: Span, to: Span) -> Count {
   Count { least: to.earliest - from.latest, most: to.latest - from.earliest }
 }
 
@@ -28,8 +28,8 @@ pub inline fn silence_count(start: Transition, last: Boundary, next: Transition)
 
 // The average length of the `bits` between two transitions, as a share of a bit at `baud`.
 pub fn bit_length(
-  from: Transition,
-  to: Transition,
+  from: Span,
+  to: Span,
   bits: Int,
   baud: Baud,
   sample_rate: SampleRate,

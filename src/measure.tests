@@ -3,14 +3,14 @@ fn between(earliest: Size, latest: Size) -> Transition {
 }
 
 test "two sharp edges leave a sample of doubt each way, which the bits share" {
-  expect bit_length(between(9, 10), between(109, 110), 1, 1000, 100_000)
+  expect bit_length(between(9, 10).span(), between(109, 110).span(), 1, 1000, 100_000)
     == Interval { low: 99_000_000, high: 101_000_000 }
-  expect bit_length(between(9, 10), between(309, 310), 3, 1000, 100_000)
+  expect bit_length(between(9, 10).span(), between(309, 310).span(), 3, 1000, 100_000)
     == Interval { low: 99_666_666, high: 100_333_334 }
 }
 
 test "a slow edge adds its uncertain samples" {
-  expect bit_length(between(9, 15), between(109, 110), 1, 1000, 100_000)
+  expect bit_length(between(9, 15).span(), between(109, 110).span(), 1, 1000, 100_000)
     == Interval { low: 94_000_000, high: 101_000_000 }
 }
 
@@ -24,6 +24,6 @@ test "a silence begins where the sender's own stop bit ends" {
 test "the longest recording doesn't overflow at any sample rate" {
   (first, far) = (between(0, 1), between((1 << 56) - 1, 1 << 56))
   rate = each(1, Int.max_value())
-  expect bit_length(first, far, 1, 115_200, rate).low > 0
+  expect bit_length(first.span(), far.span(), 1, 115_200, rate).low > 0
   expect silence(first, Boundary { position: 9, transition: between(9, 10) }, far, rate).low > 0
 }

@@ -40,8 +40,13 @@ pub type MessageLog {
 
 pub fn MessageLog.new() -> MessageLog { MessageLog {} }
 
-pub fn MessageLog.add(edit self, message: Message, sample_rate: SampleRate) {
-  (start, characters, first) = (message.start(), message.characters, @last.index + 1)
+pub fn MessageLog.add(
+  edit self,
+  message: Message,
+  characters: [Character],
+  sample_rate: SampleRate,
+) {
+  (start, first) = (message.start, @last.index + 1)
   if @entries.last() is some(previous) and start.earliest < previous.earliest {
     @is_ordered = false
   }
@@ -60,11 +65,11 @@ pub fn MessageLog.add(edit self, message: Message, sample_rate: SampleRate) {
   nominal_bit = bit_at(message.baud, sample_rate)
   for index, character in characters {
     bit = average_bit(characters[index..=index]) else nominal_bit
-    end = (character.start().time + F64(character_bits) * bit).ceil().to_int()
+    end = (character.start.time + F64(character_bits) * bit).ceil().to_int()
       else panic("a bit has a length")
     @pack(Unpacked {
       symbol: symbol_of(character, message.kind),
-      earliest: character.start().earliest,
+      earliest: character.start.earliest,
       end,
     })
   }

@@ -61,7 +61,7 @@ pub fn read_character(
   start: Transition,
   bit: F64,
   sample_count: Size,
-) -> Character {
+) -> (Character, List<Boundary>) {
   var last = Boundary { position: 0, transition: start }
   var boundaries: List<Boundary> = [last], raw: u8 = 0xff
   loop {
@@ -78,7 +78,7 @@ pub fn read_character(
         :stopped
       }
 
-      return Character { raw, boundaries, ending }
+      return (Character { raw, ending, start, last, pulse_count: boundaries.size - 1 }, boundaries)
     }
 
     bits =

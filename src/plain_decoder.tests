@@ -1,13 +1,26 @@
 // The plain decoder, which sees the whole waveform at once and keeps all that it reads.
 // decoder.stet has to agree with it, and its comments explain the rules.
-import ./characters { Character, character_bits }
-import ./decoder { Transcript }
+import ./characters { Boundary, Character, character_bits }
 import ./edges { Glitch, Waveform }
 import ./plain_characters { Cursor, read_character }
-import ./protocol { Message, Session }
+import ./protocol { Session }
 import ./speed { Estimator, SampleRate, bit_at, shortest_turnaround }
 
 const speed_change = 1.25
+
+pub data Message {
+  head: protocol.Message,
+  characters: List<Character>,
+  boundaries: List<List<Boundary>>,  // Those of each character.
+}
+
+// Both lists are in order of time.
+pub data Transcript {
+  sample_rate: SampleRate,
+  sample_count: Size,
+  messages: List<Message>,
+  glitches: List<Glitch>,
+}
 
 type Decoder {
   sample_rate: SampleRate,
@@ -16,6 +29,7 @@ type Decoder {
   bit: F64,  // The length of a bit, in samples.
   session: Session = Session(),
   open: List<Character> = [],  // The message that's being read.
+  open_boundaries: List<List<Boundary>> = [],
   messages: List<Message> = [],
   flashes: List<Glitch> = [],
 }
@@ -80,14 +94,15 @@ fn Decoder.read_next(edit self) {
     return
   }
 
-  character = read_character(edit @cursor, start, @bit, @sample_count)
+  (character, boundaries) = read_character(edit @cursor, start, @bit, @sample_count)
   if not @open.is_empty() and @gives_way_to(character) { @close_message() }
   @open.push(character)
+  @open_boundaries.push(boundaries)
   if @session.kind_of(@open).is_finished(@open) { @close_message() }
 }
 
 fn Decoder.gives_way_to(self, next: Character) -> Bool {
-  silence = @silence_before(next.start().time)
+  silence = @silence_before(next.start.time)
   if @is_stray() and (silence >= shortest_turnaround or protocol.can_begin_message(next)) {
     return true
   }
@@ -99,11 +114,11 @@ fn Decoder.is_stray(self) -> Bool { @open is [only] and only.is_one_pulse() }
 
 fn Decoder.silence_before(self, time: F64) -> F64 {
   last = @open.last() else panic("a message is open")
-  (time - last.start().time - F64(character_bits) * @bit) / F64(@sample_rate)
+  (time - last.start.time - F64(character_bits) * @bit) / F64(@sample_rate)
 }
 
 fn Decoder.close_message(edit self) {
-  closed = replace(edit @open, [])
+  (closed, boundaries) = (@open.take(), @open_boundaries.take())
   is_wake_up = closed.size > 1 and @session.kind_of(closed) is :wake_up
   if closed.all(character => character.is_one_pulse()) and not is_wake_up {
     for pulse in closed { @flashes.push(@flash(pulse)) }
@@ -111,11 +126,12 @@ fn Decoder.close_message(edit self) {
   }
 
   measured_baud = F64(@sample_rate) / (characters.average_bit(closed) else @bit)
-  @messages.push(@session.add(closed, measured_baud))
+  head = @session.add(closed, measured_baud)
+  @messages.push(Message { head, characters: closed, boundaries })
 }
 
 fn Decoder.flash(self, pulse: Character) -> Glitch {
-  last = pulse.last_boundary().transition
+  last = pulse.last.transition
   end = if last.to is :idle { last.latest } else { @sample_count }
-  Glitch { kind: :flash, start: pulse.start().earliest + 1, end }
+  Glitch { kind: :flash, start: pulse.start.earliest + 1, end }
 }

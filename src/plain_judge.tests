@@ -1,12 +1,12 @@
 // The plain judge, which sees the whole transcript and works out every measurement in full.
 // judge.stet has to agree with it, and its comments explain the rules.
 import ./characters { Character, character_bits }
-import ./decoder { Transcript }
 import ./edges { Glitch }
 import ./judge { Doubt, Judgment, Reason }
 import ./limits { Interval, Limit, Limits }
 import ./measure
-import ./protocol { Due, Message }
+import ./plain_decoder { Message, Transcript }
+import ./protocol { Due }
 import ./speed { Baud, bit_at }
 import ./spikes { Transition }
 import ./tally { Check, Place, Tally }
@@ -31,16 +31,16 @@ pub fn judge(transcript: Transcript, limits: Limits, worst_count: Size) -> Judgm
 
   for index, message in transcript.messages {
     state.note_damage(message)
-    if state.is_too_fast(message.baud) or is_noise(message) { continue }
-    if message.sender is :meter and message.kind is not :garbled {
+    if state.is_too_fast(message.head.baud) or is_noise(message) { continue }
+    if message.head.sender is :meter and message.head.kind is not :garbled {
       state.time_characters(message, index)
     }
 
-    if check_for(message.due) is some(check) { state.time_wait(message, index, check) }
+    if check_for(message.head.due) is some(check) { state.time_wait(message, index, check) }
   }
 
   state.doubts.sort_by_int(doubt => doubt.position)
-  has_meter_spoken = transcript.messages.any(message => message.sender is :meter)
+  has_meter_spoken = transcript.messages.any(message => message.head.sender is :meter)
   Judgment { tallies: state.tallies, doubts: state.doubts, has_meter_spoken }
 }
 
@@ -62,11 +62,13 @@ table check_for(due: Due) -> Check? {
 fn can_hide_bit(glitch: Glitch, transcript: Transcript) -> Bool {
   if glitch.kind is :spike { return false }
   messages = transcript.messages
-  ended = messages.partition_point(message => message.last_character().settled() < glitch.start)
-  baud = if messages.get(ended) is some(message) and message.start().earliest < glitch.start {
-    message.baud
+  ended = messages.partition_point(message => message.head.last_character.settled() < glitch.start)
+  baud = if messages.get(ended) is some(message) and message.head.start.earliest < glitch.start {
+    message.head.baud
   } else {
-    messages.get(ended - 1)?.next_baud else messages.first()?.baud else protocol.initial_speed
+    messages.get(ended - 1)?.head.next_baud
+      else messages.first()?.head.baud
+      else protocol.initial_speed
   }
 
   F64(glitch.end - glitch.start) >= bit_at(baud, transcript.sample_rate) / 2.0
@@ -76,7 +78,7 @@ fn damage(character: Character, message: Message) -> Reason? {
   match character.ending {
     :no_stop_bit => :no_stop_bit
     :cut_off => :cut_off
-    :stopped => if character.has_even_parity() or not message.kind.has_parity() {
+    :stopped => if character.has_even_parity() or not message.head.kind.has_parity() {
       none
     } else {
       :wrong_parity
@@ -94,64 +96,69 @@ fn Judge.is_too_fast(self, baud: Baud) -> Bool {
 }
 
 fn Judge.is_readable(self, message: Message) -> Bool {
-  not (message.kind is :garbled or @is_too_fast(message.baud) or is_noise(message))
+  not (message.head.kind is :garbled or @is_too_fast(message.head.baud) or is_noise(message))
 }
 
 fn Judge.note_damage(edit self, message: Message) {
-  start = message.start().latest
-  if message.kind is :garbled or message.sender is :unknown { @doubt(start, :unrecognized) }
-  if @is_too_fast(message.baud) { @doubt(start, :too_few_samples) }
-  for character in message.characters {
-    if damage(character, message) is some(reason) { @doubt(character.start().latest, reason) }
+  start = message.head.start.latest
+  if message.head.kind is :garbled or message.head.sender is :unknown {
+    @doubt(start, :unrecognized)
   }
 
-  if message.is_unfinished() { @doubt(message.last_character().settled(), :unfinished) }
+  if @is_too_fast(message.head.baud) { @doubt(start, :too_few_samples) }
+  for character in message.characters {
+    if damage(character, message) is some(reason) { @doubt(character.start.latest, reason) }
+  }
+
+  if message.head.is_unfinished { @doubt(message.head.last_character.settled(), :unfinished) }
 }
 
 fn Judge.time_characters(edit self, message: Message, message_index: Size) {
-  (baud, sample_rate) = (message.baud, @transcript.sample_rate)
+  (baud, sample_rate) = (message.head.baud, @transcript.sample_rate)
   for index, character in message.characters {
     if damage(character, message) is not none { continue }
     place = Place { position: character.settled(), message: message_index, character: index }
-    for pulse in 1..character.boundaries.size {
-      (from, to) = (character.boundaries[pulse - 1], character.boundaries[pulse])
+    for pulse in 1..message.boundaries[index].size {
+      (from, to) = (message.boundaries[index][pulse - 1], message.boundaries[index][pulse])
       bits = to.position - from.position
-      length = measure.bit_length(from.transition, to.transition, bits, baud, sample_rate)
+      length =
+        measure.bit_length(from.transition.span(), to.transition.span(), bits, baud, sample_rate)
       @record(:bit_length, length, Place { ..place, position: from.transition.latest })
     }
 
     following = message.characters.get(index + 1) else break
-    next = @end_of_silence(character, following.start())
-    last = character.last_boundary()
+    next = @end_of_silence(character, following.start)
+    last = character.last
     idle_bits = character_bits - last.position
     @record(
       :stop_bit,
-      measure.bit_length(last.transition, next, idle_bits, baud, sample_rate),
+      measure.bit_length(last.transition.span(), next.span(), idle_bits, baud, sample_rate),
       place,
     )
-    @record(:pause, measure.silence(character.start(), last, next, sample_rate), place)
+    @record(:pause, measure.silence(character.start, last, next, sample_rate), place)
   }
 }
 
 fn Judge.time_wait(edit self, message: Message, index: Size, check: Check) {
-  character = message.last_character()
+  character = message.head.last_character
   following: read Message? = @transcript.messages.get(index + 1)
-  is_answered = following is some(answer) and message.due.is_met_by(answer)
+  is_answered =
+    following is some(answer) and message.head.due.is_met_by(answer.head, answer.characters)
   if not is_answered {
-    if message.due.is_waived_by(following?.kind) { return }
+    if message.head.due.is_waived_by(following?.head.kind) { return }
     @doubt(character.settled(), :no_reply)
-    if message.due is :repeat { return }  // It's optional, so it's never overdue.
+    if message.head.due is :repeat { return }  // It's optional, so it's never overdue.
   }
 
-  if damage(character, message) is not none or message.is_unfinished() { return }
+  if damage(character, message) is not none or message.head.is_unfinished { return }
 
   is_answer_readable = is_answered and following is some(answer) and @is_readable(answer)
-  if @is_too_fast(message.next_baud) and not is_answer_readable { return }
+  if @is_too_fast(message.head.next_baud) and not is_answer_readable { return }
 
   wait = measure.silence(
-    character.start(),
-    character.last_boundary(),
-    @end_of_silence(character, following?.start() else @end_of_recording()),
+    character.start,
+    character.last,
+    @end_of_silence(character, following?.head.start else @end_of_recording()),
     @transcript.sample_rate,
   )
 

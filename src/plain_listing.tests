@@ -1,7 +1,7 @@
 // The plain wording of the messages and the glitches, which listing.stet has to agree with.
 import ./characters { Character, average_bit, character_bits }
-import ./decoder { Transcript }
-import ./protocol { Kind, Message }
+import ./plain_decoder { Message, Transcript }
+import ./protocol { Kind }
 import ./speed { bit_at }
 
 const control_names: [Str; 32] = [
@@ -13,8 +13,8 @@ const control_names: [Str; 32] = [
 pub fn message_lines(transcript: Transcript) -> Text {
   var lines = ""
   for index, message in transcript.messages {
-    lines.add("  {index + 1}. {seconds(message.start().latest, transcript.sample_rate)}: ")
-    lines.add("{message.kind.title} from {message.sender.name}, {message.baud} baud")
+    lines.add("  {index + 1}. {seconds(message.head.start.latest, transcript.sample_rate)}: ")
+    lines.add("{message.head.kind.title} from {message.head.sender.name}, {message.head.baud} baud")
     if average_bit(message.characters) is some(bit) {
       lines.add(" (measured {(F64(transcript.sample_rate) / bit).to_fixed(1)})")
     }
@@ -22,8 +22,8 @@ pub fn message_lines(transcript: Transcript) -> Text {
     var begins_line = true
     for character in message.characters {
       if begins_line { lines.add("\n       ") }
-      lines.add(glyph(character, message.kind))
-      begins_line = message.kind.has_parity() and protocol.value(character) == '\n'
+      lines.add(glyph(character, message.head.kind))
+      begins_line = message.head.kind.has_parity() and protocol.value(character) == '\n'
     }
 
     lines.add("\n")
@@ -46,17 +46,17 @@ pub fn glitch_lines(transcript: Transcript) -> Text {
 }
 
 fn surroundings(position: Size, transcript: Transcript) -> Text {
-  begun = transcript.messages.partition_point(message => message.start().earliest < position)
+  begun = transcript.messages.partition_point(message => message.head.start.earliest < position)
   message = transcript.messages.get(begun - 1) else return "before any message"
-  index = message.characters.partition_point(character => character.start().earliest < position) - 1
+  index = message.characters.partition_point(character => character.start.earliest < position) - 1
   bit = average_bit(message.characters[index..=index])
-    else bit_at(message.baud, transcript.sample_rate)
-  end = message.characters[index].start().time + F64(character_bits) * bit
+    else bit_at(message.head.baud, transcript.sample_rate)
+  end = message.characters[index].start.time + F64(character_bits) * bit
   "{if F64(position) < end { "in" } else { "after" }} {character_text(transcript.messages, begun - 1, index)}"
 }
 
 pub fn character_text(messages: [Message], message: Size, character: Size) -> Text {
-  shown = glyph(messages[message].characters[character], messages[message].kind)
+  shown = glyph(messages[message].characters[character], messages[message].head.kind)
   "message {message + 1}, character {character + 1} '{shown}'"
 }
 

@@ -50,22 +50,22 @@ pub data Message {
   kind: Kind,
   sender: Sender,
   baud: Baud,  // The speed that it should have had.
-  characters: List<Character>,
-  has_restart: Bool,  // It's data that broke off, and ran into the next session.
+  start: Transition,
+  last_character: Character,
+  character_count: Size,
+  // It has no ending, or it's data that broke off and ran into the next session.
+  is_unfinished: Bool,
   due: Due,
   next_baud: Baud,  // The fastest speed that's expected after it.
-} where characters.size > 0
+} where character_count > 0
 
-pub fn Message.start(self) -> Transition { @characters[0].start() }
-
-pub fn Message.last_character(self) -> read Character { @characters[@characters.size - 1] }
-
-pub fn Due.is_met_by(self, next: Message) -> Bool {
+// `characters` are those of `next`.
+pub fn Due.is_met_by(self, next: Message, characters: [Character]) -> Bool {
   match self {
     :nothing => false
     :reply | :repeat => next.sender is :meter
     :mode_a_data | :mode_b_data => next.kind.is_data()
-    :mode_d_data => has_at(next.characters, 0, "\r\n")
+    :mode_d_data => has_at(characters, 0, "\r\n")
   }
 }
 
@@ -121,10 +121,6 @@ fn is_block_end(byte: u8?) -> Bool { byte == etx or byte == eot }
 fn frame_size(frame: [Character]) -> Int? {
   [_, high, low, ..] = frame else return none
   Int(high.raw & 7) * 256 + low.raw + 2
-}
-
-pub fn Message.is_unfinished(self) -> Bool {
-  @has_restart or not (@kind is :wake_up | :garbled or @kind.is_finished(@characters))
 }
 
 pub fn can_begin_message(character: Character) -> Bool {
@@ -190,7 +186,7 @@ pub fn Session.kind_of(self, characters: [Character]) -> Kind {
 }
 
 // Makes a message of these characters, and notes what it announces.
-pub fn Session.add(edit self, take characters: List<Character>, measured_baud: F64) -> Message {
+pub fn Session.add(edit self, characters: [Character], measured_baud: F64) -> Message {
   require characters.size > 0
 
   // The sender's own speed never replaces the agreed one as the standard that it's held to.
@@ -203,7 +199,8 @@ pub fn Session.add(edit self, take characters: List<Character>, measured_baud: F
   baud = speed.nearest(if is_opening { standard_speeds } else { @speeds }, measured_baud)
   sender = @sender_of(kind, characters)
   due = @due_after(kind, sender, characters)
-  has_restart = kind.is_data() and @restarts_within(characters)
+  has_ending = kind is :wake_up | :garbled or kind.is_finished(characters)
+  is_unfinished = not has_ending or (kind.is_data() and @restarts_within(characters))
 
   if @begins_again(kind) { (@opening_speed, @is_binary) = (baud, false) }
   @speeds = speeds_after(kind, characters, baud, @speeds)
@@ -218,7 +215,17 @@ pub fn Session.add(edit self, take characters: List<Character>, measured_baud: F
 
   if kind is :frame { @last_frame = raw_bytes(characters) }
   @is_more_data_due = value_at(characters, characters.size - 2) == eot
-  Message { kind, sender, baud, characters, has_restart, due, next_baud: @speeds.max() else baud }
+  Message {
+    kind,
+    sender,
+    baud,
+    start: characters[0].start,
+    last_character: characters[characters.size - 1],
+    character_count: characters.size,
+    is_unfinished,
+    due,
+    next_baud: @speeds.max() else baud,
+  }
 }
 
 fn Session.begins_again(self, kind: Kind) -> Bool {

@@ -5,8 +5,10 @@ fn spelled(text: [u8]) -> List<Character> {
   transition = Transition { time: 0.5, earliest: 0, latest: 1, to: :active }
   text.map(byte => Character {
     raw: if (byte.count_ones() % 2 == 1) != (byte == '#') { byte | 0x80 } else { byte },
-    boundaries: [Boundary { position: 0, transition }],
     ending: :stopped,
+    start: transition,
+    last: Boundary { position: 0, transition },
+    pulse_count: 0,
   })
 }
 
@@ -58,7 +60,7 @@ test "knows who sends each message in programming mode, and which need a reply" 
     message = session.add(spelled(text), 300.0)
     expect (message.sender, message.due) == (sender, if wants_reply { Due.reply } else { :nothing })
     for size in 1..=text.size {
-      expect message.kind.is_finished(message.characters[..size]) == (size == text.size)
+      expect message.kind.is_finished(spelled(text)[..size]) == (size == text.size)
     }
   }
 }

@@ -31,6 +31,8 @@ pub fn nearest(speeds: [Baud], measured: F64) -> Baud {
 
 pub data Estimator { sample_rate: SampleRate, sample_count: Size, has_parity: Bool = true }
 
+data TimedPulse { end: F64, bits: Int }
+
 // What one bit length made of the edges.
 data Trial {
   clean: List<Character> = [],
@@ -78,7 +80,7 @@ fn Estimator.guesses(self, edges: [Edge]) -> List<F64> {
 fn Estimator.try_bit(self, edges: [Edge], bit: F64) -> Trial {
   if edges.first()?.to != :active { return Trial {} }
 
-  var cursor = Cursor(edges), trial = Trial {}
+  var cursor = Cursor(edges), trial = Trial {}, pulses = List<TimedPulse>()
   var last_time = cursor.next_time(), is_past_gap = false
   for count in 1..=trial_characters {
     // No spike may come first, or a slow trial would pass over a whole fast message.
@@ -90,16 +92,20 @@ fn Estimator.try_bit(self, edges: [Edge], bit: F64) -> Trial {
 
     start = next else break
     if (start.time - last_time) / F64(@sample_rate) >= shortest_turnaround { is_past_gap = true }
-    character = read_character(edit cursor, start, bit, @sample_count)
-    last_time = character.last_boundary().transition.time
-    if @is_clean(character) and not is_riddled(character, cursor.spikes) {
+    pulses.clear()
+    character = read_character(edit cursor, start, bit, @sample_count, (end, bits) => {
+      pulses.push(TimedPulse { end: end.time, bits })
+    })
+
+    last_time = character.last.transition.time
+    if @is_clean(character, pulses) and not is_riddled(character, cursor.spikes) {
       if count == 1 { trial.begins_exactly = is_exact(character, bit) }
 
       trial.clean.push(character)
     }
 
     if not is_past_gap {
-      trial.clean_pulses = trial.clean.sum(clean => clean.boundaries.size - 1)
+      trial.clean_pulses = trial.clean.sum(clean => clean.pulse_count)
       trial.spike_count = cursor.spikes.count(spike => F64(spike.start) < last_time)
     }
 
@@ -110,16 +116,16 @@ fn Estimator.try_bit(self, edges: [Edge], bit: F64) -> Trial {
 }
 
 // Whether a character is undamaged, with each pulse within a third of a whole number of bits.
-fn Estimator.is_clean(self, character: Character) -> Bool {
+fn Estimator.is_clean(self, character: Character, pulses: [TimedPulse]) -> Bool {
   if character.ending is not :stopped or (@has_parity and not character.has_even_parity()) {
     return false
   }
 
   bit = own_bit(character)
-  for index in 1..character.boundaries.size {
-    (from, to) = (character.boundaries[index - 1], character.boundaries[index])
-    bits = (to.transition.time - from.transition.time) / bit
-    if (bits - F64(to.position - from.position)).abs() > 1.0 / 3.0 { return false }
+  var start = character.start.time
+  for pulse in pulses {
+    if ((pulse.end - start) / bit - F64(pulse.bits)).abs() > 1.0 / 3.0 { return false }
+    start = pulse.end
   }
 
   true
@@ -131,13 +137,13 @@ fn is_exact(character: Character, bit: F64) -> Bool {
 }
 
 fn own_bit(character: Character) -> F64 {
-  last = character.last_boundary()
-  (last.transition.time - character.start().time) / F64(last.position)
+  last = character.last
+  (last.transition.time - character.start.time) / F64(last.position)
 }
 
 // Whether spikes fill over an eighth of a character, as when a faster message is taken for one.
 fn is_riddled(character: Character, spikes: [Glitch]) -> Bool {
-  (start, end) = (character.start().earliest, character.last_boundary().transition.latest)
+  (start, end) = (character.start.earliest, character.last.transition.latest)
   filled = spikes.sum(spike => if start < spike.start < end { spike.end - spike.start } else { 0 })
   filled * 8 > end - start
 }

@@ -6,21 +6,41 @@ import ./edges { Edge, Glitch, Line }
 // `time` is the best guess. Decoding goes by the guess, and measuring by the bounds.
 pub data Transition { time: F64, earliest: Size, latest: Size, to: Line } where earliest <= latest
 
+// A transition's bounds alone.
+pub data Span { earliest: Size, latest: Size } where earliest <= latest
+
+pub inline fn Transition.span(self) -> Span { Span { earliest: @earliest, latest: @latest } }
+
 pub type Cursor { pub readonly rest: [Edge], pub readonly spikes: List<Glitch> = [] }
 
 pub fn Cursor.new(edges: [Edge]) -> Cursor { Cursor { rest: edges } }
 
-pub fn Cursor.next_time(self) -> F64 { @rest.first()?.middle() else F64.infinity() }
+pub inline fn Cursor.next_time(self) -> F64 { @rest.first()?.middle() else F64.infinity() }
 
 // Moves past the next edge, and as many more as it takes to tell what that edge is. Returns none if
 // it began a spike.
 //
 // Of two neighboring short pulses, the shorter is the spike. So a bit survives however many spikes
 // cut it up, as long as they're thinner than its pieces.
-pub fn Cursor.advance(edit self, bit: F64) -> Transition? {
+pub inline fn Cursor.advance(edit self, bit: F64) -> Transition? {
   require not @rest.is_empty()
 
   // No edge is dropped: each is the transition, or one side of a recorded spike.
+  claim (old @rest).size - @rest.size
+    == 2 * (@spikes.size - (old @spikes).size) + Int(result is not none)
+  claim @rest.size < (old @rest).size
+
+  // Nearly every edge has no other within half a bit.
+  if @rest is [first, next, ..] and next.middle() - first.middle() >= bit / 2.0 {
+    @rest = @rest[1..]
+    return transition_among(@spikes, first, bit)
+  }
+
+  @pair_edges(bit)
+}
+
+fn Cursor.pair_edges(edit self, bit: F64) -> Transition? {
+  require not @rest.is_empty()
   claim (old @rest).size - @rest.size
     == 2 * (@spikes.size - (old @spikes).size) + Int(result is not none)
   claim @rest.size < (old @rest).size
@@ -49,7 +69,7 @@ pub fn Cursor.advance(edit self, bit: F64) -> Transition? {
 }
 
 // Moves past spikes to the next transition, unless that comes at or after `deadline`.
-pub fn Cursor.transition_before(edit self, deadline: F64, bit: F64) -> Transition? {
+pub inline fn Cursor.transition_before(edit self, deadline: F64, bit: F64) -> Transition? {
   while @next_time() < deadline {
     if @advance(bit) is some(transition) { return transition }
   }
@@ -59,7 +79,7 @@ pub fn Cursor.transition_before(edit self, deadline: F64, bit: F64) -> Transitio
 
 // Where a spike is within a quarter of a bit of an edge, as in ringing, either could be the real
 // change, so the transition's bounds cover both. `spikes` is in the order of their ends.
-fn transition_among(spikes: [Glitch], edge: Edge, bit: F64) -> Transition {
+inline fn transition_among(spikes: [Glitch], edge: Edge, bit: F64) -> Transition {
   claim result.earliest <= edge.before and edge.after <= result.latest
 
   time = edge.middle()

@@ -1,0 +1,31 @@
+// Decodes a recording and judges each message in turn, keeping only what the report needs.
+import ./decoder { Decoder, Passage }
+import ./edges { Waveform }
+import ./judge { Judge, Judgment }
+import ./limits { Limits }
+import ./listing { Listing }
+import ./speed { SampleRate }
+
+pub type Analysis { decoder: Decoder, judge: Judge, listing: Listing }
+
+pub fn Analysis.new(sample_rate: SampleRate, limits: Limits, worst_count: Size) -> Analysis {
+  Analysis {
+    decoder: Decoder(sample_rate),
+    judge: Judge(sample_rate, limits, worst_count),
+    listing: Listing { sample_rate },
+  }
+}
+
+pub fn Analysis.finish(take self, waveform: Waveform) -> (Listing, Judgment) {
+  var judge = take @judge, listing = take @listing
+  glitches = (take @decoder).finish(waveform, passage => note(passage, edit judge, edit listing))
+  listing.glitches.add(glitches)
+  listing.sample_count = waveform.sample_count
+  (listing, judge.finish(glitches, waveform.sample_count))
+}
+
+fn note(passage: Passage, edit judge: Judge, edit listing: Listing) {
+  judge.add(passage)
+  listing.messages.add(passage.message, passage.characters, listing.sample_rate)
+  listing.glitches.add(passage.glitches)
+}
