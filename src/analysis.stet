@@ -16,12 +16,16 @@ pub fn Analysis.new(sample_rate: SampleRate, limits: Limits, worst_count: Size) 
   }
 }
 
-pub fn Analysis.finish(take self, waveform: Waveform) -> (Listing, Judgment) {
+pub fn Analysis.add(edit self, piece: Waveform) {
+  @decoder.add(piece, passage => note(passage, edit @judge, edit @listing))
+}
+
+pub fn Analysis.finish(take self, piece: Waveform) -> (Listing, Judgment) {
   var judge = take @judge, listing = take @listing
-  glitches = (take @decoder).finish(waveform, passage => note(passage, edit judge, edit listing))
+  glitches = (take @decoder).finish(piece, passage => note(passage, edit judge, edit listing))
   listing.glitches.add(glitches)
-  listing.sample_count = waveform.sample_count
-  (listing, judge.finish(glitches, waveform.sample_count))
+  listing.sample_count = piece.sample_count
+  (listing, judge.finish(glitches, piece.sample_count))
 }
 
 fn note(passage: Passage, edit judge: Judge, edit listing: Listing) {

@@ -1,27 +1,57 @@
 // Runs the command's code and the plain version side by side, and checks that they agree.
+import random
 import ./analysis { Analysis }
 import ./characters { Pulse }
 import ./decoder { Decoder, Passage }
 import ./edges { Glitch, Waveform }
 import ./judge { Judgment }
 import ./limits { Limits }
-import ./plain_decoder { Message, Transcript }
+import ./listing { Listing }
+import ./plain_decoder { Transcript }
 import ./plain_judge
+
+// Cuts a waveform into pieces of a few edges or many, as a finder would give them.
+pub fn pieces(waveform: Waveform) -> List<Waveform> {
+  var rng = random.new(waveform.sample_count), pieces = List<Waveform>()
+  var edges = waveform.edges[..], runts = waveform.runts[..]
+  most = [1, 10, 1000][rng.below(3)]
+  loop {
+    count = rng.between(1, most)
+    next = edges.get(count) else break
+    sample_count = rng.between(edges[count - 1].after + 1, next.after)
+    runt_count = runts.partition_point(runt => runt.end < sample_count)
+    pieces.push(Waveform { sample_count, edges: edges[..count], runts: runts[..runt_count] })
+    (edges, runts) = (edges[count..], runts[runt_count..])
+  }
+
+  pieces + [Waveform { sample_count: waveform.sample_count, edges, runts }]
+}
 
 pub fn decode(waveform: Waveform, sample_rate: Int) -> Transcript {
   transcript = plain_decoder.decode(waveform, sample_rate)
-  var count = 0, glitches = List<Glitch>()
-  last_glitches = Decoder(sample_rate).finish(waveform, passage => {
-    expect_same(passage, transcript.messages[count])
-    glitches.extend(passage.glitches)
-    count += 1
+  var decoder = Decoder(sample_rate), count = 0, glitches = List<Glitch>()
+  for piece in pieces(waveform) {
+    decoder.add(piece, passage => expect_next(passage, transcript, edit count, edit glitches))
+  }
+
+  last_glitches = decoder.finish(Waveform { sample_count: waveform.sample_count }, passage => {
+    expect_next(passage, transcript, edit count, edit glitches)
   })
 
   expect (count, glitches + last_glitches) == (transcript.messages.size, transcript.glitches)
   transcript
 }
 
-fn expect_same(passage: Passage, plain: Message) {
+fn expect_next(
+  passage: Passage,
+  transcript: Transcript,
+  edit count: Int,
+  edit glitches: List<Glitch>,
+) {
+  plain = transcript.messages[count]
+  count += 1
+  glitches.extend(passage.glitches)
+
   var pulses = List<Pulse>()
   for boundaries in plain.boundaries {
     for index, end in boundaries[1..] {
@@ -36,13 +66,18 @@ fn expect_same(passage: Passage, plain: Message) {
   expect passage.characters == plain.characters[..] and passage.pulses == pulses[..]
 }
 
+pub fn analyze(waveform: Waveform, take analysis: Analysis) -> (Listing, Judgment) {
+  for piece in pieces(waveform) { analysis.add(piece) }
+  analysis.finish(Waveform { sample_count: waveform.sample_count })
+}
+
 pub fn judgment(
   waveform: Waveform,
   sample_rate: Int,
   limits: Limits,
   worst_count: Size,
 ) -> Judgment {
-  (_, found) = Analysis(sample_rate, limits, worst_count).finish(waveform)
+  (_, found) = analyze(waveform, Analysis(sample_rate, limits, worst_count))
   plain = plain_judge.judge(decode(waveform, sample_rate), limits, worst_count)
   expect (found.doubts, found.has_meter_spoken) == (plain.doubts, plain.has_meter_spoken)
   for index, tally in found.tallies {

@@ -1,4 +1,5 @@
-// Reads a waveform into messages and glitches, changing speed as the conversation does.
+// Reads a waveform into messages and glitches, changing speed as the conversation does. It takes
+// the waveform a piece at a time, and puts off any step that what comes next could change.
 import ./characters { Character, Pulse, character_bits, read_character }
 import ./edges { Edge, Glitch, Waveform }
 import ./glitch_queue { GlitchQueue }
@@ -21,7 +22,12 @@ data Closed { message: Message, pulse_count: Size }
 
 pub type Decoder {
   sample_rate: SampleRate,
-  sample_count: Size = 0,
+  sample_count: Size = 0,  // So far.
+  has_ended: Bool = false,
+  unread: List<Edge> = [],
+  recent_spikes: List<Glitch> = [],  // These could still widen an unread transition.
+  wanted_edges: Size = 0,  // It reads on once it has so many, which bounds the work that's redone.
+  is_bit_chosen: Bool = false,  // For the first unread edge.
   bit: F64,  // The length of a bit, in samples.
   session: Session = Session(),
   closed: List<Closed> = [],  // The messages that haven't been delivered.
@@ -39,20 +45,68 @@ pub fn Decoder.new(sample_rate: SampleRate) -> Decoder {
   Decoder { sample_rate, bit: bit_at(protocol.initial_speed, sample_rate) }
 }
 
-// Delivers each message in turn, and returns the glitches after the last.
-pub fn Decoder.finish(take self, waveform: Waveform, deliver: fn(Passage)) -> List<Glitch> {
-  @sample_count = waveform.sample_count
-  @glitches.add_runts(waveform.runts)
-  var cursor = Cursor(waveform.edges)
-  while not cursor.rest.is_empty() {
-    @choose_bit(cursor.rest)
-    @read_next(edit cursor)
-  }
+// Takes the next piece of the waveform, and delivers the messages that nothing later can change.
+pub fn Decoder.add(edit self, piece: Waveform, deliver: fn(Passage)) {
+  @receive(piece)
+  if @unread.size <= @wanted_edges { return }
 
-  @glitches.add_spikes(cursor.spikes)
+  @read_edges()
+  retired =
+    spikes.count_out_of_reach(@recent_spikes, @unread[0].middle(), speed.longest_bit(@sample_rate))
+  @glitches.add_spikes(@recent_spikes[..retired])
+  @recent_spikes.remove_range(0, retired)
+  @wanted_edges = 2 * @unread.size + @recent_spikes.size
+
+  horizon = @horizon()
+  @deliver_closed(
+    @closed.partition_point(closed => closed.message.last_character.settled() < horizon),
+    deliver,
+  )
+}
+
+// Takes the last piece, delivers the other messages, and returns the glitches after them.
+pub fn Decoder.finish(take self, piece: Waveform, deliver: fn(Passage)) -> List<Glitch> {
+  @receive(piece)
+  @has_ended = true
+  @read_edges()
+  @glitches.add_spikes(@recent_spikes)
   @close_message()
   @deliver_closed(@closed.size, deliver)
   @glitches.remove_through(@sample_count)
+}
+
+fn Decoder.receive(edit self, piece: Waveform) {
+  @sample_count = piece.sample_count
+  @unread.extend(piece.edges)
+  @glitches.add_runts(piece.runts)
+}
+
+// Until the recording has ended, this leaves at least one edge unread.
+fn Decoder.read_edges(edit self) {
+  var edges = @unread.take()
+  var cursor = Cursor(edges, @recent_spikes.take())
+  var unread_count = edges.size, spike_count = cursor.spikes.size
+  while unread_count > 0 {
+    @is_bit_chosen = @is_bit_chosen or @choose_bit(cursor.rest)
+    if not (@is_bit_chosen and @read_next(edit cursor)) { break }
+    (unread_count, spike_count, @is_bit_chosen) = (cursor.rest.size, cursor.spikes.size, false)
+  }
+
+  @recent_spikes = cursor.into_spikes()
+  @recent_spikes.truncate(spike_count)
+  edges.remove_range(0, edges.size - unread_count)
+  @unread = edges
+}
+
+// Of the glitches that aren't in the queue yet, none starts before both this and the unread edges.
+// The open message may turn out to be flashes, and a spike can widen a flash back over a message.
+fn Decoder.horizon(self) -> Int {
+  var horizon = Int.max_value()
+  for spike in @recent_spikes { horizon = min(horizon, spike.start) }
+
+  // From the second character on, the bit length is fixed, and so their starts are in order.
+  for character in @open().first_items(2) { horizon = min(horizon, character.start.earliest + 1) }
+  horizon
 }
 
 fn Decoder.deliver_closed(edit self, count: Size, deliver: fn(Passage)) {
@@ -83,17 +137,26 @@ fn Decoder.deliver_closed(edit self, count: Size, deliver: fn(Passage)) {
 
 inline fn Decoder.open(self) -> [Character] { @characters[@closed_characters..] }
 
-fn Decoder.choose_bit(edit self, edges: [Edge]) {
+// Returns false, and changes nothing, if it needs more of the recording.
+inline fn Decoder.choose_bit(edit self, edges: [Edge]) -> Bool {
+  // Within a message, the speed can only change if the sender gave up, or was never sending.
+  is_sending = not (@open().is_empty() or @is_stray())
+  if is_sending and @silence_before(edges[0].middle()) < shortest_turnaround { return true }
+
   estimator = Estimator {
     sample_rate: @sample_rate,
     sample_count: @sample_count,
     has_parity: not @session.is_binary,
   }
 
+  if not (@has_ended or estimator.has_enough(edges)) { return false }
+  @estimate_bit(estimator, edges)
+  true
+}
+
+fn Decoder.estimate_bit(edit self, estimator: Estimator, edges: [Edge]) {
   if not @open().is_empty() {
-    // Within a message, the speed can only change if the sender gave up, or was never sending.
     is_stray = @is_stray()
-    if @silence_before(edges[0].middle()) < shortest_turnaround and not is_stray { return }
     found = estimator.estimate(edges, if is_stray { @expected_bits() } else { [@bit] }) else return
     if speed.ratio(found, @bit) <= speed_change {
       if is_stray { @bit = found }
@@ -112,19 +175,38 @@ fn Decoder.expected_bits(self) -> List<F64> {
   (@session.speeds + [@session.opening_speed]).map(baud => bit_at(baud, @sample_rate))
 }
 
-// Reads the character or the spike that begins at the next edge.
-fn Decoder.read_next(edit self, edit cursor: Cursor) {
-  start = cursor.advance(@bit) else return
+// Reads the character or the spike that begins at the next edge. Returns false, and changes only
+// the cursor, if it needs more of the recording.
+inline fn Decoder.read_next(edit self, edit cursor: Cursor) -> Bool {
+  found = cursor.advance(@bit)
+  if @has_run_out(cursor) { return false }
+  start = found else return true
   if start.to is :idle {
     // The recording began with an active line.
     @glitches.add_flash(Glitch { kind: :flash, start: 0, end: start.latest })
-    return
+    return true
   }
 
+  pulse_count = @pulses.size
   character = read_character(edit cursor, start, @bit, @sample_count, (end, bits) => {
     @pulses.push(Pulse { end: end.span(), bits })
   })
 
+  if @has_run_out(cursor) {
+    @pulses.truncate(pulse_count)
+    return false
+  }
+
+  @add_character(character)
+  true
+}
+
+// A cursor looks one edge ahead. If it found none, it took the line to be quiet from then on.
+inline fn Decoder.has_run_out(self, cursor: Cursor) -> Bool {
+  cursor.rest.is_empty() and not @has_ended
+}
+
+inline fn Decoder.add_character(edit self, character: Character) {
   if not @open().is_empty() and @gives_way_to(character) { @close_message() }
   @characters.push(character)
 

@@ -236,3 +236,14 @@ test "random sessions with drift, pauses and spikes decode, and every spike is r
   expect transcript.speeds() == conversation.speeds
   expect transcript.glitches == spikes
 }
+
+test "a long recording's messages are delivered as it goes, and aren't kept" {
+  var light = Light(), decoder = Decoder(megahertz), delivered = 0
+  for _ in 0..60 { add_readout(edit light, Meter {}) }
+  for piece in compared.pieces(sampling.waveform(light)) {
+    decoder.add(piece, _ => { delivered += 1 })
+    expect decoder.unread.size < 4000 and decoder.characters.size < 100
+  }
+
+  expect delivered > 150
+}

@@ -18,7 +18,8 @@ pub type GlitchKind =
 // The samples `start..end` strayed from the level around them.
 pub data Glitch { kind: GlitchKind, start: Size, end: Size }
 
-// All that's kept of a recording. The edges and the runts are each in order of time.
+// What's found in a recording, or in its next piece. The edges and the runts are each in order of
+// time, and `sample_count` is always from the start of the recording.
 pub data Waveform { sample_count: Size = 0, edges: List<Edge> = [], runts: List<Glitch> = [] }
 
 // A sample that was low or high.
@@ -60,16 +61,22 @@ pub fn Finder.add(edit self, samples: [u8]) {
   }
 }
 
-pub fn Finder.append(edit self, next: Finder) {
+pub fn Finder.append(edit self, take next: Finder) {
   require next.start == @waveform.sample_count
 
   if next.first is some(first) { @reach(first) }
   @last = next.last else @last
   @waveform.sample_count = next.waveform.sample_count
-  @waveform.edges.extend(next.waveform.edges)
-  @waveform.runts.extend(next.waveform.runts)
+  @waveform.edges.append(take next.waveform.edges)
+  @waveform.runts.append(take next.waveform.runts)
 }
 
+// Returns what has been found since the last piece.
+pub fn Finder.next_piece(edit self) -> Waveform {
+  replace(edit @waveform, Waveform { sample_count: @waveform.sample_count })
+}
+
+// Returns the last piece.
 pub fn Finder.finish(take self) -> Waveform {
   require @start == 0
 

@@ -11,7 +11,7 @@ import ./sampling { megahertz }
 fn expect_plain_lines(waveform: Waveform, sample_rate: SampleRate) -> Listing {
   transcript = compared.decode(waveform, sample_rate)
   no_limits = Limits { bit_length_percent: Limit {}, pause_ms: Limit {}, reply_delay_ms: Limit {} }
-  (listing, _) = Analysis(sample_rate, no_limits, 0).finish(waveform)
+  (listing, _) = compared.analyze(waveform, Analysis(sample_rate, no_limits, 0))
   expect listing.message_lines(0, transcript.messages.size)
     == plain_listing.message_lines(transcript)
   pages = List.filled_by(listing.glitches.page_count(), page => listing.glitch_lines(page))

@@ -4,7 +4,7 @@ import io
 import json
 import system
 import ./analysis { Analysis }
-import ./edges { Waveform }
+import ./edges { Edge, Finder }
 import ./levels { Thresholds }
 import ./limits { Verdict }
 import ./recording
@@ -40,23 +40,30 @@ table exit_code(verdict: Verdict) -> u8 {
 
 const trouble_exit_code: u8 = 2
 
-fn read_waveform(path: Path?, options: Options) -> Waveform {
-  finder = edges.Finder(Thresholds { low: options.low, high: options.high }, options.invert)
-  recording.read(path, finder).finish()
-}
-
 fn run(options: Options) -> u8 {
+  finder = Finder(Thresholds { low: options.low, high: options.high }, options.invert)
   match options.command {
     :judge(input, judging) => {
       lab_limits = limits.parse(io.read(judging.limits.path()))
-      analysis = Analysis(judging.sample_rate, lab_limits, judging.worst)
-      (listing, judgment) = analysis.finish(read_waveform(input.path(), options))
+      fresh = Analysis(judging.sample_rate, lab_limits, judging.worst)
+      (analysis, last) =
+        recording.read(input.path(), finder, fresh, (edit analysis, piece) => analysis.add(piece))
+      (listing, judgment) = analysis.finish(last)
       report.print(listing, judgment)
       exit_code(judgment.verdict())
     }
     :edges(input) => {
-      waveform = read_waveform(input.path(), options)
-      io.with_stdout(add => report.write_edges(waveform.edges, add))
+      (edges, last) = recording.read(
+        input.path(),
+        finder,
+        List<Edge>(),
+        (edit edges, piece) => edges.extend(piece.edges),
+      )
+      io.with_stdout(add => {
+        report.write_edges(edges, add)
+        report.write_edges(last.edges, add)
+      })
+
       0
     }
   }

@@ -18,7 +18,7 @@ pub fn recording(seed: u32) -> Recording {
   var rng = random.new(seed)
   sample_rate = [4800, 100_000, 1_000_000, 2_000_000, 10_000_000][rng.below(5)]
   var light = Light(lead_in: 0.0001)
-  for _ in 0..rng.below(30) { add_scene(edit light, edit rng) }
+  for _ in 0..rng.below([10, 100][rng.below(2)]) { add_scene(edit light, edit rng) }
   Recording { sample_rate, waveform: sample(light, sample_rate, edit rng) }
 }
 

@@ -1,52 +1,74 @@
 // Reads a recording's samples and finds their edges, on every core if it's a large file.
 import cores
 import io
-import ./edges { Finder }
+import ./edges { Finder, Waveform }
 
 // One core reads a `part` at a time, through a `buffer` that stays in its cache.
 pub data Sizes { part: Size = 4 << 20, buffer: Size = 1 << 18 } where part > 0 and buffer > 0
 
+// Adds each piece of the waveform to `state` in turn, except the last, which is returned with it.
 // Reads standard input if there's no path.
-pub fn read(path: Path?, take finder: Finder, sizes: Sizes = Sizes {}) -> Finder {
-  file = open(path) else return read_in_order(io.stdin(), finder)
+pub fn read<S: Owned>(
+  path: Path?,
+  finder: Finder,
+  take state: S,
+  add: concurrent fn(edit S, Waveform),
+  sizes: Sizes = Sizes {},
+) -> (S, Waveform) {
+  file = open(path) else return read_in_order(io.stdin(), finder, state, add)
   stat = file.stat()
   if stat.kind is :file and stat.size > sizes.part {
-    read_in_parts(file, stat.size, finder, sizes)
+    read_in_parts(file, stat.size, finder, state, add, sizes)
   } else {
-    read_in_order(file.into_reader(), finder)
+    read_in_order(file.into_reader(), finder, state, add)
   }
 }
 
 // Standard input is only a file if it's redirected from one.
 fn open(path: Path?) -> io.File? { io.open(path else return io.open_stdin()) }
 
-fn read_in_order(take reader: io.Reader, take finder: Finder) -> Finder {
+fn read_in_order<S: Owned>(
+  take reader: io.Reader,
+  take finder: Finder,
+  take state: S,
+  add: fn(edit S, Waveform),
+) -> (S, Waveform) {
   while reader.fill(1) > 0 {
     finder.add(reader.buffered())
     reader.skip(reader.buffered().size)
+    add(edit state, finder.next_piece())
   }
 
-  finder
+  (state, finder.finish())
 }
 
-fn read_in_parts(file: io.File, size: Size, finder: Finder, sizes: Sizes) -> Finder {
-  cores.fold(
+data Progress<S> { finder: Finder, state: S }
+
+fn read_in_parts<S: Owned>(
+  file: io.File,
+  size: Size,
+  finder: Finder,
+  take state: S,
+  add: concurrent fn(edit S, Waveform),
+  sizes: Sizes,
+) -> (S, Waveform) {
+  done = cores.fold(
     List.filled_by(size.ceil_div(sizes.part), index => index * sizes.part),
     :in_order,
-    finder.for_part(0),
+    Progress { finder, state },
     start => {
       var part = finder.for_part(start)
-      read_range(
-        file,
-        start,
-        min(start + sizes.part, size),
-        sizes.buffer,
-        samples => part.add(samples),
-      )
+      end = min(start + sizes.part, size)
+      read_range(file, start, end, sizes.buffer, samples => part.add(samples))
       part
     },
-    (edit whole, take part) => whole.append(part),
+    (edit progress, take part) => {
+      progress.finder.append(part)
+      add(edit progress.state, progress.finder.next_piece())
+    },
   )
+
+  (take done.state, (take done.finder).finish())
 }
 
 fn read_range(file: io.File, start: Size, end: Size, buffer_size: Size, add: fn([u8])) {

@@ -6,6 +6,17 @@ const usual = Thresholds { low: 96, high: 160 }
 
 with Fs, Disk, FileInfo, FileControl = FakeDisk.new(), Stdin = FakeStdin.new("")
 
+fn read_whole(path: Path?, sizes: Sizes) -> Waveform {
+  (pieces, last) =
+    read(path, Finder(usual), List<Waveform>(), (edit pieces, piece) => pieces.push(piece), sizes)
+  all = pieces + [last]
+  Waveform {
+    sample_count: last.sample_count,
+    edges: all.flat_map(piece => piece.edges),
+    runts: all.flat_map(piece => piece.runts),
+  }
+}
+
 type SmallSize = Int where 1 <= it <= 300
 
 test "a file matches the plain pass, whatever the size of its parts and their buffers" (
@@ -16,22 +27,21 @@ test "a file matches the plain pass, whatever the size of its parts and their bu
   var samples = List<u8>()
   for (sample, length) in runs.first_items(20) { samples.grow_by(length % 80, sample) }
   Fs.files["in"] = samples
-  expect read("in", Finder(usual), Sizes { part, buffer }).finish() == plain.waveform(samples)
+  expect read_whole("in", Sizes { part, buffer }) == plain.waveform(samples)
 }
 
 test "the edges are the same in whichever order the cores finish, and a failed read is reported" {
   samples = List.filled_by(100, position => [u8(0), 128, 255, 128, 255][position / 7 % 5])
   Fs.files["in"] = samples
   simulate(() => {
-    finder = read("in", Finder(usual), Sizes { part: 10, buffer: 4 }) catch _ { return }
-    expect finder.finish() == plain.waveform(samples)
+    found = read_whole("in", Sizes { part: 10, buffer: 4 }) catch _ { return }
+    expect found == plain.waveform(samples)
   })
 }
 
 test "a file that becomes shorter is refused" {
   Fs.files["in"] = List.filled(99, u8(0))
-  expect read_in_parts(io.open("in"), 100, Finder(usual), Sizes { part: 10 }) fails io.Error {
-    reason: :busy,
-    ..,
-  }
+  expect read_in_parts(io.open("in"), 100, Finder(usual), 0, (edit _, _) => {}, Sizes {
+    part: 10,
+  }) fails io.Error { reason: :busy, .. }
 }

@@ -1,5 +1,5 @@
 // Estimates the bit rate, by trying to read the next few characters at each likely bit length.
-import ./characters { Character, average_bit, read_character }
+import ./characters { Character, average_bit, character_bits, read_character }
 import ./edges { Edge, Glitch }
 import ./spikes { Cursor }
 
@@ -19,6 +19,10 @@ const guessed_pulses = 12   // One of so many pulses is nearly always a single b
 
 // The length of a bit, in samples.
 pub fn bit_at(baud: Baud, sample_rate: SampleRate) -> F64 { F64(sample_rate) / F64(baud) }
+
+// Every bit length that's tried or found is shorter than this. A guess is at most two bits of the
+// slowest speed, and no pulse is over one and a half times the bits that it's rounded to.
+pub fn longest_bit(sample_rate: SampleRate) -> F64 { 4.0 * bit_at(standard_speeds[0], sample_rate) }
 
 // The larger of two lengths or rates, divided by the smaller.
 pub fn ratio(a: F64, b: F64) -> F64 {
@@ -42,6 +46,12 @@ data Trial {
   // Pulses within characters are what count, since too short a bit makes a character of each pulse.
   clean_pulses: Int = 0,
   spike_count: Int = 0,
+}
+
+// Whether an estimate would be the same if more edges and samples followed these.
+pub fn Estimator.has_enough(self, edges: [Edge]) -> Bool {
+  last = edges.get(trial_edges - 1) else return false
+  F64(last.after) + F64(character_bits) * longest_bit(@sample_rate) <= F64(@sample_count)
 }
 
 // Returns the bit length of the characters that begin at the first edge, or none if none do.

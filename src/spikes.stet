@@ -13,7 +13,21 @@ pub inline fn Transition.span(self) -> Span { Span { earliest: @earliest, latest
 
 pub type Cursor { pub readonly rest: [Edge], pub readonly spikes: List<Glitch> = [] }
 
-pub fn Cursor.new(edges: [Edge]) -> Cursor { Cursor { rest: edges } }
+// `spikes` are the latest ones before `edges`.
+pub fn Cursor.new(edges: [Edge], take spikes: List<Glitch> = []) -> Cursor {
+  Cursor { rest: edges, spikes }
+}
+
+pub fn Cursor.into_spikes(take self) -> List<Glitch> { @spikes }
+
+// How many of these spikes can't widen a transition at or after `time`, with bits up to `bit` long.
+pub fn count_out_of_reach(spikes: [Glitch], time: F64, bit: F64) -> Size {
+  1 + (spikes.find_last_where(spike => is_out_of_reach(spike, time, bit)) else return 0)
+}
+
+inline fn is_out_of_reach(spike: Glitch, time: F64, bit: F64) -> Bool {
+  F64(spike.end) <= time - bit / 4.0
+}
 
 pub inline fn Cursor.next_time(self) -> F64 { @rest.first()?.middle() else F64.infinity() }
 
@@ -85,7 +99,7 @@ inline fn transition_among(spikes: [Glitch], edge: Edge, bit: F64) -> Transition
   time = edge.middle()
   var earliest = edge.before, latest = edge.after
   for spike in reverse spikes {
-    if F64(spike.end) <= time - bit / 4.0 { break }
+    if is_out_of_reach(spike, time, bit) { break }
     if F64(spike.start) < time + bit / 4.0 {
       (earliest, latest) = (min(earliest, spike.start - 1), max(latest, spike.end))
     }
