@@ -10,6 +10,8 @@ import ./spikes { Cursor }
 // Bit lengths that differ by more than this ratio are different speeds, and not drift.
 const speed_change = 1.25
 
+const warm_edges = 4096  // The pulses and characters of so many fit in a core's cache.
+
 // A message, with all that's in it and the glitches since the one before it.
 pub data Passage {
   message: Message,
@@ -84,6 +86,8 @@ fn Decoder.receive(edit self, piece: Waveform) {
 // Until the recording has ended, this leaves at least one edge unread.
 fn Decoder.read_edges(edit self) {
   var edges = @unread.take()
+  @warm_up(edges.size)
+
   var cursor = Cursor(edges, @recent_spikes.take())
   var unread_count = edges.size, spike_count = cursor.spikes.size
   while unread_count > 0 {
@@ -96,6 +100,20 @@ fn Decoder.read_edges(edit self) {
   @recent_spikes.truncate(spike_count)
   edges.remove_range(0, edges.size - unread_count)
   @unread = edges
+}
+
+// Writes over the room that so many edges are likely to fill. It was last used on another core, and
+// one sweep brings it into this one's cache much sooner than a push at a time does.
+fn Decoder.warm_up(edit self, edge_count: Size) {
+  count = min(edge_count, warm_edges)
+  sweep_spare_room(edit @pulses, count)
+  sweep_spare_room(edit @characters, count / 6)
+}
+
+fn sweep_spare_room<T: Copy>(edit items: List<T>, count: Size) {
+  (size, some(filler)) = (items.size, items.last()) else return
+  items.grow_by(count, filler)
+  items.truncate(size)
 }
 
 // Of the glitches that aren't in the queue yet, none starts before both this and the unread edges.

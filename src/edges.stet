@@ -66,9 +66,11 @@ pub fn Finder.append(edit self, take next: Finder) {
 
   if next.first is some(first) { @reach(first) }
   @last = next.last else @last
-  @waveform.sample_count = next.waveform.sample_count
-  @waveform.edges.append(take next.waveform.edges)
-  @waveform.runts.append(take next.waveform.runts)
+
+  // Hardly anything comes before them, so it's quicker to keep the next part's lists.
+  earlier = replace(edit @waveform, take next.waveform)
+  @waveform.edges.replace_range(0, 0, take earlier.edges)
+  @waveform.runts.replace_range(0, 0, take earlier.runts)
 }
 
 // Returns what has been found since the last piece.

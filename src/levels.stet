@@ -25,6 +25,8 @@ pub simd fn run_starts(samples: [u8], thresholds: Thresholds, previous: Level) -
 
   simd512.enable()
   var starts = List<Size>(), busy_blocks = List<Size>(), at: Size = 0
+  starts.reserve(samples.size / 256)
+  busy_blocks.reserve(2 * stretch_blocks)
 
   // These have a bit for each sample. `lows` and `highs` begin with the block before the stretch.
   var lows = [u64(0); stretch_blocks + 1], highs = [u64(0); stretch_blocks + 1]
