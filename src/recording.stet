@@ -1,6 +1,7 @@
 // Reads a recording's samples and finds their edges, on every core if it's a large file.
 import cores
 import io
+import system { FsError }
 import ./edges { Finder, Waveform }
 
 // One core reads a `part` at a time, through a `buffer` that stays in its cache.
@@ -15,12 +16,13 @@ pub fn read<S: Owned>(
   add: concurrent fn(edit S, Waveform),
   sizes: Sizes = Sizes {},
 ) -> (S, Waveform) {
-  file = open(path) else return read_in_order(io.stdin(), finder, state, add)
+  file = open(path)
+    else return read_in_order(finder, state, add, scan => read_stream(sizes.buffer, scan))
   stat = file.stat()
   if stat.kind is :file and stat.size > sizes.part {
     read_in_parts(file, stat.size, finder, state, add, sizes)
   } else {
-    read_in_order(file.into_reader(), finder, state, add)
+    read_in_order(finder, state, add, scan => read_to_end(file.reader(), scan))
   }
 }
 
@@ -28,18 +30,44 @@ pub fn read<S: Owned>(
 fn open(path: Path?) -> io.File? { io.open(path else return io.open_stdin()) }
 
 fn read_in_order<S: Owned>(
-  take reader: io.Reader,
   take finder: Finder,
   take state: S,
   add: fn(edit S, Waveform),
+  read_samples: fn(fn([u8])) fails io.Error,
 ) -> (S, Waveform) {
-  while reader.fill(1) > 0 {
-    finder.add(reader.buffered())
-    reader.skip(reader.buffered().size)
+  read_samples(samples => {
+    finder.add(samples)
     add(edit state, finder.next_piece())
-  }
+  })
 
   (state, finder.finish())
+}
+
+// A pipe's writer has to wait for each read, so this takes more at a time than an `io.Reader`
+// would.
+fn read_stream(buffer_size: Size, scan: fn([u8])) {
+  require buffer_size > 0
+
+  var buffer = List.filled(buffer_size, u8(0))
+  loop {
+    match Stdin.read_into(edit buffer) {
+      :ok(count) => scan(buffer[..count])
+      :closed => return
+      :failed(reason) => fail stream_error(reason)
+      :timed_out => fail stream_error(:busy)
+      :canceled => fail stream_error(:canceled)
+      :malformed => fail stream_error(:other)
+    }
+  }
+}
+
+fn stream_error(reason: FsError) -> io.Error { io.Error { path: "standard input", reason } }
+
+fn read_to_end(take reader: io.Reader, scan: fn([u8])) {
+  while reader.fill(1) > 0 {
+    scan(reader.buffered())
+    reader.skip(reader.buffered().size)
+  }
 }
 
 data Progress<S> { finder: Finder, state: S }
@@ -71,7 +99,7 @@ fn read_in_parts<S: Owned>(
   (take done.state, (take done.finder).finish())
 }
 
-fn read_range(file: io.File, start: Size, end: Size, buffer_size: Size, add: fn([u8])) {
+fn read_range(file: io.File, start: Size, end: Size, buffer_size: Size, scan: fn([u8])) {
   require buffer_size > 0
 
   var buffer = List.filled(buffer_size, u8(0))
@@ -80,6 +108,6 @@ fn read_range(file: io.File, start: Size, end: Size, buffer_size: Size, add: fn(
 
     // As an `io.Reader` does, refuse a file that has become shorter.
     if file.read_at(at, edit samples) < samples.size { fail file.error(:busy) }
-    add(samples)
+    scan(samples)
   }
 }

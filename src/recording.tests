@@ -45,3 +45,12 @@ test "a file that becomes shorter is refused" {
     part: 10,
   }) fails io.Error { reason: :busy, .. }
 }
+
+test "standard input matches the plain pass, however it arrives, and a failed read is reported" {
+  samples = List.filled_by(100, position => [u8(0), 128, 255, 128, 255][position / 7 % 5])
+  Stdin.input = samples
+  expect read_whole(none, Sizes { buffer: each(1, 7, 64, 1000) }) == plain.waveform(samples)
+
+  Stdin.read_into.answer_next(each(:failed(:other), :timed_out, :canceled, :malformed))
+  expect read_whole(none, Sizes {}) fails io.Error { path: "standard input", .. }
+}
