@@ -1,7 +1,8 @@
 // Words the report's two long lists: the messages and the glitches. Each function writes a run of
 // lines that doesn't depend on any other, so that several cores can share the work.
-import ./edges { Glitch }
+import ./edges { GlitchKind }
 import ./glitch_log { GlitchLog }
+import ./lines { Lines, Snippet }
 import ./message_log { Locator, MessageLog, Symbol, first_binary, first_damaged, symbol_count }
 import ./speed { SampleRate }
 
@@ -13,6 +14,17 @@ const control_names: [Str; 32] = [
 
 const glyphs: List<Text> = List.filled_by(symbol_count, symbol => glyph(symbol))
 
+// The pieces of a glitch's line.
+const listed_widths = 100
+
+const shapes: List<Snippet> = GlitchKind.all.flat_map(kind => {
+  List.filled_by(listed_widths, width => Snippet(shape_words(kind, width)))
+})
+
+const relations = [Snippet("after"), Snippet("in")]
+const line_endings: List<Snippet> = glyphs.map(shown => Snippet(" '{shown}'\n"))
+const usual_line_size = 96
+
 // All that's kept of a recording for the report.
 pub data Listing {
   sample_rate: SampleRate,
@@ -21,7 +33,7 @@ pub data Listing {
   glitches: GlitchLog = GlitchLog(),
 }
 
-pub fn Listing.message_lines(self, first: Size, end: Size) -> Text {
+pub fn Listing.message_lines(self, first: Size, end: Size) -> List<u8> {
   var lines = ""
   for index in first..end {
     entry = @messages.entries[index]
@@ -41,39 +53,47 @@ pub fn Listing.message_lines(self, first: Size, end: Size) -> Text {
     lines.add("\n")
   }
 
-  lines
+  lines.into_bytes()
 }
 
-pub fn Listing.glitch_lines(self, page: Size) -> Text {
-  var lines = "", locator = Locator(@messages)
-  lines.reserve(100 * glitch_log.page_size)
+// `simd` is for the newer processors' instructions, and not for vectors.
+pub simd fn Listing.glitch_lines(self, page: Size) -> List<u8> {
+  var lines = Lines(usual_line_size * min(glitch_log.page_size, @glitches.size))
+  var locator = Locator(@messages)
+  var message = -1, message_words = Snippet("")
   @glitches.each_on_page(page, glitch => {
     lines.add("  ")
     add_seconds(edit lines, glitch.start, @sample_rate)
-    lines.add(" (sample {glitch.start}): {glitch.kind.name} of ")
-    add_width(edit lines, glitch)
-    if locator.find(glitch.start) is some(found) {
-      lines.add(if found.is_inside { ", in " } else { ", after " })
-      add_character(edit lines, found.message, found.character, found.symbol)
-      lines.add("\n")
+    lines.add(" s (sample ")
+    lines.add_number(glitch.start)
+    width = glitch.end - glitch.start
+    if width < listed_widths {
+      lines.add_snippet(shapes[Int(glitch.kind) * listed_widths + width])
     } else {
-      lines.add(", before any message\n")
+      lines.add(shape_words(glitch.kind, width))
     }
+
+    found = locator.find(glitch.start) else return lines.add("before any message\n")
+    if found.message != message {
+      (message, message_words) =
+        (found.message, Snippet(" message {found.message + 1}, character "))
+    }
+
+    lines.add_snippet(relations[Int(found.is_inside)])
+    lines.add_snippet(message_words)
+    lines.add_number(found.character + 1)
+    lines.add_snippet(line_endings[found.symbol])
   })
 
-  lines
+  lines.finish()
 }
 
-inline fn add_width(edit text: Text, glitch: Glitch) {
-  match glitch.end - glitch.start {
-    1 => text.add("1 sample")
-    width if width < 1000 => text.add("{width} samples")
-    width => text.add("{width.with_commas()} samples")
-  }
+fn shape_words(kind: GlitchKind, width: Size) -> Text {
+  "): {kind.name} of {width.with_noun("sample", "samples")}, "
 }
 
-pub inline fn add_character(edit text: Text, message: Size, character: Size, symbol: Symbol) {
-  text.add("message {message + 1}, character {character + 1} '{glyphs[symbol]}'")
+pub fn Listing.character_text(self, message: Size, character: Size) -> Text {
+  "message {message + 1}, character {character + 1} '{glyphs[@messages.symbol(message, character)]}'"
 }
 
 // A frame is shown in hex, and so is a damaged character, as in <?c1>.
@@ -89,22 +109,20 @@ fn glyph(symbol: Symbol) -> Text {
 }
 
 pub fn seconds(position: Size, sample_rate: SampleRate) -> Text {
-  var text = ""
-  add_seconds(edit text, position, sample_rate)
-  text
+  "{(F64(position) / F64(sample_rate)).to_fixed(6)} s"
 }
 
-// This rounds just as `to_fixed(6)` does, by the float's exact value.
-inline fn add_seconds(edit text: Text, position: Size, sample_rate: SampleRate) {
+// Adds the number that `seconds` gives, which is rounded by the float's exact value.
+inline fn add_seconds(edit lines: Lines, position: Size, sample_rate: SampleRate) {
   time = F64(position) / F64(sample_rate)
 
-  // In this range, 62 binary places hold the whole fraction, and the microseconds fit an Int.
-  if not (0.001 <= time < 1e12) { return text.add("{time.to_fixed(6)} s") }
+  // In this range, 62 binary places hold the whole fraction, and the microseconds fit a Size.
+  if not (0.001 <= time < 1e10) { return lines.add(time.to_fixed(6)) }
   whole = time.to_int() else panic("it's in range")
   fraction = ((time - F64(whole)) * F64(1 << 62)).to_int() else panic("it's under 1")
   half_micros = Int(u64(fraction).mul_high(8_000_000))
-  micros = whole * 1_000_000 + (half_micros + 1) / 2
-  text.add("{micros / 1_000_000}.")
-  text.add_padded(micros % 1_000_000, 6)
-  text.add(" s")
+  micros: Size = whole * 1_000_000 + (half_micros + 1) / 2
+  lines.add_number(micros / 1_000_000)
+  lines.add(".")
+  lines.add_padded(micros % 1_000_000, 6)
 }

@@ -2,7 +2,7 @@ import /demo/light { Light }
 import /demo/readout { Meter, readout }
 import ./analysis { Analysis }
 import ./compared
-import ./edges { Waveform }
+import ./edges { Glitch, Waveform }
 import ./limits { Limit, Limits }
 import ./messy
 import ./plain_listing
@@ -12,15 +12,14 @@ fn expect_plain_lines(waveform: Waveform, sample_rate: SampleRate) -> Listing {
   transcript = compared.decode(waveform, sample_rate)
   no_limits = Limits { bit_length_percent: Limit {}, pause_ms: Limit {}, reply_delay_ms: Limit {} }
   (listing, _) = compared.analyze(waveform, Analysis(sample_rate, no_limits, 0))
-  expect listing.message_lines(0, transcript.messages.size)
+  expect listing.message_lines(0, transcript.messages.size).into_text()
     == plain_listing.message_lines(transcript)
   pages = List.filled_by(listing.glitches.page_count(), page => listing.glitch_lines(page))
-  expect pages.join("") == plain_listing.glitch_lines(transcript)
+  expect pages.flatten().into_text() == plain_listing.glitch_lines(transcript)
   for index, message in transcript.messages {
     last = message.characters.size - 1
-    var text = ""
-    add_character(edit text, index, last, listing.messages.symbol(index, last))
-    expect text == plain_listing.character_text(transcript.messages, index, last)
+    expect listing.character_text(index, last)
+      == plain_listing.character_text(transcript.messages, index, last)
   }
 
   listing
@@ -58,6 +57,12 @@ test "glitches are placed as the plain version does where a spike puts a message
   expect not entries.is_sorted_by(entry => entry.earliest)
 }
 
+fn quick_seconds(position: Size, sample_rate: SampleRate) -> Text {
+  var lines = Lines(0)
+  add_seconds(edit lines, position, sample_rate)
+  "{lines.finish().utf8_lossy()} s"
+}
+
 test "seconds are rounded as to_fixed rounds them" (
   position: Size,
   sample_rate: SampleRate,
@@ -69,13 +74,13 @@ test "seconds are rounded as to_fixed rounds them" (
     (Size(small), 2_000_000),
     (Size(small), 128),
   ] {
-    expect seconds(at, rate) == plain_listing.seconds(at, rate)
+    expect quick_seconds(at, rate) == plain_listing.seconds(at, rate)
   }
 }
 
 test "a time that's halfway between two microseconds goes by the float's rounding" {
   first = each(0, 9_000, 11_999_990_000)
   for position in first..first + 20_000 by 5 {
-    expect seconds(position, 10_000_000) == plain_listing.seconds(position, 10_000_000)
+    expect quick_seconds(position, 10_000_000) == plain_listing.seconds(position, 10_000_000)
   }
 }

@@ -5,7 +5,7 @@ import unicode
 import ./edges { Edge }
 import ./judge { Judgment }
 import ./limits { Interval, Limit, Verdict }
-import ./listing { Listing, add_character, seconds }
+import ./listing { Listing, seconds }
 import ./tally { Tally }
 
 const messages_per_page = 8
@@ -42,7 +42,7 @@ pub fn print(listing: Listing, judgment: Judgment) {
 }
 
 // Words the pages on every core, and prints them in order.
-fn print_pages(count: Size, word_page: concurrent fn(Size) -> Text) {
+fn print_pages(count: Size, word_page: concurrent fn(Size) -> List<u8>) {
   _ = cores.fold(
     List.filled_by(count, page => page),
     :in_order,
@@ -86,19 +86,12 @@ fn offenders(tallies: [Tally], listing: Listing) -> Text {
   for tally in tallies {
     for finding in tally.worst() {
       place = finding.place
-      var at = "{seconds(place.position, listing.sample_rate)}, "
-      add_character(
-        edit at,
-        place.message,
-        place.character,
-        listing.messages.symbol(place.message, place.character),
-      )
       rows.push([
         tally.check.title,
         "{interval_text(finding.measured)} {tally.check.unit}",
         margin_text(finding.margin, tally.check.unit),
         word(finding.verdict),
-        at,
+        "{seconds(place.position, listing.sample_rate)}, {listing.character_text(place.message, place.character)}",
       ])
     }
   }
