@@ -28,9 +28,13 @@ pub fn pieces(waveform: Waveform) -> List<Waveform> {
 }
 
 pub fn decode(waveform: Waveform, sample_rate: Int) -> Transcript {
+  decode_pieces(waveform, pieces(waveform), sample_rate)
+}
+
+pub fn decode_pieces(waveform: Waveform, given: [Waveform], sample_rate: Int) -> Transcript {
   transcript = plain_decoder.decode(waveform, sample_rate)
   var decoder = Decoder(sample_rate), count = 0, glitches = List<Glitch>()
-  for piece in pieces(waveform) {
+  for piece in given {
     decoder.add(piece, passage => expect_next(passage, transcript, edit count, edit glitches))
   }
 
@@ -51,6 +55,8 @@ fn expect_next(
   plain = transcript.messages[count]
   count += 1
   glitches.extend(passage.glitches)
+  settled = plain.head.last_character.settled()
+  expect glitches.size == transcript.glitches.partition_point(glitch => glitch.start <= settled)
 
   var pulses = List<Pulse>()
   for boundaries in plain.boundaries {

@@ -247,3 +247,40 @@ test "a long recording's messages are delivered as it goes, and aren't kept" {
 
   expect delivered > 150
 }
+
+test "a long message with spikes decodes the same, wherever a piece of it ends" {
+  var light = readout(Meter { block: "\x02{"1.8.0(001234.5*kWh)\r\n".repeat(20)}\x03x" })
+  for index in 0..1000 { light.flip(1.6 + F64(index) * 0.000_41, 3e-6) }
+  waveform = sampling.waveform(light)
+  (edges, sample_count) = (waveform.edges, waveform.sample_count)
+  for cut in edges.size - 500..edges.size - 470 {
+    first = Waveform { sample_count: edges[cut].after, edges: edges[..cut] }
+    _ = compared.decode_pieces(
+      waveform,
+      [first, Waveform { sample_count, edges: edges[cut..] }],
+      megahertz,
+    )
+  }
+}
+
+test "a message waits for a spike in it, and for a later flash that the spike widens back over it" {
+  var light = Light()
+  light.send("\x06060\r\n", 300.0)
+  light.wait(0.25)
+  light.send("\x15", 19_200.0)
+  light.flip(light.now - 0.000_2, 2e-6)
+  light.send_bytes([0xff], 300.0)
+  light.wait(0.25)
+  light.send("\x02{"U".repeat(110)}", 19_200.0)
+  light.wait(1.0)
+
+  // The decoder needs 1,024 edges to choose a speed, so these make it stop at each step in turn.
+  whole = sampling.waveform(light)
+  for count in 1050..1080 {
+    waveform = Waveform { ..whole, edges: whole.edges[..count] }
+    transcript = compared.decode_pieces(waveform, [waveform], megahertz)
+    flash =
+      transcript.glitches.first_where(glitch => glitch.kind is :flash) else panic("it's found")
+    expect flash.start < transcript.messages[1].head.last_character.settled()
+  }
+}

@@ -50,6 +50,7 @@ test "glitches are placed as the plain version does where a spike puts a message
   light.send("\x06060\r\n", 19_200.0)
   light.wait(0.25)
   light.send("\x15", 19_200.0)
+  light.flip(light.now - 0.1, 0.000_002)
   light.flip(light.now - 0.000_55, 0.000_002)
   light.flip(light.now - 0.000_2, 0.000_002)
   light.send("/?!\r\n", 300.0)

@@ -59,3 +59,24 @@ test "the nearest speed goes by ratio" {
   expect nearest(standard_speeds, 430.0) == 600
   expect nearest([300, 9600], 2400.0) == 9600
 }
+
+test "once there's enough for an estimate, more samples don't change it" {
+  // The trial's edges run out with this character's last, well before its stop bit.
+  var light = Light()
+  light.send_bytes([0xf5], 300.0)
+  for index in 0..509 { light.flip(0.1012 + F64(index) * 2e-6, 1e-7) }
+  edges = sampling.waveform(light, 10 * megahertz).edges
+  expect edges.size == trial_edges
+
+  final = Estimator { sample_rate: 10 * megahertz, sample_count: 1 << 40 }
+  early = Estimator {
+    ..final,
+    sample_count: edges[edges.size - 1].after + each(1, 100_000, 2_000_000),
+  }
+
+  expected = [bit_at(300, final.sample_rate)]
+  expect final.has_enough(edges) and final.estimate(edges, expected) is not none
+  if early.has_enough(edges) {
+    expect early.estimate(edges, expected) == final.estimate(edges, expected)
+  }
+}

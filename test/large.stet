@@ -5,6 +5,7 @@ import exec
 import io
 import random
 import /demo/readout { Meter, readout }
+import /demo/sensor { Sensor }
 
 const lab = `{"bit_length_percent": {"min": 97, "max": 103}, "pause_ms": {"max": 5}, "reply_delay_ms": {"min": 200}}`
 
@@ -28,6 +29,14 @@ fn plain_edges(samples: [u8]) -> Text {
   listing
 }
 
+// Its pages are worded on several cores.
+fn lists_glitches_in_order(report: Str) -> Bool {
+  (_, some(section)) = report.cut_text("\nGlitches: ") else return false
+  lines = section.cut_text("\n\n").0.lines()
+  positions = lines[1..].filter_map(line => (try line.cut_text("(sample ").1).cut(')').0.to_int())
+  positions.size > 100_000 and lines[0].to_int() == positions.size and positions.is_sorted()
+}
+
 fn main() {
   program = Env.get("PROGRAM") else panic("PROGRAM is set")
   io.save("lab.json", lab, durable: false)
@@ -41,6 +50,13 @@ fn main() {
   noisy =
     exec.run("{program} judge noise.bin --sample-rate 10000000 --limits lab.json", timeout: 2m)
   check(noisy.status == :exited(3), "noise to be inconclusive")
+  check(lists_glitches_in_order(noisy.unchecked_output.utf8_lossy()), "every glitch, in order")
+
+  var sensor = Sensor(10_000_000, 2e-6, seed: 1), sensed = List<u8>()
+  sensor.record(readout(), samples => sensed.extend(samples))
+  io.save("sensed.bin", sensed, durable: false)
+  chattering = exec.output("{program} edges sensed.bin", timeout: 2m)
+  check(chattering == plain_edges(sensed), "the plain pass's edges, where they chatter")
 
   // This is 24 seconds at ten million samples a second, with a spike of one sample in each line.
   line = "1.8.0(001234.5*kWh)\r\n"
