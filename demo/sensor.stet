@@ -1,5 +1,4 @@
 // Makes up what a real sensor reads from the light: its edges settle slowly, and it's noisy.
-import arrays
 import random { Rng }
 import ./light { Light, sample_at }
 
@@ -14,13 +13,13 @@ pub type Sensor {
   decay: F64,  // The share of a step that's left after one sample.
   brightness: F64 = dark,
   // Readings of steady dark and light, which are quicker to copy than to draw.
-  settled: [List<u8>; 2],
+  settled: List<List<u8>>,
 }
 
 // `time_constant` is in seconds.
 pub fn Sensor.new(sample_rate: Int, time_constant: F64, seed: Int) -> Sensor {
   var rng = random.new(seed)
-  settled = arrays.map([dark, lit], level => {
+  settled = [dark, lit].map(level => {
     List.filled_by(stored_samples, _ => reading(level, edit rng))
   })
 

@@ -1,7 +1,6 @@
 // Marks brightness samples as low, uncertain or high, and finds where each run of one level begins.
 // This is the only code that visits every sample.
 import masks
-import cpu/simd512
 
 const block_size = 64
 const stretch_blocks = 256  // The marks of so many blocks stay in the fastest cache.
@@ -23,7 +22,6 @@ pub fn Thresholds.level(self, sample: u8) -> Level {
 pub simd fn run_starts(samples: [u8], thresholds: Thresholds, previous: Level) -> List<Size> {
   tested claim same as plain_run_starts
 
-  simd512.enable()
   var starts = List<Size>(), busy_blocks = List<Size>(), at: Size = 0
   starts.reserve(samples.size / 256)
   busy_blocks.reserve(2 * stretch_blocks)
