@@ -60,6 +60,7 @@ pub type Judge {
   previous: Message? = none,
   wait_check: Check? = none,  // For the wait after the previous message, if that is to be timed.
 }
+  claim @tallies.size == Check.all.size
 
 pub fn Judge.new(sample_rate: SampleRate, limits: Limits, worst_count: Size) -> Judge {
   Judge {
@@ -168,10 +169,15 @@ fn Judge.note_damage(edit self, passage: Passage) {
 
 // A damaged character isn't timed, since it isn't known how many bits its pulses stand for.
 fn Judge.time_characters(edit self, passage: Passage) {
-  (baud, sample_rate) = (passage.message.baud, @sample_rate)
-  var bit_lengths = Routine(), stop_bits = Routine(), pauses = Routine()
+  bit_scale = measure.bit_length_scale(passage.message.baud, @sample_rate)
+  var bit_lengths = Routine(bit_scale), stop_bits = Routine(bit_scale)
+  var pauses = Routine(measure.silence_scale(@sample_rate))
   var later_pulses = passage.pulses
   for index, character in passage.characters {
+    invariant bit_lengths.suits(@tallies[Int(Check.bit_length)])
+    invariant stop_bits.suits(@tallies[Int(Check.stop_bit)])
+    invariant pauses.suits(@tallies[Int(Check.pause)])
+
     pulses = later_pulses[..character.pulse_count]
     later_pulses = later_pulses[character.pulse_count..]
     if damage(character, passage.message) is not none { continue }
@@ -179,12 +185,14 @@ fn Judge.time_characters(edit self, passage: Passage) {
     place = Place { position: character.settled(), message: @message_count, character: index }
     var from = character.start.span()
     for Pulse { end, bits } in pulses {
+      invariant bit_lengths.suits(@tallies[Int(Check.bit_length)])
+      invariant stop_bits.suits(@tallies[Int(Check.stop_bit)])
+      invariant pauses.suits(@tallies[Int(Check.pause)])
+
       count = measure.bit_length_count(from, end)
-      bit_lengths.add(edit @tallies[Int(Check.bit_length)], bits, count, () => {
-        (
-          measure.bit_length(from, end, bits, baud, sample_rate),
-          Place { ..place, position: from.latest },
-        )
+      bit_lengths.add(edit @tallies[Int(Check.bit_length)], bits, count, Place {
+        ..place,
+        position: from.latest,
       })
 
       from = end
@@ -194,14 +202,10 @@ fn Judge.time_characters(edit self, passage: Passage) {
     next = @end_of_silence(character, following.start)
     idle_bits = character_bits - character.last.position
     stop_count = measure.bit_length_count(from, next.span())
-    stop_bits.add(edit @tallies[Int(Check.stop_bit)], idle_bits, stop_count, () => {
-      (measure.bit_length(from, next.span(), idle_bits, baud, sample_rate), place)
-    })
+    stop_bits.add(edit @tallies[Int(Check.stop_bit)], idle_bits, stop_count, place)
 
     pause_count = measure.silence_count(character.start, character.last, next)
-    pauses.add(edit @tallies[Int(Check.pause)], character.last.position, pause_count, () => {
-      (measure.silence(character.start, character.last, next, sample_rate), place)
-    })
+    pauses.add(edit @tallies[Int(Check.pause)], character.last.position, pause_count, place)
   }
 }
 

@@ -34,7 +34,23 @@ pub spec fn Limit.allows(self, value: i128) -> Bool {
 
 pub spec fn Interval.has(self, value: i128) -> Bool { @low <= value <= @high }
 
+pub spec fn Interval.covers(self, other: Interval) -> Bool {
+  @low <= other.low and other.high <= @high
+}
+
+pub spec fn Limit.is_met_by(self, measured: Interval) -> Bool {
+  @allows(measured.low) and @allows(measured.high)
+}
+
+pub spec fn Limit.is_missed_by(self, measured: Interval) -> Bool {
+  (@min is some(min) and measured.high < min.units)
+    or (@max is some(max) and measured.low > max.units)
+}
+
 pub fn Limit.judge(self, measured: Interval) -> Verdict {
+  claim (result is :passed) == @is_met_by(measured)
+  claim (result is :failed) == @is_missed_by(measured)
+
   // Nobody is passed or failed because of sampling uncertainty.
   claim if result is :passed {
     every value: i128 {

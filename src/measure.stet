@@ -8,9 +8,34 @@ import ./spikes { Span, Transition }
 const whole_bit = 100_000_000  // 100 percent
 const second = 1_000_000_000
 
-// A measurement before it's scaled and rounded. For a given number of bits, speed and sample rate,
-// a wider count never gives a narrower interval.
+// A measurement before it's scaled and rounded.
 pub data Count { least: Int, most: Int }
+
+// A count times `factor`, and divided by its number of bits and the sample rate, is a measurement.
+pub data Scale { factor: Size, sample_rate: SampleRate }
+
+pub fn bit_length_scale(baud: Baud, sample_rate: SampleRate) -> Scale {
+  Scale { factor: baud * whole_bit, sample_rate }
+}
+
+pub fn silence_scale(sample_rate: SampleRate) -> Scale { Scale { factor: second, sample_rate } }
+
+pub fn Scale.interval(self, count: Count, bits: Int) -> Interval {
+  require count.least <= count.most, 1 <= bits <= character_bits
+  claim never panics
+
+  divide_outward(i128(count.least) * @factor, i128(count.most) * @factor, i128(bits) * @sample_rate)
+}
+
+// A count that reaches no further than another gives an interval that reaches no further.
+pub proof fn scaling_keeps_order(scale: Scale, a: Count, b: Count, bits: Int) {
+  require a.least <= a.most, b.least <= b.most, 1 <= bits <= character_bits
+  claim if a.least <= b.least { scale.interval(a, bits).low <= scale.interval(b, bits).low }
+  claim if a.most <= b.most { scale.interval(a, bits).high <= scale.interval(b, bits).high }
+
+  if a.least <= b.least { mul_monotonic(a.least, b.least, scale.factor) }
+  if a.most <= b.most { mul_monotonic(a.most, b.most, scale.factor) }
+}
 
 pub inline fn bit_length_count(from: Span, to: Span) -> Count {
   Count { least: to.earliest - from.latest, most: to.latest - from.earliest }
@@ -20,10 +45,9 @@ pub inline fn silence_count(start: Transition, last: Boundary, next: Transition)
   require 1 <= last.position < character_bits
 
   (seen, unseen) = (last.position, character_bits - last.position)
-  Count {
-    least: seen * next.earliest + unseen * start.earliest - character_bits * last.transition.latest,
-    most: seen * next.latest + unseen * start.latest - character_bits * last.transition.earliest,
-  }
+  least = seen * next.earliest + unseen * start.earliest - character_bits * last.transition.latest
+  most = seen * next.latest + unseen * start.latest - character_bits * last.transition.earliest
+  Count { least: max(least, 0), most: max(most, 0) }
 }
 
 // The average length of the `bits` between two transitions, as a share of a bit at `baud`.
@@ -43,9 +67,7 @@ pub fn bit_length(
     }
   }
 
-  scale = i128(baud) * whole_bit
-  count = bit_length_count(from, to)
-  divide_outward(i128(count.least) * scale, i128(count.most) * scale, i128(bits) * sample_rate)
+  bit_length_scale(baud, sample_rate).interval(bit_length_count(from, to), bits)
 }
 
 // The time from the end of a character's stop bit until `next`. That end has no edge, so the bits
@@ -73,12 +95,7 @@ pub fn silence(
     }
   }
 
-  count = silence_count(start, last, next)
-  divide_outward(
-    i128(max(count.least, 0)) * second,
-    i128(max(count.most, 0)) * second,
-    i128(last.position) * sample_rate,
-  )
+  silence_scale(sample_rate).interval(silence_count(start, last, next), last.position)
 }
 
 spec fn holds(interval: Interval, numerator: Int, denominator: Int) -> Bool {

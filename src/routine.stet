@@ -1,32 +1,76 @@
 // Spares most measurements their exact arithmetic. Nearly all of them pass and set no record, and
 // that shows in their counts of samples once a few like them have been worked out in full.
 import ./characters { character_bits }
-import ./limits { Interval }
-import ./measure { Count }
-import ./tally { Place, Tally }
+import ./measure { Count, Scale }
+import ./tally { Place, Tally, routine_spreads }
 
 const no_counts = Count { least: Int.max_value(), most: Int.min_value() }
 
-// The counts that are known to be routine, for each number of bits. It's only good for one tally,
-// and one way of measuring at one speed.
-pub type Routine { known: [Count; character_bits + 1] = [no_counts; character_bits + 1] }
+// The counts that are known to be routine, for each number of bits.
+pub type Routine {
+  pub readonly scale: Scale,
+  known: [Count; character_bits + 1] = [no_counts; character_bits + 1],
+}
 
-pub fn Routine.new() -> Routine { Routine {} }
+// Whether all that it knows is true of this tally.
+pub spec fn Routine.suits(self, tally: Tally) -> Bool {
+  @known[0] == no_counts
+    and every bits in 1..character_bits + 1 { is_known(@known[bits], bits, @scale, tally) }
+}
 
-// Adds a measurement to the tally, and calls `work_out` only if its `count` isn't routine.
-pub inline fn Routine.add(
-  edit self,
-  edit tally: Tally,
-  bits: Int,
-  count: Count,
-  work_out: fn() -> (Interval, Place),
-) {
+spec fn is_known(known: Count, bits: Int, scale: Scale, tally: Tally) -> Bool {
+  require 1 <= bits <= character_bits
+
+  known == no_counts
+    or (known.least <= known.most and tally.is_routine(scale.interval(known, bits)))
+}
+
+pub fn Routine.new(scale: Scale) -> Routine {
+  claim result.scale == scale and every tally: Tally { result.suits(tally) }
+
+  Routine { scale }
+}
+
+// Adds a measurement to the tally, and works it out only if its `count` isn't routine.
+pub inline fn Routine.add(edit self, edit tally: Tally, bits: Int, count: Count, place: Place) {
+  proved require @suits(tally), count.least <= count.most
+  claim @suits(tally) and @scale == old @scale and 1 <= bits <= character_bits
+  claim tally.added == old tally.added + [@scale.interval(count, bits)]
+  claim tally.check == old tally.check and tally.limit == old tally.limit
+
   edit known = @known[bits]
-  if known.least <= count.least and count.most <= known.most { return tally.add_routine() }
+  if known.least <= count.least and count.most <= known.most {
+    proof {
+      measure.scaling_keeps_order(@scale, known, count, bits)
+      measure.scaling_keeps_order(@scale, count, known, bits)
+      routine_spreads(
+        tally,
+        @scale.interval(known, bits),
+        @scale.interval(known, bits),
+        @scale.interval(count, bits),
+      )
+    }
 
-  (measured, place) = work_out()
+    return tally.add_routine(proof_only(@scale.interval(count, bits)))
+  }
+
+  measured = @scale.interval(count, bits)
   tally.add(measured, place)
-  if tally.is_routine(measured) {
-    known = Count { least: min(known.least, count.least), most: max(known.most, count.most) }
+  if tally.finds_routine(measured) {
+    wider = Count { least: min(known.least, count.least), most: max(known.most, count.most) }
+    proof if known != no_counts {
+      lower = if known.least <= count.least { known } else { count }
+      upper = if known.most >= count.most { known } else { count }
+      measure.scaling_keeps_order(@scale, lower, wider, bits)
+      measure.scaling_keeps_order(@scale, wider, upper, bits)
+      routine_spreads(
+        tally,
+        @scale.interval(lower, bits),
+        @scale.interval(upper, bits),
+        @scale.interval(wider, bits),
+      )
+    }
+
+    known = wider
   }
 }

@@ -30,9 +30,24 @@ pub type Tally {
   candidates: List<Finding> = [],         // The worst are among these.
   cutoff: Rank? = none,                   // `worst_count` candidates have this rank or a lower one.
   worst_count: Size,
+  pub readonly added: ProofOnly<List<Interval>> = proof_only([]),  // Every measurement so far.
 }
+  // Each measurement is counted once, under its own verdict, whether or not it was worked out.
+  claim @passed == @added.count(measured => @limit.is_met_by(measured))
+  claim @failed == @added.count(measured => @limit.is_missed_by(measured))
+  claim @passed + @inconclusive + @failed == @added.size
+  claim (@extent is none) == @added.is_empty()
+  claim if @extent is some(extent) {
+    every measured in @added { extent.covers(measured) }
+  }
+  claim if @cutoff is some(cutoff) {
+    every finding in @candidates { finding.rank() <= cutoff }
+  }
+  claim every method { @check == old @check and @limit == old @limit }
 
 pub fn Tally.new(check: Check, limit: Limit, worst_count: Size) -> Tally {
+  claim result.check == check and result.limit == limit and result.added.is_empty()
+
   Tally { check, limit, worst_count }
 }
 
@@ -40,8 +55,20 @@ pub fn Tally.add(edit self, measured: Interval, place: Place) {
   // One bad measurement is enough, and no number of good ones makes up for it.
   claim (@failed > 0) == (old @failed > 0 or @limit.judge(measured) is :failed)
   claim (@inconclusive > 0) == (old @inconclusive > 0 or @limit.judge(measured) is :inconclusive)
+  claim @added == old @added + [measured]
+
+  // A routine one changes neither the margins nor the worst offenders, and stays routine.
+  claim if (old self).is_routine(measured) { @is_only_counted(old self) }
+  claim every other: Interval {
+    if (old self).is_routine(other) { @is_routine(other) }
+  }
 
   verdict = @limit.judge(measured)
+  margin = @limit.margin(measured)
+  if margin is some(amount) and @is_candidate(rank(verdict, amount)) {
+    @keep(Finding { place, measured, verdict, margin: amount })
+  }
+
   match verdict {
     :passed => @passed += 1
     :inconclusive => @inconclusive += 1
@@ -50,14 +77,35 @@ pub fn Tally.add(edit self, measured: Interval, place: Place) {
 
   so_far = @extent else measured
   @extent = Interval { low: min(so_far.low, measured.low), high: max(so_far.high, measured.high) }
-  if @limit.margin(measured) is some(margin) and @is_candidate(rank(verdict, margin)) {
-    @keep(Finding { place, measured, verdict, margin })
-  }
+  @added = proof_only(@added + [measured])
 }
 
-// Whether adding this would only count a pass. If so, that goes for any interval inside it too, and
-// for one that spans two such, whatever else is added later.
-pub fn Tally.is_routine(self, measured: Interval) -> Bool {
+// Whether it differs from `earlier` by no more than one pass.
+pub spec fn Tally.is_only_counted(self, earlier: Tally) -> Bool {
+  @passed == earlier.passed + 1
+    and @extent == earlier.extent
+    and @candidates == earlier.candidates
+    and @cutoff == earlier.cutoff
+    and @worst_count == earlier.worst_count
+}
+
+// Whether this would pass, within the extent so far and too far from the limits to be listed.
+pub spec fn Tally.is_routine(self, measured: Interval) -> Bool {
+  if not (@extent is some(extent) and extent.covers(measured) and @limit.is_met_by(measured)) {
+    return false
+  }
+
+  if @worst_count == 0 or not @limit.is_set() { return true }
+  (grade, margin) = @cutoff else return false
+  grade < 0
+    or (grade == 0
+      and (if @limit.min is some(min) { measured.low - min.units >= margin })
+      and (if @limit.max is some(max) { max.units - measured.high >= margin }))
+}
+
+pub fn Tally.finds_routine(self, measured: Interval) -> Bool {
+  claim result == @is_routine(measured)
+
   extent = @extent else return false
   extent.low <= measured.low
     and measured.high <= extent.high
@@ -65,7 +113,24 @@ pub fn Tally.is_routine(self, measured: Interval) -> Bool {
     and not (@limit.margin(measured) is some(margin) and @is_candidate(rank(:passed, margin)))
 }
 
-pub inline fn Tally.add_routine(edit self) { @passed += 1 }
+// An interval is routine if each of its ends is within a routine one's.
+pub proof fn routine_spreads(tally: Tally, lower: Interval, upper: Interval, measured: Interval) {
+  require tally.is_routine(lower), tally.is_routine(upper)
+  require lower.low <= measured.low, measured.high <= upper.high
+  claim tally.is_routine(measured)
+}
+
+// Does what `add` would, without needing the measurement.
+pub inline fn Tally.add_routine(edit self, measured: ProofOnly<Interval>) {
+  proved require @is_routine(measured)
+  claim @added == old @added + [measured] and @is_only_counted(old self)
+  claim every other: Interval {
+    if (old self).is_routine(other) { @is_routine(other) }
+  }
+
+  @passed += 1
+  @added = proof_only(@added + [measured])
+}
 
 fn Tally.is_candidate(self, found: Rank) -> Bool {
   @worst_count > 0 and not (@cutoff is some(cutoff) and found >= cutoff)
@@ -73,6 +138,9 @@ fn Tally.is_candidate(self, found: Rank) -> Bool {
 
 // Sorting only now and then keeps this quick, however many offenders are asked for.
 fn Tally.keep(edit self, finding: Finding) {
+  proved require @is_candidate(finding.rank())
+  claim if old @cutoff is some(earlier) { @cutoff is some(cutoff) and cutoff <= earlier }
+
   @candidates.push(finding)
   if @candidates.size > 2 * @worst_count {
     @candidates = @worst()
