@@ -1,13 +1,15 @@
 // Measures the meter's timing a message at a time, and reaches the verdict on the recording.
+part timings
+
 import ./characters { Character, Pulse, character_bits }
 import ./decoder { Passage }
 import ./edges { Glitch }
-import ./limits { Limit, Limits, Verdict }
+import ./limits { Interval, Limit, Limits, Verdict }
 import ./measure
 import ./protocol { Due, Kind, Message }
 import ./routine { Routine }
 import ./speed { Baud, SampleRate, bit_at }
-import ./spikes { Transition }
+import ./spikes { Span, Transition }
 import ./tally { Check, Place, Tally }
 
 // With fewer, a pulse can be rounded to the wrong number of bits, or be missed altogether.
@@ -34,11 +36,16 @@ pub fn Judgment.verdict(self) -> Verdict {
   // A recording fails exactly when a measurement does.
   claim (result is :failed) == @tallies.any(tally => tally.failed > 0)
 
-  // It never passes with anything left open.
+  // It passes exactly when nothing is left open, and each measurement is wholly within its limit.
+  claim (result is :passed)
+    == (@has_meter_spoken and @doubts.is_empty() and every tally in @tallies {
+      not (tally.limit.is_set() and tally.added.is_empty())
+        and every measured in tally.added { tally.limit.is_met_by(measured) }
+    })
+
+  // It never passes with an inconclusive measurement, or a limit that nothing tried.
   claim if result is :passed {
-    @has_meter_spoken
-      and @doubts.is_empty()
-      and every tally in @tallies { tally.inconclusive == 0 and not tally.is_untried() }
+    every tally in @tallies { tally.inconclusive == 0 and not tally.is_untried() }
   }
 
   if @tallies.any(tally => tally.verdict() is :failed) { return :failed }
@@ -61,8 +68,23 @@ pub type Judge {
   wait_check: Check? = none,  // For the wait after the previous message, if that is to be timed.
 }
   claim @tallies.size == Check.all.size
+  // Unless there's already a doubt, nothing about the previous message keeps its wait from being
+  // timed.
+  claim if @doubts.is_empty() and @previous is some(message) {
+    @wait_check == check_for(message.due)
+      and is_sound(message.last_character, message.kind)
+      and not message.is_unfinished
+  }
 
 pub fn Judge.new(sample_rate: SampleRate, limits: Limits, worst_count: Size) -> Judge {
+  claim result.is_clear() and result.previous is none and not result.has_meter_spoken
+  claim result.sample_rate == sample_rate
+    and every tally in result.tallies { tally.added.is_empty() }
+  claim result.tallies[Int(Check.bit_length)].limit == limits.bit_length_percent
+  claim result.tallies[Int(Check.stop_bit)].limit == Limit { min: limits.bit_length_percent.min }
+  claim result.tallies[Int(Check.pause)].limit == limits.pause_ms
+  claim result.tallies[Int(Check.reply_delay)].limit == limits.reply_delay_ms
+
   Judge {
     sample_rate,
     tallies: Check.all.map(check => Tally(check, limit_for(check, limits), worst_count)),
@@ -70,6 +92,38 @@ pub fn Judge.new(sample_rate: SampleRate, limits: Limits, worst_count: Size) -> 
 }
 
 pub fn Judge.add(edit self, passage: Passage) {
+  require passage.characters.last() == passage.message.last_character
+
+  // A doubt is raised exactly when a message can't be read in full, or isn't what the meter owed.
+  claim @doubts.is_empty()
+    == (old @doubts.is_empty()
+      and is_legible(passage, @sample_rate)
+      and may_follow(passage, old @previous))
+
+  // While the recording could still pass, each check gets the wait for the message, and each of
+  // the meter's pulses and gaps in it. It gets nothing else, such as the reader's.
+  claim if @is_clear() {
+    every check: Check {
+      @added(check)
+        == (old self).added(check)
+          + waits(check, old @previous, passage, @sample_rate)
+          + if passage.message.sender is :meter {
+            timings(check, passage, passage.characters.size, @sample_rate)
+          } else {
+            []
+          }
+    }
+  }
+
+  // Nothing is forgotten, and a spike doesn't keep a recording from passing.
+  claim carries_on(@tallies, old @tallies) and @long_glitches.size >= old @long_glitches.size
+  claim if passage.glitches.all(glitch => glitch.kind is :spike) {
+    @long_glitches == old @long_glitches
+  }
+
+  claim identical(@previous, some(passage.message)) and @sample_rate == old @sample_rate
+  claim @has_meter_spoken == (old @has_meter_spoken or passage.message.sender is :meter)
+
   message = passage.message
 
   // A glitch goes by the speed of the message that it's in, or else the one that's expected.
@@ -91,6 +145,18 @@ pub fn Judge.add(edit self, passage: Passage) {
 
 // `glitches` are those after the last message.
 pub fn Judge.finish(take self, glitches: [Glitch], sample_count: Size) -> Judgment {
+  // Every doubt is listed, and so is a reply or data that the meter still owes.
+  claim if result.doubts.is_empty() { (old self).is_clear() and may_end(old @previous) }
+  claim carries_on(result.tallies, old @tallies)
+    and result.has_meter_spoken == old @has_meter_spoken
+
+  // Otherwise the end of the recording changes nothing.
+  claim if (old self).is_clear()
+      and may_end(old @previous)
+      and glitches.all(glitch => glitch.kind is :spike) {
+    result.doubts.is_empty() and identical(result.tallies, old @tallies)
+  }
+
   @note_long_glitches(glitches, @previous?.next_baud else protocol.initial_speed)
   if @previous is not none {
     start = Transition {
@@ -127,6 +193,9 @@ table check_for(due: Due) -> Check? {
 
 // A runt or a flash of half a bit could hide one.
 fn Judge.note_long_glitches(edit self, glitches: [Glitch], baud: Baud) {
+  claim @long_glitches.size >= old @long_glitches.size
+  claim if glitches.all(glitch => glitch.kind is :spike) { @long_glitches == old @long_glitches }
+
   half_bit = bit_at(baud, @sample_rate) / 2.0
   for glitch in glitches {
     if glitch.kind is not :spike and F64(glitch.end - glitch.start) >= half_bit {
@@ -149,6 +218,10 @@ fn damage(character: Character, message: Message) -> Reason? {
 
 // Where so many characters are damaged, the others may have the right parity only by chance.
 fn is_noise(passage: Passage) -> Bool {
+  claim if result {
+    any character in passage.characters { not is_sound(character, passage.message.kind) }
+  }
+
   damaged = passage.characters.count(character => damage(character, passage.message) is not none)
   damaged * 3 > passage.characters.size
 }
@@ -156,6 +229,8 @@ fn is_noise(passage: Passage) -> Bool {
 fn Judge.is_too_fast(self, baud: Baud) -> Bool { @sample_rate < baud * min_samples_per_bit }
 
 fn Judge.note_damage(edit self, passage: Passage) {
+  claim @doubts.is_empty() == (old @doubts.is_empty() and is_legible(passage, @sample_rate))
+
   message = passage.message
   start = message.start.latest
   if message.kind is :garbled or message.sender is :unknown { @doubt(start, :unrecognized) }
@@ -169,6 +244,14 @@ fn Judge.note_damage(edit self, passage: Passage) {
 
 // A damaged character isn't timed, since it isn't known how many bits its pulses stand for.
 fn Judge.time_characters(edit self, passage: Passage) {
+  claim carries_on(@tallies, old @tallies)
+  claim if @long_glitches.is_empty() {
+    every check: Check {
+      @added(check)
+        == (old self).added(check) + timings(check, passage, passage.characters.size, @sample_rate)
+    }
+  }
+
   bit_scale = measure.bit_length_scale(passage.message.baud, @sample_rate)
   var bit_lengths = Routine(bit_scale), stop_bits = Routine(bit_scale)
   var pauses = Routine(measure.silence_scale(@sample_rate))
@@ -177,6 +260,18 @@ fn Judge.time_characters(edit self, passage: Passage) {
     invariant bit_lengths.suits(@tallies[Int(Check.bit_length)])
     invariant stop_bits.suits(@tallies[Int(Check.stop_bit)])
     invariant pauses.suits(@tallies[Int(Check.pause)])
+    invariant bit_lengths.scale == bit_scale and stop_bits.scale == bit_scale
+    invariant pauses.scale == measure.silence_scale(@sample_rate)
+    invariant carries_on(@tallies, old @tallies)
+
+    spec used = passage.characters[..index].sum(done => done.pulse_count)
+
+    invariant 0 <= used <= passage.pulses.size and later_pulses == passage.pulses[used..]
+    invariant if @long_glitches.is_empty() {
+      every check: Check {
+        @added(check) == (old self).added(check) + timings(check, passage, index, @sample_rate)
+      }
+    }
 
     pulses = later_pulses[..character.pulse_count]
     later_pulses = later_pulses[character.pulse_count..]
@@ -184,10 +279,22 @@ fn Judge.time_characters(edit self, passage: Passage) {
 
     place = Place { position: character.settled(), message: @message_count, character: index }
     var from = character.start.span()
-    for Pulse { end, bits } in pulses {
+    spec earlier = @tallies
+    prove pulses == pulses_at(passage, index)
+    for done, Pulse { end, bits } in pulses {
       invariant bit_lengths.suits(@tallies[Int(Check.bit_length)])
-      invariant stop_bits.suits(@tallies[Int(Check.stop_bit)])
-      invariant pauses.suits(@tallies[Int(Check.pause)])
+        and bit_lengths.scale == bit_scale
+      invariant @tallies.size == 4
+        and every other in 1..4 { identical(@tallies[other], earlier[other]) }
+      invariant @tallies[0].limit == earlier[0].limit
+      invariant from == (pulses[..done].last()?.end else character.start.span())
+      invariant @tallies[0].added
+        == earlier[0].added + pulse_lengths(
+          character.start.span(),
+          pulses[..done],
+          passage.message.baud,
+          @sample_rate,
+        )
 
       count = measure.bit_length_count(from, end)
       bit_lengths.add(edit @tallies[Int(Check.bit_length)], bits, count, Place {
@@ -201,7 +308,7 @@ fn Judge.time_characters(edit self, passage: Passage) {
     following = passage.characters.get(index + 1) else break
     next = @end_of_silence(character, following.start)
     idle_bits = character_bits - character.last.position
-    stop_count = measure.bit_length_count(from, next.span())
+    stop_count = measure.bit_length_count(character.last.transition.span(), next.span())
     stop_bits.add(edit @tallies[Int(Check.stop_bit)], idle_bits, stop_count, place)
 
     pause_count = measure.silence_count(character.start, character.last, next)
@@ -219,6 +326,24 @@ data Sequel {
 
 // Times the silence between the previous message and what's due from the meter after it.
 fn Judge.time_wait(edit self, sequel: Sequel) {
+  proved require if sequel.is_answer { @previous?.due != :nothing }
+  spec due = old @previous?.due else :nothing
+  claim carries_on(@tallies, old @tallies)
+  claim @doubts.is_empty()
+    == (old @doubts.is_empty() and (sequel.is_answer or due.is_waived_by(sequel.kind)))
+  claim if @doubts.is_empty() and not sequel.is_answer { identical(@tallies, old @tallies) }
+  claim if @is_clear() and sequel.is_answer and sequel.is_readable and @previous is some(message) {
+    every check: Check {
+      @added(check)
+        == (old self).added(check)
+          + if check_for(due) == check {
+            silence_after(message.last_character, sequel.start, @sample_rate)
+          } else {
+            []
+          }
+    }
+  }
+
   (some(message), some(check)) = (@previous, @wait_check) else return
   character = message.last_character
   if not sequel.is_answer {
@@ -252,6 +377,9 @@ fn Judge.time_wait(edit self, sequel: Sequel) {
 
 // A long glitch between `character` and `next` may be a dim character, which would end the silence.
 inline fn Judge.end_of_silence(self, character: Character, next: Transition) -> Transition {
+  claim result.earliest <= next.earliest and result.latest == next.latest
+  claim if @long_glitches.is_empty() { identical(result, next) }
+
   if not (@long_glitches.last() is some(latest) and latest >= character.settled()) { return next }
   start = @long_glitches[@long_glitches.partition_point(start => start < character.settled())]
   Transition { ..next, earliest: min(next.earliest, start - 1) }

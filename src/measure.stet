@@ -59,6 +59,7 @@ pub fn bit_length(
   sample_rate: SampleRate,
 ) -> Interval {
   require 1 <= bits <= character_bits
+  claim never panics
 
   // Wherever the two transitions really were, the result holds the length.
   claim every start in from.earliest..=from.latest {
@@ -81,6 +82,7 @@ pub fn silence(
   sample_rate: SampleRate,
 ) -> Interval {
   require 1 <= last.position < character_bits
+  claim never panics
 
   // Wherever the three transitions really were, the result holds the silence.
   claim every began in start.earliest..=start.latest {

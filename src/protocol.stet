@@ -61,6 +61,10 @@ pub data Message {
 
 // `characters` are those of `next`.
 pub fn Due.is_met_by(self, next: Message, characters: [Character]) -> Bool {
+  claim if self is :mode_d_data {
+    result == (says(characters, 0, '\r') and says(characters, 1, '\n'))
+  }
+
   match self {
     :nothing => false
     :reply | :repeat => next.sender is :meter
@@ -89,7 +93,17 @@ pub fn value(character: Character) -> u8? {
 
 fn value_at(characters: [Character], index: Int) -> u8? { value(try characters.get(index)) }
 
+// Whether there's an undamaged character at `index`, and it's `byte`.
+pub spec fn says(characters: [Character], index: Int, byte: u8) -> Bool {
+  characters.get(index) is some(character)
+    and character.ending is :stopped
+    and character.raw.count_ones() % 2 == 0
+    and character.raw % 128 == byte
+}
+
 fn has_at(characters: [Character], start: Int, bytes: [u8]) -> Bool {
+  claim result == every index, byte in bytes { says(characters, start + index, byte) }
+
   for index, byte in bytes {
     if value_at(characters, start + index) != byte { return false }
   }

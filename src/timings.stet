@@ -1,0 +1,129 @@
+// What the judge's claims hold it to: README.md's rules on what's measured and what may pass.
+part of judge
+
+// Every measurement that a check has been given.
+spec fn Judge.added(self, check: Check) -> [Interval] { @tallies[Int(check)].added }
+
+// Whether nothing so far will be listed as not judged.
+spec fn Judge.is_clear(self) -> Bool { @doubts.is_empty() and @long_glitches.is_empty() }
+
+// Whether these have the earlier tallies' limits, and all of their measurements.
+spec fn carries_on(tallies: [Tally], earlier: [Tally]) -> Bool {
+  tallies.size == earlier.size and every index, tally in earlier {
+    tallies[index].limit == tally.limit and tally.added.is_prefix_of(tallies[index].added)
+  }
+}
+
+spec fn is_sound(character: Character, kind: Kind) -> Bool {
+  character.ending is :stopped and (kind is :frame or character.raw.count_ones() % 2 == 0)
+}
+
+spec fn is_legible(passage: Passage, sample_rate: SampleRate) -> Bool {
+  message = passage.message
+  message.kind is not :garbled
+    and message.sender is not :unknown
+    and not message.is_unfinished
+    and sample_rate >= 4 * message.baud
+    and every character in passage.characters { is_sound(character, message.kind) }
+}
+
+// Whether this is what the meter owed.
+spec fn answers(passage: Passage, due: Due) -> Bool {
+  match due {
+    :nothing => false
+    :reply | :repeat => passage.message.sender is :meter
+    :mode_a_data | :mode_b_data => passage.message.kind is :block | :text
+    :mode_d_data =>
+      protocol.says(passage.characters, 0, '\r') and protocol.says(passage.characters, 1, '\n')
+  }
+}
+
+// Whether the meter owes nothing after this message, or nothing that can be told from mode C.
+spec fn may_end(previous: Message?) -> Bool {
+  (previous?.due else :nothing) is :nothing | :mode_d_data
+}
+
+spec fn may_follow(passage: Passage, previous: Message?) -> Bool {
+  due = previous?.due else :nothing
+  may_end(previous) or answers(passage, due) or (due is :repeat and passage.message.kind is :frame)
+}
+
+// The wait for this message, if it's one that `check` times.
+spec fn waits(
+  check: Check,
+  previous: Message?,
+  passage: Passage,
+  sample_rate: SampleRate,
+) -> [Interval] {
+  message = previous else return []
+  timed_by: Check = if message.due is :mode_a_data | :mode_d_data { :pause } else { :reply_delay }
+  if check != timed_by or not answers(passage, message.due) { return [] }
+  silence_after(message.last_character, passage.message.start, sample_rate)
+}
+
+// What `check` measures in the first `count` characters of a message.
+spec fn timings(check: Check, passage: Passage, count: Int, sample_rate: SampleRate) -> [Interval] {
+  require 0 <= count <= passage.characters.size
+
+  if count == 0 { return [] }
+  timings(check, passage, count - 1, sample_rate)
+    + timings_at(check, passage, count - 1, sample_rate)
+}
+
+spec fn timings_at(
+  check: Check,
+  passage: Passage,
+  index: Int,
+  sample_rate: SampleRate,
+) -> [Interval] {
+  require 0 <= index < passage.characters.size
+
+  (character, baud) = (passage.characters[index], passage.message.baud)
+  if not is_sound(character, passage.message.kind) { return [] }
+  if check is :bit_length {
+    return pulse_lengths(character.start.span(), pulses_at(passage, index), baud, sample_rate)
+  }
+
+  next = passage.characters.get(index + 1) else return []
+  idle = Pulse { end: next.start.span(), bits: 10 - character.last.position.clamp(0, 10) }
+  match check {
+    :stop_bit => pulse_length(character.last.transition.span(), idle, baud, sample_rate)
+    :pause => silence_after(character, next.start, sample_rate)
+    :bit_length | :reply_delay => []
+  }
+}
+
+spec fn pulses_at(passage: Passage, index: Int) -> [Pulse] {
+  require 0 <= index < passage.characters.size
+
+  first = passage.characters[..index].sum(character => character.pulse_count)
+  end = first + passage.characters[index].pulse_count
+  if 0 <= first and end <= passage.pulses.size { passage.pulses[first..end] } else { [] }
+}
+
+spec fn pulse_lengths(
+  start: Span,
+  pulses: [Pulse],
+  baud: Baud,
+  sample_rate: SampleRate,
+) -> [Interval] {
+  last = pulses.last() else return []
+  earlier = pulses[..pulses.size - 1]
+  pulse_lengths(start, earlier, baud, sample_rate)
+    + pulse_length(earlier.last()?.end else start, last, baud, sample_rate)
+}
+
+// These two give one measurement. They give none only where the judge would panic.
+spec fn pulse_length(from: Span, pulse: Pulse, baud: Baud, sample_rate: SampleRate) -> [Interval] {
+  if not (1 <= pulse.bits <= 10) { return [] }
+  [measure.bit_length(from, pulse.end, pulse.bits, baud, sample_rate)]
+}
+
+spec fn silence_after(
+  character: Character,
+  next: Transition,
+  sample_rate: SampleRate,
+) -> [Interval] {
+  if not (1 <= character.last.position < 10) { return [] }
+  [measure.silence(character.start, character.last, next, sample_rate)]
+}
