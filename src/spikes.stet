@@ -1,5 +1,7 @@
 // Sorts edges into the transitions between bits and the spikes that disturb them. What counts as a
 // spike depends on the speed, so each call is given the length of a bit, in samples.
+part proofs/spikes
+
 import ./edges { Edge, Glitch, Line }
 
 // A change of level that lasted. It happened between the samples `earliest` and `latest`, and
@@ -31,6 +33,49 @@ inline fn is_out_of_reach(spike: Glitch, time: F64, bit: F64) -> Bool {
 
 pub inline fn Cursor.next_time(self) -> F64 { @rest.first()?.middle() else F64.infinity() }
 
+// The samples strayed from just after one edge began until a later one had ended.
+spec fn spans(spike: Glitch, leaving: Edge, returning: Edge) -> Bool {
+  spike.kind is :spike and spike.start == leaving.before + 1 and spike.end == returning.after
+}
+
+spec fn is_brief(from: F64, to: F64, bit: F64) -> Bool { not (to - from >= bit / 2.0) }
+
+// Whether it lies between two of the edges `from..to`, and the second undoes the first within half
+// a bit.
+spec fn is_placed(spike: Glitch, edges: [Edge], from: Int, to: Int, bit: F64) -> Bool {
+  require 0 <= from, to <= edges.size
+
+  any leaving in from..to {
+    any returning in leaving + 1..to {
+      (returning - leaving) % 2 == 1
+        and spans(spike, edges[leaving], edges[returning])
+        and is_brief(edges[leaving].middle(), edges[returning].middle(), bit)
+    }
+  }
+}
+
+pub spec fn is_side(edge: Edge, spikes: [Glitch]) -> Bool {
+  any spike in spikes { spike.start == edge.before + 1 or spike.end == edge.after }
+}
+
+pub spec fn Transition.is_at(self, edge: Edge) -> Bool {
+  identical(@time, edge.middle())
+    and @to == edge.to
+    and @earliest <= edge.before
+    and edge.after <= @latest
+}
+
+// Whether the cursor has passed some edges since it was `earlier`, and each of them but the first
+// `kept` is a side of a new spike. Each new spike is where two of those edges put it.
+pub spec fn Cursor.has_sorted(self, earlier: Cursor, kept: Size, bit: F64) -> Bool {
+  passed = earlier.rest.size - @rest.size
+  if not (passed > 0 and earlier.spikes.is_prefix_of(@spikes)) { return false }
+  found = @spikes[earlier.spikes.size..]
+  @rest == earlier.rest[passed..]
+    and (every index in kept..passed { is_side(earlier.rest[index], found) })
+    and every spike in found { is_placed(spike, earlier.rest, kept, passed, bit) }
+}
+
 // Moves past the next edge, and as many more as it takes to tell what that edge is. Returns none if
 // it began a spike.
 //
@@ -42,7 +87,12 @@ pub inline fn Cursor.advance(edit self, bit: F64) -> Transition? {
   // No edge is dropped: each is the transition, or one side of a recorded spike.
   claim (old @rest).size - @rest.size
     == 2 * (@spikes.size - (old @spikes).size) + Int(result is not none)
-  claim @rest.size < (old @rest).size
+  claim @has_sorted(old self, Int(result is not none), bit)
+  claim if result is some(transition) {
+    transition.is_at((old @rest)[0]) and not is_brief(transition.time, @next_time(), bit)
+  }
+
+  claim same as Cursor.pair_edges
 
   // Nearly every edge has no other within half a bit.
   if @rest is [first, next, ..] and next.middle() - first.middle() >= bit / 2.0 {
@@ -57,23 +107,47 @@ fn Cursor.pair_edges(edit self, bit: F64) -> Transition? {
   require not @rest.is_empty()
   claim (old @rest).size - @rest.size
     == 2 * (@spikes.size - (old @spikes).size) + Int(result is not none)
-  claim @rest.size < (old @rest).size
+  claim @has_sorted(old self, Int(result is not none), bit)
+  claim if result is some(transition) {
+    transition.is_at((old @rest)[0]) and not is_brief(transition.time, @next_time(), bit)
+  }
 
   first = @rest[0]
   var unpaired = List<Edge>()
   spec edge_count = @rest.size + 2 * @spikes.size
+  spec edges = @rest
+  spec earlier = @spikes
+  spec var found: List<Glitch> = []
+  spec var indexes: List<Int> = []  // Where each unpaired edge is among `edges`.
+  spec var passed = 0
   loop {
     invariant @rest.size + 2 * @spikes.size + unpaired.size == edge_count
+    invariant 0 <= passed <= edges.size and @rest == edges[passed..] and @spikes == earlier + found
+    invariant is_pairing(edges, passed, unpaired, indexes, found, bit)
+    invariant passed == 0 or not unpaired.is_empty()
+    invariant if unpaired.last() is some(latest) { is_brief(latest.middle(), @next_time(), bit) }
 
+    proof pairing_takes(edges, passed, unpaired, indexes, found, bit)
+    spec indexes = indexes + [passed]
+    spec passed += 1
     unpaired.push(@rest[0])
     @rest = @rest[1..]
     next = @next_time()
     while unpaired.size >= 2 {
+      invariant @rest.size + 2 * @spikes.size + unpaired.size == edge_count
+      invariant @spikes == earlier + found
+        and is_pairing(edges, passed, unpaired, indexes, found, bit)
+
       (leaving, returning) = (unpaired[unpaired.size - 2], unpaired[unpaired.size - 1])
       if returning.middle() - leaving.middle() > next - returning.middle() { break }
       @spikes.push(Glitch { kind: :spike, start: leaving.before + 1, end: returning.after })
+      proof pairing_pairs(edges, passed, unpaired, indexes, found, @spikes[@spikes.size - 1], bit)
+      spec found = found + [@spikes[@spikes.size - 1]]
+      spec indexes = indexes[..indexes.size - 2]
       unpaired.truncate(unpaired.size - 2)
     }
+
+    prove @spikes[earlier.size..] == found
 
     if unpaired.is_empty() { return none }
     if unpaired.size == 1 and next - first.middle() >= bit / 2.0 {
@@ -94,7 +168,11 @@ pub inline fn Cursor.transition_before(edit self, deadline: F64, bit: F64) -> Tr
 // Where a spike is within a quarter of a bit of an edge, as in ringing, either could be the real
 // change, so the transition's bounds cover both. `spikes` is in the order of their ends.
 inline fn transition_among(spikes: [Glitch], edge: Edge, bit: F64) -> Transition {
-  claim result.earliest <= edge.before and edge.after <= result.latest
+  claim result.is_at(edge)
+
+  // Only a spike makes it less certain than its edge.
+  claim result.earliest == edge.before or any spike in spikes { result.earliest == spike.start - 1 }
+  claim result.latest == edge.after or any spike in spikes { result.latest == spike.end }
 
   time = edge.middle()
   var earliest = edge.before, latest = edge.after
