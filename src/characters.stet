@@ -40,6 +40,22 @@ pub fn average_bit(characters: [Character]) -> F64? {
   if bits == 0 { none } else { samples / F64(bits) }
 }
 
+// The whole bits from `start` to the last of the transitions that follow it.
+spec fn position_of(start: Transition, later: [Transition], bit: F64) -> Int {
+  last = later.last() else return 0
+  earlier = later[..later.size - 1]
+  bits = ((last.time - (earlier.last() else start).time) / bit).round().to_int() else 0
+  position_of(start, earlier, bit) + bits
+}
+
+// Whether one of the pulses between those transitions is active, and has this bit in it.
+spec fn is_lit(position: Int, start: Transition, later: [Transition], bit: F64) -> Bool {
+  if later.is_empty() { return false }
+  earlier = later[..later.size - 1]
+  is_within = position_of(start, earlier, bit) <= position < position_of(start, later, bit)
+  is_lit(position, start, earlier, bit) or (is_within and (earlier.last() else start).to is :active)
+}
+
 // Reads the character whose start bit begins at `start`. Each pulse is rounded to whole bits by
 // itself, so a bit of the wrong length doesn't shift those after it. `on_pulse` gets each
 // pulse's end, and its number of bits.
@@ -50,9 +66,27 @@ pub inline fn read_character(
   sample_count: Size,
   on_pulse: fn(Transition, Int),
 ) -> Character {
+  // Each data bit is 0 exactly if the line was active for it, going by the transitions that it
+  // took.
+  claim (old cursor.transitions).size + result.pulse_count == cursor.transitions.size
+  claim result.is_made_of(start, cursor.transitions[(old cursor.transitions).size..], bit)
+
+  // It only counts as stopped if the line was idle again in time for the stop bit.
+  claim if result.ending is :stopped {
+    result.last.position <= 9 and result.last.transition.to is :idle
+  }
+
+  spec var later: List<Transition> = []
   var last = Boundary { position: 0, transition: start }
   var pulse_count: Size = 0, raw: u8 = 0xff
   loop {
+    invariant identical(cursor.transitions, old cursor.transitions + later)
+      and pulse_count == later.size
+    invariant identical(last.transition, later.last() else start)
+      and last.position == position_of(start, later, bit)
+    invariant every index in 0..8 { has_bit(raw, index) != is_lit(index + 1, start, later, bit) }
+
+    prove identical(cursor.transitions[(old cursor.transitions).size..], later)
     is_active = last.transition.to is :active
     middle_of_stop = last.transition.time + (F64(stop_position - last.position) + 0.5) * bit
 
@@ -73,13 +107,29 @@ pub inline fn read_character(
     bits =
       ((next.time - last.transition.time) / bit).round().to_int() else panic("a bit has a length")
     if is_active {
-      raw &= ~(data_bits_before(last.position + bits) ^ data_bits_before(last.position))
+      raw &= ~data_bits_between(last.position, last.position + bits)
     }
 
+    prove identical((later + [next])[..later.size], later)
+    spec later = later + [next]
     last = Boundary { position: last.position + bits, transition: next }
     pulse_count += 1
     on_pulse(next, bits)
   }
+}
+
+spec fn Character.is_made_of(self, start: Transition, later: [Transition], bit: F64) -> Bool {
+  identical(@start, start)
+    and identical(@last.transition, later.last() else start)
+    and @last.position == position_of(start, later, bit)
+    and every index in 0..8 { has_bit(@raw, index) != is_lit(index + 1, start, later, bit) }
+}
+
+inline fn data_bits_between(from: Int, to: Int) -> u8 {
+  require 0 <= from <= to
+  claim every index in 0..8 { has_bit(result, index) == (from <= index + 1 < to) }
+
+  data_bits_before(to) ^ data_bits_before(from)
 }
 
 inline fn data_bits_before(position: Int) -> u8 {

@@ -13,7 +13,12 @@ pub data Span { earliest: Size, latest: Size } where earliest <= latest
 
 pub inline fn Transition.span(self) -> Span { Span { earliest: @earliest, latest: @latest } }
 
-pub type Cursor { pub readonly rest: [Edge], pub readonly spikes: List<Glitch> = [] }
+pub type Cursor {
+  pub readonly rest: [Edge],
+  pub readonly spikes: List<Glitch> = [],
+  // All that it has returned.
+  pub readonly transitions: ProofOnly<List<Transition>> = proof_only([]),
+}
 
 // `spikes` are the latest ones before `edges`.
 pub fn Cursor.new(edges: [Edge], take spikes: List<Glitch> = []) -> Cursor {
@@ -76,6 +81,10 @@ pub spec fn Cursor.has_sorted(self, earlier: Cursor, kept: Size, bit: F64) -> Bo
     and every spike in found { is_placed(spike, earlier.rest, kept, passed, bit) }
 }
 
+spec fn listed(found: Transition?) -> List<Transition> {
+  if found is some(transition) { [transition] } else { [] }
+}
+
 // Moves past the next edge, and as many more as it takes to tell what that edge is. Returns none if
 // it began a spike.
 //
@@ -92,12 +101,13 @@ pub inline fn Cursor.advance(edit self, bit: F64) -> Transition? {
     transition.is_at((old @rest)[0]) and not is_brief(transition.time, @next_time(), bit)
   }
 
+  claim identical(@transitions, old @transitions + listed(result))
   claim same as Cursor.pair_edges
 
   // Nearly every edge has no other within half a bit.
   if @rest is [first, next, ..] and next.middle() - first.middle() >= bit / 2.0 {
     @rest = @rest[1..]
-    return transition_among(@spikes, first, bit)
+    return @settle(first, bit)
   }
 
   @pair_edges(bit)
@@ -111,6 +121,8 @@ fn Cursor.pair_edges(edit self, bit: F64) -> Transition? {
   claim if result is some(transition) {
     transition.is_at((old @rest)[0]) and not is_brief(transition.time, @next_time(), bit)
   }
+
+  claim identical(@transitions, old @transitions + listed(result))
 
   first = @rest[0]
   var unpaired = List<Edge>()
@@ -150,14 +162,20 @@ fn Cursor.pair_edges(edit self, bit: F64) -> Transition? {
     prove @spikes[earlier.size..] == found
 
     if unpaired.is_empty() { return none }
-    if unpaired.size == 1 and next - first.middle() >= bit / 2.0 {
-      return transition_among(@spikes, first, bit)
-    }
+    if unpaired.size == 1 and next - first.middle() >= bit / 2.0 { return @settle(first, bit) }
   }
+}
+
+inline fn Cursor.settle(edit self, edge: Edge, bit: F64) -> Transition {
+  transition = transition_among(@spikes, edge, bit)
+  @transitions = proof_only(@transitions + [transition])
+  transition
 }
 
 // Moves past spikes to the next transition, unless that comes at or after `deadline`.
 pub inline fn Cursor.transition_before(edit self, deadline: F64, bit: F64) -> Transition? {
+  claim identical(@transitions, old @transitions + listed(result))
+
   while @next_time() < deadline {
     if @advance(bit) is some(transition) { return transition }
   }
