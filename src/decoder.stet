@@ -74,7 +74,7 @@ pub fn Decoder.finish(take self, piece: Waveform, deliver: fn(Passage)) -> List<
   @glitches.add_spikes(@recent_spikes)
   @close_message()
   @deliver_closed(@closed.size, deliver)
-  @glitches.remove_through(@sample_count)
+  @glitches.remove_all()
 }
 
 fn Decoder.receive(edit self, piece: Waveform) {

@@ -61,7 +61,7 @@ pub simd fn Listing.glitch_lines(self, page: Size) -> List<u8> {
   var lines = Lines(usual_line_size * min(glitch_log.page_size, @glitches.size))
   var locator = Locator(@messages)
   var message = -1, message_words = Snippet("")
-  @glitches.each_on_page(page, glitch => {
+  for glitch in @glitches.page(page) {
     lines.add("  ")
     add_seconds(edit lines, glitch.start, @sample_rate)
     lines.add(" s (sample ")
@@ -73,7 +73,11 @@ pub simd fn Listing.glitch_lines(self, page: Size) -> List<u8> {
       lines.add(shape_words(glitch.kind, width))
     }
 
-    found = locator.find(glitch.start) else return lines.add("before any message\n")
+    found = locator.find(glitch.start) else {
+      lines.add("before any message\n")
+      continue
+    }
+
     if found.message != message {
       (message, message_words) =
         (found.message, Snippet(" message {found.message + 1}, character "))
@@ -83,7 +87,7 @@ pub simd fn Listing.glitch_lines(self, page: Size) -> List<u8> {
     lines.add_snippet(message_words)
     lines.add_number(found.character + 1)
     lines.add_snippet(line_endings[found.symbol])
-  })
+  }
 
   lines.finish()
 }
