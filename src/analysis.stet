@@ -22,13 +22,16 @@ pub fn Analysis.add(edit self, piece: Waveform) {
 
 pub fn Analysis.finish(take self, piece: Waveform) -> (Listing, Judgment) {
   var judge = take @judge, listing = take @listing
-  glitches = (take @decoder).finish(piece, passage => note(passage, edit judge, edit listing))
+  glitches = @decoder.finish(piece, passage => note(passage, edit judge, edit listing))
   listing.glitches.add(glitches)
   listing.sample_count = piece.sample_count
   (listing, judge.finish(glitches, piece.sample_count))
 }
 
 fn note(passage: Passage, edit judge: Judge, edit listing: Listing) {
+  claim listing.glitches.added == old listing.glitches.added + passage.glitches
+  claim Judge.add.calls.size == 1
+
   judge.add(passage)
   listing.messages.add(passage.message, passage.characters, listing.sample_rate)
   listing.glitches.add(passage.glitches)

@@ -76,10 +76,13 @@ pub inline fn read_character(
     result.last.position <= 9 and result.last.transition.to is :idle
   }
 
+  claim cursor.follows(old cursor)
+
   spec var later: List<Transition> = []
   var last = Boundary { position: 0, transition: start }
   var pulse_count: Size = 0, raw: u8 = 0xff
   loop {
+    invariant cursor.follows(old cursor)
     invariant identical(cursor.transitions, old cursor.transitions + later)
       and pulse_count == later.size
     invariant identical(last.transition, later.last() else start)

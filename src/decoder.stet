@@ -5,7 +5,7 @@ import ./edges { Edge, Glitch, Waveform }
 import ./glitch_queue { GlitchQueue }
 import ./protocol { Kind, Message, Session }
 import ./speed { Estimator, SampleRate, bit_at, shortest_turnaround }
-import ./spikes { Cursor }
+import ./spikes { Cursor, Transition, is_side, is_transition }
 
 // Bit lengths that differ by more than this ratio are different speeds, and not drift.
 const speed_change = 1.25
@@ -41,22 +41,46 @@ pub type Decoder {
   closed_characters: Size = 0,
   closed_pulses: Size = 0,
   open_kind: Kind = :garbled,
+
+  transitions: ProofOnly<List<Transition>> = proof_only([]),  // All that it has read.
+  delivered: ProofOnly<List<Glitch>> = proof_only([]),  // The glitches of every passage so far.
 }
 
+// Whether the edge is still to be read, was read as a transition, or is a side of a kept glitch.
+spec fn Decoder.accounts_for(self, edge: Edge) -> Bool {
+  @unread.has(edge)
+    or is_transition(edge, @transitions)
+    or is_side(edge, @recent_spikes)
+    or is_side(edge, @glitches.added)
+}
+
+// Whether it has every runt and edge of this piece, and all those that it had earlier.
+spec fn Decoder.has_taken(self, earlier: Decoder, piece: Waveform) -> Bool {
+  (earlier.glitches.added + piece.runts).is_prefix_of(@glitches.added) and every edge: Edge {
+    if earlier.accounts_for(edge) or piece.edges.has(edge) { @accounts_for(edge) }
+  }
+}
+
+spec fn Decoder.has_delivered_all_removed(self) -> Bool { @delivered == @glitches.removed }
+
 pub fn Decoder.new(sample_rate: SampleRate) -> Decoder {
+  claim result.has_delivered_all_removed()
+
   Decoder { sample_rate, bit: bit_at(protocol.initial_speed, sample_rate) }
 }
 
 // Takes the next piece of the waveform, and delivers the messages that nothing later can change.
 pub fn Decoder.add(edit self, piece: Waveform, deliver: fn(Passage)) {
+  claim @has_taken(old self, piece)
+  claim if (old self).has_delivered_all_removed() { @has_delivered_all_removed() }
+
   @receive(piece)
   if @unread.size <= @wanted_edges { return }
 
   @read_edges()
   retired =
     spikes.count_out_of_reach(@recent_spikes, @unread[0].middle(), speed.longest_bit(@sample_rate))
-  @glitches.add_spikes(@recent_spikes[..retired])
-  @recent_spikes.remove_range(0, retired)
+  @retire_spikes(retired)
   @wanted_edges = 2 * @unread.size + @recent_spikes.size
 
   horizon = @horizon()
@@ -67,39 +91,112 @@ pub fn Decoder.add(edit self, piece: Waveform, deliver: fn(Passage)) {
 }
 
 // Takes the last piece, delivers the other messages, and returns the glitches after them.
-pub fn Decoder.finish(take self, piece: Waveform, deliver: fn(Passage)) -> List<Glitch> {
+pub fn Decoder.finish(edit self, piece: Waveform, deliver: fn(Passage)) -> List<Glitch> {
+  claim @has_taken(old self, piece) and @unread.is_empty() and @recent_spikes.is_empty()
+
+  // Each glitch that was ever found is in one passage, or else in the result.
+  claim if (old self).has_delivered_all_removed() {
+    every glitch: Glitch {
+      @glitches.added.count_of(glitch) == (@delivered + result).count_of(glitch)
+    }
+  }
+
   @receive(piece)
   @has_ended = true
   @read_edges()
-  @glitches.add_spikes(@recent_spikes)
+  @retire_spikes(@recent_spikes.size)
   @close_message()
   @deliver_closed(@closed.size, deliver)
   @glitches.remove_all()
 }
 
 fn Decoder.receive(edit self, piece: Waveform) {
+  require not @has_ended
+  claim @has_taken(old self, piece) and @glitches.removed == old @glitches.removed
+  claim @glitches.added == old @glitches.added + piece.runts
+
+  prove every edge: Edge {
+    if is_side(edge, @glitches.added) { is_side(edge, @glitches.added + piece.runts) }
+  } by {
+    spikes.sides_join(edge, @glitches.added, piece.runts)
+  }
+
   @sample_count = piece.sample_count
   @unread.extend(piece.edges)
   @glitches.add_runts(piece.runts)
 }
 
+// Moves the earliest of the recent spikes to the queue.
+fn Decoder.retire_spikes(edit self, count: Size) {
+  claim @has_lost_nothing(old self) and @recent_spikes.size == old @recent_spikes.size - count
+
+  retired = @recent_spikes[..count]
+  prove @recent_spikes == retired + @recent_spikes[count..]
+  prove every edge: Edge {
+    if is_side(edge, @recent_spikes) or is_side(edge, @glitches.added) {
+      is_side(edge, @recent_spikes[count..]) or is_side(edge, @glitches.added + retired)
+    }
+  } by {
+    spikes.sides_join(edge, retired, @recent_spikes[count..])
+    spikes.sides_join(edge, @glitches.added, retired)
+  }
+
+  @glitches.add_spikes(retired)
+  @recent_spikes.remove_range(0, count)
+}
+
+// Whether the queue has only been added to.
+spec fn only_grew(queue: GlitchQueue, earlier: GlitchQueue) -> Bool {
+  earlier.added.is_prefix_of(queue.added) and queue.removed == earlier.removed
+}
+
+spec fn Decoder.has_lost_nothing(self, earlier: Decoder) -> Bool {
+  only_grew(@glitches, earlier.glitches) and every edge: Edge {
+    if earlier.accounts_for(edge) { @accounts_for(edge) }
+  }
+}
+
 // Until the recording has ended, this leaves at least one edge unread.
 fn Decoder.read_edges(edit self) {
+  claim @has_lost_nothing(old self)
+  claim if @has_ended { @unread.is_empty() }
+
   var edges = @unread.take()
   @warm_up(edges.size)
 
   var cursor = Cursor(edges, @recent_spikes.take())
   var unread_count = edges.size, spike_count = cursor.spikes.size
+  spec first = cursor
+  spec var kept = cursor  // It goes back to this if it runs out.
   while unread_count > 0 {
+    invariant identical(cursor, kept) and kept.follows(first)
+    invariant unread_count == kept.rest.size and spike_count == kept.spikes.size
+    invariant only_grew(@glitches, old @glitches)
+
     @is_bit_chosen = @is_bit_chosen or @choose_bit(cursor.rest)
     if not (@is_bit_chosen and @read_next(edit cursor)) { break }
     (unread_count, spike_count, @is_bit_chosen) = (cursor.rest.size, cursor.spikes.size, false)
+    spec kept = cursor
   }
 
+  prove every edge: Edge {
+    if (old self).accounts_for(edge) {
+      kept.rest.has(edge)
+        or is_side(edge, kept.spikes)
+        or is_side(edge, @glitches.added)
+        or is_transition(edge, @transitions + kept.transitions)
+    }
+  } by {
+    spikes.transitions_join(edge, @transitions, kept.transitions)
+    prove first.accounts_for(edge) == ((old @unread).has(edge) or is_side(edge, old @recent_spikes))
+  }
+
+  @transitions = proof_only(@transitions + kept.transitions)
   @recent_spikes = cursor.into_spikes()
   @recent_spikes.truncate(spike_count)
   edges.remove_range(0, edges.size - unread_count)
   @unread = edges
+  prove @unread == kept.rest and @recent_spikes == kept.spikes
 }
 
 // Writes over the room that so many edges are likely to fill. It was last used on another core, and
@@ -128,13 +225,24 @@ fn Decoder.horizon(self) -> Int {
 }
 
 fn Decoder.deliver_closed(edit self, count: Size, deliver: fn(Passage)) {
+  claim @glitches.added == old @glitches.added
+  claim if (old self).has_delivered_all_removed() { @has_delivered_all_removed() }
+
   last = @closed.get(count - 1) else return
   all_glitches = @glitches.remove_through(last.message.last_character.settled())
   var characters = @characters[..], pulses = @pulses[..], glitches = all_glitches[..]
-  for Closed { message, pulse_count } in @closed[..count] {
-    glitch_count =
+  for index, Closed { message, pulse_count } in @closed[..count] {
+    invariant @delivered + glitches == old @delivered + all_glitches
+    invariant index < count or glitches.is_empty()
+
+    // The last one gets all that are left.
+    glitch_count = if index == count - 1 {
+      glitches.size
+    } else {
       glitches.partition_point(glitch => glitch.start <= message.last_character.settled())
-    deliver(Passage {
+    }
+
+    hand_over(edit @delivered, deliver, Passage {
       message,
       characters: characters[..message.character_count],
       pulses: pulses[..pulse_count],
@@ -153,10 +261,21 @@ fn Decoder.deliver_closed(edit self, count: Size, deliver: fn(Passage)) {
   @closed_pulses -= used_pulses
 }
 
+inline fn hand_over(
+  edit delivered: ProofOnly<List<Glitch>>,
+  deliver: fn(Passage),
+  passage: Passage,
+) {
+  deliver(passage)
+  delivered = proof_only(delivered + passage.glitches)
+}
+
 inline fn Decoder.open(self) -> [Character] { @characters[@closed_characters..] }
 
 // Returns false, and changes nothing, if it needs more of the recording.
 inline fn Decoder.choose_bit(edit self, edges: [Edge]) -> Bool {
+  claim only_grew(@glitches, old @glitches) and (result or not @has_ended)
+
   // Within a message, the speed can only change if the sender gave up, or was never sending.
   is_sending = not (@open().is_empty() or @is_stray())
   if is_sending and @silence_before(edges[0].middle()) < shortest_turnaround { return true }
@@ -196,6 +315,9 @@ fn Decoder.expected_bits(self) -> List<F64> {
 // Reads the character or the spike that begins at the next edge. Returns false, and changes only
 // the cursor, if it needs more of the recording.
 inline fn Decoder.read_next(edit self, edit cursor: Cursor) -> Bool {
+  claim only_grew(@glitches, old @glitches) and (result or not @has_ended)
+  claim cursor.follows(old cursor)
+
   found = cursor.advance(@bit)
   if @has_run_out(cursor) { return false }
   start = found else return true
@@ -252,6 +374,12 @@ fn Decoder.silence_before(self, time: F64) -> F64 {
 }
 
 fn Decoder.close_message(edit self) {
+  // The open characters become a message, or else each of them becomes a flash.
+  claim only_grew(@glitches, old @glitches) and @closed_characters == @characters.size
+  claim (@closed.size == old @closed.size + 1 and identical(@characters, old @characters))
+    or @glitches.added
+      == old @glitches.added + (old self).open().map(pulse => flash(pulse, @sample_count))
+
   (count, pulse_count) = (@open().size, @open().sum(character => character.pulse_count))
   is_wake_up = count > 1 and @open_kind is :wake_up
   if @open().all(character => character.is_one_pulse()) and not is_wake_up {

@@ -81,6 +81,24 @@ pub spec fn Cursor.has_sorted(self, earlier: Cursor, kept: Size, bit: F64) -> Bo
     and every spike in found { is_placed(spike, earlier.rest, kept, passed, bit) }
 }
 
+pub spec fn is_transition(edge: Edge, transitions: [Transition]) -> Bool {
+  any transition in transitions { transition.is_at(edge) }
+}
+
+pub spec fn Cursor.accounts_for(self, edge: Edge) -> Bool {
+  @rest.has(edge) or is_side(edge, @spikes) or is_transition(edge, @transitions)
+}
+
+// Whether it has only moved on since it was `earlier`, and has dropped no edge or spike.
+pub spec fn Cursor.follows(self, earlier: Cursor) -> Bool {
+  @rest.size <= earlier.rest.size
+    and @rest == earlier.rest[earlier.rest.size - @rest.size..]
+    and earlier.spikes.is_prefix_of(@spikes)
+    and every edge: Edge {
+      if earlier.accounts_for(edge) { @accounts_for(edge) }
+    }
+}
+
 spec fn listed(found: Transition?) -> List<Transition> {
   if found is some(transition) { [transition] } else { [] }
 }
@@ -102,6 +120,7 @@ pub inline fn Cursor.advance(edit self, bit: F64) -> Transition? {
   }
 
   claim identical(@transitions, old @transitions + listed(result))
+  claim @follows(old self) by { sorting_follows(self, old self, result, bit) }
   claim same as Cursor.pair_edges
 
   // Nearly every edge has no other within half a bit.
@@ -175,8 +194,11 @@ inline fn Cursor.settle(edit self, edge: Edge, bit: F64) -> Transition {
 // Moves past spikes to the next transition, unless that comes at or after `deadline`.
 pub inline fn Cursor.transition_before(edit self, deadline: F64, bit: F64) -> Transition? {
   claim identical(@transitions, old @transitions + listed(result))
+  claim @follows(old self)
 
   while @next_time() < deadline {
+    invariant @follows(old self)
+
     if @advance(bit) is some(transition) { return transition }
   }
 

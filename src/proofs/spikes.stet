@@ -64,3 +64,29 @@ proof fn pairing_pairs(
   prove spans(spike, edges[indexes[left]], edges[indexes[left + 1]])
   prove is_placed(spike, edges, min(left, 1), passed, bit)
 }
+
+proof fn sorting_follows(cursor: Cursor, earlier: Cursor, found: Transition?, bit: F64) {
+  require cursor.has_sorted(earlier, Int(found is not none), bit)
+  require identical(cursor.transitions, earlier.transitions + listed(found))
+  require if found is some(transition) { transition.is_at(earlier.rest[0]) }
+  claim cursor.follows(earlier)
+
+  new_spikes = cursor.spikes[earlier.spikes.size..]
+  prove cursor.spikes == earlier.spikes + new_spikes
+  prove every edge: Edge {
+    if earlier.accounts_for(edge) { cursor.accounts_for(edge) }
+  } by {
+    sides_join(edge, earlier.spikes, new_spikes)
+    transitions_join(edge, earlier.transitions, listed(found))
+    if found is some(transition) { prove identical(listed(found)[0], transition) }
+  }
+}
+
+pub proof fn sides_join(edge: Edge, first: [Glitch], second: [Glitch]) {
+  claim is_side(edge, first + second) == (is_side(edge, first) or is_side(edge, second))
+}
+
+pub proof fn transitions_join(edge: Edge, first: [Transition], second: [Transition]) {
+  claim is_transition(edge, first + second)
+    == (is_transition(edge, first) or is_transition(edge, second))
+}
