@@ -7,6 +7,11 @@ const stop_position = character_bits - 1
 // A transition, and the number of the character's bits that came before it.
 pub data Boundary { position: Int, transition: Transition }
 
+// When the middle of the stop bit is due, if this is the character's last transition.
+pub inline fn Boundary.middle_of_stop(self, bit: F64) -> F64 {
+  @transition.time + (F64(stop_position - @position) + 0.5) * bit
+}
+
 pub type Ending =
   | stopped  // The line was idle for the stop bit.
   | no_stop_bit
@@ -76,6 +81,11 @@ pub inline fn read_character(
     result.last.position <= 9 and result.last.transition.to is :idle
   }
 
+  // The number of samples only matters if they end before an idle line's stop bit.
+  claim if result.ending is :cut_off and result.last.transition.to is :idle {
+    result.last.position <= 9 and result.last.middle_of_stop(bit) > F64(sample_count)
+  }
+
   claim cursor.follows(old cursor)
 
   spec var later: List<Transition> = []
@@ -91,10 +101,9 @@ pub inline fn read_character(
 
     prove identical(cursor.transitions[(old cursor.transitions).size..], later)
     is_active = last.transition.to is :active
-    middle_of_stop = last.transition.time + (F64(stop_position - last.position) + 0.5) * bit
 
     // An active line is followed to its end, so that the next character begins from idle.
-    deadline = if is_active { F64.infinity() } else { middle_of_stop }
+    deadline = if is_active { F64.infinity() } else { last.middle_of_stop(bit) }
     next = cursor.transition_before(deadline, bit) else {
       ending: Ending = if last.position > stop_position {
         :no_stop_bit

@@ -213,9 +213,21 @@ fn sweep_spare_room<T: Copy>(edit items: List<T>, count: Size) {
   items.truncate(size)
 }
 
+// Whether each recent spike, and each flash that the open message could become, starts later.
+// That the open characters' starts are in order from the second on is only tested.
+spec fn Decoder.holds_back_only_after(self, position: Int) -> Bool {
+  open = @characters[min(@closed_characters, @characters.size)..]
+  (every spike in @recent_spikes { position < spike.start }) and every index, character in open {
+    position <= character.start.earliest
+      or (index >= 2 and character.start.earliest < open[1].start.earliest)
+  }
+}
+
 // Of the glitches that aren't in the queue yet, none starts before both this and the unread edges.
 // The open message may turn out to be flashes, and a spike can widen a flash back over a message.
 fn Decoder.horizon(self) -> Int {
+  claim @holds_back_only_after(result - 1)
+
   var horizon = Int.max_value()
   for spike in @recent_spikes { horizon = min(horizon, spike.start) }
 
@@ -225,6 +237,10 @@ fn Decoder.horizon(self) -> Int {
 }
 
 fn Decoder.deliver_closed(edit self, count: Size, deliver: fn(Passage)) {
+  proved require @has_ended
+    or count == 0
+    or (count <= @closed.size
+      and @holds_back_only_after(@closed[count - 1].message.last_character.settled()))
   claim @glitches.added == old @glitches.added
   claim if (old self).has_delivered_all_removed() { @has_delivered_all_removed() }
 
@@ -288,6 +304,7 @@ inline fn Decoder.choose_bit(edit self, edges: [Edge]) -> Bool {
 
   if not (@has_ended or estimator.has_enough(edges)) { return false }
   @estimate_bit(estimator, edges)
+  if @bit > speed.longest_bit(@sample_rate) { panic("no bit reaches a spike that was set aside") }
   true
 }
 

@@ -1,5 +1,5 @@
 // Estimates the bit rate, by trying to read the next few characters at each likely bit length.
-import ./characters { Character, average_bit, character_bits, read_character }
+import ./characters { Boundary, Character, average_bit, character_bits, read_character }
 import ./edges { Edge, Glitch }
 import ./spikes { Cursor }
 
@@ -20,7 +20,7 @@ const guessed_pulses = 12   // One of so many pulses is nearly always a single b
 // The length of a bit, in samples.
 pub fn bit_at(baud: Baud, sample_rate: SampleRate) -> F64 { F64(sample_rate) / F64(baud) }
 
-// Every bit length that's tried or found is shorter than this. A guess is at most two bits of the
+// No bit length that's tried or used is longer than this. A guess is at most two bits of the
 // slowest speed, and no pulse is over one and a half times the bits that it's rounded to.
 pub fn longest_bit(sample_rate: SampleRate) -> F64 { 4.0 * bit_at(standard_speeds[0], sample_rate) }
 
@@ -52,6 +52,32 @@ data Trial {
 pub fn Estimator.has_enough(self, edges: [Edge]) -> Bool {
   last = edges.get(trial_edges - 1) else return false
   F64(last.after) + F64(character_bits) * longest_bit(@sample_rate) <= F64(@sample_count)
+}
+
+// With enough, a trial has all of its edges, and reaches the stop bit after any of them.
+pub proof fn enough_reaches_stop(
+  estimator: Estimator,
+  edges: [Edge],
+  index: Size,
+  last: Boundary,
+  bit: F64,
+) {
+  require estimator.has_enough(edges), index < trial_edges
+  require 0 <= last.position <= 9, 0.0 <= bit <= longest_bit(estimator.sample_rate)
+  claim edges.size >= trial_edges
+  claim if last.transition.is_at(edges[index])
+      and edges[index].after <= edges[trial_edges - 1].after <= 1 << 48 {
+    last.middle_of_stop(bit) <= F64(estimator.sample_count)
+  }
+
+  (end, longest) = (edges[trial_edges - 1].after, longest_bit(estimator.sample_rate))
+  if last.transition.is_at(edges[index]) and edges[index].after <= end <= 1 << 48 {
+    prove 0.0 <= last.transition.time <= F64(end)
+    prove 0.0 <= F64(9 - last.position) + 0.5 <= 10.0
+    prove longest <= 1e20
+    prove 0.0 <= (F64(9 - last.position) + 0.5) * bit <= 10.0 * longest
+    prove last.middle_of_stop(bit) <= F64(end) + 10.0 * longest
+  }
 }
 
 // Returns the bit length of the characters that begin at the first edge, or none if none do.
@@ -88,6 +114,8 @@ fn Estimator.guesses(self, edges: [Edge]) -> List<F64> {
 }
 
 fn Estimator.try_bit(self, edges: [Edge], bit: F64) -> Trial {
+  require bit <= longest_bit(@sample_rate)
+
   if edges.first()?.to != :active { return Trial {} }
 
   var cursor = Cursor(edges), trial = Trial {}, pulses = List<TimedPulse>()

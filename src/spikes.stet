@@ -29,7 +29,40 @@ pub fn Cursor.into_spikes(take self) -> List<Glitch> { @spikes }
 
 // How many of these spikes can't widen a transition at or after `time`, with bits up to `bit` long.
 pub fn count_out_of_reach(spikes: [Glitch], time: F64, bit: F64) -> Size {
+  claim result <= spikes.size and (result == 0 or is_out_of_reach(spikes[result - 1], time, bit))
+
   1 + (spikes.find_last_where(spike => is_out_of_reach(spike, time, bit)) else return 0)
+}
+
+// Setting those aside changes no later transition, whatever spikes are found meanwhile.
+pub proof fn setting_aside_is_safe(
+  spikes: [Glitch],
+  time: F64,
+  longest_bit: F64,
+  later: [Glitch],
+  edge: Edge,
+  bit: F64,
+) {
+  require 0.0 <= time <= edge.middle(), 0.0 <= bit <= longest_bit <= 1e30
+
+  spec count = count_out_of_reach(spikes, time, longest_bit)
+  claim in_reach(spikes + later, edge.middle(), bit)
+    == in_reach(spikes[count..] + later, edge.middle(), bit)
+
+  if count > 0 {
+    prove bit / 4.0 <= longest_bit / 4.0
+    prove time - longest_bit / 4.0 <= time - bit / 4.0
+    prove time - bit / 4.0 <= edge.middle() - bit / 4.0
+    reach_stops(spikes[..count], spikes[count..] + later, edge.middle(), bit)
+    prove spikes[..count] + (spikes[count..] + later) == spikes + later
+  }
+}
+
+// The spikes since the last one that's out of reach.
+spec fn in_reach(spikes: [Glitch], time: F64, bit: F64) -> [Glitch] {
+  last = spikes.last() else return []
+  if is_out_of_reach(last, time, bit) { return [] }
+  in_reach(spikes[..spikes.size - 1], time, bit) + [last]
 }
 
 inline fn is_out_of_reach(spike: Glitch, time: F64, bit: F64) -> Bool {
@@ -210,13 +243,24 @@ pub inline fn Cursor.transition_before(edit self, deadline: F64, bit: F64) -> Tr
 inline fn transition_among(spikes: [Glitch], edge: Edge, bit: F64) -> Transition {
   claim result.is_at(edge)
 
-  // Only a spike makes it less certain than its edge.
-  claim result.earliest == edge.before or any spike in spikes { result.earliest == spike.start - 1 }
-  claim result.latest == edge.after or any spike in spikes { result.latest == spike.end }
+  // It covers each spike that's near it, and nothing else makes it less certain than its edge.
+  spec near = in_reach(spikes, edge.middle(), bit)
+    .filter(spike => F64(spike.start) < edge.middle() + bit / 4.0)
+  claim every spike in near { result.earliest < spike.start and spike.end <= result.latest }
+  claim result.earliest == edge.before or any spike in near { result.earliest == spike.start - 1 }
+  claim result.latest == edge.after or any spike in near { result.latest == spike.end }
 
   time = edge.middle()
   var earliest = edge.before, latest = edge.after
-  for spike in reverse spikes {
+  for index, spike in reverse spikes {
+    spec done = spikes[index..].filter(other => F64(other.start) < time + bit / 4.0)
+
+    invariant in_reach(spikes, time, bit) == in_reach(spikes[..index], time, bit) + spikes[index..]
+    invariant earliest <= edge.before and edge.after <= latest
+    invariant every other in done { earliest < other.start and other.end <= latest }
+    invariant earliest == edge.before or any other in done { earliest == other.start - 1 }
+    invariant latest == edge.after or any other in done { latest == other.end }
+
     if is_out_of_reach(spike, time, bit) { break }
     if F64(spike.start) < time + bit / 4.0 {
       (earliest, latest) = (min(earliest, spike.start - 1), max(latest, spike.end))

@@ -90,3 +90,14 @@ pub proof fn transitions_join(edge: Edge, first: [Transition], second: [Transiti
   claim is_transition(edge, first + second)
     == (is_transition(edge, first) or is_transition(edge, second))
 }
+
+proof fn reach_stops(early: [Glitch], late: [Glitch], time: F64, bit: F64) {
+  require early.last() is some(last) and is_out_of_reach(last, time, bit)
+  decreases late.size
+  claim in_reach(early + late, time, bit) == in_reach(late, time, bit)
+
+  if late.size > 0 {
+    reach_stops(early, late[..late.size - 1], time, bit)
+    prove (early + late)[..early.size + late.size - 1] == early + late[..late.size - 1]
+  }
+}
