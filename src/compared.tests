@@ -46,7 +46,7 @@ pub fn decode_pieces(waveform: Waveform, given: [Waveform], sample_rate: Int) ->
   transcript
 }
 
-fn expect_next(
+pub fn expect_next(
   passage: Passage,
   transcript: Transcript,
   edit count: Int,

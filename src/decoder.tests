@@ -4,6 +4,7 @@ import /demo/readout { Meter, add_readout, readout }
 import ./compared
 import ./edges
 import ./levels { Thresholds }
+import ./messy
 import ./plain
 import ./plain_decoder { Transcript }
 import ./sampling { megahertz }
@@ -283,4 +284,71 @@ test "a message waits for a spike in it, and for a later flash that the spike wi
       transcript.glitches.first_where(glitch => glitch.kind is :flash) else panic("it's found")
     expect flash.start < transcript.messages[1].head.last_character.settled()
   }
+}
+
+// Left to itself, the decoder only stops now and then, and far behind its last edge. This stops it
+// at each edge, by choosing its bit lengths for it from the whole waveform.
+fn decode_edge_by_edge(waveform: Waveform, sample_rate: Int) -> Transcript {
+  transcript = plain_decoder.decode(waveform, sample_rate)
+  var decoder = Decoder(sample_rate), count = 0, glitches = List<Glitch>()
+  decoder.receive(Waveform { ..waveform, edges: [] })
+  for index, edge in waveform.edges {
+    if not decoder.is_bit_chosen {
+      decoder.has_ended = true
+      decoder.is_bit_chosen = decoder.choose_bit(waveform.edges[index - decoder.unread.size..])
+      decoder.has_ended = false
+    }
+
+    decoder.wanted_edges = 0
+    decoder.add(Waveform { sample_count: waveform.sample_count, edges: [edge] }, passage => {
+      compared.expect_next(passage, transcript, edit count, edit glitches)
+    })
+
+    // Every glitch before the horizon has been found, whether or not a message is waiting for it.
+    // Until there's a character, the light that a recording begins with may still be unread.
+    known = min(decoder.horizon() - 1, decoder.unread[0].before)
+    var queue = copy decoder.glitches
+    if count > 0 or not decoder.characters.is_empty() {
+      expect glitches.count(glitch => glitch.start <= known) + queue.remove_through(known).size
+        == transcript.glitches.partition_point(glitch => glitch.start <= known)
+    }
+  }
+
+  last_glitches = decoder.finish(Waveform { sample_count: waveform.sample_count }, passage => {
+    compared.expect_next(passage, transcript, edit count, edit glitches)
+  })
+
+  expect (count, glitches + last_glitches) == (transcript.messages.size, transcript.glitches)
+  transcript
+}
+
+test "a crowded recording decodes the same if the decoder stops at every edge" (seed: u32) {
+  recording = messy.crowded(seed)
+  _ = decode_edge_by_edge(recording.waveform, recording.sample_rate)
+}
+
+test "so does a messy one" (seed: u32) {
+  recording = messy.recording(seed)
+  edges = recording.waveform.edges.first_items(1500)
+  _ = decode_edge_by_edge(Waveform { ..recording.waveform, edges }, recording.sample_rate)
+}
+
+test "a sender at well under half the slowest speed still has its edge widened by a distant spike" {
+  // Its first pulse is just short enough to be guessed at, and the others round down to that.
+  bit = 1.0 / 300.0
+  var light = Light()
+  light.send_bytes([0x55, 0xf5, 0x55, 0xf5, 0x55], 1.0 / (2.7 * bit))
+  light.wait(0.1)
+  light.flip(0.1, 0.71 * bit)
+  var waveform = sampling.waveform(light)
+  waveform.edges.remove_range(0, 2)
+  start = waveform.edges[0].after
+  waveform.edges.replace_range(0, 0, [
+    Edge { before: start - 2101, after: start - 2100, to: :active },
+    Edge { before: start - 2099, after: start - 2098, to: :idle },
+  ])
+
+  first = decode_edge_by_edge(waveform, megahertz).messages[0]
+  expect first.characters.map(character => character.raw) == [0x55, 0xf5, 0x55, 0xf5, 0x55]
+  expect first.head.start.earliest == start - 2101
 }

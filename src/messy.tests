@@ -22,6 +22,29 @@ pub fn recording(seed: u32) -> Recording {
   Recording { sample_rate, waveform: sample(light, sample_rate, edit rng) }
 }
 
+// Short messages and lone pulses of very different speeds, with spikes just before their edges. A
+// slow edge is then often widened back over a fast message.
+pub fn crowded(seed: u32) -> Recording {
+  var rng = random.new(seed), light = Light()
+  light.send("\x06060\r\n", 300.0)
+  for _ in 0..rng.between(2, 10) {
+    light.wait([0.0, 0.0, 0.000_3, 0.03][rng.below(4)])
+    start = light.now
+    baud = [150.0, 300.0, 300.0, 19_200.0, 19_200.0, 19_200.0][rng.below(6)]
+    match rng.below(4) {
+      0 => light.send_bytes([u8(0xff)].repeat(rng.between(1, 3)), baud)
+      1 => light.send("\x15", baud)
+      2 => light.send("\x06060\r\n", baud)
+      else => light.send("\x02(1)", baud)
+    }
+
+    for _ in 0..rng.below(3) { light.flip(start - 0.002 * rng.float(), 0.000_002) }
+  }
+
+  light.wait(0.1)
+  Recording { sample_rate: 1_000_000, waveform: sample(light, 1_000_000, edit rng) }
+}
+
 fn add_scene(edit light: Light, edit rng: Rng) {
   start = light.now
   baud = speeds[rng.below(speeds.size)] * (0.96 + 0.08 * rng.float())
