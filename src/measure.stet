@@ -68,6 +68,14 @@ pub fn bit_length(
     }
   }
 
+  // It reaches less than a unit beyond the shortest and the longest that the length could be.
+  claim is_tight(
+    result,
+    (to.earliest - from.latest) * baud * 100 * 1_000_000,
+    (to.latest - from.earliest) * baud * 100 * 1_000_000,
+    bits * sample_rate,
+  )
+
   bit_length_scale(baud, sample_rate).interval(bit_length_count(from, to), bits)
 }
 
@@ -90,14 +98,31 @@ pub fn silence(
       every resumed in next.earliest..=next.latest {
         holds(
           result,
-          max((resumed - began) * last.position - 10 * (settled - began), 0) * 1000 * 1_000_000,
+          scaled_silence(began, settled, resumed, last.position),
           last.position * sample_rate,
         )
       }
     }
   }
 
+  // It reaches less than a unit beyond the shortest and the longest that the silence could be.
+  claim is_tight(
+    result,
+    scaled_silence(start.earliest, last.transition.latest, next.earliest, last.position),
+    scaled_silence(start.latest, last.transition.earliest, next.latest, last.position),
+    last.position * sample_rate,
+  )
+
   silence_scale(sample_rate).interval(silence_count(start, last, next), last.position)
+}
+
+// The silence in millionths of a millisecond, times `bits` and the sample rate.
+spec fn scaled_silence(began: Int, settled: Int, resumed: Int, bits: Int) -> Int {
+  max((resumed - began) * bits - 10 * (settled - began), 0) * 1000 * 1_000_000
+}
+
+spec fn is_tight(interval: Interval, least: Int, most: Int, denominator: Int) -> Bool {
+  least < (interval.low + 1) * denominator and (interval.high - 1) * denominator < most
 }
 
 spec fn holds(interval: Interval, numerator: Int, denominator: Int) -> Bool {

@@ -1,4 +1,6 @@
 // What IEC 62056-21 says about messages: where each ends, who sends it, and at what speed.
+part protocol_rules
+
 import ./characters { Character }
 import ./speed { Baud, shortest_turnaround, standard_speeds }
 import ./spikes { Transition }
@@ -207,6 +209,13 @@ pub fn Session.add(edit self, characters: [Character], measured_baud: F64) -> Me
   claim (old @speeds).is_empty()
     or (old @speeds).has(result.baud)
     or (old self).begins_again(result.kind)
+
+  claim is_of_kind(characters, result.kind, old self)
+  claim keeps_to_speeds(characters, result, (old self).speeds, @speeds)
+  claim says_what_is_due(characters, result, old self) and @due == result.due
+  claim result.is_unfinished or has_its_ending(characters, result.kind)
+  claim takes_turns(characters, result, old self, self)
+  claim @last_kind == result.kind and identical(result.start, characters[0].start)
 
   kind = @kind_of(characters)
   is_opening = @speeds.is_empty() or @begins_again(kind)

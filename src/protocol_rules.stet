@@ -1,0 +1,119 @@
+// What `Session.add` is held to. These go by the bytes alone, and call none of the protocol's code.
+part of protocol
+
+spec fn is_of_kind(characters: [Character], kind: Kind, before: Session) -> Bool {
+  (kind is :block) == says(characters, 0, 0x02)
+    and (kind is :request) == (says(characters, 0, '/') and says(characters, 1, '?'))
+    and (kind is :frame) == (says(characters, 0, 0x7e) and before.is_binary)
+    and (if kind is :text { before.last_kind == :identification })
+    and (if kind is :option_select { says(characters, 0, 0x06) })
+    and (if before.last_kind == :identification and says(characters, 0, 0x06) {
+      kind is :option_select
+    })
+    and (if kind is :identification { says(characters, 0, '/') })
+    and every letter: u8 {
+      if says(characters, 0, '/') and says(characters, 1, letter) and letter != '?' {
+        kind is :identification
+      }
+    }
+}
+
+// Rule 4. `allowed` are the speeds that were agreed before the message, and `next` those after it.
+spec fn keeps_to_speeds(
+  characters: [Character],
+  message: Message,
+  allowed: [Baud],
+  next: [Baud],
+) -> Bool {
+  kind = message.kind
+  is_held = if allowed is [agreed] and not (kind is :wake_up | :request | :identification) {
+    message.baud == agreed
+  }
+
+  stays = if allowed is [_] and kind is :command | :block | :acknowledgment | :frame {
+    next == allowed
+  }
+
+  is_held and stays and every step in 0..7 {
+    (digit, letter, speed) = (u8(0x30 + step), u8(0x40 + step), 300 << step)
+    (if kind is :identification and step > 0 and says(characters, 4, letter) {
+      next is [only] and only == speed
+    })
+      and (if kind is :identification and says(characters, 4, digit) {
+        next is [_, offered] and offered == speed
+      })
+      and (if kind is :option_select
+          and says(characters, 2, digit)
+          and allowed.any(baud => baud == speed) {
+            next is [only] and only == speed
+          })
+  }
+}
+
+// Rule 7: what the meter owes after a message.
+spec fn says_what_is_due(characters: [Character], message: Message, before: Session) -> Bool {
+  (kind, due) = (message.kind, message.due)
+  if kind is :identification {
+    return message.sender is :meter and every code: u8 {
+      if says(characters, 4, code) { is_due_after_code(due, code, before.last_kind == :request) }
+    }
+  }
+
+  if kind is :block | :text { return message.sender is :meter and due is :nothing }
+  if kind is :request { return message.sender is :reader and due is :reply }
+  if message.sender is not :reader { return due is :nothing }
+  if kind is :option_select {
+    return due == if says(characters, 1, '2') { :repeat } else { :reply }
+  }
+
+  if kind is :command {
+    return due == if says(characters, 1, 'B') { :nothing } else { :reply }
+  }
+
+  kind is not :frame or due is :reply
+}
+
+spec fn is_due_after_code(due: Due, code: u8, is_requested: Bool) -> Bool {
+  if 'A' <= code <= 'I' { return due is :mode_b_data }
+  if code < '0' or code > '9' { return due is :mode_a_data }
+  due == if is_requested { :nothing } else { :mode_d_data }
+}
+
+// Rule 7: how a message has to end, or else be unfinished.
+spec fn has_its_ending(characters: [Character], kind: Kind) -> Bool {
+  end = characters.size
+  match kind {
+    :request | :identification | :option_select => says(characters, end - 1, '\n')
+    :command | :block => says(characters, end - 2, 0x03) or says(characters, end - 2, 0x04)
+    :text => says(characters, end - 3, '!')
+      and says(characters, end - 2, '\r')
+      and says(characters, end - 1, '\n')
+    :frame => end >= 3
+      and end >= Int(characters[1].raw % 8) * 256 + characters[2].raw + 2
+      and says(characters, end - 1, 0x7e)
+    :wake_up | :acknowledgment | :garbled => true
+  }
+}
+
+// Rule 8. The first frame since the option select or its repeat is the reader's. A frame that
+// follows the reader's is the meter's, unless it's a copy.
+spec fn takes_turns(
+  characters: [Character],
+  message: Message,
+  before: Session,
+  after: Session,
+) -> Bool {
+  if message.kind is :option_select {
+    return after.last_frame is none
+      and after.is_binary == says(characters, 1, '2')
+      and (if before.is_binary and before.due is :repeat { message.sender is :meter })
+      and (if not before.is_binary { message.sender is :reader })
+  }
+
+  if message.kind is not :frame { return after.last_frame == before.last_frame }
+  bytes = characters.map(character => character.raw)
+  is_answer = before.last_frame is some(last) and last != bytes and before.due is :reply | :repeat
+  after.is_binary
+    and (after.last_frame is some(kept) and kept == bytes)
+    and message.sender == if is_answer { :meter } else { :reader }
+}
