@@ -137,7 +137,7 @@ fn Estimator.try_bit(self, edges: [Edge], bit: F64) -> Trial {
 
     last_time = character.last.transition.time
     if @is_clean(character, pulses) and not is_riddled(character, cursor.spikes) {
-      if count == 1 { trial.begins_exactly = is_exact(character, bit) }
+      if count == 1 { trial.begins_exactly = @is_exact(character, pulses, bit) }
 
       trial.clean.push(character)
     }
@@ -159,19 +159,27 @@ fn Estimator.is_clean(self, character: Character, pulses: [TimedPulse]) -> Bool 
     return false
   }
 
+  pulses_fit(character, pulses, 1.0 / 3.0)
+}
+
+// Whether each pulse is within `tolerance` of a whole number of the character's own bits.
+fn pulses_fit(character: Character, pulses: [TimedPulse], tolerance: F64) -> Bool {
   bit = own_bit(character)
   var start = character.start.time
   for pulse in pulses {
-    if ((pulse.end - start) / bit - F64(pulse.bits)).abs() > 1.0 / 3.0 { return false }
+    if ((pulse.end - start) / bit - F64(pulse.bits)).abs() > tolerance { return false }
     start = pulse.end
   }
 
   true
 }
 
-// One pulse fits too many lengths to count.
-fn is_exact(character: Character, bit: F64) -> Bool {
-  not character.is_one_pulse() and ratio(own_bit(character), bit) < 1.06
+// One pulse fits too many lengths to count. With no parity to give it away, a fast frame's flag can
+// be read a bit short, and its pulses are then just a third of a bit out.
+fn Estimator.is_exact(self, character: Character, pulses: [TimedPulse], bit: F64) -> Bool {
+  not character.is_one_pulse()
+    and ratio(own_bit(character), bit) < 1.06
+    and (@has_parity or pulses_fit(character, pulses, 0.25))
 }
 
 fn own_bit(character: Character) -> F64 {
