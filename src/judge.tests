@@ -220,6 +220,26 @@ test "a frame that's well off its speed fails, and isn't taken for noise" {
   expect judgment.on(:bit_length) == :failed and judgment.reasons().is_empty()
 }
 
+test "a pause before a frame's closing flag doesn't split it, though its checksum ends as a flag" {
+  var light = mode_e([connect], 0.25)
+  light.wait(0.25)
+  light.send_bytes([0x7e, 0xa0, 0x07, 0x21, 0xfa, 0x14, 0x00, 0x7e], 9600.0)
+  light.wait(0.03)
+  light.send_bytes([0x7e], 9600.0)
+  light.wait(0.25)
+  light.send_bytes(connect, 10_100.0)
+  light.wait(0.25)
+  light.send_bytes(accept, 9600.0)
+  expect judge_light(light).verdict() == :passed
+}
+
+test "a frame that's shorter than it says never passes" {
+  missing = each(1, 2, 5)
+  short = concat([accept[..8 - missing], [0x7e]])
+  judgment = judge_light(mode_e([connect, short, connect, accept], 0.25))
+  expect judgment.verdict() != :passed and not judgment.reasons().is_empty()
+}
+
 test "a repeated frame isn't taken for the meter's reply" {
   expect judge_light(mode_e([connect, connect, accept], 0.25)).reasons() == [:no_reply]
 }

@@ -149,7 +149,11 @@ pub fn Kind.gives_way_to(self, characters: [Character], next: Character, silence
   if self is :wake_up { return byte != nul }
   if silence < shortest_turnaround { return false }
   if self is :garbled { return true }
-  if self is :frame { return byte == flag and ends_with(characters, [flag]) }
+  if self is :frame {
+    // Its checksum may look like a flag, just before the real one.
+    is_closing = frame_size(characters) == characters.size + 1
+    return byte == flag and ends_with(characters, [flag]) and not is_closing
+  }
 
   // As in imp/kWh.
   if self is :command | :block | :text and byte == '/' { return silence > timeout }
