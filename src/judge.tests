@@ -211,10 +211,12 @@ test "mode E switches to binary frames, which are timed too" {
 }
 
 test "a frame that's well off its speed fails, and isn't taken for noise" {
-  frame: List<u8> = [0x7e, 0xa0, 0x06, 0x21, 0x88, 0x92, 0xde, 0x7e]
+  baud = 9600.0 * 100.0 / F64(100 + each(-1, 1) * each(4..=20))
   var light = mode_e([connect], 0.25)
   light.wait(0.25)
-  light.send_bytes(frame, 9600.0 * 100.0 / F64(100 + each(-1, 1) * each(4..=20)))
+  light.send_bytes([0x7e], baud)
+  light.wait(each(0.0, 0.03))
+  light.send_bytes([0xa0, 0x06, 0x21, 0x88, 0x92, 0xde, 0x7e], baud)
   light.wait(0.1)
   judgment = judge_light(light, each(megahertz, 200 * megahertz))
   expect judgment.on(:bit_length) == :failed and judgment.reasons().is_empty()

@@ -136,8 +136,12 @@ fn Estimator.try_bit(self, edges: [Edge], bit: F64) -> Trial {
     })
 
     last_time = character.last.transition.time
-    if @is_clean(character, pulses) and not is_riddled(character, cursor.spikes) {
-      if count == 1 { trial.begins_exactly = @is_exact(character, pulses, bit) }
+
+    // With no parity to give it away, the flag that begins a fast frame can be read a bit short.
+    // Its pulses are then just a third of a bit out.
+    tolerance = if count == 1 and not @has_parity { 0.25 } else { 1.0 / 3.0 }
+    if @is_clean(character, pulses, tolerance) and not is_riddled(character, cursor.spikes) {
+      if count == 1 { trial.begins_exactly = is_exact(character, bit) }
 
       trial.clean.push(character)
     }
@@ -153,17 +157,12 @@ fn Estimator.try_bit(self, edges: [Edge], bit: F64) -> Trial {
   trial
 }
 
-// Whether a character is undamaged, with each pulse within a third of a whole number of bits.
-fn Estimator.is_clean(self, character: Character, pulses: [TimedPulse]) -> Bool {
+// Whether a character is undamaged, with each pulse within `tolerance` of a whole number of bits.
+fn Estimator.is_clean(self, character: Character, pulses: [TimedPulse], tolerance: F64) -> Bool {
   if character.ending is not :stopped or (@has_parity and not character.has_even_parity()) {
     return false
   }
 
-  pulses_fit(character, pulses, 1.0 / 3.0)
-}
-
-// Whether each pulse is within `tolerance` of a whole number of the character's own bits.
-fn pulses_fit(character: Character, pulses: [TimedPulse], tolerance: F64) -> Bool {
   bit = own_bit(character)
   var start = character.start.time
   for pulse in pulses {
@@ -174,12 +173,9 @@ fn pulses_fit(character: Character, pulses: [TimedPulse], tolerance: F64) -> Boo
   true
 }
 
-// One pulse fits too many lengths to count. With no parity to give it away, a fast frame's flag can
-// be read a bit short, and its pulses are then just a third of a bit out.
-fn Estimator.is_exact(self, character: Character, pulses: [TimedPulse], bit: F64) -> Bool {
-  not character.is_one_pulse()
-    and ratio(own_bit(character), bit) < 1.06
-    and (@has_parity or pulses_fit(character, pulses, 0.25))
+// One pulse fits too many lengths to count.
+fn is_exact(character: Character, bit: F64) -> Bool {
+  not character.is_one_pulse() and ratio(own_bit(character), bit) < 1.06
 }
 
 fn own_bit(character: Character) -> F64 {
