@@ -317,6 +317,13 @@ fn Decoder.estimate_bit(edit self, estimator: Estimator, edges: [Edge]) {
       return
     }
 
+    // A frame's bytes have no parity, so they can fit another speed by chance.
+    if @open_kind is :frame
+        and not (speed.first_character(edges, found) is some(next)
+          and protocol.can_begin_message(next)) {
+      return
+    }
+
     @close_message()
   }
 

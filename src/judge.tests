@@ -1,5 +1,5 @@
 import /demo/light { Light }
-import /demo/readout { Meter, readout }
+import /demo/readout { Meter, add_readout, readout }
 import ./compared { decode }
 import ./edges { Waveform }
 import ./messy
@@ -233,6 +233,40 @@ test "a pause before a frame's closing flag doesn't split it, though its checksu
   light.wait(0.25)
   light.send_bytes(accept, 9600.0)
   expect judge_light(light).verdict() == :passed
+}
+
+test "a pause within a frame doesn't end it, though its next bytes fit half the speed" {
+  var light = mode_e([connect], 0.25)
+  parts: List<(F64, List<u8>)> = [
+    (0.25, [0x7e, 0xa0, 0x07, 0x21]),
+    (0.045, [0xe0, 0x86]),
+    (0.045, [0x00]),
+    (3.7 / 9600.0, [0x7e, 0x7e]),
+    (0.03, [0x7e, 0xa0, 0x09, 0x03, 0xea, 0xe1, 0xbe, 0x0d, 0xcf, 0x77, 0x7e]),
+    (0.25, accept),
+  ]
+
+  baud = 9600.0 + F64(each(-20..=20))
+  for (wait, bytes) in parts {
+    light.wait(wait)
+    light.send_bytes(bytes, baud)
+  }
+
+  expect judge_light(light, 200 * megahertz).verdict() == :passed
+}
+
+test "a new session is found after a frame that breaks off" {
+  var light = mode_e([connect, accept[..each(3..8)]], 0.25)
+  light.wait(0.03)
+  add_readout(edit light, Meter {})
+  messages = decode(sampling.waveform(light), megahertz).messages[5..]
+  expect messages.map(message => (message.head.kind, message.head.is_unfinished)) == [
+    (:frame, true),
+    (:request, false),
+    (:identification, false),
+    (:option_select, false),
+    (:block, false),
+  ]
 }
 
 test "a frame that's shorter than it says never passes" {

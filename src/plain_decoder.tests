@@ -76,6 +76,11 @@ fn Decoder.choose_bit(edit self) {
       return
     }
 
+    if @session.kind_of(@open) is :frame {
+      next = speed.first_character(@cursor.rest, found) else return
+      if not protocol.can_begin_message(next) { return }
+    }
+
     @close_message()
   }
 

@@ -101,6 +101,13 @@ pub fn Estimator.estimate(self, edges: [Edge], expected: [F64]) -> F64? {
   average_bit(best.clean)
 }
 
+// The next character, going by a trial's edges alone.
+pub fn first_character(edges: [Edge], bit: F64) -> Character? {
+  var cursor = Cursor(edges.first_items(trial_edges))
+  start = try cursor.transition_before(F64.infinity(), bit)
+  read_character(edit cursor, start, bit, 1 << 56, (_, _) => {})
+}
+
 // The standard bit lengths and, for a sender that's far from them all, those of the next pulses.
 fn Estimator.guesses(self, edges: [Edge]) -> List<F64> {
   var guesses = standard_speeds.map(baud => bit_at(baud, @sample_rate))
