@@ -1,0 +1,218 @@
+// Makes up conversations whose true timing is known, and checks the judgment against that. Unlike
+// the plain decoder and judge, the expected answers use none of the command's code.
+import random { Rng }
+import /demo/light { Light }
+import ./limits { Limit }
+import ./protocol { Sender }
+import ./sampling
+import ./tally { Check }
+
+const sample_rate = 200_000_000  // So fast that no measurement here is inconclusive.
+
+const lab = Limits {
+  bit_length_percent: Limit { min: 97, max: 103 },
+  pause_ms: Limit { max: 50 },
+  reply_delay_ms: Limit { min: 200, max: 1500 },
+}
+
+// The same limits, for each check in turn.
+const allowed = [(97.0, 103.0), (97.0, 1e30), (0.0, 50.0), (200.0, 1500.0)]
+
+type Mode = a | b | c | programming | d | e
+
+type Script {
+  rng: Rng,
+  is_faulty: Bool,   // Its meter breaks a limit now and then.
+  drift: F64 = 5.0,  // How many percent off its bits are at worst.
+  light: Light = Light(),
+  said: List<(Sender, Int)> = [],             // The sender and the agreed speed of each message.
+  truths: [List<F64>; 4] = [[], [], [], []],  // What each check should measure.
+}
+
+fn Script.pick(edit self, good: [F64], bad: [F64]) -> F64 {
+  choices = if @is_faulty and @rng.chance(0.15) { bad } else { good }
+  choices[@rng.below(choices.size)]
+}
+
+fn with_parity(text: Str) -> List<u8> {
+  text.bytes.map(byte => if byte.count_ones() % 2 == 1 { byte | 0x80 } else { byte })
+}
+
+// The reader's timing would often fail, and is never measured.
+fn Script.reader_sends(edit self, bytes: [u8], baud: Int) {
+  @light.wait([0.03, 0.25, 2.0][@rng.below(3)])
+  @light.send_bytes(bytes, F64(baud) * (0.95 + 0.1 * @rng.float()))
+  @said.push((:reader, baud))
+}
+
+// `timed_as` is the check that the wait before it falls under.
+fn Script.meter_sends(edit self, bytes: [u8], baud: Int, timed_as: Check?) {
+  wait_ms = match timed_as {
+    some(:pause) => @pick([1.0, 30.0, 49.9], [50.1, 700.0])
+    else => @pick([200.1, 700.0, 1499.9], [30.0, 199.9, 1500.1])
+  }
+
+  @light.wait(wait_ms / 1000.0)
+  if timed_as is some(check) { @truths[Int(check)].push(wait_ms) }
+  @said.push((:meter, baud))
+
+  percent = @pick([97.1, 100.0, 102.9], [100.0 - @drift, 96.9, 103.1, 100.0 + @drift])
+  for index, byte in bytes {
+    @light.send_bytes([byte], F64(baud) * 100.0 / percent)
+    framed = 0x200 | (Int(byte) << 1)
+    changes = List
+      .filled_by(9, bit => bit + 1)
+      .filter(bit => ((framed >> bit) & 1) != ((framed >> (bit - 1)) & 1))
+    @truths[Int(Check.bit_length)].grow_by(changes.size, percent)
+    if index == bytes.size - 1 { break }
+
+    pause_ms = @pick([0.0, 0.0, 0.0, 3.0, 49.9], [0.0, 0.0, 50.1])
+    @light.wait(pause_ms / 1000.0)
+    idle_bits = F64(10 - changes[changes.size - 1])
+    @truths[Int(Check.stop_bit)].push(percent + pause_ms * F64(baud) / 10.0 / idle_bits)
+    @truths[Int(Check.pause)].push(pause_ms)
+  }
+}
+
+// What the meter owes next.
+data Owed { bytes: List<u8>, baud: Int, timed_as: Check }
+
+// Adds a session, all but its last message from the meter.
+fn Script.begin(edit self, mode: Mode) -> Owed {
+  step = @rng.between(1, 6)
+  baud = 300 << step
+  readout = with_parity(["\x021.8(12)!\r\n\x03x", "1.8(12)!\r\n"][@rng.below(2)])
+  if mode is :d {
+    @meter_sends(with_parity("/ABC3M\r\n"), 2400, none)
+    return Owed { bytes: with_parity("\r\n1.8(12)!\r\n"), baud: 2400, timed_as: :pause }
+  }
+
+  code = match mode {
+    :a => ':'
+    :b => Char(u8(0x40 + step))
+    else => Char(u8(0x30 + step))
+  }
+
+  @reader_sends(with_parity("/?!\r\n"), 300)
+  @meter_sends(with_parity("/ABC{code}M\r\n"), 300, :reply_delay)
+  match mode {
+    :a => return Owed { bytes: readout, baud: 300, timed_as: :pause }
+    :b | :d => return Owed { bytes: readout, baud, timed_as: :reply_delay }
+    :c => @reader_sends(with_parity("\x060{step}0\r\n"), 300)
+    :programming => {
+      @reader_sends(with_parity("\x060{step}1\r\n"), 300)
+      @meter_sends(with_parity("\x01P0\x02(1)\x03x"), baud, :reply_delay)
+      @reader_sends(with_parity("\x01P1\x02(2)\x03x"), baud)
+      @meter_sends(with_parity("\x06"), baud, :reply_delay)
+      @reader_sends(with_parity("\x01R1\x021.8()\x03x"), baud)
+    }
+    :e => {
+      select = with_parity("\x062{step}2\r\n")
+      @reader_sends(select, 300)
+      if @rng.chance(0.5) { @meter_sends(select, baud, :reply_delay) }
+      for _ in 0..@rng.below(3) {
+        @reader_sends(@frame(0x03), baud)
+        @meter_sends(@frame(0x21), baud, :reply_delay)
+      }
+
+      @reader_sends(@frame(0x03), baud)
+      return Owed { bytes: @frame(0x21), baud, timed_as: :reply_delay }
+    }
+  }
+
+  Owed { bytes: with_parity("\x02(12)!\r\n\x03x"), baud, timed_as: :reply_delay }
+}
+
+fn Script.frame(edit self, address: u8) -> List<u8> {
+  // Two flags with a pause between them are the end of a frame, unless the second is due to end it.
+  var body = @rng.bytes(@rng.between(2, 6))
+  for index in 1..body.size {
+    if body[index - 1] == 0x7e { body[index] = 0 }
+  }
+
+  if @rng.chance(0.1) { body.extend([0, 0x7e]) }
+  concat([[0x7e, 0xa0, u8(body.size + 3), address], body, [0x7e]])
+}
+
+fn Script.add_session(edit self) {
+  owed = @begin(Mode.all[@rng.below(Mode.all.size)])
+  @meter_sends(owed.bytes, owed.baud, owed.timed_as)
+}
+
+fn Script.analyze(edit self, silence: F64) -> (Listing, Judgment) {
+  @light.wait(silence)
+  Analysis(sample_rate, lab, 1).finish(sampling.waveform(@light, sample_rate))
+}
+
+test "every sender, speed, count and extreme is the true one" (seed: u32, is_faulty: Bool) {
+  var script = Script { rng: random.new(seed), is_faulty }
+  for _ in 0..3 { script.add_session() }
+  (listing, judgment) = script.analyze(0.1)
+  expect listing.messages.entries.map(entry => (entry.sender, Int(entry.baud))) == script.said
+  expect judgment.doubts.is_empty() and listing.glitches.size == 0
+
+  var has_failed = false
+  for index, truths in script.truths {
+    (tally, (least, most)) = (judgment.tallies[index], allowed[index])
+    good = truths.count(truth => least <= truth <= most)
+    expect (tally.check, tally.passed, tally.inconclusive, tally.failed)
+      == (Check.all[index], good, 0, truths.size - good)
+    has_failed = has_failed or good < truths.size
+
+    // A sample is a hundredth of a percent of the fastest bit, and a pause is known more closely.
+    extent = tally.extent else continue
+    below = (truths.min_by(truth => truth) else 0.0) - F64(Int(extent.low)) / 1e6
+    above = F64(Int(extent.high)) / 1e6 - (truths.max_by(truth => truth) else 0.0)
+    expect 0.0 <= below < 0.02 and 0.0 <= above < 0.02
+  }
+
+  has_replies = not script.truths[Int(Check.reply_delay)].is_empty()
+  expect judgment.verdict()
+    == if has_failed { :failed } else if has_replies { :passed } else { :inconclusive }
+}
+
+type FarOff = Int where 6 <= it <= 45
+
+// A character that stands alone, or before a pause, may then be listed as damaged and not timed.
+test "a meter that's far off its speed never passes" (seed: u32, drift: FarOff) {
+  var script = Script { rng: random.new(seed), is_faulty: true, drift: F64(drift) }
+  for _ in 0..3 { script.add_session() }
+  (_, judgment) = script.analyze(0.1)
+  if script.truths[Int(Check.bit_length)].any(percent => not (97.0 <= percent <= 103.0)) {
+    expect judgment.verdict() != :passed
+    expect judgment.tallies[Int(Check.bit_length)].failed > 0 or not judgment.doubts.is_empty()
+  }
+}
+
+test "a good meter that stops anywhere in what it owes never passes" (seed: u32, mode: Mode) {
+  var script = Script { rng: random.new(seed), is_faulty: false }
+  script.add_session()
+  owed = script.begin(mode)
+
+  // Without CR LF, nothing says that it's mode D.
+  size = script.rng.between(if mode is :d { 2 } else { 0 }, owed.bytes.size - 1)
+  if size > 0 {
+    script.meter_sends(owed.bytes[..size], owed.baud, owed.timed_as)
+  }
+
+  is_overdue = each(false, true)
+  (_, judgment) = script.analyze(if is_overdue { 1.501 } else { 0.04 })
+  expect judgment.verdict() == if size == 0 and is_overdue { :failed } else { :inconclusive }
+}
+
+test "a lone acknowledgment that's over a tenth too fast is damaged, and doesn't pass" {
+  var script = Script { rng: random.new(1), is_faulty: false }
+  owed = script.begin(:programming)
+  script.light.wait(0.25)
+  script.light.send("\x06", F64(owed.baud) / 0.899)
+  (_, judgment) = script.analyze(0.1)
+  expect judgment.verdict() == :inconclusive
+  expect judgment.doubts.map(doubt => doubt.reason) == [:unrecognized, :wrong_parity]
+}
+
+test "so is a repeat that's a tenth too slow, with a pause after its first character" {
+  var script = Script { rng: random.new(2_568_717_741), is_faulty: true, drift: 10.0 }
+  for _ in 0..3 { script.add_session() }
+  (_, judgment) = script.analyze(0.1)
+  expect judgment.doubts.any(doubt => doubt.reason is :unrecognized)
+}
