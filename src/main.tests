@@ -2,6 +2,7 @@
 import server/scenarios { CommandResult, run_command, write_file }
 import /demo/light { Light }
 import /demo/readout { Meter, readout }
+import ./plain
 
 const lab = `{"bit_length_percent": {"min": 97, "max": 103}, "pause_ms": {}, "reply_delay_ms": {"min": 200, "max": 1500}}`
 const judge_it = "judge in --sample-rate 60000 --limits lab"
@@ -106,6 +107,34 @@ test "refuses a missing file, bad limits and bad options" with scenarios {
   with_recording("not JSON", () => {
     outcome = run_command(arguments)
     expect outcome.exit_code == 2 and outcome.stdout == "" and outcome.stderr.contains(message)
+  })
+}
+
+type Magnitude = Int where 0 <= it <= 18
+
+test "any noise at any sample rate gets a verdict, and each of its runts is printed" (
+  runs: List<(u8, u8)>,
+  magnitude: Magnitude,
+) with scenarios {
+  var samples = List<u8>()
+  for (sample, length) in runs { samples.grow_by(length, sample) }
+  with_recording(samples, () => {
+    outcome = run_command("judge in --sample-rate {3 * 10.pow(magnitude)} --limits lab")
+    expect outcome.exit_code is 1 | 3 and outcome.stderr == ""
+    expect outcome.stdout.lines().last() is some(last) and last.starts_with("Verdict: ")
+
+    glitches = outcome.stdout.cut_text("\nGlitches: ").1 else panic("they're listed")
+    lines = glitches.cut_text("\n\n").0.lines()
+    expect lines[0].to_int() == lines.size - 1
+
+    printed = lines.filter(line => line.contains("): runt of "))
+    runts = plain.waveform(samples).runts
+    expect printed.size == runts.size
+    for index, runt in runts {
+      expect printed[index].contains(
+        "(sample {runt.start}): runt of {(runt.end - runt.start).with_commas()} sample"
+      )
+    }
   })
 }
 
