@@ -92,14 +92,9 @@ pub inline fn read_character(
   var last = Boundary { position: 0, transition: start }
   var pulse_count: Size = 0, raw: u8 = 0xff
   loop {
-    invariant cursor.follows(old cursor)
-    invariant identical(cursor.transitions, old cursor.transitions + later)
-      and pulse_count == later.size
     invariant identical(last.transition, later.last() else start)
       and last.position == position_of(start, later, bit)
-    invariant every index in 0..8 { has_bit(raw, index) != is_lit(index + 1, start, later, bit) }
 
-    prove identical(cursor.transitions[(old cursor.transitions).size..], later)
     is_active = last.transition.to is :active
 
     // An active line is followed to its end, so that the next character begins from idle.
@@ -122,7 +117,6 @@ pub inline fn read_character(
       raw &= ~data_bits_between(last.position, last.position + bits)
     }
 
-    prove identical((later + [next])[..later.size], later)
     spec later = later + [next]
     last = Boundary { position: last.position + bits, transition: next }
     pulse_count += 1

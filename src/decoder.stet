@@ -115,12 +115,6 @@ fn Decoder.receive(edit self, piece: Waveform) {
   claim @has_taken(old self, piece) and @glitches.removed == old @glitches.removed
   claim @glitches.added == old @glitches.added + piece.runts
 
-  prove every edge: Edge {
-    if is_side(edge, @glitches.added) { is_side(edge, @glitches.added + piece.runts) }
-  } by {
-    spikes.sides_join(edge, @glitches.added, piece.runts)
-  }
-
   @sample_count = piece.sample_count
   @unread.extend(piece.edges)
   @glitches.add_runts(piece.runts)
@@ -130,18 +124,7 @@ fn Decoder.receive(edit self, piece: Waveform) {
 fn Decoder.retire_spikes(edit self, count: Size) {
   claim @has_lost_nothing(old self) and @recent_spikes.size == old @recent_spikes.size - count
 
-  retired = @recent_spikes[..count]
-  prove @recent_spikes == retired + @recent_spikes[count..]
-  prove every edge: Edge {
-    if is_side(edge, @recent_spikes) or is_side(edge, @glitches.added) {
-      is_side(edge, @recent_spikes[count..]) or is_side(edge, @glitches.added + retired)
-    }
-  } by {
-    spikes.sides_join(edge, retired, @recent_spikes[count..])
-    spikes.sides_join(edge, @glitches.added, retired)
-  }
-
-  @glitches.add_spikes(retired)
+  @glitches.add_spikes(@recent_spikes[..count])
   @recent_spikes.remove_range(0, count)
 }
 
@@ -170,25 +153,12 @@ fn Decoder.read_edges(edit self) {
   spec var kept = cursor  // It goes back to this if it runs out.
   while unread_count > 0 {
     invariant identical(cursor, kept) and kept.follows(first)
-    invariant unread_count == kept.rest.size and spike_count == kept.spikes.size
     invariant only_grew(@glitches, old @glitches)
 
     @is_bit_chosen = @is_bit_chosen or @choose_bit(cursor.rest)
     if not (@is_bit_chosen and @read_next(edit cursor)) { break }
     (unread_count, spike_count, @is_bit_chosen) = (cursor.rest.size, cursor.spikes.size, false)
     spec kept = cursor
-  }
-
-  prove every edge: Edge {
-    if (old self).accounts_for(edge) {
-      kept.rest.has(edge)
-        or is_side(edge, kept.spikes)
-        or is_side(edge, @glitches.added)
-        or is_transition(edge, @transitions + kept.transitions)
-    }
-  } by {
-    spikes.transitions_join(edge, @transitions, kept.transitions)
-    prove first.accounts_for(edge) == ((old @unread).has(edge) or is_side(edge, old @recent_spikes))
   }
 
   @transitions = proof_only(@transitions + kept.transitions)

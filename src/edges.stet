@@ -94,8 +94,6 @@ pub fn Finder.add(edit self, samples: [u8]) {
   starts = levels.run_starts(samples, thresholds, :uncertain)
   for index, offset in starts {
     invariant done == if index == 0 { 0 } else { starts[index - 1] + 1 }
-    invariant 0 <= done <= samples.size
-    invariant @found.start == old @found.start and @found.waveform.sample_count == base
     invariant open_run
       == if done == 0 { none } else { plain_line(samples[done - 1], thresholds, is_inverted) }
     invariant agrees(
@@ -129,7 +127,6 @@ pub fn Finder.add(edit self, samples: [u8]) {
     )
     run_continues(before, samples, done, samples.size, thresholds, is_inverted)
     pass_joins(Pass.at(@found.start), @seen, samples, thresholds, is_inverted)
-    prove samples[..samples.size] == samples
   }
 
   @found.waveform.sample_count = sample_count

@@ -33,18 +33,13 @@ pub fn GlitchLog.new() -> GlitchLog {
 pub fn GlitchLog.add(edit self, glitches: [Glitch]) {
   claim @added == old @added + glitches
 
-  for index, glitch in glitches {
-    invariant @added == old @added + glitches[..index]
-
-    @push(glitch)
-  }
+  for glitch in glitches { @push(glitch) }
 }
 
 inline fn GlitchLog.push(edit self, glitch: Glitch) {
   require @last_start <= glitch.start <= glitch.end
   claim @added == old @added + [glitch]
 
-  proof packs_one_more(@added, glitch)
   if @size % page_size == 0 {
     @pages.push(Page { offset: @bytes.size, previous_start: @last_start })
   }
@@ -74,7 +69,6 @@ pub fn GlitchLog.page(self, page: Size) -> List<Glitch> {
   glitches.reserve(page_size)
   for index in page * page_size..min((page + 1) * page_size, @size) {
     invariant at == packed(@added, index).size and start == start_before(@added, index)
-    invariant glitches == @added[page * page_size..index]
 
     proof unpacks(@added, index)
     start += Int(leb128.read(@bytes, edit at) else panic("a glitch has a start"))

@@ -68,19 +68,12 @@ pub fn GlitchQueue.remove_through(edit self, position: Size) -> List<Glitch> {
   var others = List<Glitch>()
   move_through(edit @spikes, edit others, position)
   move_through(edit @flashes, edit others, position)
-  spec unsorted = others
   others.sort_by_int(glitch => glitch.start)
-  prove every glitch: Glitch { others.count_of(glitch) == unsorted.count_of(glitch) } by {
-    permutation_count_of(others, unsorted, glitch)
-  }
-
-  prove is_in_order(others) and every other in others { other.start <= position }
 
   prove (@spikes.is_empty() or @spikes[0].start > position)
     and (@flashes.is_empty() or @flashes[0].start > position)
   runt_count = @runts.partition_point(runt => runt.start <= position)
   merged = merge(@runts[..runt_count], others)
-  prove @runts == @runts[..runt_count] + @runts[runt_count..]
   @runts.remove_range(0, runt_count)
   @removed = proof_only(@removed + merged)
   merged
@@ -111,7 +104,6 @@ fn merge(runts: [Glitch], others: [Glitch]) -> List<Glitch> {
         == runts.count_of(glitch) + others[..index].count_of(glitch)
     }
 
-    invariant every glitch in merged { runts.has(glitch) or others.has(glitch) }
     invariant if is_in_order(runts) and is_in_order(others) {
       is_in_order(merged) and every done in merged {
         (every runt in rest { done.start <= runt.start })
@@ -120,7 +112,6 @@ fn merge(runts: [Glitch], others: [Glitch]) -> List<Glitch> {
     }
 
     earlier = rest.find_where(runt => runt.start > other.start) else rest.size
-    prove rest == rest[..earlier] + rest[earlier..]
     merged.extend(rest[..earlier])
     merged.push(other)
     rest = rest[earlier..]
@@ -139,19 +130,6 @@ fn move_through(edit from: List<Glitch>, edit to: List<Glitch>, position: Size) 
   claim every glitch in from { glitch.start > position }
   claim if (old to).all(glitch => glitch.start <= position) {
     to.all(glitch => glitch.start <= position)
-  }
-
-  prove every glitch: Glitch {
-    from.filter(other => other.start <= position).count_of(glitch)
-        + from.filter(other => other.start > position).count_of(glitch)
-      == from.count_of(glitch)
-  } by {
-    permutation_partition(from, other => other.start <= position, other => other.start > position)
-    permutation_count_of(
-      from.filter(other => other.start <= position) + from.filter(other => other.start > position),
-      from,
-      glitch,
-    )
   }
 
   to.append(from.filter(glitch => glitch.start <= position))

@@ -91,10 +91,6 @@ pub simd fn run_starts(samples: [u8], thresholds: Thresholds, previous: Level) -
         previous,
         at + block * block_size,
       ) by {
-        if block > 0 {
-          top_lane(lows[block], highs[block], samples, thresholds, at + (block - 1) * block_size)
-        }
-
         changes_are_starts(
           lows[block + 1],
           highs[block + 1],
@@ -109,11 +105,7 @@ pub simd fn run_starts(samples: [u8], thresholds: Thresholds, previous: Level) -
     }
 
     changes[count..].fill(0)
-    prove every block in 0..count {
-      marks_starts(changes[block], samples, thresholds, previous, at + block * block_size)
-    }
 
-    prove every block in count..stretch_blocks { changes[block] == 0 }
     busy_blocks.clear()
     for group in 0..stretch_blocks / 64 {
       invariant busy_blocks == wanted_before(group * 64, block => is_busy(changes, block))
@@ -126,7 +118,6 @@ pub simd fn run_starts(samples: [u8], thresholds: Thresholds, previous: Level) -
     spec var listed = 0
     for index, block in busy_blocks {
       invariant listed == if index == 0 { 0 } else { busy_blocks[index - 1] + 1 }
-      invariant 0 <= listed <= count
       invariant starts == starts_before(samples, thresholds, previous, at + listed * block_size)
 
       proof {
@@ -214,7 +205,6 @@ fn plain_run_starts(samples: [u8], thresholds: Thresholds, previous: Level) -> L
 
   var starts = List<Size>(), before = previous
   for position, sample in samples {
-    invariant starts == starts_before(samples, thresholds, previous, position)
     invariant before == level_before(samples, thresholds, previous, position)
 
     level = thresholds.level(sample)

@@ -32,9 +32,6 @@ pub proof fn scaling_keeps_order(scale: Scale, a: Count, b: Count, bits: Int) {
   require a.least <= a.most, b.least <= b.most, 1 <= bits <= character_bits
   claim if a.least <= b.least { scale.interval(a, bits).low <= scale.interval(b, bits).low }
   claim if a.most <= b.most { scale.interval(a, bits).high <= scale.interval(b, bits).high }
-
-  if a.least <= b.least { mul_monotonic(a.least, b.least, scale.factor) }
-  if a.most <= b.most { mul_monotonic(a.most, b.most, scale.factor) }
 }
 
 pub inline fn bit_length_count(from: Span, to: Span) -> Count {

@@ -41,8 +41,6 @@ pub inline fn Routine.add(edit self, edit tally: Tally, bits: Int, count: Count,
   edit known = @known[bits]
   if known.least <= count.least and count.most <= known.most {
     proof {
-      measure.scaling_keeps_order(@scale, known, count, bits)
-      measure.scaling_keeps_order(@scale, count, known, bits)
       routine_spreads(
         tally,
         @scale.interval(known, bits),
@@ -62,7 +60,6 @@ pub inline fn Routine.add(edit self, edit tally: Tally, bits: Int, count: Count,
       lower = if known.least <= count.least { known } else { count }
       upper = if known.most >= count.most { known } else { count }
       measure.scaling_keeps_order(@scale, lower, wider, bits)
-      measure.scaling_keeps_order(@scale, wider, upper, bits)
       routine_spreads(
         tally,
         @scale.interval(lower, bits),

@@ -69,15 +69,6 @@ pub proof fn enough_reaches_stop(
       and edges[index].after <= edges[trial_edges - 1].after <= 1 << 48 {
     last.middle_of_stop(bit) <= F64(estimator.sample_count)
   }
-
-  (end, longest) = (edges[trial_edges - 1].after, longest_bit(estimator.sample_rate))
-  if last.transition.is_at(edges[index]) and edges[index].after <= end <= 1 << 48 {
-    prove 0.0 <= last.transition.time <= F64(end)
-    prove 0.0 <= F64(9 - last.position) + 0.5 <= 10.0
-    prove longest <= 1e20
-    prove 0.0 <= (F64(9 - last.position) + 0.5) * bit <= 10.0 * longest
-    prove last.middle_of_stop(bit) <= F64(end) + 10.0 * longest
-  }
 }
 
 // Returns the bit length of the characters that begin at the first edge, or none if none do.

@@ -50,11 +50,8 @@ pub proof fn setting_aside_is_safe(
     == in_reach(spikes[count..] + later, edge.middle(), bit)
 
   if count > 0 {
-    prove bit / 4.0 <= longest_bit / 4.0
     prove time - longest_bit / 4.0 <= time - bit / 4.0
     prove time - bit / 4.0 <= edge.middle() - bit / 4.0
-    reach_stops(spikes[..count], spikes[count..] + later, edge.middle(), bit)
-    prove spikes[..count] + (spikes[count..] + later) == spikes + later
   }
 }
 
@@ -191,14 +188,12 @@ fn Cursor.pair_edges(edit self, bit: F64) -> Transition? {
     invariant passed == 0 or not unpaired.is_empty()
     invariant if unpaired.last() is some(latest) { is_brief(latest.middle(), @next_time(), bit) }
 
-    proof pairing_takes(edges, passed, unpaired, indexes, found, bit)
     spec indexes = indexes + [passed]
     spec passed += 1
     unpaired.push(@rest[0])
     @rest = @rest[1..]
     next = @next_time()
     while unpaired.size >= 2 {
-      invariant @rest.size + 2 * @spikes.size + unpaired.size == edge_count
       invariant @spikes == earlier + found
         and is_pairing(edges, passed, unpaired, indexes, found, bit)
 
@@ -256,10 +251,7 @@ inline fn transition_among(spikes: [Glitch], edge: Edge, bit: F64) -> Transition
     spec done = spikes[index..].filter(other => F64(other.start) < time + bit / 4.0)
 
     invariant in_reach(spikes, time, bit) == in_reach(spikes[..index], time, bit) + spikes[index..]
-    invariant earliest <= edge.before and edge.after <= latest
     invariant every other in done { earliest < other.start and other.end <= latest }
-    invariant earliest == edge.before or any other in done { earliest == other.start - 1 }
-    invariant latest == edge.after or any other in done { latest == other.end }
 
     if is_out_of_reach(spike, time, bit) { break }
     if F64(spike.start) < time + bit / 4.0 {

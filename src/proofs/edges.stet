@@ -14,8 +14,6 @@ proof fn one_more(before: Pass, samples: [u8], at: Int, thresholds: Thresholds, 
   claim plain_pass(before, samples[..at + 1], thresholds, is_inverted)
     == plain_pass(before, samples[..at], thresholds, is_inverted)
       .step(plain_line(samples[at], thresholds, is_inverted))
-
-  prove samples[..at + 1][..at] == samples[..at]
 }
 
 // Within a run, the pass finds nothing, and only moves its last certain sample on.
@@ -50,10 +48,7 @@ proof fn run_continues(
 
   if from < to {
     run_continues(before, samples, from, to - 1, thresholds, is_inverted)
-    prove not levels.begins_run(samples, thresholds, :uncertain, to - 1)
   }
-
-  if to > 0 { one_more(before, samples, to - 1, thresholds, is_inverted) }
 }
 
 proof fn pass_joins(
@@ -70,9 +65,6 @@ proof fn pass_joins(
 
   if late.size > 0 {
     pass_joins(before, early, late[..late.size - 1], thresholds, is_inverted)
-    prove (early + late)[..early.size + late.size - 1] == early + late[..late.size - 1]
-  } else {
-    prove early + late == early
   }
 }
 

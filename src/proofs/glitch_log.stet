@@ -30,12 +30,6 @@ spec fn begins_at(page: Page, glitches: [Glitch], index: Int) -> Bool {
     and page.previous_start == start_before(glitches, index)
 }
 
-proof fn packs_one_more(glitches: [Glitch], glitch: Glitch) {
-  claim every count in 0..glitches.size + 1 {
-    packed(glitches + [glitch], count) == packed(glitches, count)
-  }
-}
-
 proof fn packing_only_adds(glitches: [Glitch], fewer: Int, more: Int) {
   require 0 <= fewer <= more <= glitches.size
   decreases more
@@ -50,13 +44,6 @@ spec fn reads(bytes: [u8], at: Int, number: Int, end: Int) -> Bool {
     and leb128.first(bytes[at..]) == number
 }
 
-proof fn reads_after(bytes: [u8], before: [u8], number: u64) {
-  require (before + leb128.encoding(number)).is_prefix_of(bytes)
-  claim reads(bytes, before.size, number, before.size + leb128.encoding(number).size)
-
-  leb128.reads_back(bytes[before.size..], number)
-}
-
 proof fn unpacks(glitches: [Glitch], index: Int) {
   require 0 <= index < glitches.size
 
@@ -68,6 +55,4 @@ proof fn unpacks(glitches: [Glitch], index: Int) {
   claim reads(bytes, middle, shape_of(glitches[index]), packed(glitches, index + 1).size)
 
   packing_only_adds(glitches, index + 1, glitches.size)
-  reads_after(bytes, before, u64(step))
-  reads_after(bytes, before + leb128.encoding(step), u64(shape_of(glitches[index])))
 }

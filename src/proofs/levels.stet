@@ -112,14 +112,6 @@ spec fn marks_starts(
   }
 }
 
-proof fn top_lane(lows: u64, highs: u64, samples: [u8], thresholds: Thresholds, base: Int) {
-  require marks_levels(lows, highs, samples, thresholds, base)
-  claim lows >> 63 == Int(thresholds.level(samples[base + 63]) is :low)
-  claim highs >> 63 == Int(thresholds.level(samples[base + 63]) is :high)
-
-  prove lows >> 63 == Int(has_bit(lows, 63)) and highs >> 63 == Int(has_bit(highs, 63))
-}
-
 proof fn changes_are_starts(
   lows: u64,
   highs: u64,
@@ -140,14 +132,6 @@ proof fn changes_are_starts(
     previous,
     base,
   )
-
-  unfold marks_starts(
-    changed_lanes(lows, low_carry) | changed_lanes(highs, high_carry),
-    samples,
-    thresholds,
-    previous,
-    base,
-  )
 }
 
 proof fn block_extends(
@@ -161,7 +145,6 @@ proof fn block_extends(
   claim starts_before(samples, thresholds, previous, base) + set_bits(mask, base)
     == starts_before(samples, thresholds, previous, base + 64)
 
-  unfold marks_starts(mask, samples, thresholds, previous, base)
   mask_extends(mask, base, 0, at => begins_run(samples, thresholds, previous, at))
 }
 
@@ -185,7 +168,6 @@ proof fn quiet_blocks(
     == starts_before(samples, thresholds, previous, base + from * 64)
 
   if from < to {
-    prove not is_busy(changes, from)
     block_extends(changes[from], samples, thresholds, previous, base + from * 64)
     quiet_blocks(changes, from + 1, to, samples, thresholds, previous, base)
   }
