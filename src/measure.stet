@@ -47,7 +47,8 @@ pub inline fn silence_count(start: Transition, last: Boundary, next: Transition)
   Count { least: max(least, 0), most: max(most, 0) }
 }
 
-// The average length of the `bits` between two transitions, as a share of a bit at `baud`.
+// The average length of the `bits` between two transitions, as a share of a bit at `baud`. The
+// judge gets there through a `Routine`, and its claims say that it gets this.
 pub fn bit_length(
   from: Span,
   to: Span,
