@@ -542,3 +542,20 @@ test "a messy recording gets the plain version's judgment" (seed: u32) {
 
   _ = compared.judgment(recording.waveform, recording.sample_rate, each(lab, loose), seed % 4)
 }
+
+// A session of mode C as far as the option select, which asks for a readout at 9600 baud.
+fn readout_selected() -> Light {
+  var light = exchange()
+  light.wait(0.25)
+  light.send("\x06050\r\n", 300.0)
+  light
+}
+
+test "a readout that never comes doesn't pass because the reader gives up with a break" {
+  var light = readout_selected()
+  light.wait(1.0)
+  light.send("\x01B0\x03q", 9600.0)
+  light.wait(3.0)
+  judgment = judge_light(light)
+  expect (judgment.verdict(), judgment.reasons()) == (:inconclusive, [:no_reply])
+}
