@@ -200,6 +200,41 @@ test "a good meter that stops anywhere in what it owes never passes" (seed: u32,
   expect judgment.verdict() == if size == 0 and is_overdue { :failed } else { :inconclusive }
 }
 
+// How the reader asks for data again, or for more of it, once it has had a block.
+table Prompt | block: Str          | answer: Str {
+  more       | "\x02(1)\x04x"      | "\x06"
+  again      | "\x02(1)!\r\n\x03x" | "\x15"
+}
+
+test "when data is owed, nothing else from either side stands in for it" (seed: u32, mode: Mode) {
+  var script = Script { rng: random.new(seed), is_faulty: false }
+  script.add_session()
+  owed = script.begin(mode)
+  if mode is :d { return }  // Until its data comes, nothing says that it's mode D.
+
+  prompt: Prompt? = if mode is :c | :programming { each(none, :more, :again) } else { none }
+  if prompt is some(asked) {
+    script.meter_sends(with_parity(asked.block), owed.baud, :reply_delay)
+    script.reader_sends(with_parity(asked.answer), owed.baud)
+  }
+
+  (other, baud) = each(
+    ("\x01B0\x03q", owed.baud),
+    ("\x01P0\x02(1)\x03x", owed.baud),
+    ("\x06", owed.baud),
+    ("\x15", owed.baud),
+    ("\x06252\r\n", owed.baud),
+    ("/ABC5M\r\n", 300),
+  )
+  script.meter_sends(with_parity(other), baud, owed.timed_as)
+  (_, judgment) = script.analyze(0.04)
+
+  // A meter may ask for a command again.
+  is_answered = mode is :programming and prompt is none and other == "\x15"
+  expect judgment.doubts.any(doubt => doubt.reason is :no_reply) == not is_answered
+  expect judgment.verdict() == if is_answered { :passed } else { :inconclusive }
+}
+
 test "a lone acknowledgment that's over a tenth too fast is damaged, and doesn't pass" {
   var script = Script { rng: random.new(1), is_faulty: false }
   owed = script.begin(:programming)
