@@ -186,9 +186,9 @@ fn limit_for(check: Check, limits: Limits) -> Limit {
 
 // The check that times the wait for what's due.
 table check_for(due: Due) -> Check? {
-  :nothing                          => none
-  :reply or :repeat or :mode_b_data => :reply_delay
-  :mode_a_data or :mode_d_data      => :pause
+  :nothing                     => none
+  :mode_a_data or :mode_d_data => :pause
+  else                         => :reply_delay
 }
 
 // A runt or a flash of half a bit could hide one.

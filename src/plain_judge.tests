@@ -54,9 +54,9 @@ fn limit_for(check: Check, limits: Limits) -> Limit {
 }
 
 table check_for(due: Due) -> Check? {
-  :nothing                          => none
-  :reply or :repeat or :mode_b_data => :reply_delay
-  :mode_a_data or :mode_d_data      => :pause
+  :nothing                     => none
+  :mode_a_data or :mode_d_data => :pause
+  else                         => :reply_delay
 }
 
 fn can_hide_bit(glitch: Glitch, transcript: Transcript) -> Bool {

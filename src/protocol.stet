@@ -42,7 +42,10 @@ pub type Sender = reader | meter | unknown
 // What the meter should send after a message.
 pub type Due =
   | nothing
-  | reply
+  | reply  // Any message will do.
+  | block
+  | block_or_nak  // After a read command, which the meter may ask for again.
+  | frame
   | repeat  // Of mode E's option select. The meter may leave it out.
   | mode_a_data
   | mode_b_data
@@ -70,6 +73,10 @@ pub fn Due.is_met_by(self, next: Message, characters: [Character]) -> Bool {
   match self {
     :nothing => false
     :reply | :repeat => next.sender is :meter
+    :block => next.sender is :meter and next.kind is :block | :garbled
+    :block_or_nak =>
+      next.sender is :meter and (next.kind is :block | :garbled or has_at(characters, 0, [nak]))
+    :frame => next.sender is :meter and next.kind is :frame | :garbled
     :mode_a_data | :mode_b_data => next.kind.is_data()
     :mode_d_data => has_at(characters, 0, "\r\n")
   }
@@ -80,7 +87,7 @@ pub fn Due.is_waived_by(self, next: Kind?) -> Bool {
   match self {
     :nothing | :mode_d_data => true
     :repeat => next == :frame
-    :reply | :mode_a_data | :mode_b_data => false
+    :reply | :block | :block_or_nak | :frame | :mode_a_data | :mode_b_data => false
   }
 }
 
@@ -272,27 +279,32 @@ fn ends_with_request(text: [u8]) -> Bool {
   address.all(byte => byte.is_letter() or byte.is_digit() or byte == ' ')
 }
 
-fn Session.is_reply_due(self) -> Bool { @due is :reply | :repeat }
+fn Session.is_any_reply_due(self) -> Bool { @due is :reply | :repeat }
+
+fn Session.is_meters_turn(self) -> Bool {
+  @is_any_reply_due() or @due is :block | :block_or_nak | :frame
+}
 
 fn Session.sender_of(self, kind: Kind, characters: [Character]) -> Sender {
   match kind {
     // In mode E, the meter may repeat the option select at the new speed.
-    :option_select if @is_binary and @is_reply_due() => :meter
+    :option_select if @is_binary and @is_any_reply_due() => :meter
     :wake_up | :request | :option_select => :reader
     // The reader begins. Then the two take turns, unless it gets no answer and tries again.
     :frame => {
       is_next_turn = @last_frame is some(last) and raw_bytes(characters) != last
-      if is_next_turn and @is_reply_due() { :meter } else { :reader }
+      if is_next_turn and @is_meters_turn() { :meter } else { :reader }
     }
     :identification | :block | :text => :meter
     :command => {
       is_challenge = value_at(characters, 1) == 'P' and value_at(characters, 2) == '0'
-      if is_challenge or (is_break(characters) and @is_reply_due()) { :meter } else { :reader }
+      if is_challenge or (is_break(characters) and @is_any_reply_due()) { :meter } else { :reader }
     }
     :acknowledgment if @last_sender is :meter => :reader
+    :acknowledgment => if @is_any_reply_due() or @due is :block_or_nak { :meter } else { :unknown }
     // Unless it ends as the repeat would, it may be the reader's first frame.
     :garbled if @due is :repeat and not Kind.option_select.is_finished(characters) => :unknown
-    :acknowledgment | :garbled => if @is_reply_due() { :meter } else { :unknown }
+    :garbled => if @is_meters_turn() { :meter } else { :unknown }
   }
 }
 
@@ -304,6 +316,10 @@ fn ascii_bytes(characters: [Character]) -> List<u8> {
 
 fn selects_mode_e(option_select: [Character]) -> Bool { value_at(option_select, 1) == '2' }
 
+fn selects_readout(option_select: [Character]) -> Bool { value_at(option_select, 3) == '0' }
+
+fn is_read(command: [Character]) -> Bool { value_at(command, 1) == 'R' }
+
 fn is_break(command: [Character]) -> Bool { value_at(command, 1) == 'B' }
 
 fn Session.due_after(self, kind: Kind, sender: Sender, characters: [Character]) -> Due {
@@ -311,8 +327,7 @@ fn Session.due_after(self, kind: Kind, sender: Sender, characters: [Character]) 
     return data_due(value_at(characters, 4) else return :nothing, @last_kind == :request)
   }
 
-  if sender is not :reader or not @wants_reply(kind, characters) { return :nothing }
-  if kind is :option_select and selects_mode_e(characters) { :repeat } else { :reply }
+  if sender is :reader { @answer_to(kind, characters) } else { :nothing }
 }
 
 table data_due(speed_code: u8, is_requested: Bool) -> Due {
@@ -322,13 +337,18 @@ table data_due(speed_code: u8, is_requested: Bool) -> Due {
   _         | _     => :mode_a_data
 }
 
-// Whether the meter has to answer this message of the reader's.
-fn Session.wants_reply(self, kind: Kind, characters: [Character]) -> Bool {
+// How the meter has to answer this message of the reader's.
+fn Session.answer_to(self, kind: Kind, characters: [Character]) -> Due {
   match kind {
-    :request | :option_select | :frame => true
-    :command => not is_break(characters)
-    :acknowledgment => value_at(characters, 0) == nak or @is_more_data_due
-    :wake_up | :identification | :block | :text | :garbled => false
+    :request => :reply
+    :option_select if selects_mode_e(characters) => :repeat
+    :option_select => if selects_readout(characters) { :block } else { :reply }
+    :frame => :frame
+    :command if is_break(characters) => :nothing
+    :command => if is_read(characters) { :block_or_nak } else { :reply }
+    :acknowledgment if value_at(characters, 0) != nak and not @is_more_data_due => :nothing
+    :acknowledgment => if @last_kind == :block { :block } else { :reply }
+    :wake_up | :identification | :block | :text | :garbled => :nothing
   }
 }
 

@@ -39,26 +39,26 @@ test "a damaged or reserved code agrees on no speed" {
 }
 
 test "knows who sends each message in programming mode, and which need a reply" {
-  conversation: List<(Str, Sender, Bool)> = [
-    ("/?!\r\n", :reader, true),
-    ("/ABC5x\r\n", :meter, false),
-    ("\x06051\r\n", :reader, true),
-    ("\x01P0\x02(1)\x03x", :meter, false),
-    ("\x01P1\x02(2)\x03x", :reader, true),
-    ("\x06", :meter, false),
-    ("\x01R3\x021()\x03\x03", :reader, true),
-    ("\x02(1)\x04x", :meter, false),
-    ("\x06", :reader, true),
-    ("\x02(2)\x03x", :meter, false),
-    ("\x15", :reader, true),
-    ("\x02(2)\x03x", :meter, false),
-    ("\x01B0\x03q", :reader, false),
+  conversation: List<(Str, Sender, Due)> = [
+    ("/?!\r\n", :reader, :reply),
+    ("/ABC5x\r\n", :meter, :nothing),
+    ("\x06051\r\n", :reader, :reply),
+    ("\x01P0\x02(1)\x03x", :meter, :nothing),
+    ("\x01P1\x02(2)\x03x", :reader, :reply),
+    ("\x06", :meter, :nothing),
+    ("\x01R3\x021()\x03\x03", :reader, :block_or_nak),
+    ("\x02(1)\x04x", :meter, :nothing),
+    ("\x06", :reader, :block),
+    ("\x02(2)\x03x", :meter, :nothing),
+    ("\x15", :reader, :block),
+    ("\x02(2)\x03x", :meter, :nothing),
+    ("\x01B0\x03q", :reader, :nothing),
   ]
 
   var session = Session()
-  for (text, sender, wants_reply) in conversation {
+  for (text, sender, due) in conversation {
     message = session.add(spelled(text), 300.0)
-    expect (message.sender, message.due) == (sender, if wants_reply { Due.reply } else { :nothing })
+    expect (message.sender, message.due) == (sender, due)
     for size in 1..=text.size {
       expect message.kind.is_finished(spelled(text)[..size]) == (size == text.size)
     }

@@ -63,14 +63,21 @@ spec fn says_what_is_due(characters: [Character], message: Message, before: Sess
   if kind is :request { return message.sender is :reader and due is :reply }
   if message.sender is not :reader { return due is :nothing }
   if kind is :option_select {
-    return due == if says(characters, 1, '2') { :repeat } else { :reply }
+    if says(characters, 1, '2') { return due is :repeat }
+    return due == if says(characters, 3, '0') { :block } else { :reply }
   }
 
   if kind is :command {
+    if says(characters, 1, 'R') { return due is :block_or_nak }
     return due == if says(characters, 1, 'B') { :nothing } else { :reply }
   }
 
-  kind is not :frame or due is :reply
+  if kind is :acknowledgment and before.last_kind == :block {
+    return due
+      == if says(characters, 0, 0x15) or before.is_more_data_due { :block } else { :nothing }
+  }
+
+  kind is not :frame or due is :frame
 }
 
 spec fn is_due_after_code(due: Due, code: u8, is_requested: Bool) -> Bool {
@@ -112,7 +119,9 @@ spec fn takes_turns(
 
   if message.kind is not :frame { return after.last_frame == before.last_frame }
   bytes = characters.map(character => character.raw)
-  is_answer = before.last_frame is some(last) and last != bytes and before.due is :reply | :repeat
+  is_answer = before.last_frame is some(last)
+    and last != bytes
+    and before.due is :reply | :repeat | :block | :block_or_nak | :frame
   after.is_binary
     and (after.last_frame is some(kept) and kept == bytes)
     and message.sender == if is_answer { :meter } else { :reader }

@@ -29,10 +29,15 @@ spec fn is_legible(passage: Passage, sample_rate: SampleRate) -> Bool {
 
 // Whether this is what the meter owed.
 spec fn answers(passage: Passage, due: Due) -> Bool {
+  (kind, is_from_meter) = (passage.message.kind, passage.message.sender is :meter)
   match due {
     :nothing => false
-    :reply | :repeat => passage.message.sender is :meter
-    :mode_a_data | :mode_b_data => passage.message.kind is :block | :text
+    :reply | :repeat => is_from_meter
+    :block => is_from_meter and kind is :block | :garbled
+    :block_or_nak =>
+      is_from_meter and (kind is :block | :garbled or protocol.says(passage.characters, 0, 0x15))
+    :frame => is_from_meter and kind is :frame | :garbled
+    :mode_a_data | :mode_b_data => kind is :block | :text
     :mode_d_data =>
       protocol.says(passage.characters, 0, '\r') and protocol.says(passage.characters, 1, '\n')
   }
