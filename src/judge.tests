@@ -559,3 +559,36 @@ test "a readout that never comes doesn't pass because the reader gives up with a
   judgment = judge_light(light)
   expect (judgment.verdict(), judgment.reasons()) == (:inconclusive, [:no_reply])
 }
+
+test "in mode B, the announced speed still holds after data without STX" {
+  var light = Light()
+  light.identify(:first_letter, is_requested: true)
+  light.wait(0.25)
+  light.send(Data.bare.text, 600.0)
+  light.wait(0.25)
+  light.send(Data.with_stx.text, 1200.0)
+  expect judge_light(light).on(:bit_length) == :failed
+}
+
+test "a NAK after such data is read at that speed, and has to be answered" {
+  var light = Light()
+  light.identify(:fastest, is_requested: true)
+  light.wait(0.25)
+  light.send(Data.bare.text, 19_200.0)
+  light.wait(0.25)
+  light.send("\x15", 19_200.0)
+  light.wait(2.0)
+  expect judge_light(light).on(:reply_delay) == :failed
+}
+
+test "a mode E meter can't choose another speed by misquoting the option select" {
+  var light = Light()
+  light.select_mode_e(250)
+  light.send("\x06242\r\n", 9600.0)
+  for frame in [connect, accept] {
+    light.wait(0.25)
+    light.send_bytes(frame, 4800.0)
+  }
+
+  expect judge_light(light).on(:bit_length) == :failed
+}
