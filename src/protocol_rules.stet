@@ -30,9 +30,10 @@ spec fn keeps_to_speeds(
     message.baud == agreed
   }
 
-  stays = if allowed is [_] and kind is :command | :block | :acknowledgment | :frame {
-    next == allowed
-  }
+  // Only a new session or the reader's choice ends an agreement. A garbled message may be either.
+  may_change = kind is :wake_up | :request | :identification | :garbled
+    or (kind is :option_select and message.sender is :reader)
+  stays = if allowed is [_] and not may_change { next == allowed }
 
   is_held and stays and every step in 0..7 {
     (digit, letter, speed) = (u8(0x30 + step), u8(0x40 + step), 300 << step)
