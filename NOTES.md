@@ -19,7 +19,7 @@ None.
 - A value that's exactly on a limit is allowed.
 - Characters have seven data bits, even parity and one stop bit. Mode E's frames have eight data bits, and are shown in hex. Checksums aren't checked.
 - A damaged character is shown as its eight bits in hex, as in `<?c1>`, and `<` as `<LT>`.
-- Until a speed is agreed, and after a damaged or reserved speed code, a message is held to the nearest standard speed from 300 to 115,200 baud.
+- Until a speed is agreed, and after a garbled message or a damaged or reserved speed code, a message is held to the nearest standard speed from 300 to 115,200 baud.
 - If no option select is seen, or it chooses a speed that wasn't offered, the meter may either switch or stay.
 - A stop bit ends where the character's own measured bit length puts it. A pause is never negative: an early character shows as a short stop bit.
 - A spike within a quarter of a bit of an edge could be the edge itself, so it widens that edge's uncertainty.

@@ -237,7 +237,7 @@ pub fn Session.add(edit self, characters: [Character], measured_baud: F64) -> Me
   is_unfinished = not has_ending or (kind.is_data() and @restarts_within(characters))
 
   if @begins_again(kind) { (@opening_speed, @is_binary) = (baud, false) }
-  @speeds = speeds_after(kind, characters, baud, @speeds)
+  @speeds = speeds_after(kind, sender, characters, baud, @speeds)
   (@last_kind, @last_sender, @due) = (kind, sender, due)
   if kind is :option_select {
     (@is_binary, @last_frame) = (selects_mode_e(characters), none)
@@ -353,7 +353,13 @@ fn Session.answer_to(self, kind: Kind, characters: [Character]) -> Due {
 }
 
 // The speeds that may follow a message, which was sent at `baud` while `allowed` were allowed.
-fn speeds_after(kind: Kind, characters: [Character], baud: Baud, allowed: [Baud]) -> List<Baud> {
+fn speeds_after(
+  kind: Kind,
+  sender: Sender,
+  characters: [Character],
+  baud: Baud,
+  allowed: [Baud],
+) -> List<Baud> {
   match kind {
     :identification => {
       code = value_at(characters, 4) else return []
@@ -363,6 +369,7 @@ fn speeds_after(kind: Kind, characters: [Character], baud: Baud, allowed: [Baud]
       // Mode B switches at once. Mode C waits for the reader, whose light may not be recorded.
       if code.is_letter() { [offered] } else { [baud, offered] }
     }
+    :option_select if sender is not :reader and allowed.size == 1 => [baud]  // It only repeats.
     :option_select => {
       chosen = announced_speed(value_at(characters, 2) else return []) else return []
 
@@ -370,8 +377,12 @@ fn speeds_after(kind: Kind, characters: [Character], baud: Baud, allowed: [Baud]
       if allowed.has(chosen) { [chosen] } else { [chosen, baud] }
     }
     :request => [baud]
-    :command | :block | :acknowledgment | :frame => if allowed.is_empty() { [] } else { [baud] }
-    :wake_up | :text | :garbled => []
+    :command | :block | :text | :acknowledgment | :frame => if allowed.is_empty() {
+      []
+    } else {
+      [baud]
+    }
+    :wake_up | :garbled => []
   }
 }
 
