@@ -1,7 +1,7 @@
 import /demo/light { Light }
 import /demo/readout { Meter, add_readout, readout }
 import ./compared { decode }
-import ./edges { Waveform }
+import ./edges { Edge, Waveform }
 import ./messy
 import ./plain
 import ./protocol { Sender }
@@ -591,4 +591,17 @@ test "a mode E meter can't choose another speed by misquoting the option select"
   }
 
   expect judge_light(light).on(:bit_length) == :failed
+}
+
+test "a reply that begins just in time doesn't fail because the recording ends as it begins" {
+  var waveform = unanswered(1.5005)
+  (start, end) = (waveform.sample_count - 1000, waveform.sample_count)
+  if each(false, true) {
+    waveform.edges.push(Edge { before: start - 1, after: start, to: :active })
+  } else {
+    waveform.runts.push(Glitch { kind: :runt, start, end })
+  }
+
+  judgment = judge_waveform(waveform)
+  expect (judgment.verdict(), judgment.reasons()) == (:inconclusive, [:no_reply])
 }
