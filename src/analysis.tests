@@ -2,6 +2,7 @@
 // the plain decoder and judge, the expected answers use none of the command's code.
 import random { Rng }
 import /demo/light { Light }
+import ./edges { Edge, Glitch }
 import ./limits { Limit }
 import ./protocol { Sender }
 import ./sampling
@@ -198,6 +199,37 @@ test "a good meter that stops anywhere in what it owes never passes" (seed: u32,
   is_overdue = each(false, true)
   (_, judgment) = script.analyze(if is_overdue { 1.501 } else { 0.04 })
   expect judgment.verdict() == if size == 0 and is_overdue { :failed } else { :inconclusive }
+}
+
+// What the sensor has made of an edge by the time that the recording ends.
+type Onset = sharp | uncertain | ringing
+
+test "a good meter never fails, wherever the recording ends" (seed: u32, onset: Onset) {
+  var script = Script { rng: random.new(seed), is_faulty: false }
+  script.add_session()
+  edges = sampling.waveform(script.light, sample_rate).edges
+  for index in 1..edges.size {
+    // An end just after a wait is what matters most.
+    (edge, wait) = (edges[index], edges[index].after - edges[index - 1].after)
+    if wait < sample_rate / 25 and not script.rng.chance(0.02) { continue }
+
+    length = script.rng.between(
+      1,
+      min(sample_rate / 600, (edges.get(index + 1)?.after else Int.max_value()) - edge.after),
+    )
+    end = edge.after + length
+    var cut = Waveform { sample_count: end, edges: edges[..index] }
+    match onset {
+      :sharp => cut.edges.push(edge)
+      :uncertain => cut.runts.push(Glitch { kind: :runt, start: edge.after, end })
+      :ringing => if length > 2 {
+        cut.edges.extend([edge, Edge { before: end - 2, after: end - 1, to: edges[index - 1].to }])
+      }
+    }
+
+    (_, judgment) = Analysis(sample_rate, lab, 1).finish(cut)
+    expect (index, judgment.verdict()) != (index, :failed)
+  }
 }
 
 // How the reader asks for data again, or for more of it, once it has had a block.
