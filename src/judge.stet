@@ -158,10 +158,13 @@ pub fn Judge.finish(take self, glitches: [Glitch], sample_count: Size) -> Judgme
   }
 
   @note_long_glitches(glitches, @previous?.next_baud else protocol.initial_speed)
-  if @previous is not none {
+  if @previous is some(message) {
+    // A glitch at the very end may be the next message's first edge.
+    half_bit = bit_at(message.next_baud, @sample_rate) / 2.0
+    onset = glitches.first_where(glitch => F64(sample_count - glitch.end) < half_bit)
     start = Transition {
       time: F64(sample_count),
-      earliest: sample_count - 1,
+      earliest: (onset?.start else sample_count) - 1,
       latest: sample_count,
       to: :active,
     }

@@ -158,7 +158,7 @@ fn Judge.time_wait(edit self, message: Message, index: Size, check: Check) {
   wait = measure.silence(
     character.start,
     character.last,
-    @end_of_silence(character, following?.head.start else @end_of_recording()),
+    @end_of_silence(character, following?.head.start else @end_of_recording(message)),
     @transcript.sample_rate,
   )
 
@@ -179,9 +179,17 @@ fn Judge.end_of_silence(self, character: Character, next: Transition) -> Transit
   Transition { ..next, earliest: min(next.earliest, glitch.start - 1) }
 }
 
-fn Judge.end_of_recording(self) -> Transition {
+fn Judge.end_of_recording(self, last: Message) -> Transition {
   count = @transcript.sample_count
-  Transition { time: F64(count), earliest: count - 1, latest: count, to: :active }
+  half_bit = bit_at(last.head.next_baud, @transcript.sample_rate) / 2.0
+  var earliest = count - 1
+  for glitch in @transcript.glitches {
+    if glitch.start > last.head.last_character.settled() and F64(count - glitch.end) < half_bit {
+      earliest = min(earliest, glitch.start - 1)
+    }
+  }
+
+  Transition { time: F64(count), earliest, latest: count, to: :active }
 }
 
 fn Judge.record(edit self, check: Check, measured: Interval, place: Place) {
