@@ -605,3 +605,10 @@ test "a reply that begins just in time doesn't fail because the recording ends a
   judgment = judge_waveform(waveform)
   expect (judgment.verdict(), judgment.reasons()) == (:inconclusive, [:no_reply])
 }
+
+test "a request that's cut off after its slash isn't timed as the meter's" {
+  var light = readout()
+  light.send("/", 320.0)
+  judgment = judge_light(light)
+  expect (judgment.verdict(), judgment.reasons()) == (:inconclusive, [:unrecognized, :unfinished])
+}
