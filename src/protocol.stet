@@ -295,6 +295,7 @@ fn Session.sender_of(self, kind: Kind, characters: [Character]) -> Sender {
       is_next_turn = @last_frame is some(last) and raw_bytes(characters) != last
       if is_next_turn and @is_meters_turn() { :meter } else { :reader }
     }
+    :identification if characters.size == 1 => :unknown  // A request begins the same way.
     :identification | :block | :text => :meter
     :command => {
       is_challenge = value_at(characters, 1) == 'P' and value_at(characters, 2) == '0'

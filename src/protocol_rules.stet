@@ -55,9 +55,10 @@ spec fn keeps_to_speeds(
 spec fn says_what_is_due(characters: [Character], message: Message, before: Session) -> Bool {
   (kind, due) = (message.kind, message.due)
   if kind is :identification {
-    return message.sender is :meter and every code: u8 {
-      if says(characters, 4, code) { is_due_after_code(due, code, before.last_kind == :request) }
-    }
+    return message.sender == (if characters.size > 1 { :meter } else { :unknown })
+      and every code: u8 {
+        if says(characters, 4, code) { is_due_after_code(due, code, before.last_kind == :request) }
+      }
   }
 
   if kind is :block | :text { return message.sender is :meter and due is :nothing }
