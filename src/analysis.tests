@@ -222,7 +222,8 @@ test "a good meter never fails, wherever the recording ends" (seed: u32, onset: 
     match onset {
       :sharp => cut.edges.push(edge)
       :uncertain => cut.runts.push(Glitch { kind: :runt, start: edge.after, end })
-      :ringing => if length > 2 {
+      // A later return to light would be a start bit, and would make the stop bit short.
+      :ringing => if length > 2 and (edge.to is :active or length < sample_rate / 19_200 / 4) {
         cut.edges.extend([edge, Edge { before: end - 2, after: end - 1, to: edges[index - 1].to }])
       }
     }
