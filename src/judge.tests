@@ -612,3 +612,9 @@ test "a request that's cut off after its slash isn't timed as the meter's" {
   judgment = judge_light(light)
   expect (judgment.verdict(), judgment.reasons()) == (:inconclusive, [:unrecognized, :unfinished])
 }
+
+test "two flashes before a reply don't make it early" {
+  var light = readout()
+  for time in [0.35, 0.36] { light.flip(time, 0.002) }
+  expect judge_light(light).verdict() == :inconclusive
+}
