@@ -233,6 +233,29 @@ test "a good meter never fails, wherever the recording ends" (seed: u32, onset: 
   }
 }
 
+type Flashes = Int where 1 <= it <= 6
+
+test "stray flashes before a reply never make it early, and never hide that it's overdue" (
+  seed: u32,
+  count: Flashes,
+) {
+  var script = Script { rng: random.new(seed), is_faulty: false }
+  owed = script.begin(each(:c, :programming, :e))
+  is_overdue = each(false, true)
+  script.light.wait(if is_overdue { 1.501 } else { 0.001 + 0.1 * script.rng.float() })
+
+  var time = script.light.now
+  script.meter_sends(owed.bytes, owed.baud, owed.timed_as)
+  for _ in 0..count {
+    length = (0.55 + 0.8 * script.rng.float()) / F64(owed.baud)
+    script.light.flip(time, length)
+    time += length + (0.55 + 2.0 * script.rng.float()) / F64(owed.baud)
+  }
+
+  (_, judgment) = script.analyze(0.1)
+  expect judgment.verdict() == if is_overdue { :failed } else { :inconclusive }
+}
+
 // How the reader asks for data again, or for more of it, once it has had a block.
 table Prompt | block: Str          | answer: Str {
   more       | "\x02(1)\x04x"      | "\x06"
