@@ -25,6 +25,7 @@ None.
 - A spike within a quarter of a bit of an edge could be the edge itself, so it widens that edge's uncertainty.
 - A runt or a flash of half a bit or more could hide a bit. It keeps the recording from passing, and a silence may have ended where it began. It may also have ended at any glitch that reaches the last half bit of the recording.
 - A missing reply is listed as "the meter doesn't reply". It fails once the silence is certainly over its check's maximum, and is inconclusive before that.
+- An unreadable reply may be noise, so it never fails for being early.
 - Only data answers an option select for a readout, a read command, or the reader's ACK or NAK of a block, and only a frame answers a frame. Anything else is a missing reply. But the meter may refuse a read command with NAK, and a garbled message may be any of these.
 - In modes A and B, it's a missing reply if the message after the identification isn't data, or there's none. A garbled message isn't data.
 - If mode E's option select gets neither a message from the meter nor the reader's first frame, "the meter doesn't reply" is listed, but that silence never fails.

@@ -367,9 +367,12 @@ fn Judge.time_wait(edit self, sequel: Sequel) {
     @sample_rate,
   )
 
-  // With no answer, the silence can only show that one is overdue.
-  deadline = Limit { max: @tallies[Int(check)].limit.max }
-  if sequel.is_answer or deadline.judge(wait) is :failed {
+  // With no answer, the silence can only show that one is overdue. An unreadable one may be noise
+  // that came before the real one, so it can't show that one is early.
+  limit = @tallies[Int(check)].limit
+  is_overdue = Limit { max: limit.max }.judge(wait) is :failed
+  is_early = Limit { min: limit.min }.judge(wait) is :failed
+  if is_overdue or (sequel.is_answer and (sequel.is_readable or not is_early)) {
     @tallies[Int(check)].add(wait, Place {
       position: character.settled(),
       message: @message_count - 1,

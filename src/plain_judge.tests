@@ -162,7 +162,10 @@ fn Judge.time_wait(edit self, message: Message, index: Size, check: Check) {
     @transcript.sample_rate,
   )
 
-  deadline = Limit { max: @tallies[Int(check)].limit.max }
+  limit = @tallies[Int(check)].limit
+  if not is_answer_readable and Limit { min: limit.min }.judge(wait) is :failed { return }
+
+  deadline = Limit { max: limit.max }
   if is_answered or deadline.judge(wait) is :failed {
     last_index = message.characters.size - 1
     @record(check, wait, Place {
