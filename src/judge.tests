@@ -618,3 +618,16 @@ test "two flashes before a reply don't make it early" {
   for time in [0.35, 0.36] { light.flip(time, 0.002) }
   expect judge_light(light).verdict() == :inconclusive
 }
+
+test "a flash in a pause is reported, and neither hides a long pause nor fails a good meter" {
+  (pause, bits) = each((0.06, 1.0), (0.006, 0.7))
+  var light = readout_selected()
+  light.wait(0.25)
+  light.send("\x021.8", 9600.0)
+  time = light.now + pause / 2.0
+  light.wait(pause)
+  light.send("(12)!\r\n\x03x", 9600.0)
+  light.flip(time, bits / 9600.0)
+  expect judge_light(light).verdict() == :inconclusive
+  expect decode(sampling.waveform(light), megahertz).glitches.map(glitch => glitch.kind) == [:flash]
+}
