@@ -256,6 +256,28 @@ test "stray flashes before a reply never make it early, and never hide that it's
   expect judgment.verdict() == if is_overdue { :failed } else { :inconclusive }
 }
 
+test "a flash of about a bit is reported wherever a good meter's data waits, and never fails it" (
+  seed: u32,
+) {
+  var script = Script { rng: random.new(seed), is_faulty: false }
+  owed = script.begin(each(:a, :b, :c, :programming, :d))
+  bit = 1.0 / F64(owed.baud)
+  (gap, split) = (bit * (10.5 + 4.0 * script.rng.float()), script.rng.below(owed.bytes.size))
+  script.light.wait(if owed.timed_as is :pause { 0.0 } else { 0.2001 })
+  script.light.send_bytes(owed.bytes[..split], F64(owed.baud))
+
+  // It may begin within the stop bit, and leaves room for a whole character.
+  time = script.light.now + (gap - 9.6 * bit) * script.rng.float() - 0.4 * bit
+  script.light.wait(gap)
+  script.light.send_bytes(owed.bytes[split..], F64(owed.baud))
+  script.light.flip(time, bit * (0.51 + 0.98 * script.rng.float()))
+
+  (listing, judgment) = script.analyze(0.1)
+  expect listing.glitches.size > 0
+    and listing.glitches.page(0)[0].start == light.sample_at(time, sample_rate)
+  expect judgment.verdict() == :inconclusive
+}
+
 // How the reader asks for data again, or for more of it, once it has had a block.
 table Prompt | block: Str          | answer: Str {
   more       | "\x02(1)\x04x"      | "\x06"
