@@ -17,13 +17,14 @@ None.
 - Traffic that isn't IEC 62056-21 is listed as garbled, and is inconclusive.
 - A short glitch is reported, and doesn't fail the meter.
 - A value that's exactly on a limit is allowed.
-- Characters have seven data bits, even parity and one stop bit. Mode E's frames have eight data bits, and are shown in hex. Checksums aren't checked.
+- Characters have seven data bits, even parity and one stop bit. Mode E's frames have eight data bits, and are shown in hex. A wrong checksum isn't a fault.
 - A damaged character is shown as its eight bits in hex, as in `<?c1>`, and `<` as `<LT>`.
 - Until a speed is agreed, and after a garbled message or a damaged or reserved speed code, a message is held to the nearest standard speed from 300 to 115,200 baud.
 - If no option select is seen, or it chooses a speed that wasn't offered, the meter may either switch or stay.
 - A stop bit ends where the character's own measured bit length puts it. A pause is never negative: an early character shows as a short stop bit.
 - A spike within a quarter of a bit of an edge could be the edge itself, so it widens that edge's uncertainty.
 - A runt or a flash of half a bit or more could hide a bit. It keeps the recording from passing, and a silence may have ended where it began. It may also have ended at any glitch that reaches the last half bit of the recording.
+- A flash of about one bit reads as DEL, which the protocol only has as a checksum or in a frame. Any other DEL in a message is shown, and also reported as a flash. It and the gaps beside it aren't timed, and it keeps the recording from passing.
 - A missing reply is listed as "the meter doesn't reply". It fails once the silence is certainly over its check's maximum, and is inconclusive before that.
 - An unreadable reply may be noise, so it never fails for being early.
 - Only data answers an option select for a readout, a read command, or the reader's ACK or NAK of a block, and only a frame answers a frame. Anything else is a missing reply. But the meter may refuse a read command with NAK, and a garbled message may be any of these.

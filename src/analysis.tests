@@ -262,12 +262,12 @@ test "a flash of about a bit is reported wherever a good meter's data waits, and
   var script = Script { rng: random.new(seed), is_faulty: false }
   owed = script.begin(each(:a, :b, :c, :programming, :d))
   bit = 1.0 / F64(owed.baud)
-  (gap, split) = (bit * (10.5 + 4.0 * script.rng.float()), script.rng.below(owed.bytes.size))
+  (gap, split) = (bit * (11.0 + 3.5 * script.rng.float()), script.rng.below(owed.bytes.size))
   script.light.wait(if owed.timed_as is :pause { 0.0 } else { 0.2001 })
   script.light.send_bytes(owed.bytes[..split], F64(owed.baud))
 
-  // It may begin within the stop bit, and leaves room for a whole character.
-  time = script.light.now + (gap - 9.6 * bit) * script.rng.float() - 0.4 * bit
+  // It may begin within the stop bit. Any later, and it would damage the next character.
+  time = script.light.now + (gap - 10.4 * bit) * script.rng.float() - 0.4 * bit
   script.light.wait(gap)
   script.light.send_bytes(owed.bytes[split..], F64(owed.baud))
   script.light.flip(time, bit * (0.51 + 0.98 * script.rng.float()))

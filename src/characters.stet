@@ -17,8 +17,19 @@ pub type Ending =
   | no_stop_bit
   | cut_off  // The recording ended first.
 
+// How a glitch may have changed a character that still decodes.
+pub type Disturbance =
+  | flash  // It may be nothing else.
+
 // Its pulses aren't part of it, so that reading one allocates nothing.
-pub data Character { raw: u8, ending: Ending, start: Transition, last: Boundary, pulse_count: Size }
+pub data Character {
+  raw: u8,
+  ending: Ending,
+  start: Transition,
+  last: Boundary,
+  pulse_count: Size,
+  disturbance: Disturbance? = none,
+}
 
 // A light or dark pulse within a character. It begins where the one before it ends.
 pub data Pulse { end: Span, bits: Int }

@@ -346,12 +346,16 @@ inline fn Decoder.add_character(edit self, character: Character) {
 
   // Only the first two characters tell a message's kind.
   if @open().size <= 2 { @open_kind = @session.kind_of(@open()) }
+  if @open_kind.ends_in_flash(@open()) { @characters[@characters.size - 1].disturbance = :flash }
   if @open_kind.is_finished(@open()) { @close_message() }
 }
 
 fn Decoder.gives_way_to(self, next: Character) -> Bool {
   silence = @silence_before(next.start.time)
-  if @is_stray() and (silence >= shortest_turnaround or protocol.can_begin_message(next)) {
+  if @is_stray()
+      and (silence >= shortest_turnaround
+        or protocol.can_begin_message(next)
+        or @open()[0].disturbance == :flash) {
     return true
   }
 
@@ -386,6 +390,10 @@ fn Decoder.close_message(edit self) {
     // The pulses of the character that it gives way to have already been read.
     @pulses.remove_range(@closed_pulses, @closed_pulses + pulse_count)
     return
+  }
+
+  for character in @characters[@closed_characters..] {
+    if character.disturbance == :flash { @glitches.add_flash(flash(character, @sample_count)) }
   }
 
   measured_baud = F64(@sample_rate) / (characters.average_bit(@open()) else @bit)

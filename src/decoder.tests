@@ -212,6 +212,13 @@ fn Conversation.add_session(edit self) {
   if @rng.chance(0.5) { @say("\x01B0\x03q", baud) }
 }
 
+// The checksums are drawn at random, and a wrong one that's DEL can't be told from a flash.
+fn ends_in_wrong_del(text: Str) -> Bool {
+  var checksum: u8 = 0
+  for byte in text.bytes[1..] { checksum ^= byte }
+  text.ends_with("\x7f") and checksum != 0
+}
+
 test "random sessions with drift, pauses and spikes decode, and every spike is reported" (
   seed: u32,
 ) {
@@ -235,7 +242,9 @@ test "random sessions with drift, pauses and spikes decode, and every spike is r
   transcript = transcribe(light)
   expect transcript.texts() == conversation.texts
   expect transcript.speeds() == conversation.speeds
-  expect transcript.glitches == spikes
+  expect transcript.glitches.filter(glitch => glitch.kind is not :flash) == spikes
+  expect transcript.glitches.size
+    == spikes.size + conversation.texts.count(text => ends_in_wrong_del(text))
 }
 
 test "a long recording's messages are delivered as it goes, and aren't kept" {

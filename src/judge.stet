@@ -20,6 +20,7 @@ pub table Reason  | text: Str {
   wrong_parity    | "a character has the wrong parity"
   no_stop_bit     | "a character has no stop bit"
   cut_off         | "the recording ends within a character"
+  disturbed       | "a glitch may have changed a character"
   unfinished      | "a message is unfinished"
   unrecognized    | "a message doesn't fit the protocol"
   too_few_samples | "a message has too few samples in each bit"
@@ -211,11 +212,8 @@ fn damage(character: Character, message: Message) -> Reason? {
   match character.ending {
     :no_stop_bit => :no_stop_bit
     :cut_off => :cut_off
-    :stopped => if character.has_even_parity() or not message.kind.has_parity() {
-      none
-    } else {
-      :wrong_parity
-    }
+    :stopped if message.kind.has_parity() and not character.has_even_parity() => :wrong_parity
+    :stopped => if character.disturbance is none { none } else { :disturbed }
   }
 }
 
@@ -309,6 +307,7 @@ fn Judge.time_characters(edit self, passage: Passage) {
     }
 
     following = passage.characters.get(index + 1) else break
+    if following.disturbance is not none { continue }
     next = @end_of_silence(character, following.start)
     idle_bits = character_bits - character.last.position
     stop_count = measure.bit_length_count(character.last.transition.span(), next.span())

@@ -619,6 +619,17 @@ test "two flashes before a reply don't make it early" {
   expect judge_light(light).verdict() == :inconclusive
 }
 
+test "a DEL is no flash as the right checksum, or in a frame" {
+  var light = readout(Meter { block: "\x02(|)!\r\n\x27\x03\x7f" })
+  light.select_mode_e(250)
+  for frame in [connect, [0x7e, 0xa0, 0x05, 0x21, 0xff, 0xff, 0x7e]] {
+    light.send_bytes(frame, 9600.0)
+    light.wait(0.25)
+  }
+
+  expect judge_light(light).verdict() == :passed
+}
+
 test "a flash in a pause is reported, and neither hides a long pause nor fails a good meter" {
   (pause, bits) = each((0.06, 1.0), (0.006, 0.7))
   var light = readout_selected()

@@ -103,10 +103,13 @@ fn Decoder.read_next(edit self) {
   if not @open.is_empty() and @gives_way_to(character) { @close_message() }
   @open.push(character)
   @open_boundaries.push(boundaries)
-  if @session.kind_of(@open).is_finished(@open) { @close_message() }
+  kind = @session.kind_of(@open)
+  if kind.ends_in_flash(@open) { @open[@open.size - 1].disturbance = :flash }
+  if kind.is_finished(@open) { @close_message() }
 }
 
 fn Decoder.gives_way_to(self, next: Character) -> Bool {
+  if @open is [only] and only.disturbance == :flash { return true }
   silence = @silence_before(next.start.time)
   if @is_stray() and (silence >= shortest_turnaround or protocol.can_begin_message(next)) {
     return true
@@ -128,6 +131,10 @@ fn Decoder.close_message(edit self) {
   if closed.all(character => character.is_one_pulse()) and not is_wake_up {
     for pulse in closed { @flashes.push(@flash(pulse)) }
     return
+  }
+
+  for character in closed {
+    if character.disturbance == :flash { @flashes.push(@flash(character)) }
   }
 
   measured_baud = F64(@sample_rate) / (characters.average_bit(closed) else @bit)

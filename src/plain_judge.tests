@@ -79,7 +79,7 @@ fn damage(character: Character, message: Message) -> Reason? {
     :no_stop_bit => :no_stop_bit
     :cut_off => :cut_off
     :stopped => if character.has_even_parity() or not message.head.kind.has_parity() {
-      none
+      if character.disturbance is none { none } else { :disturbed }
     } else {
       :wrong_parity
     }
@@ -127,6 +127,7 @@ fn Judge.time_characters(edit self, message: Message, message_index: Size) {
     }
 
     following = message.characters.get(index + 1) else break
+    if following.disturbance is not none { continue }
     next = @end_of_silence(character, following.start)
     last = character.last
     idle_bits = character_bits - last.position

@@ -12,6 +12,7 @@ const etx: u8 = 0x03
 const eot: u8 = 0x04
 const ack: u8 = 0x06
 const nak: u8 = 0x15
+const del: u8 = 0x7f   // A flash of one bit reads as this.
 const flag: u8 = 0x7e  // Mode E's HDLC frames begin and end with this.
 
 pub const initial_speed: Baud = 300
@@ -136,6 +137,21 @@ pub fn Kind.is_finished(self, characters: [Character]) -> Bool {
       and ends_with(characters, [flag])
     :wake_up | :garbled => false
   }
+}
+
+// Whether the last of these characters is a DEL where the protocol has none.
+pub inline fn Kind.ends_in_flash(self, characters: [Character]) -> Bool {
+  value_at(characters, characters.size - 1) == del
+    and not (self is :frame | :garbled)
+    and not (self is :command | :block
+      and @is_finished(characters)
+      and has_right_checksum(characters))
+}
+
+fn has_right_checksum(block: [Character]) -> Bool {
+  var sum: u8 = 0
+  for character in block[1..] { sum ^= character.ascii() }
+  sum == 0
 }
 
 fn is_block_end(byte: u8?) -> Bool { byte == etx or byte == eot }

@@ -15,7 +15,9 @@ spec fn carries_on(tallies: [Tally], earlier: [Tally]) -> Bool {
 }
 
 spec fn is_sound(character: Character, kind: Kind) -> Bool {
-  character.ending is :stopped and (kind is :frame or character.raw.count_ones() % 2 == 0)
+  character.ending is :stopped
+    and character.disturbance is none
+    and (kind is :frame or character.raw.count_ones() % 2 == 0)
 }
 
 spec fn is_legible(passage: Passage, sample_rate: SampleRate) -> Bool {
@@ -90,6 +92,7 @@ spec fn timings_at(
   }
 
   next = passage.characters.get(index + 1) else return []
+  if next.disturbance is not none { return [] }
   idle = Pulse { end: next.start.span(), bits: 10 - character.last.position.clamp(0, 10) }
   match check {
     :stop_bit => pulse_length(character.last.transition.span(), idle, baud, sample_rate)
