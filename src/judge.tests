@@ -642,3 +642,9 @@ test "a flash in a pause is reported, and neither hides a long pause nor fails a
   expect judge_light(light).verdict() == :inconclusive
   expect decode(sampling.waveform(light), megahertz).glitches.map(glitch => glitch.kind) == [:flash]
 }
+
+test "a spike of a third of a bit, just after an edge, doesn't fail a good meter" {
+  var light = readout()
+  light.flip(1.59 + 2.1 / 9600.0, 0.33 / 9600.0)
+  expect judge_light(light).verdict() == :inconclusive
+}
