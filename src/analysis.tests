@@ -278,6 +278,25 @@ test "a flash of about a bit is reported wherever a good meter's data waits, and
   expect judgment.verdict() == :inconclusive
 }
 
+type SpikeWidth = Int where 1 <= it <= 40  // In percent of a bit.
+
+test "a spike near any edge of a good meter's data never fails it" (seed: u32, width: SpikeWidth) {
+  var script = Script { rng: random.new(seed), is_faulty: false }
+  owed = script.begin(each(:a, :b, :c, :programming, :d, :e))
+  first = script.light.changes.size
+  script.meter_sends(owed.bytes, owed.baud, owed.timed_as)
+  script.light.wait(0.1)
+
+  // A spike that touches the edge can't be told from it.
+  edge = script.light.changes[script.rng.between(first, script.light.changes.size - 1)]
+  (length, distance) = (F64(width) / 100.0, 0.001 + 0.5 * script.rng.float())
+  offset = if script.rng.chance(0.5) { distance } else { -distance - length }
+  script.light.flip(edge + offset / F64(owed.baud), length / F64(owed.baud))
+
+  (listing, judgment) = script.analyze(0.0)
+  expect listing.glitches.size > 0 and judgment.verdict() != :failed
+}
+
 // How the reader asks for data again, or for more of it, once it has had a block.
 table Prompt | block: Str          | answer: Str {
   more       | "\x02(1)\x04x"      | "\x06"
