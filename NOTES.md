@@ -22,7 +22,7 @@ None.
 - Until a speed is agreed, and after a garbled message or a damaged or reserved speed code, a message is held to the nearest standard speed from 300 to 115,200 baud.
 - If no option select is seen, or it chooses a speed that wasn't offered, the meter may either switch or stay.
 - A stop bit ends where the character's own measured bit length puts it. A pause is never negative: an early character shows as a short stop bit.
-- A spike within a quarter of a bit of an edge could be the edge itself, so it widens that edge's uncertainty.
+- A spike within a quarter of a bit of an edge could be the edge itself, so it widens that edge's uncertainty. One within half a bit is suspected too, if a pulse there is over an eighth of a bit off. That character and the gaps beside it aren't timed, and it keeps the recording from passing.
 - A runt or a flash of half a bit or more could hide a bit. It keeps the recording from passing, and a silence may have ended where it began. It may also have ended at any glitch that reaches the last half bit of the recording.
 - A flash of about one bit reads as DEL, which the protocol only has as a checksum or in a frame. Any other DEL in a message is shown, and also reported as a flash. It and the gaps beside it aren't timed, and it keeps the recording from passing.
 - A missing reply is listed as "the meter doesn't reply". It fails once the silence is certainly over its check's maximum, and is inconclusive before that.

@@ -278,14 +278,27 @@ test "a flash of about a bit is reported wherever a good meter's data waits, and
   expect judgment.verdict() == :inconclusive
 }
 
+fn symbols(listing: Listing) -> List<Int> {
+  var shown = List<Int>()
+  for entry in listing.messages.entries {
+    listing.messages.each_symbol(entry, symbol => shown.push(symbol))
+  }
+
+  shown
+}
+
 type SpikeWidth = Int where 1 <= it <= 40  // In percent of a bit.
 
-test "a spike near any edge of a good meter's data never fails it" (seed: u32, width: SpikeWidth) {
+// NOTES.md asks about a glitch that changes a character.
+test "a spike near any edge of a good meter's data never fails it, if the data still decodes" (
+  seed: u32,
+  width: SpikeWidth,
+) {
   var script = Script { rng: random.new(seed), is_faulty: false }
   owed = script.begin(each(:a, :b, :c, :programming, :d, :e))
   first = script.light.changes.size
   script.meter_sends(owed.bytes, owed.baud, owed.timed_as)
-  script.light.wait(0.1)
+  (unspoiled, _) = script.analyze(0.1)
 
   // A spike that touches the edge can't be told from it.
   edge = script.light.changes[script.rng.between(first, script.light.changes.size - 1)]
@@ -294,7 +307,9 @@ test "a spike near any edge of a good meter's data never fails it" (seed: u32, w
   script.light.flip(edge + offset / F64(owed.baud), length / F64(owed.baud))
 
   (listing, judgment) = script.analyze(0.0)
-  expect listing.glitches.size > 0 and judgment.verdict() != :failed
+  expect listing.glitches.size > 0
+
+  if symbols(listing) == symbols(unspoiled) { expect judgment.verdict() != :failed }
 }
 
 // How the reader asks for data again, or for more of it, once it has had a block.

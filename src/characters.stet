@@ -1,4 +1,5 @@
 // Reads one character: a start bit, eight bits with the lowest first, and a stop bit.
+import ./edges { Glitch }
 import ./spikes { Cursor, Span, Transition }
 
 pub const character_bits = 10
@@ -20,6 +21,7 @@ pub type Ending =
 // How a glitch may have changed a character that still decodes.
 pub type Disturbance =
   | flash  // It may be nothing else.
+  | spike  // One of its edges may really be the far side of a spike.
 
 // Its pulses aren't part of it, so that reading one allocates nothing.
 pub data Character {
@@ -43,6 +45,53 @@ pub fn Character.has_even_parity(self) -> Bool { @raw.count_ones() % 2 == 0 }
 pub fn Character.ascii(self) -> u8 { @raw & 0x7f }
 
 pub fn Character.is_one_pulse(self) -> Bool { @pulse_count <= 1 }
+
+// A spike within half a bit of an edge may have been mistaken for it. That's only suspected of a
+// pulse that's well off a whole number of bits. `recent` spikes are in the order of their ends.
+pub inline fn Character.allowing_for(
+  self,
+  recent: [Glitch],
+  pulses: [Pulse],
+  bit: F64,
+) -> Character {
+  passed = recent.find_last_where(spike => F64(spike.end) <= @start.time - bit / 2.0) else -1
+  near = recent[passed + 1..]
+  if near.is_empty() { return self }
+
+  var from = @start.span(), is_suspect = false
+  for pulse in pulses {
+    is_suspect = is_suspect
+      or (is_irregular(from, pulse, bit)
+        and near.any(spike => is_near(spike, from, bit) or is_near(spike, pulse.end, bit)))
+    from = pulse.end
+  }
+
+  if not is_suspect { return self }
+
+  // The wait before it is still timed.
+  var start = @start
+  for spike in near {
+    if is_near(spike, @start.span(), bit) {
+      start = Transition {
+        ..start,
+        earliest: min(start.earliest, spike.start - 1),
+        latest: max(start.latest, spike.end),
+      }
+    }
+  }
+
+  Character { ..self, start, disturbance: :spike }
+}
+
+// Whether a pulse is certainly over an eighth of a bit too long or too short.
+fn is_irregular(from: Span, pulse: Pulse, bit: F64) -> Bool {
+  F64(pulse.end.earliest - from.latest) / bit > F64(pulse.bits) + 0.125
+    or F64(pulse.end.latest - from.earliest) / bit < F64(pulse.bits) - 0.125
+}
+
+fn is_near(spike: Glitch, edge: Span, bit: F64) -> Bool {
+  F64(max(spike.start - edge.latest, edge.earliest - spike.end)) < bit / 2.0
+}
 
 // The average length of a bit in samples, or none if no character is whole.
 pub fn average_bit(characters: [Character]) -> F64? {

@@ -1,7 +1,6 @@
 // Runs the command's code and the plain version side by side, and checks that they agree.
 import random
 import ./analysis { Analysis }
-import ./characters { Pulse }
 import ./decoder { Decoder, Passage }
 import ./edges { Glitch, Waveform }
 import ./judge { Judgment }
@@ -58,16 +57,7 @@ pub fn expect_next(
   settled = plain.head.last_character.settled()
   expect glitches.size == transcript.glitches.partition_point(glitch => glitch.start <= settled)
 
-  var pulses = List<Pulse>()
-  for boundaries in plain.boundaries {
-    for index, end in boundaries[1..] {
-      pulses.push(Pulse {
-        end: end.transition.span(),
-        bits: end.position - boundaries[index].position,
-      })
-    }
-  }
-
+  pulses = plain.boundaries.flat_map(boundaries => plain_decoder.pulses_between(boundaries))
   expect passage.message == plain.head
   expect passage.characters == plain.characters[..] and passage.pulses == pulses[..]
 }

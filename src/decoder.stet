@@ -78,9 +78,10 @@ pub fn Decoder.add(edit self, piece: Waveform, deliver: fn(Passage)) {
   if @unread.size <= @wanted_edges { return }
 
   @read_edges()
-  retired =
-    spikes.count_out_of_reach(@recent_spikes, @unread[0].middle(), speed.longest_bit(@sample_rate))
-  @retire_spikes(retired)
+
+  // A character allows for spikes from twice as far away as a transition does.
+  reach = 2.0 * speed.longest_bit(@sample_rate)
+  @retire_spikes(spikes.count_out_of_reach(@recent_spikes, @unread[0].middle(), reach))
   @wanted_edges = 2 * @unread.size + @recent_spikes.size
 
   horizon = @horizon()
@@ -331,7 +332,7 @@ inline fn Decoder.read_next(edit self, edit cursor: Cursor) -> Bool {
     return false
   }
 
-  @add_character(character)
+  @add_character(character.allowing_for(cursor.spikes, @pulses[pulse_count..], @bit))
   true
 }
 

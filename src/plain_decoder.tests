@@ -1,6 +1,6 @@
 // The plain decoder, which sees the whole waveform at once and keeps all that it reads.
 // decoder.stet has to agree with it, and its comments explain the rules.
-import ./characters { Boundary, Character, character_bits }
+import ./characters { Boundary, Character, Pulse, character_bits }
 import ./edges { Glitch, Waveform }
 import ./plain_characters { Cursor, read_character }
 import ./protocol { Session }
@@ -99,13 +99,26 @@ fn Decoder.read_next(edit self) {
     return
   }
 
-  (character, boundaries) = read_character(edit @cursor, start, @bit, @sample_count)
+  (as_read, boundaries) = read_character(edit @cursor, start, @bit, @sample_count)
+  character = as_read.allowing_for(@cursor.spikes, pulses_between(boundaries), @bit)
   if not @open.is_empty() and @gives_way_to(character) { @close_message() }
   @open.push(character)
   @open_boundaries.push(boundaries)
   kind = @session.kind_of(@open)
   if kind.ends_in_flash(@open) { @open[@open.size - 1].disturbance = :flash }
   if kind.is_finished(@open) { @close_message() }
+}
+
+pub fn pulses_between(boundaries: [Boundary]) -> List<Pulse> {
+  var pulses = List<Pulse>()
+  for index, end in boundaries[1..] {
+    pulses.push(Pulse {
+      end: end.transition.span(),
+      bits: end.position - boundaries[index].position,
+    })
+  }
+
+  pulses
 }
 
 fn Decoder.gives_way_to(self, next: Character) -> Bool {
