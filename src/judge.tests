@@ -648,3 +648,12 @@ test "a spike of a third of a bit, just after an edge, doesn't fail a good meter
   light.flip(1.59 + 2.1 / 9600.0, 0.33 / 9600.0)
   expect judge_light(light).verdict() == :inconclusive
 }
+
+test "an option select that's misread as data doesn't hold the meter to 300 baud" {
+  var light = exchange()
+  light.wait(0.25)
+  light.send("F050\r\n", 300.0)
+  light.wait(0.25)
+  light.send(Data.with_stx.text, 9600.0)
+  expect judge_light(light).verdict() == :inconclusive
+}

@@ -394,6 +394,7 @@ fn speeds_after(
       if allowed.has(chosen) { [chosen] } else { [chosen, baud] }
     }
     :request => [baud]
+    :text if allowed.size > 1 => []  // It may be a misread option select.
     :command | :block | :text | :acknowledgment | :frame => if allowed.is_empty() {
       []
     } else {
