@@ -235,6 +235,19 @@ test "a pause before a frame's closing flag doesn't split it, though its checksu
   expect judge_light(light).verdict() == :passed
 }
 
+test "a pause between two flags within a frame doesn't split it" {
+  var light = mode_e([connect], 0.25)
+  light.wait(0.25)
+  light.send_bytes([0x7e, 0xa0, 0x09, 0x21, 0x03, 0x73, 0x7e], 9600.0)
+  light.wait(0.03)
+  light.send_bytes([0x7e, 0x01, 0x02, 0x7e], 9600.0)
+  light.wait(0.25)
+  light.send_bytes(connect, 10_100.0)
+  light.wait(0.25)
+  light.send_bytes(accept, 9600.0)
+  expect judge_light(light).verdict() == :passed
+}
+
 test "a pause within a frame doesn't end it, though its next bytes fit half the speed" {
   var light = mode_e([connect], 0.25)
   parts: List<(F64, List<u8>)> = [
