@@ -125,13 +125,15 @@ fn Script.begin(edit self, mode: Mode) -> Owed {
 }
 
 fn Script.frame(edit self, address: u8) -> List<u8> {
-  // Two flags with a pause between them are the end of a frame, unless the second is due to end it.
-  var body = @rng.bytes(@rng.between(2, 6))
-  for index in 1..body.size {
-    if body[index - 1] == 0x7e { body[index] = 0 }
+  // About a quarter of its bytes are flags.
+  var body = @rng.bytes(@rng.between(2, 6)).map(byte => if byte % 4 == 2 { u8(0x7e) } else { byte })
+  if @rng.chance(0.1) { body.extend([0, 0x7e]) }
+
+  // With a pause between them, two flags and a format byte are the start of another frame.
+  for index in 2..body.size {
+    if body[..index].ends_with([0x7e, 0x7e]) and body[index] / 16 == 0xa { body[index] = 0 }
   }
 
-  if @rng.chance(0.1) { body.extend([0, 0x7e]) }
   concat([[0x7e, 0xa0, u8(body.size + 3), address], body, [0x7e]])
 }
 
