@@ -32,7 +32,7 @@ None.
 - If mode E's option select gets neither a message from the meter nor the reader's first frame, "the meter doesn't reply" is listed, but that silence never fails.
 - A garbled message straight after that option select is the meter's repeat only if it ends in LF. Otherwise its sender is unknown.
 - A message that is only `/` has an unknown sender.
-- A frame ends at a flag once it has its stated length. It ends sooner only after a pause of 20 ms: between two flags, unless the second completes it, or before a message at another speed.
+- A frame ends at a flag once it has its stated length. It ends sooner only after a pause of 20 ms: between two flags, if a format byte (`a0` to `af`) follows the second, or before a message at another speed.
 - A meter that's over about 8% off its speed can have a lone character, or one just before a pause, listed as damaged. It then can't pass, but may not fail.
 - The gap after an identification is placed at its last character, and adds no stop bit measurement.
 - If the agreed speed has under four samples in a bit, the wait for the meter is timed only if a readable answer comes at a slower one.

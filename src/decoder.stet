@@ -342,6 +342,12 @@ inline fn Decoder.has_run_out(self, cursor: Cursor) -> Bool {
 }
 
 inline fn Decoder.add_character(edit self, character: Character) {
+  if @open_kind is :frame and @began_frame_before(character) {
+    flag = @characters.pop() else panic("a frame is open")
+    @close_message()
+    @characters.push(flag)
+  }
+
   if not @open().is_empty() and @gives_way_to(character) { @close_message() }
   @characters.push(character)
 
@@ -363,12 +369,22 @@ fn Decoder.gives_way_to(self, next: Character) -> Bool {
   @open_kind.gives_way_to(@open(), next, silence)
 }
 
+// Whether the open frame's last character came after a pause, and turns out to begin another.
+fn Decoder.began_frame_before(self, next: Character) -> Bool {
+  [.., closing, opening] = @open() else return false
+  protocol.is_restarted(@open(), next)
+    and @silence_between(closing, opening.start.time) >= shortest_turnaround
+}
+
 // Whether the open message is only one pulse so far, and so may be just a flash.
 fn Decoder.is_stray(self) -> Bool { @open() is [only] and only.is_one_pulse() }
 
 // The seconds from the end of the open message's last character until `time`.
 fn Decoder.silence_before(self, time: F64) -> F64 {
-  last = @open().last() else panic("a message is open")
+  @silence_between(@open().last() else panic("a message is open"), time)
+}
+
+fn Decoder.silence_between(self, last: Character, time: F64) -> F64 {
   (time - last.start.time - F64(character_bits) * @bit) / F64(@sample_rate)
 }
 

@@ -289,6 +289,13 @@ test "a frame that's shorter than it says never passes" {
   expect judgment.verdict() != :passed and not judgment.reasons().is_empty()
 }
 
+test "a frame that's well short of its length doesn't take in the next one" {
+  short = concat([accept[..each(3..=6)], [0x7e]])
+  messages = decode(sampling.waveform(mode_e([connect, short, connect], 0.25)), megahertz).messages
+  expect messages[4..].map(message => message.characters.map(character => character.raw))
+    == [connect, short, connect]
+}
+
 test "a repeated frame isn't taken for the meter's reply" {
   expect judge_light(mode_e([connect, connect, accept], 0.25)).reasons() == [:no_reply]
 }

@@ -101,6 +101,14 @@ fn Decoder.read_next(edit self) {
 
   (as_read, boundaries) = read_character(edit @cursor, start, @bit, @sample_count)
   character = as_read.allowing_for(@cursor.spikes, pulses_between(boundaries), @bit)
+  if @session.kind_of(@open) is :frame and protocol.is_restarted(@open, character) {
+    (flag, flag_boundaries) =
+      (@open.split_off(@open.size - 1), @open_boundaries.split_off(@open_boundaries.size - 1))
+    if @silence_before(flag[0].start.time) >= shortest_turnaround { @close_message() }
+    @open.append(flag)
+    @open_boundaries.append(flag_boundaries)
+  }
+
   if not @open.is_empty() and @gives_way_to(character) { @close_message() }
   @open.push(character)
   @open_boundaries.push(boundaries)

@@ -12,8 +12,9 @@ const etx: u8 = 0x03
 const eot: u8 = 0x04
 const ack: u8 = 0x06
 const nak: u8 = 0x15
-const del: u8 = 0x7f   // A flash of one bit reads as this.
-const flag: u8 = 0x7e  // Mode E's HDLC frames begin and end with this.
+const del: u8 = 0x7f          // A flash of one bit reads as this.
+const flag: u8 = 0x7e         // Mode E's HDLC frames begin and end with this.
+const frame_format: u8 = 0xa  // The top four bits of a frame's second byte.
 
 pub const initial_speed: Baud = 300
 
@@ -172,11 +173,7 @@ pub fn Kind.gives_way_to(self, characters: [Character], next: Character, silence
   if self is :wake_up { return byte != nul }
   if silence < shortest_turnaround { return false }
   if self is :garbled { return true }
-  if self is :frame {
-    // Its checksum may look like a flag, just before the real one.
-    is_closing = frame_size(characters) == characters.size + 1
-    return byte == flag and ends_with(characters, [flag]) and not is_closing
-  }
+  if self is :frame { return false }  // Its bytes may be anything, so it takes two to tell.
 
   // As in imp/kWh.
   if self is :command | :block | :text and byte == '/' { return silence > timeout }
@@ -186,6 +183,11 @@ pub fn Kind.gives_way_to(self, characters: [Character], next: Character, silence
 
   if self is :command and byte == stx { return false }
   can_begin_message(next) and byte != flag
+}
+
+// Whether an unfinished frame looks closed, and its last flag and `next` look like another's start.
+pub fn is_restarted(frame: [Character], next: Character) -> Bool {
+  ends_with(frame, [flag, flag]) and next.raw >> 4 == frame_format
 }
 
 // What the messages so far say about the next one.
