@@ -677,3 +677,15 @@ test "an option select that's misread as data doesn't hold the meter to 300 baud
   light.send(Data.with_stx.text, 9600.0)
   expect judge_light(light).verdict() == :inconclusive
 }
+
+test "the reader's NAK doesn't stand in for a checksum that the meter left out" {
+  var light = readout_selected()
+  light.wait(0.25)
+  light.send("\x02(12)!\r\n\x03", 9600.0)
+  light.wait(0.04)
+  light.send("\x15", 9600.0)
+  light.wait(0.25)
+  light.send("\x02(12)!\r\n\x03'", 9600.0)
+  judgment = judge_light(light)
+  expect (judgment.verdict(), judgment.reasons()) == (:inconclusive, [:unfinished])
+}
