@@ -203,6 +203,19 @@ test "a good meter that stops anywhere in what it owes never passes" (seed: u32,
   expect judgment.verdict() == if size == 0 and is_overdue { :failed } else { :inconclusive }
 }
 
+test "data that breaks off is unfinished, whatever the reader sends next" (seed: u32) {
+  var script = Script { rng: random.new(seed), is_faulty: false }
+  owed = script.begin(each(:a, :b, :c, :programming))
+  script.meter_sends(
+    owed.bytes[..script.rng.between(1, owed.bytes.size - 1)],
+    owed.baud,
+    owed.timed_as,
+  )
+  script.reader_sends(with_parity(each("\x15", "\x06", "\x01B0\x03q", "/?!\r\n")), owed.baud)
+  (_, judgment) = script.analyze(0.1)
+  expect judgment.doubts.any(doubt => doubt.reason is :unfinished)
+}
+
 // What the sensor has made of an edge by the time that the recording ends.
 type Onset = sharp | uncertain | ringing
 

@@ -529,11 +529,7 @@ test "data that breaks off anywhere is listed, even if the meter then starts aga
   light.identify(code, is_requested)
   light.wait(0.01)
   light.send(form.text, code.baud)
-  reasons = judge_light(light).reasons()
-
-  // Any character can stand in for a missing checksum, which leaves its own message garbled.
-  lacks_only_checksum = form is :with_stx and size == form.text.size - 1
-  expect reasons.has(:unfinished) or (lacks_only_checksum and reasons.has(:unrecognized))
+  expect judge_light(light).reasons().has(:unfinished)
 }
 
 test "a slash within data doesn't make it unfinished" {
