@@ -17,7 +17,7 @@ None.
 - Traffic that isn't IEC 62056-21 is listed as garbled, and is inconclusive.
 - A short glitch is reported, and doesn't fail the meter.
 - A value that's exactly on a limit is allowed.
-- Characters have seven data bits, even parity and one stop bit. Mode E's frames have eight data bits, and are shown in hex. A wrong checksum isn't a fault.
+- Characters have seven data bits, even parity and one stop bit. Mode E's frames have eight data bits, and are shown in hex. A wrong checksum isn't a fault. But if it comes after a pause of 20 ms and could begin a message, it does begin one, and the checksum is missing.
 - A damaged character is shown as its eight bits in hex, as in `<?c1>`, and `<` as `<LT>`.
 - Until a speed is agreed, and after a garbled message or a damaged or reserved speed code, a message is held to the nearest standard speed from 300 to 115,200 baud.
 - If no option select is seen, or it chooses a speed that wasn't offered, the meter may either switch or stay.

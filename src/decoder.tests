@@ -142,15 +142,20 @@ test "a wake-up and a lone acknowledgment are messages" {
   expect transcript.glitches.is_empty()
 }
 
+const openers = "\x01\x02\x06\x15/"
+
 test "a paused last character isn't read at the next session's speed" {
   speed_code = each(1..=6)
   baud = F64(300 << speed_code)
   for checksum in 0..128 {
-    var light = readout(Meter { speed_code, baud, block: "\x021.8\x03" })
+    // One that could begin a message has to be the right checksum.
+    filler = if openers.has(u8(checksum)) { "{Char(u8(checksum) ^ 0x24)}" } else { "" }
+    block = "\x021.8{filler}\x03"
+    var light = readout(Meter { speed_code, baud, block })
     light.send([u8(checksum)], baud)
     light.wait(0.025)
     light.send("/?!\r\n", 300.0)
-    expected: List<Text> = ["\x021.8\x03{Char(u8(checksum))}", "/?!\r\n"]
+    expected: List<Text> = ["{block}{Char(u8(checksum))}", "/?!\r\n"]
     expect transcribe(light).texts()[3..] == expected[..]
   }
 }
@@ -186,9 +191,15 @@ type Conversation {
 fn Conversation.say(edit self, text: Str, baud: Int) {
   clock = 0.95 + 0.1 * @rng.float()
   longest_pause = [0.0, 3.0 / F64(baud), 0.04][@rng.below(3)]
-  for byte in text.bytes {
+  for index, byte in text.bytes {
     @light.send([byte], F64(baud) * clock)
-    @light.wait(longest_pause * @rng.float())
+
+    // After a pause, a wrong checksum that could begin a message is taken to begin one.
+    is_ambiguous = byte == 0x03
+      and index == text.size - 2
+      and openers.has(text[index + 1])
+      and has_wrong_checksum(text)
+    @light.wait(if is_ambiguous { 0.0 } else { longest_pause * @rng.float() })
   }
 
   @light.wait(0.021 + 0.3 * @rng.float())
@@ -212,11 +223,10 @@ fn Conversation.add_session(edit self) {
   if @rng.chance(0.5) { @say("\x01B0\x03q", baud) }
 }
 
-// The checksums are drawn at random, and a wrong one that's DEL can't be told from a flash.
-fn ends_in_wrong_del(text: Str) -> Bool {
+fn has_wrong_checksum(text: Str) -> Bool {
   var checksum: u8 = 0
   for byte in text.bytes[1..] { checksum ^= byte }
-  text.ends_with("\x7f") and checksum != 0
+  checksum != 0
 }
 
 test "random sessions with drift, pauses and spikes decode, and every spike is reported" (
@@ -243,8 +253,10 @@ test "random sessions with drift, pauses and spikes decode, and every spike is r
   expect transcript.texts() == conversation.texts
   expect transcript.speeds() == conversation.speeds
   expect transcript.glitches.filter(glitch => glitch.kind is not :flash) == spikes
-  expect transcript.glitches.size
-    == spikes.size + conversation.texts.count(text => ends_in_wrong_del(text))
+
+  // A wrong checksum that's DEL can't be told from a flash.
+  flashes = conversation.texts.count(text => text.ends_with("\x7f") and has_wrong_checksum(text))
+  expect transcript.glitches.size == spikes.size + flashes
 }
 
 test "a long recording's messages are delivered as it goes, and aren't kept" {

@@ -144,15 +144,14 @@ pub fn Kind.is_finished(self, characters: [Character]) -> Bool {
 pub inline fn Kind.ends_in_flash(self, characters: [Character]) -> Bool {
   value_at(characters, characters.size - 1) == del
     and not (self is :frame | :garbled)
-    and not (self is :command | :block
-      and @is_finished(characters)
-      and has_right_checksum(characters))
+    and not (self is :command | :block and @is_finished(characters) and checksum(characters) == 0)
 }
 
-fn has_right_checksum(block: [Character]) -> Bool {
+// What should follow this much of a block or a command. With that added, it's 0.
+fn checksum(block: [Character]) -> u8 {
   var sum: u8 = 0
   for character in block[1..] { sum ^= character.ascii() }
-  sum == 0
+  sum
 }
 
 fn is_block_end(byte: u8?) -> Bool { byte == etx or byte == eot }
@@ -175,12 +174,12 @@ pub fn Kind.gives_way_to(self, characters: [Character], next: Character, silence
   if self is :garbled { return true }
   if self is :frame { return false }  // Its bytes may be anything, so it takes two to tell.
 
-  // As in imp/kWh.
-  if self is :command | :block | :text and byte == '/' { return silence > timeout }
   if self is :command | :block and is_block_end(value_at(characters, characters.size - 1)) {
-    return false
+    return can_begin_message(next) and byte != flag and byte != checksum(characters)
   }
 
+  // As in imp/kWh.
+  if self is :command | :block | :text and byte == '/' { return silence > timeout }
   if self is :command and byte == stx { return false }
   can_begin_message(next) and byte != flag
 }
