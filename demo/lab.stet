@@ -2,6 +2,7 @@
 // second (12 GB), with 120 sessions of mode C and ten stray pulses in each second.
 import io
 import random { Rng }
+import ./checksums { with_checksum }
 import ./light { Light }
 import ./readout { Meter, readout }
 import ./sensor { Sensor }
@@ -16,7 +17,8 @@ fn session(edit rng: Rng) -> Light {
     block.add("{code}({rng.below(1_000_000).zero_pad(6)}.{rng.below(1000).zero_pad(3)}*kWh)\r\n")
   }
 
-  var light = readout(Meter { clock: 0.998 + 0.004 * rng.float(), block: "{block}!\r\n\x03x" })
+  block = with_checksum("{block}!\r\n\x03")
+  var light = readout(Meter { clock: 0.998 + 0.004 * rng.float(), block })
   light.wait(F64(session_seconds) - light.now)
   for _ in 0..10 * session_seconds {
     light.flip((light.now - 0.001) * rng.float(), 1e-6 + 5e-6 * rng.float())

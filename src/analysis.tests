@@ -1,6 +1,7 @@
 // Makes up conversations whose true timing is known, and checks the judgment against that. Unlike
 // the plain decoder and judge, the expected answers use none of the command's code.
 import random { Rng }
+import /demo/checksums { frame_of, with_checksum }
 import /demo/light { Light }
 import ./edges { Edge, Glitch }
 import ./limits { Limit }
@@ -82,7 +83,7 @@ data Owed { bytes: List<u8>, baud: Int, timed_as: Check }
 fn Script.begin(edit self, mode: Mode) -> Owed {
   step = @rng.between(1, 6)
   baud = 300 << step
-  readout = with_parity(["\x021.8(12)!\r\n\x03x", "1.8(12)!\r\n"][@rng.below(2)])
+  readout = with_parity([with_checksum("\x021.8(12)!\r\n\x03"), "1.8(12)!\r\n"][@rng.below(2)])
   if mode is :d {
     @meter_sends(with_parity("/ABC3M\r\n"), 2400, none)
     return Owed { bytes: with_parity("\r\n1.8(12)!\r\n"), baud: 2400, timed_as: :pause }
@@ -102,10 +103,10 @@ fn Script.begin(edit self, mode: Mode) -> Owed {
     :c => @reader_sends(with_parity("\x060{step}0\r\n"), 300)
     :programming => {
       @reader_sends(with_parity("\x060{step}1\r\n"), 300)
-      @meter_sends(with_parity("\x01P0\x02(1)\x03x"), baud, :reply_delay)
-      @reader_sends(with_parity("\x01P1\x02(2)\x03x"), baud)
+      @meter_sends(with_parity(with_checksum("\x01P0\x02(1)\x03")), baud, :reply_delay)
+      @reader_sends(with_parity(with_checksum("\x01P1\x02(2)\x03")), baud)
       @meter_sends(with_parity("\x06"), baud, :reply_delay)
-      @reader_sends(with_parity("\x01R1\x021.8()\x03x"), baud)
+      @reader_sends(with_parity(with_checksum("\x01R1\x021.8()\x03")), baud)
     }
     :e => {
       select = with_parity("\x062{step}2\r\n")
@@ -121,7 +122,7 @@ fn Script.begin(edit self, mode: Mode) -> Owed {
     }
   }
 
-  Owed { bytes: with_parity("\x02(12)!\r\n\x03x"), baud, timed_as: :reply_delay }
+  Owed { bytes: with_parity(with_checksum("\x02(12)!\r\n\x03")), baud, timed_as: :reply_delay }
 }
 
 fn Script.frame(edit self, address: u8) -> List<u8> {
@@ -130,11 +131,12 @@ fn Script.frame(edit self, address: u8) -> List<u8> {
   if @rng.chance(0.1) { body.extend([0, 0x7e]) }
 
   // With a pause between them, two flags and a format byte are the start of another frame.
-  for index in 2..body.size {
-    if body[..index].ends_with([0x7e, 0x7e]) and body[index] / 16 == 0xa { body[index] = 0 }
+  frame = frame_of(concat([[address], body]))
+  for index, byte in frame {
+    if frame[..index].ends_with([0x7e, 0x7e]) and byte / 16 == 0xa { return @frame(address) }
   }
 
-  concat([[0x7e, 0xa0, u8(body.size + 3), address], body, [0x7e]])
+  frame
 }
 
 fn Script.add_session(edit self) {
@@ -333,9 +335,9 @@ test "a spike near any edge of a good meter's data never fails it, if the data s
 }
 
 // How the reader asks for data again, or for more of it, once it has had a block.
-table Prompt | block: Str          | answer: Str {
-  more       | "\x02(1)\x04x"      | "\x06"
-  again      | "\x02(1)!\r\n\x03x" | "\x15"
+table Prompt | block: Str         | answer: Str {
+  more       | "\x02(1)\x04"      | "\x06"
+  again      | "\x02(1)!\r\n\x03" | "\x15"
 }
 
 test "when data is owed, nothing else from either side stands in for it" (seed: u32, mode: Mode) {
@@ -346,13 +348,13 @@ test "when data is owed, nothing else from either side stands in for it" (seed: 
 
   prompt: Prompt? = if mode is :c | :programming { each(none, :more, :again) } else { none }
   if prompt is some(asked) {
-    script.meter_sends(with_parity(asked.block), owed.baud, :reply_delay)
+    script.meter_sends(with_parity(with_checksum(asked.block)), owed.baud, :reply_delay)
     script.reader_sends(with_parity(asked.answer), owed.baud)
   }
 
   (other, baud) = each(
     ("\x01B0\x03q", owed.baud),
-    ("\x01P0\x02(1)\x03x", owed.baud),
+    ("\x01P0\x02(1)\x03Q", owed.baud),
     ("\x06", owed.baud),
     ("\x15", owed.baud),
     ("\x06252\r\n", owed.baud),
@@ -378,8 +380,20 @@ test "a lone acknowledgment that's over a tenth too fast is damaged, and doesn't
 }
 
 test "so is a repeat that's a tenth too slow, with a pause after its first character" {
-  var script = Script { rng: random.new(2_568_717_741), is_faulty: true, drift: 10.0 }
-  for _ in 0..3 { script.add_session() }
+  var script = Script { rng: random.new(1), is_faulty: false }
+  script.meter_sends(with_parity("/ABC6M\r\n"), 300, none)
+  script.reader_sends(with_parity("\x06262\r\n"), 300)
+
+  // At half the speed, a pulse of the ACK is two and a half bits. At this phase, it rounds down.
+  script.light.wait(4e-9)
+  for (wait, text) in [(0.2001, "\x06"), (0.0499, "262"), (0.0499, "\r\n")] {
+    script.light.wait(wait)
+    script.light.send(text, 19_200.0 / 1.1)
+  }
+
+  // The trial of a speed reads on into this.
+  script.light.wait(0.25)
+  script.light.send_bytes(frame_of([0x03]), 18_485.6)
   (_, judgment) = script.analyze(0.1)
   expect judgment.doubts.any(doubt => doubt.reason is :unrecognized)
 }

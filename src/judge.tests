@@ -1,3 +1,4 @@
+import /demo/checksums { frame_of }
 import /demo/light { Light }
 import /demo/readout { Meter, add_readout, readout }
 import ./compared { decode }
@@ -182,7 +183,7 @@ test "a good meter never fails because its recording begins late" {
 }
 
 const connect: List<u8> = [0x7e, 0xa0, 0x07, 0x03, 0x21, 0x93, 0x0f, 0x01, 0x7e]
-const accept: List<u8> = [0x7e, 0xa0, 0x07, 0x21, 0x03, 0x73, 0x7e, 0x40, 0x7e]  // It holds a flag.
+const accept: List<u8> = frame_of([0x21, 0x03, 0x7e])  // It holds a flag.
 
 fn mode_e(frames: [List<u8>], gap: F64) -> Light {
   var light = exchange()
@@ -216,7 +217,7 @@ test "a frame that's well off its speed fails, and isn't taken for noise" {
   light.wait(0.25)
   light.send_bytes([0x7e], baud)
   light.wait(each(0.0, 0.03))
-  light.send_bytes([0xa0, 0x06, 0x21, 0x88, 0x92, 0xde, 0x7e], baud)
+  light.send_bytes([0xa0, 0x06, 0x21, 0x88, 0x91, 0xba, 0x7e], baud)
   light.wait(0.1)
   judgment = judge_light(light, each(megahertz, 200 * megahertz))
   expect judgment.on(:bit_length) == :failed and judgment.reasons().is_empty()
@@ -225,7 +226,7 @@ test "a frame that's well off its speed fails, and isn't taken for noise" {
 test "a pause before a frame's closing flag doesn't split it, though its checksum ends as a flag" {
   var light = mode_e([connect], 0.25)
   light.wait(0.25)
-  light.send_bytes([0x7e, 0xa0, 0x07, 0x21, 0xfa, 0x14, 0x00, 0x7e], 9600.0)
+  light.send_bytes([0x7e, 0xa0, 0x07, 0x21, 0x2e, 0x5b, 0x00, 0x7e], 9600.0)
   light.wait(0.03)
   light.send_bytes([0x7e], 9600.0)
   light.wait(0.25)
@@ -240,7 +241,7 @@ test "a pause between two flags within a frame doesn't split it" {
   light.wait(0.25)
   light.send_bytes([0x7e, 0xa0, 0x09, 0x21, 0x03, 0x73, 0x7e], 9600.0)
   light.wait(0.03)
-  light.send_bytes([0x7e, 0x01, 0x02, 0x7e], 9600.0)
+  light.send_bytes([0x7e, 0x14, 0x9d, 0x7e], 9600.0)
   light.wait(0.25)
   light.send_bytes(connect, 10_100.0)
   light.wait(0.25)
@@ -251,11 +252,11 @@ test "a pause between two flags within a frame doesn't split it" {
 test "a pause within a frame doesn't end it, though its next bytes fit half the speed" {
   var light = mode_e([connect], 0.25)
   parts: List<(F64, List<u8>)> = [
-    (0.25, [0x7e, 0xa0, 0x07, 0x21]),
+    (0.25, [0x7e, 0xa0, 0x09, 0x21, 0x56, 0xe8]),
     (0.045, [0xe0, 0x86]),
     (0.045, [0x00]),
     (3.7 / 9600.0, [0x7e, 0x7e]),
-    (0.03, [0x7e, 0xa0, 0x09, 0x03, 0xea, 0xe1, 0xbe, 0x0d, 0xcf, 0x77, 0x7e]),
+    (0.03, [0x7e, 0xa0, 0x09, 0x03, 0xea, 0xe1, 0xbe, 0x0d, 0x93, 0x11, 0x7e]),
     (0.25, accept),
   ]
 
@@ -340,7 +341,7 @@ table Code     | character: Char | baud: F64 | check: Check? {
 }
 
 table Data    | text: Str {
-  with_stx    | "\x021.8.0(12)\r\n!\r\n\x03x"
+  with_stx    | "\x021.8.0(12)\r\n!\r\n\x03\x19"
   bare        | "1.8.0(12)\r\n!\r\n"
   after_cr_lf | "\r\n1.8.0(12)\r\n!\r\n"
 }
@@ -638,7 +639,7 @@ test "two flashes before a reply don't make it early" {
 test "a DEL is no flash as the right checksum, or in a frame" {
   var light = readout(Meter { block: "\x02(|)!\r\n\x27\x03\x7f" })
   light.select_mode_e(250)
-  for frame in [connect, [0x7e, 0xa0, 0x05, 0x21, 0xff, 0xff, 0x7e]] {
+  for frame in [connect, frame_of([0x21, 0xff, 0xff])] {
     light.send_bytes(frame, 9600.0)
     light.wait(0.25)
   }
@@ -653,7 +654,7 @@ test "a flash in a pause is reported, and neither hides a long pause nor fails a
   light.send("\x021.8", 9600.0)
   time = light.now + pause / 2.0
   light.wait(pause)
-  light.send("(12)!\r\n\x03x", 9600.0)
+  light.send("(12)!\r\n\x03\x00", 9600.0)
   light.flip(time, bits / 9600.0)
   expect judge_light(light).verdict() == :inconclusive
   expect decode(sampling.waveform(light), megahertz).glitches.map(glitch => glitch.kind) == [:flash]

@@ -20,7 +20,7 @@ fn with_recording(samples: [u8], scene: fn()) {
 }
 
 test "the whole report" with scenarios {
-  var samples = recording(Meter { reply_delay: 0.15, block: "\x02<1>\r\n\x03x" })
+  var samples = recording(Meter { reply_delay: 0.15, block: "\x02<1>\r\n\x037" })
   samples[10] = 128
   samples[25_100..25_103].fill(0)
   with_recording(samples, () => {
@@ -36,11 +36,11 @@ test "the whole report" with scenarios {
              <ACK>010<CR><LF>
         4. 1.383350 s: data from meter, 600 baud (measured 600.0)
              <STX><LT>1><CR><LF>
-             <ETX>x
+             <ETX>7
 
       Margins
         check        limits               to min         to max  pass  inconclusive  fail  verdict
-        bit length   97 to 103 %       +2.0000 %      +2.0000 %    85             0     0  pass
+        bit length   97 to 103 %       +2.0000 %      +2.0000 %    87             0     0  pass
         stop bit     at least 97 %     +2.0000 %              -    17             0     0  pass
         pause        none
         reply delay  200 to 1500 ms  -50.0186 ms  +1349.9814 ms     0             0     2  FAIL

@@ -4,6 +4,7 @@ import error
 import exec
 import io
 import random
+import /demo/checksums { with_checksum }
 import /demo/readout { Meter, readout }
 import /demo/sensor { Sensor }
 
@@ -60,7 +61,7 @@ fn main() {
 
   // This is 24 seconds at ten million samples a second, with a spike of one sample in each line.
   line = "1.8.0(001234.5*kWh)\r\n"
-  var light = readout(Meter { block: "\x02{line.repeat(1000)}!\r\n\x03x" })
+  var light = readout(Meter { block: with_checksum("\x02{line.repeat(1000)}!\r\n\x03") })
   for index in 0..1000 {
     light.flip(1.590_050_05 + F64(index * line.size) / 960.0, 1e-7)
   }
