@@ -1,4 +1,5 @@
 // These tests run the real main on a simulated machine.
+import codec
 import server/scenarios { CommandResult, run_command, write_file }
 import /demo/light { Light }
 import /demo/readout { Meter, readout }
@@ -187,15 +188,27 @@ test "in mode A, the wait for data is a pause" with scenarios {
   expect_report(opening("/ABC:M\r\n", 0.15), 1, "mode_a_overdue.txt")
 }
 
-// The meter doesn't repeat the option select. The silences come before and after each frame.
-fn unrepeated_mode_e(silences: [F64; 3]) -> Light {
+const connect = "7ea0070321930f017e"
+const accept = "7ea00721037301407e"
+
+// A session as far as the option select for mode E at 600 baud, and then `silence` seconds.
+fn mode_e_selected(silence: F64) -> Light {
   var light = opening("/ABC1\\2M\r\n", 0.05)
   light.send("\x06212\r\n", 300.0)
-  light.wait(silences[0])
-  light.send_bytes([0x7e, 0xa0, 0x07, 0x03, 0x21, 0x93, 0x0f, 0x01, 0x7e], 600.0)
-  light.wait(silences[1])
-  light.send_bytes([0x7e, 0xa0, 0x07, 0x21, 0x03, 0x73, 0x01, 0x40, 0x7e], 600.0)
-  light.wait(silences[2])
+  light.wait(silence)
+  light
+}
+
+fn Light.send_frame(edit self, hex: Str, silence: F64) {
+  @send_bytes(codec.from_hex(hex) else panic("a frame is written in hex"), 600.0)
+  @wait(silence)
+}
+
+// The meter doesn't repeat the option select. The silences come before and after each frame.
+fn unrepeated_mode_e(silences: [F64; 3]) -> Light {
+  var light = mode_e_selected(silences[0])
+  light.send_frame(connect, silences[1])
+  light.send_frame(accept, silences[2])
   light
 }
 
@@ -212,4 +225,34 @@ test "a readout in mode D that breaks off is unfinished" with scenarios {
   light.send("\r\n1.8.0(0012", 2400.0)
   light.wait(0.05)
   expect_report(light, 3, "mode_d_unfinished.txt", sample_rate: 19_200, reply_limit: `{}`)
+}
+
+test "a flash that reads as a character doesn't let an overlong pause pass" with scenarios {
+  var light = opening("/ABCAM\r\n", 0.05)
+  light.send("\x02(1", 600.0)
+  time = light.now + 0.07
+  light.wait(0.14 + 10.0 / 600.0)
+  light.send("2)!\r\n\x03'", 600.0)
+  light.wait(0.01)
+  light.flip(time, 3.0 / 600.0)
+  expect_report(light, 3, "checksum_flash_in_pause.txt")
+}
+
+test "a flash that changes a byte of a frame doesn't fail a good meter" with scenarios {
+  var light = unrepeated_mode_e([0.06, 0.06, 0.25])
+  light.flip(light.now - 0.25 - 34.0 / 600.0, 1.375 / 600.0)
+  expect_report(light, 3, "checksum_flash_in_frame.txt")
+}
+
+test "a meter needn't answer a frame with the wrong checksum" with scenarios {
+  var light = mode_e_selected(0.06)
+  light.send_frame("7ea0070321830f017e", 0.25)
+  expect_report(light, 3, "checksum_unanswered.txt")
+}
+
+test "data with the wrong checksum still fails for being late" with scenarios {
+  var light = opening("/ABCAM\r\n", 0.3)
+  light.send("\x02(12)!\r\n\x03A", 600.0)
+  light.wait(0.01)
+  expect_report(light, 1, "checksum_late.txt")
 }
