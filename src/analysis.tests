@@ -24,11 +24,13 @@ type Mode = a | b | c | programming | d | e
 
 type Script {
   rng: Rng,
-  is_faulty: Bool,   // Its meter breaks a limit now and then.
-  drift: F64 = 5.0,  // How many percent off its bits are at worst.
+  is_faulty: Bool,          // Its meter breaks a limit now and then.
+  drift: F64 = 5.0,         // How many percent off its bits are at worst.
+  spoil_chance: F64 = 0.0,  // That a message with a checksum has a byte changed.
   light: Light = Light(),
   said: List<(Sender, Int)> = [],             // The sender and the agreed speed of each message.
   truths: [List<F64>; 4] = [[], [], [], []],  // What each check should measure.
+  spoiled: List<Int> = [],                    // The messages that have the wrong checksum.
 }
 
 fn Script.pick(edit self, good: [F64], bad: [F64]) -> F64 {
@@ -40,10 +42,25 @@ fn with_parity(text: Str) -> List<u8> {
   text.bytes.map(byte => if byte.count_ones() % 2 == 1 { byte | 0x80 } else { byte })
 }
 
+// The next message as it's sent. The new byte is a letter, which neither ends nor begins one.
+fn Script.maybe_spoil(edit self, bytes: [u8]) -> List<u8> {
+  var sent = copy bytes
+  if not (sent[0] is 0x81 | 0x82 | 0x7e and @rng.chance(@spoil_chance)) { return sent }
+
+  // It's the checksum or some of what it covers, but not a frame's length or a block's ETX.
+  from_end = if sent[0] == 0x7e { @rng.between(2, sent.size - 3) } else { [1, 3][@rng.below(2)] }
+  while sent[..] == bytes {
+    sent[sent.size - from_end] = with_parity("ABCDEFGHIJKLMNOP")[@rng.below(16)]
+  }
+
+  @spoiled.push(@said.size)
+  sent
+}
+
 // The reader's timing would often fail, and is never measured.
 fn Script.reader_sends(edit self, bytes: [u8], baud: Int) {
   @light.wait([0.03, 0.25, 2.0][@rng.below(3)])
-  @light.send_bytes(bytes, F64(baud) * (0.95 + 0.1 * @rng.float()))
+  @light.send_bytes(@maybe_spoil(bytes), F64(baud) * (0.95 + 0.1 * @rng.float()))
   @said.push((:reader, baud))
 }
 
@@ -55,11 +72,18 @@ fn Script.meter_sends(edit self, bytes: [u8], baud: Int, timed_as: Check?) {
   }
 
   @light.wait(wait_ms / 1000.0)
-  if timed_as is some(check) { @truths[Int(check)].push(wait_ms) }
+  sent = @maybe_spoil(bytes)
+  (follows_spoiled, is_spoiled) = (@spoiled.has(@said.size - 1), @spoiled.has(@said.size))
+  if timed_as is some(check) and not follows_spoiled {
+    is_early = wait_ms < allowed[Int(check)].0
+    if not (is_spoiled and is_early) { @truths[Int(check)].push(wait_ms) }
+  }
+
   @said.push((:meter, baud))
 
   percent = @pick([97.1, 100.0, 102.9], [100.0 - @drift, 96.9, 103.1, 100.0 + @drift])
-  for index, byte in bytes {
+  earlier_truths = @truths
+  for index, byte in sent {
     @light.send_bytes([byte], F64(baud) * 100.0 / percent)
     framed = 0x200 | (Int(byte) << 1)
     changes = List
@@ -74,6 +98,8 @@ fn Script.meter_sends(edit self, bytes: [u8], baud: Int, timed_as: Check?) {
     @truths[Int(Check.stop_bit)].push(percent + pause_ms * F64(baud) / 10.0 / idle_bits)
     @truths[Int(Check.pause)].push(pause_ms)
   }
+
+  if is_spoiled { @truths = earlier_truths }
 }
 
 // What the meter owes next.
@@ -150,11 +176,14 @@ fn Script.analyze(edit self, silence: F64) -> (Listing, Judgment) {
 }
 
 test "every sender, speed, count and extreme is the true one" (seed: u32, is_faulty: Bool) {
-  var script = Script { rng: random.new(seed), is_faulty }
+  var script = Script { rng: random.new(seed), is_faulty, spoil_chance: each(0.0, 0.3) }
   for _ in 0..3 { script.add_session() }
   (listing, judgment) = script.analyze(0.1)
   expect listing.messages.entries.map(entry => (entry.sender, Int(entry.baud))) == script.said
-  expect judgment.doubts.is_empty() and listing.glitches.size == 0
+  expect listing.glitches.size == 0
+  expect judgment.doubts.all(doubt => doubt.reason.text == "a message has the wrong checksum")
+  expect judgment.doubts.map(doubt => doubt.position)
+    == script.spoiled.map(index => listing.messages.entries[index].latest)
 
   var has_failed = false
   for index, truths in script.truths {
@@ -171,9 +200,9 @@ test "every sender, speed, count and extreme is the true one" (seed: u32, is_fau
     expect 0.0 <= below < 0.02 and 0.0 <= above < 0.02
   }
 
-  has_replies = not script.truths[Int(Check.reply_delay)].is_empty()
+  may_pass = script.spoiled.is_empty() and not script.truths[Int(Check.reply_delay)].is_empty()
   expect judgment.verdict()
-    == if has_failed { :failed } else if has_replies { :passed } else { :inconclusive }
+    == if has_failed { :failed } else if may_pass { :passed } else { :inconclusive }
 }
 
 type FarOff = Int where 6 <= it <= 45

@@ -1,6 +1,7 @@
 // What IEC 62056-21 says about messages: where each ends, who sends it, and at what speed.
 part protocol_rules
 
+import crc { Crc }
 import ./characters { Character }
 import ./speed { Baud, shortest_turnaround, standard_speeds }
 import ./spikes { Transition }

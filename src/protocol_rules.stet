@@ -104,6 +104,25 @@ spec fn has_its_ending(characters: [Character], kind: Kind) -> Bool {
   }
 }
 
+// Rule 9. The CRC is the library's definition, which goes a bit at a time.
+pub spec fn has_right_checksum(characters: [Character], kind: Kind) -> Bool {
+  end = characters.size
+  if kind is :command | :block {
+    return end >= 2 and characters[end - 1].raw % 128 == exclusive_or(characters[1..end - 1])
+  }
+
+  if kind is not :frame { return true }
+  if end < 4 { return false }
+  covered = characters[1..end - 3].map(character => character.raw)
+  Int(characters[end - 3].raw) + 256 * Int(characters[end - 2].raw)
+    == Int(Crc.register_after(0xffff, 0x8408, covered, covered.size) ^ 0xffff)
+}
+
+spec fn exclusive_or(characters: [Character]) -> u8 {
+  last = characters.last() else return 0
+  exclusive_or(characters[..characters.size - 1]) ^ (last.raw & 0x7f)
+}
+
 // Rule 8. The first frame since the option select or its repeat is the reader's. A frame that
 // follows the reader's is the meter's, unless it's a copy.
 spec fn takes_turns(

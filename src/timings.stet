@@ -25,6 +25,7 @@ spec fn is_legible(passage: Passage, sample_rate: SampleRate) -> Bool {
   message.kind is not :garbled
     and message.sender is not :unknown
     and not message.is_unfinished
+    and protocol.has_right_checksum(passage.characters, message.kind)
     and sample_rate >= 4 * message.baud
     and every character in passage.characters { is_sound(character, message.kind) }
 }
