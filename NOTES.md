@@ -3,7 +3,6 @@
 ## Open questions
 1. **Should a frame's addresses say who sent it?** It goes by turns, as was settled, and that can break rules 7 and 8. A silent meter passes if the reader sends two different frames in a row. A good meter can fail after a garbled frame, or if the reader repeats its option select. Addresses would settle the frames, but would rely on both sides using them correctly.
 2. **Should a measurement still fail after damage?** Today it does, so that one bad character can't save a bad meter. But damage can put later characters out of step, hide an ending or change the speed code, and then a good meter can fail. So can a dim stretch that hides bits, even within one edge, where it isn't listed. The alternative is to judge nothing more until the next session.
-3. **Should a wrong checksum keep a recording from passing?** Today it doesn't. A flash that reads as a proper character other than DEL, or as any byte of a frame, is then timed as the meter's and isn't reported. A checksum would catch most of those.
 4. **Should a break count as the meter's reply to a password or a write?** Today it does, since a meter may send one. But a reader that gives up within the reply limit sends the same, and then a silent meter passes.
 5. **Should a lone character be tried at speeds further from the agreed one?** Today a meter that's over about 8% off can have a lone character, or one just before a pause, listed as damaged. It can't pass, but may not fail. Trying more speeds on one character would also turn more noise into characters.
 6. **Should a slash after a pause end data sooner?** Today it takes 1.5 s, because of units such as `imp/kWh`. So a new session can be timed as part of broken-off data, which may then fail in place of being inconclusive. And a longer pause before a unit's slash is inconclusive in place of failing.
@@ -18,12 +17,14 @@
 6. No recording, however noisy or cut short, crashes or hangs the command.
 7. A recording never passes when the meter's data is due and is late, missing or unfinished.
 8. A mode E meter is judged on its own frames, whether or not it repeats the option select.
+9. A recording with a wrong checksum never passes, and a right checksum is never listed as wrong.
 
 ## Other rules
 - Traffic that isn't IEC 62056-21 is listed as garbled, and is inconclusive.
 - A short glitch is reported, and doesn't fail the meter if its character still decodes. But one that touches an edge can't be told from that edge.
 - A value that's exactly on a limit is allowed.
-- Characters have seven data bits, even parity and one stop bit. Mode E's frames have eight data bits, and are shown in hex. A wrong checksum isn't a fault. But if it comes after a pause of 20 ms and could begin a message, it does begin one, and the checksum is missing.
+- Characters have seven data bits, even parity and one stop bit. Mode E's frames have eight data bits, and are shown in hex.
+- If a wrong checksum comes after a pause of 20 ms and could begin a message, it does begin one, and the checksum is missing.
 - A damaged character is shown as its eight bits in hex, as in `<?c1>`, and `<` as `<LT>`.
 - Until a speed is agreed, and after a garbled message or a damaged or reserved speed code, a message is held to the nearest standard speed from 300 to 115,200 baud.
 - If no option select is seen, or it chooses a speed that wasn't offered, the meter may either switch or stay.

@@ -24,6 +24,7 @@ pub table Reason  | text: Str {
   unfinished      | "a message is unfinished"
   unrecognized    | "a message doesn't fit the protocol"
   too_few_samples | "a message has too few samples in each bit"
+  wrong_checksum  | "a message has the wrong checksum"
   no_reply        | "the meter doesn't reply"
   long_glitch     | "a glitch is long enough to hide a bit"
 }
@@ -101,6 +102,11 @@ pub fn Judge.add(edit self, passage: Passage) {
       and is_legible(passage, @sample_rate)
       and may_follow(passage, old @previous))
 
+  // A wrong checksum is listed at its message's start, and a right one never is.
+  claim checksum_doubts(@doubts)
+    == checksum_doubts(old @doubts)
+      + if is_whole_but_wrong(passage) { [passage.message.start.latest] } else { [] }
+
   // While the recording could still pass, each check gets the wait for the message, and each of
   // the meter's pulses and gaps in it. It gets nothing else, such as the reader's.
   claim if @is_clear() {
@@ -132,7 +138,7 @@ pub fn Judge.add(edit self, passage: Passage) {
   @note_long_glitches(passage.glitches[..inside], @previous?.next_baud else message.baud)
   @note_long_glitches(passage.glitches[inside..], message.baud)
 
-  is_timed = not (@is_too_fast(message.baud) or is_noise(passage))
+  is_timed = not (@is_too_fast(message.baud) or is_noise(passage) or fails_checksum(passage))
   is_readable = is_timed and message.kind is not :garbled
   is_answer = @previous is some(previous) and previous.due.is_met_by(message, passage.characters)
   @time_wait(Sequel { kind: message.kind, start: message.start, is_answer, is_readable })
@@ -148,6 +154,10 @@ pub fn Judge.add(edit self, passage: Passage) {
 pub fn Judge.finish(take self, glitches: [Glitch], sample_count: Size) -> Judgment {
   // Every doubt is listed, and so is a reply or data that the meter still owes.
   claim if result.doubts.is_empty() { (old self).is_clear() and may_end(old @previous) }
+  claim every position: Size {
+    checksum_doubts(result.doubts).has(position) == checksum_doubts(old @doubts).has(position)
+  }
+
   claim carries_on(result.tallies, old @tallies)
     and result.has_meter_spoken == old @has_meter_spoken
 
@@ -227,16 +237,33 @@ fn is_noise(passage: Passage) -> Bool {
   damaged * 3 > passage.characters.size
 }
 
+// A missing ending or a damaged character is listed by itself, and would explain a wrong checksum.
+fn fails_checksum(passage: Passage) -> Bool {
+  claim result == is_whole_but_wrong(passage)
+
+  message = passage.message
+  not message.is_unfinished
+    and message.kind.has_wrong_checksum(passage.characters)
+    and passage.characters.all(character => damage(character, message) is none)
+}
+
 fn Judge.is_too_fast(self, baud: Baud) -> Bool { @sample_rate < baud * min_samples_per_bit }
 
 fn Judge.note_damage(edit self, passage: Passage) {
   claim @doubts.is_empty() == (old @doubts.is_empty() and is_legible(passage, @sample_rate))
+  claim checksum_doubts(@doubts)
+    == checksum_doubts(old @doubts)
+      + if is_whole_but_wrong(passage) { [passage.message.start.latest] } else { [] }
 
   message = passage.message
   start = message.start.latest
   if message.kind is :garbled or message.sender is :unknown { @doubt(start, :unrecognized) }
   if @is_too_fast(message.baud) { @doubt(start, :too_few_samples) }
+  if fails_checksum(passage) { @doubt(start, :wrong_checksum) }
+  spec listed = checksum_doubts(@doubts)
   for character in passage.characters {
+    invariant checksum_doubts(@doubts) == listed
+
     if damage(character, message) is some(reason) { @doubt(character.start.latest, reason) }
   }
 
@@ -333,6 +360,7 @@ fn Judge.time_wait(edit self, sequel: Sequel) {
   claim carries_on(@tallies, old @tallies)
   claim @doubts.is_empty()
     == (old @doubts.is_empty() and (sequel.is_answer or due.is_waived_by(sequel.kind)))
+  claim checksum_doubts(@doubts) == checksum_doubts(old @doubts)
   claim if @doubts.is_empty() and not sequel.is_answer { identical(@tallies, old @tallies) }
   claim if @is_clear() and sequel.is_answer and sequel.is_readable and @previous is some(message) {
     every check: Check {

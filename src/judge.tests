@@ -686,3 +686,18 @@ test "the reader's NAK doesn't stand in for a checksum that the meter left out" 
   judgment = judge_light(light)
   expect (judgment.verdict(), judgment.reasons()) == (:inconclusive, [:unfinished])
 }
+
+test "a wrong checksum isn't listed beside a damaged character, and the others are still timed" {
+  var light = readout_selected()
+  light.wait(0.25)
+  light.send("\x02(1", 9000.0)
+  light.send_bytes([0xb3], 9000.0)  // The 2 has lost a bit.
+  light.send(")!\r\n\x03'", 9000.0)
+  judgment = judge_light(light)
+  expect (judgment.on(:bit_length), judgment.reasons()) == (:failed, [:wrong_parity])
+}
+
+test "the shortest frame has a checksum too" {
+  (format, reason) = each((u8(0x00), Reason.no_reply), (u8(0xa0), Reason.wrong_checksum))
+  expect judge_light(mode_e([[0x7e, format, 0x00, 0x7e]], 0.25)).reasons() == [reason]
+}

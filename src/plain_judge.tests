@@ -1,5 +1,6 @@
 // The plain judge, which sees the whole transcript and works out every measurement in full.
 // judge.stet has to agree with it, and its comments explain the rules.
+import /demo/checksums
 import ./characters { Character, character_bits }
 import ./edges { Glitch }
 import ./judge { Doubt, Judgment, Reason }
@@ -31,7 +32,10 @@ pub fn judge(transcript: Transcript, limits: Limits, worst_count: Size) -> Judgm
 
   for index, message in transcript.messages {
     state.note_damage(message)
-    if state.is_too_fast(message.head.baud) or is_noise(message) { continue }
+    if state.is_too_fast(message.head.baud) or is_noise(message) or fails_checksum(message) {
+      continue
+    }
+
     if message.head.sender is :meter and message.head.kind is not :garbled {
       state.time_characters(message, index)
     }
@@ -91,12 +95,27 @@ fn is_noise(message: Message) -> Bool {
   damaged * 3 > message.characters.size
 }
 
+fn fails_checksum(message: Message) -> Bool {
+  if message.head.is_unfinished { return false }
+  if message.characters.any(character => damage(character, message) is not none) { return false }
+
+  end = message.characters.size
+  if message.head.kind is :frame {
+    bytes = message.characters.map(character => character.raw)
+    return bytes.le16(end - 3) != checksums.x25(bytes[1..end - 3])
+  }
+
+  text = message.characters.map(character => character.ascii()).utf8_lossy()
+  message.head.kind is :command | :block and text != checksums.with_checksum(text[..end - 1])
+}
+
 fn Judge.is_too_fast(self, baud: Baud) -> Bool {
   @transcript.sample_rate < baud * min_samples_per_bit
 }
 
 fn Judge.is_readable(self, message: Message) -> Bool {
   not (message.head.kind is :garbled or @is_too_fast(message.head.baud) or is_noise(message))
+    and not fails_checksum(message)
 }
 
 fn Judge.note_damage(edit self, message: Message) {
@@ -106,6 +125,7 @@ fn Judge.note_damage(edit self, message: Message) {
   }
 
   if @is_too_fast(message.head.baud) { @doubt(start, :too_few_samples) }
+  if fails_checksum(message) { @doubt(start, :wrong_checksum) }
   for character in message.characters {
     if damage(character, message) is some(reason) { @doubt(character.start.latest, reason) }
   }

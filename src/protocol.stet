@@ -17,6 +17,8 @@ const del: u8 = 0x7f          // A flash of one bit reads as this.
 const flag: u8 = 0x7e         // Mode E's HDLC frames begin and end with this.
 const frame_format: u8 = 0xa  // The top four bits of a frame's second byte.
 
+const x25 = Crc.of(0x8408)  // A frame's checksum is CRC-16/X-25.
+
 pub const initial_speed: Baud = 300
 
 // The standard's timeout, in seconds. It only tells messages apart, and judges nothing.
@@ -148,10 +150,33 @@ pub inline fn Kind.ends_in_flash(self, characters: [Character]) -> Bool {
     and not (self is :command | :block and @is_finished(characters) and checksum(characters) == 0)
 }
 
+// `characters` are a finished message. Only a command, a block and a frame have a checksum.
+pub fn Kind.has_wrong_checksum(self, characters: [Character]) -> Bool {
+  claim result == not has_right_checksum(characters, self)
+
+  end = characters.size
+  match self {
+    :command | :block => characters[end - 1].ascii() != checksum(characters[..end - 1])
+    :frame => {
+      bytes = raw_bytes(characters)
+      bytes.le16(end - 3) != u16(x25.update_portable(0xffff, bytes[1..end - 3]) ^ 0xffff)
+    }
+    else => false
+  }
+}
+
 // What should follow this much of a block or a command. With that added, it's 0.
 fn checksum(block: [Character]) -> u8 {
+  require block.size > 0
+  claim result == exclusive_or(block[1..])
+
   var sum: u8 = 0
-  for character in block[1..] { sum ^= character.ascii() }
+  for index, character in block[1..] {
+    invariant sum == exclusive_or(block[1..][..index])
+
+    sum ^= character.ascii()
+  }
+
   sum
 }
 

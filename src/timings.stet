@@ -30,6 +30,19 @@ spec fn is_legible(passage: Passage, sample_rate: SampleRate) -> Bool {
     and every character in passage.characters { is_sound(character, message.kind) }
 }
 
+// Whether a message has the wrong checksum, though it's finished and no character of it is listed.
+spec fn is_whole_but_wrong(passage: Passage) -> Bool {
+  message = passage.message
+  not message.is_unfinished
+    and not protocol.has_right_checksum(passage.characters, message.kind)
+    and every character in passage.characters { is_sound(character, message.kind) }
+}
+
+// Where a wrong checksum is listed.
+spec fn checksum_doubts(doubts: [Doubt]) -> [Size] {
+  doubts.filter(doubt => doubt.reason is :wrong_checksum).map(doubt => doubt.position)
+}
+
 // Whether this is what the meter owed.
 spec fn answers(passage: Passage, due: Due) -> Bool {
   (kind, is_from_meter) = (passage.message.kind, passage.message.sender is :meter)
