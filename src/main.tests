@@ -189,6 +189,7 @@ test "in mode A, the wait for data is a pause" with scenarios {
 }
 
 const connect = "7ea0070321930f017e"
+const disconnect = "7ea00703215303c77e"
 const accept = "7ea00721037301407e"
 
 // A session as far as the option select for mode E at 600 baud, and then `silence` seconds.
@@ -255,4 +256,29 @@ test "data with the wrong checksum still fails for being late" with scenarios {
   light.send("\x02(12)!\r\n\x03A", 600.0)
   light.wait(0.01)
   expect_report(light, 1, "checksum_late.txt")
+}
+
+test "a silent meter doesn't pass because the reader hangs up" with scenarios {
+  var light = mode_e_selected(0.06)
+  light.send_frame(connect, 0.06)
+  light.send_frame(disconnect, 0.25)
+  expect_report(light, 1, "mode_e_silent.txt")
+}
+
+test "a good meter doesn't fail because the reader sends two frames in a row" with scenarios {
+  var light = mode_e_selected(0.06)
+  light.send_frame(disconnect, 0.06)
+  light.send_frame(connect, 0.06)
+  light.send_frame(accept, 0.25)
+  expect_report(light, 3, "mode_e_reader_twice.txt")
+}
+
+test "a meter may send two frames in a row, and equal addresses go by turns" with scenarios {
+  var light = mode_e_selected(0.06)
+  light.send_frame("7ea00802232111a7c37e", 0.06)
+  light.send_frame("7ea00b21022320a83e0145d77e", 0.06)
+  light.send_frame("7ea00b210223323b0d02dee57e", 0.06)
+  light.send_frame("7ea0070303938c117e", 0.06)
+  light.send_frame("7ea00703037382f67e", 0.25)
+  expect_report(light, 0, "mode_e_meter_twice.txt")
 }
