@@ -27,6 +27,10 @@ type Script {
   is_faulty: Bool,          // Its meter breaks a limit now and then.
   drift: F64 = 5.0,         // How many percent off its bits are at worst.
   spoil_chance: F64 = 0.0,  // That a message with a checksum has a byte changed.
+  // What follows a frame's format bytes. The rest is drawn, and by default that includes its
+  // source.
+  to_meter: List<u8> = [0x03],
+  to_reader: List<u8> = [0x21],
   light: Light = Light(),
   said: List<(Sender, Int)> = [],             // The sender and the agreed speed of each message.
   truths: [List<F64>; 4] = [[], [], [], []],  // What each check should measure.
@@ -139,27 +143,27 @@ fn Script.begin(edit self, mode: Mode) -> Owed {
       @reader_sends(select, 300)
       if @rng.chance(0.5) { @meter_sends(select, baud, :reply_delay) }
       for _ in 0..@rng.below(3) {
-        @reader_sends(@frame(0x03), baud)
-        @meter_sends(@frame(0x21), baud, :reply_delay)
+        @reader_sends(@frame(@to_meter), baud)
+        @meter_sends(@frame(@to_reader), baud, :reply_delay)
       }
 
-      @reader_sends(@frame(0x03), baud)
-      return Owed { bytes: @frame(0x21), baud, timed_as: :reply_delay }
+      @reader_sends(@frame(@to_meter), baud)
+      return Owed { bytes: @frame(@to_reader), baud, timed_as: :reply_delay }
     }
   }
 
   Owed { bytes: with_parity(with_checksum("\x02(12)!\r\n\x03")), baud, timed_as: :reply_delay }
 }
 
-fn Script.frame(edit self, address: u8) -> List<u8> {
+fn Script.frame(edit self, header: [u8]) -> List<u8> {
   // About a quarter of its bytes are flags.
   var body = @rng.bytes(@rng.between(2, 6)).map(byte => if byte % 4 == 2 { u8(0x7e) } else { byte })
   if @rng.chance(0.1) { body.extend([0, 0x7e]) }
 
   // With a pause between them, two flags and a format byte are the start of another frame.
-  frame = frame_of(concat([[address], body]))
+  frame = frame_of(concat([header, body]))
   for index, byte in frame {
-    if frame[..index].ends_with([0x7e, 0x7e]) and byte / 16 == 0xa { return @frame(address) }
+    if frame[..index].ends_with([0x7e, 0x7e]) and byte / 16 == 0xa { return @frame(header) }
   }
 
   frame
@@ -175,18 +179,10 @@ fn Script.analyze(edit self, silence: F64) -> (Listing, Judgment) {
   Analysis(sample_rate, lab, 1).finish(sampling.waveform(@light, sample_rate))
 }
 
-test "every sender, speed, count and extreme is the true one" (seed: u32, is_faulty: Bool) {
-  var script = Script { rng: random.new(seed), is_faulty, spoil_chance: each(0.0, 0.3) }
-  for _ in 0..3 { script.add_session() }
-  (listing, judgment) = script.analyze(0.1)
-  expect listing.messages.entries.map(entry => (entry.sender, Int(entry.baud))) == script.said
-  expect listing.glitches.size == 0
-  expect judgment.doubts.all(doubt => doubt.reason.text == "a message has the wrong checksum")
-  expect judgment.doubts.map(doubt => doubt.position)
-    == script.spoiled.map(index => listing.messages.entries[index].latest)
-
+// Returns whether any of them fails.
+fn Script.expect_true_measurements(self, judgment: Judgment) -> Bool {
   var has_failed = false
-  for index, truths in script.truths {
+  for index, truths in @truths {
     (tally, (least, most)) = (judgment.tallies[index], allowed[index])
     good = truths.count(truth => least <= truth <= most)
     expect (tally.check, tally.passed, tally.inconclusive, tally.failed)
@@ -200,9 +196,74 @@ test "every sender, speed, count and extreme is the true one" (seed: u32, is_fau
     expect 0.0 <= below < 0.02 and 0.0 <= above < 0.02
   }
 
+  has_failed
+}
+
+test "every sender, speed, count and extreme is the true one" (seed: u32, is_faulty: Bool) {
+  var script = Script { rng: random.new(seed), is_faulty, spoil_chance: each(0.0, 0.3) }
+  for _ in 0..3 { script.add_session() }
+  (listing, judgment) = script.analyze(0.1)
+  expect listing.messages.entries.map(entry => (entry.sender, Int(entry.baud))) == script.said
+  expect listing.glitches.size == 0
+  expect judgment.doubts.all(doubt => doubt.reason.text == "a message has the wrong checksum")
+  expect judgment.doubts.map(doubt => doubt.position)
+    == script.spoiled.map(index => listing.messages.entries[index].latest)
+
+  has_failed = script.expect_true_measurements(judgment)
   may_pass = script.spoiled.is_empty() and not script.truths[Int(Check.reply_delay)].is_empty()
   expect judgment.verdict()
     == if has_failed { :failed } else if may_pass { :passed } else { :inconclusive }
+}
+
+// There are few enough of these that two often begin or end alike.
+fn draw_address(edit rng: Rng) -> List<u8> {
+  leading = rng.bytes([0, 1, 3][rng.below(3)]).map(byte => byte & 0x02)
+  concat([leading, [[u8(0x03), 0x21, 0xff][rng.below(3)]]])
+}
+
+test "addresses tell each frame's sender, however many either side sends in a row" (
+  seed: u32,
+  is_faulty: Bool,
+  are_from_meter: [Bool; 8],
+) {
+  var rng = random.new(seed)
+  var meter = draw_address(edit rng), reader = draw_address(edit rng)
+  while reader == meter { reader = draw_address(edit rng) }
+  var script = Script { rng, is_faulty, to_meter: meter + reader, to_reader: reader + meter }
+
+  // In an earlier session, each side had the other's address.
+  swap(edit script.to_meter, edit script.to_reader)
+  earlier = script.begin(:e)
+  script.meter_sends(earlier.bytes, earlier.baud, earlier.timed_as)
+  swap(edit script.to_meter, edit script.to_reader)
+
+  baud = script.begin(:e).baud
+  var is_owed = true, unanswered = 0
+  for is_from_meter in are_from_meter[..] + [true] {
+    if is_from_meter {
+      script.meter_sends(
+        script.frame(script.to_reader),
+        baud,
+        if is_owed { :reply_delay } else { none },
+      )
+    } else {
+      (end, next) = (script.light.now, script.light.changes.size)
+      script.reader_sends(script.frame(script.to_meter), baud)
+      wait_ms = 1000.0 * (script.light.changes[next] - end)
+      if is_owed { unanswered += 1 }
+      if is_owed and wait_ms > 1500.0 { script.truths[Int(Check.reply_delay)].push(wait_ms) }
+    }
+
+    is_owed = not is_from_meter
+  }
+
+  (listing, judgment) = script.analyze(2.0)
+  expect listing.messages.entries.map(entry => (entry.sender, Int(entry.baud))) == script.said
+  expect judgment.doubts.map(doubt => doubt.reason)
+    == List.filled(unanswered, judge.Reason.no_reply)
+  has_failed = script.expect_true_measurements(judgment)
+  expect judgment.verdict()
+    == if has_failed { :failed } else if unanswered == 0 { :passed } else { :inconclusive }
 }
 
 type FarOff = Int where 6 <= it <= 45
