@@ -1,7 +1,6 @@
 # Notes
 
 ## Open questions
-1. **Should a frame's addresses say who sent it?** It goes by turns, as was settled, and that can break rules 7 and 8. A silent meter passes if the reader sends two different frames in a row. A good meter can fail after a garbled frame, or if the reader repeats its option select. Addresses would settle the frames, but would rely on both sides using them correctly.
 2. **Should a measurement still fail after damage?** Today it does, so that one bad character can't save a bad meter. But damage can put later characters out of step, hide an ending or change the speed code, and then a good meter can fail. So can a dim stretch that hides bits, even within one edge, where it isn't listed. The alternative is to judge nothing more until the next session.
 4. **Should a break count as the meter's reply to a password or a write?** Today it does, since a meter may send one. But a reader that gives up within the reply limit sends the same, and then a silent meter passes.
 5. **Should a lone character be tried at speeds further from the agreed one?** Today a meter that's over about 8% off can have a lone character, or one just before a pause, listed as damaged. It can't pass, but may not fail. Trying more speeds on one character would also turn more noise into characters.
@@ -18,6 +17,7 @@
 7. A recording never passes when the meter's data is due and is late, missing or unfinished.
 8. A mode E meter is judged on its own frames, whether or not it repeats the option select.
 9. A recording with a wrong checksum never passes, and a right checksum is never listed as wrong.
+10. Where the addresses tell who sent a frame, the reader's never counts as the meter's, nor the meter's as the reader's.
 
 ## Other rules
 - Traffic that isn't IEC 62056-21 is listed as garbled, and is inconclusive.
@@ -39,6 +39,7 @@
 - If mode E's option select gets neither a message from the meter nor the reader's first frame, "the meter doesn't reply" is listed, but that silence never fails.
 - A garbled message straight after that option select is the meter's repeat only if it ends in LF. Otherwise its sender is unknown.
 - A message that is only `/` has an unknown sender.
+- A sound frame's addresses both end before its checksum. A character that's only listed for a spike near its edge isn't damaged, so its frame can be sound.
 - A frame ends at a flag once it has its stated length. It ends sooner only after a pause of 20 ms: between two flags, if a format byte (`a0` to `af`) follows the second, or before a message at another speed.
 - The gap after an identification is placed at its last character, and adds no stop bit measurement.
 - If the agreed speed has under four samples in a bit, the wait for the meter is timed only if a readable answer comes at a slower one.

@@ -188,6 +188,30 @@ fn frame_size(frame: [Character]) -> Int? {
   Int(high.raw & 7) * 256 + low.raw + 2
 }
 
+data Addresses { destination: List<u8>, source: List<u8> }
+
+fn Addresses.swapped(self) -> Addresses { Addresses { destination: @source, source: @destination } }
+
+// A frame's addresses, if it's sound: finished, undamaged and with the right checksum.
+fn sound_addresses(frame: [Character]) -> Addresses? {
+  claim every addresses: Addresses { (result == addresses) == is_sound_frame(frame, addresses) }
+
+  if not Kind.frame.is_finished(frame)
+      or frame.any(character => character.ending is not :stopped)
+      or Kind.frame.has_wrong_checksum(frame) {
+    return none
+  }
+
+  contents = raw_bytes(try frame.slice(3, frame.size - 3))
+  destination = try leading_address(contents)
+  Addresses { destination, source: try leading_address(contents[destination.size..]) }
+}
+
+fn leading_address(bytes: [u8]) -> [u8]? {
+  last = try bytes.find_where(byte => byte % 2 == 1)
+  bytes[..=last]
+}
+
 pub fn can_begin_message(character: Character) -> Bool {
   value(character) is some(byte) and [soh, stx, ack, nak, flag, '/'].has(byte)
 }
@@ -226,6 +250,8 @@ pub type Session {
   last_sender: Sender = :unknown,
   due: Due = :nothing,
   is_more_data_due: Bool = false,
+  // Those of the latest sound frame since the option select, swapped if it was the meter's.
+  reader_addresses: Addresses? = none,
 }
 
 pub fn Session.new() -> Session { Session {} }
@@ -268,13 +294,14 @@ pub fn Session.add(edit self, characters: [Character], measured_baud: F64) -> Me
   claim keeps_to_speeds(characters, result, (old self).speeds, @speeds)
   claim says_what_is_due(characters, result, old self) and @due == result.due
   claim result.is_unfinished or has_its_ending(characters, result.kind)
-  claim takes_turns(characters, result, old self, self)
+  claim tells_sides_apart(characters, result, old self, self)
   claim @last_kind == result.kind and identical(result.start, characters[0].start)
 
   kind = @kind_of(characters)
   is_opening = @speeds.is_empty() or @begins_again(kind)
   baud = speed.nearest(if is_opening { standard_speeds } else { @speeds }, measured_baud)
-  sender = @sender_of(kind, characters)
+  addresses: Addresses? = if kind is :frame { sound_addresses(characters) } else { none }
+  sender = @sender_by_addresses(addresses) else @sender_of(kind, characters)
   due = @due_after(kind, sender, characters)
   has_ending = kind is :wake_up | :garbled or kind.is_finished(characters)
   is_unfinished = not has_ending or (kind.is_data() and @restarts_within(characters))
@@ -283,7 +310,7 @@ pub fn Session.add(edit self, characters: [Character], measured_baud: F64) -> Me
   @speeds = speeds_after(kind, sender, characters, baud, @speeds)
   (@last_kind, @last_sender, @due) = (kind, sender, due)
   if kind is :option_select {
-    (@is_binary, @last_frame) = (selects_mode_e(characters), none)
+    (@is_binary, @last_frame, @reader_addresses) = (selects_mode_e(characters), none, none)
   }
 
   if kind is :identification and kind.is_finished(characters) {
@@ -291,6 +318,10 @@ pub fn Session.add(edit self, characters: [Character], measured_baud: F64) -> Me
   }
 
   if kind is :frame { @last_frame = raw_bytes(characters) }
+  if addresses is some(sound) {
+    @reader_addresses = if sender is :reader { sound } else { sound.swapped() }
+  }
+
   @is_more_data_due = value_at(characters, characters.size - 2) == eot
   Message {
     kind,
@@ -326,6 +357,13 @@ fn Session.is_any_reply_due(self) -> Bool { @due is :reply | :repeat }
 
 fn Session.is_meters_turn(self) -> Bool {
   @is_any_reply_due() or @due is :block | :block_or_nak | :frame
+}
+
+// Returns none where the addresses don't tell.
+fn Session.sender_by_addresses(self, addresses: Addresses?) -> Sender? {
+  (some(found), some(readers)) = (addresses, @reader_addresses) else return none
+  if found.destination == found.source { return none }
+  if found == readers { :reader } else if found == readers.swapped() { :meter } else { none }
 }
 
 fn Session.sender_of(self, kind: Kind, characters: [Character]) -> Sender {

@@ -1,3 +1,4 @@
+import /demo/checksums { frame_of }
 import ./characters { Boundary }
 
 // Characters without times. A # stands for one with the wrong parity.
@@ -80,4 +81,50 @@ test "mode E's first frame is the reader's, whatever came since the option selec
   }
 
   expect session.add(spelled("~1~"), 300.0).sender == :reader
+}
+
+fn framed(contents: [u8]) -> List<Character> {
+  frame_of(contents).map(raw => Character { ..spelled("~")[0], raw })
+}
+
+// Who sent each of these messages, which follow the reader's first frame. That's from 21 to 03.
+fn senders_in_mode_e(messages: [List<Character>]) -> List<Sender> {
+  var session = Session()
+  for opening in [spelled("\x06202\r\n"), framed([0x03, 0x21, 0x93])] {
+    _ = session.add(opening, 300.0)
+  }
+
+  messages.map(characters => session.add(characters, 300.0).sender)
+}
+
+type Flaw = wrong_checksum | no_stop_bit | unfinished | no_source | no_addresses
+
+test "a frame that isn't sound goes by turns, and the sound one before it still counts" {
+  var flawed = framed([0x03, 0x21, 0x11])
+  match each(Flaw.all) {
+    :wrong_checksum => flawed[5].raw = 0x13
+    :no_stop_bit => flawed[5].ending = :no_stop_bit
+    :unfinished => flawed.truncate(8)
+    :no_source => flawed = framed([0x03, u8(2 * each(0..8))])  // Some have an odd checksum byte.
+    :no_addresses => flawed = framed([])
+  }
+
+  expect senders_in_mode_e([flawed, framed([0x21, 0x03, 0x73])]) == [:meter, :meter]
+}
+
+test "a spike beside an edge doesn't keep a frame from being sound" {
+  var frame = framed([0x03, 0x21, 0x53])
+  frame[5].disturbance = :spike
+  expect senders_in_mode_e([frame]) == [:reader]
+}
+
+test "new or equal addresses go by turns, and take the place of the earlier ones" {
+  other = framed([0x03, each(0x03, 0x23), 0x11])
+  expect senders_in_mode_e([other, framed([0x21, 0x03, 0x73])]) == [:meter, :reader]
+}
+
+test "an exact copy of the meter's frame is the meter's, even after a garbled message" {
+  reply = framed([0x21, 0x03, 0x73])
+  expect senders_in_mode_e([reply, reply, spelled("##"), reply])
+    == [:meter, :meter, :unknown, :meter]
 }

@@ -123,9 +123,8 @@ spec fn exclusive_or(characters: [Character]) -> u8 {
   exclusive_or(characters[..characters.size - 1]) ^ (last.raw & 0x7f)
 }
 
-// Rule 8. The first frame since the option select or its repeat is the reader's. A frame that
-// follows the reader's is the meter's, unless it's a copy.
-spec fn takes_turns(
+// Rules 8 and 10: who sent each of mode E's messages, and what's kept to tell that of the next.
+spec fn tells_sides_apart(
   characters: [Character],
   message: Message,
   before: Session,
@@ -133,17 +132,64 @@ spec fn takes_turns(
 ) -> Bool {
   if message.kind is :option_select {
     return after.last_frame is none
+      and after.reader_addresses is none
       and after.is_binary == says(characters, 1, '2')
       and (if before.is_binary and before.due is :repeat { message.sender is :meter })
       and (if not before.is_binary { message.sender is :reader })
   }
 
-  if message.kind is not :frame { return after.last_frame == before.last_frame }
+  keeps_addresses = after.reader_addresses == before.reader_addresses
+  if message.kind is not :frame {
+    return after.last_frame == before.last_frame and keeps_addresses
+  }
+
+  // By turns, the first frame since the option select or its repeat is the reader's. A frame that
+  // follows the reader's is the meter's, unless it's a copy.
   bytes = characters.map(character => character.raw)
   is_answer = before.last_frame is some(last)
     and last != bytes
     and before.due is :reply | :repeat | :block | :block_or_nak | :frame
+  in_turn: Sender = if is_answer { :meter } else { :reader }
+
+  is_sound = any addresses: Addresses { is_sound_frame(characters, addresses) }
   after.is_binary
     and (after.last_frame is some(kept) and kept == bytes)
-    and message.sender == if is_answer { :meter } else { :reader }
+    and (is_sound or (message.sender == in_turn and keeps_addresses))
+    and every addresses: Addresses {
+      if is_sound_frame(characters, addresses) {
+        is_told =
+          is_addressed_by(:reader, addresses, before) != is_addressed_by(:meter, addresses, before)
+        is_addressed_by(message.sender, addresses, after)
+          and if is_told {
+            is_addressed_by(message.sender, addresses, before)
+          } else {
+            message.sender == in_turn
+          }
+      }
+    }
+}
+
+// Whether this side's frames have these addresses, going by the session's latest sound frame.
+spec fn is_addressed_by(sender: Sender, addresses: Addresses, session: Session) -> Bool {
+  Addresses { destination: meter, source: reader } = session.reader_addresses else return false
+  match sender {
+    :reader => addresses.source == reader and addresses.destination == meter
+    :meter => addresses.source == meter and addresses.destination == reader
+    :unknown => false
+  }
+}
+
+spec fn is_sound_frame(characters: [Character], addresses: Addresses) -> Bool {
+  has_its_ending(characters, :frame)
+    and (every character in characters { character.ending is :stopped })
+    and has_right_checksum(characters, :frame)
+    and has_address(characters, 3, addresses.destination)
+    and has_address(characters, 3 + addresses.destination.size, addresses.source)
+}
+
+// An address ends at its first odd byte, which comes before the frame's checksum.
+spec fn has_address(frame: [Character], start: Int, address: [u8]) -> Bool {
+  0 <= start < start + address.size <= frame.size - 3 and every index, byte in address {
+    frame[start + index].raw == byte and (byte % 2 == 1) == (index == address.size - 1)
+  }
 }
