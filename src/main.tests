@@ -282,3 +282,12 @@ test "a meter may send two frames in a row, and equal addresses go by turns" wit
   light.send_frame("7ea00703037382f67e", 0.25)
   expect_report(light, 0, "mode_e_meter_twice.txt")
 }
+
+test "a good meter doesn't fail because the reader sends its option select again" with scenarios {
+  var light = mode_e_selected(0.25)
+  light.send("\x06212\r\n", 300.0)
+  light.wait(0.06)
+  light.send_frame(connect, 0.06)
+  light.send_frame(accept, 0.25)
+  expect_report(light, 3, "mode_e_selected_twice.txt")
+}
