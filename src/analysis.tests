@@ -27,6 +27,7 @@ type Script {
   is_faulty: Bool,          // Its meter breaks a limit now and then.
   drift: F64 = 5.0,         // How many percent off its bits are at worst.
   spoil_chance: F64 = 0.0,  // That a message with a checksum has a byte changed.
+  retries: Int = 0,         // How many more times the reader sends mode E's option select.
   // What follows a frame's format bytes. The rest is drawn, and by default that includes its
   // source.
   to_meter: List<u8> = [0x03],
@@ -141,6 +142,11 @@ fn Script.begin(edit self, mode: Mode) -> Owed {
     :e => {
       select = with_parity("\x062{step}2\r\n")
       @reader_sends(select, 300)
+      for _ in 0..@retries {
+        @reader_sends(select, 300)
+        @said[@said.size - 1] = (:reader, baud)
+      }
+
       if @rng.chance(0.5) { @meter_sends(select, baud, :reply_delay) }
       for _ in 0..@rng.below(3) {
         @reader_sends(@frame(@to_meter), baud)
@@ -264,6 +270,26 @@ test "addresses tell each frame's sender, however many either side sends in a ro
   has_failed = script.expect_true_measurements(judgment)
   expect judgment.verdict()
     == if has_failed { :failed } else if unanswered == 0 { :passed } else { :inconclusive }
+}
+
+type Retries = Int where 1 <= it <= 3
+
+test "a reader that tries mode E's option select again changes none of the meter's measurements" (
+  seed: u32,
+  is_faulty: Bool,
+  retries: Retries,
+) {
+  var script = Script { rng: random.new(seed), is_faulty }
+  script.add_session()
+  script.retries = retries
+  owed = script.begin(:e)
+  script.meter_sends(owed.bytes, owed.baud, owed.timed_as)
+
+  (listing, judgment) = script.analyze(0.1)
+  expect listing.messages.entries.map(entry => (entry.sender, Int(entry.baud))) == script.said
+  expect judgment.doubts.map(doubt => doubt.reason) == List.filled(retries, judge.Reason.no_reply)
+  has_failed = script.expect_true_measurements(judgment)
+  expect judgment.verdict() == if has_failed { :failed } else { :inconclusive }
 }
 
 type FarOff = Int where 6 <= it <= 45
