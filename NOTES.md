@@ -37,7 +37,8 @@
 - Only data answers an option select for a readout, a read command, or the reader's ACK or NAK of a block, and only a frame answers a frame. Anything else is a missing reply. But the meter may refuse a read command with NAK, and a garbled message may be any of these.
 - In modes A and B, it's a missing reply if the message after the identification isn't data, or there's none. A garbled message isn't data.
 - If mode E's option select gets neither a message from the meter nor the reader's first frame, "the meter doesn't reply" is listed, but that silence never fails.
-- A garbled message straight after that option select is the meter's repeat only if it ends in LF. Otherwise its sender is unknown.
+- The old speed, which marks a second option select as the reader's, is the one that the session opened at. If the reader chose that speed, or one that wasn't offered, no new one is agreed, and the second is the meter's repeat.
+- A garbled message straight after mode E's option select is the meter's repeat if it ends in LF, whatever its speed. Otherwise its sender is unknown.
 - A message that is only `/` has an unknown sender.
 - A sound frame's addresses both end before its checksum. A character that's only listed for a spike near its edge isn't damaged, so its frame can be sound.
 - A frame ends at a flag once it has its stated length. It ends sooner only after a pause of 20 ms: between two flags, if a format byte (`a0` to `af`) follows the second, or before a message at another speed.

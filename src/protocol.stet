@@ -294,14 +294,16 @@ pub fn Session.add(edit self, characters: [Character], measured_baud: F64) -> Me
   claim keeps_to_speeds(characters, result, (old self).speeds, @speeds)
   claim says_what_is_due(characters, result, old self) and @due == result.due
   claim result.is_unfinished or has_its_ending(characters, result.kind)
-  claim tells_sides_apart(characters, result, old self, self)
+  claim tells_sides_apart(characters, measured_baud, result, old self, self)
   claim @last_kind == result.kind and identical(result.start, characters[0].start)
 
   kind = @kind_of(characters)
   is_opening = @speeds.is_empty() or @begins_again(kind)
   baud = speed.nearest(if is_opening { standard_speeds } else { @speeds }, measured_baud)
+  is_at_old_speed =
+    speed.ratio(F64(@opening_speed), measured_baud) < speed.ratio(F64(baud), measured_baud)
   addresses: Addresses? = if kind is :frame { sound_addresses(characters) } else { none }
-  sender = @sender_by_addresses(addresses) else @sender_of(kind, characters)
+  sender = @sender_by_addresses(addresses) else @sender_of(kind, characters, is_at_old_speed)
   due = @due_after(kind, sender, characters)
   has_ending = kind is :wake_up | :garbled or kind.is_finished(characters)
   is_unfinished = not has_ending or (kind.is_data() and @restarts_within(characters))
@@ -366,10 +368,11 @@ fn Session.sender_by_addresses(self, addresses: Addresses?) -> Sender? {
   if found == readers { :reader } else if found == readers.swapped() { :meter } else { none }
 }
 
-fn Session.sender_of(self, kind: Kind, characters: [Character]) -> Sender {
+fn Session.sender_of(self, kind: Kind, characters: [Character], is_at_old_speed: Bool) -> Sender {
   match kind {
-    // In mode E, the meter may repeat the option select at the new speed.
-    :option_select if @is_binary and @is_any_reply_due() => :meter
+    // In mode E, the meter may repeat the option select at the new speed. At the old one, it's the
+    // reader trying again.
+    :option_select if @is_binary and @is_any_reply_due() and not is_at_old_speed => :meter
     :wake_up | :request | :option_select => :reader
     // The reader begins. Then the two take turns, unless it gets no answer and tries again.
     :frame => {

@@ -128,3 +128,26 @@ test "an exact copy of the meter's frame is the meter's, even after a garbled me
   expect senders_in_mode_e([reply, reply, spelled("##"), reply])
     == [:meter, :meter, :unknown, :meter]
 }
+
+test "a second option select is the reader's if it's nearer the old speed, by ratio" {
+  (old_baud, measured, sender) = each(
+    (300.0, 150.0, Sender.reader),
+    (300.0, 1190.0, Sender.reader),
+    (300.0, 1200.0, Sender.meter),
+    (300.0, 1210.0, Sender.meter),
+    (2400.0, 2400.0, Sender.reader),
+    (9600.0, 6800.0, Sender.reader),
+    (9600.0, 300.0, Sender.meter),
+  )
+  var session = Session()
+  for text in ["/?!\r\n", "/ABC4x\r\n", "\x06242\r\n"] { _ = session.add(spelled(text), old_baud) }
+  message = session.add(spelled("\x06242\r\n"), measured)
+  expect (message.sender, message.baud) == (sender, 4800) and session.speeds == [4800]
+}
+
+test "where no new speed was agreed, the meter may repeat at the old one" {
+  (offered, chosen) = each((0, 0), (5, 0), (5, 3), (9, 5))
+  var session = Session()
+  for text in ["/ABC{offered}x\r\n", "\x062{chosen}2\r\n"] { _ = session.add(spelled(text), 300.0) }
+  expect session.add(spelled("\x062{chosen}2\r\n"), each(290.0, 300.0, 310.0)).sender == :meter
+}

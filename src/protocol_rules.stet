@@ -126,15 +126,20 @@ spec fn exclusive_or(characters: [Character]) -> u8 {
 // Rules 8 and 10: who sent each of mode E's messages, and what's kept to tell that of the next.
 spec fn tells_sides_apart(
   characters: [Character],
+  measured_baud: F64,
   message: Message,
   before: Session,
   after: Session,
 ) -> Bool {
   if message.kind is :option_select {
+    is_retry = speed.ratio(F64(before.opening_speed), measured_baud)
+      < speed.ratio(F64(message.baud), measured_baud)
     return after.last_frame is none
       and after.reader_addresses is none
       and after.is_binary == says(characters, 1, '2')
-      and (if before.is_binary and before.due is :repeat { message.sender is :meter })
+      and (if before.is_binary and before.due is :repeat {
+        message.sender == if is_retry { :reader } else { :meter }
+      })
       and (if not before.is_binary { message.sender is :reader })
   }
 
