@@ -1,11 +1,7 @@
 # Notes
 
 ## Open questions
-2. **Should a measurement still fail after damage?** Today it does, so that one bad character can't save a bad meter. But damage can put later characters out of step, hide an ending or change the speed code, and then a good meter can fail. So can a dim stretch that hides bits, even within one edge, where it isn't listed. The alternative is to judge nothing more until the next session.
-4. **Should a break count as the meter's reply to a password or a write?** Today it does, since a meter may send one. But a reader that gives up within the reply limit sends the same, and then a silent meter passes.
-5. **Should a lone character be tried at speeds further from the agreed one?** Today a meter that's over about 8% off can have a lone character, or one just before a pause, listed as damaged. It can't pass, but may not fail. Trying more speeds on one character would also turn more noise into characters.
-6. **Should a slash after a pause end data sooner?** Today it takes 1.5 s, because of units such as `imp/kWh`. So a new session can be timed as part of broken-off data, which may then fail in place of being inconclusive. And a longer pause before a unit's slash is inconclusive in place of failing.
-7. **May the list of glitches be cut short?** Rule 3 says no, so noise takes up to about 50 bytes of memory for each sample. Gigabytes of it would exhaust a machine, against rule 6.
+1. **Should a spoiled first frame leave the senders unknown?** Addresses only compare one sound frame with another, so the first sound one goes by turns. If the reader's first frame has the wrong checksum and it tries again, the retry is taken for the meter's, and the sides stay swapped until the next option select. The recording can't pass, but a good meter can fail. The alternative is to time no frames in such a session.
 
 ## Rules that must always hold
 1. Edge positions and decoded bytes are those that a plain sample-by-sample pass finds.
@@ -13,7 +9,7 @@
 3. Every glitch is reported, even when its character still decodes.
 4. After a speed change is announced, the meter's bits are judged against the announced speed.
 5. A recording passes only if every measurement passes and nothing in it was unreadable.
-6. No recording, however noisy or cut short, crashes or hangs the command.
+6. No recording, however noisy or cut short, crashes or hangs the command, given the memory to list its glitches.
 7. A recording never passes when the meter's data is due and is late, missing or unfinished.
 8. A mode E meter is judged on its own frames, whether or not it repeats the option select.
 9. A recording with a wrong checksum never passes, and a right checksum is never listed as wrong.
@@ -46,6 +42,6 @@
 - If the agreed speed has under four samples in a bit, the wait for the meter is timed only if a readable answer comes at a slower one.
 - These keep a recording from passing, and their bits aren't timed: a damaged character, a garbled message, a message with over a third of its characters damaged, and one with under four samples in a bit.
 - Data without STX is unfinished unless it ends in `!` CR LF. Unfinished data's characters are still timed.
-- A session that begins within 1.5 s of broken-off data, at the same speed, is shown and timed as part of that data. So data that ends in a request, or holds the meter's whole identification again, is unfinished too.
+- Data that ends in a request, or holds the meter's whole identification again, has run into a new session, and is unfinished too.
 - An unfinished message, a limit with nothing to measure, and a recording with no message from the meter also keep it from passing.
 - The worst offenders are ordered by verdict and then by margin, so a check that passes lists its closest calls.
