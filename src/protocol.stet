@@ -171,12 +171,7 @@ fn checksum(block: [Character]) -> u8 {
   claim result == exclusive_or(block[1..])
 
   var sum: u8 = 0
-  for index, character in block[1..] {
-    invariant sum == exclusive_or(block[1..][..index])
-
-    sum ^= character.ascii()
-  }
-
+  for character in block[1..] { sum ^= character.ascii() }
   sum
 }
 
