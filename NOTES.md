@@ -1,7 +1,7 @@
 # Notes
 
 ## Open questions
-1. **Should a spoiled first frame leave the senders unknown?** Addresses only compare one sound frame with another, so the first sound one goes by turns. If the reader's first frame has the wrong checksum and it tries again, the retry is taken for the meter's, and the sides stay swapped until the next option select. The recording can't pass, but a good meter can fail. The alternative is to time no frames in such a session.
+None.
 
 ## Rules that must always hold
 1. Edge positions and decoded bytes are those that a plain sample-by-sample pass finds.
@@ -14,6 +14,8 @@
 8. A mode E meter is judged on its own frames, whether or not it repeats the option select.
 9. A recording with a wrong checksum never passes, and a right checksum is never listed as wrong.
 10. Where the addresses tell who sent a frame, the reader's never counts as the meter's, nor the meter's as the reader's.
+11. Each measurement is judged exactly once, by the limit that applies to its message, and counts in that row alone.
+12. Exceptions never change the messages or glitches listed, and never let a recording pass with something unreadable or a missing reply.
 
 ## Other rules
 - Traffic that isn't IEC 62056-21 is listed as garbled, and is inconclusive.
@@ -28,7 +30,7 @@
 - A spike within a quarter of a bit of an edge could be the edge itself, so it widens that edge's uncertainty. One within half a bit is suspected too, if a pulse there is over an eighth of a bit off. That character and the gaps beside it aren't timed, and it keeps the recording from passing.
 - A runt or a flash of half a bit or more could hide a bit. It keeps the recording from passing, and a silence may have ended where it began. It may also have ended at any glitch that reaches the last half bit of the recording.
 - A flash of about one bit reads as DEL, which the protocol only has as a checksum or in a frame. Any other DEL in a message is shown, and also reported as a flash. It and the gaps beside it aren't timed, and it keeps the recording from passing.
-- A missing reply is listed as "the meter doesn't reply". It fails once the silence is certainly over its check's maximum, and is inconclusive before that.
+- A missing reply is listed as "the meter doesn't reply". It fails once the silence is certainly over the maximum that applies to the unanswered message, and is inconclusive before that.
 - An unreadable reply may be noise, so it never fails for being early.
 - Only data answers an option select for a readout, a read command, or the reader's ACK or NAK of a block, and only a frame answers a frame. Anything else is a missing reply. But the meter may refuse a read command with NAK, and a garbled message may be any of these.
 - In modes A and B, it's a missing reply if the message after the identification isn't data, or there's none. A garbled message isn't data.
@@ -43,5 +45,7 @@
 - These keep a recording from passing, and their bits aren't timed: a damaged character, a garbled message, a message with over a third of its characters damaged, and one with under four samples in a bit.
 - Data without STX is unfinished unless it ends in `!` CR LF. Unfinished data's characters are still timed.
 - Data that ends in a request, or holds the meter's whole identification again, has run into a new session, and is unfinished too.
-- An unfinished message, a limit with nothing to measure, and a recording with no message from the meter also keep it from passing.
-- The worst offenders are ordered by verdict and then by margin, so a check that passes lists its closest calls.
+- An unfinished message, a general limit whose check counts nothing in any row, and a recording with no message from the meter also keep it from passing.
+- The worst offenders are ordered by verdict and then by margin, so a row that passes lists its closest calls.
+- An identification's letter that's only listed for a spike near its edge isn't damaged, so it can make it quick. A garbled message doesn't end a run of quick ones, but it does part a request from its identification.
+- Exceptions' names that differ only in case are different, and a kind may be given twice. A baud is written without a point or an exponent. An exception's limits and conditions can't be `null`.
