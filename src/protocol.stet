@@ -66,8 +66,27 @@ pub data Message {
   // It has no ending, or it's data that broke off and ran into the next session.
   is_unfinished: Bool,
   due: Due,
-  next_baud: Baud,  // The fastest speed that's expected after it.
+  next_baud: Baud,            // The fastest speed that's expected after it.
+  is_in_quick_session: Bool,  // From an identification that announces 20 ms replies onward.
 } where character_count > 0
+
+// All that a lab's limits may depend on.
+pub data Profile { kind: Kind, baud: Baud, is_quick: Bool }
+
+// `next` is the message after it, which only matters to a request.
+pub fn Message.profile(self, next: Message? = none) -> Profile {
+  claim result.kind == @kind and result.baud == @baud
+  claim result.is_quick
+    == (@is_in_quick_session
+      or (@kind is :request
+        and next?.kind == :identification
+        and next?.is_in_quick_session == true))
+
+  is_before_quick =
+    next is some(reply) and reply.kind is :identification and reply.is_in_quick_session
+  is_quick = @is_in_quick_session or (@kind is :request and is_before_quick)
+  Profile { kind: @kind, baud: @baud, is_quick }
+}
 
 // `characters` are those of `next`.
 pub fn Due.is_met_by(self, next: Message, characters: [Character]) -> Bool {
@@ -245,6 +264,7 @@ pub type Session {
   last_sender: Sender = :unknown,
   due: Due = :nothing,
   is_more_data_due: Bool = false,
+  is_quick: Bool = false,
   // Those of the latest sound frame since the option select, swapped if it was the meter's.
   reader_addresses: Addresses? = none,
 }
@@ -290,6 +310,8 @@ pub fn Session.add(edit self, characters: [Character], measured_baud: F64) -> Me
   claim says_what_is_due(characters, result, old self) and @due == result.due
   claim result.is_unfinished or has_its_ending(characters, result.kind)
   claim tells_sides_apart(characters, measured_baud, result, old self, self)
+  claim tells_quick_sessions(characters, result, old self)
+    and @is_quick == result.is_in_quick_session
   claim @last_kind == result.kind and identical(result.start, characters[0].start)
 
   kind = @kind_of(characters)
@@ -319,6 +341,9 @@ pub fn Session.add(edit self, characters: [Character], measured_baud: F64) -> Me
     @reader_addresses = if sender is :reader { sound } else { sound.swapped() }
   }
 
+  if kind is :wake_up | :request { @is_quick = false }
+  if kind is :identification { @is_quick = value_at(characters, 3) is some('a'..='z') }
+
   @is_more_data_due = value_at(characters, characters.size - 2) == eot
   Message {
     kind,
@@ -330,6 +355,7 @@ pub fn Session.add(edit self, characters: [Character], measured_baud: F64) -> Me
     is_unfinished,
     due,
     next_baud: @speeds.max() else baud,
+    is_in_quick_session: @is_quick,
   }
 }
 

@@ -151,3 +151,33 @@ test "where no new speed was agreed, the meter may repeat at the old one" {
   for text in ["/ABC{offered}x\r\n", "\x062{chosen}2\r\n"] { _ = session.add(spelled(text), 300.0) }
   expect session.add(spelled("\x062{chosen}2\r\n"), each(290.0, 300.0, 310.0)).sender == :meter
 }
+
+fn which_are_quick(texts: [Str]) -> List<Bool> {
+  var session = Session()
+  messages = texts.map(text => session.add(spelled(text), 300.0))
+  List.filled_by(messages.size, index => messages[index].profile(messages.get(index + 1)).is_quick)
+}
+
+test "an identification is quick if its third letter is an undamaged small one" {
+  expect which_are_quick([each("/ABa5M\r\n", "/ABz5M\r\n", "/A#c#M\r\n", "/ABc")]) == [true]
+  expect which_are_quick([each("/abCam\r\n", "/AB`5M\r\n", "/AB\{5M\r\n", "/ab", "/")]) == [false]
+
+  var characters = spelled("/ABc5M\r\n"), session = Session()
+  characters[3].disturbance = :spike
+  expect session.add(characters, 300.0).is_in_quick_session
+  if each(false, true) { characters[3].raw ^= 0x80 } else { characters[3].ending = :no_stop_bit }
+  expect not session.add(characters, 300.0).is_in_quick_session
+}
+
+test "only a request straight before a quick identification is quick" {
+  (request, quick) = ("/?!\r\n", "/ABc5M\r\n")
+  expect which_are_quick([request, request, quick, request]) == [false, true, true, false]
+  expect which_are_quick([request, each("##", "\x00\x00"), quick]) == [false, false, true]
+  expect which_are_quick(["/?abc!\r\n", "/ABC5M\r\n"]) == [false, false]
+}
+
+test "later messages are quick until a wake-up, a request or an identification" {
+  ending = each("\x00\x00", "/?!\r\n", "/ABC5M\r\n", "/")
+  expect which_are_quick(["/ABc5M\r\n", "\x06051\r\n", "##", "\x01B0\x03q", "\x15", ending, "\x15"])
+    == [true, true, true, true, true, false, false]
+}

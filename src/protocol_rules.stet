@@ -104,6 +104,17 @@ spec fn has_its_ending(characters: [Character], kind: Kind) -> Bool {
   }
 }
 
+// Rule 11: an identification says whether it's quick, and that lasts until a session begins again.
+spec fn tells_quick_sessions(characters: [Character], message: Message, before: Session) -> Bool {
+  message.is_in_quick_session == match message.kind {
+    :identification => characters.get(3) is some(third)
+      and 0x61 <= third.raw % 128 <= 0x7a
+      and says(characters, 3, third.raw % 128)
+    :wake_up | :request => false
+    else => before.is_quick
+  }
+}
+
 // Rule 9. The CRC is the library's definition, which goes a bit at a time.
 pub spec fn has_right_checksum(characters: [Character], kind: Kind) -> Bool {
   end = characters.size
