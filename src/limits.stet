@@ -1,5 +1,6 @@
 // The lab's limits, and the verdict on one measurement.
 import json { Json }
+import ./protocol { Kind }
 
 // Milliseconds or percent, to six places. Measurements count in its `units`.
 pub type Amount = Decimal(6)
@@ -16,8 +17,54 @@ fn is_ordered(min: Bound?, max: Bound?) -> Bool {
   not (min is some(low) and max is some(high) and low > high)
 }
 
-pub data Limits { bit_length_percent: Limit, pause_ms: Limit, reply_delay_ms: Limit }
+pub type Name = Text where is_name(it), "must be 1 to 20 ASCII letters, digits or hyphens"
 
+fn is_name(text: Str) -> Bool {
+  1 <= text.size <= 20
+    and text.bytes.all(byte => byte.is_letter() or byte.is_digit() or byte == '-')
+}
+
+pub type Kinds = List<Kind> where not it.is_empty(), "can't be empty"
+pub type BaudBound = Int where it >= 1
+
+pub data Conditions {
+  kinds: Kinds? = none,
+  min_baud: BaudBound? = none,
+  max_baud: BaudBound? = none,
+  quick: Bool? = none,
+}
+  where not (kinds is none and min_baud is none and max_baud is none and quick is none),
+    "needs at least one condition",
+    not (min_baud is some(low) and max_baud is some(high) and low > high),
+    "min_baud is above max_baud"
+
+// Limits that replace the general ones, for messages that meet all of its conditions.
+pub data Exception {
+  name: Name,
+  when: Conditions,
+  bit_length_percent: Limit? = none,
+  pause_ms: Limit? = none,
+  reply_delay_ms: Limit? = none,
+}
+  where not (bit_length_percent is none and pause_ms is none and reply_delay_ms is none),
+    "needs at least one limit"
+
+pub type Exceptions = List<Exception> where have_distinct_names(it), "a name is repeated"
+
+fn have_distinct_names(exceptions: [Exception]) -> Bool {
+  Set.of(exceptions.map(exception => exception.name)).size == exceptions.size
+}
+
+pub data Limits {
+  bit_length_percent: Limit,
+  pause_ms: Limit,
+  reply_delay_ms: Limit,
+  exceptions: Exceptions = [],
+}
+
+Limit is Json
+Conditions is Json { null_is_none = false }
+Exception is Json { null_is_none = false }
 Limits is Json
 
 // Unknown fields are refused, so that a misspelled limit can't go unenforced.

@@ -2,6 +2,7 @@
 part protocol_rules
 
 import crc { Crc }
+import json { Json }
 import ./characters { Character }
 import ./speed { Baud, shortest_turnaround, standard_speeds }
 import ./spikes { Transition }
@@ -35,6 +36,13 @@ pub table Kind   | title: Str {
   text           | "text"
   frame          | "frame"
   garbled        | "garbled"
+}
+
+// The limits name a kind by its title.
+pub Kind is Json {
+  wake_up as "wake-up"
+  option_select as "option select"
+  block as "data"
 }
 
 // A frame's characters have eight data bits.
