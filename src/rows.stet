@@ -1,0 +1,52 @@
+// The rows of the report's margins, and which of them judges a message.
+import ./limits { Conditions, Exception, Limit, Limits }
+import ./protocol { Profile }
+import ./tally { Check }
+
+// One limit on one check. A general row has no exception.
+pub data Row { check: Check, limit: Limit, exception: Exception? = none }
+
+// Each check's general row, followed by those of the exceptions that give its limit.
+pub fn list(limits: Limits) -> List<Row> {
+  var rows = List<Row>()
+  for check in Check.all {
+    rows.push(Row { check, limit: general_limit(limits, check) })
+    for exception in limits.exceptions {
+      if given_limit(exception, check) is some(limit) { rows.push(Row { check, limit, exception }) }
+    }
+  }
+
+  rows
+}
+
+// The index of the row that judges this check of a message.
+pub fn find(rows: [Row], check: Check, profile: Profile) -> Size? {
+  rows.find_where(
+    row => row.check == check and row.exception is some(exception) and fits(exception.when, profile)
+  ) else rows.find_where(row => row.check == check and row.exception is none)
+}
+
+fn general_limit(limits: Limits, check: Check) -> Limit {
+  match check {
+    :bit_length => limits.bit_length_percent
+    :stop_bit => Limit { min: limits.bit_length_percent.min }  // A long one is a pause.
+    :pause => limits.pause_ms
+    :reply_delay => limits.reply_delay_ms
+  }
+}
+
+fn given_limit(exception: Exception, check: Check) -> Limit? {
+  match check {
+    :bit_length => exception.bit_length_percent
+    :stop_bit => Limit { min: (try exception.bit_length_percent).min }
+    :pause => exception.pause_ms
+    :reply_delay => exception.reply_delay_ms
+  }
+}
+
+fn fits(when: Conditions, profile: Profile) -> Bool {
+  if when.kinds is some(kinds) and not kinds.has(profile.kind) { return false }
+  if when.min_baud is some(least) and profile.baud < least { return false }
+  if when.max_baud is some(most) and profile.baud > most { return false }
+  when.quick is none or when.quick == profile.is_quick
+}
