@@ -76,8 +76,11 @@ pub fn judgment(
   (_, found) = analyze(waveform, Analysis(sample_rate, limits, worst_count))
   plain = plain_judge.judge(decode(waveform, sample_rate), limits, worst_count)
   expect (found.doubts, found.has_meter_spoken) == (plain.doubts, plain.has_meter_spoken)
+  expect found.tallies.size == plain.tallies.size
   for index, tally in found.tallies {
     other = plain.tallies[index]
+    expect (tally.check, tally.exception, tally.limit)
+      == (other.check, other.exception, other.limit)
     expect (tally.passed, tally.inconclusive, tally.failed, tally.extent, tally.worst())
       == (other.passed, other.inconclusive, other.failed, other.extent, other.worst())
   }

@@ -6,8 +6,9 @@ import ./decoder { Passage }
 import ./edges { Glitch }
 import ./limits { Interval, Limit, Limits, Verdict }
 import ./measure
-import ./protocol { Due, Kind, Message }
+import ./protocol { Due, Kind, Message, Profile }
 import ./routine { Routine }
+import ./rows { Row }
 import ./speed { Baud, SampleRate, bit_at }
 import ./spikes { Span, Transition }
 import ./tally { Check, Place, Tally }
@@ -31,8 +32,18 @@ pub table Reason  | text: Str {
 
 pub data Doubt { position: Size, reason: Reason }
 
-// There's a tally for each check, in the order of `Check.all`.
+// There's a tally for each row of the margins, in order.
 pub data Judgment { tallies: List<Tally>, doubts: List<Doubt>, has_meter_spoken: Bool }
+
+// Whether a row has a bound and no measurement, and needs none. A general row does need one, unless
+// another row of its check counts one.
+pub fn Judgment.is_unused(self, tally: Tally) -> Bool {
+  tally.is_untried()
+    and (tally.exception is not none
+      or @tallies.any(
+        other => other.check == tally.check and other.limit.is_set() and not other.is_untried()
+      ))
+}
 
 pub fn Judgment.verdict(self) -> Verdict {
   // A recording fails exactly when a measurement does.
@@ -41,18 +52,22 @@ pub fn Judgment.verdict(self) -> Verdict {
   // It passes exactly when nothing is left open, and each measurement is wholly within its limit.
   claim (result is :passed)
     == (@has_meter_spoken and @doubts.is_empty() and every tally in @tallies {
-      not (tally.limit.is_set() and tally.added.is_empty())
+      (if tally.exception is none and tally.limit.is_set() { @has_judged(tally.check) })
         and every measured in tally.added { tally.limit.is_met_by(measured) }
     })
 
-  // It never passes with an inconclusive measurement, or a limit that nothing tried.
+  // It never passes with an inconclusive measurement. A general limit that nothing tried stops it
+  // too, unless an exception's was tried in its place.
   claim if result is :passed {
-    every tally in @tallies { tally.inconclusive == 0 and not tally.is_untried() }
+    every tally in @tallies {
+      tally.inconclusive == 0
+        and (if tally.exception is none and tally.is_untried() { @has_judged(tally.check) })
+    }
   }
 
   if @tallies.any(tally => tally.verdict() is :failed) { return :failed }
   is_clear = @has_meter_spoken and @doubts.is_empty()
-  if is_clear and @tallies.all(tally => tally.verdict() is :passed) {
+  if is_clear and @tallies.all(tally => tally.verdict() is :passed or @is_unused(tally)) {
     :passed
   } else {
     :inconclusive
@@ -61,7 +76,8 @@ pub fn Judgment.verdict(self) -> Verdict {
 
 pub type Judge {
   sample_rate: SampleRate,
-  tallies: List<Tally>,
+  rows: List<Row>,
+  tallies: List<Tally>,            // One for each row.
   long_glitches: List<Size> = [],  // Where each starts.
   doubts: List<Doubt> = [],        // These leave out the long glitches.
   has_meter_spoken: Bool = false,
@@ -69,7 +85,10 @@ pub type Judge {
   previous: Message? = none,
   wait_check: Check? = none,  // For the wait after the previous message, if that is to be timed.
 }
-  claim @tallies.size == Check.all.size
+  claim @tallies.size == @rows.size and every index, tally in @tallies {
+    row = @rows[index]
+    tally.check == row.check and tally.limit == row.limit and tally.exception == row.exception?.name
+  }
   // Unless there's already a doubt, nothing about the previous message keeps its wait from being
   // timed.
   claim if @doubts.is_empty() and @previous is some(message) {
@@ -82,14 +101,13 @@ pub fn Judge.new(sample_rate: SampleRate, limits: Limits, worst_count: Size) -> 
   claim result.is_clear() and result.previous is none and not result.has_meter_spoken
   claim result.sample_rate == sample_rate
     and every tally in result.tallies { tally.added.is_empty() }
-  claim result.tallies[Int(Check.bit_length)].limit == limits.bit_length_percent
-  claim result.tallies[Int(Check.stop_bit)].limit == Limit { min: limits.bit_length_percent.min }
-  claim result.tallies[Int(Check.pause)].limit == limits.pause_ms
-  claim result.tallies[Int(Check.reply_delay)].limit == limits.reply_delay_ms
+  claim rows.are_right_for(result.rows, limits)
 
+  all_rows = rows.list(limits)
   Judge {
     sample_rate,
-    tallies: Check.all.map(check => Tally(check, limit_for(check, limits), worst_count)),
+    tallies: all_rows.map(row => Tally(row.check, row.limit, worst_count, row.exception?.name)),
+    rows: all_rows,
   }
 }
 
@@ -107,15 +125,15 @@ pub fn Judge.add(edit self, passage: Passage) {
     == checksum_doubts(old @doubts)
       + if is_whole_but_wrong(passage) { [passage.message.start.latest] } else { [] }
 
-  // While the recording could still pass, each check gets the wait for the message, and each of
-  // the meter's pulses and gaps in it. It gets nothing else, such as the reader's.
+  // While the recording could still pass, the rows that apply get the wait for the message, and
+  // each of the meter's pulses and gaps in it. No row gets anything else, such as the reader's.
   claim if @is_clear() {
-    every check: Check {
-      @added(check)
-        == (old self).added(check)
-          + waits(check, old @previous, passage, @sample_rate)
+    every row, tally in @tallies {
+      tally.added
+        == (old @tallies)[row].added
+          + waits(@rows, row, old @previous, passage, @sample_rate)
           + if passage.message.sender is :meter {
-            timings(check, passage, passage.characters.size, @sample_rate)
+            timings_for(@rows, row, passage, passage.characters.size, @sample_rate)
           } else {
             []
           }
@@ -129,6 +147,7 @@ pub fn Judge.add(edit self, passage: Passage) {
   }
 
   claim identical(@previous, some(passage.message)) and @sample_rate == old @sample_rate
+  claim @rows == old @rows
   claim @has_meter_spoken == (old @has_meter_spoken or passage.message.sender is :meter)
 
   message = passage.message
@@ -141,7 +160,7 @@ pub fn Judge.add(edit self, passage: Passage) {
   is_timed = not (@is_too_fast(message.baud) or is_noise(passage) or fails_checksum(passage))
   is_readable = is_timed and message.kind is not :garbled
   is_answer = @previous is some(previous) and previous.due.is_met_by(message, passage.characters)
-  @time_wait(Sequel { kind: message.kind, start: message.start, is_answer, is_readable })
+  @time_wait(Sequel { message, start: message.start, is_answer, is_readable })
 
   @note_damage(passage)
   if is_readable and message.sender is :meter { @time_characters(passage) }
@@ -180,7 +199,7 @@ pub fn Judge.finish(take self, glitches: [Glitch], sample_count: Size) -> Judgme
       to: :active,
     }
 
-    @time_wait(Sequel { kind: none, start, is_answer: false, is_readable: false })
+    @time_wait(Sequel { message: none, start, is_answer: false, is_readable: false })
   }
 
   var doubts = @long_glitches.map(position => Doubt { position, reason: :long_glitch })
@@ -189,13 +208,11 @@ pub fn Judge.finish(take self, glitches: [Glitch], sample_count: Size) -> Judgme
   Judgment { tallies: @tallies, doubts, has_meter_spoken: @has_meter_spoken }
 }
 
-fn limit_for(check: Check, limits: Limits) -> Limit {
-  match check {
-    :bit_length => limits.bit_length_percent
-    :stop_bit => Limit { min: limits.bit_length_percent.min }  // A long one is a pause.
-    :pause => limits.pause_ms
-    :reply_delay => limits.reply_delay_ms
-  }
+fn Judge.row_for(self, check: Check, profile: Profile) -> Size {
+  claim result < @rows.size and @rows[result].check == check
+  claim rows.find(@rows, check, profile) == result
+
+  rows.find(@rows, check, profile) else panic("each check has a general row")
 }
 
 // The check that times the wait for what's due.
@@ -274,20 +291,25 @@ fn Judge.note_damage(edit self, passage: Passage) {
 fn Judge.time_characters(edit self, passage: Passage) {
   claim carries_on(@tallies, old @tallies)
   claim if @long_glitches.is_empty() {
-    every check: Check {
-      @added(check)
-        == (old self).added(check) + timings(check, passage, passage.characters.size, @sample_rate)
+    every row, tally in @tallies {
+      tally.added
+        == (old @tallies)[row].added
+          + timings_for(@rows, row, passage, passage.characters.size, @sample_rate)
     }
   }
 
+  profile = passage.message.profile()
+  bit_row = @row_for(:bit_length, profile)
+  stop_row = @row_for(:stop_bit, profile)
+  pause_row = @row_for(:pause, profile)
   bit_scale = measure.bit_length_scale(passage.message.baud, @sample_rate)
   var bit_lengths = Routine(bit_scale), stop_bits = Routine(bit_scale)
   var pauses = Routine(measure.silence_scale(@sample_rate))
   var later_pulses = passage.pulses
   for index, character in passage.characters {
-    invariant bit_lengths.suits(@tallies[Int(Check.bit_length)])
-    invariant stop_bits.suits(@tallies[Int(Check.stop_bit)])
-    invariant pauses.suits(@tallies[Int(Check.pause)])
+    invariant bit_lengths.suits(@tallies[bit_row])
+    invariant stop_bits.suits(@tallies[stop_row])
+    invariant pauses.suits(@tallies[pause_row])
     invariant bit_lengths.scale == bit_scale and stop_bits.scale == bit_scale
     invariant pauses.scale == measure.silence_scale(@sample_rate)
     invariant carries_on(@tallies, old @tallies)
@@ -296,8 +318,9 @@ fn Judge.time_characters(edit self, passage: Passage) {
 
     invariant 0 <= used <= passage.pulses.size and later_pulses == passage.pulses[used..]
     invariant if @long_glitches.is_empty() {
-      every check: Check {
-        @added(check) == (old self).added(check) + timings(check, passage, index, @sample_rate)
+      every row, tally in @tallies {
+        tally.added
+          == (old @tallies)[row].added + timings_for(@rows, row, passage, index, @sample_rate)
       }
     }
 
@@ -310,14 +333,12 @@ fn Judge.time_characters(edit self, passage: Passage) {
     spec earlier = @tallies
     prove pulses == pulses_at(passage, index)
     for done, Pulse { end, bits } in pulses {
-      invariant bit_lengths.suits(@tallies[Int(Check.bit_length)])
-        and bit_lengths.scale == bit_scale
-      invariant @tallies.size == 4
-        and every other in 1..4 { identical(@tallies[other], earlier[other]) }
-      invariant @tallies[0].limit == earlier[0].limit
+      invariant bit_lengths.suits(@tallies[bit_row]) and bit_lengths.scale == bit_scale
+      invariant carries_on(@tallies, earlier)
+        and every other, tally in earlier { other == bit_row or identical(@tallies[other], tally) }
       invariant from == (pulses[..done].last()?.end else character.start.span())
-      invariant @tallies[0].added
-        == earlier[0].added + pulse_lengths(
+      invariant @tallies[bit_row].added
+        == earlier[bit_row].added + pulse_lengths(
           character.start.span(),
           pulses[..done],
           passage.message.baud,
@@ -325,10 +346,7 @@ fn Judge.time_characters(edit self, passage: Passage) {
         )
 
       count = measure.bit_length_count(from, end)
-      bit_lengths.add(edit @tallies[Int(Check.bit_length)], bits, count, Place {
-        ..place,
-        position: from.latest,
-      })
+      bit_lengths.add(edit @tallies[bit_row], bits, count, Place { ..place, position: from.latest })
 
       from = end
     }
@@ -338,16 +356,16 @@ fn Judge.time_characters(edit self, passage: Passage) {
     next = @end_of_silence(character, following.start)
     idle_bits = character_bits - character.last.position
     stop_count = measure.bit_length_count(character.last.transition.span(), next.span())
-    stop_bits.add(edit @tallies[Int(Check.stop_bit)], idle_bits, stop_count, place)
+    stop_bits.add(edit @tallies[stop_row], idle_bits, stop_count, place)
 
     pause_count = measure.silence_count(character.start, character.last, next)
-    pauses.add(edit @tallies[Int(Check.pause)], character.last.position, pause_count, place)
+    pauses.add(edit @tallies[pause_row], character.last.position, pause_count, place)
   }
 }
 
-// What comes after a message: another one or, if there's no `kind`, the end of the recording.
+// What comes after a message: another one or, if there's no `message`, the end of the recording.
 data Sequel {
-  kind: Kind?,
+  message: Message?,
   start: Transition,
   is_answer: Bool,  // It's what was due.
   is_readable: Bool,
@@ -359,25 +377,26 @@ fn Judge.time_wait(edit self, sequel: Sequel) {
   spec due = old @previous?.due else :nothing
   claim carries_on(@tallies, old @tallies)
   claim @doubts.is_empty()
-    == (old @doubts.is_empty() and (sequel.is_answer or due.is_waived_by(sequel.kind)))
+    == (old @doubts.is_empty() and (sequel.is_answer or due.is_waived_by(sequel.message?.kind)))
   claim checksum_doubts(@doubts) == checksum_doubts(old @doubts)
   claim if @doubts.is_empty() and not sequel.is_answer { identical(@tallies, old @tallies) }
   claim if @is_clear() and sequel.is_answer and sequel.is_readable and @previous is some(message) {
-    every check: Check {
-      @added(check)
-        == (old self).added(check)
-          + if check_for(due) == check {
-            silence_after(message.last_character, sequel.start, @sample_rate)
-          } else {
-            []
-          }
+    every row, tally in @tallies {
+      tally.added
+        == (old @tallies)[row].added
+          + if check_for(due) == tally.check
+              and applies(@rows, row, message.profile(sequel.message)) {
+                silence_after(message.last_character, sequel.start, @sample_rate)
+              } else {
+                []
+              }
     }
   }
 
   (some(message), some(check)) = (@previous, @wait_check) else return
   character = message.last_character
   if not sequel.is_answer {
-    if message.due.is_waived_by(sequel.kind) { return }
+    if message.due.is_waived_by(sequel.message?.kind) { return }
     @doubt(character.settled(), :no_reply)
     if message.due is :repeat { return }  // It's optional, so it's never overdue.
   }
@@ -396,11 +415,12 @@ fn Judge.time_wait(edit self, sequel: Sequel) {
 
   // With no answer, the silence can only show that one is overdue. An unreadable one may be noise
   // that came before the real one, so it can't show that one is early.
-  limit = @tallies[Int(check)].limit
+  row = @row_for(check, message.profile(sequel.message))
+  limit = @tallies[row].limit
   is_overdue = Limit { max: limit.max }.judge(wait) is :failed
   is_early = Limit { min: limit.min }.judge(wait) is :failed
   if is_overdue or (sequel.is_answer and (sequel.is_readable or not is_early)) {
-    @tallies[Int(check)].add(wait, Place {
+    @tallies[row].add(wait, Place {
       position: character.settled(),
       message: @message_count - 1,
       character: message.character_count - 1,

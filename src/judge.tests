@@ -3,6 +3,7 @@ import /demo/light { Light }
 import /demo/readout { Meter, add_readout, readout }
 import ./compared { decode }
 import ./edges { Edge, Waveform }
+import ./limits { Conditions, Exception }
 import ./messy
 import ./plain
 import ./protocol { Sender }
@@ -700,4 +701,44 @@ test "a wrong checksum isn't listed beside a damaged character, and the others a
 test "the shortest frame has a checksum too" {
   (format, reason) = each((u8(0x00), Reason.no_reply), (u8(0xa0), Reason.wrong_checksum))
   expect judge_light(mode_e([[0x7e, format, 0x00, 0x7e]], 0.25)).reasons() == [reason]
+}
+
+// The exception's row is the last.
+fn with_reply_limit(light: Light, when: Conditions, limit: Limit) -> Judgment {
+  exception = Exception { name: "replies", when, reply_delay_ms: limit }
+  compared.judgment(
+    sampling.waveform(light),
+    megahertz,
+    Limits { ..lab, exceptions: [exception] },
+    3,
+  )
+}
+
+test "a wait goes by the limit of the message before it" {
+  strict = Limit { max: 100 }
+  expect with_reply_limit(readout(), Conditions { kinds: [:option_select] }, strict).verdict()
+    == :failed
+
+  of_data = each(Conditions { kinds: [:block] }, Conditions { min_baud: 9600 })
+  judgment = with_reply_limit(readout(), of_data, strict)
+  expect judgment.verdict() == :passed and judgment.is_unused(judgment.tallies[4])
+}
+
+test "a general limit needn't be tried if an exception's bound was" {
+  (limit, verdict) = each((Limit { min: 20 }, Verdict.passed), (Limit {}, Verdict.inconclusive))
+  expect with_reply_limit(readout(), Conditions { quick: false }, limit).verdict() == verdict
+}
+
+test "a missing or unreadable reply goes by the exception's limit, and never passes" {
+  var light = Light()
+  light.send("/?!\r\n", 300.0)
+  (silence, limit, verdict) = each(
+    (0.3, Limit { max: 290 }, Verdict.failed),
+    (0.3, Limit { min: 400 }, Verdict.inconclusive),
+    (2.0, Limit { max: 2500 }, Verdict.inconclusive),
+    (2.0, Limit {}, Verdict.inconclusive),
+  )
+  light.wait(silence)
+  light.send(each("", "hello"), 300.0)
+  expect with_reply_limit(light, Conditions { kinds: [:request] }, limit).verdict() == verdict
 }

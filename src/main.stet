@@ -27,7 +27,7 @@ data Options {
 data JudgeOptions {
   sample_rate: SampleRate,  // samples in a second
   limits: cli.File,         // the lab's limits, as JSON
-  worst: Size = 3,          // how many offenders to list for each check
+  worst: Size = 3,          // how many offenders to list for each limit
 }
 
 Options is cli.Cli { command as "COMMAND" }

@@ -4,7 +4,7 @@ import /demo/checksums
 import ./characters { Character, character_bits }
 import ./edges { Glitch }
 import ./judge { Doubt, Judgment, Reason }
-import ./limits { Interval, Limit, Limits }
+import ./limits { Conditions, Interval, Limit, Limits }
 import ./measure
 import ./plain_decoder { Message, Transcript }
 import ./protocol { Due }
@@ -16,6 +16,7 @@ const min_samples_per_bit = 4
 
 type Judge {
   transcript: read Transcript,
+  limits: read Limits,
   long_glitches: List<Glitch>,
   tallies: List<Tally>,
   doubts: List<Doubt>,
@@ -25,7 +26,8 @@ pub fn judge(transcript: Transcript, limits: Limits, worst_count: Size) -> Judgm
   long_glitches = transcript.glitches.filter(glitch => can_hide_bit(glitch, transcript))
   var state = Judge {
     transcript,
-    tallies: Check.all.map(check => Tally(check, limit_for(check, limits), worst_count)),
+    limits,
+    tallies: Check.all.flat_map(check => tallies_for(check, limits, worst_count)),
     doubts: long_glitches.map(glitch => Doubt { position: glitch.start, reason: :long_glitch }),
     long_glitches,
   }
@@ -48,13 +50,60 @@ pub fn judge(transcript: Transcript, limits: Limits, worst_count: Size) -> Judgm
   Judgment { tallies: state.tallies, doubts: state.doubts, has_meter_spoken }
 }
 
-fn limit_for(check: Check, limits: Limits) -> Limit {
-  match check {
-    :bit_length => limits.bit_length_percent
-    :stop_bit => Limit { min: limits.bit_length_percent.min }  // A long one is a pause.
-    :pause => limits.pause_ms
-    :reply_delay => limits.reply_delay_ms
+fn tallies_for(check: Check, limits: Limits, worst_count: Size) -> List<Tally> {
+  general = limit_for(check, limits.bit_length_percent, limits.pause_ms, limits.reply_delay_ms)
+  var tallies: List<Tally> = [Tally(check, general else panic("it's required"), worst_count)]
+  for given in limits.exceptions {
+    limit = limit_for(check, given.bit_length_percent, given.pause_ms, given.reply_delay_ms)
+    tallies.push(Tally(check, limit else continue, worst_count, given.name))
   }
+
+  tallies
+}
+
+fn limit_for(check: Check, bit_length: Limit?, pause: Limit?, reply_delay: Limit?) -> Limit? {
+  match check {
+    :bit_length => bit_length
+    :stop_bit => bit_length.map(limit => Limit { min: limit.min })  // A long one is a pause.
+    :pause => pause
+    :reply_delay => reply_delay
+  }
+}
+
+fn is_quick(messages: [Message], index: Int) -> Bool {
+  message = messages.get(index) else return false
+  match message.head.kind {
+    :wake_up => false
+    :request =>
+      messages.get(index + 1)?.head.kind == :identification and is_quick(messages, index + 1)
+    :identification => message.characters is [_, _, _, third, ..]
+      and third.ending is :stopped
+      and third.has_even_parity()
+      and third.ascii() is 'a'..='z'
+    else => {
+      latest = messages[..index].find_last_where(earlier => {
+        earlier.head.kind is :wake_up | :request | :identification
+      })
+
+      latest is some(at) and messages[at].head.kind is :identification and is_quick(messages, at)
+    }
+  }
+}
+
+fn Judge.meets(self, index: Size, when: Conditions) -> Bool {
+  head = @transcript.messages[index].head
+  when.kinds?.has(head.kind) != false
+    and (when.min_baud else 1) <= head.baud <= (when.max_baud else Int.max_value())
+    and when.quick != (not is_quick(@transcript.messages, index))
+}
+
+fn Judge.row_for(self, check: Check, message: Size) -> Size {
+  for exception in @limits.exceptions {
+    row = @tallies.find_where(tally => tally.check == check and tally.exception == exception.name)
+    if @meets(message, exception.when) { return row else continue }
+  }
+
+  @tallies.find_where(tally => tally.check == check) else panic("its general row comes first")
 }
 
 table check_for(due: Due) -> Check? {
@@ -183,7 +232,7 @@ fn Judge.time_wait(edit self, message: Message, index: Size, check: Check) {
     @transcript.sample_rate,
   )
 
-  limit = @tallies[Int(check)].limit
+  limit = @tallies[@row_for(check, index)].limit
   if not is_answer_readable and Limit { min: limit.min }.judge(wait) is :failed { return }
 
   deadline = Limit { max: limit.max }
@@ -217,7 +266,8 @@ fn Judge.end_of_recording(self, last: Message) -> Transition {
 }
 
 fn Judge.record(edit self, check: Check, measured: Interval, place: Place) {
-  @tallies[Int(check)].add(measured, place)
+  row = @row_for(check, place.message)
+  @tallies[row].add(measured, place)
 }
 
 fn Judge.doubt(edit self, position: Size, reason: Reason) {

@@ -26,7 +26,7 @@ pub fn print(listing: Listing, judgment: Judgment) {
   })
 
   io.with_stdout(add => {
-    add("\nMargins\n{margins(judgment.tallies)}")
+    add("\nMargins\n{margins(judgment)}")
     if judgment.tallies.any(tally => not tally.worst().is_empty()) {
       add("\nWorst offenders\n{offenders(judgment.tallies, listing)}")
     }
@@ -56,13 +56,18 @@ pub fn write_edges(edges: [Edge], add: fn([u8]) fails io.Error) {
   for edge in edges { add("{edge.before} {edge.after} {edge.to.name}\n") }
 }
 
-fn margins(tallies: [Tally]) -> Text {
+fn title(tally: Tally) -> Text {
+  name = tally.exception else return tally.check.title
+  "{tally.check.title} ({name})"
+}
+
+fn margins(judgment: Judgment) -> Text {
   var rows: List<List<Text>> = [
     ["check", "limits", "to min", "to max", "pass", "inconclusive", "fail", "verdict"],
   ]
-  for tally in tallies {
+  for tally in judgment.tallies {
     (limit, unit) = (tally.limit, tally.check.unit)
-    var row: List<Text> = [tally.check.title, limit_text(limit, unit)]
+    var row: List<Text> = [title(tally), limit_text(limit, unit)]
     if limit.is_set() {
       if tally.extent is some(extent) {
         row.push(margin_text(limit.margin_to_min(extent), unit))
@@ -72,7 +77,7 @@ fn margins(tallies: [Tally]) -> Text {
       }
 
       for count in [tally.passed, tally.inconclusive, tally.failed] { row.push("{count}") }
-      row.push(word(tally.verdict()))
+      row.push(if judgment.is_unused(tally) { "unused" } else { word(tally.verdict()) })
     }
 
     rows.push(row)
@@ -87,7 +92,7 @@ fn offenders(tallies: [Tally], listing: Listing) -> Text {
     for finding in tally.worst() {
       place = finding.place
       rows.push([
-        tally.check.title,
+        title(tally),
         "{interval_text(finding.measured)} {tally.check.unit}",
         margin_text(finding.margin, tally.check.unit),
         word(finding.verdict),
@@ -100,7 +105,7 @@ fn offenders(tallies: [Tally], listing: Listing) -> Text {
 }
 
 fn write_doubts(judgment: Judgment, sample_rate: Int, add: fn([u8]) fails io.Error) {
-  untried = judgment.tallies.filter(tally => tally.is_untried())
+  untried = judgment.tallies.filter(tally => tally.is_untried() and not judgment.is_unused(tally))
   if judgment.has_meter_spoken and untried.is_empty() and judgment.doubts.is_empty() { return }
 
   add("\nNot judged\n")

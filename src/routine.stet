@@ -37,6 +37,7 @@ pub inline fn Routine.add(edit self, edit tally: Tally, bits: Int, count: Count,
   claim @suits(tally) and @scale == old @scale and 1 <= bits <= character_bits
   claim tally.added == old tally.added + [@scale.interval(count, bits)]
   claim tally.check == old tally.check and tally.limit == old tally.limit
+  claim tally.exception == old tally.exception
 
   edit known = @known[bits]
   if known.least <= count.least and count.most <= known.most {

@@ -8,6 +8,8 @@ pub data Row { check: Check, limit: Limit, exception: Exception? = none }
 
 // Each check's general row, followed by those of the exceptions that give its limit.
 pub fn list(limits: Limits) -> List<Row> {
+  claim are_right_for(result, limits)
+
   var rows = List<Row>()
   for check in Check.all {
     rows.push(Row { check, limit: general_limit(limits, check) })
@@ -49,4 +51,39 @@ fn fits(when: Conditions, profile: Profile) -> Bool {
   if when.min_baud is some(least) and profile.baud < least { return false }
   if when.max_baud is some(most) and profile.baud > most { return false }
   when.quick is none or when.quick == profile.is_quick
+}
+
+// Rule 11: for each check of any message, the row that's found has the limit of the first exception
+// that fits and gives one, or else the general limit.
+pub spec fn are_right_for(rows: [Row], limits: Limits) -> Bool {
+  every check: Check {
+    every profile: Profile {
+      find(rows, check, profile) is some(index) and is_right(rows[index], check, profile, limits)
+    }
+  }
+}
+
+// These two call none of the code above.
+spec fn is_right(row: Row, check: Check, profile: Profile, limits: Limits) -> Bool {
+  first = limits.exceptions.first_where(exception => replaces(exception, check, profile))
+  bit_length = first?.bit_length_percent else limits.bit_length_percent
+  row.check == check and row.exception == first and match check {
+    :bit_length => row.limit == bit_length
+    :stop_bit => row.limit.min == bit_length.min and row.limit.max is none
+    :pause => row.limit == (first?.pause_ms else limits.pause_ms)
+    :reply_delay => row.limit == (first?.reply_delay_ms else limits.reply_delay_ms)
+  }
+}
+
+spec fn replaces(exception: Exception, check: Check, profile: Profile) -> Bool {
+  when = exception.when
+  (if when.kinds is some(kinds) { kinds.has(profile.kind) })
+    and (if when.min_baud is some(least) { least <= profile.baud })
+    and (if when.max_baud is some(most) { profile.baud <= most })
+    and (if when.quick is some(quick) { profile.is_quick == quick })
+    and match check {
+      :bit_length | :stop_bit => exception.bit_length_percent is not none
+      :pause => exception.pause_ms is not none
+      :reply_delay => exception.reply_delay_ms is not none
+    }
 }

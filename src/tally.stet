@@ -1,4 +1,4 @@
-// Sums up the measurements of one kind, and keeps the worst of them.
+// Sums up the measurements that one limit judges, and keeps the worst of them.
 import ./limits { Interval, Limit, Verdict }
 
 pub table Check | title: Str    | unit: Str {
@@ -23,6 +23,7 @@ fn Finding.rank(self) -> Rank { rank(@verdict, @margin) }
 pub type Tally {
   pub readonly check: Check,
   pub readonly limit: Limit,
+  pub readonly exception: Text?,  // The name of the one that gave the limit, unless it's general.
   pub readonly passed: Size = 0,
   pub readonly inconclusive: Size = 0,
   pub readonly failed: Size = 0,
@@ -43,12 +44,15 @@ pub type Tally {
   claim if @cutoff is some(cutoff) {
     every finding in @candidates { finding.rank() <= cutoff }
   }
-  claim every method { @check == old @check and @limit == old @limit }
+  claim every method {
+    @check == old @check and @limit == old @limit and @exception == old @exception
+  }
 
-pub fn Tally.new(check: Check, limit: Limit, worst_count: Size) -> Tally {
+pub fn Tally.new(check: Check, limit: Limit, worst_count: Size, exception: Text? = none) -> Tally {
   claim result.check == check and result.limit == limit and result.added.is_empty()
+  claim result.exception == exception
 
-  Tally { check, limit, worst_count }
+  Tally { check, limit, exception, worst_count }
 }
 
 pub fn Tally.add(edit self, measured: Interval, place: Place) {

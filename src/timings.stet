@@ -1,16 +1,42 @@
 // What the judge's claims hold it to: README.md's rules on what's measured and what may pass.
 part of judge
 
-// Every measurement that a check has been given.
-spec fn Judge.added(self, check: Check) -> [Interval] { @tallies[Int(check)].added }
+// Whether this row is the one that judges its check of such a message.
+spec fn applies(all_rows: [Row], index: Int, profile: Profile) -> Bool {
+  all_rows.get(index) is some(row) and rows.find(all_rows, row.check, profile) == index
+}
+
+// What a row gets from the first `count` characters of one of the meter's messages.
+spec fn timings_for(
+  all_rows: [Row],
+  index: Int,
+  passage: Passage,
+  count: Int,
+  sample_rate: SampleRate,
+) -> [Interval] {
+  require 0 <= count <= passage.characters.size
+
+  if not applies(all_rows, index, passage.message.profile()) { return [] }
+  timings(all_rows[index].check, passage, count, sample_rate)
+}
+
+// Whether a bound has been tried on any of this check's measurements.
+spec fn Judgment.has_judged(self, check: Check) -> Bool {
+  any tally in @tallies {
+    tally.check == check and tally.limit.is_set() and not tally.added.is_empty()
+  }
+}
 
 // Whether nothing so far will be listed as not judged.
 spec fn Judge.is_clear(self) -> Bool { @doubts.is_empty() and @long_glitches.is_empty() }
 
-// Whether these have the earlier tallies' limits, and all of their measurements.
+// Whether these have the earlier tallies' titles and limits, and all of their measurements.
 spec fn carries_on(tallies: [Tally], earlier: [Tally]) -> Bool {
   tallies.size == earlier.size and every index, tally in earlier {
-    tallies[index].limit == tally.limit and tally.added.is_prefix_of(tallies[index].added)
+    tallies[index].check == tally.check
+      and tallies[index].exception == tally.exception
+      and tallies[index].limit == tally.limit
+      and tally.added.is_prefix_of(tallies[index].added)
   }
 }
 
@@ -69,16 +95,18 @@ spec fn may_follow(passage: Passage, previous: Message?) -> Bool {
   may_end(previous) or answers(passage, due) or (due is :repeat and passage.message.kind is :frame)
 }
 
-// The wait for this message, if it's one that `check` times.
+// The wait for this message, if it's one that the row times. It belongs to the previous message.
 spec fn waits(
-  check: Check,
+  all_rows: [Row],
+  index: Int,
   previous: Message?,
   passage: Passage,
   sample_rate: SampleRate,
 ) -> [Interval] {
   message = previous else return []
+  if not applies(all_rows, index, message.profile(passage.message)) { return [] }
   timed_by: Check = if message.due is :mode_a_data | :mode_d_data { :pause } else { :reply_delay }
-  if check != timed_by or not answers(passage, message.due) { return [] }
+  if all_rows[index].check != timed_by or not answers(passage, message.due) { return [] }
   silence_after(message.last_character, passage.message.start, sample_rate)
 }
 
