@@ -148,12 +148,15 @@ fn expect_report(
   file: Str,
   sample_rate: Int = 4800,
   reply_limit: Str = `{"min": 20, "max": 200}`,
+  exceptions: [Str] = [],
 ) {
   (_, report) = reports.first_where(((name, _)) => name == file) else panic("the file exists")
+  listed = `, "exceptions": [` + exceptions.join(", ") + "]"
   with_recording(light.samples(sample_rate), () => {
     write_file("lab", concat([
       `{"bit_length_percent": {"min": 85, "max": 115}, "pause_ms": {"max": 100}, "reply_delay_ms": `,
       reply_limit,
+      if exceptions.is_empty() { each("", listed[..]) } else { listed },
       "}",
     ]))
     expect run_command("judge in --sample-rate {sample_rate} --limits lab --worst 1")
@@ -290,4 +293,112 @@ test "a good meter doesn't fail because the reader sends its option select again
   light.send_frame(connect, 0.06)
   light.send_frame(accept, 0.25)
   expect_report(light, 3, "mode_e_selected_twice.txt")
+}
+
+const for_frames = `{"name": "frames", "when": {"kinds": ["frame"]}, "pause_ms": {"max": 10}, "reply_delay_ms": {"max": 100}}`
+
+const for_quick =
+  `{"name": "quick", "when": {"quick": true}, "reply_delay_ms": {"min": 20, "max": 80}}`
+
+fn expect_report_with(exceptions: [Str], light: Light, exit_code: u8, file: Str) {
+  expect_report(
+    light,
+    exit_code,
+    file,
+    reply_limit: `{"min": 40, "max": 200}`,
+    exceptions: exceptions,
+  )
+}
+
+fn Light.send_text(edit self, text: Str, baud: F64, silence: F64) {
+  @send(text, baud)
+  @wait(silence)
+}
+
+test "one set of limits passes a quick mode E meter's opening and its frames" with scenarios {
+  var light = Light(lead_in: 0.0101)
+  light.send_text("/?!\r\n", 300.0, 0.03)
+  light.send_text("/A", 300.0, 0.015)
+  light.send_text("Bc1\\2M\r\n", 300.0, 0.05)
+  light.send_text("\x06212\r\n", 300.0, 0.06)
+  light.send_frame(connect, 0.01)
+  light.send_frame(accept, 0.01)
+  expect_report_with([for_frames, for_quick], light, 0, "exceptions_mode_e_good.txt")
+}
+
+test "a frame fails for a pause or a silence that the opening is allowed" with scenarios {
+  var light = opening("/A", 0.015)
+  light.send_text("BC1\\2M\r\n", 300.0, 0.05)
+  light.send_text("\x06212\r\n", 300.0, 0.06)
+  light.send_frame(connect, 0.01)
+  light.send_frame(accept[..8], 0.015)
+  light.send_frame(accept[8..], 0.06)
+  light.send_frame(disconnect, 0.15)
+  expect_report_with([for_frames], light, 1, "exceptions_mode_e_bad.txt")
+}
+
+test "a quick meter's limit doesn't carry over to the next meter" with scenarios {
+  var light = Light(lead_in: 0.0101)
+  for (identification, silence) in [("/ABcAM\r\n", 0.06), ("/ABCAM\r\n", 0.01)] {
+    light.send_text("/?!\r\n", 300.0, 0.03)
+    light.send_text(identification, 300.0, 0.03)
+    light.send_text("\x02(12)!\r\n\x03'", 600.0, silence)
+  }
+
+  expect_report_with([for_frames, for_quick], light, 1, "exceptions_two_meters.txt")
+}
+
+test "an unanswered request after a quick session isn't quick" with scenarios {
+  var light = Light(lead_in: 0.0101)
+  light.send_text("/?!\r\n", 300.0, 0.03)
+  light.send_text("/ABc1M\r\n", 300.0, 0.05)
+  light.send_text("\x06010\r\n", 300.0, 0.03)
+  light.send_text("\x02(12)!\r\n\x03'", 600.0, 0.06)
+  light.send_text("/?!\r\n", 300.0, 0.15)
+  expect_report_with([for_quick], light, 3, "exceptions_unanswered.txt")
+}
+
+test "each check of a message takes the first exception that gives its limit" with scenarios {
+  var light = opening("/ABC1M\r\n", 0.05)
+  light.send_text("\x06010\r\n", 300.0, 0.05)
+  light.send_text("\x02(1", 600.0, 0.015)
+  light.send_text("2)!\r\n\x03'", 600.0, 0.01)
+  exceptions = [
+    `{"name": "quick-data", "when": {"kinds": ["data"], "quick": true}, "pause_ms": {"max": 10}}`,
+    `{"name": "data", "when": {"kinds": ["text", "data"], "quick": false}, "bit_length_percent": {"max": 120}}`,
+    `{"name": "600", "when": {"min_baud": 600, "max_baud": 600}, "bit_length_percent": {"min": 99, "max": 101}, "pause_ms": {"max": 20}}`,
+  ]
+  expect_report_with(exceptions, light, 0, "exceptions_first_fit.txt")
+}
+
+test "the wait for data goes by the option select's kind and speed" with scenarios {
+  var light = opening("/ABC1M\r\n", 0.05)
+  light.send_text("\x06010\r\n", 300.0, 0.3)
+  light.send_text("\x02(12)!\r\n\x03'", 600.0, 0.01)
+  exceptions = [
+    `{"name": "fast", "when": {"min_baud": 600}, "reply_delay_ms": {"max": 100}}`,
+    `{"name": "select", "when": {"kinds": ["option select"]}, "reply_delay_ms": {"min": 40, "max": 400}}`,
+  ]
+  expect_report_with(exceptions, light, 0, "exceptions_wait_owner.txt")
+}
+
+test "a check that an exception turns off everywhere wasn't measured" with scenarios {
+  var light = opening("/ABCAM\r\n", 0.05)
+  light.send_text("\x02(12)!\r\n\x03'", 600.0, 0.01)
+  for_slow = `{"name": "slow", "when": {"max_baud": 600}, "pause_ms": {}}`
+  expect_report_with([for_slow], light, 3, "exceptions_turned_off.txt")
+}
+
+test "an exception with an unknown kind is refused" with scenarios {
+  misspelled = for_quick.replace(`"quick": true`, `"kinds": ["frames"]`)
+  with_recording([], () => {
+    write_file("lab", concat([
+      lab.trim_suffix("}"),
+      `, "exceptions": `,
+      "[{for_frames}, {misspelled}]}",
+    ]))
+    outcome = run_command(judge_it)
+    expect outcome.exit_code == 2 and outcome.stdout == ""
+    expect outcome.stderr.contains(`in the limits: "exceptions[1].when.kinds[0]": must be wake-up,`)
+  })
 }
