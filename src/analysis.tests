@@ -3,9 +3,10 @@
 import random { Rng }
 import /demo/checksums { frame_of, with_checksum }
 import /demo/light { Light }
+import ./drawn_limits
 import ./edges { Edge, Glitch }
-import ./limits { Limit }
-import ./protocol { Sender }
+import ./limits { Exception, Limit }
+import ./protocol { Kind, Sender }
 import ./sampling
 import ./tally { Check }
 
@@ -28,6 +29,7 @@ type Script {
   drift: F64 = 5.0,         // How many percent off its bits are at worst.
   spoil_chance: F64 = 0.0,  // That a message with a checksum has a byte changed.
   retries: Int = 0,         // How many more times the reader sends mode E's option select.
+  is_quick: Bool = false,   // Its identification announces 20 ms replies.
   // What follows a frame's format bytes. The rest is drawn, and by default that includes its
   // source.
   to_meter: List<u8> = [0x03],
@@ -35,6 +37,7 @@ type Script {
   light: Light = Light(),
   said: List<(Sender, Int)> = [],             // The sender and the agreed speed of each message.
   truths: [List<F64>; 4] = [[], [], [], []],  // What each check should measure.
+  owners: [List<Int>; 4] = [[], [], [], []],  // The message that each of those belongs to.
   spoiled: List<Int> = [],                    // The messages that have the wrong checksum.
 }
 
@@ -84,6 +87,7 @@ fn Script.meter_sends(edit self, bytes: [u8], baud: Int, timed_as: Check?) {
     if not (is_spoiled and is_early) { @truths[Int(check)].push(wait_ms) }
   }
 
+  @note_owners()
   @said.push((:meter, baud))
 
   percent = @pick([97.1, 100.0, 102.9], [100.0 - @drift, 96.9, 103.1, 100.0 + @drift])
@@ -105,6 +109,12 @@ fn Script.meter_sends(edit self, bytes: [u8], baud: Int, timed_as: Check?) {
   }
 
   if is_spoiled { @truths = earlier_truths }
+  @note_owners()
+}
+
+// Gives the new truths to the latest message.
+fn Script.note_owners(edit self) {
+  for check, truths in @truths { @owners[check].grow_to(truths.size, @said.size - 1) }
 }
 
 // What the meter owes next.
@@ -115,8 +125,9 @@ fn Script.begin(edit self, mode: Mode) -> Owed {
   step = @rng.between(1, 6)
   baud = 300 << step
   readout = with_parity([with_checksum("\x021.8(12)!\r\n\x03"), "1.8(12)!\r\n"][@rng.below(2)])
+  maker = if @is_quick { "ABc" } else { "ABC" }
   if mode is :d {
-    @meter_sends(with_parity("/ABC3M\r\n"), 2400, none)
+    @meter_sends(with_parity("/{maker}3M\r\n"), 2400, none)
     return Owed { bytes: with_parity("\r\n1.8(12)!\r\n"), baud: 2400, timed_as: :pause }
   }
 
@@ -127,7 +138,7 @@ fn Script.begin(edit self, mode: Mode) -> Owed {
   }
 
   @reader_sends(with_parity("/?!\r\n"), 300)
-  @meter_sends(with_parity("/ABC{code}M\r\n"), 300, :reply_delay)
+  @meter_sends(with_parity("/{maker}{code}M\r\n"), 300, :reply_delay)
   match mode {
     :a => return Owed { bytes: readout, baud: 300, timed_as: :pause }
     :b | :d => return Owed { bytes: readout, baud, timed_as: :reply_delay }
@@ -180,9 +191,9 @@ fn Script.add_session(edit self) {
   @meter_sends(owed.bytes, owed.baud, owed.timed_as)
 }
 
-fn Script.analyze(edit self, silence: F64) -> (Listing, Judgment) {
+fn Script.analyze(edit self, silence: F64, limits: Limits = lab) -> (Listing, Judgment) {
   @light.wait(silence)
-  Analysis(sample_rate, lab, 1).finish(sampling.waveform(@light, sample_rate))
+  Analysis(sample_rate, limits, 1).finish(sampling.waveform(@light, sample_rate))
 }
 
 // Returns whether any of them fails.
@@ -219,6 +230,75 @@ test "every sender, speed, count and extreme is the true one" (seed: u32, is_fau
   may_pass = script.spoiled.is_empty() and not script.truths[Int(Check.reply_delay)].is_empty()
   expect judgment.verdict()
     == if has_failed { :failed } else if may_pass { :passed } else { :inconclusive }
+}
+
+fn limit_given(exception: Exception, check: Check) -> Limit? {
+  shortest = exception.bit_length_percent.map(limit => Limit { min: limit.min })
+  [exception.bit_length_percent, shortest, exception.pause_ms, exception.reply_delay_ms][Int(check)]
+}
+
+fn fits(exception: Exception, kind: Kind, baud: Int, is_quick: Bool) -> Bool {
+  when = exception.when
+  (when.kinds?.has(kind) else true)
+    and (when.min_baud else baud) <= baud <= (when.max_baud else baud)
+    and (when.quick else is_quick) == is_quick
+}
+
+fn range_of(limit: Limit) -> (F64, F64) {
+  (F64(limit.min?.units else 0) / 1e6, F64(limit.max?.units else Int.max_value()) / 1e6)
+}
+
+test "each true measurement is judged once, in the row that applies to its message" (
+  seed: u32,
+  is_faulty: Bool,
+  quick_meters: [Bool; 3],
+) {
+  var script = Script { rng: random.new(seed), is_faulty }, are_quick = List<Bool>()
+  for is_quick in quick_meters {
+    script.is_quick = is_quick
+    script.add_session()
+    are_quick.grow_to(script.said.size, is_quick)
+  }
+
+  exceptions = drawn_limits.exceptions(seed)
+  (listing, judgment) = script.analyze(0.1, Limits { ..lab, exceptions })
+  var has_failed = false, judged = Set<Check>()
+  for tally in judgment.tallies {
+    check = Int(tally.check)
+    var good = 0, bad = 0
+    for index, truth in script.truths[check] {
+      owner = script.owners[check][index]
+      first = exceptions.first_where(exception => {
+        limit_given(exception, tally.check) is not none
+          and fits(
+            exception,
+            listing.messages.entries[owner].kind,
+            script.said[owner].1,
+            are_quick[owner],
+          )
+      })
+
+      if first?.name != tally.exception { continue }
+
+      given: Limit? = if first is some(exception) {
+        limit_given(exception, tally.check)
+      } else {
+        none
+      }
+
+      (least, most) = given.map(limit => range_of(limit)) else allowed[check]
+      if least <= truth <= most { good += 1 } else { bad += 1 }
+      if given != some(Limit {}) { judged.add(tally.check) }
+    }
+
+    expect (tally.passed, tally.inconclusive, tally.failed) == (good, 0, bad)
+    has_failed = has_failed or bad > 0
+  }
+
+  expect judgment.tallies.sum(tally => tally.passed + tally.failed)
+    == script.truths.sum(truths => truths.size)
+  expect judgment.verdict()
+    == if has_failed { :failed } else if judged.size == 4 { :passed } else { :inconclusive }
 }
 
 // There are few enough of these that two often begin or end alike.

@@ -1,9 +1,12 @@
 import /demo/checksums { frame_of }
 import /demo/light { Light }
 import /demo/readout { Meter, add_readout, readout }
+import ./analysis { Analysis }
 import ./compared { decode }
+import ./drawn_limits
 import ./edges { Edge, Waveform }
 import ./limits { Conditions, Exception }
+import ./listing { Listing }
 import ./messy
 import ./plain
 import ./protocol { Sender }
@@ -741,4 +744,36 @@ test "a missing or unreadable reply goes by the exception's limit, and never pas
   light.wait(silence)
   light.send(each("", "hello"), 300.0)
   expect with_reply_limit(light, Conditions { kinds: [:request] }, limit).verdict() == verdict
+}
+
+fn lines_of(listing: Listing) -> List<List<u8>> {
+  glitches = List.filled_by(listing.glitches.page_count(), page => listing.glitch_lines(page))
+  glitches + [listing.message_lines(0, listing.messages.entries.size)]
+}
+
+test "exceptions change nothing that's listed of a messy recording, and the plain judge agrees" (
+  seed: u32,
+) {
+  messy.Recording { waveform, sample_rate } = messy.recording(seed)
+  varied = Limits { ..lab, exceptions: drawn_limits.exceptions(seed) }
+  judgment = compared.judgment(waveform, sample_rate, varied, seed % 4)
+  (listing, _) = Analysis(sample_rate, varied, 0).finish(waveform)
+  (usual_listing, usual) = Analysis(sample_rate, lab, 0).finish(waveform)
+  expect lines_of(listing) == lines_of(usual_listing) and judgment.doubts == usual.doubts
+  expect usual.doubts.is_empty() or judgment.verdict() != :passed
+}
+
+const mode_e_limits: [u8] = embed "../demo/mode_e_limits.json"
+
+test "README.md's limits pass frames that come at once, and an early opening only if it's announced" {
+  (maker, verdict) = each(("ABc", Verdict.passed), ("ABC", Verdict.failed))
+  var light = Light()
+  for text in ["/?!\r\n", "/{maker}5\\2M\r\n", "\x06252\r\n"] {
+    light.send(text, 300.0)
+    light.wait(0.0201)
+  }
+
+  for frame in [connect, accept, connect, accept] { light.send_bytes(frame, 9600.0) }
+  judgment = compared.judgment(sampling.waveform(light), megahertz, limits.parse(mode_e_limits), 3)
+  expect judgment.verdict() == verdict and judgment.doubts.is_empty()
 }

@@ -7,6 +7,7 @@ const texts: List<Text> = [
   "/?!\r\n", "/ABC5x\r\n", "/ABCFx\r\n", "/ABC:x\r\n", "\x06050\r\n", "\x06252\r\n", "\x06", "\x15",
   "\x021.8.0(001234.5*kWh)\r\n2.8.0(7*imp/kWh)\r\n!\r\n\x03U", "\r\n1(2)!\r\n",
   "\x01P0\x02(1)\x03Q", "\x01P0\x02(1)\x03x", "\x02<\x7f\x04x", "\x00\x00\x00", "~\x20\x03a~",
+  "/ABc5x\r\n", "/ABcFx\r\n",
 ]
 
 const speeds = [300.0, 300.0, 9600.0, 9600.0, 1200.0, 7000.0, 19_200.0, 115_200.0]
