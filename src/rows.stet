@@ -11,9 +11,18 @@ pub fn list(limits: Limits) -> List<Row> {
   claim are_right_for(result, limits)
 
   var rows = List<Row>()
-  for check in Check.all {
+  for position, check in Check.all {
+    invariant every row in rows { Int(row.check) < position }
+    invariant are_right_so_far(rows, limits, position)
+
     rows.push(Row { check, limit: general_limit(limits, check) })
-    for exception in limits.exceptions {
+    for done, exception in limits.exceptions {
+      invariant every row in rows { Int(row.check) <= position }
+      invariant are_right_so_far(rows, limits, position)
+      invariant every profile: Profile {
+        is_found(rows, check, profile, limits, limits.exceptions[..done])
+      }
+
       if given_limit(exception, check) is some(limit) { rows.push(Row { check, limit, exception }) }
     }
   }
@@ -56,16 +65,30 @@ fn fits(when: Conditions, profile: Profile) -> Bool {
 // Rule 11: for each check of any message, the row that's found has the limit of the first exception
 // that fits and gives one, or else the general limit.
 pub spec fn are_right_for(rows: [Row], limits: Limits) -> Bool {
+  are_right_so_far(rows, limits, Check.all.size)
+}
+
+spec fn are_right_so_far(rows: [Row], limits: Limits, check_count: Int) -> Bool {
   every check: Check {
     every profile: Profile {
-      find(rows, check, profile) is some(index) and is_right(rows[index], check, profile, limits)
+      if Int(check) < check_count { is_found(rows, check, profile, limits, limits.exceptions) }
     }
   }
 }
 
+spec fn is_found(
+  rows: [Row],
+  check: Check,
+  profile: Profile,
+  limits: Limits,
+  exceptions: [Exception],
+) -> Bool {
+  first = exceptions.first_where(exception => replaces(exception, check, profile))
+  find(rows, check, profile) is some(index) and is_right(rows[index], check, first, limits)
+}
+
 // These two call none of the code above.
-spec fn is_right(row: Row, check: Check, profile: Profile, limits: Limits) -> Bool {
-  first = limits.exceptions.first_where(exception => replaces(exception, check, profile))
+spec fn is_right(row: Row, check: Check, first: Exception?, limits: Limits) -> Bool {
   bit_length = first?.bit_length_percent else limits.bit_length_percent
   row.check == check and row.exception == first and match check {
     :bit_length => row.limit == bit_length
