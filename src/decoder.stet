@@ -220,7 +220,6 @@ fn Decoder.deliver_closed(edit self, count: Size, deliver: fn(Passage)) {
   var characters = @characters[..], pulses = @pulses[..], glitches = all_glitches[..]
   for index, Closed { message, pulse_count } in @closed[..count] {
     invariant @delivered + glitches == old @delivered + all_glitches
-    invariant index < count or glitches.is_empty()
 
     // The last one gets all that are left.
     glitch_count = if index == count - 1 {

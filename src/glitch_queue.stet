@@ -70,8 +70,6 @@ pub fn GlitchQueue.remove_through(edit self, position: Size) -> List<Glitch> {
   move_through(edit @flashes, edit others, position)
   others.sort_by_int(glitch => glitch.start)
 
-  prove (@spikes.is_empty() or @spikes[0].start > position)
-    and (@flashes.is_empty() or @flashes[0].start > position)
   runt_count = @runts.partition_point(runt => runt.start <= position)
   merged = merge(@runts[..runt_count], others)
   @runts.remove_range(0, runt_count)

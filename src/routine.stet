@@ -60,6 +60,8 @@ pub inline fn Routine.add(edit self, edit tally: Tally, bits: Int, count: Count,
     proof if known != no_counts {
       lower = if known.least <= count.least { known } else { count }
       upper = if known.most >= count.most { known } else { count }
+
+      // The wider count's interval begins no lower than one that's routine.
       measure.scaling_keeps_order(@scale, lower, wider, bits)
       routine_spreads(
         tally,
