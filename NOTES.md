@@ -1,7 +1,7 @@
 # Notes
 
 ## Open questions
-None.
+- Should `--retries` excuse mode E's option select? A meter that wrongly repeats it at the old speed looks just like the reader trying again, so that meter can now pass, and its repeat isn't timed (rules 4 and 8). The ticket's own case has such a recording pass, so it's excused.
 
 ## Rules that must always hold
 1. Edge positions and decoded bytes are those that a plain sample-by-sample pass finds.
@@ -10,12 +10,14 @@ None.
 4. After a speed change is announced, the meter's bits are judged against the announced speed.
 5. A recording passes only if every measurement passes and nothing in it was unreadable.
 6. No recording, however noisy or cut short, crashes or hangs the command, given the memory to list its glitches.
-7. A recording never passes when the meter's data is due and is late, missing or unfinished.
+7. A recording never passes when the meter's data is due and is late, missing or unfinished. After an excused try, the same data is still due, and is timed from the last try.
 8. A mode E meter is judged on its own frames, whether or not it repeats the option select.
 9. A recording with a wrong checksum never passes, and a right checksum is never listed as wrong.
 10. Where the addresses tell who sent a frame, the reader's never counts as the meter's, nor the meter's as the reader's.
 11. Each measurement is judged exactly once, by the limit that applies to its message, and counts in that row alone.
 12. Exceptions never change the messages or glitches listed, and never let a recording pass with something unreadable or a missing reply.
+13. The last try of a run is never excused, so a meter that never answers can't pass.
+14. `--retries` never changes the messages or glitches listed.
 
 ## Other rules
 - Traffic that isn't IEC 62056-21 is listed as garbled, and is inconclusive.
@@ -30,11 +32,11 @@ None.
 - A spike within a quarter of a bit of an edge could be the edge itself, so it widens that edge's uncertainty. One within half a bit is suspected too, if a pulse there is over an eighth of a bit off. That character and the gaps beside it aren't timed, and it keeps the recording from passing.
 - A runt or a flash of half a bit or more could hide a bit. It keeps the recording from passing, and a silence may have ended where it began. It may also have ended at any glitch that reaches the last half bit of the recording.
 - A flash of about one bit reads as DEL, which the protocol only has as a checksum or in a frame. Any other DEL in a message is shown, and also reported as a flash. It and the gaps beside it aren't timed, and it keeps the recording from passing.
-- A missing reply is listed as "the meter doesn't reply". It fails once the silence is certainly over the maximum that applies to the unanswered message, and is inconclusive before that.
+- A missing reply is listed as "the meter doesn't reply", unless that try is excused. It fails once the silence is certainly over the maximum that applies to the unanswered message, and is inconclusive before that.
 - An unreadable reply may be noise, so it never fails for being early.
 - Only data answers an option select for a readout, a read command, or the reader's ACK or NAK of a block, and only a frame answers a frame. Anything else is a missing reply. But the meter may refuse a read command with NAK, and a garbled message may be any of these.
 - In modes A and B, it's a missing reply if the message after the identification isn't data, or there's none. A garbled message isn't data.
-- If mode E's option select gets neither a message from the meter nor the reader's first frame, "the meter doesn't reply" is listed, but that silence never fails.
+- If mode E's option select gets neither a message from the meter nor the reader's first frame, "the meter doesn't reply" is listed unless that try is excused, but that silence never fails.
 - The old speed, which marks a second option select as the reader's, is the one that the session opened at. If the reader chose that speed, or one that wasn't offered, no new one is agreed, and the second is the meter's repeat.
 - A garbled message straight after mode E's option select is the meter's repeat if it ends in LF, whatever its speed. Otherwise its sender is unknown.
 - A message that is only `/` has an unknown sender.
@@ -49,3 +51,6 @@ None.
 - The worst offenders are ordered by verdict and then by margin, so a row that passes lists its closest calls.
 - An identification's letter that's only listed for a spike near its edge isn't damaged, so it can make it quick. A garbled message doesn't end a run of quick ones, but it does part a request from its identification.
 - Exceptions' names that differ only in case are different, and a kind may be given twice. A baud is written without a point or an exponent. An exception's limits and conditions can't be `null`.
+- Only a listed character keeps a message from being a copy. So one that's unfinished, or has under four samples in a bit, can be one, and a glitch between two tries doesn't part them. Each of those is still listed.
+- A copy that wouldn't be listed with "the meter doesn't reply" uses none of its run's N, and doesn't end the run.
+- `--retries` is written without a point or an exponent, and has to fit a signed 64-bit number.
