@@ -1,17 +1,22 @@
 // Decodes a recording and judges each message in turn, keeping only what the report needs.
 import ./decoder { Decoder, Passage }
 import ./edges { Waveform }
-import ./judge { Judge, Judgment }
+import ./judge { Judge, Judgment, Retries }
 import ./limits { Limits }
 import ./listing { Listing }
 import ./speed { SampleRate }
 
 pub type Analysis { decoder: Decoder, judge: Judge, listing: Listing }
 
-pub fn Analysis.new(sample_rate: SampleRate, limits: Limits, worst_count: Size) -> Analysis {
+pub fn Analysis.new(
+  sample_rate: SampleRate,
+  limits: Limits,
+  worst_count: Size,
+  retries: Retries = 0,
+) -> Analysis {
   Analysis {
     decoder: Decoder(sample_rate),
-    judge: Judge(sample_rate, limits, worst_count),
+    judge: Judge(sample_rate, limits, worst_count, retries),
     listing: Listing { sample_rate },
   }
 }

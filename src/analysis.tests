@@ -352,12 +352,12 @@ test "addresses tell each frame's sender, however many either side sends in a ro
     == if has_failed { :failed } else if unanswered == 0 { :passed } else { :inconclusive }
 }
 
-type Retries = Int where 1 <= it <= 3
+type ExtraTries = Int where 1 <= it <= 3
 
 test "a reader that tries mode E's option select again changes none of the meter's measurements" (
   seed: u32,
   is_faulty: Bool,
-  retries: Retries,
+  retries: ExtraTries,
 ) {
   var script = Script { rng: random.new(seed), is_faulty }
   script.add_session()

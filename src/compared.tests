@@ -3,7 +3,7 @@ import random
 import ./analysis { Analysis }
 import ./decoder { Decoder, Passage }
 import ./edges { Glitch, Waveform }
-import ./judge { Judgment }
+import ./judge { Judgment, Retries }
 import ./limits { Limits }
 import ./listing { Listing }
 import ./plain_decoder { Transcript }
@@ -72,10 +72,12 @@ pub fn judgment(
   sample_rate: Int,
   limits: Limits,
   worst_count: Size,
+  retries: Retries = 0,
 ) -> Judgment {
-  (_, found) = analyze(waveform, Analysis(sample_rate, limits, worst_count))
-  plain = plain_judge.judge(decode(waveform, sample_rate), limits, worst_count)
+  (_, found) = analyze(waveform, Analysis(sample_rate, limits, worst_count, retries))
+  plain = plain_judge.judge(decode(waveform, sample_rate), limits, worst_count, retries)
   expect (found.doubts, found.has_meter_spoken) == (plain.doubts, plain.has_meter_spoken)
+  expect found.excused_count == plain.excused_count
   expect found.tallies.size == plain.tallies.size
   for index, tally in found.tallies {
     other = plain.tallies[index]

@@ -32,8 +32,15 @@ pub table Reason  | text: Str {
 
 pub data Doubt { position: Size, reason: Reason }
 
-// There's a tally for each row of the margins, in order.
-pub data Judgment { tallies: List<Tally>, doubts: List<Doubt>, has_meter_spoken: Bool }
+// How many unanswered tries are excused in each run of copies from the reader.
+pub type Retries = Int where it >= 0
+
+pub data Judgment {
+  tallies: List<Tally>,  // One for each row of the margins, in order.
+  doubts: List<Doubt>,
+  has_meter_spoken: Bool,
+  excused_count: Size,
+}
 
 // Whether a row has a bound and no measurement, and needs none. A general row does need one, unless
 // another row of its check counts one.
@@ -76,6 +83,7 @@ pub fn Judgment.verdict(self) -> Verdict {
 
 pub type Judge {
   sample_rate: SampleRate,
+  retries: Retries,
   rows: List<Row>,
   tallies: List<Tally>,            // One for each row.
   long_glitches: List<Size> = [],  // Where each starts.
@@ -83,7 +91,10 @@ pub type Judge {
   has_meter_spoken: Bool = false,
   message_count: Size = 0,
   previous: Message? = none,
-  wait_check: Check? = none,  // For the wait after the previous message, if that is to be timed.
+  wait_check: Check? = none,   // For the wait after the previous message, if that is to be timed.
+  last_try: List<u8>? = none,  // The previous message's bytes, if the reader could try it again.
+  excused_in_run: Size = 0,
+  excused_count: Size = 0,
 }
   claim @tallies.size == @rows.size and every index, tally in @tallies {
     row = @rows[index]
@@ -97,7 +108,12 @@ pub type Judge {
       and not message.is_unfinished
   }
 
-pub fn Judge.new(sample_rate: SampleRate, limits: Limits, worst_count: Size) -> Judge {
+pub fn Judge.new(
+  sample_rate: SampleRate,
+  limits: Limits,
+  worst_count: Size,
+  retries: Retries,
+) -> Judge {
   claim result.is_clear() and result.previous is none and not result.has_meter_spoken
   claim result.sample_rate == sample_rate
     and every tally in result.tallies { tally.added.is_empty() }
@@ -106,6 +122,7 @@ pub fn Judge.new(sample_rate: SampleRate, limits: Limits, worst_count: Size) -> 
   all_rows = rows.list(limits)
   Judge {
     sample_rate,
+    retries,
     tallies: all_rows.map(row => Tally(row.check, row.limit, worst_count, row.exception?.name)),
     rows: all_rows,
   }
@@ -160,7 +177,8 @@ pub fn Judge.add(edit self, passage: Passage) {
   is_timed = not (@is_too_fast(message.baud) or is_noise(passage) or fails_checksum(passage))
   is_readable = is_timed and message.kind is not :garbled
   is_answer = @previous is some(previous) and previous.due.is_met_by(message, passage.characters)
-  @time_wait(Sequel { message, start: message.start, is_answer, is_readable })
+  is_copy = @retries > 0 and @note_try(passage)
+  @time_wait(Sequel { message, start: message.start, is_answer, is_readable, is_copy })
 
   @note_damage(passage)
   if is_readable and message.sender is :meter { @time_characters(passage) }
@@ -199,13 +217,24 @@ pub fn Judge.finish(take self, glitches: [Glitch], sample_count: Size) -> Judgme
       to: :active,
     }
 
-    @time_wait(Sequel { message: none, start, is_answer: false, is_readable: false })
+    @time_wait(Sequel {
+      message: none,
+      start,
+      is_answer: false,
+      is_readable: false,
+      is_copy: false,
+    })
   }
 
   var doubts = @long_glitches.map(position => Doubt { position, reason: :long_glitch })
   doubts.extend(@doubts)
   doubts.sort_by_int(doubt => doubt.position)
-  Judgment { tallies: @tallies, doubts, has_meter_spoken: @has_meter_spoken }
+  Judgment {
+    tallies: @tallies,
+    doubts,
+    has_meter_spoken: @has_meter_spoken,
+    excused_count: @excused_count,
+  }
 }
 
 fn Judge.row_for(self, check: Check, profile: Profile) -> Size {
@@ -363,12 +392,24 @@ fn Judge.time_characters(edit self, passage: Passage) {
   }
 }
 
+// Returns whether the message is a copy of the reader's previous one. Anything else ends the run.
+fn Judge.note_try(edit self, passage: Passage) -> Bool {
+  (message, characters) = (passage.message, passage.characters)
+  is_try =
+    message.sender is :reader and characters.all(character => damage(character, message) is none)
+  bytes: List<u8>? = if is_try { protocol.raw_bytes(characters) } else { none }
+  is_copy = is_try and bytes == @last_try
+  if not is_copy { (@last_try, @excused_in_run) = (bytes, 0) }
+  is_copy
+}
+
 // What comes after a message: another one or, if there's no `message`, the end of the recording.
 data Sequel {
   message: Message?,
   start: Transition,
   is_answer: Bool,  // It's what was due.
   is_readable: Bool,
+  is_copy: Bool,  // It's the reader's same message again.
 }
 
 // Times the silence between the previous message and what's due from the meter after it.
@@ -397,6 +438,12 @@ fn Judge.time_wait(edit self, sequel: Sequel) {
   character = message.last_character
   if not sequel.is_answer {
     if message.due.is_waived_by(sequel.message?.kind) { return }
+    if sequel.is_copy and @excused_in_run < @retries {
+      @excused_in_run += 1
+      @excused_count += 1
+      return
+    }
+
     @doubt(character.settled(), :no_reply)
     if message.due is :repeat { return }  // It's optional, so it's never overdue.
   }

@@ -22,7 +22,7 @@ type Judge {
   doubts: List<Doubt>,
 }
 
-pub fn judge(transcript: Transcript, limits: Limits, worst_count: Size) -> Judgment {
+pub fn judge(transcript: Transcript, limits: Limits, worst_count: Size, retries: Int) -> Judgment {
   long_glitches = transcript.glitches.filter(glitch => can_hide_bit(glitch, transcript))
   var state = Judge {
     transcript,
@@ -32,6 +32,7 @@ pub fn judge(transcript: Transcript, limits: Limits, worst_count: Size) -> Judgm
     long_glitches,
   }
 
+  var excused_count = 0
   for index, message in transcript.messages {
     state.note_damage(message)
     if state.is_too_fast(message.head.baud) or is_noise(message) or fails_checksum(message) {
@@ -42,12 +43,16 @@ pub fn judge(transcript: Transcript, limits: Limits, worst_count: Size) -> Judgm
       state.time_characters(message, index)
     }
 
-    if check_for(message.head.due) is some(check) { state.time_wait(message, index, check) }
+    if state.is_excused(index, retries) {
+      excused_count += 1
+    } else if check_for(message.head.due) is some(check) {
+      state.time_wait(message, index, check)
+    }
   }
 
   state.doubts.sort_by_int(doubt => doubt.position)
   has_meter_spoken = transcript.messages.any(message => message.head.sender is :meter)
-  Judgment { tallies: state.tallies, doubts: state.doubts, has_meter_spoken }
+  Judgment { tallies: state.tallies, doubts: state.doubts, has_meter_spoken, excused_count }
 }
 
 fn tallies_for(check: Check, limits: Limits, worst_count: Size) -> List<Tally> {
@@ -165,6 +170,40 @@ fn Judge.is_too_fast(self, baud: Baud) -> Bool {
 fn Judge.is_readable(self, message: Message) -> Bool {
   not (message.head.kind is :garbled or @is_too_fast(message.head.baud) or is_noise(message))
     and not fails_checksum(message)
+}
+
+// Whether this message and the next are the reader's, and are copies.
+fn Judge.is_copied(self, index: Int) -> Bool {
+  some([first, second]) = @transcript.messages.slice(index, index + 2) else return false
+  is_clean_try(first)
+    and is_clean_try(second)
+    and first.characters.map(character => character.raw)
+      == second.characters.map(character => character.raw)
+}
+
+fn is_clean_try(message: Message) -> Bool {
+  message.head.sender is :reader
+    and not message.characters.any(character => damage(character, message) is not none)
+}
+
+// It sees whether the message would be listed by judging its wait, and throwing that away.
+fn Judge.is_tried_again(self, index: Size) -> Bool {
+  message = @transcript.messages[index]
+  if not (@is_copied(index) and @is_readable(message)) { return false }
+
+  var trial = Judge { ..self, doubts: [] }
+  trial.time_wait(message, index, check_for(message.head.due) else return false)
+  trial.doubts.any(doubt => doubt.reason is :no_reply)
+}
+
+fn Judge.is_excused(self, index: Size, retries: Int) -> Bool {
+  var first = index, earlier_tries = 0
+  while @is_copied(first - 1) {
+    first -= 1
+    if @is_tried_again(first) { earlier_tries += 1 }
+  }
+
+  @is_tried_again(index) and earlier_tries < retries
 }
 
 fn Judge.note_damage(edit self, message: Message) {

@@ -422,7 +422,7 @@ fn Session.sender_of(self, kind: Kind, characters: [Character], is_at_old_speed:
   }
 }
 
-fn raw_bytes(characters: [Character]) -> List<u8> { characters.map(character => character.raw) }
+pub fn raw_bytes(characters: [Character]) -> List<u8> { characters.map(character => character.raw) }
 
 fn ascii_bytes(characters: [Character]) -> List<u8> {
   characters.map(character => character.ascii())
