@@ -5,6 +5,7 @@ import json
 import system
 import ./analysis { Analysis }
 import ./edges { Edge, Finder }
+import ./judge { Retries }
 import ./levels { Thresholds }
 import ./limits { Verdict }
 import ./recording
@@ -28,6 +29,8 @@ data JudgeOptions {
   sample_rate: SampleRate,  // samples in a second
   limits: cli.File,         // the lab's limits, as JSON
   worst: Size = 3,          // how many offenders to list for each limit
+  // how many unanswered tries to excuse when the reader sends a message again
+  retries: Retries = 0,
 }
 
 Options is cli.Cli { command as "COMMAND" }
@@ -45,11 +48,11 @@ fn run(options: Options) -> u8 {
   match options.command {
     :judge(input, judging) => {
       lab_limits = limits.parse(io.read(judging.limits.path()))
-      fresh = Analysis(judging.sample_rate, lab_limits, judging.worst)
+      fresh = Analysis(judging.sample_rate, lab_limits, judging.worst, judging.retries)
       (analysis, last) =
         recording.read(input.path(), finder, fresh, (edit analysis, piece) => analysis.add(piece))
       (listing, judgment) = analysis.finish(last)
-      report.print(listing, judgment)
+      report.print(listing, judgment, shows_excused: judging.retries > 0)
       exit_code(judgment.verdict())
     }
     :edges(input) => {

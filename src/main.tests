@@ -103,6 +103,11 @@ test "refuses a missing file, bad limits and bad options" with scenarios {
     ("edges x", "portjudge: \"x\": no such file or folder\n"),
     ("edges in --low 160", "--low must be below --high"),
     ("judge in --sample-rate 0 --limits lab", "--sample-rate"),
+    ("judge in --sample-rate 1 --limits lab --retries -1", "--retries"),
+    ("judge in --sample-rate 1 --limits lab --retries 1.5", "--retries"),
+    ("judge in --sample-rate 1 --limits lab --retries two", "--retries"),
+    ("judge in --sample-rate 1 --limits lab --retries", "--retries"),
+    ("edges in --retries 1", "--retries"),
     ("judge in --sample-rate 1 --limits in", "portjudge: in the limits: "),
   )
   with_recording("not JSON", () => {
@@ -149,6 +154,7 @@ fn expect_report(
   sample_rate: Int = 4800,
   reply_limit: Str = `{"min": 20, "max": 200}`,
   exceptions: [Str] = [],
+  retries: Int = 0,
 ) {
   (_, report) = reports.first_where(((name, _)) => name == file) else panic("the file exists")
   listed = `, "exceptions": [` + exceptions.join(", ") + "]"
@@ -159,7 +165,8 @@ fn expect_report(
       if exceptions.is_empty() { each("", listed[..]) } else { listed },
       "}",
     ]))
-    expect run_command("judge in --sample-rate {sample_rate} --limits lab --worst 1")
+    option = if retries == 0 { each("", " --retries 0") } else { " --retries {retries}" }
+    expect run_command("judge in --sample-rate {sample_rate} --limits lab --worst 1{option}")
       == CommandResult { exit_code, stdout: report.utf8_lossy() }
   })
 }
@@ -401,4 +408,59 @@ test "an exception with an unknown kind is refused" with scenarios {
     expect outcome.exit_code == 2 and outcome.stdout == ""
     expect outcome.stderr.contains(`in the limits: "exceptions[1].when.kinds[0]": must be wake-up,`)
   })
+}
+
+fn expect_report_retrying(retries: Int, light: Light, exit_code: u8, file: Str) {
+  expect_report(light, exit_code, file, reply_limit: `{"min": 40, "max": 200}`, retries: retries)
+}
+
+// A readout in mode B that comes after unanswered requests, each with the silence that follows it.
+fn readout_after(tries: [(Str, F64)]) -> Light {
+  var light = Light(lead_in: 0.0101)
+  for (request, silence) in tries { light.send_text(request, 300.0, silence) }
+  light.send_text("/?!\r\n", 300.0, 0.05)
+  light.send_text("/ABCAM\r\n", 300.0, 0.05)
+  light.send_text("\x02(12)!\r\n\x03'", 600.0, 0.06)
+  light
+}
+
+test "a meter that sleeps through the first request passes only with --retries" with scenarios {
+  light = readout_after([("/?!\r\n", 0.25)])
+  expect_report_retrying(1, light, 0, "retries_second_try.txt")
+  expect_report_retrying(0, light, 1, "retries_none_allowed.txt")
+}
+
+test "only the first tries of a run are excused" with scenarios {
+  light = readout_after([("/?!\r\n", 0.25), ("/?!\r\n", 0.25), ("/?!\r\n", 0.1)])
+  expect_report_retrying(2, light, 3, "retries_too_many.txt")
+}
+
+test "a different request isn't another try" with scenarios {
+  expect_report_retrying(3, readout_after([("/?1!\r\n", 0.25)]), 1, "retries_other_request.txt")
+}
+
+test "a meter that answers no try fails, though it spoke earlier" with scenarios {
+  var light = readout_after([])
+  light.send_text("/?!\r\n", 300.0, 0.3)
+  light.send_text("/?!\r\n", 300.0, 0.25)
+  expect_report_retrying(5, light, 1, "retries_never_answered.txt")
+}
+
+test "a request and a command each have their own retries" with scenarios {
+  var light = Light(lead_in: 0.0101)
+  for silence in [0.1, 0.05] { light.send_text("/?!\r\n", 300.0, silence) }
+  light.send_text("/ABC1M\r\n", 300.0, 0.05)
+  light.send_text("\x06011\r\n", 300.0, 0.05)
+  light.send_text("\x01P0\x02(1)\x03Q", 600.0, 0.05)
+  for silence in [0.25, 0.05] { light.send_text("\x01P1\x02(2)\x03S", 600.0, silence) }
+  light.send_text("\x06", 600.0, 0.06)
+  expect_report_retrying(1, light, 0, "retries_two_runs.txt")
+}
+
+test "mode E's option select and its frames can be tried again" with scenarios {
+  var light = mode_e_selected(0.25)
+  light.send_text("\x06212\r\n", 300.0, 0.06)
+  for silence in [0.25, 0.05] { light.send_frame(connect, silence) }
+  light.send_frame(accept, 0.01)
+  expect_report_retrying(1, light, 0, "retries_mode_e.txt")
 }

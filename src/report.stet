@@ -10,7 +10,7 @@ import ./tally { Tally }
 
 const messages_per_page = 8
 
-pub fn print(listing: Listing, judgment: Judgment) {
+pub fn print(listing: Listing, judgment: Judgment, shows_excused: Bool) {
   (count, rate) = (listing.sample_count, listing.sample_rate)
   message_count = listing.messages.entries.size
   io.with_stdout(add => {
@@ -37,6 +37,7 @@ pub fn print(listing: Listing, judgment: Judgment) {
   print_pages(listing.glitches.page_count(), page => listing.glitch_lines(page))
   io.with_stdout(add => {
     write_doubts(judgment, rate, add)
+    if shows_excused { add("\nTries excused: {judgment.excused_count}\n") }
     add("\nVerdict: {word(judgment.verdict())}\n")
   })
 }
