@@ -28,7 +28,9 @@ type Script {
   is_faulty: Bool,          // Its meter breaks a limit now and then.
   drift: F64 = 5.0,         // How many percent off its bits are at worst.
   spoil_chance: F64 = 0.0,  // That a message with a checksum has a byte changed.
-  retries: Int = 0,         // How many more times the reader sends mode E's option select.
+  extra_selects: Int = 0,   // How many more times the reader sends mode E's option select.
+  most_missed: Int = 0,     // How many tries in a row its meter may sleep through.
+  retries: Int = 0,         // How many of those the lab excuses.
   is_quick: Bool = false,   // Its identification announces 20 ms replies.
   // What follows a frame's format bytes. The rest is drawn, and by default that includes its
   // source.
@@ -39,6 +41,8 @@ type Script {
   truths: [List<F64>; 4] = [[], [], [], []],  // What each check should measure.
   owners: [List<Int>; 4] = [[], [], [], []],  // The message that each of those belongs to.
   spoiled: List<Int> = [],                    // The messages that have the wrong checksum.
+  excused_count: Int = 0,
+  unexcused_count: Int = 0,
 }
 
 fn Script.pick(edit self, good: [F64], bad: [F64]) -> F64 {
@@ -70,6 +74,33 @@ fn Script.reader_sends(edit self, bytes: [u8], baud: Int) {
   @light.wait([0.03, 0.25, 2.0][@rng.below(3)])
   @light.send_bytes(@maybe_spoil(bytes), F64(baud) * (0.95 + 0.1 * @rng.float()))
   @said.push((:reader, baud))
+}
+
+// Sends a message that leaves an answer due, again and again while the meter sleeps. An option
+// select's copies are listed at the speed that it has `agreed`.
+fn Script.reader_asks(
+  edit self,
+  bytes: [u8],
+  baud: Int,
+  agreed: Int? = none,
+  is_optional: Bool = false,
+) {
+  @reader_sends(bytes, baud)
+  if @most_missed == 0 { return }
+
+  for missed in 0..@rng.between(0, @most_missed) {
+    (end, next) = (@light.now, @light.changes.size)
+    @reader_sends(bytes, baud)
+    @said[@said.size - 1] = (:reader, agreed else baud)
+    if missed < @retries {
+      @excused_count += 1
+      continue
+    }
+
+    @unexcused_count += 1
+    wait_ms = 1000.0 * (@light.changes[next] - end)
+    if wait_ms > 1500.0 and not is_optional { @truths[Int(Check.reply_delay)].push(wait_ms) }
+  }
 }
 
 // `timed_as` is the check that the wait before it falls under.
@@ -137,34 +168,34 @@ fn Script.begin(edit self, mode: Mode) -> Owed {
     else => Char(u8(0x30 + step))
   }
 
-  @reader_sends(with_parity("/?!\r\n"), 300)
+  @reader_asks(with_parity("/?!\r\n"), 300)
   @meter_sends(with_parity("/{maker}{code}M\r\n"), 300, :reply_delay)
   match mode {
     :a => return Owed { bytes: readout, baud: 300, timed_as: :pause }
     :b | :d => return Owed { bytes: readout, baud, timed_as: :reply_delay }
-    :c => @reader_sends(with_parity("\x060{step}0\r\n"), 300)
+    :c => @reader_asks(with_parity("\x060{step}0\r\n"), 300, baud)
     :programming => {
-      @reader_sends(with_parity("\x060{step}1\r\n"), 300)
+      @reader_asks(with_parity("\x060{step}1\r\n"), 300, baud)
       @meter_sends(with_parity(with_checksum("\x01P0\x02(1)\x03")), baud, :reply_delay)
-      @reader_sends(with_parity(with_checksum("\x01P1\x02(2)\x03")), baud)
+      @reader_asks(with_parity(with_checksum("\x01P1\x02(2)\x03")), baud)
       @meter_sends(with_parity("\x06"), baud, :reply_delay)
-      @reader_sends(with_parity(with_checksum("\x01R1\x021.8()\x03")), baud)
+      @reader_asks(with_parity(with_checksum("\x01R1\x021.8()\x03")), baud)
     }
     :e => {
       select = with_parity("\x062{step}2\r\n")
-      @reader_sends(select, 300)
-      for _ in 0..@retries {
+      @reader_asks(select, 300, baud, is_optional: true)
+      for _ in 0..@extra_selects {
         @reader_sends(select, 300)
         @said[@said.size - 1] = (:reader, baud)
       }
 
       if @rng.chance(0.5) { @meter_sends(select, baud, :reply_delay) }
       for _ in 0..@rng.below(3) {
-        @reader_sends(@frame(@to_meter), baud)
+        @reader_asks(@frame(@to_meter), baud)
         @meter_sends(@frame(@to_reader), baud, :reply_delay)
       }
 
-      @reader_sends(@frame(@to_meter), baud)
+      @reader_asks(@frame(@to_meter), baud)
       return Owed { bytes: @frame(@to_reader), baud, timed_as: :reply_delay }
     }
   }
@@ -193,7 +224,7 @@ fn Script.add_session(edit self) {
 
 fn Script.analyze(edit self, silence: F64, limits: Limits = lab) -> (Listing, Judgment) {
   @light.wait(silence)
-  Analysis(sample_rate, limits, 1).finish(sampling.waveform(@light, sample_rate))
+  Analysis(sample_rate, limits, 1, @retries).finish(sampling.waveform(@light, sample_rate))
 }
 
 // Returns whether any of them fails.
@@ -352,24 +383,62 @@ test "addresses tell each frame's sender, however many either side sends in a ro
     == if has_failed { :failed } else if unanswered == 0 { :passed } else { :inconclusive }
 }
 
-type ExtraTries = Int where 1 <= it <= 3
+type Tries = Int where 1 <= it <= 3
 
 test "a reader that tries mode E's option select again changes none of the meter's measurements" (
   seed: u32,
   is_faulty: Bool,
-  retries: ExtraTries,
+  extra_selects: Tries,
 ) {
   var script = Script { rng: random.new(seed), is_faulty }
   script.add_session()
-  script.retries = retries
+  script.extra_selects = extra_selects
   owed = script.begin(:e)
   script.meter_sends(owed.bytes, owed.baud, owed.timed_as)
 
   (listing, judgment) = script.analyze(0.1)
   expect listing.messages.entries.map(entry => (entry.sender, Int(entry.baud))) == script.said
-  expect judgment.doubts.map(doubt => doubt.reason) == List.filled(retries, judge.Reason.no_reply)
+  expect judgment.doubts.map(doubt => doubt.reason)
+    == List.filled(extra_selects, judge.Reason.no_reply)
   has_failed = script.expect_true_measurements(judgment)
   expect judgment.verdict() == if has_failed { :failed } else { :inconclusive }
+}
+
+test "a meter that sleeps through some tries is timed from the last, in every mode" (
+  seed: u32,
+  is_faulty: Bool,
+  most_missed: Tries,
+) {
+  var script = Script { rng: random.new(seed), is_faulty, most_missed, retries: seed % 4 }
+  for _ in 0..2 { script.add_session() }
+  (listing, judgment) = script.analyze(0.1)
+  expect listing.messages.entries.map(entry => (entry.sender, Int(entry.baud))) == script.said
+  expect judgment.excused_count == script.excused_count
+  expect judgment.doubts.map(doubt => doubt.reason)
+    == List.filled(script.unexcused_count, judge.Reason.no_reply)
+
+  has_failed = script.expect_true_measurements(judgment)
+  may_pass = script.unexcused_count == 0 and not script.truths[Int(Check.reply_delay)].is_empty()
+  expect judgment.verdict()
+    == if has_failed { :failed } else if may_pass { :passed } else { :inconclusive }
+}
+
+test "a good meter that stops answering never passes, however many tries are excused" (seed: u32) {
+  var script = Script {
+    rng: random.new(seed),
+    is_faulty: false,
+    most_missed: 3,
+    retries: Int.max_value(),
+  }
+
+  script.add_session()
+  _ = script.begin(each(:c, :programming, :e))
+
+  is_overdue = each(false, true)
+  (_, judgment) = script.analyze(if is_overdue { 1.501 } else { 0.04 })
+  expect judgment.excused_count == script.excused_count
+  expect judgment.doubts.map(doubt => doubt.reason) == [:no_reply]
+  expect judgment.verdict() == if is_overdue { :failed } else { :inconclusive }
 }
 
 type FarOff = Int where 6 <= it <= 45

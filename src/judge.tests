@@ -905,3 +905,19 @@ test "a second NAK has no known sender, so it isn't a copy" {
   judgment = judge_retrying(light, 9)
   expect (judgment.excused_count, judgment.reasons()) == (0, [:no_reply, :unrecognized])
 }
+
+test "retries change nothing that's listed of a messy recording, and the plain judge agrees" (
+  seed: u32,
+) {
+  messy.Recording { waveform, sample_rate } = messy.repetitive(seed)
+  retries: Retries = 1 + seed % 3
+  judgment = compared.judgment(waveform, sample_rate, lab, 3, retries)
+  (listing, _) = Analysis(sample_rate, lab, 0, retries).finish(waveform)
+  (usual_listing, usual) = Analysis(sample_rate, lab, 0).finish(waveform)
+  expect lines_of(listing) == lines_of(usual_listing)
+
+  // Only missing replies are let off, one for each try that's counted.
+  let_off = usual.doubts.filter(doubt => not judgment.doubts.has(doubt))
+  expect let_off.map(doubt => doubt.reason) == List.filled(judgment.excused_count, Reason.no_reply)
+  expect judgment.doubts.size + let_off.size == usual.doubts.size and usual.excused_count == 0
+}

@@ -10,6 +10,10 @@ const texts: List<Text> = [
   "/ABc5x\r\n", "/ABcFx\r\n",
 ]
 
+const asking: List<Text> = [
+  "/?!\r\n", "/?1!\r\n", "\x06050\r\n", "\x06252\r\n", "\x01P1\x02(2)\x03S",
+]
+
 const speeds = [300.0, 300.0, 9600.0, 9600.0, 1200.0, 7000.0, 19_200.0, 115_200.0]
 const gaps = [0.0, 0.000_01, 0.000_3, 0.002, 0.03, 0.25, 0.25, 2.0]
 
@@ -20,6 +24,23 @@ pub fn recording(seed: u32) -> Recording {
   sample_rate = [4800, 100_000, 1_000_000, 2_000_000, 10_000_000][rng.below(5)]
   var light = Light(lead_in: 0.0001)
   for _ in 0..rng.below([10, 100][rng.below(2)]) { add_scene(edit light, edit rng) }
+  Recording { sample_rate, waveform: sample(light, sample_rate, edit rng) }
+}
+
+// Runs of one text, each copy of which has its own speed and its own mishaps.
+pub fn repetitive(seed: u32) -> Recording {
+  var rng = random.new(seed), light = Light()
+  sample_rate = [19_200, 100_000, 2_000_000][rng.below(3)]
+  for _ in 0..rng.between(1, 10) {
+    text = if rng.chance(0.7) {
+      asking[rng.below(asking.size)]
+    } else {
+      texts[rng.below(texts.size)]
+    }
+
+    for _ in 0..rng.between(1, 6) { add_scene(edit light, edit rng, text) }
+  }
+
   Recording { sample_rate, waveform: sample(light, sample_rate, edit rng) }
 }
 
@@ -46,10 +67,10 @@ pub fn crowded(seed: u32) -> Recording {
   Recording { sample_rate: 1_000_000, waveform: sample(light, 1_000_000, edit rng) }
 }
 
-fn add_scene(edit light: Light, edit rng: Rng) {
+fn add_scene(edit light: Light, edit rng: Rng, given: Str? = none) {
   start = light.now
   baud = speeds[rng.below(speeds.size)] * (0.96 + 0.08 * rng.float())
-  text = texts[rng.below(texts.size)]
+  text = given else texts[rng.below(texts.size)]
   match rng.below(10) {
     0 => light.send_bytes(rng.bytes(rng.below(20)), baud)
     1 => light.send(text.bytes[..rng.below(text.size)], baud)
