@@ -107,6 +107,8 @@ pub type Judge {
       and is_sound(message.last_character, message.kind)
       and not message.is_unfinished
   }
+  // No run has more tries excused than the lab allows.
+  claim @excused_in_run <= @retries and (@retries > 0 or @excused_count == 0)
 
 pub fn Judge.new(
   sample_rate: SampleRate,
@@ -118,6 +120,7 @@ pub fn Judge.new(
   claim result.sample_rate == sample_rate
     and every tally in result.tallies { tally.added.is_empty() }
   claim rows.are_right_for(result.rows, limits)
+  claim result.retries == retries and result.last_try is none and result.excused_count == 0
 
   all_rows = rows.list(limits)
   Judge {
@@ -131,11 +134,27 @@ pub fn Judge.new(
 pub fn Judge.add(edit self, passage: Passage) {
   require passage.characters.last() == passage.message.last_character
 
-  // A doubt is raised exactly when a message can't be read in full, or isn't what the meter owed.
+  // A doubt is raised exactly when a message can't be read in full, or isn't what the meter owed
+  // and excuses no try.
   claim @doubts.is_empty()
     == (old @doubts.is_empty()
       and is_legible(passage, @sample_rate)
-      and may_follow(passage, old @previous))
+      and (may_follow(passage, old @previous) or (old self).is_excused_by(passage)))
+
+  // Each excused try is counted, and its silence isn't measured.
+  claim @excused_count == old @excused_count + Int((old self).is_excused_by(passage))
+  claim if (old self).is_excused_by(passage) { identical(@tallies, old @tallies) }
+
+  // Only the very next message can be a copy, and any other begins a new run.
+  claim @retries == old @retries and if @retries > 0 { @has_kept_try(passage) }
+  claim if @retries > 0 {
+    @excused_in_run
+      == if (old self).is_copied_by(passage) {
+        old @excused_in_run + @excused_count - old @excused_count
+      } else {
+        0
+      }
+  }
 
   // A wrong checksum is listed at its message's start, and a right one never is.
   claim checksum_doubts(@doubts)
@@ -197,6 +216,9 @@ pub fn Judge.finish(take self, glitches: [Glitch], sample_count: Size) -> Judgme
 
   claim carries_on(result.tallies, old @tallies)
     and result.has_meter_spoken == old @has_meter_spoken
+
+  // The last try is never excused.
+  claim result.excused_count == old @excused_count
 
   // Otherwise the end of the recording changes nothing.
   claim if (old self).is_clear()
@@ -394,6 +416,9 @@ fn Judge.time_characters(edit self, passage: Passage) {
 
 // Returns whether the message is a copy of the reader's previous one. Anything else ends the run.
 fn Judge.note_try(edit self, passage: Passage) -> Bool {
+  claim result == (old self).is_copied_by(passage) and @has_kept_try(passage)
+  claim @excused_in_run == if result { old @excused_in_run } else { 0 }
+
   (message, characters) = (passage.message, passage.characters)
   is_try =
     message.sender is :reader and characters.all(character => damage(character, message) is none)
@@ -416,9 +441,16 @@ data Sequel {
 fn Judge.time_wait(edit self, sequel: Sequel) {
   proved require if sequel.is_answer { @previous?.due != :nothing }
   spec due = old @previous?.due else :nothing
+  spec is_missing = not (sequel.is_answer or due.is_waived_by(sequel.message?.kind))
+  spec is_excused = is_missing
+    and sequel.is_copy
+    and old @wait_check is not none
+    and old @excused_in_run < old @retries
   claim carries_on(@tallies, old @tallies)
-  claim @doubts.is_empty()
-    == (old @doubts.is_empty() and (sequel.is_answer or due.is_waived_by(sequel.message?.kind)))
+  claim @doubts.is_empty() == (old @doubts.is_empty() and (is_excused or not is_missing))
+  claim @excused_count == old @excused_count + Int(is_excused)
+    and @excused_in_run == old @excused_in_run + Int(is_excused)
+  claim if is_excused { identical(@tallies, old @tallies) and @doubts == old @doubts }
   claim checksum_doubts(@doubts) == checksum_doubts(old @doubts)
   claim if @doubts.is_empty() and not sequel.is_answer { identical(@tallies, old @tallies) }
   claim if @is_clear() and sequel.is_answer and sequel.is_readable and @previous is some(message) {

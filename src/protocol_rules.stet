@@ -88,6 +88,18 @@ spec fn is_due_after_code(due: Due, code: u8, is_requested: Bool) -> Bool {
   due == if is_requested { :nothing } else { :mode_d_data }
 }
 
+// Rule 13: a reader can't clear what the meter owes by saying the same again. Only a wake-up or a
+// break can follow its own message with nothing due, and those never left anything due.
+spec fn keeps_an_answer_due(characters: [Character], message: Message, before: Session) -> Bool {
+  if message.sender is not :reader { return true }
+  if says(characters, 0, 0x00) or (says(characters, 0, 0x01) and says(characters, 1, 'B')) {
+    return message.due is :nothing
+  }
+
+  before.last_sender is not :reader
+    or message.due is :reply | :repeat | :block | :block_or_nak | :frame
+}
+
 // Rule 7: how a message has to end, or else be unfinished.
 spec fn has_its_ending(characters: [Character], kind: Kind) -> Bool {
   end = characters.size

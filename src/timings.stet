@@ -95,6 +95,28 @@ spec fn may_follow(passage: Passage, previous: Message?) -> Bool {
   may_end(previous) or answers(passage, due) or (due is :repeat and passage.message.kind is :frame)
 }
 
+// Whether it's the reader's, and has no character that's listed as not judged.
+spec fn is_try(passage: Passage) -> Bool {
+  passage.message.sender is :reader
+    and every character in passage.characters { is_sound(character, passage.message.kind) }
+}
+
+spec fn Judge.is_copied_by(self, passage: Passage) -> Bool {
+  is_try(passage)
+    and @last_try is some(bytes)
+    and bytes == passage.characters.map(character => character.raw)
+}
+
+spec fn Judge.has_kept_try(self, passage: Passage) -> Bool {
+  if is_try(passage) { @is_copied_by(passage) } else { @last_try is none }
+}
+
+// Whether this message shows that the previous one is tried again, and is among its run's first.
+spec fn Judge.is_excused_by(self, passage: Passage) -> Bool {
+  is_unanswered = @wait_check is not none and not may_follow(passage, @previous)
+  is_unanswered and @is_copied_by(passage) and @excused_in_run < @retries
+}
+
 // The wait for this message, if it's one that the row times. It belongs to the previous message.
 spec fn waits(
   all_rows: [Row],
