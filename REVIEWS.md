@@ -84,3 +84,95 @@ A good meter is inconclusive:
 - Edges equal those of a separate plain pass on a file of 9.6 MB. The 32 given cases print what they should.
 - A file, a link, a pipe and redirected input give the same report. Partly read input, a folder, a full disk, the command's own output, and extreme or malformed options and limits are handled properly.
 - 100 MB of hum, 50 MB of steady light and 10 MB of random bytes each took under 3 s.
+
+## 2027-01-08, a second review, at 4a29acc
+
+Four more bugs. Three give a wrong verdict with nothing listed as not judged, and the fourth gives wrong bytes. The first review was mostly about the protocol, so this one is mostly about the light and the report's numbers. Its numbering carries on from there.
+
+Every recording was synthetic, and the options are as above. So is `record`, except that its last line is `return out`. Write the result to a file.
+
+```python
+good = [(.05, 300, b"/?!\r\n"), (.3, 300, b"/ABC5Meter\r\n"),
+        (.3, 300, b"\x06050\r\n"), (.3, 9600, b"\x021(2)\r\n!\r\n\x03 ")]  # This passes.
+
+def spiked(out, *spikes):  # Each is (first sample, samples).
+    for start, width in spikes:
+        for i in range(start, start + width): out[i] = 240 - out[i]
+    return out
+```
+
+### Bug 3: two short spikes near an edge fail a good meter
+
+**Input.** The data's first start bit begins at sample 1716667, and a bit is 104 µs. The light drops out from 4 to 10 µs after that edge, and again from 22 to 35 µs.
+
+    spiked(record(*good), (1716671, 6), (1716689, 13))
+
+**Right answer.** Inconclusive, as it is with either spike alone. NOTES.md says that a short glitch "doesn't fail the meter if its character still decodes", unless it touches an edge. Neither touches one, and every byte decodes.
+
+**What it did.** It measures a bit length of `83.0400 to 96.0000 %`, where the true one is 100%, and prints `Verdict: FAIL` with exit 1.
+
+Of 30,000 drawn bursts of two to four spikes beside one edge, each 2 to 20 µs wide, 653 failed in this way. Spikes that were scattered at random over a whole recording did it too, at 300, 600 and 2400 baud.
+
+### Bug 4: data that breaks off passes, if the next request's address has a hyphen
+
+**Input.** A mode A meter stops in the middle of a value, and the reader sends a new request a second later. The meter never answers it.
+
+    record((.05, 300, b"/?!\r\n"), (.3, 300, b"/ABCxM\r\n"), (.3, 300, b"1.8.0(12"), (1, 300, b"/?12-34!\r\n"))
+
+**Right answer.** It can't pass, by rule 7 in NOTES.md, which also says that data that ends in a request is unfinished. With `/?1234!` it's inconclusive. A hyphen isn't a standard address character, but the command lists `/?12-34!` as a request when it opens a recording, and passes that session.
+
+**What it did.** It lists `1.8.0(12/?12-34!<CR><LF>` as finished `text from meter`, and prints `Verdict: pass` with exit 0.
+
+Broken-off mode D data passes too, with the reply delay turned off, if a readout with a different identification follows a second later (`/ABC3M1`, then `/ABC3M2`).
+
+### Bug 5: a meter passes though it only ever sends a slash and a line ending
+
+**Input.** The answer has no maker's letters and no speed code, and no data follows.
+
+    record((.05, 300, b"/?!\r\n"), (.3, 300, b"/\r\n"))
+
+**Right answer.** It can't pass. NOTES.md says that traffic that isn't IEC 62056-21 "is listed as garbled, and is inconclusive".
+
+**What it did.** It lists an `identification from meter`, and prints `Verdict: pass` with exit 0. `/A` passes too, while `/AB` fails for its missing data.
+
+### Bug 6: one spike at the start of a slow message garbles it, and isn't listed
+
+**Input.** Two good sessions. In the second request's first start bit, the light drops out for 100 µs, which is 3% of that bit.
+
+    spiked(record(*good, (.3, 300, b"/?!\r\n"), *good[1:]), (2029267, 100))
+
+**Right answer.** The request reads as `/?!<CR><LF>`, and the spike is listed. SPEC.md has every glitch reported, and bytes equal to those of a plain pass.
+
+**What it did.** It lists `<?01><?00><?00><?00>` at 9600 baud and `<LF><?6a><LF>` at 300, both garbled. It prints `Glitches: 0` and `Verdict: INCONCLUSIVE`.
+
+One session is enough. In `record(*good)`, either of the spikes `(1217007, 680)` and `(1215567, 120)` garbles the option select. The spike isn't listed, and a 6.7 ms flash that never happened is.
+
+### For the owner to decide
+
+Each of these was run. They look deliberate, or no rule covers them, but they could hurt a lab.
+
+A bad meter passes with no warning:
+
+14. **The reader sends a block.** If it follows a partial write (`W3`, ending in EOT) with a bare STX block, that block counts as the meter's. The meter's ACK can then be 4 s late, or missing.
+15. **Some long waits aren't judged:** 60 s before mode C's data when there's no option select, 5 s between two partial blocks with no ACK, and 10 s between two of the meter's frames. Nor is 5 s before mode D data that doesn't begin with CR LF, with the reply delay turned off.
+16. **Two NULs in a session cancel its speed.** After the identification, they let a meter that offered 9600 baud stay at 300, though 9600 is selected. After P0, they let it drop to 4800.
+17. **Mode E's repeat needn't be a repeat.** If `<ACK>202` gets no answer and the reader falls back to `<ACK>000`, that counts as the meter's, and data that's 4 s late passes.
+18. **A mode E meter talks over the reader.** A repeat at 9600 baud that begins 28 ms before the option select ends is listed only as 11 spikes.
+
+A good meter fails:
+
+19. **A slow, noisy sensor.** `good` was given levels of 28 and 228, edges with a time constant of 10 µs, and Gaussian noise with a deviation of 25. Of 60 such recordings, 13 failed a bit length, with the right bytes and nothing listed as not judged. The one that was examined had only runts by those edges, so it isn't bug 3, and `--low 80 --high 176` made it inconclusive. None failed with a deviation of 20. README.md doesn't say how to choose the thresholds.
+20. **The reader's light pulses are 0.3 of a bit short.** Its `<ACK>222` is then read as the meter's text at 1200 baud, and fails a bit length. Damaged characters are listed too.
+21. **The reader's last frame needs no answer,** as HDLC's UI frame doesn't. The meter fails for not replying.
+
+A bad meter is only inconclusive:
+
+22. **Its lone ACK is 10% slow,** which is one of README.md's known limits. The same goes for nearly every message that's sent at under 150 baud.
+
+### What else was tried
+
+- On 5,000 drawn recordings, the counts, margins, worst offenders and glitch lines were compared with a separate calculation in exact fractions, with drawn `--low`, `--high`, `--invert` and `--worst`. All agreed but two, where a character was set aside for a spike near its edge, as NOTES.md says.
+- 6,000 good meters at 1 to 12 samples in a bit never failed, and 6,000 with one message at a wrong speed never passed.
+- 15,000 recordings each: a pause that was too long always failed, and a stop bit that was far too short never passed. A good meter never failed for a reader that was up to 10% off, for a recording that began late, or for replying at once where the limits allowed it.
+- 200,000 with one spike of up to 0.48 of a bit gave no wrong verdict without a warning. Twelve failed, with damage listed. 15,000 with bursts of every kind of glitch caused no panic or hang.
+- A 4.3 GB file with a message across sample 2³², 40,000 frames, and a 320 KB readout with `--worst 1000000` each took 4 s or less. The longest frame, filled with flags, decodes.
