@@ -464,3 +464,11 @@ test "mode E's option select and its frames can be tried again" with scenarios {
   light.send_frame(accept, 0.01)
   expect_report_retrying(1, light, 0, "retries_mode_e.txt")
 }
+
+test "a silent meter doesn't pass because the reader follows its request with a break"
+    with scenarios {
+  var light = Light(lead_in: 0.0101)
+  light.send_text("/?!\r\n", 300.0, 0.1)
+  light.send_text("\x01B0\x03q", 300.0, 0.02)
+  expect_report_retrying(0, light, 3, "break_after_request.txt")
+}
