@@ -18,6 +18,7 @@
 12. Exceptions never change the messages or glitches listed, and never let a recording pass with something unreadable or a missing reply.
 13. The last try of a run is never excused, so a meter that never answers can't pass.
 14. `--retries` never changes the messages or glitches listed.
+15. A break never counts as the answer to a request or an option select.
 
 ## Other rules
 - Traffic that isn't IEC 62056-21 is listed as garbled, and is inconclusive.

@@ -921,3 +921,22 @@ test "retries change nothing that's listed of a messy recording, and the plain j
   expect let_off.map(doubt => doubt.reason) == List.filled(judgment.excused_count, Reason.no_reply)
   expect judgment.doubts.size + let_off.size == usual.doubts.size and usual.excused_count == 0
 }
+
+test "a break answers no request or option select, however often that's tried" {
+  (text, next_baud) = each(
+    ("/?!\r\n", 300.0),
+    ("\x06050\r\n", 9600.0),
+    ("\x06051\r\n", 9600.0),
+    ("\x06252\r\n", 9600.0),
+  )
+  var light = exchange()
+  for _ in 0..each(1, 3) {
+    light.wait(0.25)
+    light.send(text, 300.0)
+  }
+
+  light.wait(1.0)
+  light.send("\x01B0\x03q", each(300.0, next_baud))
+  judgment = judge_retrying(light, each(0, 9))
+  expect (judgment.verdict(), judgment.reasons().last()) == (:inconclusive, :no_reply)
+}

@@ -317,6 +317,7 @@ pub fn Session.add(edit self, characters: [Character], measured_baud: F64) -> Me
   claim keeps_to_speeds(characters, result, (old self).speeds, @speeds)
   claim says_what_is_due(characters, result, old self) and @due == result.due
   claim keeps_an_answer_due(characters, result, old self) and @last_sender == result.sender
+  claim tells_who_breaks(characters, result, old self)
   claim result.is_unfinished or has_its_ending(characters, result.kind)
   claim tells_sides_apart(characters, measured_baud, result, old self, self)
   claim tells_quick_sessions(characters, result, old self)

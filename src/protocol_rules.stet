@@ -100,6 +100,14 @@ spec fn keeps_an_answer_due(characters: [Character], message: Message, before: S
     or message.due is :reply | :repeat | :block | :block_or_nak | :frame
 }
 
+// Rule 15: a break answers nothing but a reader's command that any reply would do for.
+spec fn tells_who_breaks(characters: [Character], message: Message, before: Session) -> Bool {
+  if says(characters, 0, 0x01) and says(characters, 1, 'B') {
+    is_answer = before.last_kind == :command and before.due is :reply
+    message.kind is :command and message.sender == if is_answer { :meter } else { :reader }
+  }
+}
+
 // Rule 7: how a message has to end, or else be unfinished.
 spec fn has_its_ending(characters: [Character], kind: Kind) -> Bool {
   end = characters.size
