@@ -414,7 +414,8 @@ fn Session.sender_of(self, kind: Kind, characters: [Character], is_at_old_speed:
     :identification | :block | :text => :meter
     :command => {
       is_challenge = value_at(characters, 1) == 'P' and value_at(characters, 2) == '0'
-      if is_challenge or (is_break(characters) and @is_any_reply_due()) { :meter } else { :reader }
+      is_refusal = is_break(characters) and @last_kind == :command and @due is :reply
+      if is_challenge or is_refusal { :meter } else { :reader }
     }
     :acknowledgment if @last_sender is :meter => :reader
     :acknowledgment => if @is_any_reply_due() or @due is :block_or_nak { :meter } else { :unknown }
