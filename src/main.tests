@@ -472,3 +472,10 @@ test "a silent meter doesn't pass because the reader follows its request with a 
   light.send_text("\x01B0\x03q", 300.0, 0.02)
   expect_report_retrying(0, light, 3, "break_after_request.txt")
 }
+
+test "late data fails, though it answers a copy of the option select in time" with scenarios {
+  var light = opening("/ABC1M\r\n", 0.05)
+  for silence in [0.25, 0.05] { light.send_text("\x06010\r\n", 300.0, silence) }
+  light.send_text("\x02(12)!\r\n\x03'", 600.0, 0.02)
+  expect_report_retrying(1, light, 1, "retries_late_data.txt")
+}

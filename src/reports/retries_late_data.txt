@@ -1,0 +1,37 @@
+Recording: 6,865 samples at 4,800 a second (1.430208 s)
+
+Messages: 5
+  1. 0.010208 s: request from reader, 300 baud (measured 300.0)
+       /?!<CR><LF>
+  2. 0.226875 s: identification from meter, 300 baud (measured 300.0)
+       /ABC1M<CR><LF>
+  3. 0.543542 s: option select from reader, 300 baud (measured 300.0)
+       <ACK>010<CR><LF>
+  4. 0.993542 s: option select from reader, 600 baud (measured 300.0)
+       <ACK>010<CR><LF>
+  5. 1.243542 s: data from meter, 600 baud (measured 600.0)
+       <STX>(12)!<CR><LF>
+       <ETX>'
+
+Margins
+  check        limits              to min       to max  pass  inconclusive  fail  verdict
+  bit length   85 to 115 %      +2.5000 %    +2.5000 %    88             0     0  pass
+  stop bit     at least 85 %    +2.5000 %            -    16             0     0  pass
+  pause        at most 100 ms           -  +99.7023 ms    16             0     0  pass
+  reply delay  40 to 200 ms    +9.7685 ms  -50.2315 ms     2             0     1  FAIL
+
+Worst offenders
+  check                       measured       margin  verdict  at
+  bit length     87.5000 to 112.5000 %    +2.5000 %  pass     1.246875 s, message 5, character 1 '<STX>'
+  stop bit       87.5000 to 112.5000 %    +2.5000 %  pass     1.275208 s, message 5, character 2 '('
+  pause            0.0000 to 0.2977 ms  +99.7023 ms  pass     0.350208 s, message 2, character 4 'C'
+  reply delay  249.7685 to 250.2315 ms  -50.2315 ms  FAIL     0.740208 s, message 3, character 6 '<LF>'
+
+Glitches: 0
+
+Not judged
+  0.740208 s (sample 3553): the meter doesn't reply
+
+Tries excused: 0
+
+Verdict: FAIL
