@@ -10,7 +10,7 @@
 4. After a speed change is announced, the meter's bits are judged against the announced speed.
 5. A recording passes only if every measurement passes and nothing in it was unreadable.
 6. No recording, however noisy or cut short, crashes or hangs the command, given the memory to list its glitches.
-7. A recording never passes when the meter's data is due and is late, missing or unfinished. After an excused try, the same data is still due, and is timed from the last try.
+7. A recording never passes when the meter's data is due and is late, missing or unfinished, whatever `--retries` says.
 8. A mode E meter is judged on its own frames, whether or not it repeats the option select.
 9. A recording with a wrong checksum never passes, and a right checksum is never listed as wrong.
 10. Where the addresses tell who sent a frame, the reader's never counts as the meter's, nor the meter's as the reader's.

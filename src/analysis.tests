@@ -84,6 +84,7 @@ fn Script.reader_asks(
   baud: Int,
   agreed: Int? = none,
   is_optional: Bool = false,
+  is_for_data: Bool = false,
 ) {
   @reader_sends(bytes, baud)
   if @most_missed == 0 { return }
@@ -92,7 +93,7 @@ fn Script.reader_asks(
     (end, next) = (@light.now, @light.changes.size)
     @reader_sends(bytes, baud)
     @said[@said.size - 1] = (:reader, agreed else baud)
-    if missed < @retries {
+    if missed < @retries and not is_for_data {
       @excused_count += 1
       continue
     }
@@ -173,13 +174,13 @@ fn Script.begin(edit self, mode: Mode) -> Owed {
   match mode {
     :a => return Owed { bytes: readout, baud: 300, timed_as: :pause }
     :b | :d => return Owed { bytes: readout, baud, timed_as: :reply_delay }
-    :c => @reader_asks(with_parity("\x060{step}0\r\n"), 300, baud)
+    :c => @reader_asks(with_parity("\x060{step}0\r\n"), 300, baud, is_for_data: true)
     :programming => {
       @reader_asks(with_parity("\x060{step}1\r\n"), 300, baud)
       @meter_sends(with_parity(with_checksum("\x01P0\x02(1)\x03")), baud, :reply_delay)
       @reader_asks(with_parity(with_checksum("\x01P1\x02(2)\x03")), baud)
       @meter_sends(with_parity("\x06"), baud, :reply_delay)
-      @reader_asks(with_parity(with_checksum("\x01R1\x021.8()\x03")), baud)
+      @reader_asks(with_parity(with_checksum("\x01R1\x021.8()\x03")), baud, is_for_data: true)
     }
     :e => {
       select = with_parity("\x062{step}2\r\n")
@@ -404,7 +405,7 @@ test "a reader that tries mode E's option select again changes none of the meter
   expect judgment.verdict() == if has_failed { :failed } else { :inconclusive }
 }
 
-test "a meter that sleeps through some tries is timed from the last, in every mode" (
+test "a meter that sleeps through some tries is timed from the last, unless they ask for data" (
   seed: u32,
   is_faulty: Bool,
   most_missed: Tries,
@@ -437,8 +438,11 @@ test "a good meter that stops answering never passes, however many tries are exc
   is_overdue = each(false, true)
   (_, judgment) = script.analyze(if is_overdue { 1.501 } else { 0.04 })
   expect judgment.excused_count == script.excused_count
-  expect judgment.doubts.map(doubt => doubt.reason) == [:no_reply]
-  expect judgment.verdict() == if is_overdue { :failed } else { :inconclusive }
+  expect judgment.doubts.map(doubt => doubt.reason)
+    == List.filled(script.unexcused_count + 1, judge.Reason.no_reply)
+
+  was_overdue = script.truths[Int(Check.reply_delay)].any(wait_ms => wait_ms > 1500.0)
+  expect judgment.verdict() == if is_overdue or was_overdue { :failed } else { :inconclusive }
 }
 
 type FarOff = Int where 6 <= it <= 45

@@ -141,6 +141,9 @@ pub fn Judge.add(edit self, passage: Passage) {
       and is_legible(passage, @sample_rate)
       and (may_follow(passage, old @previous) or (old self).is_excused_by(passage)))
 
+  // Rule 7: whatever the retries, data that's due has to come next. Its wait is then timed, below.
+  claim if @doubts.is_empty() and owes_data(old @previous) { may_follow(passage, old @previous) }
+
   // Each excused try is counted, and its silence isn't measured.
   claim @excused_count == old @excused_count + Int((old self).is_excused_by(passage))
   claim if (old self).is_excused_by(passage) { identical(@tallies, old @tallies) }

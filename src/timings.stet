@@ -90,6 +90,10 @@ spec fn may_end(previous: Message?) -> Bool {
   (previous?.due else :nothing) is :nothing | :mode_d_data
 }
 
+spec fn owes_data(previous: Message?) -> Bool {
+  (previous?.due else :nothing) is :block | :block_or_nak | :mode_a_data | :mode_b_data
+}
+
 spec fn may_follow(passage: Passage, previous: Message?) -> Bool {
   due = previous?.due else :nothing
   may_end(previous) or answers(passage, due) or (due is :repeat and passage.message.kind is :frame)
