@@ -1,7 +1,7 @@
 # Notes
 
 ## Open questions
-- Should `--retries` excuse mode E's option select? A meter that wrongly repeats it at the old speed looks just like the reader trying again, so that meter can now pass, and its repeat isn't timed (rules 4 and 8). The ticket's own case has such a recording pass, so it's excused.
+None.
 
 ## Rules that must always hold
 1. Edge positions and decoded bytes are those that a plain sample-by-sample pass finds.

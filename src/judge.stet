@@ -447,6 +447,7 @@ fn Judge.time_wait(edit self, sequel: Sequel) {
   spec is_missing = not (sequel.is_answer or due.is_waived_by(sequel.message?.kind))
   spec is_excused = is_missing
     and sequel.is_copy
+    and not owes_data(old @previous)
     and old @wait_check is not none
     and old @excused_in_run < old @retries
   claim carries_on(@tallies, old @tallies)
@@ -473,7 +474,7 @@ fn Judge.time_wait(edit self, sequel: Sequel) {
   character = message.last_character
   if not sequel.is_answer {
     if message.due.is_waived_by(sequel.message?.kind) { return }
-    if sequel.is_copy and @excused_in_run < @retries {
+    if sequel.is_copy and message.due.is_excusable() and @excused_in_run < @retries {
       @excused_in_run += 1
       @excused_count += 1
       return

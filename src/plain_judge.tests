@@ -196,7 +196,20 @@ fn Judge.is_tried_again(self, index: Size) -> Bool {
   trial.doubts.any(doubt => doubt.reason is :no_reply)
 }
 
+fn Judge.asks_for_data(self, index: Size) -> Bool {
+  message = @transcript.messages[index]
+  text = message.characters.map(character => character.ascii())
+  match message.head.kind {
+    :option_select => text.get(1) != '2' and text.get(3) == '0'
+    :command => text.get(1) == 'R'
+    :acknowledgment => @transcript.messages.get(index - 1)?.head.kind == :block
+    else => false
+  }
+}
+
 fn Judge.is_excused(self, index: Size, retries: Int) -> Bool {
+  if @asks_for_data(index) { return false }
+
   var first = index, earlier_tries = 0
   while @is_copied(first - 1) {
     first -= 1

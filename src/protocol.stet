@@ -123,6 +123,9 @@ pub fn Due.is_waived_by(self, next: Kind?) -> Bool {
   }
 }
 
+// Whether the meter may sleep through a try that leaves this due. It never may where that's data.
+pub fn Due.is_excusable(self) -> Bool { self is :reply | :repeat | :frame }
+
 // What a character says, or none if it's damaged.
 pub fn value(character: Character) -> u8? {
   if character.ending is :stopped and character.has_even_parity() {

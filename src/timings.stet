@@ -115,10 +115,14 @@ spec fn Judge.has_kept_try(self, passage: Passage) -> Bool {
   if is_try(passage) { @is_copied_by(passage) } else { @last_try is none }
 }
 
-// Whether this message shows that the previous one is tried again, and is among its run's first.
+// Whether this message shows that the previous one is tried again, is among its run's first, and
+// made no data due.
 spec fn Judge.is_excused_by(self, passage: Passage) -> Bool {
   is_unanswered = @wait_check is not none and not may_follow(passage, @previous)
-  is_unanswered and @is_copied_by(passage) and @excused_in_run < @retries
+  is_unanswered
+    and not owes_data(@previous)
+    and @is_copied_by(passage)
+    and @excused_in_run < @retries
 }
 
 // The wait for this message, if it's one that the row times. It belongs to the previous message.
