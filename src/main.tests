@@ -479,3 +479,10 @@ test "late data fails, though it answers a copy of the option select in time" wi
   light.send_text("\x02(12)!\r\n\x03'", 600.0, 0.02)
   expect_report_retrying(1, light, 1, "retries_late_data.txt")
 }
+
+test "in mode D, data that doesn't come fails the pause" with scenarios {
+  var light = Light(lead_in: 0.0101)
+  for silence in [0.15, 0.03] { light.send_text("/ABC3M\r\n", 2400.0, silence) }
+  light.send_text("\r\n0.3.0(500*imp/kWh)\r\n!\r\n", 2400.0, 0.02)
+  expect_report(light, 1, "mode_d_overdue.txt", sample_rate: 19_200, reply_limit: `{}`)
+}
