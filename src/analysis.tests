@@ -462,9 +462,7 @@ test "a good meter that stops anywhere in what it owes never passes" (seed: u32,
   var script = Script { rng: random.new(seed), is_faulty: false }
   script.add_session()
   owed = script.begin(mode)
-
-  // Without CR LF, nothing says that it's mode D.
-  size = script.rng.between(if mode is :d { 2 } else { 0 }, owed.bytes.size - 1)
+  size = script.rng.below(owed.bytes.size)
   if size > 0 {
     script.meter_sends(owed.bytes[..size], owed.baud, owed.timed_as)
   }
@@ -613,8 +611,6 @@ test "when data is owed, nothing else from either side stands in for it" (seed: 
   var script = Script { rng: random.new(seed), is_faulty: false }
   script.add_session()
   owed = script.begin(mode)
-  if mode is :d { return }  // Until its data comes, nothing says that it's mode D.
-
   prompt: Prompt? = if mode is :c | :programming { each(none, :more, :again) } else { none }
   if prompt is some(asked) {
     script.meter_sends(with_parity(with_checksum(asked.block)), owed.baud, :reply_delay)

@@ -393,6 +393,36 @@ test "data that's due and missing never passes, whatever comes in its place" (
   expect judge_light(light).reasons().has(:no_reply) == (code.check is not none)
 }
 
+type Digit = Int where 0 <= it <= 9
+
+// An identification that nothing asked for, and what follows it at the same speed.
+fn unrequested(code: Str, baud: F64, gap: Milliseconds, next: Str) -> Light {
+  var light = Light()
+  light.send("/ABC{code}M\r\n", baud)
+  light.wait_just_over(gap)
+  light.send(next, baud)
+  light
+}
+
+test "at 2400 baud, an unrequested digit makes data due as in mode A" (
+  digit: Digit,
+  gap: Milliseconds,
+) {
+  next = each(Data.all.map(form => form.text) + ["", "/?!\r\n", "\x15", "\x01B0\x03q"])
+  mode_a = unrequested(":", 2400.0, gap, next)
+  mode_d = unrequested("{digit}", 2400.0, gap, next)
+  expect gap_verdicts(mode_d, 0) == gap_verdicts(mode_a, 0)
+  expect judge_light(mode_d).doubts == judge_light(mode_a).doubts
+}
+
+test "it makes none due at another speed, or if an option select comes next" {
+  (baud, next) = each((1200.0, ""), (4800.0, ""), (2400.0, "\x06030\r\n"))
+  var light = unrequested("3", baud, 2000, next)
+  light.wait(0.25)
+  light.send(Data.with_stx.text, 2400.0)
+  expect gap_verdicts(light, 0).is_empty() and judge_light(light).doubts.is_empty()
+}
+
 test "late data fails, though a speed that was named and not used is too fast to sample" {
   var light = Light()
   if each(false, true) {
