@@ -271,9 +271,9 @@ fn Judge.row_for(self, check: Check, profile: Profile) -> Size {
 
 // The check that times the wait for what's due.
 table check_for(due: Due) -> Check? {
-  :nothing                     => none
-  :mode_a_data or :mode_d_data => :pause
-  else                         => :reply_delay
+  :nothing => none
+  :mode_a_data or :mode_d_data or :possible_mode_d_data => :pause
+  else     => :reply_delay
 }
 
 // A runt or a flash of half a bit could hide one.

@@ -112,9 +112,9 @@ fn Judge.row_for(self, check: Check, message: Size) -> Size {
 }
 
 table check_for(due: Due) -> Check? {
-  :nothing                     => none
-  :mode_a_data or :mode_d_data => :pause
-  else                         => :reply_delay
+  :nothing => none
+  :mode_a_data or :mode_d_data or :possible_mode_d_data => :pause
+  else     => :reply_delay
 }
 
 fn can_hide_bit(glitch: Glitch, transcript: Transcript) -> Bool {

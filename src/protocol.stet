@@ -21,6 +21,7 @@ const frame_format: u8 = 0xa  // The top four bits of a frame's second byte.
 const x25 = Crc.of(0x8408)  // A frame's checksum is CRC-16/X-25.
 
 pub const initial_speed: Baud = 300
+const mode_d_speed: Baud = 2400
 
 // The standard's timeout, in seconds. It only tells messages apart, and judges nothing.
 const timeout = 1.5
@@ -62,7 +63,8 @@ pub type Due =
   | repeat  // Of mode E's option select. The meter may leave it out.
   | mode_a_data
   | mode_b_data
-  | mode_d_data  // Unless it comes, this may be mode C with the reader's light unseen.
+  | mode_d_data  // Unless an option select shows that it's mode C, with the request unseen.
+  | possible_mode_d_data  // At another speed than mode D's, only its CR LF tells it from mode C.
 
 pub data Message {
   kind: Kind,
@@ -98,7 +100,7 @@ pub fn Message.profile(self, next: Message? = none) -> Profile {
 
 // `characters` are those of `next`.
 pub fn Due.is_met_by(self, next: Message, characters: [Character]) -> Bool {
-  claim if self is :mode_d_data {
+  claim if self is :possible_mode_d_data {
     result == (says(characters, 0, '\r') and says(characters, 1, '\n'))
   }
 
@@ -109,15 +111,16 @@ pub fn Due.is_met_by(self, next: Message, characters: [Character]) -> Bool {
     :block_or_nak =>
       next.sender is :meter and (next.kind is :block | :garbled or has_at(characters, 0, [nak]))
     :frame => next.sender is :meter and next.kind is :frame | :garbled
-    :mode_a_data | :mode_b_data => next.kind.is_data()
-    :mode_d_data => has_at(characters, 0, "\r\n")
+    :mode_a_data | :mode_b_data | :mode_d_data => next.kind.is_data()
+    :possible_mode_d_data => has_at(characters, 0, "\r\n")
   }
 }
 
 // Whether it's in order for `next` to follow, though it isn't what was due.
 pub fn Due.is_waived_by(self, next: Kind?) -> Bool {
   match self {
-    :nothing | :mode_d_data => true
+    :nothing | :possible_mode_d_data => true
+    :mode_d_data => next == :option_select
     :repeat => next == :frame
     :reply | :block | :block_or_nak | :frame | :mode_a_data | :mode_b_data => false
   }
@@ -334,7 +337,7 @@ pub fn Session.add(edit self, characters: [Character], measured_baud: F64) -> Me
     speed.ratio(F64(@opening_speed), measured_baud) < speed.ratio(F64(baud), measured_baud)
   addresses: Addresses? = if kind is :frame { sound_addresses(characters) } else { none }
   sender = @sender_by_addresses(addresses) else @sender_of(kind, characters, is_at_old_speed)
-  due = @due_after(kind, sender, characters)
+  due = @due_after(kind, sender, characters, baud)
   has_ending = kind is :wake_up | :garbled or kind.is_finished(characters)
   is_unfinished = not has_ending or (kind.is_data() and @restarts_within(characters))
 
@@ -442,19 +445,21 @@ fn is_read(command: [Character]) -> Bool { value_at(command, 1) == 'R' }
 
 fn is_break(command: [Character]) -> Bool { value_at(command, 1) == 'B' }
 
-fn Session.due_after(self, kind: Kind, sender: Sender, characters: [Character]) -> Due {
+fn Session.due_after(self, kind: Kind, sender: Sender, characters: [Character], baud: Baud) -> Due {
   if kind is :identification {
-    return data_due(value_at(characters, 4) else return :nothing, @last_kind == :request)
+    speed_code = value_at(characters, 4) else return :nothing
+    return data_due(speed_code, @last_kind == :request, baud == mode_d_speed)
   }
 
   if sender is :reader { @answer_to(kind, characters) } else { :nothing }
 }
 
-table data_due(speed_code: u8, is_requested: Bool) -> Due {
-  '0'..='9' | true  => :nothing  // Mode C waits for the reader.
-  '0'..='9' | false => :mode_d_data
-  'A'..='I' | _     => :mode_b_data
-  _         | _     => :mode_a_data
+table data_due(speed_code: u8, is_requested: Bool, is_at_mode_d_speed: Bool) -> Due {
+  '0'..='9' | true  | _     => :nothing  // Mode C waits for the reader.
+  '0'..='9' | false | true  => :mode_d_data
+  '0'..='9' | false | false => :possible_mode_d_data
+  'A'..='I' | _     | _     => :mode_b_data
+  _         | _     | _     => :mode_a_data
 }
 
 // How the meter has to answer this message of the reader's.

@@ -57,7 +57,9 @@ spec fn says_what_is_due(characters: [Character], message: Message, before: Sess
   if kind is :identification {
     return message.sender == (if characters.size > 1 { :meter } else { :unknown })
       and every code: u8 {
-        if says(characters, 4, code) { is_due_after_code(due, code, before.last_kind == :request) }
+        if says(characters, 4, code) {
+          is_due_after_code(due, code, before.last_kind == :request, message.baud)
+        }
       }
   }
 
@@ -82,10 +84,11 @@ spec fn says_what_is_due(characters: [Character], message: Message, before: Sess
   kind is not :frame or due is :frame
 }
 
-spec fn is_due_after_code(due: Due, code: u8, is_requested: Bool) -> Bool {
+spec fn is_due_after_code(due: Due, code: u8, is_requested: Bool, baud: Baud) -> Bool {
   if 'A' <= code <= 'I' { return due is :mode_b_data }
   if code < '0' or code > '9' { return due is :mode_a_data }
-  due == if is_requested { :nothing } else { :mode_d_data }
+  if is_requested { return due is :nothing }
+  due == if baud == 2400 { :mode_d_data } else { :possible_mode_d_data }
 }
 
 // Rule 13: a reader can't clear what the meter owes by saying the same again. Only a wake-up or a

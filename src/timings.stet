@@ -79,24 +79,28 @@ spec fn answers(passage: Passage, due: Due) -> Bool {
     :block_or_nak =>
       is_from_meter and (kind is :block | :garbled or protocol.says(passage.characters, 0, 0x15))
     :frame => is_from_meter and kind is :frame | :garbled
-    :mode_a_data | :mode_b_data => kind is :block | :text
-    :mode_d_data =>
+    :mode_a_data | :mode_b_data | :mode_d_data => kind is :block | :text
+    :possible_mode_d_data =>
       protocol.says(passage.characters, 0, '\r') and protocol.says(passage.characters, 1, '\n')
   }
 }
 
 // Whether the meter owes nothing after this message, or nothing that can be told from mode C.
 spec fn may_end(previous: Message?) -> Bool {
-  (previous?.due else :nothing) is :nothing | :mode_d_data
+  (previous?.due else :nothing) is :nothing | :possible_mode_d_data
 }
 
 spec fn owes_data(previous: Message?) -> Bool {
   (previous?.due else :nothing) is :block | :block_or_nak | :mode_a_data | :mode_b_data
+    | :mode_d_data
 }
 
 spec fn may_follow(passage: Passage, previous: Message?) -> Bool {
   due = previous?.due else :nothing
-  may_end(previous) or answers(passage, due) or (due is :repeat and passage.message.kind is :frame)
+  may_end(previous)
+    or answers(passage, due)
+    or (due is :repeat and passage.message.kind is :frame)
+    or (due is :mode_d_data and passage.message.kind is :option_select)
 }
 
 // Whether it's the reader's, and has no character that's listed as not judged.
@@ -135,7 +139,8 @@ spec fn waits(
 ) -> [Interval] {
   message = previous else return []
   if not applies(all_rows, index, message.profile(passage.message)) { return [] }
-  timed_by: Check = if message.due is :mode_a_data | :mode_d_data { :pause } else { :reply_delay }
+  is_pause = message.due is :mode_a_data | :mode_d_data | :possible_mode_d_data
+  timed_by: Check = if is_pause { :pause } else { :reply_delay }
   if all_rows[index].check != timed_by or not answers(passage, message.due) { return [] }
   silence_after(message.last_character, passage.message.start, sample_rate)
 }
