@@ -486,3 +486,10 @@ test "in mode D, data that doesn't come fails the pause" with scenarios {
   light.send_text("\r\n0.3.0(500*imp/kWh)\r\n!\r\n", 2400.0, 0.02)
   expect_report(light, 1, "mode_d_overdue.txt", sample_rate: 19_200, reply_limit: `{}`)
 }
+
+test "data that breaks off isn't finished by a request with a hyphen" with scenarios {
+  var light = opening("/ABC:M\r\n", 0.05)
+  light.send_text("1.8.0(12", 300.0, 0.06)
+  light.send_text("/?12-34!\r\n", 300.0, 0.02)
+  expect_report_retrying(0, light, 3, "text_runs_into_request.txt")
+}
