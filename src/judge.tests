@@ -1,4 +1,4 @@
-import /demo/checksums { frame_of }
+import /demo/checksums { frame_of, with_checksum }
 import /demo/light { Light }
 import /demo/readout { Meter, add_readout, readout }
 import ./analysis { Analysis }
@@ -581,6 +581,24 @@ test "an unanswered request doesn't finish the data before it" {
   light.wait(0.03)
   light.send(each("/?!\r\n", "/?12 Ab!\r\n"), 300.0)
   expect judge_light(light).reasons() == [:unfinished]
+}
+
+// README.md says that a `)` would hide the break. A `!` or a `?` could change the message's kind.
+type NameByte = u8 where ' ' <= it <= '~' and not ")!?".has(it)
+
+test "data without STX that breaks off is unfinished, whichever session runs on from it" (
+  name: [NameByte; 4],
+) {
+  text = "\r\n1(2*imp/kWh)\r\n!\r\n"
+  var light = unrequested("3", 2400.0, 10, text[..each(1..text.size)])
+  light.wait(0.03)
+  light.send(each(concat(["/?", name, "!\r\n"]), concat(["/", name, "\r\n", text])), 2400.0)
+  expect judge_light(light).reasons() == [:unfinished]
+}
+
+test "a slash needs no closing parenthesis in data with STX" {
+  light = unrequested("3", 2400.0, 10, with_checksum("\x021/2\r\n!\r\n\x03"))
+  expect judge_light(light).doubts.is_empty()
 }
 
 test "a messy recording gets the plain version's judgment" (seed: u32) {
