@@ -47,7 +47,7 @@ None.
 - If the agreed speed has under four samples in a bit, the wait for the meter is timed only if a readable answer comes at a slower one.
 - These keep a recording from passing, and their bits aren't timed: a damaged character, a garbled message, a message with over a third of its characters damaged, and one with under four samples in a bit.
 - Data without STX is unfinished unless it ends in `!` CR LF. Unfinished data's characters are still timed.
-- Data that ends in a request, or holds the meter's whole identification again, has run into a new session, and is unfinished too.
+- Data that holds the meter's whole identification again has run into a new session, and is unfinished too. For that rule, and README.md's on a slash with no `)`, a damaged character counts by its seven bits. A line ends at LF.
 - An unfinished message, a general limit whose check counts nothing in any row, and a recording with no message from the meter also keep it from passing.
 - The worst offenders are ordered by verdict and then by margin, so a row that passes lists its closest calls.
 - An identification's letter that's only listed for a spike near its edge isn't damaged, so it can make it quick. A garbled message doesn't end a run of quick ones, but it does part a request from its identification.

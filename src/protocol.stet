@@ -339,7 +339,7 @@ pub fn Session.add(edit self, characters: [Character], measured_baud: F64) -> Me
   sender = @sender_by_addresses(addresses) else @sender_of(kind, characters, is_at_old_speed)
   due = @due_after(kind, sender, characters, baud)
   has_ending = kind is :wake_up | :garbled or kind.is_finished(characters)
-  is_unfinished = not has_ending or (kind.is_data() and @restarts_within(characters))
+  is_unfinished = not has_ending or (kind.is_data() and @restarts_within(kind, characters))
 
   if @begins_again(kind) { (@opening_speed, @is_binary) = (baud, false) }
   @speeds = speeds_after(kind, sender, characters, baud, @speeds)
@@ -381,15 +381,15 @@ fn Session.begins_again(self, kind: Kind) -> Bool {
 
 // A slash doesn't end data until the timeout, so a session that begins sooner is read as part of
 // it. The data's ending is then not its own. Even a request ends as data without STX does.
-fn Session.restarts_within(self, data: [Character]) -> Bool {
+fn Session.restarts_within(self, kind: Kind, data: [Character]) -> Bool {
   text = ascii_bytes(data)
-  ends_with_request(text) or (@identification is some(opening) and text.contains(opening))
+  (kind is :text and has_unclosed_slash(text))
+    or (@identification is some(opening) and text.contains(opening))
 }
 
-fn ends_with_request(text: [u8]) -> Bool {
-  (_, some(tail)) = text.cut_last('/') else return false
-  address = tail.strip_prefix("?")?.strip_suffix("!\r\n") else return false
-  address.all(byte => byte.is_letter() or byte.is_digit() or byte == ' ')
+// A slash of the data's own is within a value's parentheses.
+fn has_unclosed_slash(text: [u8]) -> Bool {
+  text.split('\n').any(line => line.cut_last('/') is (_, some(rest)) and not rest.has(')'))
 }
 
 fn Session.is_any_reply_due(self) -> Bool { @due is :reply | :repeat }
