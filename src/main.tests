@@ -493,3 +493,7 @@ test "data that breaks off isn't finished by a request with a hyphen" with scena
   light.send_text("/?12-34!\r\n", 300.0, 0.02)
   expect_report_retrying(0, light, 3, "text_runs_into_request.txt")
 }
+
+test "a meter that only answers with a slash and a line ending doesn't pass" with scenarios {
+  expect_report_retrying(0, opening("/\r\n", 0.25), 3, "identification_too_short.txt")
+}
