@@ -66,6 +66,13 @@ test "knows who sends each message in programming mode, and which need a reply" 
   }
 }
 
+test "an identification is unfinished exactly if its line ends before its speed code" {
+  size = each(1..=6)
+  var session = Session()
+  message = session.add(spelled("/ABC5M"[..size] + each("\r\n", "\n")), 300.0)
+  expect message.is_unfinished == (size < 5)
+}
+
 test "a slash in data begins a message only after the timeout" {
   (block, slash) = (spelled("\x02imp"), spelled("/")[0])
   expect not Kind.block.gives_way_to(block, slash, 1.0)

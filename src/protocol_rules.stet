@@ -115,7 +115,10 @@ spec fn tells_who_breaks(characters: [Character], message: Message, before: Sess
 spec fn has_its_ending(characters: [Character], kind: Kind) -> Bool {
   end = characters.size
   match kind {
-    :request | :identification | :option_select => says(characters, end - 1, '\n')
+    :request | :option_select => says(characters, end - 1, '\n')
+    // A slash, the maker's three letters and a speed code come before its LF or CR LF.
+    :identification => says(characters, end - 1, '\n')
+      and end >= if says(characters, end - 2, '\r') { 7 } else { 6 }
     :command | :block => says(characters, end - 2, 0x03) or says(characters, end - 2, 0x04)
     :text => says(characters, end - 3, '!')
       and says(characters, end - 2, '\r')
