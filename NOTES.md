@@ -41,6 +41,7 @@ None.
 - The old speed, which marks a second option select as the reader's, is the one that the session opened at. If the reader chose that speed, or one that wasn't offered, no new one is agreed, and the second is the meter's repeat.
 - A garbled message straight after mode E's option select is the meter's repeat if it ends in LF, whatever its speed. Otherwise its sender is unknown.
 - A message that is only `/` has an unknown sender.
+- An identification whose LF or CR LF comes before its speed code is unfinished. If that CR or LF is where the code should be, as after `/AB` or `/ABC`, mode A's data is still due, but the wait for it isn't timed.
 - A sound frame's addresses both end before its checksum. A character that's only listed for a spike near its edge isn't damaged, so its frame can be sound.
 - A frame ends at a flag once it has its stated length. It ends sooner only after a pause of 20 ms: between two flags, if a format byte (`a0` to `af`) follows the second, or before a message at another speed.
 - The gap after an identification is placed at its last character, and adds no stop bit measurement.

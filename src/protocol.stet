@@ -339,7 +339,9 @@ pub fn Session.add(edit self, characters: [Character], measured_baud: F64) -> Me
   sender = @sender_by_addresses(addresses) else @sender_of(kind, characters, is_at_old_speed)
   due = @due_after(kind, sender, characters, baud)
   has_ending = kind is :wake_up | :garbled or kind.is_finished(characters)
-  is_unfinished = not has_ending or (kind.is_data() and @restarts_within(kind, characters))
+  is_unfinished = not has_ending
+    or (kind is :identification and ends_before_speed_code(characters))
+    or (kind.is_data() and @restarts_within(kind, characters))
 
   if @begins_again(kind) { (@opening_speed, @is_binary) = (baud, false) }
   @speeds = speeds_after(kind, sender, characters, baud, @speeds)
@@ -348,9 +350,7 @@ pub fn Session.add(edit self, characters: [Character], measured_baud: F64) -> Me
     (@is_binary, @last_frame, @reader_addresses) = (selects_mode_e(characters), none, none)
   }
 
-  if kind is :identification and kind.is_finished(characters) {
-    @identification = ascii_bytes(characters)
-  }
+  if kind is :identification and not is_unfinished { @identification = ascii_bytes(characters) }
 
   if kind is :frame { @last_frame = raw_bytes(characters) }
   if addresses is some(sound) {
@@ -377,6 +377,12 @@ pub fn Session.add(edit self, characters: [Character], measured_baud: F64) -> Me
 
 fn Session.begins_again(self, kind: Kind) -> Bool {
   kind is :wake_up | :request or (kind is :identification and @last_kind != :request)
+}
+
+// The code follows a slash and three letters. `identification` ends in LF.
+fn ends_before_speed_code(identification: [Character]) -> Bool {
+  ending_size = if ends_with(identification, "\r\n") { 2 } else { 1 }
+  identification.size - ending_size < 5
 }
 
 // A slash doesn't end data until the timeout, so a session that begins sooner is read as part of
