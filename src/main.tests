@@ -497,3 +497,11 @@ test "data that breaks off isn't finished by a request with a hyphen" with scena
 test "a meter that only answers with a slash and a line ending doesn't pass" with scenarios {
   expect_report_retrying(0, opening("/\r\n", 0.25), 3, "identification_too_short.txt")
 }
+
+test "a flash that reads as NUL doesn't let an overlong pause pass" with scenarios {
+  var light = opening("/ABCAM\r\n", 0.05)
+  light.send_text("\x02(1", 600.0, 0.07)
+  light.send_text("\x00", 600.0, 0.07)
+  light.send_text("2)!\r\n\x03'", 600.0, 0.02)
+  expect_report_retrying(0, light, 3, "flash_reads_as_nul.txt")
+}
