@@ -545,7 +545,7 @@ test "stray flashes before a reply never make it early, and never hide that it's
   expect judgment.verdict() == if is_overdue { :failed } else { :inconclusive }
 }
 
-test "a flash of about a bit is reported wherever a good meter's data waits, and never fails it" (
+test "a flash of one or nine bits is reported wherever a good meter's data waits, and never fails it" (
   seed: u32,
 ) {
   var script = Script { rng: random.new(seed), is_faulty: false }
@@ -559,12 +559,29 @@ test "a flash of about a bit is reported wherever a good meter's data waits, and
   time = script.light.now + (gap - 10.4 * bit) * script.rng.float() - 0.4 * bit
   script.light.wait(gap)
   script.light.send_bytes(owed.bytes[split..], F64(owed.baud))
-  script.light.flip(time, bit * (0.51 + 0.98 * script.rng.float()))
+  script.light.flip(time, bit * (each(0.51, 8.51) + 0.98 * script.rng.float()))
 
   (listing, judgment) = script.analyze(0.1)
   expect listing.glitches.size > 0
     and listing.glitches.page(0)[0].start == light.sample_at(time, sample_rate)
   expect judgment.verdict() == :inconclusive
+}
+
+test "no flash of any length hides an overlong pause in data that has a checksum" (seed: u32) {
+  var script = Script { rng: random.new(seed), is_faulty: false }
+  owed = script.begin(:c)
+  (baud, split) = (F64(owed.baud), script.rng.between(1, owed.bytes.size - 1))
+  script.light.wait(0.25)
+  script.light.send_bytes(owed.bytes[..split], baud)
+
+  // On either side of the flash, the pause is short enough.
+  time = script.light.now + 0.03
+  script.light.wait(0.07)
+  script.light.send_bytes(owed.bytes[split..], baud)
+  script.light.flip(time, (F64(each(1..=10)) - 0.4 + 0.8 * script.rng.float()) / baud)
+
+  (_, judgment) = script.analyze(0.1)
+  expect judgment.verdict() != :passed
 }
 
 fn symbols(listing: Listing) -> List<Int> {
