@@ -32,7 +32,7 @@ None.
 - A stop bit ends where the character's own measured bit length puts it. A pause is never negative: an early character shows as a short stop bit.
 - A spike within a quarter of a bit of an edge could be the edge itself, so it widens that edge's uncertainty. One within half a bit is suspected too, if a pulse there is over an eighth of a bit off. That character and the gaps beside it aren't timed, and it keeps the recording from passing.
 - A runt or a flash of half a bit or more could hide a bit. It keeps the recording from passing, and a silence may have ended where it began. It may also have ended at any glitch that reaches the last half bit of the recording.
-- A flash of about one bit reads as DEL, which the protocol only has as a checksum or in a frame. Any other DEL in a message is shown, and also reported as a flash. It and the gaps beside it aren't timed, and it keeps the recording from passing.
+- A flash of about one bit reads as DEL, and one of nine bits as NUL. The protocol only has those as a right checksum or in a frame, and NUL in a wake-up. Any other in a message that isn't garbled is shown, and also reported as a flash. It and the gaps beside it aren't timed, and it keeps the recording from passing. A checksum is only right if it covers any stray DEL too.
 - A missing reply is listed as "the meter doesn't reply", unless that try is excused. It fails once the silence is certainly over the maximum that applies to the unanswered message, and is inconclusive before that.
 - An unreadable reply may be noise, so it never fails for being early.
 - Only data answers an option select for a readout, a read command, or the reader's ACK or NAK of a block, and only a frame answers a frame. Anything else is a missing reply. But the meter may refuse a read command with NAK, and a garbled message may be any of these.

@@ -61,8 +61,11 @@ fn Script.maybe_spoil(edit self, bytes: [u8]) -> List<u8> {
 
   // It's the checksum or some of what it covers, but not a frame's length or a block's ETX.
   from_end = if sent[0] == 0x7e { @rng.between(2, sent.size - 3) } else { [1, 3][@rng.below(2)] }
+
+  // A NUL that's left as the wrong checksum is a flash, which judge.tests covers.
+  index = sent.size - if sent.last() == 0 { 1 } else { from_end }
   while sent[..] == bytes {
-    sent[sent.size - from_end] = with_parity("ABCDEFGHIJKLMNOP")[@rng.below(16)]
+    sent[index] = with_parity("ABCDEFGHIJKLMNOP")[@rng.below(16)]
   }
 
   @spoiled.push(@said.size)
@@ -558,13 +561,18 @@ test "a flash of one or nine bits is reported wherever a good meter's data waits
   // It may begin within the stop bit. Any later, and it would damage the next character.
   time = script.light.now + (gap - 10.4 * bit) * script.rng.float() - 0.4 * bit
   script.light.wait(gap)
+  (resumed, bits) = (script.light.now, each(1, 9))
   script.light.send_bytes(owed.bytes[split..], F64(owed.baud))
-  script.light.flip(time, bit * (each(0.51, 8.51) + 0.98 * script.rng.float()))
+  script.light.flip(time, bit * (F64(bits) - 0.49 + 0.98 * script.rng.float()))
 
+  // If it reads as the checksum that's due, it's timed as that, and the real one looks like a
+  // flash.
+  is_like_checksum = bits == 9 and owed.bytes[split..] == [0]
+  reported = if is_like_checksum { resumed } else { time }
   (listing, judgment) = script.analyze(0.1)
   expect listing.glitches.size > 0
-    and listing.glitches.page(0)[0].start == light.sample_at(time, sample_rate)
-  expect judgment.verdict() == :inconclusive
+    and listing.glitches.page(0)[0].start == light.sample_at(reported, sample_rate)
+  expect judgment.verdict() == :inconclusive or (is_like_checksum and judgment.verdict() == :failed)
 }
 
 test "no flash of any length hides an overlong pause in data that has a checksum" (seed: u32) {

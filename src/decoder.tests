@@ -254,8 +254,10 @@ test "random sessions with drift, pauses and spikes decode, and every spike is r
   expect transcript.speeds() == conversation.speeds
   expect transcript.glitches.filter(glitch => glitch.kind is not :flash) == spikes
 
-  // A wrong checksum that's DEL can't be told from a flash.
-  flashes = conversation.texts.count(text => text.ends_with("\x7f") and has_wrong_checksum(text))
+  // A wrong checksum that's DEL or NUL can't be told from a flash.
+  flashes = conversation.texts.count(
+    text => text[text.size - 1] is 0x7f | 0x00 and has_wrong_checksum(text)
+  )
   expect transcript.glitches.size == spikes.size + flashes
 }
 

@@ -688,10 +688,10 @@ test "two flashes before a reply don't make it early" {
   expect judge_light(light).verdict() == :inconclusive
 }
 
-test "a DEL is no flash as the right checksum, or in a frame" {
-  var light = readout(Meter { block: "\x02(|)!\r\n\x27\x03\x7f" })
+test "a DEL or a NUL is no flash as the right checksum, or in a frame" {
+  var light = readout(Meter { block: each("\x02(|)!\r\n\x27\x03\x7f", "\x02($)!\r\n\x03\x00") })
   light.select_mode_e(250)
-  for frame in [connect, frame_of([0x21, 0xff, 0xff])] {
+  for frame in [connect, frame_of([0x21, 0xff, 0xff, 0x00])] {
     light.send_bytes(frame, 9600.0)
     light.wait(0.25)
   }
@@ -709,7 +709,15 @@ test "a flash in a pause is reported, and neither hides a long pause nor fails a
   light.send("(12)!\r\n\x03\x00", 9600.0)
   light.flip(time, bits / 9600.0)
   expect judge_light(light).verdict() == :inconclusive
-  expect decode(sampling.waveform(light), megahertz).glitches.map(glitch => glitch.kind) == [:flash]
+
+  // The DEL makes the checksum wrong, and so that NUL is listed too.
+  expect decode(sampling.waveform(light), megahertz).glitches.map(glitch => glitch.kind)
+    == [:flash, :flash]
+}
+
+test "a DEL or a NUL is a flash as the wrong checksum" {
+  judgment = judge_light(readout(Meter { block: "\x02(12)!\r\n\x03" + each("\x7f", "\x00") }))
+  expect judgment.reasons() == [:long_glitch, :disturbed]
 }
 
 test "a spike of a third of a bit, just after an edge, doesn't fail a good meter" {

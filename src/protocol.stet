@@ -7,7 +7,7 @@ import ./characters { Character }
 import ./speed { Baud, shortest_turnaround, standard_speeds }
 import ./spikes { Transition }
 
-const nul: u8 = 0x00
+const nul: u8 = 0x00  // A flash of nine bits reads as this.
 const soh: u8 = 0x01
 const stx: u8 = 0x02
 const etx: u8 = 0x03
@@ -176,10 +176,11 @@ pub fn Kind.is_finished(self, characters: [Character]) -> Bool {
   }
 }
 
-// Whether the last of these characters is a DEL where the protocol has none.
+// Whether the last of these characters is a DEL or a NUL where the protocol has none.
 pub inline fn Kind.ends_in_flash(self, characters: [Character]) -> Bool {
-  value_at(characters, characters.size - 1) == del
-    and not (self is :frame | :garbled)
+  last = value_at(characters, characters.size - 1)
+  (last == del or last == nul)
+    and not (self is :wake_up | :frame | :garbled)
     and not (self is :command | :block and @is_finished(characters) and checksum(characters) == 0)
 }
 
