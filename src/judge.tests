@@ -726,6 +726,18 @@ test "a spike of a third of a bit, just after an edge, doesn't fail a good meter
   expect judge_light(light).verdict() == :inconclusive
 }
 
+test "two spikes just after an edge leave a good meter inconclusive, as either does alone" {
+  var light = readout_selected()
+  light.wait(0.25)
+  start = light.now
+  light.send(Data.with_stx.text, 9600.0)
+  (has_first, has_second) = each((true, false), (false, true), (true, true))
+  if has_first { light.flip(start + 4e-6, 6e-6) }
+  if has_second { light.flip(start + 22e-6, 13e-6) }
+  judgment = judge_light(light)
+  expect judgment.verdict() == :inconclusive and judgment.doubts.is_empty()
+}
+
 test "an option select that's misread as data doesn't hold the meter to 300 baud" {
   var light = exchange()
   light.wait(0.25)
