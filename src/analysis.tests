@@ -626,6 +626,44 @@ test "a spike near any edge of a good meter's data never fails it, if the data s
   if symbols(listing) == symbols(unspoiled) { expect judgment.verdict() != :failed }
 }
 
+// Adds spikes on one side of an edge, as far as they fit without touching another change.
+fn Script.add_burst(edit self, edge: F64, longest: F64) {
+  is_after = @rng.chance(0.5)
+  margin = 2.0 / F64(sample_rate)
+  var reached = 0.0
+  for _ in 0..@rng.between(1, 4) {
+    (gap, length) = (2.0 * margin + longest * @rng.float(), margin + longest * @rng.float())
+    reached += gap + length
+    start = if is_after { edge + reached - length } else { edge - reached }
+    if @light.changes.any(time => start - margin <= time <= start + length + margin) { return }
+    @light.flip(start, length)
+  }
+}
+
+type Bursts = Int where 1 <= it <= 4
+
+test "bursts of spikes at neighboring edges never fail a good meter, if the data still decodes" (
+  seed: u32,
+  width: SpikeWidth,
+  count: Bursts,
+) {
+  var script = Script { rng: random.new(seed), is_faulty: false }
+  script.add_session()
+  (unspoiled, _) = script.analyze(0.1)
+  clean = script.light
+  for _ in 0..20 {
+    script.light = clean
+    for edge in clean.changes[script.rng.below(clean.changes.size)..].first_items(count) {
+      position = light.sample_at(edge, sample_rate)
+      message = unspoiled.messages.entries.partition_point(entry => entry.latest <= position) - 1
+      script.add_burst(edge, F64(width) / 100.0 / F64(script.said[message].1))
+    }
+
+    (listing, judgment) = script.analyze(0.0)
+    if symbols(listing) == symbols(unspoiled) { expect judgment.verdict() != :failed }
+  }
+}
+
 // How the reader asks for data again, or for more of it, once it has had a block.
 table Prompt | block: Str         | answer: Str {
   more       | "\x02(1)\x04"      | "\x06"
