@@ -19,6 +19,7 @@ None.
 13. The last try of a run is never excused, so a meter that never answers can't pass.
 14. `--retries` never changes the messages or glitches listed.
 15. A break never counts as the answer to a request or an option select.
+16. Short spikes that touch no edge and change no byte don't fail a good meter.
 
 ## Other rules
 - Traffic that isn't IEC 62056-21 is listed as garbled, and is inconclusive.
@@ -30,7 +31,11 @@ None.
 - Until a speed is agreed, and after a garbled message or a damaged or reserved speed code, a message is held to the nearest standard speed from 300 to 115,200 baud.
 - If no option select is seen, or it chooses a speed that wasn't offered, the meter may either switch or stay.
 - A stop bit ends where the character's own measured bit length puts it. A pause is never negative: an early character shows as a short stop bit.
-- A spike within a quarter of a bit of an edge could be the edge itself, so it widens that edge's uncertainty. One within half a bit is suspected too, if a pulse there is over an eighth of a bit off. That character and the gaps beside it aren't timed, and it keeps the recording from passing.
+- A spike within a quarter of a bit of an edge could be the edge itself, so it widens that edge's uncertainty. So does one that's as near to such a spike, and so on, from about a bit before the edge until half a bit after it.
+- A character with spikes is listed as "a glitch may have changed a character" in three cases. It and the gaps beside it then aren't timed, and it keeps the recording from passing.
+  - A spike is within half a bit of an end of a pulse that's certainly over an eighth of a bit off. Pulses are also tried together across an edge that spikes leave over an eighth of a bit wide.
+  - Two or more spikes widen an end of a pulse, and it could be over three eighths of a bit off.
+  - The whole character may have been moved: an edge has a spike outside its bounds and wholly within half a bit, and each other edge has one on the same side, or spikes leave it over an eighth of a bit wide.
 - A runt or a flash of half a bit or more could hide a bit. It keeps the recording from passing, and a silence may have ended where it began. It may also have ended at any glitch that reaches the last half bit of the recording.
 - A flash of about one bit reads as DEL, and one of nine bits as NUL. The protocol only has those as a right checksum or in a frame, and NUL in a wake-up. Any other in a message that isn't garbled is shown, and also reported as a flash. It and the gaps beside it aren't timed, and it keeps the recording from passing. A checksum is only right if it covers any stray DEL too.
 - A missing reply is listed as "the meter doesn't reply", unless that try is excused. It fails once the silence is certainly over the maximum that applies to the unanswered message, and is inconclusive before that.

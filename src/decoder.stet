@@ -79,8 +79,7 @@ pub fn Decoder.add(edit self, piece: Waveform, deliver: fn(Passage)) {
 
   @read_edges()
 
-  // A character allows for spikes from twice as far away as a transition does.
-  reach = 2.0 * speed.longest_bit(@sample_rate)
+  reach = speed.longest_bit(@sample_rate)
   @retire_spikes(spikes.count_out_of_reach(@recent_spikes, @unread[0].middle(), reach))
   @wanted_edges = 2 * @unread.size + @recent_spikes.size
 

@@ -738,6 +738,36 @@ test "two spikes just after an edge leave a good meter inconclusive, as either d
   expect judgment.verdict() == :inconclusive and judgment.doubts.is_empty()
 }
 
+// Each spike's start and end are in bits into the data. Its STX has edges at 0, 2, 3 and 8.
+fn judge_spiked(spikes: [(F64, F64)], baud: F64 = 9600.0) -> Judgment {
+  var light = readout_selected()
+  light.wait(0.25)
+  start = light.now
+  light.send(Data.with_stx.text, baud)
+  for (from, to) in spikes { light.flip(start + from / baud, (to - from) / baud) }
+  judge_light(light, 10 * megahertz)
+}
+
+test "spikes that hide where an edge is set their character aside, and a bad meter still fails" {
+  bursts: List<List<(F64, F64)>> = [
+    [(0.03, 0.3), (2.21, 2.22)],  // One moves an edge, and the other widens the next.
+    [(0.03, 0.3), (2.03, 2.3), (3.03, 3.3), (8.03, 8.3)],  // They move every edge alike.
+    [(2.52, 2.57), (2.58, 2.65), (2.7, 2.8), (2.89, 2.98)],  // They last for nearly half a bit.
+  ]
+
+  spikes = each(bursts)
+  judgment = judge_spiked(spikes)
+  expect (judgment.verdict(), judgment.reasons()) == (:inconclusive, [:disturbed])
+  expect judge_spiked(spikes, 9200.0).verdict() == :failed
+}
+
+test "a good meter passes with thin spikes in the middle of its bits, even if its edges ring" {
+  ringing = [0.0, 2.0, 3.0, 8.0].map(edge => (edge + 0.004, edge + 0.01))
+  middles = List.filled_by(20, bit => (F64(bit) + 0.49, F64(bit) + 0.51))
+  expect judge_spiked(middles).verdict() == :passed
+  expect judge_spiked(ringing + middles[..3]).verdict() == :passed
+}
+
 test "an option select that's misread as data doesn't hold the meter to 300 baud" {
   var light = exchange()
   light.wait(0.25)

@@ -45,15 +45,21 @@ pub fn Cursor.transition_before(edit self, deadline: F64, bit: F64) -> Transitio
 
 fn transition_among(spikes: [Glitch], edge: Edge, bit: F64) -> Transition {
   time = edge.middle()
+  passed = spikes.find_last_where(spike => F64(spike.end) <= time - bit) else -1
   var earliest = edge.before, latest = edge.after
-  for spike in reverse spikes {
-    if F64(spike.end) <= time - bit / 4.0 { break }
-    if F64(spike.start) < time + bit / 4.0 {
-      (earliest, latest) = (min(earliest, spike.start - 1), max(latest, spike.end))
-    }
+  var others = copy spikes[passed + 1..], places: List<F64> = [time]
+  while others.find_where(spike => is_beside_any(spike, places, bit)) is some(index) {
+    spike = others.remove(index)
+    (earliest, latest) = (min(earliest, spike.start - 1), max(latest, spike.end))
+    if earliest < edge.before { places.push_unique(F64(earliest)) }
+    if latest > edge.after { places.push_unique(F64(latest)) }
   }
 
   Transition { time, earliest, latest, to: edge.to }
+}
+
+fn is_beside_any(spike: Glitch, places: [F64], bit: F64) -> Bool {
+  places.any(place => F64(spike.end) > place - bit / 4.0 and F64(spike.start) < place + bit / 4.0)
 }
 
 pub fn read_character(

@@ -11,6 +11,10 @@ pub data Transition { time: F64, earliest: Size, latest: Size, to: Line } where 
 // A transition's bounds alone.
 pub data Span { earliest: Size, latest: Size } where earliest <= latest
 
+pub inline fn Span.covers(self, spike: Glitch) -> Bool {
+  @earliest < spike.start and spike.end <= @latest
+}
+
 pub inline fn Transition.span(self) -> Span { Span { earliest: @earliest, latest: @latest } }
 
 pub type Cursor {
@@ -30,6 +34,7 @@ pub fn Cursor.into_spikes(take self) -> List<Glitch> { @spikes }
 // How many of these spikes can't widen a transition at or after `time`, with bits up to `bit` long.
 pub fn count_out_of_reach(spikes: [Glitch], time: F64, bit: F64) -> Size {
   claim result <= spikes.size and (result == 0 or is_out_of_reach(spikes[result - 1], time, bit))
+  claim spikes[result..] == in_reach(spikes, time, bit)
 
   1 + (spikes.find_last_where(spike => is_out_of_reach(spike, time, bit)) else return 0)
 }
@@ -50,8 +55,8 @@ pub proof fn setting_aside_is_safe(
     == in_reach(spikes[count..] + later, edge.middle(), bit)
 
   if count > 0 {
-    prove time - longest_bit / 4.0 <= time - bit / 4.0
-    prove time - bit / 4.0 <= edge.middle() - bit / 4.0
+    prove time - longest_bit <= time - bit
+    prove time - bit <= edge.middle() - bit
   }
 }
 
@@ -63,7 +68,7 @@ spec fn in_reach(spikes: [Glitch], time: F64, bit: F64) -> [Glitch] {
 }
 
 inline fn is_out_of_reach(spike: Glitch, time: F64, bit: F64) -> Bool {
-  F64(spike.end) <= time - bit / 4.0
+  F64(spike.end) <= time - bit
 }
 
 pub inline fn Cursor.next_time(self) -> F64 { @rest.first()?.middle() else F64.infinity() }
@@ -234,30 +239,85 @@ pub inline fn Cursor.transition_before(edit self, deadline: F64, bit: F64) -> Tr
 }
 
 // Where a spike is within a quarter of a bit of an edge, as in ringing, either could be the real
-// change, so the transition's bounds cover both. `spikes` is in the order of their ends.
+// change. So could another that's as near to that spike, and so on through the burst, so the
+// transition's bounds cover them all.
 inline fn transition_among(spikes: [Glitch], edge: Edge, bit: F64) -> Transition {
   claim result.is_at(edge)
-
-  // It covers each spike that's near it, and nothing else makes it less certain than its edge.
-  spec near = in_reach(spikes, edge.middle(), bit)
-    .filter(spike => F64(spike.start) < edge.middle() + bit / 4.0)
-  claim every spike in near { result.earliest < spike.start and spike.end <= result.latest }
-  claim result.earliest == edge.before or any spike in near { result.earliest == spike.start - 1 }
-  claim result.latest == edge.after or any spike in near { result.latest == spike.end }
+  claim is_burst(result.span(), edge, in_reach(spikes, edge.middle(), bit), bit)
 
   time = edge.middle()
-  var earliest = edge.before, latest = edge.after
-  for index, spike in reverse spikes {
-    spec done = spikes[index..].filter(other => F64(other.start) < time + bit / 4.0)
+  near = spikes[count_out_of_reach(spikes, time, bit)..]
+  bounds = if near.is_empty() { span_of(edge) } else { burst_around(edge, near, bit) }
+  Transition { time, earliest: bounds.earliest, latest: bounds.latest, to: edge.to }
+}
 
-    invariant in_reach(spikes, time, bit) == in_reach(spikes[..index], time, bit) + spikes[index..]
-    invariant every other in done { earliest < other.start and other.end <= latest }
+inline fn span_of(edge: Edge) -> Span { Span { earliest: edge.before, latest: edge.after } }
 
-    if is_out_of_reach(spike, time, bit) { break }
-    if F64(spike.start) < time + bit / 4.0 {
-      (earliest, latest) = (min(earliest, spike.start - 1), max(latest, spike.end))
+// Whether the bounds leave out no spike of the edge's burst, and nothing else has widened them.
+spec fn is_burst(bounds: Span, edge: Edge, spikes: [Glitch], bit: F64) -> Bool {
+  covers_all_beside(edge.middle(), bounds, spikes, bit)
+    and (bounds.earliest == edge.before
+      or covers_all_beside(F64(bounds.earliest), bounds, spikes, bit))
+    and (bounds.latest == edge.after or covers_all_beside(F64(bounds.latest), bounds, spikes, bit))
+    and is_widened_by(spikes, bounds, edge, bit)
+}
+
+spec fn covers_all_beside(time: F64, bounds: Span, spikes: [Glitch], bit: F64) -> Bool {
+  every spike in spikes {
+    if F64(spike.end) > time - bit / 4.0 and F64(spike.start) < time + bit / 4.0 {
+      bounds.earliest < spike.start and spike.end <= bounds.latest
     }
   }
+}
 
-  Transition { time, earliest, latest, to: edge.to }
+spec fn is_widened_by(spikes: [Glitch], bounds: Span, edge: Edge, bit: F64) -> Bool {
+  bounds.earliest <= edge.before
+    and edge.after <= bounds.latest
+    and (bounds.earliest == edge.before
+      or any spike in spikes { bounds.earliest == spike.start - 1 })
+    and (bounds.latest == edge.after or any spike in spikes { bounds.latest == spike.end })
+    and ((bounds.earliest == edge.before and bounds.latest == edge.after)
+      or any spike in spikes { is_beside(spike, edge.middle(), bit) })
+}
+
+// Spikes aren't found in the order of their times, so this goes over them until none is added. Two
+// rounds widen the bounds by at least a quarter of a bit, so there are few.
+inline fn burst_around(edge: Edge, spikes: [Glitch], bit: F64) -> Span {
+  claim is_burst(result, edge, spikes, bit)
+
+  var bounds = span_of(edge)
+  loop {
+    invariant is_widened_by(spikes, bounds, edge, bit)
+
+    earlier = bounds
+    for index, spike in reverse spikes {
+      invariant is_widened_by(spikes, bounds, edge, bit)
+      invariant bounds.earliest <= earlier.earliest and earlier.latest <= bounds.latest
+      invariant if bounds == earlier {
+        every done in spikes[index..] {
+          if joins(done, edge, earlier, bit) { earlier.covers(done) }
+        }
+      }
+
+      if not bounds.covers(spike) and joins(spike, edge, bounds, bit) {
+        bounds = Span {
+          earliest: min(bounds.earliest, spike.start - 1),
+          latest: max(bounds.latest, spike.end),
+        }
+      }
+    }
+
+    if bounds == earlier or spikes.all(spike => bounds.covers(spike)) { return bounds }
+  }
+}
+
+// Whether a spike is beside the edge, or beside a bound that another spike has widened.
+inline fn joins(spike: Glitch, edge: Edge, bounds: Span, bit: F64) -> Bool {
+  is_beside(spike, edge.middle(), bit)
+    or (bounds.earliest < edge.before and is_beside(spike, F64(bounds.earliest), bit))
+    or (bounds.latest > edge.after and is_beside(spike, F64(bounds.latest), bit))
+}
+
+inline fn is_beside(spike: Glitch, time: F64, bit: F64) -> Bool {
+  F64(spike.end) > time - bit / 4.0 and F64(spike.start) < time + bit / 4.0
 }

@@ -30,6 +30,12 @@ test "ringing on either side widens a transition, and is still reported" {
     == Sorted { transitions: [(99, 105), (199, 208)], spikes: [(100, 102), (206, 208)] }
 }
 
+test "a burst widens a transition as far as it goes, in whatever order its spikes are found" {
+  expect sort_edges([100, 104, 110, 122, 135, 400]).transitions == [(99, 135), (399, 400)]
+  expect sort_edges([100, 110, 111, 130, 131, 400]).transitions == [(99, 131), (399, 400)]
+  expect sort_edges([100, 129, 152, 170, 186, 200, 204, 210]).transitions[1] == (128, 210)
+}
+
 test "each edge is a transition or a side of exactly one short spike" (gaps: List<u8>) {
   var positions: List<Int> = [1]
   for index, gap in gaps { positions.push(positions[index] + 1 + gap) }
