@@ -210,8 +210,8 @@ fn mode_e_selected(silence: F64) -> Light {
   light
 }
 
-fn Light.send_frame(edit self, hex: Str, silence: F64) {
-  @send_bytes(codec.from_hex(hex) else panic("a frame is written in hex"), 600.0)
+fn Light.send_frame(edit self, hex: Str, silence: F64, baud: F64 = 600.0) {
+  @send_bytes(codec.from_hex(hex) else panic("a frame is written in hex"), baud)
   @wait(silence)
 }
 
@@ -504,4 +504,20 @@ test "a flash that reads as NUL doesn't let an overlong pause pass" with scenari
   light.send_text("\x00", 600.0, 0.07)
   light.send_text("2)!\r\n\x03'", 600.0, 0.02)
   expect_report_retrying(0, light, 3, "flash_reads_as_nul.txt")
+}
+
+test "a meter may repeat an option select for a speed that it didn't offer, and stay"
+    with scenarios {
+  var light = opening("/ABC2\\2M\r\n", 0.05)
+  for _ in 0..2 { light.send_text("\x06212\r\n", 300.0, 0.05) }
+  light.send_frame(connect, 0.05, 300.0)
+  light.send_frame(accept, 0.02, 300.0)
+  expect_report_retrying(0, light, 0, "unoffered_speed_repeated.txt")
+}
+
+test "a meter may stay though a speed that it didn't offer is tried again" with scenarios {
+  var light = opening("/ABC2M\r\n", 0.05)
+  for silence in [0.25, 0.05] { light.send_text("\x06011\r\n", 300.0, silence) }
+  light.send_text("\x01P0\x02(1)\x03Q", 300.0, 0.02)
+  expect_report_retrying(1, light, 0, "unoffered_speed_retried.txt")
 }
