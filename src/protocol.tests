@@ -35,6 +35,23 @@ test "a meter may ignore a speed that it didn't offer" {
   expect speeds_following(["/ABC5x\r\n", "\x06030\r\n"]) == [2400, 300]
 }
 
+test "however often a speed is selected at the old one, it only binds a meter that offered it" {
+  (offered, chosen) = (each(0..=9), each(1..=6))
+  select = each("\x060{chosen}0\r\n", "\x060{chosen}1\r\n", "\x062{chosen}2\r\n")
+  var session = Session()
+  _ = session.add(spelled("/ABC{offered}x\r\n"), 300.0)
+  for _ in 0..4 {
+    _ = session.add(spelled(select), 300.0)
+    expect session.speeds.has(300 << chosen) and session.speeds.has(300) == (chosen != offered)
+  }
+}
+
+test "a meter that repeats at a speed that it didn't offer has switched to it" {
+  var session = Session()
+  for text in ["/ABC5x\r\n", "\x06242\r\n"] { _ = session.add(spelled(text), 300.0) }
+  expect session.add(spelled("\x06242\r\n"), 4800.0).sender == :meter and session.speeds == [4800]
+}
+
 test "a damaged or reserved code agrees on no speed" {
   expect speeds_following([each("/ABC#x\r\n", "/ABC9x\r\n", "\x060#0\r\n", "#050\r\n")]).is_empty()
 }
