@@ -29,7 +29,7 @@ None.
 - If a wrong checksum comes after a pause of 20 ms and could begin a message, it does begin one, and the checksum is missing.
 - A damaged character is shown as its eight bits in hex, as in `<?c1>`, and `<` as `<LT>`.
 - Until a speed is agreed, and after a garbled message or a damaged or reserved speed code, a message is held to the nearest standard speed from 300 to 115,200 baud.
-- If no option select is seen, or it chooses a speed that wasn't offered, the meter may either switch or stay.
+- If no option select is seen, or it chooses a speed that wasn't offered, the meter may either switch or stay. Choosing that speed again at the old one, from either side, leaves it as free. A copy at the chosen speed agrees it.
 - A stop bit ends where the character's own measured bit length puts it. A pause is never negative: an early character shows as a short stop bit.
 - A spike within a quarter of a bit of an edge could be the edge itself, so it widens that edge's uncertainty. So does one that's as near to such a spike, and so on, from about a bit before the edge until half a bit after it.
 - A character with spikes is listed as "a glitch may have changed a character" in three cases. It and the gaps beside it then aren't timed, and it keeps the recording from passing.

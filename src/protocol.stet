@@ -273,6 +273,7 @@ pub type Session {
   pub readonly speeds: List<Baud> = [],  // Those it may use. If none was agreed, any standard one.
   pub readonly opening_speed: Baud = initial_speed,
   pub readonly is_binary: Bool = false,
+  offered_speeds: List<Baud> = [],   // Those that this session's identification allowed.
   last_frame: List<u8>? = none,      // The latest since the option select.
   identification: List<u8>? = none,  // The latest that was finished.
   last_kind: Kind? = none,
@@ -322,6 +323,7 @@ pub fn Session.add(edit self, characters: [Character], measured_baud: F64) -> Me
 
   claim is_of_kind(characters, result.kind, old self)
   claim keeps_to_speeds(characters, result, (old self).speeds, @speeds)
+  claim binds_only_to_offers(characters, result, old self, self)
   claim says_what_is_due(characters, result, old self) and @due == result.due
   claim keeps_an_answer_due(characters, result, old self) and @last_sender == result.sender
   claim tells_who_breaks(characters, result, old self)
@@ -344,8 +346,12 @@ pub fn Session.add(edit self, characters: [Character], measured_baud: F64) -> Me
     or (kind is :identification and ends_before_speed_code(characters))
     or (kind.is_data() and @restarts_within(kind, characters))
 
-  if @begins_again(kind) { (@opening_speed, @is_binary) = (baud, false) }
-  @speeds = speeds_after(kind, sender, characters, baud, @speeds)
+  if @begins_again(kind) {
+    (@opening_speed, @is_binary, @offered_speeds) = (baud, false, [])
+  }
+
+  @speeds = speeds_after(kind, sender, characters, baud, @speeds, @offered_speeds)
+  if kind is :identification { @offered_speeds = @speeds }
   (@last_kind, @last_sender, @due) = (kind, sender, due)
   if kind is :option_select {
     (@is_binary, @last_frame, @reader_addresses) = (selects_mode_e(characters), none, none)
@@ -491,6 +497,7 @@ fn speeds_after(
   characters: [Character],
   baud: Baud,
   allowed: [Baud],
+  offered_speeds: [Baud],
 ) -> List<Baud> {
   match kind {
     :identification => {
@@ -505,8 +512,9 @@ fn speeds_after(
     :option_select => {
       chosen = announced_speed(value_at(characters, 2) else return []) else return []
 
-      // A meter needn't switch to a speed that it didn't offer.
-      if allowed.has(chosen) { [chosen] } else { [chosen, baud] }
+      // A meter needn't switch to a speed that it didn't offer, until a copy is sent at that speed.
+      is_agreed = allowed.has(chosen) and (offered_speeds.has(chosen) or baud == chosen)
+      if is_agreed { [chosen] } else { [chosen, baud] }
     }
     :request => [baud]
     :text if allowed.size > 1 => []  // It may be a misread option select.

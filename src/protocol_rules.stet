@@ -43,11 +43,29 @@ spec fn keeps_to_speeds(
       and (if kind is :identification and says(characters, 4, digit) {
         next is [_, offered] and offered == speed
       })
-      and (if kind is :option_select
-          and says(characters, 2, digit)
-          and allowed.any(baud => baud == speed) {
-            next is [only] and only == speed
-          })
+  }
+}
+
+// Rule 4: an option select binds the meter to a speed that it offered, or that's already in use.
+// Any other leaves it free to switch or stay, however often it's chosen.
+spec fn binds_only_to_offers(
+  characters: [Character],
+  message: Message,
+  before: Session,
+  after: Session,
+) -> Bool {
+  if message.kind is :identification { return after.offered_speeds == after.speeds }
+  if message.kind is :wake_up | :request { return after.offered_speeds.is_empty() }
+
+  after.offered_speeds == before.offered_speeds and every step in 0..7 {
+    chosen = 300 << step
+    if message.kind is :option_select and says(characters, 2, u8(0x30 + step)) {
+      if message.baud == chosen or before.offered_speeds.any(baud => baud == chosen) {
+        if before.speeds.any(baud => baud == chosen) { after.speeds is [only] and only == chosen }
+      } else if message.sender is :reader or before.speeds.size != 1 {
+        after.speeds is [switched, stayed] and switched == chosen and stayed == message.baud
+      }
+    }
   }
 }
 
