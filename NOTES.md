@@ -1,7 +1,9 @@
 # Notes
 
 ## Open questions
-None.
+- Should a NAK of data without STX make data due, as a NAK of a block does? Today any reply will do, so the reader's second NAK is taken for the meter's answer, and a meter that never resends can pass (rule 7).
+- Who sent a copy of mode E's option select, where no new speed is agreed? The ticket has the meter's repeat pass, so a silent meter passes too if the reader sends it two or four times (rule 13).
+- How short is a short spike (rule 16)? None of up to 15% of a bit has been seen to fail a good meter. Wider ones still do, a few times in a million.
 
 ## Rules that must always hold
 1. Edge positions and decoded bytes are those that a plain sample-by-sample pass finds.

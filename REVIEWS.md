@@ -1,5 +1,7 @@
 # Reviews
 
+Bugs 1 to 5 and case 5 have since been mended. Bug 6 is still open.
+
 ## 2027-01-08, at 134c607
 
 Two bugs, each of which gives a wrong verdict with nothing listed as not judged.
