@@ -155,7 +155,7 @@ pub inline fn Cursor.advance(edit self, bit: F64) -> Transition? {
   }
 
   claim identical(@transitions, old @transitions + listed(result))
-  claim @follows(old self) by { sorting_follows(self, old self, result, bit) }
+  claim @follows(old self)
   claim same as Cursor.pair_edges
 
   // Nearly every edge has no other within half a bit.
@@ -211,8 +211,6 @@ fn Cursor.pair_edges(edit self, bit: F64) -> Transition? {
       unpaired.truncate(unpaired.size - 2)
     }
 
-    prove @spikes[earlier.size..] == found
-
     if unpaired.is_empty() { return none }
     if unpaired.size == 1 and next - first.middle() >= bit / 2.0 { return @settle(first, bit) }
   }
@@ -230,8 +228,6 @@ pub inline fn Cursor.transition_before(edit self, deadline: F64, bit: F64) -> Tr
   claim @follows(old self)
 
   while @next_time() < deadline {
-    invariant @follows(old self)
-
     if @advance(bit) is some(transition) { return transition }
   }
 
@@ -287,8 +283,6 @@ inline fn burst_around(edge: Edge, spikes: [Glitch], bit: F64) -> Span {
 
   var bounds = span_of(edge)
   loop {
-    invariant is_widened_by(spikes, bounds, edge, bit)
-
     earlier = bounds
     for index, spike in reverse spikes {
       invariant is_widened_by(spikes, bounds, edge, bit)

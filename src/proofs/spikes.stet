@@ -41,10 +41,3 @@ proof fn pairing_pairs(
 
   prove spans(spike, edges[indexes[left]], edges[indexes[left + 1]])
 }
-
-proof fn sorting_follows(cursor: Cursor, earlier: Cursor, found: Transition?, bit: F64) {
-  require cursor.has_sorted(earlier, Int(found is not none), bit)
-  require identical(cursor.transitions, earlier.transitions + listed(found))
-  require if found is some(transition) { transition.is_at(earlier.rest[0]) }
-  claim cursor.follows(earlier)
-}
