@@ -260,7 +260,7 @@ spec fn is_burst(bounds: Span, edge: Edge, spikes: [Glitch], bit: F64) -> Bool {
 
 spec fn covers_all_beside(time: F64, bounds: Span, spikes: [Glitch], bit: F64) -> Bool {
   every spike in spikes {
-    if F64(spike.end) > time - bit / 4.0 and F64(spike.start) < time + bit / 4.0 {
+    if is_within_quarter(spike, time, bit) {
       bounds.earliest < spike.start and spike.end <= bounds.latest
     }
   }
@@ -273,7 +273,12 @@ spec fn is_widened_by(spikes: [Glitch], bounds: Span, edge: Edge, bit: F64) -> B
       or any spike in spikes { bounds.earliest == spike.start - 1 })
     and (bounds.latest == edge.after or any spike in spikes { bounds.latest == spike.end })
     and ((bounds.earliest == edge.before and bounds.latest == edge.after)
-      or any spike in spikes { is_beside(spike, edge.middle(), bit) })
+      or any spike in spikes { is_within_quarter(spike, edge.middle(), bit) })
+}
+
+// The claims don't call `is_beside`, so that a slip there can't change them too.
+spec fn is_within_quarter(spike: Glitch, time: F64, bit: F64) -> Bool {
+  time - bit / 4.0 < F64(spike.end) and F64(spike.start) < time + bit / 4.0
 }
 
 // Spikes aren't found in the order of their times, so this goes over them until none is added. Two
