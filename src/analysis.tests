@@ -601,9 +601,9 @@ fn symbols(listing: Listing) -> List<Int> {
   shown
 }
 
-type SpikeWidth = Int where 1 <= it <= 40  // In percent of a bit.
+// In percent of a bit. Rule 12 only covers those up to 15, but wider ones very rarely fail a meter.
+type SpikeWidth = Int where 1 <= it <= 40
 
-// NOTES.md asks about a glitch that changes a character.
 test "a spike near any edge of a good meter's data never fails it, if the data still decodes" (
   seed: u32,
   width: SpikeWidth,

@@ -109,7 +109,7 @@ spec fn is_due_after_code(due: Due, code: u8, is_requested: Bool, baud: Baud) ->
   due == if baud == 2400 { :mode_d_data } else { :possible_mode_d_data }
 }
 
-// Rule 13: a reader can't clear what the meter owes by saying the same again. Only a wake-up or a
+// Rule 7: a reader can't clear what the meter owes by saying the same again. Only a wake-up or a
 // break can follow its own message with nothing due, and those never left anything due.
 spec fn keeps_an_answer_due(characters: [Character], message: Message, before: Session) -> Bool {
   if message.sender is not :reader { return true }
@@ -121,7 +121,7 @@ spec fn keeps_an_answer_due(characters: [Character], message: Message, before: S
     or message.due is :reply | :repeat | :block | :block_or_nak | :frame
 }
 
-// Rule 15: a break answers nothing but a reader's command that any reply would do for.
+// Rule 7: a break answers nothing but a reader's command that any reply would do for.
 spec fn tells_who_breaks(characters: [Character], message: Message, before: Session) -> Bool {
   if says(characters, 0, 0x01) and says(characters, 1, 'B') {
     is_answer = before.last_kind == :command and before.due is :reply
@@ -148,7 +148,7 @@ spec fn has_its_ending(characters: [Character], kind: Kind) -> Bool {
   }
 }
 
-// Rule 11: an identification says whether it's quick, and that lasts until a session begins again.
+// An identification says whether it's quick, and that lasts until a session begins again.
 spec fn tells_quick_sessions(characters: [Character], message: Message, before: Session) -> Bool {
   message.is_in_quick_session == match message.kind {
     :identification => characters.get(3) is some(third)
@@ -178,7 +178,7 @@ spec fn exclusive_or(characters: [Character]) -> u8 {
   exclusive_or(characters[..characters.size - 1]) ^ (last.raw & 0x7f)
 }
 
-// Rules 8 and 10: who sent each of mode E's messages, and what's kept to tell that of the next.
+// Rule 8: who sent each of mode E's messages, and what's kept to tell that of the next.
 spec fn tells_sides_apart(
   characters: [Character],
   measured_baud: F64,

@@ -62,7 +62,7 @@ fn fits(when: Conditions, profile: Profile) -> Bool {
   when.quick is none or when.quick == profile.is_quick
 }
 
-// Rule 11: for each check of any message, the row that's found has the limit of the first exception
+// Rule 10: for each check of any message, the row that's found has the limit of the first exception
 // that fits and gives one, or else the general limit.
 pub spec fn are_right_for(rows: [Row], limits: Limits) -> Bool {
   are_right_so_far(rows, limits, Check.all.size)
