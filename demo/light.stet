@@ -7,13 +7,17 @@ pub fn Light.new(lead_in: F64 = 0.1) -> Light { Light { now: lead_in } }
 
 pub fn Light.wait(edit self, seconds: F64) { @now += seconds }
 
-// Sends seven data bits and even parity for each character, with no pauses.
-pub fn Light.send(edit self, text: [u8], baud: F64) {
-  @send_bytes(text.map(byte => if byte.count_ones() % 2 == 1 { byte | 0x80 } else { byte }), baud)
+// Sends seven data bits and even parity for each character, with no pauses, and then waits.
+pub fn Light.send(edit self, text: [u8], baud: F64, silence: F64 = 0.0) {
+  @send_bytes(with_parity(text), baud, silence)
 }
 
-// Sends eight data bits for each byte.
-pub fn Light.send_bytes(edit self, bytes: [u8], baud: F64) {
+pub fn with_parity(text: [u8]) -> List<u8> {
+  text.map(byte => if byte.count_ones() % 2 == 1 { byte | 0x80 } else { byte })
+}
+
+// Sends eight data bits for each byte, and then waits.
+pub fn Light.send_bytes(edit self, bytes: [u8], baud: F64, silence: F64 = 0.0) {
   for byte in bytes {
     framed = 0x200 | (Int(byte) << 1)
     for position in 0..10 {
@@ -22,6 +26,8 @@ pub fn Light.send_bytes(edit self, bytes: [u8], baud: F64) {
       @now += 1.0 / baud
     }
   }
+
+  @wait(silence)
 }
 
 // Inverts a stretch of what has already been sent.

@@ -2,7 +2,7 @@
 // the plain decoder and judge, the expected answers use none of the command's code.
 import random { Rng }
 import /demo/checksums { frame_of, with_checksum }
-import /demo/light { Light }
+import /demo/light { Light, with_parity }
 import ./drawn_limits
 import ./edges { Edge, Glitch }
 import ./limits { Exception, Limit }
@@ -48,10 +48,6 @@ type Script {
 fn Script.pick(edit self, good: [F64], bad: [F64]) -> F64 {
   choices = if @is_faulty and @rng.chance(0.15) { bad } else { good }
   choices[@rng.below(choices.size)]
-}
-
-fn with_parity(text: Str) -> List<u8> {
-  text.bytes.map(byte => if byte.count_ones() % 2 == 1 { byte | 0x80 } else { byte })
 }
 
 // The next message as it's sent. The new byte is a letter, which neither ends nor begins one.

@@ -33,10 +33,8 @@ fn Judgment.reasons(self) -> List<Reason> { @doubts.map(doubt => doubt.reason) }
 // A request, and an answer that has a pause after its fourth character.
 fn exchange(pause: F64 = 0.0, reader_baud: F64 = 300.0) -> Light {
   var light = Light()
-  light.send("/?!\r\n", reader_baud)
-  light.wait(0.25)
-  light.send("/ABC", 300.0)
-  light.wait(pause)
+  light.send("/?!\r\n", reader_baud, silence: 0.25)
+  light.send("/ABC", 300.0, silence: pause)
   light.send("5\r\n", 300.0)
   light
 }
@@ -99,8 +97,7 @@ test "a short stop bit fails" {
 
 fn unanswered(seconds: F64) -> Waveform {
   var light = Light()
-  light.send("/?!\r\n", 300.0)
-  light.wait(seconds)
+  light.send("/?!\r\n", 300.0, silence: seconds)
   sampling.waveform(light)
 }
 
@@ -127,8 +124,7 @@ test "a damaged character keeps a recording from passing" {
 
 test "a garbled reply has a delay, but its bits aren't timed" {
   var light = Light()
-  light.send("/?!\r\n", 300.0)
-  light.wait(0.25)
+  light.send("/?!\r\n", 300.0, silence: 0.25)
   light.send("hello", 320.0)
   judgment = judge_light(light)
   expect judgment.on(:reply_delay) == :passed and judgment.verdict() == :inconclusive
@@ -219,10 +215,8 @@ test "a frame that's well off its speed fails, and isn't taken for noise" {
   baud = 9600.0 * 100.0 / F64(100 + each(-1, 1) * each(4..=20))
   var light = mode_e([connect], 0.25)
   light.wait(0.25)
-  light.send_bytes([0x7e], baud)
-  light.wait(each(0.0, 0.03))
-  light.send_bytes([0xa0, 0x06, 0x21, 0x88, 0x91, 0xba, 0x7e], baud)
-  light.wait(0.1)
+  light.send_bytes([0x7e], baud, silence: each(0.0, 0.03))
+  light.send_bytes([0xa0, 0x06, 0x21, 0x88, 0x91, 0xba, 0x7e], baud, silence: 0.1)
   judgment = judge_light(light, each(megahertz, 200 * megahertz))
   expect judgment.on(:bit_length) == :failed and judgment.reasons().is_empty()
 }
@@ -230,12 +224,9 @@ test "a frame that's well off its speed fails, and isn't taken for noise" {
 test "a pause before a frame's closing flag doesn't split it, though its checksum ends as a flag" {
   var light = mode_e([connect], 0.25)
   light.wait(0.25)
-  light.send_bytes([0x7e, 0xa0, 0x07, 0x21, 0x2e, 0x5b, 0x00, 0x7e], 9600.0)
-  light.wait(0.03)
-  light.send_bytes([0x7e], 9600.0)
-  light.wait(0.25)
-  light.send_bytes(connect, 10_100.0)
-  light.wait(0.25)
+  light.send_bytes([0x7e, 0xa0, 0x07, 0x21, 0x2e, 0x5b, 0x00, 0x7e], 9600.0, silence: 0.03)
+  light.send_bytes([0x7e], 9600.0, silence: 0.25)
+  light.send_bytes(connect, 10_100.0, silence: 0.25)
   light.send_bytes(accept, 9600.0)
   expect judge_light(light).verdict() == :passed
 }
@@ -243,12 +234,9 @@ test "a pause before a frame's closing flag doesn't split it, though its checksu
 test "a pause between two flags within a frame doesn't split it" {
   var light = mode_e([connect], 0.25)
   light.wait(0.25)
-  light.send_bytes([0x7e, 0xa0, 0x09, 0x21, 0x03, 0x73, 0x7e], 9600.0)
-  light.wait(0.03)
-  light.send_bytes([0x7e, 0x14, 0x9d, 0x7e], 9600.0)
-  light.wait(0.25)
-  light.send_bytes(connect, 10_100.0)
-  light.wait(0.25)
+  light.send_bytes([0x7e, 0xa0, 0x09, 0x21, 0x03, 0x73, 0x7e], 9600.0, silence: 0.03)
+  light.send_bytes([0x7e, 0x14, 0x9d, 0x7e], 9600.0, silence: 0.25)
+  light.send_bytes(connect, 10_100.0, silence: 0.25)
   light.send_bytes(accept, 9600.0)
   expect judge_light(light).verdict() == :passed
 }
@@ -351,10 +339,7 @@ table Data    | text: Str {
 }
 
 fn Light.identify(edit self, code: Code, is_requested: Bool) {
-  if is_requested {
-    @send("/?!\r\n", 300.0)
-    @wait(0.25)
-  }
+  if is_requested { @send("/?!\r\n", 300.0, silence: 0.25) }
 
   @send("/ABC{code.character}M\r\n", 300.0)
 }
@@ -426,14 +411,12 @@ test "it makes none due at another speed, or if an option select comes next" {
 test "late data fails, though a speed that was named and not used is too fast to sample" {
   var light = Light()
   if each(false, true) {
-    light.send("/ABC6M\r\n", 300.0)
-    light.wait(2.0)
+    light.send("/ABC6M\r\n", 300.0, silence: 2.0)
     light.send(Data.after_cr_lf.text, 300.0)
   } else {
     light.identify(:first_digit, is_requested: true)
     light.wait(0.25)
-    light.send("\x06060\r\n", 300.0)
-    light.wait(2.0)
+    light.send("\x06060\r\n", 300.0, silence: 2.0)
     light.send(Data.with_stx.text, 300.0)
   }
 
@@ -444,8 +427,7 @@ test "after a damaged speed code, the wait for data isn't judged" {
   var light = Light()
   light.send("/ABC", 300.0)
   light.send_bytes([0xc1], 300.0)
-  light.send("M\r\n", 300.0)
-  light.wait(2.0)
+  light.send("M\r\n", 300.0, silence: 2.0)
   light.send(each("", Data.with_stx.text, Data.after_cr_lf.text), 300.0)
   expect gap_verdicts(light, 0).is_empty()
   expect judge_light(light).reasons() == [:wrong_parity]
@@ -453,10 +435,8 @@ test "after a damaged speed code, the wait for data isn't judged" {
 
 // A session as far as mode E's option select, and the silence after it.
 fn Light.select_mode_e(edit self, gap: Milliseconds) {
-  @send("/?!\r\n", 300.0)
-  @wait(0.25)
-  @send("/ABC5\\2M\r\n", 300.0)
-  @wait(0.25)
+  @send("/?!\r\n", 300.0, silence: 0.25)
+  @send("/ABC5\\2M\r\n", 300.0, silence: 0.25)
   @send("\x06252\r\n", 300.0)
   @wait_just_over(gap)
 }
@@ -472,8 +452,7 @@ test "a mode E meter is judged on its own frames, with or without the repeat" (
     senders.extend([:reader, :meter, :reader])
     delays.push(250)
     if session.repeats {
-      light.send("\x06252\r\n", 9600.0)
-      light.wait(2.0)
+      light.send("\x06252\r\n", 9600.0, silence: 2.0)
       senders.push(:meter)
       delays.push(session.first_gap)
     }
@@ -482,8 +461,7 @@ test "a mode E meter is judged on its own frames, with or without the repeat" (
     for delay in session.reply_delays {
       light.send_bytes(connect, 10_100.0)
       light.wait_just_over(delay)
-      light.send_bytes(accept, 9600.0)
-      light.wait(2.0)
+      light.send_bytes(accept, 9600.0, silence: 2.0)
       senders.extend([:reader, :meter])
       delays.push(delay)
     }
@@ -544,8 +522,7 @@ test "data that breaks off anywhere is listed, even if the meter then starts aga
   var light = Light()
   light.identify(code, is_requested)
   light.wait(0.01)
-  light.send(form.text[..size], code.baud)
-  light.wait(0.02)
+  light.send(form.text[..size], code.baud, silence: 0.02)
   light.wait_just_over(gap)
   broken = judge_light(light)
 
@@ -577,8 +554,7 @@ test "a slash within data doesn't make it unfinished" {
 test "an unanswered request doesn't finish the data before it" {
   var light = Light()
   light.identify(:colon, is_requested: true)
-  light.send("1.8.0(00", 300.0)
-  light.wait(0.03)
+  light.send("1.8.0(00", 300.0, silence: 0.03)
   light.send(each("/?!\r\n", "/?12 Ab!\r\n"), 300.0)
   expect judge_light(light).reasons() == [:unfinished]
 }
@@ -623,8 +599,7 @@ fn readout_selected() -> Light {
 test "a readout that never comes doesn't pass because the reader gives up with a break" {
   var light = readout_selected()
   light.wait(1.0)
-  light.send("\x01B0\x03q", 9600.0)
-  light.wait(3.0)
+  light.send("\x01B0\x03q", 9600.0, silence: 3.0)
   judgment = judge_light(light)
   expect (judgment.verdict(), judgment.reasons()) == (:inconclusive, [:no_reply])
 }
@@ -633,8 +608,7 @@ test "in mode B, the announced speed still holds after data without STX" {
   var light = Light()
   light.identify(:first_letter, is_requested: true)
   light.wait(0.25)
-  light.send(Data.bare.text, 600.0)
-  light.wait(0.25)
+  light.send(Data.bare.text, 600.0, silence: 0.25)
   light.send(Data.with_stx.text, 1200.0)
   expect judge_light(light).on(:bit_length) == :failed
 }
@@ -643,10 +617,8 @@ test "a NAK after such data is read at that speed, and has to be answered" {
   var light = Light()
   light.identify(:fastest, is_requested: true)
   light.wait(0.25)
-  light.send(Data.bare.text, 19_200.0)
-  light.wait(0.25)
-  light.send("\x15", 19_200.0)
-  light.wait(2.0)
+  light.send(Data.bare.text, 19_200.0, silence: 0.25)
+  light.send("\x15", 19_200.0, silence: 2.0)
   expect judge_light(light).on(:reply_delay) == :failed
 }
 
@@ -692,8 +664,7 @@ test "a DEL or a NUL is no flash as the right checksum, or in a frame" {
   var light = readout(Meter { block: each("\x02(|)!\r\n\x27\x03\x7f", "\x02($)!\r\n\x03\x00") })
   light.select_mode_e(250)
   for frame in [connect, frame_of([0x21, 0xff, 0xff, 0x00])] {
-    light.send_bytes(frame, 9600.0)
-    light.wait(0.25)
+    light.send_bytes(frame, 9600.0, silence: 0.25)
   }
 
   expect judge_light(light).verdict() == :passed
@@ -771,8 +742,7 @@ test "a good meter passes with thin spikes in the middle of its bits, even if it
 test "an option select that's misread as data doesn't hold the meter to 300 baud" {
   var light = exchange()
   light.wait(0.25)
-  light.send("F050\r\n", 300.0)
-  light.wait(0.25)
+  light.send("F050\r\n", 300.0, silence: 0.25)
   light.send(Data.with_stx.text, 9600.0)
   expect judge_light(light).verdict() == :inconclusive
 }
@@ -780,10 +750,8 @@ test "an option select that's misread as data doesn't hold the meter to 300 baud
 test "the reader's NAK doesn't stand in for a checksum that the meter left out" {
   var light = readout_selected()
   light.wait(0.25)
-  light.send("\x02(12)!\r\n\x03", 9600.0)
-  light.wait(0.04)
-  light.send("\x15", 9600.0)
-  light.wait(0.25)
+  light.send("\x02(12)!\r\n\x03", 9600.0, silence: 0.04)
+  light.send("\x15", 9600.0, silence: 0.25)
   light.send("\x02(12)!\r\n\x03'", 9600.0)
   judgment = judge_light(light)
   expect (judgment.verdict(), judgment.reasons()) == (:inconclusive, [:unfinished])
@@ -867,8 +835,7 @@ test "README.md's limits pass frames that come at once, and an early opening onl
   (maker, verdict) = each(("ABc", Verdict.passed), ("ABC", Verdict.failed))
   var light = Light()
   for text in ["/?!\r\n", "/{maker}5\\2M\r\n", "\x06252\r\n"] {
-    light.send(text, 300.0)
-    light.wait(0.0201)
+    light.send(text, 300.0, silence: 0.0201)
   }
 
   for frame in [connect, accept, connect, accept] { light.send_bytes(frame, 9600.0) }
@@ -882,10 +849,7 @@ fn judge_retrying(light: Light, retries: Retries, sample_rate: Int = megahertz) 
 
 // Requests at these speeds, with a silence after each that's too long for a reply.
 fn Light.request_at(edit self, speeds: [F64]) {
-  for baud in speeds {
-    @send("/?!\r\n", baud)
-    @wait(2.0)
-  }
+  for baud in speeds { @send("/?!\r\n", baud, silence: 2.0) }
 }
 
 test "the first tries of each run are excused, and the rest are overdue" {
@@ -917,8 +881,7 @@ test "the last try is never excused" {
 test "a message between two tries parts them, even a wake-up" {
   var light = Light()
   light.request_at([300.0])
-  light.send(each("\x00\x00\x00", "\x01B0\x03q", "/?1!\r\n"), 300.0)
-  light.wait(0.25)
+  light.send(each("\x00\x00\x00", "\x01B0\x03q", "/?1!\r\n"), 300.0, silence: 0.25)
   add_readout(edit light, Meter {})
   judgment = judge_retrying(light, 9)
   expect (judgment.excused_count, judgment.verdict()) == (0, :failed)
@@ -961,10 +924,7 @@ test "a copy may be at any speed, and one that's too fast to judge uses up nothi
 
 test "an unfinished try is excused, and is still listed as unfinished" {
   var light = Light()
-  for _ in 0..2 {
-    light.send("/?!\r", 300.0)
-    light.wait(2.0)
-  }
+  for _ in 0..2 { light.send("/?!\r", 300.0, silence: 2.0) }
 
   judgment = judge_retrying(light, 1)
   expect (judgment.excused_count, judgment.reasons()) == (1, [:unfinished, :unfinished, :no_reply])
@@ -973,10 +933,7 @@ test "an unfinished try is excused, and is still listed as unfinished" {
 test "a message that needs no reply isn't tried again" {
   var light = readout()
   text = each("\x01B0\x03q", "\x01R1\x021.8()\x03x")  // The second has the wrong checksum.
-  for _ in 0..2 {
-    light.send(text, 9600.0)
-    light.wait(2.0)
-  }
+  for _ in 0..2 { light.send(text, 9600.0, silence: 2.0) }
 
   judgment = judge_retrying(light, 9)
   expect judgment.excused_count == 0 and not judgment.reasons().has(:no_reply)
@@ -996,8 +953,7 @@ test "the meter's own copies are never excused" {
 test "a second NAK has no known sender, so it isn't a copy" {
   var light = readout()
   for (text, silence) in [("\x15", 2.0), ("\x15", 0.25), (Data.with_stx.text, 0.1)] {
-    light.send(text, 9600.0)
-    light.wait(silence)
+    light.send(text, 9600.0, silence: silence)
   }
 
   judgment = judge_retrying(light, 9)

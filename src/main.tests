@@ -174,26 +174,22 @@ fn expect_report(
 // A request, the identification that answers it, and then `silence` seconds.
 fn opening(identification: Str, silence: F64) -> Light {
   var light = Light(lead_in: 0.0101)
-  light.send("/?!\r\n", 300.0)
-  light.wait(0.05)
-  light.send(identification, 300.0)
-  light.wait(silence)
+  light.send("/?!\r\n", 300.0, silence: 0.05)
+  light.send(identification, 300.0, silence: silence)
   light
 }
 
 test "in mode B, late or missing data is a late or missing reply" with scenarios {
   var light = opening("/ABCAM\r\n", 0.3)
   expect_report(light, 1, "mode_b_overdue.txt")
-  light.send("\x02(12)!\r\n\x03'", 600.0)
-  light.wait(0.01)
+  light.send("\x02(12)!\r\n\x03'", 600.0, silence: 0.01)
   expect_report(light, 1, "mode_b_late.txt")
   expect_report(opening("/ABCAM\r\n", 0.15), 3, "mode_b_awaited.txt")
 }
 
 test "in mode A, the wait for data is a pause" with scenarios {
   var light = opening("/ABC:M\r\n", 0.01)
-  light.send("\x02(12)!\r\n\x03'", 300.0)
-  light.wait(0.01)
+  light.send("\x02(12)!\r\n\x03'", 300.0, silence: 0.01)
   expect_report(light, 0, "mode_a_good.txt")
   expect_report(opening("/ABC:M\r\n", 0.15), 1, "mode_a_overdue.txt")
 }
@@ -205,14 +201,12 @@ const accept = "7ea00721037301407e"
 // A session as far as the option select for mode E at 600 baud, and then `silence` seconds.
 fn mode_e_selected(silence: F64) -> Light {
   var light = opening("/ABC1\\2M\r\n", 0.05)
-  light.send("\x06212\r\n", 300.0)
-  light.wait(silence)
+  light.send("\x06212\r\n", 300.0, silence: silence)
   light
 }
 
 fn Light.send_frame(edit self, hex: Str, silence: F64, baud: F64 = 600.0) {
-  @send_bytes(codec.from_hex(hex) else panic("a frame is written in hex"), baud)
-  @wait(silence)
+  @send_bytes(codec.from_hex(hex) else panic("a frame is written in hex"), baud, silence: silence)
 }
 
 // The meter doesn't repeat the option select. The silences come before and after each frame.
@@ -231,10 +225,8 @@ test "in mode E, a meter that doesn't repeat the option select is still the one 
 
 test "a readout in mode D that breaks off is unfinished" with scenarios {
   var light = Light(lead_in: 0.0101)
-  light.send("/ABC3M\r\n", 2400.0)
-  light.wait(0.005)
-  light.send("\r\n1.8.0(0012", 2400.0)
-  light.wait(0.05)
+  light.send("/ABC3M\r\n", 2400.0, silence: 0.005)
+  light.send("\r\n1.8.0(0012", 2400.0, silence: 0.05)
   expect_report(light, 3, "mode_d_unfinished.txt", sample_rate: 19_200, reply_limit: `{}`)
 }
 
@@ -243,8 +235,7 @@ test "a flash that reads as a character doesn't let an overlong pause pass" with
   light.send("\x02(1", 600.0)
   time = light.now + 0.07
   light.wait(0.14 + 10.0 / 600.0)
-  light.send("2)!\r\n\x03'", 600.0)
-  light.wait(0.01)
+  light.send("2)!\r\n\x03'", 600.0, silence: 0.01)
   light.flip(time, 3.0 / 600.0)
   expect_report(light, 3, "checksum_flash_in_pause.txt")
 }
@@ -263,8 +254,7 @@ test "a meter needn't answer a frame with the wrong checksum" with scenarios {
 
 test "data with the wrong checksum still fails for being late" with scenarios {
   var light = opening("/ABCAM\r\n", 0.3)
-  light.send("\x02(12)!\r\n\x03A", 600.0)
-  light.wait(0.01)
+  light.send("\x02(12)!\r\n\x03A", 600.0, silence: 0.01)
   expect_report(light, 1, "checksum_late.txt")
 }
 
@@ -295,8 +285,7 @@ test "a meter may send two frames in a row, and equal addresses go by turns" wit
 
 test "a good meter doesn't fail because the reader sends its option select again" with scenarios {
   var light = mode_e_selected(0.25)
-  light.send("\x06212\r\n", 300.0)
-  light.wait(0.06)
+  light.send("\x06212\r\n", 300.0, silence: 0.06)
   light.send_frame(connect, 0.06)
   light.send_frame(accept, 0.25)
   expect_report(light, 3, "mode_e_selected_twice.txt")
@@ -317,17 +306,12 @@ fn expect_report_with(exceptions: [Str], light: Light, exit_code: u8, file: Str)
   )
 }
 
-fn Light.send_text(edit self, text: Str, baud: F64, silence: F64) {
-  @send(text, baud)
-  @wait(silence)
-}
-
 test "one set of limits passes a quick mode E meter's opening and its frames" with scenarios {
   var light = Light(lead_in: 0.0101)
-  light.send_text("/?!\r\n", 300.0, 0.03)
-  light.send_text("/A", 300.0, 0.015)
-  light.send_text("Bc1\\2M\r\n", 300.0, 0.05)
-  light.send_text("\x06212\r\n", 300.0, 0.06)
+  light.send("/?!\r\n", 300.0, silence: 0.03)
+  light.send("/A", 300.0, silence: 0.015)
+  light.send("Bc1\\2M\r\n", 300.0, silence: 0.05)
+  light.send("\x06212\r\n", 300.0, silence: 0.06)
   light.send_frame(connect, 0.01)
   light.send_frame(accept, 0.01)
   expect_report_with([for_frames, for_quick], light, 0, "exceptions_mode_e_good.txt")
@@ -335,8 +319,8 @@ test "one set of limits passes a quick mode E meter's opening and its frames" wi
 
 test "a frame fails for a pause or a silence that the opening is allowed" with scenarios {
   var light = opening("/A", 0.015)
-  light.send_text("BC1\\2M\r\n", 300.0, 0.05)
-  light.send_text("\x06212\r\n", 300.0, 0.06)
+  light.send("BC1\\2M\r\n", 300.0, silence: 0.05)
+  light.send("\x06212\r\n", 300.0, silence: 0.06)
   light.send_frame(connect, 0.01)
   light.send_frame(accept[..8], 0.015)
   light.send_frame(accept[8..], 0.06)
@@ -347,9 +331,9 @@ test "a frame fails for a pause or a silence that the opening is allowed" with s
 test "a quick meter's limit doesn't carry over to the next meter" with scenarios {
   var light = Light(lead_in: 0.0101)
   for (identification, silence) in [("/ABcAM\r\n", 0.06), ("/ABCAM\r\n", 0.01)] {
-    light.send_text("/?!\r\n", 300.0, 0.03)
-    light.send_text(identification, 300.0, 0.03)
-    light.send_text("\x02(12)!\r\n\x03'", 600.0, silence)
+    light.send("/?!\r\n", 300.0, silence: 0.03)
+    light.send(identification, 300.0, silence: 0.03)
+    light.send("\x02(12)!\r\n\x03'", 600.0, silence: silence)
   }
 
   expect_report_with([for_frames, for_quick], light, 1, "exceptions_two_meters.txt")
@@ -357,19 +341,19 @@ test "a quick meter's limit doesn't carry over to the next meter" with scenarios
 
 test "an unanswered request after a quick session isn't quick" with scenarios {
   var light = Light(lead_in: 0.0101)
-  light.send_text("/?!\r\n", 300.0, 0.03)
-  light.send_text("/ABc1M\r\n", 300.0, 0.05)
-  light.send_text("\x06010\r\n", 300.0, 0.03)
-  light.send_text("\x02(12)!\r\n\x03'", 600.0, 0.06)
-  light.send_text("/?!\r\n", 300.0, 0.15)
+  light.send("/?!\r\n", 300.0, silence: 0.03)
+  light.send("/ABc1M\r\n", 300.0, silence: 0.05)
+  light.send("\x06010\r\n", 300.0, silence: 0.03)
+  light.send("\x02(12)!\r\n\x03'", 600.0, silence: 0.06)
+  light.send("/?!\r\n", 300.0, silence: 0.15)
   expect_report_with([for_quick], light, 3, "exceptions_unanswered.txt")
 }
 
 test "each check of a message takes the first exception that gives its limit" with scenarios {
   var light = opening("/ABC1M\r\n", 0.05)
-  light.send_text("\x06010\r\n", 300.0, 0.05)
-  light.send_text("\x02(1", 600.0, 0.015)
-  light.send_text("2)!\r\n\x03'", 600.0, 0.01)
+  light.send("\x06010\r\n", 300.0, silence: 0.05)
+  light.send("\x02(1", 600.0, silence: 0.015)
+  light.send("2)!\r\n\x03'", 600.0, silence: 0.01)
   exceptions = [
     `{"name": "quick-data", "when": {"kinds": ["data"], "quick": true}, "pause_ms": {"max": 10}}`,
     `{"name": "data", "when": {"kinds": ["text", "data"], "quick": false}, "bit_length_percent": {"max": 120}}`,
@@ -380,8 +364,8 @@ test "each check of a message takes the first exception that gives its limit" wi
 
 test "the wait for data goes by the option select's kind and speed" with scenarios {
   var light = opening("/ABC1M\r\n", 0.05)
-  light.send_text("\x06010\r\n", 300.0, 0.3)
-  light.send_text("\x02(12)!\r\n\x03'", 600.0, 0.01)
+  light.send("\x06010\r\n", 300.0, silence: 0.3)
+  light.send("\x02(12)!\r\n\x03'", 600.0, silence: 0.01)
   exceptions = [
     `{"name": "fast", "when": {"min_baud": 600}, "reply_delay_ms": {"max": 100}}`,
     `{"name": "select", "when": {"kinds": ["option select"]}, "reply_delay_ms": {"min": 40, "max": 400}}`,
@@ -391,7 +375,7 @@ test "the wait for data goes by the option select's kind and speed" with scenari
 
 test "a check that an exception turns off everywhere wasn't measured" with scenarios {
   var light = opening("/ABCAM\r\n", 0.05)
-  light.send_text("\x02(12)!\r\n\x03'", 600.0, 0.01)
+  light.send("\x02(12)!\r\n\x03'", 600.0, silence: 0.01)
   for_slow = `{"name": "slow", "when": {"max_baud": 600}, "pause_ms": {}}`
   expect_report_with([for_slow], light, 3, "exceptions_turned_off.txt")
 }
@@ -417,10 +401,10 @@ fn expect_report_retrying(retries: Int, light: Light, exit_code: u8, file: Str) 
 // A readout in mode B that comes after unanswered requests, each with the silence that follows it.
 fn readout_after(tries: [(Str, F64)]) -> Light {
   var light = Light(lead_in: 0.0101)
-  for (request, silence) in tries { light.send_text(request, 300.0, silence) }
-  light.send_text("/?!\r\n", 300.0, 0.05)
-  light.send_text("/ABCAM\r\n", 300.0, 0.05)
-  light.send_text("\x02(12)!\r\n\x03'", 600.0, 0.06)
+  for (request, silence) in tries { light.send(request, 300.0, silence: silence) }
+  light.send("/?!\r\n", 300.0, silence: 0.05)
+  light.send("/ABCAM\r\n", 300.0, silence: 0.05)
+  light.send("\x02(12)!\r\n\x03'", 600.0, silence: 0.06)
   light
 }
 
@@ -441,25 +425,25 @@ test "a different request isn't another try" with scenarios {
 
 test "a meter that answers no try fails, though it spoke earlier" with scenarios {
   var light = readout_after([])
-  light.send_text("/?!\r\n", 300.0, 0.3)
-  light.send_text("/?!\r\n", 300.0, 0.25)
+  light.send("/?!\r\n", 300.0, silence: 0.3)
+  light.send("/?!\r\n", 300.0, silence: 0.25)
   expect_report_retrying(5, light, 1, "retries_never_answered.txt")
 }
 
 test "a request and a command each have their own retries" with scenarios {
   var light = Light(lead_in: 0.0101)
-  for silence in [0.1, 0.05] { light.send_text("/?!\r\n", 300.0, silence) }
-  light.send_text("/ABC1M\r\n", 300.0, 0.05)
-  light.send_text("\x06011\r\n", 300.0, 0.05)
-  light.send_text("\x01P0\x02(1)\x03Q", 600.0, 0.05)
-  for silence in [0.25, 0.05] { light.send_text("\x01P1\x02(2)\x03S", 600.0, silence) }
-  light.send_text("\x06", 600.0, 0.06)
+  for silence in [0.1, 0.05] { light.send("/?!\r\n", 300.0, silence: silence) }
+  light.send("/ABC1M\r\n", 300.0, silence: 0.05)
+  light.send("\x06011\r\n", 300.0, silence: 0.05)
+  light.send("\x01P0\x02(1)\x03Q", 600.0, silence: 0.05)
+  for silence in [0.25, 0.05] { light.send("\x01P1\x02(2)\x03S", 600.0, silence: silence) }
+  light.send("\x06", 600.0, silence: 0.06)
   expect_report_retrying(1, light, 0, "retries_two_runs.txt")
 }
 
 test "mode E's option select and its frames can be tried again" with scenarios {
   var light = mode_e_selected(0.25)
-  light.send_text("\x06212\r\n", 300.0, 0.06)
+  light.send("\x06212\r\n", 300.0, silence: 0.06)
   for silence in [0.25, 0.05] { light.send_frame(connect, silence) }
   light.send_frame(accept, 0.01)
   expect_report_retrying(1, light, 0, "retries_mode_e.txt")
@@ -468,29 +452,29 @@ test "mode E's option select and its frames can be tried again" with scenarios {
 test "a silent meter doesn't pass because the reader follows its request with a break"
     with scenarios {
   var light = Light(lead_in: 0.0101)
-  light.send_text("/?!\r\n", 300.0, 0.1)
-  light.send_text("\x01B0\x03q", 300.0, 0.02)
+  light.send("/?!\r\n", 300.0, silence: 0.1)
+  light.send("\x01B0\x03q", 300.0, silence: 0.02)
   expect_report_retrying(0, light, 3, "break_after_request.txt")
 }
 
 test "late data fails, though it answers a copy of the option select in time" with scenarios {
   var light = opening("/ABC1M\r\n", 0.05)
-  for silence in [0.25, 0.05] { light.send_text("\x06010\r\n", 300.0, silence) }
-  light.send_text("\x02(12)!\r\n\x03'", 600.0, 0.02)
+  for silence in [0.25, 0.05] { light.send("\x06010\r\n", 300.0, silence: silence) }
+  light.send("\x02(12)!\r\n\x03'", 600.0, silence: 0.02)
   expect_report_retrying(1, light, 1, "retries_late_data.txt")
 }
 
 test "in mode D, data that doesn't come fails the pause" with scenarios {
   var light = Light(lead_in: 0.0101)
-  for silence in [0.15, 0.03] { light.send_text("/ABC3M\r\n", 2400.0, silence) }
-  light.send_text("\r\n0.3.0(500*imp/kWh)\r\n!\r\n", 2400.0, 0.02)
+  for silence in [0.15, 0.03] { light.send("/ABC3M\r\n", 2400.0, silence: silence) }
+  light.send("\r\n0.3.0(500*imp/kWh)\r\n!\r\n", 2400.0, silence: 0.02)
   expect_report(light, 1, "mode_d_overdue.txt", sample_rate: 19_200, reply_limit: `{}`)
 }
 
 test "data that breaks off isn't finished by a request with a hyphen" with scenarios {
   var light = opening("/ABC:M\r\n", 0.05)
-  light.send_text("1.8.0(12", 300.0, 0.06)
-  light.send_text("/?12-34!\r\n", 300.0, 0.02)
+  light.send("1.8.0(12", 300.0, silence: 0.06)
+  light.send("/?12-34!\r\n", 300.0, silence: 0.02)
   expect_report_retrying(0, light, 3, "text_runs_into_request.txt")
 }
 
@@ -500,16 +484,16 @@ test "a meter that only answers with a slash and a line ending doesn't pass" wit
 
 test "a flash that reads as NUL doesn't let an overlong pause pass" with scenarios {
   var light = opening("/ABCAM\r\n", 0.05)
-  light.send_text("\x02(1", 600.0, 0.07)
-  light.send_text("\x00", 600.0, 0.07)
-  light.send_text("2)!\r\n\x03'", 600.0, 0.02)
+  light.send("\x02(1", 600.0, silence: 0.07)
+  light.send("\x00", 600.0, silence: 0.07)
+  light.send("2)!\r\n\x03'", 600.0, silence: 0.02)
   expect_report_retrying(0, light, 3, "flash_reads_as_nul.txt")
 }
 
 test "a meter may repeat an option select for a speed that it didn't offer, and stay"
     with scenarios {
   var light = opening("/ABC2\\2M\r\n", 0.05)
-  for _ in 0..2 { light.send_text("\x06212\r\n", 300.0, 0.05) }
+  for _ in 0..2 { light.send("\x06212\r\n", 300.0, silence: 0.05) }
   light.send_frame(connect, 0.05, 300.0)
   light.send_frame(accept, 0.02, 300.0)
   expect_report_retrying(0, light, 0, "unoffered_speed_repeated.txt")
@@ -517,7 +501,7 @@ test "a meter may repeat an option select for a speed that it didn't offer, and 
 
 test "a meter may stay though a speed that it didn't offer is tried again" with scenarios {
   var light = opening("/ABC2M\r\n", 0.05)
-  for silence in [0.25, 0.05] { light.send_text("\x06011\r\n", 300.0, silence) }
-  light.send_text("\x01P0\x02(1)\x03Q", 300.0, 0.02)
+  for silence in [0.25, 0.05] { light.send("\x06011\r\n", 300.0, silence: silence) }
+  light.send("\x01P0\x02(1)\x03Q", 300.0, silence: 0.02)
   expect_report_retrying(1, light, 0, "unoffered_speed_retried.txt")
 }
