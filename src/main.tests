@@ -146,15 +146,19 @@ test "any noise at any sample rate gets a verdict, and each of its runts is prin
 
 const reports = embed "reports/"
 
+const replies_from_20_ms = `{"min": 20, "max": 200}`
+const replies_from_40_ms = `{"min": 40, "max": 200}`
+const no_reply_limit = `{}`
+
 // Compares all that's printed for a recording with a file in reports/.
 fn expect_report(
   light: Light,
+  reply_limit: Str,
   exit_code: u8,
   file: Str,
-  sample_rate: Int = 4800,
-  reply_limit: Str = `{"min": 20, "max": 200}`,
   exceptions: [Str] = [],
   retries: Int = 0,
+  sample_rate: Int = 4800,
 ) {
   (_, report) = reports.first_where(((name, _)) => name == file) else panic("the file exists")
   listed = `, "exceptions": [` + exceptions.join(", ") + "]"
@@ -181,17 +185,17 @@ fn opening(identification: Str, silence: F64) -> Light {
 
 test "in mode B, late or missing data is a late or missing reply" with scenarios {
   var light = opening("/ABCAM\r\n", 0.3)
-  expect_report(light, 1, "mode_b_overdue.txt")
+  expect_report(light, replies_from_20_ms, 1, "mode_b_overdue.txt")
   light.send("\x02(12)!\r\n\x03'", 600.0, silence: 0.01)
-  expect_report(light, 1, "mode_b_late.txt")
-  expect_report(opening("/ABCAM\r\n", 0.15), 3, "mode_b_awaited.txt")
+  expect_report(light, replies_from_20_ms, 1, "mode_b_late.txt")
+  expect_report(opening("/ABCAM\r\n", 0.15), replies_from_20_ms, 3, "mode_b_awaited.txt")
 }
 
 test "in mode A, the wait for data is a pause" with scenarios {
   var light = opening("/ABC:M\r\n", 0.01)
   light.send("\x02(12)!\r\n\x03'", 300.0, silence: 0.01)
-  expect_report(light, 0, "mode_a_good.txt")
-  expect_report(opening("/ABC:M\r\n", 0.15), 1, "mode_a_overdue.txt")
+  expect_report(light, replies_from_20_ms, 0, "mode_a_good.txt")
+  expect_report(opening("/ABC:M\r\n", 0.15), replies_from_20_ms, 1, "mode_a_overdue.txt")
 }
 
 const connect = "7ea0070321930f017e"
@@ -219,15 +223,15 @@ fn unrepeated_mode_e(silences: [F64; 3]) -> Light {
 
 test "in mode E, a meter that doesn't repeat the option select is still the one judged"
     with scenarios {
-  expect_report(unrepeated_mode_e([0.3, 0.06, 0.25]), 0, "mode_e_good.txt")
-  expect_report(unrepeated_mode_e([0.06, 0.25, 0.01]), 1, "mode_e_late.txt")
+  expect_report(unrepeated_mode_e([0.3, 0.06, 0.25]), replies_from_20_ms, 0, "mode_e_good.txt")
+  expect_report(unrepeated_mode_e([0.06, 0.25, 0.01]), replies_from_20_ms, 1, "mode_e_late.txt")
 }
 
 test "a readout in mode D that breaks off is unfinished" with scenarios {
   var light = Light(lead_in: 0.0101)
   light.send("/ABC3M\r\n", 2400.0, silence: 0.005)
   light.send("\r\n1.8.0(0012", 2400.0, silence: 0.05)
-  expect_report(light, 3, "mode_d_unfinished.txt", sample_rate: 19_200, reply_limit: `{}`)
+  expect_report(light, no_reply_limit, 3, "mode_d_unfinished.txt", sample_rate: 19_200)
 }
 
 test "a flash that reads as a character doesn't let an overlong pause pass" with scenarios {
@@ -237,32 +241,32 @@ test "a flash that reads as a character doesn't let an overlong pause pass" with
   light.wait(0.14 + 10.0 / 600.0)
   light.send("2)!\r\n\x03'", 600.0, silence: 0.01)
   light.flip(time, 3.0 / 600.0)
-  expect_report(light, 3, "checksum_flash_in_pause.txt")
+  expect_report(light, replies_from_20_ms, 3, "checksum_flash_in_pause.txt")
 }
 
 test "a flash that changes a byte of a frame doesn't fail a good meter" with scenarios {
   var light = unrepeated_mode_e([0.06, 0.06, 0.25])
   light.flip(light.now - 0.25 - 34.0 / 600.0, 1.375 / 600.0)
-  expect_report(light, 3, "checksum_flash_in_frame.txt")
+  expect_report(light, replies_from_20_ms, 3, "checksum_flash_in_frame.txt")
 }
 
 test "a meter needn't answer a frame with the wrong checksum" with scenarios {
   var light = mode_e_selected(0.06)
   light.send_frame("7ea0070321830f017e", 0.25)
-  expect_report(light, 3, "checksum_unanswered.txt")
+  expect_report(light, replies_from_20_ms, 3, "checksum_unanswered.txt")
 }
 
 test "data with the wrong checksum still fails for being late" with scenarios {
   var light = opening("/ABCAM\r\n", 0.3)
   light.send("\x02(12)!\r\n\x03A", 600.0, silence: 0.01)
-  expect_report(light, 1, "checksum_late.txt")
+  expect_report(light, replies_from_20_ms, 1, "checksum_late.txt")
 }
 
 test "a silent meter doesn't pass because the reader hangs up" with scenarios {
   var light = mode_e_selected(0.06)
   light.send_frame(connect, 0.06)
   light.send_frame(disconnect, 0.25)
-  expect_report(light, 1, "mode_e_silent.txt")
+  expect_report(light, replies_from_20_ms, 1, "mode_e_silent.txt")
 }
 
 test "a good meter doesn't fail because the reader sends two frames in a row" with scenarios {
@@ -270,7 +274,7 @@ test "a good meter doesn't fail because the reader sends two frames in a row" wi
   light.send_frame(disconnect, 0.06)
   light.send_frame(connect, 0.06)
   light.send_frame(accept, 0.25)
-  expect_report(light, 3, "mode_e_reader_twice.txt")
+  expect_report(light, replies_from_20_ms, 3, "mode_e_reader_twice.txt")
 }
 
 test "a meter may send two frames in a row, and equal addresses go by turns" with scenarios {
@@ -280,7 +284,7 @@ test "a meter may send two frames in a row, and equal addresses go by turns" wit
   light.send_frame("7ea00b210223323b0d02dee57e", 0.06)
   light.send_frame("7ea0070303938c117e", 0.06)
   light.send_frame("7ea00703037382f67e", 0.25)
-  expect_report(light, 0, "mode_e_meter_twice.txt")
+  expect_report(light, replies_from_20_ms, 0, "mode_e_meter_twice.txt")
 }
 
 test "a good meter doesn't fail because the reader sends its option select again" with scenarios {
@@ -288,23 +292,13 @@ test "a good meter doesn't fail because the reader sends its option select again
   light.send("\x06212\r\n", 300.0, silence: 0.06)
   light.send_frame(connect, 0.06)
   light.send_frame(accept, 0.25)
-  expect_report(light, 3, "mode_e_selected_twice.txt")
+  expect_report(light, replies_from_20_ms, 3, "mode_e_selected_twice.txt")
 }
 
 const for_frames = `{"name": "frames", "when": {"kinds": ["frame"]}, "pause_ms": {"max": 10}, "reply_delay_ms": {"max": 100}}`
 
 const for_quick =
   `{"name": "quick", "when": {"quick": true}, "reply_delay_ms": {"min": 20, "max": 80}}`
-
-fn expect_report_with(exceptions: [Str], light: Light, exit_code: u8, file: Str) {
-  expect_report(
-    light,
-    exit_code,
-    file,
-    reply_limit: `{"min": 40, "max": 200}`,
-    exceptions: exceptions,
-  )
-}
 
 test "one set of limits passes a quick mode E meter's opening and its frames" with scenarios {
   var light = Light(lead_in: 0.0101)
@@ -314,7 +308,7 @@ test "one set of limits passes a quick mode E meter's opening and its frames" wi
   light.send("\x06212\r\n", 300.0, silence: 0.06)
   light.send_frame(connect, 0.01)
   light.send_frame(accept, 0.01)
-  expect_report_with([for_frames, for_quick], light, 0, "exceptions_mode_e_good.txt")
+  expect_report(light, replies_from_40_ms, 0, "exceptions_mode_e_good.txt", [for_frames, for_quick])
 }
 
 test "a frame fails for a pause or a silence that the opening is allowed" with scenarios {
@@ -325,7 +319,7 @@ test "a frame fails for a pause or a silence that the opening is allowed" with s
   light.send_frame(accept[..8], 0.015)
   light.send_frame(accept[8..], 0.06)
   light.send_frame(disconnect, 0.15)
-  expect_report_with([for_frames], light, 1, "exceptions_mode_e_bad.txt")
+  expect_report(light, replies_from_40_ms, 1, "exceptions_mode_e_bad.txt", [for_frames])
 }
 
 test "a quick meter's limit doesn't carry over to the next meter" with scenarios {
@@ -336,7 +330,7 @@ test "a quick meter's limit doesn't carry over to the next meter" with scenarios
     light.send("\x02(12)!\r\n\x03'", 600.0, silence: silence)
   }
 
-  expect_report_with([for_frames, for_quick], light, 1, "exceptions_two_meters.txt")
+  expect_report(light, replies_from_40_ms, 1, "exceptions_two_meters.txt", [for_frames, for_quick])
 }
 
 test "an unanswered request after a quick session isn't quick" with scenarios {
@@ -346,7 +340,7 @@ test "an unanswered request after a quick session isn't quick" with scenarios {
   light.send("\x06010\r\n", 300.0, silence: 0.03)
   light.send("\x02(12)!\r\n\x03'", 600.0, silence: 0.06)
   light.send("/?!\r\n", 300.0, silence: 0.15)
-  expect_report_with([for_quick], light, 3, "exceptions_unanswered.txt")
+  expect_report(light, replies_from_40_ms, 3, "exceptions_unanswered.txt", [for_quick])
 }
 
 test "each check of a message takes the first exception that gives its limit" with scenarios {
@@ -359,7 +353,7 @@ test "each check of a message takes the first exception that gives its limit" wi
     `{"name": "data", "when": {"kinds": ["text", "data"], "quick": false}, "bit_length_percent": {"max": 120}}`,
     `{"name": "600", "when": {"min_baud": 600, "max_baud": 600}, "bit_length_percent": {"min": 99, "max": 101}, "pause_ms": {"max": 20}}`,
   ]
-  expect_report_with(exceptions, light, 0, "exceptions_first_fit.txt")
+  expect_report(light, replies_from_40_ms, 0, "exceptions_first_fit.txt", exceptions)
 }
 
 test "the wait for data goes by the option select's kind and speed" with scenarios {
@@ -370,14 +364,14 @@ test "the wait for data goes by the option select's kind and speed" with scenari
     `{"name": "fast", "when": {"min_baud": 600}, "reply_delay_ms": {"max": 100}}`,
     `{"name": "select", "when": {"kinds": ["option select"]}, "reply_delay_ms": {"min": 40, "max": 400}}`,
   ]
-  expect_report_with(exceptions, light, 0, "exceptions_wait_owner.txt")
+  expect_report(light, replies_from_40_ms, 0, "exceptions_wait_owner.txt", exceptions)
 }
 
 test "a check that an exception turns off everywhere wasn't measured" with scenarios {
   var light = opening("/ABCAM\r\n", 0.05)
   light.send("\x02(12)!\r\n\x03'", 600.0, silence: 0.01)
   for_slow = `{"name": "slow", "when": {"max_baud": 600}, "pause_ms": {}}`
-  expect_report_with([for_slow], light, 3, "exceptions_turned_off.txt")
+  expect_report(light, replies_from_40_ms, 3, "exceptions_turned_off.txt", [for_slow])
 }
 
 test "an exception with an unknown kind is refused" with scenarios {
@@ -394,10 +388,6 @@ test "an exception with an unknown kind is refused" with scenarios {
   })
 }
 
-fn expect_report_retrying(retries: Int, light: Light, exit_code: u8, file: Str) {
-  expect_report(light, exit_code, file, reply_limit: `{"min": 40, "max": 200}`, retries: retries)
-}
-
 // A readout in mode B that comes after unanswered requests, each with the silence that follows it.
 fn readout_after(tries: [(Str, F64)]) -> Light {
   var light = Light(lead_in: 0.0101)
@@ -410,24 +400,25 @@ fn readout_after(tries: [(Str, F64)]) -> Light {
 
 test "a meter that sleeps through the first request passes only with --retries" with scenarios {
   light = readout_after([("/?!\r\n", 0.25)])
-  expect_report_retrying(1, light, 0, "retries_second_try.txt")
-  expect_report_retrying(0, light, 1, "retries_none_allowed.txt")
+  expect_report(light, replies_from_40_ms, 0, "retries_second_try.txt", retries: 1)
+  expect_report(light, replies_from_40_ms, 1, "retries_none_allowed.txt")
 }
 
 test "only the first tries of a run are excused" with scenarios {
   light = readout_after([("/?!\r\n", 0.25), ("/?!\r\n", 0.25), ("/?!\r\n", 0.1)])
-  expect_report_retrying(2, light, 3, "retries_too_many.txt")
+  expect_report(light, replies_from_40_ms, 3, "retries_too_many.txt", retries: 2)
 }
 
 test "a different request isn't another try" with scenarios {
-  expect_report_retrying(3, readout_after([("/?1!\r\n", 0.25)]), 1, "retries_other_request.txt")
+  light = readout_after([("/?1!\r\n", 0.25)])
+  expect_report(light, replies_from_40_ms, 1, "retries_other_request.txt", retries: 3)
 }
 
 test "a meter that answers no try fails, though it spoke earlier" with scenarios {
   var light = readout_after([])
   light.send("/?!\r\n", 300.0, silence: 0.3)
   light.send("/?!\r\n", 300.0, silence: 0.25)
-  expect_report_retrying(5, light, 1, "retries_never_answered.txt")
+  expect_report(light, replies_from_40_ms, 1, "retries_never_answered.txt", retries: 5)
 }
 
 test "a request and a command each have their own retries" with scenarios {
@@ -438,7 +429,7 @@ test "a request and a command each have their own retries" with scenarios {
   light.send("\x01P0\x02(1)\x03Q", 600.0, silence: 0.05)
   for silence in [0.25, 0.05] { light.send("\x01P1\x02(2)\x03S", 600.0, silence: silence) }
   light.send("\x06", 600.0, silence: 0.06)
-  expect_report_retrying(1, light, 0, "retries_two_runs.txt")
+  expect_report(light, replies_from_40_ms, 0, "retries_two_runs.txt", retries: 1)
 }
 
 test "mode E's option select and its frames can be tried again" with scenarios {
@@ -446,7 +437,7 @@ test "mode E's option select and its frames can be tried again" with scenarios {
   light.send("\x06212\r\n", 300.0, silence: 0.06)
   for silence in [0.25, 0.05] { light.send_frame(connect, silence) }
   light.send_frame(accept, 0.01)
-  expect_report_retrying(1, light, 0, "retries_mode_e.txt")
+  expect_report(light, replies_from_40_ms, 0, "retries_mode_e.txt", retries: 1)
 }
 
 test "a silent meter doesn't pass because the reader follows its request with a break"
@@ -454,32 +445,32 @@ test "a silent meter doesn't pass because the reader follows its request with a 
   var light = Light(lead_in: 0.0101)
   light.send("/?!\r\n", 300.0, silence: 0.1)
   light.send("\x01B0\x03q", 300.0, silence: 0.02)
-  expect_report_retrying(0, light, 3, "break_after_request.txt")
+  expect_report(light, replies_from_40_ms, 3, "break_after_request.txt")
 }
 
 test "late data fails, though it answers a copy of the option select in time" with scenarios {
   var light = opening("/ABC1M\r\n", 0.05)
   for silence in [0.25, 0.05] { light.send("\x06010\r\n", 300.0, silence: silence) }
   light.send("\x02(12)!\r\n\x03'", 600.0, silence: 0.02)
-  expect_report_retrying(1, light, 1, "retries_late_data.txt")
+  expect_report(light, replies_from_40_ms, 1, "retries_late_data.txt", retries: 1)
 }
 
 test "in mode D, data that doesn't come fails the pause" with scenarios {
   var light = Light(lead_in: 0.0101)
   for silence in [0.15, 0.03] { light.send("/ABC3M\r\n", 2400.0, silence: silence) }
   light.send("\r\n0.3.0(500*imp/kWh)\r\n!\r\n", 2400.0, silence: 0.02)
-  expect_report(light, 1, "mode_d_overdue.txt", sample_rate: 19_200, reply_limit: `{}`)
+  expect_report(light, no_reply_limit, 1, "mode_d_overdue.txt", sample_rate: 19_200)
 }
 
 test "data that breaks off isn't finished by a request with a hyphen" with scenarios {
   var light = opening("/ABC:M\r\n", 0.05)
   light.send("1.8.0(12", 300.0, silence: 0.06)
   light.send("/?12-34!\r\n", 300.0, silence: 0.02)
-  expect_report_retrying(0, light, 3, "text_runs_into_request.txt")
+  expect_report(light, replies_from_40_ms, 3, "text_runs_into_request.txt")
 }
 
 test "a meter that only answers with a slash and a line ending doesn't pass" with scenarios {
-  expect_report_retrying(0, opening("/\r\n", 0.25), 3, "identification_too_short.txt")
+  expect_report(opening("/\r\n", 0.25), replies_from_40_ms, 3, "identification_too_short.txt")
 }
 
 test "a flash that reads as NUL doesn't let an overlong pause pass" with scenarios {
@@ -487,7 +478,7 @@ test "a flash that reads as NUL doesn't let an overlong pause pass" with scenari
   light.send("\x02(1", 600.0, silence: 0.07)
   light.send("\x00", 600.0, silence: 0.07)
   light.send("2)!\r\n\x03'", 600.0, silence: 0.02)
-  expect_report_retrying(0, light, 3, "flash_reads_as_nul.txt")
+  expect_report(light, replies_from_40_ms, 3, "flash_reads_as_nul.txt")
 }
 
 test "a meter may repeat an option select for a speed that it didn't offer, and stay"
@@ -496,12 +487,12 @@ test "a meter may repeat an option select for a speed that it didn't offer, and 
   for _ in 0..2 { light.send("\x06212\r\n", 300.0, silence: 0.05) }
   light.send_frame(connect, 0.05, 300.0)
   light.send_frame(accept, 0.02, 300.0)
-  expect_report_retrying(0, light, 0, "unoffered_speed_repeated.txt")
+  expect_report(light, replies_from_40_ms, 0, "unoffered_speed_repeated.txt")
 }
 
 test "a meter may stay though a speed that it didn't offer is tried again" with scenarios {
   var light = opening("/ABC2M\r\n", 0.05)
   for silence in [0.25, 0.05] { light.send("\x06011\r\n", 300.0, silence: silence) }
   light.send("\x01P0\x02(1)\x03Q", 300.0, silence: 0.02)
-  expect_report_retrying(1, light, 0, "unoffered_speed_retried.txt")
+  expect_report(light, replies_from_40_ms, 0, "unoffered_speed_retried.txt", retries: 1)
 }
