@@ -8,6 +8,7 @@ import ./edges { Edge, Waveform }
 import ./limits { Conditions, Exception }
 import ./listing { Listing }
 import ./messy
+import ./mode_e { connect, open_mode_e, reply_with_flag }
 import ./plain
 import ./protocol { Sender }
 import ./sampling { megahertz }
@@ -182,16 +183,12 @@ test "a good meter never fails because its recording begins late" {
   }
 }
 
-const connect: List<u8> = [0x7e, 0xa0, 0x07, 0x03, 0x21, 0x93, 0x0f, 0x01, 0x7e]
-const accept: List<u8> = frame_of([0x21, 0x03, 0x7e])  // It holds a flag.
-
-fn mode_e(frames: [List<u8>], gap: F64) -> Light {
-  var light = exchange()
-  for baud in [300.0, 9600.0] {
-    light.wait(0.25)
-    light.send("\x06252\r\n", baud)
-  }
-
+// A session in which the meter repeats the option select. Each frame comes after `gap` seconds.
+fn with_frames(frames: [List<u8>], gap: F64 = 0.25) -> Light {
+  var light = Light()
+  open_mode_e(edit light)
+  light.wait(0.25)
+  light.send("\x06252\r\n", 9600.0)
   for frame in frames {
     light.wait(gap)
     light.send_bytes(frame, 9600.0)
@@ -201,19 +198,19 @@ fn mode_e(frames: [List<u8>], gap: F64) -> Light {
 }
 
 test "mode E switches to binary frames, which are timed too" {
-  light = mode_e([connect, accept, connect, accept], 0.25)
+  light = with_frames([connect, reply_with_flag, connect, reply_with_flag])
   messages = decode(sampling.waveform(light), megahertz).messages
   expect messages[4..].map(message => message.characters.map(character => character.raw))
-    == [connect, accept, connect, accept]
+    == [connect, reply_with_flag, connect, reply_with_flag]
 
   judgment = judge_light(light)
   expect judgment.verdict() == :passed and judgment.tallies[Int(Check.reply_delay)].passed == 4
-  expect judge_light(mode_e([connect, accept], 0.1)).on(:reply_delay) == :failed
+  expect judge_light(with_frames([connect, reply_with_flag], gap: 0.1)).on(:reply_delay) == :failed
 }
 
 test "a frame that's well off its speed fails, and isn't taken for noise" {
   baud = 9600.0 * 100.0 / F64(100 + each(-1, 1) * each(4..=20))
-  var light = mode_e([connect], 0.25)
+  var light = with_frames([connect])
   light.wait(0.25)
   light.send_bytes([0x7e], baud, silence: each(0.0, 0.03))
   light.send_bytes([0xa0, 0x06, 0x21, 0x88, 0x91, 0xba, 0x7e], baud, silence: 0.1)
@@ -222,34 +219,34 @@ test "a frame that's well off its speed fails, and isn't taken for noise" {
 }
 
 test "a pause before a frame's closing flag doesn't split it, though its checksum ends as a flag" {
-  var light = mode_e([connect], 0.25)
+  var light = with_frames([connect])
   light.wait(0.25)
   light.send_bytes([0x7e, 0xa0, 0x07, 0x21, 0x2e, 0x5b, 0x00, 0x7e], 9600.0, silence: 0.03)
   light.send_bytes([0x7e], 9600.0, silence: 0.25)
   light.send_bytes(connect, 10_100.0, silence: 0.25)
-  light.send_bytes(accept, 9600.0)
+  light.send_bytes(reply_with_flag, 9600.0)
   expect judge_light(light).verdict() == :passed
 }
 
 test "a pause between two flags within a frame doesn't split it" {
-  var light = mode_e([connect], 0.25)
+  var light = with_frames([connect])
   light.wait(0.25)
   light.send_bytes([0x7e, 0xa0, 0x09, 0x21, 0x03, 0x73, 0x7e], 9600.0, silence: 0.03)
   light.send_bytes([0x7e, 0x14, 0x9d, 0x7e], 9600.0, silence: 0.25)
   light.send_bytes(connect, 10_100.0, silence: 0.25)
-  light.send_bytes(accept, 9600.0)
+  light.send_bytes(reply_with_flag, 9600.0)
   expect judge_light(light).verdict() == :passed
 }
 
 test "a pause within a frame doesn't end it, though its next bytes fit half the speed" {
-  var light = mode_e([connect], 0.25)
+  var light = with_frames([connect])
   parts: List<(F64, List<u8>)> = [
     (0.25, [0x7e, 0xa0, 0x09, 0x21, 0x56, 0xe8]),
     (0.045, [0xe0, 0x86]),
     (0.045, [0x00]),
     (3.7 / 9600.0, [0x7e, 0x7e]),
     (0.03, [0x7e, 0xa0, 0x09, 0x03, 0xea, 0xe1, 0xbe, 0x0d, 0x93, 0x11, 0x7e]),
-    (0.25, accept),
+    (0.25, reply_with_flag),
   ]
 
   baud = 9600.0 + F64(each(-20..=20))
@@ -262,7 +259,7 @@ test "a pause within a frame doesn't end it, though its next bytes fit half the 
 }
 
 test "a new session is found after a frame that breaks off" {
-  var light = mode_e([connect, accept[..each(3..8)]], 0.25)
+  var light = with_frames([connect, reply_with_flag[..each(3..8)]])
   light.wait(0.03)
   add_readout(edit light, Meter {})
   messages = decode(sampling.waveform(light), megahertz).messages[5..]
@@ -277,20 +274,20 @@ test "a new session is found after a frame that breaks off" {
 
 test "a frame that's shorter than it says never passes" {
   missing = each(1, 2, 5)
-  short = concat([accept[..8 - missing], [0x7e]])
-  judgment = judge_light(mode_e([connect, short, connect, accept], 0.25))
+  short = concat([reply_with_flag[..8 - missing], [0x7e]])
+  judgment = judge_light(with_frames([connect, short, connect, reply_with_flag]))
   expect judgment.verdict() != :passed and not judgment.reasons().is_empty()
 }
 
 test "a frame that's well short of its length doesn't take in the next one" {
-  short = concat([accept[..each(3..=6)], [0x7e]])
-  messages = decode(sampling.waveform(mode_e([connect, short, connect], 0.25)), megahertz).messages
+  short = concat([reply_with_flag[..each(3..=6)], [0x7e]])
+  messages = decode(sampling.waveform(with_frames([connect, short, connect])), megahertz).messages
   expect messages[4..].map(message => message.characters.map(character => character.raw))
     == [connect, short, connect]
 }
 
 test "a repeated frame isn't taken for the meter's reply" {
-  expect judge_light(mode_e([connect, connect, accept], 0.25)).reasons() == [:no_reply]
+  expect judge_light(with_frames([connect, connect, reply_with_flag])).reasons() == [:no_reply]
 }
 
 // The verdict of each check that measured the silence after a message.
@@ -305,10 +302,10 @@ fn gap_verdicts(light: Light, message: Size) -> List<(Check, Verdict)> {
   })
 }
 
-// Half a millisecond is added to each, which keeps it off the limits.
 type Milliseconds = Int where 0 <= it <= 3000
 
-fn Light.wait_just_over(edit self, gap: Milliseconds) { @wait((F64(gap) + 0.5) / 1000.0) }
+// In seconds, with half a millisecond added to keep it off the limits.
+fn just_over(gap: Milliseconds) -> F64 { (F64(gap) + 0.5) / 1000.0 }
 
 fn is_overdue(check: Check, gap: Milliseconds) -> Bool {
   gap >= if check is :pause { 50 } else { 1500 }
@@ -351,7 +348,7 @@ test "in every mode, the wait for data is held to that mode's check and no other
   (is_requested, form) = (each(false, true), each(Data.all))
   var light = Light()
   light.identify(code, is_requested)
-  light.wait_just_over(gap)
+  light.wait(just_over(gap))
   light.send(form.text, code.baud)
 
   is_mode_d = code.character.is_digit() and not is_requested and form is :after_cr_lf
@@ -369,7 +366,7 @@ test "data that's due and missing never passes, whatever comes in its place" (
 ) {
   var light = Light()
   light.identify(code, is_requested)
-  light.wait_just_over(gap)
+  light.wait(just_over(gap))
   light.send(each("", "/ABC5M\r\n", "\x00\x00\x00", "\x01B0\x03q"), 300.0)
 
   var expected = List<(Check, Verdict)>()
@@ -383,8 +380,7 @@ type Digit = Int where 0 <= it <= 9
 // An identification that nothing asked for, and what follows it at the same speed.
 fn unrequested(code: Str, baud: F64, gap: Milliseconds, next: Str) -> Light {
   var light = Light()
-  light.send("/ABC{code}M\r\n", baud)
-  light.wait_just_over(gap)
+  light.send("/ABC{code}M\r\n", baud, silence: just_over(gap))
   light.send(next, baud)
   light
 }
@@ -433,14 +429,6 @@ test "after a damaged speed code, the wait for data isn't judged" {
   expect judge_light(light).reasons() == [:wrong_parity]
 }
 
-// A session as far as mode E's option select, and the silence after it.
-fn Light.select_mode_e(edit self, gap: Milliseconds) {
-  @send("/?!\r\n", 300.0, silence: 0.25)
-  @send("/ABC5\\2M\r\n", 300.0, silence: 0.25)
-  @send("\x06252\r\n", 300.0)
-  @wait_just_over(gap)
-}
-
 data BinarySession { repeats: Bool, first_gap: Milliseconds, reply_delays: [Milliseconds; 2] }
 
 test "a mode E meter is judged on its own frames, with or without the repeat" (
@@ -448,7 +436,8 @@ test "a mode E meter is judged on its own frames, with or without the repeat" (
 ) {
   var light = Light(), senders = List<Sender>(), delays = List<Milliseconds>()
   for session in sessions {
-    light.select_mode_e(session.first_gap)
+    open_mode_e(edit light)
+    light.wait(just_over(session.first_gap))
     senders.extend([:reader, :meter, :reader])
     delays.push(250)
     if session.repeats {
@@ -459,9 +448,8 @@ test "a mode E meter is judged on its own frames, with or without the repeat" (
 
     // The reader's speed and its delays would both fail.
     for delay in session.reply_delays {
-      light.send_bytes(connect, 10_100.0)
-      light.wait_just_over(delay)
-      light.send_bytes(accept, 9600.0, silence: 2.0)
+      light.send_bytes(connect, 10_100.0, silence: just_over(delay))
+      light.send_bytes(reply_with_flag, 9600.0, silence: 2.0)
       senders.extend([:reader, :meter])
       delays.push(delay)
     }
@@ -479,7 +467,8 @@ test "a mode E meter is judged on its own frames, with or without the repeat" (
 
 test "the silence after mode E's option select is listed, but never fails" (gap: Milliseconds) {
   var light = Light()
-  light.select_mode_e(gap)
+  open_mode_e(edit light)
+  light.wait(just_over(gap))
   light.wait(each(0.0, 60.0))
   if each(false, true) { light.identify(:first_digit, is_requested: true) }
   judgment = judge_light(light)
@@ -488,7 +477,8 @@ test "the silence after mode E's option select is listed, but never fails" (gap:
 
 test "a good meter never fails because the reader's first frame is cut short" {
   var light = Light()
-  light.select_mode_e(2000)
+  open_mode_e(edit light)
+  light.wait(just_over(2000))
   start = sampling.waveform(light).sample_count
   light.send_bytes(connect, 9600.0)
   whole = sampling.waveform(light)
@@ -500,7 +490,8 @@ test "a good meter never fails because the reader's first frame is cut short" {
 
 test "a damaged repeat is timed, and the reader's damaged frame isn't taken for one" {
   var light = Light()
-  light.select_mode_e(2000)
+  open_mode_e(edit light)
+  light.wait(just_over(2000))
   if each(false, true) {
     light.send_bytes([0x86], 9600.0)
     light.send("252\r\n", 9600.0)
@@ -522,8 +513,7 @@ test "data that breaks off anywhere is listed, even if the meter then starts aga
   var light = Light()
   light.identify(code, is_requested)
   light.wait(0.01)
-  light.send(form.text[..size], code.baud, silence: 0.02)
-  light.wait_just_over(gap)
+  light.send(form.text[..size], code.baud, silence: 0.02 + just_over(gap))
   broken = judge_light(light)
 
   // It takes four characters to find a speed that wasn't announced. Fewer are just glitches.
@@ -624,9 +614,10 @@ test "a NAK after such data is read at that speed, and has to be answered" {
 
 test "a mode E meter can't choose another speed by misquoting the option select" {
   var light = Light()
-  light.select_mode_e(250)
+  open_mode_e(edit light)
+  light.wait(just_over(250))
   light.send("\x06242\r\n", 9600.0)
-  for frame in [connect, accept] {
+  for frame in [connect, reply_with_flag] {
     light.wait(0.25)
     light.send_bytes(frame, 4800.0)
   }
@@ -662,7 +653,8 @@ test "two flashes before a reply don't make it early" {
 
 test "a DEL or a NUL is no flash as the right checksum, or in a frame" {
   var light = readout(Meter { block: each("\x02(|)!\r\n\x27\x03\x7f", "\x02($)!\r\n\x03\x00") })
-  light.select_mode_e(250)
+  open_mode_e(edit light)
+  light.wait(just_over(250))
   for frame in [connect, frame_of([0x21, 0xff, 0xff, 0x00])] {
     light.send_bytes(frame, 9600.0, silence: 0.25)
   }
@@ -769,7 +761,7 @@ test "a wrong checksum isn't listed beside a damaged character, and the others a
 
 test "the shortest frame has a checksum too" {
   (format, reason) = each((u8(0x00), Reason.no_reply), (u8(0xa0), Reason.wrong_checksum))
-  expect judge_light(mode_e([[0x7e, format, 0x00, 0x7e]], 0.25)).reasons() == [reason]
+  expect judge_light(with_frames([[0x7e, format, 0x00, 0x7e]])).reasons() == [reason]
 }
 
 // The exception's row is the last.
@@ -838,7 +830,10 @@ test "README.md's limits pass frames that come at once, and an early opening onl
     light.send(text, 300.0, silence: 0.0201)
   }
 
-  for frame in [connect, accept, connect, accept] { light.send_bytes(frame, 9600.0) }
+  for frame in [connect, reply_with_flag, connect, reply_with_flag] {
+    light.send_bytes(frame, 9600.0)
+  }
+
   judgment = compared.judgment(sampling.waveform(light), megahertz, limits.parse(mode_e_limits), 3)
   expect judgment.verdict() == verdict and judgment.doubts.is_empty()
 }

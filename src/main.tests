@@ -3,6 +3,7 @@ import codec
 import server/scenarios { CommandResult, run_command, write_file }
 import /demo/light { Light }
 import /demo/readout { Meter, readout }
+import ./mode_e { accept, connect, disconnect, open_mode_e }
 import ./plain
 
 const lab = `{"bit_length_percent": {"min": 97, "max": 103}, "pause_ms": {}, "reply_delay_ms": {"min": 200, "max": 1500}}`
@@ -198,26 +199,23 @@ test "in mode A, the wait for data is a pause" with scenarios {
   expect_report(opening("/ABC:M\r\n", 0.15), replies_from_20_ms, 1, "mode_a_overdue.txt")
 }
 
-const connect = "7ea0070321930f017e"
-const disconnect = "7ea00703215303c77e"
-const accept = "7ea00721037301407e"
-
-// A session as far as the option select for mode E at 600 baud, and then `silence` seconds.
-fn mode_e_selected(silence: F64) -> Light {
-  var light = opening("/ABC1\\2M\r\n", 0.05)
-  light.send("\x06212\r\n", 300.0, silence: silence)
+// Mode E's opening at the same pace, and then `silence` seconds.
+fn mode_e_at_600(silence: F64) -> Light {
+  var light = Light(lead_in: 0.0101)
+  open_mode_e(edit light, speed_code: 1, gap: 0.05)
+  light.wait(silence)
   light
 }
 
-fn Light.send_frame(edit self, hex: Str, silence: F64, baud: F64 = 600.0) {
-  @send_bytes(codec.from_hex(hex) else panic("a frame is written in hex"), baud, silence: silence)
+fn hex(digits: Str) -> List<u8> {
+  codec.from_hex(digits) else panic("a frame is written in hex")
 }
 
 // The meter doesn't repeat the option select. The silences come before and after each frame.
 fn unrepeated_mode_e(silences: [F64; 3]) -> Light {
-  var light = mode_e_selected(silences[0])
-  light.send_frame(connect, silences[1])
-  light.send_frame(accept, silences[2])
+  var light = mode_e_at_600(silences[0])
+  light.send_bytes(connect, 600.0, silence: silences[1])
+  light.send_bytes(accept, 600.0, silence: silences[2])
   light
 }
 
@@ -251,8 +249,8 @@ test "a flash that changes a byte of a frame doesn't fail a good meter" with sce
 }
 
 test "a meter needn't answer a frame with the wrong checksum" with scenarios {
-  var light = mode_e_selected(0.06)
-  light.send_frame("7ea0070321830f017e", 0.25)
+  var light = mode_e_at_600(0.06)
+  light.send_bytes(hex("7ea0070321830f017e"), 600.0, silence: 0.25)
   expect_report(light, replies_from_20_ms, 3, "checksum_unanswered.txt")
 }
 
@@ -263,35 +261,35 @@ test "data with the wrong checksum still fails for being late" with scenarios {
 }
 
 test "a silent meter doesn't pass because the reader hangs up" with scenarios {
-  var light = mode_e_selected(0.06)
-  light.send_frame(connect, 0.06)
-  light.send_frame(disconnect, 0.25)
+  var light = mode_e_at_600(0.06)
+  light.send_bytes(connect, 600.0, silence: 0.06)
+  light.send_bytes(disconnect, 600.0, silence: 0.25)
   expect_report(light, replies_from_20_ms, 1, "mode_e_silent.txt")
 }
 
 test "a good meter doesn't fail because the reader sends two frames in a row" with scenarios {
-  var light = mode_e_selected(0.06)
-  light.send_frame(disconnect, 0.06)
-  light.send_frame(connect, 0.06)
-  light.send_frame(accept, 0.25)
+  var light = mode_e_at_600(0.06)
+  light.send_bytes(disconnect, 600.0, silence: 0.06)
+  light.send_bytes(connect, 600.0, silence: 0.06)
+  light.send_bytes(accept, 600.0, silence: 0.25)
   expect_report(light, replies_from_20_ms, 3, "mode_e_reader_twice.txt")
 }
 
 test "a meter may send two frames in a row, and equal addresses go by turns" with scenarios {
-  var light = mode_e_selected(0.06)
-  light.send_frame("7ea00802232111a7c37e", 0.06)
-  light.send_frame("7ea00b21022320a83e0145d77e", 0.06)
-  light.send_frame("7ea00b210223323b0d02dee57e", 0.06)
-  light.send_frame("7ea0070303938c117e", 0.06)
-  light.send_frame("7ea00703037382f67e", 0.25)
+  var light = mode_e_at_600(0.06)
+  light.send_bytes(hex("7ea00802232111a7c37e"), 600.0, silence: 0.06)
+  light.send_bytes(hex("7ea00b21022320a83e0145d77e"), 600.0, silence: 0.06)
+  light.send_bytes(hex("7ea00b210223323b0d02dee57e"), 600.0, silence: 0.06)
+  light.send_bytes(hex("7ea0070303938c117e"), 600.0, silence: 0.06)
+  light.send_bytes(hex("7ea00703037382f67e"), 600.0, silence: 0.25)
   expect_report(light, replies_from_20_ms, 0, "mode_e_meter_twice.txt")
 }
 
 test "a good meter doesn't fail because the reader sends its option select again" with scenarios {
-  var light = mode_e_selected(0.25)
+  var light = mode_e_at_600(0.25)
   light.send("\x06212\r\n", 300.0, silence: 0.06)
-  light.send_frame(connect, 0.06)
-  light.send_frame(accept, 0.25)
+  light.send_bytes(connect, 600.0, silence: 0.06)
+  light.send_bytes(accept, 600.0, silence: 0.25)
   expect_report(light, replies_from_20_ms, 3, "mode_e_selected_twice.txt")
 }
 
@@ -306,8 +304,8 @@ test "one set of limits passes a quick mode E meter's opening and its frames" wi
   light.send("/A", 300.0, silence: 0.015)
   light.send("Bc1\\2M\r\n", 300.0, silence: 0.05)
   light.send("\x06212\r\n", 300.0, silence: 0.06)
-  light.send_frame(connect, 0.01)
-  light.send_frame(accept, 0.01)
+  light.send_bytes(connect, 600.0, silence: 0.01)
+  light.send_bytes(accept, 600.0, silence: 0.01)
   expect_report(light, replies_from_40_ms, 0, "exceptions_mode_e_good.txt", [for_frames, for_quick])
 }
 
@@ -315,10 +313,10 @@ test "a frame fails for a pause or a silence that the opening is allowed" with s
   var light = opening("/A", 0.015)
   light.send("BC1\\2M\r\n", 300.0, silence: 0.05)
   light.send("\x06212\r\n", 300.0, silence: 0.06)
-  light.send_frame(connect, 0.01)
-  light.send_frame(accept[..8], 0.015)
-  light.send_frame(accept[8..], 0.06)
-  light.send_frame(disconnect, 0.15)
+  light.send_bytes(connect, 600.0, silence: 0.01)
+  light.send_bytes(accept[..4], 600.0, silence: 0.015)
+  light.send_bytes(accept[4..], 600.0, silence: 0.06)
+  light.send_bytes(disconnect, 600.0, silence: 0.15)
   expect_report(light, replies_from_40_ms, 1, "exceptions_mode_e_bad.txt", [for_frames])
 }
 
@@ -433,10 +431,10 @@ test "a request and a command each have their own retries" with scenarios {
 }
 
 test "mode E's option select and its frames can be tried again" with scenarios {
-  var light = mode_e_selected(0.25)
+  var light = mode_e_at_600(0.25)
   light.send("\x06212\r\n", 300.0, silence: 0.06)
-  for silence in [0.25, 0.05] { light.send_frame(connect, silence) }
-  light.send_frame(accept, 0.01)
+  for silence in [0.25, 0.05] { light.send_bytes(connect, 600.0, silence: silence) }
+  light.send_bytes(accept, 600.0, silence: 0.01)
   expect_report(light, replies_from_40_ms, 0, "retries_mode_e.txt", retries: 1)
 }
 
@@ -485,8 +483,8 @@ test "a meter may repeat an option select for a speed that it didn't offer, and 
     with scenarios {
   var light = opening("/ABC2\\2M\r\n", 0.05)
   for _ in 0..2 { light.send("\x06212\r\n", 300.0, silence: 0.05) }
-  light.send_frame(connect, 0.05, 300.0)
-  light.send_frame(accept, 0.02, 300.0)
+  light.send_bytes(connect, 300.0, silence: 0.05)
+  light.send_bytes(accept, 300.0, silence: 0.02)
   expect_report(light, replies_from_40_ms, 0, "unoffered_speed_repeated.txt")
 }
 
