@@ -21,6 +21,82 @@ fn with_recording(samples: [u8], scene: fn()) {
   })
 }
 
+const reports = embed "reports/"
+
+const replies_from_20_ms = `{"min": 20, "max": 200}`
+const replies_from_40_ms = `{"min": 40, "max": 200}`
+const no_reply_limit = `{}`
+
+const for_frames = `{"name": "frames", "when": {"kinds": ["frame"]}, "pause_ms": {"max": 10}, "reply_delay_ms": {"max": 100}}`
+
+const for_quick =
+  `{"name": "quick", "when": {"quick": true}, "reply_delay_ms": {"min": 20, "max": 80}}`
+
+// Compares all that's printed for a recording with a file in reports/.
+fn expect_report(
+  light: Light,
+  reply_limit: Str,
+  exit_code: u8,
+  file: Str,
+  exceptions: [Str] = [],
+  retries: Int = 0,
+  sample_rate: Int = 4800,
+) {
+  (_, report) = reports.first_where(((name, _)) => name == file) else panic("the file exists")
+  listed = `, "exceptions": [` + exceptions.join(", ") + "]"
+  with_recording(light.samples(sample_rate), () => {
+    write_file("lab", concat([
+      `{"bit_length_percent": {"min": 85, "max": 115}, "pause_ms": {"max": 100}, "reply_delay_ms": `,
+      reply_limit,
+      if exceptions.is_empty() { each("", listed[..]) } else { listed },
+      "}",
+    ]))
+    option = if retries == 0 { each("", " --retries 0") } else { " --retries {retries}" }
+    expect run_command("judge in --sample-rate {sample_rate} --limits lab --worst 1{option}")
+      == CommandResult { exit_code, stdout: report.utf8_lossy() }
+  })
+}
+
+// A request, the identification that answers it, and then `silence` seconds.
+fn opening(identification: Str, silence: F64) -> Light {
+  var light = Light(lead_in: 0.0101)
+  light.send("/?!\r\n", 300.0, silence: 0.05)
+  light.send(identification, 300.0, silence: silence)
+  light
+}
+
+// Mode E's opening at the same pace, and then `silence` seconds.
+fn mode_e_at_600(silence: F64) -> Light {
+  var light = Light(lead_in: 0.0101)
+  open_mode_e(edit light, speed_code: 1, gap: 0.05)
+  light.wait(silence)
+  light
+}
+
+// The meter doesn't repeat the option select. The silences come before and after each frame.
+fn unrepeated_mode_e(silences: [F64; 3]) -> Light {
+  var light = mode_e_at_600(silences[0])
+  light.send_bytes(connect, 600.0, silence: silences[1])
+  light.send_bytes(accept, 600.0, silence: silences[2])
+  light
+}
+
+// A readout in mode B that comes after unanswered requests, each with the silence that follows it.
+fn readout_after(tries: [(Str, F64)]) -> Light {
+  var light = Light(lead_in: 0.0101)
+  for (request, silence) in tries { light.send(request, 300.0, silence: silence) }
+  light.send("/?!\r\n", 300.0, silence: 0.05)
+  light.send("/ABCAM\r\n", 300.0, silence: 0.05)
+  light.send("\x02(12)!\r\n\x03'", 600.0, silence: 0.06)
+  light
+}
+
+fn hex(digits: Str) -> List<u8> {
+  codec.from_hex(digits) else panic("a frame is written in hex")
+}
+
+// ---- The command line and the report ----
+
 test "the whole report" with scenarios {
   var samples = recording(Meter { reply_delay: 0.15, block: "\x02<1>\r\n\x037" })
   samples[10] = 128
@@ -117,6 +193,20 @@ test "refuses a missing file, bad limits and bad options" with scenarios {
   })
 }
 
+test "an exception with an unknown kind is refused" with scenarios {
+  misspelled = for_quick.replace(`"quick": true`, `"kinds": ["frames"]`)
+  with_recording([], () => {
+    write_file("lab", concat([
+      lab.trim_suffix("}"),
+      `, "exceptions": `,
+      "[{for_frames}, {misspelled}]}",
+    ]))
+    outcome = run_command(judge_it)
+    expect outcome.exit_code == 2 and outcome.stdout == ""
+    expect outcome.stderr.contains(`in the limits: "exceptions[1].when.kinds[0]": must be wake-up,`)
+  })
+}
+
 type Magnitude = Int where 0 <= it <= 18
 
 test "any noise at any sample rate gets a verdict, and each of its runts is printed" (
@@ -145,43 +235,13 @@ test "any noise at any sample rate gets a verdict, and each of its runts is prin
   })
 }
 
-const reports = embed "reports/"
+// ---- Replies and data ----
 
-const replies_from_20_ms = `{"min": 20, "max": 200}`
-const replies_from_40_ms = `{"min": 40, "max": 200}`
-const no_reply_limit = `{}`
-
-// Compares all that's printed for a recording with a file in reports/.
-fn expect_report(
-  light: Light,
-  reply_limit: Str,
-  exit_code: u8,
-  file: Str,
-  exceptions: [Str] = [],
-  retries: Int = 0,
-  sample_rate: Int = 4800,
-) {
-  (_, report) = reports.first_where(((name, _)) => name == file) else panic("the file exists")
-  listed = `, "exceptions": [` + exceptions.join(", ") + "]"
-  with_recording(light.samples(sample_rate), () => {
-    write_file("lab", concat([
-      `{"bit_length_percent": {"min": 85, "max": 115}, "pause_ms": {"max": 100}, "reply_delay_ms": `,
-      reply_limit,
-      if exceptions.is_empty() { each("", listed[..]) } else { listed },
-      "}",
-    ]))
-    option = if retries == 0 { each("", " --retries 0") } else { " --retries {retries}" }
-    expect run_command("judge in --sample-rate {sample_rate} --limits lab --worst 1{option}")
-      == CommandResult { exit_code, stdout: report.utf8_lossy() }
-  })
-}
-
-// A request, the identification that answers it, and then `silence` seconds.
-fn opening(identification: Str, silence: F64) -> Light {
-  var light = Light(lead_in: 0.0101)
-  light.send("/?!\r\n", 300.0, silence: 0.05)
-  light.send(identification, 300.0, silence: silence)
-  light
+test "in mode A, the wait for data is a pause" with scenarios {
+  var light = opening("/ABC:M\r\n", 0.01)
+  light.send("\x02(12)!\r\n\x03'", 300.0, silence: 0.01)
+  expect_report(light, replies_from_20_ms, 0, "mode_a_good.txt")
+  expect_report(opening("/ABC:M\r\n", 0.15), replies_from_20_ms, 1, "mode_a_overdue.txt")
 }
 
 test "in mode B, late or missing data is a late or missing reply" with scenarios {
@@ -192,37 +252,11 @@ test "in mode B, late or missing data is a late or missing reply" with scenarios
   expect_report(opening("/ABCAM\r\n", 0.15), replies_from_20_ms, 3, "mode_b_awaited.txt")
 }
 
-test "in mode A, the wait for data is a pause" with scenarios {
-  var light = opening("/ABC:M\r\n", 0.01)
-  light.send("\x02(12)!\r\n\x03'", 300.0, silence: 0.01)
-  expect_report(light, replies_from_20_ms, 0, "mode_a_good.txt")
-  expect_report(opening("/ABC:M\r\n", 0.15), replies_from_20_ms, 1, "mode_a_overdue.txt")
-}
-
-// Mode E's opening at the same pace, and then `silence` seconds.
-fn mode_e_at_600(silence: F64) -> Light {
+test "in mode D, data that doesn't come fails the pause" with scenarios {
   var light = Light(lead_in: 0.0101)
-  open_mode_e(edit light, speed_code: 1, gap: 0.05)
-  light.wait(silence)
-  light
-}
-
-fn hex(digits: Str) -> List<u8> {
-  codec.from_hex(digits) else panic("a frame is written in hex")
-}
-
-// The meter doesn't repeat the option select. The silences come before and after each frame.
-fn unrepeated_mode_e(silences: [F64; 3]) -> Light {
-  var light = mode_e_at_600(silences[0])
-  light.send_bytes(connect, 600.0, silence: silences[1])
-  light.send_bytes(accept, 600.0, silence: silences[2])
-  light
-}
-
-test "in mode E, a meter that doesn't repeat the option select is still the one judged"
-    with scenarios {
-  expect_report(unrepeated_mode_e([0.3, 0.06, 0.25]), replies_from_20_ms, 0, "mode_e_good.txt")
-  expect_report(unrepeated_mode_e([0.06, 0.25, 0.01]), replies_from_20_ms, 1, "mode_e_late.txt")
+  for silence in [0.15, 0.03] { light.send("/ABC3M\r\n", 2400.0, silence: silence) }
+  light.send("\r\n0.3.0(500*imp/kWh)\r\n!\r\n", 2400.0, silence: 0.02)
+  expect_report(light, no_reply_limit, 1, "mode_d_overdue.txt", sample_rate: 19_200)
 }
 
 test "a readout in mode D that breaks off is unfinished" with scenarios {
@@ -232,32 +266,49 @@ test "a readout in mode D that breaks off is unfinished" with scenarios {
   expect_report(light, no_reply_limit, 3, "mode_d_unfinished.txt", sample_rate: 19_200)
 }
 
-test "a flash that reads as a character doesn't let an overlong pause pass" with scenarios {
-  var light = opening("/ABCAM\r\n", 0.05)
-  light.send("\x02(1", 600.0)
-  time = light.now + 0.07
-  light.wait(0.14 + 10.0 / 600.0)
-  light.send("2)!\r\n\x03'", 600.0, silence: 0.01)
-  light.flip(time, 3.0 / 600.0)
-  expect_report(light, replies_from_20_ms, 3, "checksum_flash_in_pause.txt")
+test "data that breaks off isn't finished by a request with a hyphen" with scenarios {
+  var light = opening("/ABC:M\r\n", 0.05)
+  light.send("1.8.0(12", 300.0, silence: 0.06)
+  light.send("/?12-34!\r\n", 300.0, silence: 0.02)
+  expect_report(light, replies_from_40_ms, 3, "text_runs_into_request.txt")
 }
 
-test "a flash that changes a byte of a frame doesn't fail a good meter" with scenarios {
-  var light = unrepeated_mode_e([0.06, 0.06, 0.25])
-  light.flip(light.now - 0.25 - 34.0 / 600.0, 1.375 / 600.0)
-  expect_report(light, replies_from_20_ms, 3, "checksum_flash_in_frame.txt")
+test "a meter that only answers with a slash and a line ending doesn't pass" with scenarios {
+  expect_report(opening("/\r\n", 0.25), replies_from_40_ms, 3, "identification_too_short.txt")
 }
 
-test "a meter needn't answer a frame with the wrong checksum" with scenarios {
-  var light = mode_e_at_600(0.06)
-  light.send_bytes(hex("7ea0070321830f017e"), 600.0, silence: 0.25)
-  expect_report(light, replies_from_20_ms, 3, "checksum_unanswered.txt")
+test "a silent meter doesn't pass because the reader follows its request with a break"
+    with scenarios {
+  var light = Light(lead_in: 0.0101)
+  light.send("/?!\r\n", 300.0, silence: 0.1)
+  light.send("\x01B0\x03q", 300.0, silence: 0.02)
+  expect_report(light, replies_from_40_ms, 3, "break_after_request.txt")
 }
 
-test "data with the wrong checksum still fails for being late" with scenarios {
-  var light = opening("/ABCAM\r\n", 0.3)
-  light.send("\x02(12)!\r\n\x03A", 600.0, silence: 0.01)
-  expect_report(light, replies_from_20_ms, 1, "checksum_late.txt")
+// ---- Speeds ----
+
+test "a meter may repeat an option select for a speed that it didn't offer, and stay"
+    with scenarios {
+  var light = opening("/ABC2\\2M\r\n", 0.05)
+  for _ in 0..2 { light.send("\x06212\r\n", 300.0, silence: 0.05) }
+  light.send_bytes(connect, 300.0, silence: 0.05)
+  light.send_bytes(accept, 300.0, silence: 0.02)
+  expect_report(light, replies_from_40_ms, 0, "unoffered_speed_repeated.txt")
+}
+
+test "a meter may stay though a speed that it didn't offer is tried again" with scenarios {
+  var light = opening("/ABC2M\r\n", 0.05)
+  for silence in [0.25, 0.05] { light.send("\x06011\r\n", 300.0, silence: silence) }
+  light.send("\x01P0\x02(1)\x03Q", 300.0, silence: 0.02)
+  expect_report(light, replies_from_40_ms, 0, "unoffered_speed_retried.txt", retries: 1)
+}
+
+// ---- Mode E ----
+
+test "in mode E, a meter that doesn't repeat the option select is still the one judged"
+    with scenarios {
+  expect_report(unrepeated_mode_e([0.3, 0.06, 0.25]), replies_from_20_ms, 0, "mode_e_good.txt")
+  expect_report(unrepeated_mode_e([0.06, 0.25, 0.01]), replies_from_20_ms, 1, "mode_e_late.txt")
 }
 
 test "a silent meter doesn't pass because the reader hangs up" with scenarios {
@@ -293,10 +344,45 @@ test "a good meter doesn't fail because the reader sends its option select again
   expect_report(light, replies_from_20_ms, 3, "mode_e_selected_twice.txt")
 }
 
-const for_frames = `{"name": "frames", "when": {"kinds": ["frame"]}, "pause_ms": {"max": 10}, "reply_delay_ms": {"max": 100}}`
+// ---- Glitches and checksums ----
 
-const for_quick =
-  `{"name": "quick", "when": {"quick": true}, "reply_delay_ms": {"min": 20, "max": 80}}`
+test "a flash that reads as a character doesn't let an overlong pause pass" with scenarios {
+  var light = opening("/ABCAM\r\n", 0.05)
+  light.send("\x02(1", 600.0)
+  time = light.now + 0.07
+  light.wait(0.14 + 10.0 / 600.0)
+  light.send("2)!\r\n\x03'", 600.0, silence: 0.01)
+  light.flip(time, 3.0 / 600.0)
+  expect_report(light, replies_from_20_ms, 3, "checksum_flash_in_pause.txt")
+}
+
+test "a flash that reads as NUL doesn't let an overlong pause pass" with scenarios {
+  var light = opening("/ABCAM\r\n", 0.05)
+  light.send("\x02(1", 600.0, silence: 0.07)
+  light.send("\x00", 600.0, silence: 0.07)
+  light.send("2)!\r\n\x03'", 600.0, silence: 0.02)
+  expect_report(light, replies_from_40_ms, 3, "flash_reads_as_nul.txt")
+}
+
+test "a flash that changes a byte of a frame doesn't fail a good meter" with scenarios {
+  var light = unrepeated_mode_e([0.06, 0.06, 0.25])
+  light.flip(light.now - 0.25 - 34.0 / 600.0, 1.375 / 600.0)
+  expect_report(light, replies_from_20_ms, 3, "checksum_flash_in_frame.txt")
+}
+
+test "a meter needn't answer a frame with the wrong checksum" with scenarios {
+  var light = mode_e_at_600(0.06)
+  light.send_bytes(hex("7ea0070321830f017e"), 600.0, silence: 0.25)
+  expect_report(light, replies_from_20_ms, 3, "checksum_unanswered.txt")
+}
+
+test "data with the wrong checksum still fails for being late" with scenarios {
+  var light = opening("/ABCAM\r\n", 0.3)
+  light.send("\x02(12)!\r\n\x03A", 600.0, silence: 0.01)
+  expect_report(light, replies_from_20_ms, 1, "checksum_late.txt")
+}
+
+// ---- Exceptions ----
 
 test "one set of limits passes a quick mode E meter's opening and its frames" with scenarios {
   var light = Light(lead_in: 0.0101)
@@ -372,29 +458,7 @@ test "a check that an exception turns off everywhere wasn't measured" with scena
   expect_report(light, replies_from_40_ms, 3, "exceptions_turned_off.txt", [for_slow])
 }
 
-test "an exception with an unknown kind is refused" with scenarios {
-  misspelled = for_quick.replace(`"quick": true`, `"kinds": ["frames"]`)
-  with_recording([], () => {
-    write_file("lab", concat([
-      lab.trim_suffix("}"),
-      `, "exceptions": `,
-      "[{for_frames}, {misspelled}]}",
-    ]))
-    outcome = run_command(judge_it)
-    expect outcome.exit_code == 2 and outcome.stdout == ""
-    expect outcome.stderr.contains(`in the limits: "exceptions[1].when.kinds[0]": must be wake-up,`)
-  })
-}
-
-// A readout in mode B that comes after unanswered requests, each with the silence that follows it.
-fn readout_after(tries: [(Str, F64)]) -> Light {
-  var light = Light(lead_in: 0.0101)
-  for (request, silence) in tries { light.send(request, 300.0, silence: silence) }
-  light.send("/?!\r\n", 300.0, silence: 0.05)
-  light.send("/ABCAM\r\n", 300.0, silence: 0.05)
-  light.send("\x02(12)!\r\n\x03'", 600.0, silence: 0.06)
-  light
-}
+// ---- Retries ----
 
 test "a meter that sleeps through the first request passes only with --retries" with scenarios {
   light = readout_after([("/?!\r\n", 0.25)])
@@ -438,59 +502,9 @@ test "mode E's option select and its frames can be tried again" with scenarios {
   expect_report(light, replies_from_40_ms, 0, "retries_mode_e.txt", retries: 1)
 }
 
-test "a silent meter doesn't pass because the reader follows its request with a break"
-    with scenarios {
-  var light = Light(lead_in: 0.0101)
-  light.send("/?!\r\n", 300.0, silence: 0.1)
-  light.send("\x01B0\x03q", 300.0, silence: 0.02)
-  expect_report(light, replies_from_40_ms, 3, "break_after_request.txt")
-}
-
 test "late data fails, though it answers a copy of the option select in time" with scenarios {
   var light = opening("/ABC1M\r\n", 0.05)
   for silence in [0.25, 0.05] { light.send("\x06010\r\n", 300.0, silence: silence) }
   light.send("\x02(12)!\r\n\x03'", 600.0, silence: 0.02)
   expect_report(light, replies_from_40_ms, 1, "retries_late_data.txt", retries: 1)
-}
-
-test "in mode D, data that doesn't come fails the pause" with scenarios {
-  var light = Light(lead_in: 0.0101)
-  for silence in [0.15, 0.03] { light.send("/ABC3M\r\n", 2400.0, silence: silence) }
-  light.send("\r\n0.3.0(500*imp/kWh)\r\n!\r\n", 2400.0, silence: 0.02)
-  expect_report(light, no_reply_limit, 1, "mode_d_overdue.txt", sample_rate: 19_200)
-}
-
-test "data that breaks off isn't finished by a request with a hyphen" with scenarios {
-  var light = opening("/ABC:M\r\n", 0.05)
-  light.send("1.8.0(12", 300.0, silence: 0.06)
-  light.send("/?12-34!\r\n", 300.0, silence: 0.02)
-  expect_report(light, replies_from_40_ms, 3, "text_runs_into_request.txt")
-}
-
-test "a meter that only answers with a slash and a line ending doesn't pass" with scenarios {
-  expect_report(opening("/\r\n", 0.25), replies_from_40_ms, 3, "identification_too_short.txt")
-}
-
-test "a flash that reads as NUL doesn't let an overlong pause pass" with scenarios {
-  var light = opening("/ABCAM\r\n", 0.05)
-  light.send("\x02(1", 600.0, silence: 0.07)
-  light.send("\x00", 600.0, silence: 0.07)
-  light.send("2)!\r\n\x03'", 600.0, silence: 0.02)
-  expect_report(light, replies_from_40_ms, 3, "flash_reads_as_nul.txt")
-}
-
-test "a meter may repeat an option select for a speed that it didn't offer, and stay"
-    with scenarios {
-  var light = opening("/ABC2\\2M\r\n", 0.05)
-  for _ in 0..2 { light.send("\x06212\r\n", 300.0, silence: 0.05) }
-  light.send_bytes(connect, 300.0, silence: 0.05)
-  light.send_bytes(accept, 300.0, silence: 0.02)
-  expect_report(light, replies_from_40_ms, 0, "unoffered_speed_repeated.txt")
-}
-
-test "a meter may stay though a speed that it didn't offer is tried again" with scenarios {
-  var light = opening("/ABC2M\r\n", 0.05)
-  for silence in [0.25, 0.05] { light.send("\x06011\r\n", 300.0, silence: silence) }
-  light.send("\x01P0\x02(1)\x03Q", 300.0, silence: 0.02)
-  expect_report(light, replies_from_40_ms, 0, "unoffered_speed_retried.txt", retries: 1)
 }
