@@ -32,6 +32,22 @@ const for_frames = `{"name": "frames", "when": {"kinds": ["frame"]}, "pause_ms":
 const for_quick =
   `{"name": "quick", "when": {"quick": true}, "reply_delay_ms": {"min": 20, "max": 80}}`
 
+fn saved_report(file: Str) -> Text {
+  (_, report) = reports.first_where(((name, _)) => name == file) else panic("the file exists")
+  report.utf8_lossy()
+}
+
+// These suit a recording with few samples in each bit.
+fn loose_limits(reply_limit: Str, exceptions: [Str] = []) -> List<u8> {
+  listed = `, "exceptions": [` + exceptions.join(", ") + "]"
+  concat([
+    `{"bit_length_percent": {"min": 85, "max": 115}, "pause_ms": {"max": 100}, "reply_delay_ms": `,
+    reply_limit,
+    if exceptions.is_empty() { each("", listed[..]) } else { listed },
+    "}",
+  ])
+}
+
 // Compares all that's printed for a recording with a file in reports/.
 fn expect_report(
   light: Light,
@@ -42,18 +58,11 @@ fn expect_report(
   retries: Int = 0,
   sample_rate: Int = 4800,
 ) {
-  (_, report) = reports.first_where(((name, _)) => name == file) else panic("the file exists")
-  listed = `, "exceptions": [` + exceptions.join(", ") + "]"
   with_recording(light.samples(sample_rate), () => {
-    write_file("lab", concat([
-      `{"bit_length_percent": {"min": 85, "max": 115}, "pause_ms": {"max": 100}, "reply_delay_ms": `,
-      reply_limit,
-      if exceptions.is_empty() { each("", listed[..]) } else { listed },
-      "}",
-    ]))
+    write_file("lab", loose_limits(reply_limit, exceptions))
     option = if retries == 0 { each("", " --retries 0") } else { " --retries {retries}" }
     expect run_command("judge in --sample-rate {sample_rate} --limits lab --worst 1{option}")
-      == CommandResult { exit_code, stdout: report.utf8_lossy() }
+      == CommandResult { exit_code, stdout: saved_report(file) }
   })
 }
 
@@ -62,6 +71,14 @@ fn opening(identification: Str, silence: F64) -> Light {
   var light = Light(lead_in: 0.0101)
   light.send("/?!\r\n", 300.0, silence: 0.05)
   light.send(identification, 300.0, silence: silence)
+  light
+}
+
+// Programming mode at 600 baud, as far as the meter's call for a password.
+fn challenged() -> Light {
+  var light = opening("/ABC1M\r\n", 0.05)
+  light.send("\x06011\r\n", 300.0, silence: 0.05)
+  light.send("\x01P0\x02(1)\x03Q", 600.0, silence: 0.05)
   light
 }
 
@@ -175,10 +192,18 @@ test "lists the edges of a file or of standard input" with scenarios {
   })
 }
 
+test "an inverted sensor's edges span the uncertain samples too" with scenarios {
+  with_recording("1222122110001001122202221", () => {
+    expect run_command("edges in --low 48 --high 50 --invert")
+      == CommandResult { stdout: "6 9 active\n14 17 idle\n19 20 active\n20 21 idle\n" }
+  })
+}
+
 test "refuses a missing file, bad limits and bad options" with scenarios {
   (arguments, message) = each(
     ("edges x", "portjudge: \"x\": no such file or folder\n"),
     ("edges in --low 160", "--low must be below --high"),
+    ("edges - --low 50 --high 50", "--low must be below --high"),
     ("judge in --sample-rate 0 --limits lab", "--sample-rate"),
     ("judge in --sample-rate 1 --limits lab --retries -1", "--retries"),
     ("judge in --sample-rate 1 --limits lab --retries 1.5", "--retries"),
@@ -285,7 +310,47 @@ test "a silent meter doesn't pass because the reader follows its request with a 
   expect_report(light, replies_from_40_ms, 3, "break_after_request.txt")
 }
 
-// ---- Speeds ----
+test "a reply that's on its limit is inconclusive" with scenarios {
+  var light = opening("/ABCAM\r\n", 0.2)
+  light.send("\x02(12)!\r\n\x03'", 600.0, silence: 0.02)
+  expect_report(light, replies_from_40_ms, 3, "reply_on_limit.txt")
+}
+
+test "each partial or repeated block is timed as a reply" with scenarios {
+  var light = challenged()
+  for text in ["\x01R3\x021()\x03P", "\x02(1)\x044", "\x06", "\x02(2)\x030", "\x15"] {
+    light.send(text, 600.0, silence: 0.05)
+  }
+
+  light.send("\x02(2)\x030", 600.0, silence: 0.07)
+  expect_report(light, replies_from_40_ms, 0, "partial_blocks.txt")
+}
+
+test "a meter may answer a password with a break" with scenarios {
+  var light = challenged()
+  light.send("\x01P1\x02(2)\x03S", 600.0, silence: 0.05)
+  light.send("\x01B0\x03q", 600.0, silence: 0.07)
+  expect_report(light, replies_from_40_ms, 0, "break_from_meter.txt")
+}
+
+// ---- Speeds and bits ----
+
+test "a meter that's woken up fails if it doesn't switch to the agreed speed" with scenarios {
+  var light = Light(lead_in: 0.0101)
+  for text in ["\x00\x00\x00", "/?!\r\n", "/ABC1M\r\n", "\x06010\r\n"] {
+    light.send(text, 300.0, silence: 0.05)
+  }
+
+  light.send("\x02(12)!\r\n\x03'", 300.0, silence: 0.02)
+  expect_report(light, replies_from_40_ms, 1, "speed_not_switched.txt")
+}
+
+test "a short stop bit fails, and isn't a negative pause" with scenarios {
+  var light = opening("/ABC:M\r\n", 0.05)
+  light.send("\x02(", 300.0, silence: -5.0 / 4800.0)
+  light.send("12)!\r\n\x03'", 300.0, silence: 0.02)
+  expect_report(light, replies_from_40_ms, 1, "short_stop_bit.txt")
+}
 
 test "a meter may repeat an option select for a speed that it didn't offer, and stay"
     with scenarios {
@@ -345,6 +410,22 @@ test "a good meter doesn't fail because the reader sends its option select again
 }
 
 // ---- Glitches and checksums ----
+
+test "a runt and a spike on standard input are reported, and the meter still passes"
+    with scenarios {
+  var light = opening("/ABCAM\r\n", 0.05)
+  light.send("\x02(12)!\r\n\x03'", 600.0, silence: 0.02)
+  var samples = light.samples(4800).map(sample => if sample < 128 { u8('0') } else { '2' })
+  samples[272] = '1'
+  samples[1320..1322].fill('0')
+  with_recording([], () => {
+    write_file("lab", loose_limits(replies_from_40_ms))
+    expect run_command(
+      "judge - --sample-rate 4800 --limits lab --low 48 --high 50 --worst 1",
+      input: samples,
+    ) == CommandResult { stdout: saved_report("runt_and_spike.txt") }
+  })
+}
 
 test "a flash that reads as a character doesn't let an overlong pause pass" with scenarios {
   var light = opening("/ABCAM\r\n", 0.05)
