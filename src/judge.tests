@@ -23,8 +23,13 @@ fn judge_waveform(waveform: Waveform, sample_rate: Int = megahertz) -> Judgment 
   compared.judgment(waveform, sample_rate, lab, 3)
 }
 
-fn judge_light(light: Light, sample_rate: Int = megahertz) -> Judgment {
-  judge_waveform(sampling.waveform(light, sample_rate), sample_rate)
+fn judge_light(
+  light: Light,
+  sample_rate: Int = megahertz,
+  limits: Limits = lab,
+  retries: Retries = 0,
+) -> Judgment {
+  compared.judgment(sampling.waveform(light, sample_rate), sample_rate, limits, 3, retries)
 }
 
 fn Judgment.on(self, check: Check) -> Verdict { @tallies[Int(check)].verdict() }
@@ -765,29 +770,24 @@ test "the shortest frame has a checksum too" {
 }
 
 // The exception's row is the last.
-fn with_reply_limit(light: Light, when: Conditions, limit: Limit) -> Judgment {
-  exception = Exception { name: "replies", when, reply_delay_ms: limit }
-  compared.judgment(
-    sampling.waveform(light),
-    megahertz,
-    Limits { ..lab, exceptions: [exception] },
-    3,
-  )
+fn with_exception(when: Conditions, reply_delay_ms: Limit) -> Limits {
+  Limits { ..lab, exceptions: [Exception { name: "replies", when, reply_delay_ms }] }
 }
 
 test "a wait goes by the limit of the message before it" {
   strict = Limit { max: 100 }
-  expect with_reply_limit(readout(), Conditions { kinds: [:option_select] }, strict).verdict()
-    == :failed
+  of_select = Conditions { kinds: [:option_select] }
+  expect judge_light(readout(), limits: with_exception(of_select, strict)).verdict() == :failed
 
   of_data = each(Conditions { kinds: [:block] }, Conditions { min_baud: 9600 })
-  judgment = with_reply_limit(readout(), of_data, strict)
+  judgment = judge_light(readout(), limits: with_exception(of_data, strict))
   expect judgment.verdict() == :passed and judgment.is_unused(judgment.tallies[4])
 }
 
 test "a general limit needn't be tried if an exception's bound was" {
   (limit, verdict) = each((Limit { min: 20 }, Verdict.passed), (Limit {}, Verdict.inconclusive))
-  expect with_reply_limit(readout(), Conditions { quick: false }, limit).verdict() == verdict
+  varied = with_exception(Conditions { quick: false }, limit)
+  expect judge_light(readout(), limits: varied).verdict() == verdict
 }
 
 test "a missing or unreadable reply goes by the exception's limit, and never passes" {
@@ -801,7 +801,8 @@ test "a missing or unreadable reply goes by the exception's limit, and never pas
   )
   light.wait(silence)
   light.send(each("", "hello"), 300.0)
-  expect with_reply_limit(light, Conditions { kinds: [:request] }, limit).verdict() == verdict
+  varied = with_exception(Conditions { kinds: [:request] }, limit)
+  expect judge_light(light, limits: varied).verdict() == verdict
 }
 
 fn lines_of(listing: Listing) -> List<List<u8>> {
@@ -834,12 +835,8 @@ test "README.md's limits pass frames that come at once, and an early opening onl
     light.send_bytes(frame, 9600.0)
   }
 
-  judgment = compared.judgment(sampling.waveform(light), megahertz, limits.parse(mode_e_limits), 3)
+  judgment = judge_light(light, limits: limits.parse(mode_e_limits))
   expect judgment.verdict() == verdict and judgment.doubts.is_empty()
-}
-
-fn judge_retrying(light: Light, retries: Retries, sample_rate: Int = megahertz) -> Judgment {
-  compared.judgment(sampling.waveform(light, sample_rate), sample_rate, lab, 3, retries)
 }
 
 // Requests at these speeds, with a silence after each that's too long for a reply.
@@ -855,7 +852,7 @@ test "the first tries of each run are excused, and the rest are overdue" {
     add_readout(edit light, Meter {})
   }
 
-  judgment = judge_retrying(light, retries)
+  judgment = judge_light(light, retries: retries)
   excused = min(unanswered_count, retries)
   overdue = 2 * (unanswered_count - excused)
   replies = judgment.tallies[Int(Check.reply_delay)]
@@ -868,7 +865,7 @@ test "the last try is never excused" {
   var light = readout()
   count = each(1..4)
   light.request_at(List.filled(count, 300.0))
-  judgment = judge_retrying(light, 9)
+  judgment = judge_light(light, retries: 9)
   expect (judgment.excused_count, judgment.reasons()) == (count - 1, [:no_reply])
   expect judgment.verdict() == :failed
 }
@@ -878,7 +875,7 @@ test "a message between two tries parts them, even a wake-up" {
   light.request_at([300.0])
   light.send(each("\x00\x00\x00", "\x01B0\x03q", "/?1!\r\n"), 300.0, silence: 0.25)
   add_readout(edit light, Meter {})
-  judgment = judge_retrying(light, 9)
+  judgment = judge_light(light, retries: 9)
   expect (judgment.excused_count, judgment.verdict()) == (0, :failed)
 }
 
@@ -888,7 +885,7 @@ test "a glitch between two tries doesn't part them" {
   light.request_at([300.0])
   light.flip(1.0, seconds)
   add_readout(edit light, Meter {})
-  judgment = judge_retrying(light, 1)
+  judgment = judge_light(light, retries: 1)
   expect (judgment.excused_count, judgment.verdict()) == (1, verdict)
 }
 
@@ -902,7 +899,7 @@ test "two tries aren't copies if either has a listed character, though their byt
   expect messages.map(message => protocol.raw_bytes(message.characters)) is [first, second]
     and first == second
 
-  judgment = judge_retrying(light, 9)
+  judgment = judge_light(light, retries: 9)
   expect judgment.excused_count == 0 and judgment.reasons().has(:disturbed)
 }
 
@@ -911,7 +908,7 @@ test "a copy may be at any speed, and one that's too fast to judge uses up nothi
   var light = Light()
   light.request_at([1200.0, 19_200.0, 600.0])
   add_readout(edit light, Meter { speed_code: 1, baud: 600.0 })
-  judgment = judge_retrying(light, retries, 57_600)
+  judgment = judge_light(light, 57_600, retries: retries)
   expect judgment.excused_count == retries
   expect judgment.reasons()
     == if retries == 1 { [:too_few_samples, :no_reply] } else { [:too_few_samples] }
@@ -921,7 +918,7 @@ test "an unfinished try is excused, and is still listed as unfinished" {
   var light = Light()
   for _ in 0..2 { light.send("/?!\r", 300.0, silence: 2.0) }
 
-  judgment = judge_retrying(light, 1)
+  judgment = judge_light(light, retries: 1)
   expect (judgment.excused_count, judgment.reasons()) == (1, [:unfinished, :unfinished, :no_reply])
 }
 
@@ -930,7 +927,7 @@ test "a message that needs no reply isn't tried again" {
   text = each("\x01B0\x03q", "\x01R1\x021.8()\x03x")  // The second has the wrong checksum.
   for _ in 0..2 { light.send(text, 9600.0, silence: 2.0) }
 
-  judgment = judge_retrying(light, 9)
+  judgment = judge_light(light, retries: 9)
   expect judgment.excused_count == 0 and not judgment.reasons().has(:no_reply)
 }
 
@@ -941,7 +938,7 @@ test "the meter's own copies are never excused" {
     light.wait(2.0)
   }
 
-  judgment = judge_retrying(light, 9)
+  judgment = judge_light(light, retries: 9)
   expect (judgment.excused_count, judgment.reasons()) == (0, [:no_reply, :no_reply])
 }
 
@@ -951,7 +948,7 @@ test "a second NAK has no known sender, so it isn't a copy" {
     light.send(text, 9600.0, silence: silence)
   }
 
-  judgment = judge_retrying(light, 9)
+  judgment = judge_light(light, retries: 9)
   expect (judgment.excused_count, judgment.reasons()) == (0, [:no_reply, :unrecognized])
 }
 
@@ -986,6 +983,6 @@ test "a break answers no request or option select, however often that's tried" {
 
   light.wait(1.0)
   light.send("\x01B0\x03q", each(300.0, next_baud))
-  judgment = judge_retrying(light, each(0, 9))
+  judgment = judge_light(light, retries: each(0, 9))
   expect (judgment.verdict(), judgment.reasons().last()) == (:inconclusive, :no_reply)
 }
