@@ -1,3 +1,5 @@
+// Judges made-up recordings, always beside the plain judge. The tests of each subject are in
+// judge_tests/.
 import /demo/checksums { frame_of, with_checksum }
 import /demo/light { Light }
 import /demo/readout { Meter, add_readout, readout }
@@ -9,21 +11,24 @@ import ./limits { Conditions, Exception }
 import ./listing { Listing }
 import ./messy
 import ./mode_e { connect, open_mode_e, reply_with_flag }
-import ./plain
 import ./protocol { Sender }
 import ./sampling { megahertz }
+import ./judge_tests/scenes {
+  Code, Data, Milliseconds, exchange, identify, is_overdue, just_over, readout_selected,
+  right_verdict,
+}
 
-const lab = Limits {
+pub const lab = Limits {
   bit_length_percent: Limit { min: 97, max: 103 },
   pause_ms: Limit { max: 50 },
   reply_delay_ms: Limit { min: 200, max: 1500 },
 }
 
-fn judge_waveform(waveform: Waveform, sample_rate: Int = megahertz) -> Judgment {
+pub fn judge_waveform(waveform: Waveform, sample_rate: Int = megahertz) -> Judgment {
   compared.judgment(waveform, sample_rate, lab, 3)
 }
 
-fn judge_light(
+pub fn judge_light(
   light: Light,
   sample_rate: Int = megahertz,
   limits: Limits = lab,
@@ -32,73 +37,33 @@ fn judge_light(
   compared.judgment(sampling.waveform(light, sample_rate), sample_rate, limits, 3, retries)
 }
 
-fn Judgment.on(self, check: Check) -> Verdict { @tallies[Int(check)].verdict() }
+pub fn verdict_on(check: Check, judgment: Judgment) -> Verdict {
+  judgment.tallies[Int(check)].verdict()
+}
 
-fn Judgment.reasons(self) -> List<Reason> { @doubts.map(doubt => doubt.reason) }
+pub fn reasons(judgment: Judgment) -> List<Reason> { judgment.doubts.map(doubt => doubt.reason) }
 
-// A request, and an answer that has a pause after its fourth character.
-fn exchange(pause: F64 = 0.0, reader_baud: F64 = 300.0) -> Light {
-  var light = Light()
-  light.send("/?!\r\n", reader_baud, silence: 0.25)
-  light.send("/ABC", 300.0, silence: pause)
-  light.send("5\r\n", 300.0)
-  light
+// The verdict of each check that measured the silence after a message.
+pub fn gap_verdicts(light: Light, message: Size) -> List<(Check, Verdict)> {
+  transcript = decode(sampling.waveform(light), megahertz)
+  characters = transcript.messages[message].characters
+  character = characters.size - 1
+  end = Place { position: characters[character].settled(), message, character }
+  judgment = compared.judgment(sampling.waveform(light), megahertz, lab, light.changes.size)
+  judgment.tallies.flat_map(tally => {
+    tally.worst().filter(found => found.place == end).map(found => (tally.check, found.verdict))
+  })
+}
+
+fn lines_of(listing: Listing) -> List<List<u8>> {
+  glitches = List.filled_by(listing.glitches.page_count(), page => listing.glitch_lines(page))
+  glitches + [listing.message_lines(0, listing.messages.entries.size)]
 }
 
 test "a good meter passes, even with a spike" {
   var light = readout()
   light.flip(0.525, 5e-6)
   expect judge_light(light).verdict() == :passed
-}
-
-test "the reader's timing isn't held against the meter" {
-  expect judge_light(exchange(reader_baud: 320.0)).verdict() == :passed
-}
-
-test "a meter at the wrong speed fails" {
-  meter = each(
-    Meter { clock: 0.96 },
-    Meter { clock: 1.04 },
-    Meter { baud: 4800.0 },
-    Meter { baud: 300.0 },
-  )
-  expect judge_light(readout(meter)).on(:bit_length) == :failed
-}
-
-test "faster sampling settles a bit length that was inconclusive" {
-  (baud, truth) = each((9330.0, Verdict.passed), (9319.0, Verdict.failed))
-  expect judge_light(readout(Meter { baud })).verdict() == :inconclusive
-  expect judge_light(readout(Meter { baud }), 100 * megahertz).verdict() == truth
-}
-
-test "reply delays around each limit" {
-  (reply_delay, verdict) = each(
-    (0.199_99, Verdict.failed),
-    (0.2, Verdict.inconclusive),
-    (0.200_01, Verdict.passed),
-    (1.499_99, Verdict.passed),
-    (1.5, Verdict.inconclusive),
-    (1.500_01, Verdict.failed),
-  )
-  expect judge_light(readout(Meter { reply_delay })).on(:reply_delay) == verdict
-}
-
-test "pauses around the limit" {
-  (pause, verdict) = each(
-    (0.049_99, Verdict.passed),
-    (0.05, Verdict.inconclusive),
-    (0.050_01, Verdict.failed),
-    (60.0, Verdict.failed),
-  )
-  judgment = judge_light(exchange(pause))
-  expect (judgment.on(:pause), judgment.verdict()) == (verdict, verdict)
-  place = judgment.tallies[Int(Check.pause)].worst()[0].place
-  expect (place.message, place.character) == (1, 3)
-}
-
-test "a short stop bit fails" {
-  judgment = judge_light(exchange(pause: -0.001))
-  expect (judgment.on(:bit_length), judgment.on(:stop_bit)) == (:passed, :failed)
 }
 
 fn unanswered(seconds: F64) -> Waveform {
@@ -117,75 +82,7 @@ test "a reply that may have been too dim to read isn't a failure" {
   waveform.runts.push(Glitch { kind: :runt, start: 500_000, end: 503_333 })
   judgment = judge_waveform(waveform)
   expect judgment.verdict() == :inconclusive
-  expect judgment.reasons() == [:no_reply, :long_glitch]
-}
-
-test "a damaged character keeps a recording from passing" {
-  var light = exchange()
-  light.flip(light.now - 33.9 / 300.0, 0.8 / 300.0)
-  judgment = judge_light(light)
-  expect judgment.verdict() == :inconclusive
-  expect judgment.reasons() == [:wrong_parity]
-}
-
-test "a garbled reply has a delay, but its bits aren't timed" {
-  var light = Light()
-  light.send("/?!\r\n", 300.0, silence: 0.25)
-  light.send("hello", 320.0)
-  judgment = judge_light(light)
-  expect judgment.on(:reply_delay) == :passed and judgment.verdict() == :inconclusive
-  expect judgment.reasons() == [:unrecognized]
-}
-
-test "a message that's mostly damaged isn't timed" {
-  var light = Light()
-  light.send_bytes([0x82, 0x31, 0x32, 0x34, 0x33], 320.0)
-  judgment = judge_light(light)
-  expect judgment.has_meter_spoken and judgment.verdict() == :inconclusive
-}
-
-test "a recording of nothing doesn't pass" {
-  expect judge_waveform(Waveform { sample_count: each(0, 1000) }).verdict() == :inconclusive
-}
-
-type SlowRate = Int where 1 <= it <= 60_000
-type Drift = Int where -25 <= it <= 25
-
-test "a good meter never fails, however slowly it's sampled" (
-  sample_rate: SlowRate,
-  permille: Drift,
-) {
-  samples = readout(Meter { clock: F64(1000 + permille) / 1000.0 }).samples(sample_rate)
-  expect judge_waveform(plain.waveform(samples), sample_rate).verdict() != :failed
-}
-
-test "a message with too few samples in each bit isn't timed" {
-  sample_rate = each(99, 38_399)
-  samples = readout(Meter { clock: 0.994 }).samples(sample_rate)
-  judgment = judge_waveform(plain.waveform(samples), sample_rate)
-  expect judgment.verdict() == :inconclusive and judgment.reasons().has(:too_few_samples)
-}
-
-test "a bad meter never passes, however it's sampled" (sample_rate: SlowRate) {
-  light = readout(Meter { baud: 9600.0 / 1.0301 })
-  expect judge_waveform(plain.waveform(light.samples(sample_rate)), sample_rate).verdict()
-    != :passed
-  expect judge_light(light, 20_000 + sample_rate * 1000).verdict() != :passed
-}
-
-type Microsecond = Int where 0 <= it <= 1_700_000
-
-test "a good meter never fails because its recording ends early" (end: Microsecond) {
-  edges = sampling.waveform(readout()).edges.filter(edge => edge.after < end)
-  expect judge_waveform(Waveform { sample_count: end, edges }).verdict() != :failed
-}
-
-test "a good meter never fails because its recording begins late" {
-  waveform = sampling.waveform(readout())
-  for first in 0..waveform.edges.size {
-    late = Waveform { ..waveform, edges: waveform.edges[first..] }
-    expect (first, judge_waveform(late).verdict()) != (first, :failed)
-  }
+  expect reasons(judgment) == [:no_reply, :long_glitch]
 }
 
 // A session in which the meter repeats the option select. Each frame comes after `gap` seconds.
@@ -210,7 +107,8 @@ test "mode E switches to binary frames, which are timed too" {
 
   judgment = judge_light(light)
   expect judgment.verdict() == :passed and judgment.tallies[Int(Check.reply_delay)].passed == 4
-  expect judge_light(with_frames([connect, reply_with_flag], gap: 0.1)).on(:reply_delay) == :failed
+  expect verdict_on(:reply_delay, judge_light(with_frames([connect, reply_with_flag], gap: 0.1)))
+    == :failed
 }
 
 test "a frame that's well off its speed fails, and isn't taken for noise" {
@@ -220,7 +118,7 @@ test "a frame that's well off its speed fails, and isn't taken for noise" {
   light.send_bytes([0x7e], baud, silence: each(0.0, 0.03))
   light.send_bytes([0xa0, 0x06, 0x21, 0x88, 0x91, 0xba, 0x7e], baud, silence: 0.1)
   judgment = judge_light(light, each(megahertz, 200 * megahertz))
-  expect judgment.on(:bit_length) == :failed and judgment.reasons().is_empty()
+  expect verdict_on(:bit_length, judgment) == :failed and reasons(judgment).is_empty()
 }
 
 test "a pause before a frame's closing flag doesn't split it, though its checksum ends as a flag" {
@@ -281,7 +179,7 @@ test "a frame that's shorter than it says never passes" {
   missing = each(1, 2, 5)
   short = concat([reply_with_flag[..8 - missing], [0x7e]])
   judgment = judge_light(with_frames([connect, short, connect, reply_with_flag]))
-  expect judgment.verdict() != :passed and not judgment.reasons().is_empty()
+  expect judgment.verdict() != :passed and not reasons(judgment).is_empty()
 }
 
 test "a frame that's well short of its length doesn't take in the next one" {
@@ -292,58 +190,7 @@ test "a frame that's well short of its length doesn't take in the next one" {
 }
 
 test "a repeated frame isn't taken for the meter's reply" {
-  expect judge_light(with_frames([connect, connect, reply_with_flag])).reasons() == [:no_reply]
-}
-
-// The verdict of each check that measured the silence after a message.
-fn gap_verdicts(light: Light, message: Size) -> List<(Check, Verdict)> {
-  transcript = decode(sampling.waveform(light), megahertz)
-  characters = transcript.messages[message].characters
-  character = characters.size - 1
-  end = Place { position: characters[character].settled(), message, character }
-  judgment = compared.judgment(sampling.waveform(light), megahertz, lab, light.changes.size)
-  judgment.tallies.flat_map(tally => {
-    tally.worst().filter(found => found.place == end).map(found => (tally.check, found.verdict))
-  })
-}
-
-type Milliseconds = Int where 0 <= it <= 3000
-
-// In seconds, with half a millisecond added to keep it off the limits.
-fn just_over(gap: Milliseconds) -> F64 { (F64(gap) + 0.5) / 1000.0 }
-
-fn is_overdue(check: Check, gap: Milliseconds) -> Bool {
-  gap >= if check is :pause { 50 } else { 1500 }
-}
-
-fn right_verdict(check: Check, gap: Milliseconds) -> Verdict {
-  if is_overdue(check, gap) or (check is :reply_delay and gap < 200) { :failed } else { :passed }
-}
-
-// A speed code, the speed of the data after it, and the check that the code puts on the wait for
-// it.
-table Code     | character: Char | baud: F64 | check: Check? {
-  colon        | ':'             | 300.0     | :pause
-  before_a     | '@'             | 300.0     | :pause
-  first_letter | 'A'             | 600.0     | :reply_delay
-  fastest      | 'F'             | 19_200.0  | :reply_delay
-  reserved     | 'I'             | 38_400.0  | :reply_delay
-  after_i      | 'J'             | 300.0     | :pause
-  lowercase    | 'a'             | 300.0     | :pause
-  first_digit  | '0'             | 300.0     | none
-  last_digit   | '9'             | 300.0     | none
-}
-
-table Data    | text: Str {
-  with_stx    | "\x021.8.0(12)\r\n!\r\n\x03\x19"
-  bare        | "1.8.0(12)\r\n!\r\n"
-  after_cr_lf | "\r\n1.8.0(12)\r\n!\r\n"
-}
-
-fn Light.identify(edit self, code: Code, is_requested: Bool) {
-  if is_requested { @send("/?!\r\n", 300.0, silence: 0.25) }
-
-  @send("/ABC{code.character}M\r\n", 300.0)
+  expect reasons(judge_light(with_frames([connect, connect, reply_with_flag]))) == [:no_reply]
 }
 
 test "in every mode, the wait for data is held to that mode's check and no other" (
@@ -352,7 +199,7 @@ test "in every mode, the wait for data is held to that mode's check and no other
 ) {
   (is_requested, form) = (each(false, true), each(Data.all))
   var light = Light()
-  light.identify(code, is_requested)
+  identify(edit light, code, is_requested)
   light.wait(just_over(gap))
   light.send(form.text, code.baud)
 
@@ -361,7 +208,7 @@ test "in every mode, the wait for data is held to that mode's check and no other
   var expected = List<(Check, Verdict)>()
   if applies is some(check) { expected.push((check, right_verdict(check, gap))) }
   expect gap_verdicts(light, Int(is_requested)) == expected
-  expect judge_light(light).reasons().is_empty()
+  expect reasons(judge_light(light)).is_empty()
 }
 
 test "data that's due and missing never passes, whatever comes in its place" (
@@ -370,14 +217,14 @@ test "data that's due and missing never passes, whatever comes in its place" (
   is_requested: Bool,
 ) {
   var light = Light()
-  light.identify(code, is_requested)
+  identify(edit light, code, is_requested)
   light.wait(just_over(gap))
   light.send(each("", "/ABC5M\r\n", "\x00\x00\x00", "\x01B0\x03q"), 300.0)
 
   var expected = List<(Check, Verdict)>()
   if code.check is some(check) and is_overdue(check, gap) { expected.push((check, :failed)) }
   expect gap_verdicts(light, Int(is_requested)) == expected
-  expect judge_light(light).reasons().has(:no_reply) == (code.check is not none)
+  expect reasons(judge_light(light)).has(:no_reply) == (code.check is not none)
 }
 
 type Digit = Int where 0 <= it <= 9
@@ -415,7 +262,7 @@ test "late data fails, though a speed that was named and not used is too fast to
     light.send("/ABC6M\r\n", 300.0, silence: 2.0)
     light.send(Data.after_cr_lf.text, 300.0)
   } else {
-    light.identify(:first_digit, is_requested: true)
+    identify(edit light, :first_digit, is_requested: true)
     light.wait(0.25)
     light.send("\x06060\r\n", 300.0, silence: 2.0)
     light.send(Data.with_stx.text, 300.0)
@@ -431,7 +278,7 @@ test "after a damaged speed code, the wait for data isn't judged" {
   light.send("M\r\n", 300.0, silence: 2.0)
   light.send(each("", Data.with_stx.text, Data.after_cr_lf.text), 300.0)
   expect gap_verdicts(light, 0).is_empty()
-  expect judge_light(light).reasons() == [:wrong_parity]
+  expect reasons(judge_light(light)) == [:wrong_parity]
 }
 
 data BinarySession { repeats: Bool, first_gap: Milliseconds, reply_delays: [Milliseconds; 2] }
@@ -467,7 +314,7 @@ test "a mode E meter is judged on its own frames, with or without the repeat" (
   tally = judgment.tallies[Int(Check.reply_delay)]
   bad_delays = delays.count(delay => right_verdict(:reply_delay, delay) is :failed)
   expect (tally.passed, tally.failed) == (delays.size - bad_delays, bad_delays)
-  expect judgment.on(:bit_length) == :passed and judgment.reasons().is_empty()
+  expect verdict_on(:bit_length, judgment) == :passed and reasons(judgment).is_empty()
 }
 
 test "the silence after mode E's option select is listed, but never fails" (gap: Milliseconds) {
@@ -475,9 +322,9 @@ test "the silence after mode E's option select is listed, but never fails" (gap:
   open_mode_e(edit light)
   light.wait(just_over(gap))
   light.wait(each(0.0, 60.0))
-  if each(false, true) { light.identify(:first_digit, is_requested: true) }
+  if each(false, true) { identify(edit light, :first_digit, is_requested: true) }
   judgment = judge_light(light)
-  expect (judgment.verdict(), judgment.reasons()) == (:inconclusive, [:no_reply])
+  expect (judgment.verdict(), reasons(judgment)) == (:inconclusive, [:no_reply])
 }
 
 test "a good meter never fails because the reader's first frame is cut short" {
@@ -516,42 +363,42 @@ test "data that breaks off anywhere is listed, even if the meter then starts aga
   form = each(Data.all)
   size = each(1..form.text.size)
   var light = Light()
-  light.identify(code, is_requested)
+  identify(edit light, code, is_requested)
   light.wait(0.01)
   light.send(form.text[..size], code.baud, silence: 0.02 + just_over(gap))
   broken = judge_light(light)
 
   // It takes four characters to find a speed that wasn't announced. Fewer are just glitches.
   if code is :reserved and size < 4 {
-    expect broken.reasons() == [:no_reply]
+    expect reasons(broken) == [:no_reply]
     return
   }
 
-  expect broken.reasons() == [:unfinished]
+  expect reasons(broken) == [:unfinished]
 
   // Each character but a message's last has its stop bit timed.
   stop_bits = broken.tallies[Int(Check.stop_bit)]
   expect stop_bits.passed + stop_bits.inconclusive == 7 + size - 1
 
-  light.identify(code, is_requested)
+  identify(edit light, code, is_requested)
   light.wait(0.01)
   light.send(form.text, code.baud)
-  expect judge_light(light).reasons().has(:unfinished)
+  expect reasons(judge_light(light)).has(:unfinished)
 }
 
 test "a slash within data doesn't make it unfinished" {
   var light = Light()
-  light.identify(:colon, is_requested: true)
+  identify(edit light, :colon, is_requested: true)
   light.send(each("(1*imp/kWh)!\r\n", "(a/?b)!\r\n", "(/?)\r\n!\r\n", "(/ABC:M)\r\n!\r\n"), 300.0)
   expect judge_light(light).verdict() == :passed
 }
 
 test "an unanswered request doesn't finish the data before it" {
   var light = Light()
-  light.identify(:colon, is_requested: true)
+  identify(edit light, :colon, is_requested: true)
   light.send("1.8.0(00", 300.0, silence: 0.03)
   light.send(each("/?!\r\n", "/?12 Ab!\r\n"), 300.0)
-  expect judge_light(light).reasons() == [:unfinished]
+  expect reasons(judge_light(light)) == [:unfinished]
 }
 
 // README.md says that a `)` would hide the break. A `!` or a `?` could change the message's kind.
@@ -564,7 +411,7 @@ test "data without STX that breaks off is unfinished, whichever session runs on 
   var light = unrequested("3", 2400.0, 10, text[..each(1..text.size)])
   light.wait(0.03)
   light.send(each(concat(["/?", name, "!\r\n"]), concat(["/", name, "\r\n", text])), 2400.0)
-  expect judge_light(light).reasons() == [:unfinished]
+  expect reasons(judge_light(light)) == [:unfinished]
 }
 
 test "a slash needs no closing parenthesis in data with STX" {
@@ -583,38 +430,21 @@ test "a messy recording gets the plain version's judgment" (seed: u32) {
   _ = compared.judgment(recording.waveform, recording.sample_rate, each(lab, loose), seed % 4)
 }
 
-// A session of mode C as far as the option select, which asks for a readout at 9600 baud.
-fn readout_selected() -> Light {
-  var light = exchange()
-  light.wait(0.25)
-  light.send("\x06050\r\n", 300.0)
-  light
-}
-
 test "a readout that never comes doesn't pass because the reader gives up with a break" {
   var light = readout_selected()
   light.wait(1.0)
   light.send("\x01B0\x03q", 9600.0, silence: 3.0)
   judgment = judge_light(light)
-  expect (judgment.verdict(), judgment.reasons()) == (:inconclusive, [:no_reply])
-}
-
-test "in mode B, the announced speed still holds after data without STX" {
-  var light = Light()
-  light.identify(:first_letter, is_requested: true)
-  light.wait(0.25)
-  light.send(Data.bare.text, 600.0, silence: 0.25)
-  light.send(Data.with_stx.text, 1200.0)
-  expect judge_light(light).on(:bit_length) == :failed
+  expect (judgment.verdict(), reasons(judgment)) == (:inconclusive, [:no_reply])
 }
 
 test "a NAK after such data is read at that speed, and has to be answered" {
   var light = Light()
-  light.identify(:fastest, is_requested: true)
+  identify(edit light, :fastest, is_requested: true)
   light.wait(0.25)
   light.send(Data.bare.text, 19_200.0, silence: 0.25)
   light.send("\x15", 19_200.0, silence: 2.0)
-  expect judge_light(light).on(:reply_delay) == :failed
+  expect verdict_on(:reply_delay, judge_light(light)) == :failed
 }
 
 test "a mode E meter can't choose another speed by misquoting the option select" {
@@ -627,7 +457,7 @@ test "a mode E meter can't choose another speed by misquoting the option select"
     light.send_bytes(frame, 4800.0)
   }
 
-  expect judge_light(light).on(:bit_length) == :failed
+  expect verdict_on(:bit_length, judge_light(light)) == :failed
 }
 
 test "a reply that begins just in time doesn't fail because the recording ends as it begins" {
@@ -640,14 +470,7 @@ test "a reply that begins just in time doesn't fail because the recording ends a
   }
 
   judgment = judge_waveform(waveform)
-  expect (judgment.verdict(), judgment.reasons()) == (:inconclusive, [:no_reply])
-}
-
-test "a request that's cut off after its slash isn't timed as the meter's" {
-  var light = readout()
-  light.send("/", 320.0)
-  judgment = judge_light(light)
-  expect (judgment.verdict(), judgment.reasons()) == (:inconclusive, [:unrecognized, :unfinished])
+  expect (judgment.verdict(), reasons(judgment)) == (:inconclusive, [:no_reply])
 }
 
 test "two flashes before a reply don't make it early" {
@@ -685,7 +508,7 @@ test "a flash in a pause is reported, and neither hides a long pause nor fails a
 
 test "a DEL or a NUL is a flash as the wrong checksum" {
   judgment = judge_light(readout(Meter { block: "\x02(12)!\r\n\x03" + each("\x7f", "\x00") }))
-  expect judgment.reasons() == [:long_glitch, :disturbed]
+  expect reasons(judgment) == [:long_glitch, :disturbed]
 }
 
 test "a spike of a third of a bit, just after an edge, doesn't fail a good meter" {
@@ -725,7 +548,7 @@ test "spikes that hide where an edge is set their character aside, and a bad met
 
   spikes = each(bursts)
   judgment = judge_spiked(spikes)
-  expect (judgment.verdict(), judgment.reasons()) == (:inconclusive, [:disturbed])
+  expect (judgment.verdict(), reasons(judgment)) == (:inconclusive, [:disturbed])
   expect judge_spiked(spikes, 9200.0).verdict() == :failed
 }
 
@@ -736,37 +559,9 @@ test "a good meter passes with thin spikes in the middle of its bits, even if it
   expect judge_spiked(ringing + middles[..3]).verdict() == :passed
 }
 
-test "an option select that's misread as data doesn't hold the meter to 300 baud" {
-  var light = exchange()
-  light.wait(0.25)
-  light.send("F050\r\n", 300.0, silence: 0.25)
-  light.send(Data.with_stx.text, 9600.0)
-  expect judge_light(light).verdict() == :inconclusive
-}
-
-test "the reader's NAK doesn't stand in for a checksum that the meter left out" {
-  var light = readout_selected()
-  light.wait(0.25)
-  light.send("\x02(12)!\r\n\x03", 9600.0, silence: 0.04)
-  light.send("\x15", 9600.0, silence: 0.25)
-  light.send("\x02(12)!\r\n\x03'", 9600.0)
-  judgment = judge_light(light)
-  expect (judgment.verdict(), judgment.reasons()) == (:inconclusive, [:unfinished])
-}
-
-test "a wrong checksum isn't listed beside a damaged character, and the others are still timed" {
-  var light = readout_selected()
-  light.wait(0.25)
-  light.send("\x02(1", 9000.0)
-  light.send_bytes([0xb3], 9000.0)  // The 2 has lost a bit.
-  light.send(")!\r\n\x03'", 9000.0)
-  judgment = judge_light(light)
-  expect (judgment.on(:bit_length), judgment.reasons()) == (:failed, [:wrong_parity])
-}
-
 test "the shortest frame has a checksum too" {
   (format, reason) = each((u8(0x00), Reason.no_reply), (u8(0xa0), Reason.wrong_checksum))
-  expect judge_light(with_frames([[0x7e, format, 0x00, 0x7e]])).reasons() == [reason]
+  expect reasons(judge_light(with_frames([[0x7e, format, 0x00, 0x7e]]))) == [reason]
 }
 
 // The exception's row is the last.
@@ -803,11 +598,6 @@ test "a missing or unreadable reply goes by the exception's limit, and never pas
   light.send(each("", "hello"), 300.0)
   varied = with_exception(Conditions { kinds: [:request] }, limit)
   expect judge_light(light, limits: varied).verdict() == verdict
-}
-
-fn lines_of(listing: Listing) -> List<List<u8>> {
-  glitches = List.filled_by(listing.glitches.page_count(), page => listing.glitch_lines(page))
-  glitches + [listing.message_lines(0, listing.messages.entries.size)]
 }
 
 test "exceptions change nothing that's listed of a messy recording, and the plain judge agrees" (
@@ -857,7 +647,7 @@ test "the first tries of each run are excused, and the rest are overdue" {
   overdue = 2 * (unanswered_count - excused)
   replies = judgment.tallies[Int(Check.reply_delay)]
   expect (judgment.excused_count, replies.passed, replies.failed) == (2 * excused, 4, overdue)
-  expect judgment.reasons() == List.filled(overdue, Reason.no_reply)
+  expect reasons(judgment) == List.filled(overdue, Reason.no_reply)
   expect judgment.verdict() == if overdue == 0 { :passed } else { :failed }
 }
 
@@ -866,7 +656,7 @@ test "the last try is never excused" {
   count = each(1..4)
   light.request_at(List.filled(count, 300.0))
   judgment = judge_light(light, retries: 9)
-  expect (judgment.excused_count, judgment.reasons()) == (count - 1, [:no_reply])
+  expect (judgment.excused_count, reasons(judgment)) == (count - 1, [:no_reply])
   expect judgment.verdict() == :failed
 }
 
@@ -900,7 +690,7 @@ test "two tries aren't copies if either has a listed character, though their byt
     and first == second
 
   judgment = judge_light(light, retries: 9)
-  expect judgment.excused_count == 0 and judgment.reasons().has(:disturbed)
+  expect judgment.excused_count == 0 and reasons(judgment).has(:disturbed)
 }
 
 test "a copy may be at any speed, and one that's too fast to judge uses up nothing and ends no run" {
@@ -910,7 +700,7 @@ test "a copy may be at any speed, and one that's too fast to judge uses up nothi
   add_readout(edit light, Meter { speed_code: 1, baud: 600.0 })
   judgment = judge_light(light, 57_600, retries: retries)
   expect judgment.excused_count == retries
-  expect judgment.reasons()
+  expect reasons(judgment)
     == if retries == 1 { [:too_few_samples, :no_reply] } else { [:too_few_samples] }
 }
 
@@ -919,7 +709,7 @@ test "an unfinished try is excused, and is still listed as unfinished" {
   for _ in 0..2 { light.send("/?!\r", 300.0, silence: 2.0) }
 
   judgment = judge_light(light, retries: 1)
-  expect (judgment.excused_count, judgment.reasons()) == (1, [:unfinished, :unfinished, :no_reply])
+  expect (judgment.excused_count, reasons(judgment)) == (1, [:unfinished, :unfinished, :no_reply])
 }
 
 test "a message that needs no reply isn't tried again" {
@@ -928,18 +718,18 @@ test "a message that needs no reply isn't tried again" {
   for _ in 0..2 { light.send(text, 9600.0, silence: 2.0) }
 
   judgment = judge_light(light, retries: 9)
-  expect judgment.excused_count == 0 and not judgment.reasons().has(:no_reply)
+  expect judgment.excused_count == 0 and not reasons(judgment).has(:no_reply)
 }
 
 test "the meter's own copies are never excused" {
   var light = Light()
   for _ in 0..2 {
-    light.identify(:first_letter, is_requested: false)
+    identify(edit light, :first_letter, is_requested: false)
     light.wait(2.0)
   }
 
   judgment = judge_light(light, retries: 9)
-  expect (judgment.excused_count, judgment.reasons()) == (0, [:no_reply, :no_reply])
+  expect (judgment.excused_count, reasons(judgment)) == (0, [:no_reply, :no_reply])
 }
 
 test "a second NAK has no known sender, so it isn't a copy" {
@@ -949,7 +739,7 @@ test "a second NAK has no known sender, so it isn't a copy" {
   }
 
   judgment = judge_light(light, retries: 9)
-  expect (judgment.excused_count, judgment.reasons()) == (0, [:no_reply, :unrecognized])
+  expect (judgment.excused_count, reasons(judgment)) == (0, [:no_reply, :unrecognized])
 }
 
 test "retries change nothing that's listed of a messy recording, and the plain judge agrees" (
@@ -984,5 +774,5 @@ test "a break answers no request or option select, however often that's tried" {
   light.wait(1.0)
   light.send("\x01B0\x03q", each(300.0, next_baud))
   judgment = judge_light(light, retries: each(0, 9))
-  expect (judgment.verdict(), judgment.reasons().last()) == (:inconclusive, :no_reply)
+  expect (judgment.verdict(), reasons(judgment).last()) == (:inconclusive, :no_reply)
 }
