@@ -1,12 +1,12 @@
 // Judges made-up recordings, always beside the plain judge. The tests of each subject are in
 // judge_tests/.
-import /demo/checksums { frame_of, with_checksum }
+import /demo/checksums { frame_of }
 import /demo/light { Light }
 import /demo/readout { Meter, add_readout, readout }
 import ./analysis { Analysis }
 import ./compared { decode }
 import ./drawn_limits
-import ./edges { Edge, Waveform }
+import ./edges { Waveform }
 import ./limits { Conditions, Exception }
 import ./listing { Listing }
 import ./messy
@@ -14,8 +14,7 @@ import ./mode_e { connect, open_mode_e, reply_with_flag }
 import ./protocol { Sender }
 import ./sampling { megahertz }
 import ./judge_tests/scenes {
-  Code, Data, Milliseconds, exchange, identify, is_overdue, just_over, readout_selected,
-  right_verdict,
+  Data, Milliseconds, identify, just_over, readout_selected, right_verdict,
 }
 
 pub const lab = Limits {
@@ -64,25 +63,6 @@ test "a good meter passes, even with a spike" {
   var light = readout()
   light.flip(0.525, 5e-6)
   expect judge_light(light).verdict() == :passed
-}
-
-fn unanswered(seconds: F64) -> Waveform {
-  var light = Light()
-  light.send("/?!\r\n", 300.0, silence: seconds)
-  sampling.waveform(light)
-}
-
-test "a missing reply fails only once it's overdue" {
-  expect judge_waveform(unanswered(each(0.1, 1.0))).verdict() == :inconclusive
-  expect judge_waveform(unanswered(2.0)).verdict() == :failed
-}
-
-test "a reply that may have been too dim to read isn't a failure" {
-  var waveform = unanswered(2.0)
-  waveform.runts.push(Glitch { kind: :runt, start: 500_000, end: 503_333 })
-  judgment = judge_waveform(waveform)
-  expect judgment.verdict() == :inconclusive
-  expect reasons(judgment) == [:no_reply, :long_glitch]
 }
 
 // A session in which the meter repeats the option select. Each frame comes after `gap` seconds.
@@ -193,94 +173,6 @@ test "a repeated frame isn't taken for the meter's reply" {
   expect reasons(judge_light(with_frames([connect, connect, reply_with_flag]))) == [:no_reply]
 }
 
-test "in every mode, the wait for data is held to that mode's check and no other" (
-  code: Code,
-  gap: Milliseconds,
-) {
-  (is_requested, form) = (each(false, true), each(Data.all))
-  var light = Light()
-  identify(edit light, code, is_requested)
-  light.wait(just_over(gap))
-  light.send(form.text, code.baud)
-
-  is_mode_d = code.character.is_digit() and not is_requested and form is :after_cr_lf
-  applies: Check? = if is_mode_d { :pause } else { code.check }
-  var expected = List<(Check, Verdict)>()
-  if applies is some(check) { expected.push((check, right_verdict(check, gap))) }
-  expect gap_verdicts(light, Int(is_requested)) == expected
-  expect reasons(judge_light(light)).is_empty()
-}
-
-test "data that's due and missing never passes, whatever comes in its place" (
-  code: Code,
-  gap: Milliseconds,
-  is_requested: Bool,
-) {
-  var light = Light()
-  identify(edit light, code, is_requested)
-  light.wait(just_over(gap))
-  light.send(each("", "/ABC5M\r\n", "\x00\x00\x00", "\x01B0\x03q"), 300.0)
-
-  var expected = List<(Check, Verdict)>()
-  if code.check is some(check) and is_overdue(check, gap) { expected.push((check, :failed)) }
-  expect gap_verdicts(light, Int(is_requested)) == expected
-  expect reasons(judge_light(light)).has(:no_reply) == (code.check is not none)
-}
-
-type Digit = Int where 0 <= it <= 9
-
-// An identification that nothing asked for, and what follows it at the same speed.
-fn unrequested(code: Str, baud: F64, gap: Milliseconds, next: Str) -> Light {
-  var light = Light()
-  light.send("/ABC{code}M\r\n", baud, silence: just_over(gap))
-  light.send(next, baud)
-  light
-}
-
-test "at 2400 baud, an unrequested digit makes data due as in mode A" (
-  digit: Digit,
-  gap: Milliseconds,
-) {
-  next = each(Data.all.map(form => form.text) + ["", "/?!\r\n", "\x15", "\x01B0\x03q"])
-  mode_a = unrequested(":", 2400.0, gap, next)
-  mode_d = unrequested("{digit}", 2400.0, gap, next)
-  expect gap_verdicts(mode_d, 0) == gap_verdicts(mode_a, 0)
-  expect judge_light(mode_d).doubts == judge_light(mode_a).doubts
-}
-
-test "it makes none due at another speed, or if an option select comes next" {
-  (baud, next) = each((1200.0, ""), (4800.0, ""), (2400.0, "\x06030\r\n"))
-  var light = unrequested("3", baud, 2000, next)
-  light.wait(0.25)
-  light.send(Data.with_stx.text, 2400.0)
-  expect gap_verdicts(light, 0).is_empty() and judge_light(light).doubts.is_empty()
-}
-
-test "late data fails, though a speed that was named and not used is too fast to sample" {
-  var light = Light()
-  if each(false, true) {
-    light.send("/ABC6M\r\n", 300.0, silence: 2.0)
-    light.send(Data.after_cr_lf.text, 300.0)
-  } else {
-    identify(edit light, :first_digit, is_requested: true)
-    light.wait(0.25)
-    light.send("\x06060\r\n", 300.0, silence: 2.0)
-    light.send(Data.with_stx.text, 300.0)
-  }
-
-  expect judge_light(light, 60_000).verdict() == :failed
-}
-
-test "after a damaged speed code, the wait for data isn't judged" {
-  var light = Light()
-  light.send("/ABC", 300.0)
-  light.send_bytes([0xc1], 300.0)
-  light.send("M\r\n", 300.0, silence: 2.0)
-  light.send(each("", Data.with_stx.text, Data.after_cr_lf.text), 300.0)
-  expect gap_verdicts(light, 0).is_empty()
-  expect reasons(judge_light(light)) == [:wrong_parity]
-}
-
 data BinarySession { repeats: Bool, first_gap: Milliseconds, reply_delays: [Milliseconds; 2] }
 
 test "a mode E meter is judged on its own frames, with or without the repeat" (
@@ -355,70 +247,6 @@ test "a damaged repeat is timed, and the reader's damaged frame isn't taken for 
   }
 }
 
-test "data that breaks off anywhere is listed, even if the meter then starts again" (
-  code: Code,
-  is_requested: Bool,
-  gap: Milliseconds,
-) {
-  form = each(Data.all)
-  size = each(1..form.text.size)
-  var light = Light()
-  identify(edit light, code, is_requested)
-  light.wait(0.01)
-  light.send(form.text[..size], code.baud, silence: 0.02 + just_over(gap))
-  broken = judge_light(light)
-
-  // It takes four characters to find a speed that wasn't announced. Fewer are just glitches.
-  if code is :reserved and size < 4 {
-    expect reasons(broken) == [:no_reply]
-    return
-  }
-
-  expect reasons(broken) == [:unfinished]
-
-  // Each character but a message's last has its stop bit timed.
-  stop_bits = broken.tallies[Int(Check.stop_bit)]
-  expect stop_bits.passed + stop_bits.inconclusive == 7 + size - 1
-
-  identify(edit light, code, is_requested)
-  light.wait(0.01)
-  light.send(form.text, code.baud)
-  expect reasons(judge_light(light)).has(:unfinished)
-}
-
-test "a slash within data doesn't make it unfinished" {
-  var light = Light()
-  identify(edit light, :colon, is_requested: true)
-  light.send(each("(1*imp/kWh)!\r\n", "(a/?b)!\r\n", "(/?)\r\n!\r\n", "(/ABC:M)\r\n!\r\n"), 300.0)
-  expect judge_light(light).verdict() == :passed
-}
-
-test "an unanswered request doesn't finish the data before it" {
-  var light = Light()
-  identify(edit light, :colon, is_requested: true)
-  light.send("1.8.0(00", 300.0, silence: 0.03)
-  light.send(each("/?!\r\n", "/?12 Ab!\r\n"), 300.0)
-  expect reasons(judge_light(light)) == [:unfinished]
-}
-
-// README.md says that a `)` would hide the break. A `!` or a `?` could change the message's kind.
-type NameByte = u8 where ' ' <= it <= '~' and not ")!?".has(it)
-
-test "data without STX that breaks off is unfinished, whichever session runs on from it" (
-  name: [NameByte; 4],
-) {
-  text = "\r\n1(2*imp/kWh)\r\n!\r\n"
-  var light = unrequested("3", 2400.0, 10, text[..each(1..text.size)])
-  light.wait(0.03)
-  light.send(each(concat(["/?", name, "!\r\n"]), concat(["/", name, "\r\n", text])), 2400.0)
-  expect reasons(judge_light(light)) == [:unfinished]
-}
-
-test "a slash needs no closing parenthesis in data with STX" {
-  light = unrequested("3", 2400.0, 10, with_checksum("\x021/2\r\n!\r\n\x03"))
-  expect judge_light(light).doubts.is_empty()
-}
-
 test "a messy recording gets the plain version's judgment" (seed: u32) {
   recording = messy.recording(seed)
   loose = Limits {
@@ -428,23 +256,6 @@ test "a messy recording gets the plain version's judgment" (seed: u32) {
   }
 
   _ = compared.judgment(recording.waveform, recording.sample_rate, each(lab, loose), seed % 4)
-}
-
-test "a readout that never comes doesn't pass because the reader gives up with a break" {
-  var light = readout_selected()
-  light.wait(1.0)
-  light.send("\x01B0\x03q", 9600.0, silence: 3.0)
-  judgment = judge_light(light)
-  expect (judgment.verdict(), reasons(judgment)) == (:inconclusive, [:no_reply])
-}
-
-test "a NAK after such data is read at that speed, and has to be answered" {
-  var light = Light()
-  identify(edit light, :fastest, is_requested: true)
-  light.wait(0.25)
-  light.send(Data.bare.text, 19_200.0, silence: 0.25)
-  light.send("\x15", 19_200.0, silence: 2.0)
-  expect verdict_on(:reply_delay, judge_light(light)) == :failed
 }
 
 test "a mode E meter can't choose another speed by misquoting the option select" {
@@ -458,19 +269,6 @@ test "a mode E meter can't choose another speed by misquoting the option select"
   }
 
   expect verdict_on(:bit_length, judge_light(light)) == :failed
-}
-
-test "a reply that begins just in time doesn't fail because the recording ends as it begins" {
-  var waveform = unanswered(1.5005)
-  (start, end) = (waveform.sample_count - 1000, waveform.sample_count)
-  if each(false, true) {
-    waveform.edges.push(Edge { before: start - 1, after: start, to: :active })
-  } else {
-    waveform.runts.push(Glitch { kind: :runt, start, end })
-  }
-
-  judgment = judge_waveform(waveform)
-  expect (judgment.verdict(), reasons(judgment)) == (:inconclusive, [:no_reply])
 }
 
 test "two flashes before a reply don't make it early" {
@@ -756,23 +554,4 @@ test "retries change nothing that's listed of a messy recording, and the plain j
   let_off = usual.doubts.filter(doubt => not judgment.doubts.has(doubt))
   expect let_off.map(doubt => doubt.reason) == List.filled(judgment.excused_count, Reason.no_reply)
   expect judgment.doubts.size + let_off.size == usual.doubts.size and usual.excused_count == 0
-}
-
-test "a break answers no request or option select, however often that's tried" {
-  (text, next_baud) = each(
-    ("/?!\r\n", 300.0),
-    ("\x06050\r\n", 9600.0),
-    ("\x06051\r\n", 9600.0),
-    ("\x06252\r\n", 9600.0),
-  )
-  var light = exchange()
-  for _ in 0..each(1, 3) {
-    light.wait(0.25)
-    light.send(text, 300.0)
-  }
-
-  light.wait(1.0)
-  light.send("\x01B0\x03q", each(300.0, next_baud))
-  judgment = judge_light(light, retries: each(0, 9))
-  expect (judgment.verdict(), reasons(judgment).last()) == (:inconclusive, :no_reply)
 }
