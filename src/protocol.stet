@@ -1,5 +1,5 @@
 // What IEC 62056-21 says about messages: where each ends, who sends it, and at what speed.
-part protocol_rules
+part protocol/bytes, protocol/checksums, protocol/endings, protocol/rules
 
 import crc { Crc }
 import json { Json }
@@ -7,24 +7,8 @@ import ./characters { Character }
 import ./speed { Baud, shortest_turnaround, standard_speeds }
 import ./spikes { Transition }
 
-const nul: u8 = 0x00  // A flash of nine bits reads as this.
-const soh: u8 = 0x01
-const stx: u8 = 0x02
-const etx: u8 = 0x03
-const eot: u8 = 0x04
-const ack: u8 = 0x06
-const nak: u8 = 0x15
-const del: u8 = 0x7f          // A flash of one bit reads as this.
-const flag: u8 = 0x7e         // Mode E's HDLC frames begin and end with this.
-const frame_format: u8 = 0xa  // The top four bits of a frame's second byte.
-
-const x25 = Crc.of(0x8408)  // A frame's checksum is CRC-16/X-25.
-
 pub const initial_speed: Baud = 300
 const mode_d_speed: Baud = 2400
-
-// The standard's timeout, in seconds. It only tells messages apart, and judges nothing.
-const timeout = 1.5
 
 pub table Kind   | title: Str {
   wake_up        | "wake-up"
@@ -129,94 +113,6 @@ pub fn Due.is_waived_by(self, next: Kind?) -> Bool {
 // Whether the meter may sleep through a try that leaves this due. It never may where that's data.
 pub fn Due.is_excusable(self) -> Bool { self is :reply | :repeat | :frame }
 
-// What a character says, or none if it's damaged.
-pub fn value(character: Character) -> u8? {
-  if character.ending is :stopped and character.has_even_parity() {
-    character.ascii()
-  } else {
-    none
-  }
-}
-
-fn value_at(characters: [Character], index: Int) -> u8? { value(try characters.get(index)) }
-
-// Whether there's an undamaged character at `index`, and it's `byte`.
-pub spec fn says(characters: [Character], index: Int, byte: u8) -> Bool {
-  characters.get(index) is some(character)
-    and character.ending is :stopped
-    and character.raw.count_ones() % 2 == 0
-    and character.raw % 128 == byte
-}
-
-fn has_at(characters: [Character], start: Int, bytes: [u8]) -> Bool {
-  claim result == every index, byte in bytes { says(characters, start + index, byte) }
-
-  for index, byte in bytes {
-    if value_at(characters, start + index) != byte { return false }
-  }
-
-  true
-}
-
-fn ends_with(characters: [Character], suffix: [u8]) -> Bool {
-  has_at(characters, characters.size - suffix.size, suffix)
-}
-
-pub fn Kind.is_finished(self, characters: [Character]) -> Bool {
-  match self {
-    :request | :identification | :option_select => ends_with(characters, "\n")
-    // The last character is a checksum, and may be anything.
-    :command | :block => is_block_end(value_at(characters, characters.size - 2))
-    :acknowledgment => true
-    :text => ends_with(characters, "!\r\n")
-    :frame => frame_size(characters) is some(size)
-      and characters.size >= size
-      and ends_with(characters, [flag])
-    :wake_up | :garbled => false
-  }
-}
-
-// Whether the last of these characters is a DEL or a NUL where the protocol has none.
-pub inline fn Kind.ends_in_flash(self, characters: [Character]) -> Bool {
-  last = value_at(characters, characters.size - 1)
-  (last == del or last == nul)
-    and not (self is :wake_up | :frame | :garbled)
-    and not (self is :command | :block and @is_finished(characters) and checksum(characters) == 0)
-}
-
-// `characters` are a finished message. Only a command, a block and a frame have a checksum.
-pub fn Kind.has_wrong_checksum(self, characters: [Character]) -> Bool {
-  claim result == not has_right_checksum(characters, self)
-
-  end = characters.size
-  match self {
-    :command | :block => characters[end - 1].ascii() != checksum(characters[..end - 1])
-    :frame => {
-      bytes = raw_bytes(characters)
-      bytes.le16(end - 3) != u16(x25.update_portable(0xffff, bytes[1..end - 3]) ^ 0xffff)
-    }
-    else => false
-  }
-}
-
-// What should follow this much of a block or a command. With that added, it's 0.
-fn checksum(block: [Character]) -> u8 {
-  require block.size > 0
-  claim result == exclusive_or(block[1..])
-
-  var sum: u8 = 0
-  for character in block[1..] { sum ^= character.ascii() }
-  sum
-}
-
-fn is_block_end(byte: u8?) -> Bool { byte == etx or byte == eot }
-
-// The 11 bits of a frame's length leave out its two flags.
-fn frame_size(frame: [Character]) -> Int? {
-  [_, high, low, ..] = frame else return none
-  Int(high.raw & 7) * 256 + low.raw + 2
-}
-
 data Addresses { destination: List<u8>, source: List<u8> }
 
 fn Addresses.swapped(self) -> Addresses { Addresses { destination: @source, source: @destination } }
@@ -239,33 +135,6 @@ fn sound_addresses(frame: [Character]) -> Addresses? {
 fn leading_address(bytes: [u8]) -> [u8]? {
   last = try bytes.find_where(byte => byte % 2 == 1)
   bytes[..=last]
-}
-
-pub fn can_begin_message(character: Character) -> Bool {
-  value(character) is some(byte) and [soh, stx, ack, nak, flag, '/'].has(byte)
-}
-
-// Whether `next`, after `silence` seconds, begins a new message though this one has had no ending.
-pub fn Kind.gives_way_to(self, characters: [Character], next: Character, silence: F64) -> Bool {
-  byte = value(next)
-  if self is :wake_up { return byte != nul }
-  if silence < shortest_turnaround { return false }
-  if self is :garbled { return true }
-  if self is :frame { return false }  // Its bytes may be anything, so it takes two to tell.
-
-  if self is :command | :block and is_block_end(value_at(characters, characters.size - 1)) {
-    return can_begin_message(next) and byte != flag and byte != checksum(characters)
-  }
-
-  // As in imp/kWh.
-  if self is :command | :block | :text and byte == '/' { return silence > timeout }
-  if self is :command and byte == stx { return false }
-  can_begin_message(next) and byte != flag
-}
-
-// Whether an unfinished frame looks closed, and its last flag and `next` look like another's start.
-pub fn is_restarted(frame: [Character], next: Character) -> Bool {
-  ends_with(frame, [flag, flag]) and next.raw >> 4 == frame_format
 }
 
 // What the messages so far say about the next one.
@@ -386,25 +255,6 @@ fn Session.begins_again(self, kind: Kind) -> Bool {
   kind is :wake_up | :request or (kind is :identification and @last_kind != :request)
 }
 
-// The code follows a slash and three letters. `identification` ends in LF.
-fn ends_before_speed_code(identification: [Character]) -> Bool {
-  ending_size = if ends_with(identification, "\r\n") { 2 } else { 1 }
-  identification.size - ending_size < 5
-}
-
-// A slash doesn't end data until the timeout, so a session that begins sooner is read as part of
-// it. The data's ending is then not its own. Even a request ends as data without STX does.
-fn Session.restarts_within(self, kind: Kind, data: [Character]) -> Bool {
-  text = ascii_bytes(data)
-  (kind is :text and has_unclosed_slash(text))
-    or (@identification is some(opening) and text.contains(opening))
-}
-
-// A slash of the data's own is within a value's parentheses.
-fn has_unclosed_slash(text: [u8]) -> Bool {
-  text.split('\n').any(line => line.cut_last('/') is (_, some(rest)) and not rest.has(')'))
-}
-
 fn Session.is_any_reply_due(self) -> Bool { @due is :reply | :repeat }
 
 fn Session.is_meters_turn(self) -> Bool {
@@ -443,20 +293,6 @@ fn Session.sender_of(self, kind: Kind, characters: [Character], is_at_old_speed:
     :garbled => if @is_meters_turn() { :meter } else { :unknown }
   }
 }
-
-pub fn raw_bytes(characters: [Character]) -> List<u8> { characters.map(character => character.raw) }
-
-fn ascii_bytes(characters: [Character]) -> List<u8> {
-  characters.map(character => character.ascii())
-}
-
-fn selects_mode_e(option_select: [Character]) -> Bool { value_at(option_select, 1) == '2' }
-
-fn selects_readout(option_select: [Character]) -> Bool { value_at(option_select, 3) == '0' }
-
-fn is_read(command: [Character]) -> Bool { value_at(command, 1) == 'R' }
-
-fn is_break(command: [Character]) -> Bool { value_at(command, 1) == 'B' }
 
 fn Session.due_after(self, kind: Kind, sender: Sender, characters: [Character], baud: Baud) -> Due {
   if kind is :identification {

@@ -1,6 +1,14 @@
 // What `Session.add` is held to. These go by the bytes alone, and call none of the protocol's code.
 part of protocol
 
+// Whether there's an undamaged character at `index`, and it's `byte`.
+pub spec fn says(characters: [Character], index: Int, byte: u8) -> Bool {
+  characters.get(index) is some(character)
+    and character.ending is :stopped
+    and character.raw.count_ones() % 2 == 0
+    and character.raw % 128 == byte
+}
+
 spec fn is_of_kind(characters: [Character], kind: Kind, before: Session) -> Bool {
   (kind is :block) == says(characters, 0, 0x02)
     and (kind is :request) == (says(characters, 0, '/') and says(characters, 1, '?'))
