@@ -352,7 +352,7 @@ inline fn Decoder.add_character(edit self, character: Character) {
   // Only the first two characters tell a message's kind.
   if @open().size <= 2 { @open_kind = @session.kind_of(@open()) }
   if @open_kind.ends_in_flash(@open()) { @characters[@characters.size - 1].disturbance = :flash }
-  if @open_kind.is_finished(@open()) { @close_message() }
+  if @open_kind.has_ending(@open()) { @close_message() }
 }
 
 fn Decoder.gives_way_to(self, next: Character) -> Bool {

@@ -114,7 +114,7 @@ fn Decoder.read_next(edit self) {
   @open_boundaries.push(boundaries)
   kind = @session.kind_of(@open)
   if kind.ends_in_flash(@open) { @open[@open.size - 1].disturbance = :flash }
-  if kind.is_finished(@open) { @close_message() }
+  if kind.has_ending(@open) { @close_message() }
 }
 
 pub fn pulses_between(boundaries: [Boundary]) -> List<Pulse> {

@@ -41,7 +41,7 @@ pub data Message {
   start: Transition,
   last_character: Character,
   character_count: Size,
-  // It has no ending, or it's data that broke off and ran into the next session.
+  // Its ending is missing, came before its speed code, or may be that of the next session.
   is_unfinished: Bool,
   due: Due,
   next_baud: Baud,            // The fastest speed that's expected after it.
@@ -139,10 +139,7 @@ pub fn Session.add(edit self, characters: [Character], measured_baud: F64) -> Me
   addresses: Addresses? = if kind is :frame { sound_addresses(characters) } else { none }
   sender = @sender_by_addresses(addresses) else @sender_of(kind, characters, is_at_old_speed)
   due = @due_after(kind, sender, characters, baud)
-  has_ending = kind is :wake_up | :garbled or kind.is_finished(characters)
-  is_unfinished = not has_ending
-    or (kind is :identification and ends_before_speed_code(characters))
-    or (kind.is_data() and @restarts_within(kind, characters))
+  is_unfinished = @is_unfinished(kind, characters)
 
   if @begins_again(kind) {
     (@opening_speed, @is_binary, @offered_speeds) = (baud, false, [])

@@ -78,7 +78,7 @@ test "knows who sends each message in programming mode, and which need a reply" 
     message = session.add(spelled(text), 300.0)
     expect (message.sender, message.due) == (sender, due)
     for size in 1..=text.size {
-      expect message.kind.is_finished(spelled(text)[..size]) == (size == text.size)
+      expect message.kind.has_ending(spelled(text)[..size]) == (size == text.size)
     }
   }
 }

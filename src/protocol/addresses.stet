@@ -16,7 +16,7 @@ fn Session.sender_by_addresses(self, addresses: Addresses?) -> Sender? {
 fn sound_addresses(frame: [Character]) -> Addresses? {
   claim every addresses: Addresses { (result == addresses) == is_sound_frame(frame, addresses) }
 
-  if not Kind.frame.is_finished(frame)
+  if not Kind.frame.has_ending(frame)
       or frame.any(character => character.ending is not :stopped)
       or Kind.frame.has_wrong_checksum(frame) {
     return none

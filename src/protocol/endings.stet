@@ -4,7 +4,9 @@ part of protocol
 // The standard's timeout, in seconds. It only tells messages apart, and judges nothing.
 const timeout = 1.5
 
-pub fn Kind.is_finished(self, characters: [Character]) -> Bool {
+// Whether these characters reach the ending that closes such a message. A wake-up and a garbled
+// message have none, so they last until they give way to another.
+pub fn Kind.has_ending(self, characters: [Character]) -> Bool {
   match self {
     :request | :identification | :option_select => ends_with(characters, "\n")
     // The last character is a checksum, and may be anything.
@@ -29,7 +31,7 @@ pub inline fn Kind.ends_in_flash(self, characters: [Character]) -> Bool {
   last = value_at(characters, characters.size - 1)
   (last == del or last == nul)
     and not (self is :wake_up | :frame | :garbled)
-    and not (self is :command | :block and @is_finished(characters) and checksum(characters) == 0)
+    and not (self is :command | :block and @has_ending(characters) and checksum(characters) == 0)
 }
 
 pub fn can_begin_message(character: Character) -> Bool {
@@ -59,6 +61,14 @@ pub fn is_restarted(frame: [Character], next: Character) -> Bool {
   ends_with(frame, [flag, flag]) and next.raw >> 4 == frame_format
 }
 
+// A message can have its ending and still be unfinished, if that came too soon or may be another's.
+fn Session.is_unfinished(self, kind: Kind, characters: [Character]) -> Bool {
+  if kind is :wake_up | :garbled { return false }
+  not kind.has_ending(characters)
+    or (kind is :identification and ends_before_speed_code(characters))
+    or (kind.is_data() and @may_hold_new_session(kind, characters))
+}
+
 // The code follows a slash and three letters. `identification` ends in LF.
 fn ends_before_speed_code(identification: [Character]) -> Bool {
   ending_size = if ends_with(identification, "\r\n") { 2 } else { 1 }
@@ -67,7 +77,7 @@ fn ends_before_speed_code(identification: [Character]) -> Bool {
 
 // A slash doesn't end data until the timeout, so a session that begins sooner is read as part of
 // it. The data's ending is then not its own. Even a request ends as data without STX does.
-fn Session.restarts_within(self, kind: Kind, data: [Character]) -> Bool {
+fn Session.may_hold_new_session(self, kind: Kind, data: [Character]) -> Bool {
   text = ascii_bytes(data)
   (kind is :text and has_unclosed_slash(text))
     or (@identification is some(opening) and text.contains(opening))

@@ -24,7 +24,7 @@ fn Session.sender_of(self, kind: Kind, characters: [Character], is_at_old_speed:
     :acknowledgment if @last_sender is :meter => :reader
     :acknowledgment => if @is_any_reply_due() or @due is :block_or_nak { :meter } else { :unknown }
     // Unless it ends as the repeat would, it may be the reader's first frame.
-    :garbled if @due is :repeat and not Kind.option_select.is_finished(characters) => :unknown
+    :garbled if @due is :repeat and not Kind.option_select.has_ending(characters) => :unknown
     :garbled => if @is_meters_turn() { :meter } else { :unknown }
   }
 }
