@@ -3,12 +3,12 @@
 import random { Rng }
 import /demo/checksums { frame_of, with_checksum }
 import /demo/light { Light, with_parity }
+import ./checks { Check }
 import ./drawn_limits
 import ./edges { Edge, Glitch }
 import ./limits { Exception, Limit }
 import ./protocol { Kind, Sender }
 import ./sampling
-import ./tally { Check }
 
 const sample_rate = 200_000_000  // So fast that no measurement here is inconclusive.
 

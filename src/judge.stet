@@ -2,6 +2,7 @@
 part timings
 
 import ./characters { Character, Pulse, character_bits }
+import ./checks { Check }
 import ./decoder { Passage }
 import ./edges { Glitch }
 import ./limits { Interval, Limit, Limits, Verdict }
@@ -11,7 +12,7 @@ import ./routine { Routine }
 import ./rows { Row }
 import ./speed { Baud, SampleRate, bit_at }
 import ./spikes { Span, Transition }
-import ./tally { Check, Place, Tally }
+import ./tally { Place, Tally }
 
 // With fewer, a pulse can be rounded to the wrong number of bits, or be missed altogether.
 const min_samples_per_bit = 4
@@ -91,7 +92,8 @@ pub type Judge {
   has_meter_spoken: Bool = false,
   message_count: Size = 0,
   previous: Message? = none,
-  wait_check: Check? = none,   // For the wait after the previous message, if that is to be timed.
+  // For the wait after the previous message, if that is to be timed.
+  wait_check: Check? = none,
   last_try: List<u8>? = none,  // The previous message's bytes, if the reader could try it again.
   excused_in_run: Size = 0,
   excused_count: Size = 0,
@@ -206,7 +208,7 @@ pub fn Judge.add(edit self, passage: Passage) {
   if is_readable and message.sender is :meter { @time_characters(passage) }
   if message.sender is :meter { @has_meter_spoken = true }
   @message_count += 1
-  (@previous, @wait_check) = (message, if is_timed { check_for(message.due) } else { none })
+  (@previous, @wait_check) = (message, if is_timed { message.due.check } else { none })
 }
 
 // `glitches` are those after the last message.
@@ -267,13 +269,6 @@ fn Judge.row_for(self, check: Check, profile: Profile) -> Size {
   claim rows.find(@rows, check, profile) == result
 
   rows.find(@rows, check, profile) else panic("each check has a general row")
-}
-
-// The check that times the wait for what's due.
-table check_for(due: Due) -> Check? {
-  :nothing => none
-  :mode_a_data or :mode_d_data or :possible_mode_d_data => :pause
-  else     => :reply_delay
 }
 
 // A runt or a flash of half a bit could hide one.
@@ -474,14 +469,14 @@ fn Judge.time_wait(edit self, sequel: Sequel) {
   character = message.last_character
   if not sequel.is_answer {
     if message.due.is_waived_by(sequel.message?.kind) { return }
-    if sequel.is_copy and message.due.is_excusable() and @excused_in_run < @retries {
+    if sequel.is_copy and message.due.is_excusable and @excused_in_run < @retries {
       @excused_in_run += 1
       @excused_count += 1
       return
     }
 
     @doubt(character.settled(), :no_reply)
-    if message.due is :repeat { return }  // It's optional, so it's never overdue.
+    if not message.due.can_be_overdue { return }
   }
 
   if damage(character, message) is not none or message.is_unfinished { return }

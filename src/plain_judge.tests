@@ -2,6 +2,7 @@
 // judge.stet has to agree with it, and its comments explain the rules.
 import /demo/checksums
 import ./characters { Character, character_bits }
+import ./checks { Check }
 import ./edges { Glitch }
 import ./judge { Doubt, Judgment, Reason }
 import ./limits { Conditions, Interval, Limit, Limits }
@@ -10,7 +11,7 @@ import ./plain_decoder { Message, Transcript }
 import ./protocol { Due }
 import ./speed { Baud, bit_at }
 import ./spikes { Transition }
-import ./tally { Check, Place, Tally }
+import ./tally { Place, Tally }
 
 const min_samples_per_bit = 4
 

@@ -6,6 +6,7 @@ part protocol/endings, protocol/rules, protocol/senders, protocol/speeds
 import crc { Crc }
 import json { Json }
 import ./characters { Character }
+import ./checks { Check }
 import ./speed { Baud, shortest_turnaround, standard_speeds }
 import ./spikes { Transition }
 

@@ -1,7 +1,7 @@
 // The rows of the report's margins, and which of them judges a message.
+import ./checks { Check }
 import ./limits { Conditions, Exception, Limit, Limits }
 import ./protocol { Profile }
-import ./tally { Check }
 
 // One limit on one check. A general row has no exception.
 pub data Row { check: Check, limit: Limit, exception: Exception? = none }

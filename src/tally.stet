@@ -1,12 +1,6 @@
 // Sums up the measurements that one limit judges, and keeps the worst of them.
+import ./checks { Check }
 import ./limits { Interval, Limit, Verdict }
-
-pub table Check | title: Str    | unit: Str {
-  bit_length    | "bit length"  | "%"
-  stop_bit      | "stop bit"    | "%"
-  pause         | "pause"       | "ms"
-  reply_delay   | "reply delay" | "ms"
-}
 
 // A sample, and the indexes of the message and the character that it belongs to.
 pub data Place { position: Size, message: Size, character: Size }

@@ -129,6 +129,12 @@ spec fn Judge.is_excused_by(self, passage: Passage) -> Bool {
     and @excused_in_run < @retries
 }
 
+// The check that times the wait for what's due.
+spec fn check_for(due: Due) -> Check? {
+  if due is :nothing { return none }
+  if due is :mode_a_data | :mode_d_data | :possible_mode_d_data { :pause } else { :reply_delay }
+}
+
 // The wait for this message, if it's one that the row times. It belongs to the previous message.
 spec fn waits(
   all_rows: [Row],
@@ -139,9 +145,10 @@ spec fn waits(
 ) -> [Interval] {
   message = previous else return []
   if not applies(all_rows, index, message.profile(passage.message)) { return [] }
-  is_pause = message.due is :mode_a_data | :mode_d_data | :possible_mode_d_data
-  timed_by: Check = if is_pause { :pause } else { :reply_delay }
-  if all_rows[index].check != timed_by or not answers(passage, message.due) { return [] }
+  if check_for(message.due) != all_rows[index].check or not answers(passage, message.due) {
+    return []
+  }
+
   silence_after(message.last_character, passage.message.start, sample_rate)
 }
 

@@ -1,13 +1,13 @@
 // Mode E: the repeat of its option select, who sends each frame, and where a frame ends.
 import /demo/light { Light }
 import /demo/readout { Meter, add_readout }
+import ../checks { Check }
 import ../compared { decode }
 import ../edges { Waveform }
 import ../judge { Reason, gap_verdicts, judge_light, judge_waveform, reasons, verdict_on }
 import ../mode_e { connect, open_mode_e, reply_with_flag }
 import ../protocol { Sender }
 import ../sampling { megahertz }
-import ../tally { Check }
 import ./scenes { Milliseconds, identify, just_over, right_verdict }
 
 data BinarySession { repeats: Bool, first_gap: Milliseconds, reply_delays: [Milliseconds; 2] }

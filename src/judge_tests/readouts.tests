@@ -1,9 +1,9 @@
 // The meter's data: when it's due, which check times the wait, and when it's unfinished.
 import /demo/checksums { with_checksum }
 import /demo/light { Light }
+import ../checks { Check }
 import ../judge { gap_verdicts, judge_light, reasons }
 import ../limits { Verdict }
-import ../tally { Check }
 import ./scenes { Code, Data, Milliseconds, identify, is_overdue, just_over, right_verdict }
 
 type Digit = Int where 0 <= it <= 9

@@ -1,12 +1,12 @@
 // Which of the reader's unanswered tries `--retries` excuses.
 import /demo/light { Light }
 import /demo/readout { Meter, add_readout, readout }
+import ../checks { Check }
 import ../compared { decode }
 import ../judge { Reason, judge_light, reasons }
 import ../limits { Verdict }
 import ../protocol
 import ../sampling { megahertz }
-import ../tally { Check }
 import ./scenes { Data, identify }
 
 // Requests at these speeds, with a silence after each that's too long for a reply.

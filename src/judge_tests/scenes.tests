@@ -1,7 +1,7 @@
 // Pieces of made-up sessions, which the judge's tests share.
 import /demo/light { Light }
+import ../checks { Check }
 import ../limits { Verdict }
-import ../tally { Check }
 
 // A request, and an answer that has a pause after its fourth character.
 pub fn exchange(pause: F64 = 0.0, reader_baud: F64 = 300.0) -> Light {

@@ -1,11 +1,11 @@
 // Bits, pauses and replies near their limits, at agreed speeds and at any sample rate.
 import /demo/light { Light }
 import /demo/readout { Meter, readout }
+import ../checks { Check }
 import ../judge { judge_light, judge_waveform, reasons, verdict_on }
 import ../limits { Verdict }
 import ../plain
 import ../sampling { megahertz }
-import ../tally { Check }
 import ./scenes { Data, exchange, identify }
 
 type SlowRate = Int where 1 <= it <= 60_000

@@ -4,17 +4,33 @@ part of protocol
 const mode_d_speed: Baud = 2400
 
 // What the meter should send after a message.
-pub type Due =
-  | nothing
-  | reply  // Any message will do.
-  | block
-  | block_or_nak  // After a read command, which the meter may ask for again.
-  | frame
-  | repeat  // Of mode E's option select. The meter may leave it out.
-  | mode_a_data
-  | mode_b_data
-  | mode_d_data  // Unless an option select shows that it's mode C, with the request unseen.
-  | possible_mode_d_data  // At another speed than mode D's, only its CR LF tells it from mode C.
+// - `check` times the wait for it.
+// - `is_meters_turn` if the reader has asked for it, so that an unclear message is the meter's.
+// - `is_excusable` if the meter may sleep through a try. It never may where data is due (rule 7).
+// - `can_be_overdue` if a long silence in its place fails the meter.
+pub table Due | answer: Answer | waiver: Waiver? | check: Check? | is_meters_turn: Bool
+    | is_excusable: Bool | can_be_overdue: Bool {
+  nothing              | :no_message   | :always             | none         | false | false | false
+  reply                | :any_message  | none                | :reply_delay | true  | true  | true
+  // The meter may repeat mode E's option select, or leave the reader to send its first frame.
+  repeat               | :any_message  | :by(:frame)         | :reply_delay | true  | true  | false
+  frame                | :frame        | none                | :reply_delay | true  | true  | true
+  block                | :block        | none                | :reply_delay | true  | false | true
+  // The meter may ask for a read command again.
+  block_or_nak         | :block_or_nak | none                | :reply_delay | true  | false | true
+  mode_a_data          | :any_data     | none                | :pause       | false | false | true
+  mode_b_data          | :any_data     | none                | :reply_delay | false | false | true
+  // An option select shows that it's mode C, with the request unseen.
+  mode_d_data          | :any_data     | :by(:option_select) | :pause       | false | false | true
+  // At another speed than mode D's, only the data's CR LF tells it from mode C.
+  possible_mode_d_data | :cr_lf        | :always             | :pause       | false | false | false
+}
+
+// The message that meets what's due.
+pub type Answer = no_message | any_message | frame | block | block_or_nak | any_data | cr_lf
+
+// When it's in order for the answer not to come.
+pub type Waiver = always | by(Kind)
 
 // `characters` are those of `next`.
 pub fn Due.is_met_by(self, next: Message, characters: [Character]) -> Bool {
@@ -22,35 +38,25 @@ pub fn Due.is_met_by(self, next: Message, characters: [Character]) -> Bool {
     result == (says(characters, 0, '\r') and says(characters, 1, '\n'))
   }
 
-  match self {
-    :nothing => false
-    :reply | :repeat => next.sender is :meter
+  match @answer {
+    :no_message => false
+    :any_message => next.sender is :meter
     :block => next.sender is :meter and next.kind is :block | :garbled
     :block_or_nak =>
       next.sender is :meter and (next.kind is :block | :garbled or has_at(characters, 0, [nak]))
     :frame => next.sender is :meter and next.kind is :frame | :garbled
-    :mode_a_data | :mode_b_data | :mode_d_data => next.kind.is_data()
-    :possible_mode_d_data => has_at(characters, 0, "\r\n")
+    :any_data => next.kind.is_data()
+    :cr_lf => has_at(characters, 0, "\r\n")
   }
 }
 
-// Whether it's in order for `next` to follow, though it isn't what was due.
+// `next` is the kind of message that came instead, or none at the end of the recording.
 pub fn Due.is_waived_by(self, next: Kind?) -> Bool {
-  match self {
-    :nothing | :possible_mode_d_data => true
-    :mode_d_data => next == :option_select
-    :repeat => next == :frame
-    :reply | :block | :block_or_nak | :frame | :mode_a_data | :mode_b_data => false
+  match @waiver {
+    none => false
+    some(:always) => true
+    some(:by(kind)) => next == kind
   }
-}
-
-// Whether the meter may sleep through a try that leaves this due. It never may where that's data.
-pub fn Due.is_excusable(self) -> Bool { self is :reply | :repeat | :frame }
-
-fn Session.is_any_reply_due(self) -> Bool { @due is :reply | :repeat }
-
-fn Session.is_meters_turn(self) -> Bool {
-  @is_any_reply_due() or @due is :block | :block_or_nak | :frame
 }
 
 fn Session.due_after(self, kind: Kind, sender: Sender, characters: [Character], baud: Baud) -> Due {

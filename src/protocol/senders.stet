@@ -7,12 +7,12 @@ fn Session.sender_of(self, kind: Kind, characters: [Character], is_at_old_speed:
   match kind {
     // In mode E, the meter may repeat the option select at the new speed. At the old one, it's the
     // reader trying again.
-    :option_select if @is_binary and @is_any_reply_due() and not is_at_old_speed => :meter
+    :option_select if @is_binary and @due.answer is :any_message and not is_at_old_speed => :meter
     :wake_up | :request | :option_select => :reader
     // The reader begins. Then the two take turns, unless it gets no answer and tries again.
     :frame => {
       is_next_turn = @last_frame is some(last) and raw_bytes(characters) != last
-      if is_next_turn and @is_meters_turn() { :meter } else { :reader }
+      if is_next_turn and @due.is_meters_turn { :meter } else { :reader }
     }
     :identification if characters.size == 1 => :unknown  // A request begins the same way.
     :identification | :block | :text => :meter
@@ -22,9 +22,9 @@ fn Session.sender_of(self, kind: Kind, characters: [Character], is_at_old_speed:
       if is_challenge or is_refusal { :meter } else { :reader }
     }
     :acknowledgment if @last_sender is :meter => :reader
-    :acknowledgment => if @is_any_reply_due() or @due is :block_or_nak { :meter } else { :unknown }
+    :acknowledgment => if @due.answer is :any_message | :block_or_nak { :meter } else { :unknown }
     // Unless it ends as the repeat would, it may be the reader's first frame.
     :garbled if @due is :repeat and not Kind.option_select.has_ending(characters) => :unknown
-    :garbled => if @is_meters_turn() { :meter } else { :unknown }
+    :garbled => if @due.is_meters_turn { :meter } else { :unknown }
   }
 }
