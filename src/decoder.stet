@@ -302,7 +302,7 @@ fn Decoder.estimate_bit(edit self, estimator: Estimator, edges: [Edge]) {
 
 // The reader may begin a new session at any time.
 fn Decoder.expected_bits(self) -> List<F64> {
-  (@session.speeds + [@session.opening_speed]).map(baud => bit_at(baud, @sample_rate))
+  (@session.speeds.allowed + [@session.speeds.opening]).map(baud => bit_at(baud, @sample_rate))
 }
 
 // Reads the character or the spike that begins at the next edge. Returns false, and changes only

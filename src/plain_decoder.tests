@@ -89,7 +89,7 @@ fn Decoder.choose_bit(edit self) {
 }
 
 fn Decoder.expected_bits(self) -> List<F64> {
-  (@session.speeds + [@session.opening_speed]).map(baud => bit_at(baud, @sample_rate))
+  (@session.speeds.allowed + [@session.speeds.opening]).map(baud => bit_at(baud, @sample_rate))
 }
 
 fn Decoder.read_next(edit self) {

@@ -69,19 +69,20 @@ pub fn Message.profile(self, next: Message? = none) -> Profile {
 
 // What the messages so far say about the next one.
 pub type Session {
-  pub readonly speeds: List<Baud> = [],  // Those it may use. If none was agreed, any standard one.
-  pub readonly opening_speed: Baud = initial_speed,
-  pub readonly is_binary: Bool = false,
-  offered_speeds: List<Baud> = [],   // Those that this session's identification allowed.
-  last_frame: List<u8>? = none,      // The latest since the option select.
+  pub readonly speeds: Speeds = Speeds {},
+  pub readonly is_binary: Bool = false,  // Mode E has been selected.
+  frames: Frames = Frames {},
   identification: List<u8>? = none,  // The latest that was finished.
-  last_kind: Kind? = none,
-  last_sender: Sender = :unknown,
+  last: Turn = Turn {},
+}
+
+// What's kept of the latest message.
+data Turn {
+  kind: Kind? = none,
+  sender: Sender = :unknown,
   due: Due = :nothing,
-  is_more_data_due: Bool = false,
+  is_partial: Bool = false,  // It ends in EOT, so more is to follow.
   is_quick: Bool = false,
-  // Those of the latest sound frame since the option select, swapped if it was the meter's.
-  reader_addresses: Addresses? = none,
 }
 
 pub fn Session.new() -> Session { Session {} }
@@ -97,7 +98,7 @@ pub fn Session.kind_of(self, characters: [Character]) -> Kind {
   }
 
   if first == ack {
-    is_programming = @last_kind is some(:command | :block | :acknowledgment)
+    is_programming = @last.kind is some(:command | :block | :acknowledgment)
     return if is_programming { :acknowledgment } else { :option_select }
   }
 
@@ -108,7 +109,7 @@ pub fn Session.kind_of(self, characters: [Character]) -> Kind {
 
   // Data needs no STX straight after an identification. Elsewhere it's the tail of something
   // missed.
-  if @last_kind == :identification { :text } else { :garbled }
+  if @last.kind == :identification { :text } else { :garbled }
 }
 
 // Makes a message of these characters, and notes what it announces.
@@ -116,54 +117,42 @@ pub fn Session.add(edit self, characters: [Character], measured_baud: F64) -> Me
   require characters.size > 0
 
   // The sender's own speed never replaces the agreed one as the standard that it's held to.
-  claim (old @speeds).is_empty()
-    or (old @speeds).has(result.baud)
+  claim (old @speeds.allowed).is_empty()
+    or (old @speeds.allowed).has(result.baud)
     or (old self).begins_again(result.kind)
 
   claim is_of_kind(characters, result.kind, old self)
-  claim keeps_to_speeds(characters, result, (old self).speeds, @speeds)
+  claim keeps_to_speeds(characters, result, (old self).speeds.allowed, @speeds.allowed)
   claim binds_only_to_offers(characters, result, old self, self)
-  claim says_what_is_due(characters, result, old self) and @due == result.due
-  claim keeps_an_answer_due(characters, result, old self) and @last_sender == result.sender
+  claim says_what_is_due(characters, result, old self) and @last.due == result.due
+  claim keeps_an_answer_due(characters, result, old self) and @last.sender == result.sender
   claim tells_who_breaks(characters, result, old self)
   claim result.is_unfinished or has_its_ending(characters, result.kind)
   claim tells_sides_apart(characters, measured_baud, result, old self, self)
   claim tells_quick_sessions(characters, result, old self)
-    and @is_quick == result.is_in_quick_session
-  claim @last_kind == result.kind and identical(result.start, characters[0].start)
+    and @last.is_quick == result.is_in_quick_session
+  claim @last.kind == result.kind and identical(result.start, characters[0].start)
 
   kind = @kind_of(characters)
-  is_opening = @speeds.is_empty() or @begins_again(kind)
-  baud = speed.nearest(if is_opening { standard_speeds } else { @speeds }, measured_baud)
-  is_at_old_speed =
-    speed.ratio(F64(@opening_speed), measured_baud) < speed.ratio(F64(baud), measured_baud)
+  begins_again = @begins_again(kind)
+  baud = @speeds.held_to(measured_baud, begins_again)
   addresses: Addresses? = if kind is :frame { sound_addresses(characters) } else { none }
-  sender = @sender_by_addresses(addresses) else @sender_of(kind, characters, is_at_old_speed)
+  sender = @frames.sender_by_addresses(addresses)
+    else @sender_of(kind, characters, @speeds.is_nearer_opening(measured_baud, baud))
   due = @due_after(kind, sender, characters, baud)
   is_unfinished = @is_unfinished(kind, characters)
+  is_quick = @is_quick_after(kind, characters)
 
-  if @begins_again(kind) {
-    (@opening_speed, @is_binary, @offered_speeds) = (baud, false, [])
+  if begins_again { (@speeds, @is_binary) = (Speeds { opening: baud }, false) }
+  @speeds.note(kind, sender, characters, baud)
+  @last = Turn { kind, sender, due, is_partial: is_partial(characters), is_quick }
+  match kind {
+    :identification if not is_unfinished => @identification = ascii_bytes(characters)
+    :option_select => (@is_binary, @frames) = (selects_mode_e(characters), Frames {})
+    :frame => @frames.note(characters, addresses, sender)
+    else => {}
   }
 
-  @speeds = speeds_after(kind, sender, characters, baud, @speeds, @offered_speeds)
-  if kind is :identification { @offered_speeds = @speeds }
-  (@last_kind, @last_sender, @due) = (kind, sender, due)
-  if kind is :option_select {
-    (@is_binary, @last_frame, @reader_addresses) = (selects_mode_e(characters), none, none)
-  }
-
-  if kind is :identification and not is_unfinished { @identification = ascii_bytes(characters) }
-
-  if kind is :frame { @last_frame = raw_bytes(characters) }
-  if addresses is some(sound) {
-    @reader_addresses = if sender is :reader { sound } else { sound.swapped() }
-  }
-
-  if kind is :wake_up | :request { @is_quick = false }
-  if kind is :identification { @is_quick = value_at(characters, 3) is some('a'..='z') }
-
-  @is_more_data_due = value_at(characters, characters.size - 2) == eot
   Message {
     kind,
     sender,
@@ -173,11 +162,19 @@ pub fn Session.add(edit self, characters: [Character], measured_baud: F64) -> Me
     character_count: characters.size,
     is_unfinished,
     due,
-    next_baud: @speeds.max() else baud,
-    is_in_quick_session: @is_quick,
+    next_baud: @speeds.allowed.max() else baud,
+    is_in_quick_session: is_quick,
   }
 }
 
 fn Session.begins_again(self, kind: Kind) -> Bool {
-  kind is :wake_up | :request or (kind is :identification and @last_kind != :request)
+  kind is :wake_up | :request or (kind is :identification and @last.kind != :request)
+}
+
+fn Session.is_quick_after(self, kind: Kind, characters: [Character]) -> Bool {
+  match kind {
+    :wake_up | :request => false
+    :identification => value_at(characters, 3) is some('a'..='z')
+    else => @last.is_quick
+  }
 }

@@ -16,7 +16,7 @@ fn spelled(text: [u8]) -> List<Character> {
 fn speeds_following(messages: [Str]) -> List<Baud> {
   var session = Session()
   for text in messages { _ = session.add(spelled(text), 300.0) }
-  session.speeds
+  session.speeds.allowed
 }
 
 test "modes A, B and C each announce their speed" {
@@ -42,14 +42,16 @@ test "however often a speed is selected at the old one, it only binds a meter th
   _ = session.add(spelled("/ABC{offered}x\r\n"), 300.0)
   for _ in 0..4 {
     _ = session.add(spelled(select), 300.0)
-    expect session.speeds.has(300 << chosen) and session.speeds.has(300) == (chosen != offered)
+    expect session.speeds.allowed.has(300 << chosen)
+      and session.speeds.allowed.has(300) == (chosen != offered)
   }
 }
 
 test "a meter that repeats at a speed that it didn't offer has switched to it" {
   var session = Session()
   for text in ["/ABC5x\r\n", "\x06242\r\n"] { _ = session.add(spelled(text), 300.0) }
-  expect session.add(spelled("\x06242\r\n"), 4800.0).sender == :meter and session.speeds == [4800]
+  expect session.add(spelled("\x06242\r\n"), 4800.0).sender == :meter
+    and session.speeds.allowed == [4800]
 }
 
 test "a damaged or reserved code agrees on no speed" {
@@ -166,7 +168,7 @@ test "a second option select is the reader's if it's nearer the old speed, by ra
   var session = Session()
   for text in ["/?!\r\n", "/ABC4x\r\n", "\x06242\r\n"] { _ = session.add(spelled(text), old_baud) }
   message = session.add(spelled("\x06242\r\n"), measured)
-  expect (message.sender, message.baud) == (sender, 4800) and session.speeds == [4800]
+  expect (message.sender, message.baud) == (sender, 4800) and session.speeds.allowed == [4800]
 }
 
 test "where no new speed was agreed, the meter may repeat at the old one" {

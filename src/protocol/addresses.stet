@@ -5,8 +5,23 @@ data Addresses { destination: List<u8>, source: List<u8> }
 
 fn Addresses.swapped(self) -> Addresses { Addresses { destination: @source, source: @destination } }
 
+// What's kept of the frames since the option select.
+type Frames {
+  latest: List<u8>? = none,
+  // Those of the latest sound frame, swapped if it was the meter's.
+  reader_addresses: Addresses? = none,
+}
+
+// `addresses` is none unless the frame is sound.
+fn Frames.note(edit self, frame: [Character], take addresses: Addresses?, sender: Sender) {
+  @latest = raw_bytes(frame)
+  if addresses is some(sound) {
+    @reader_addresses = if sender is :reader { sound } else { sound.swapped() }
+  }
+}
+
 // Returns none where the addresses don't tell.
-fn Session.sender_by_addresses(self, addresses: Addresses?) -> Sender? {
+fn Frames.sender_by_addresses(self, addresses: Addresses?) -> Sender? {
   (some(found), some(readers)) = (addresses, @reader_addresses) else return none
   if found.destination == found.source { return none }
   if found == readers { :reader } else if found == readers.swapped() { :meter } else { none }

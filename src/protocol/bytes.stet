@@ -52,3 +52,5 @@ fn selects_readout(option_select: [Character]) -> Bool { value_at(option_select,
 fn is_read(command: [Character]) -> Bool { value_at(command, 1) == 'R' }
 
 fn is_break(command: [Character]) -> Bool { value_at(command, 1) == 'B' }
+
+fn is_partial(block: [Character]) -> Bool { value_at(block, block.size - 2) == eot }

@@ -62,7 +62,7 @@ pub fn Due.is_waived_by(self, next: Kind?) -> Bool {
 fn Session.due_after(self, kind: Kind, sender: Sender, characters: [Character], baud: Baud) -> Due {
   if kind is :identification {
     speed_code = value_at(characters, 4) else return :nothing
-    return data_due(speed_code, @last_kind == :request, baud == mode_d_speed)
+    return data_due(speed_code, @last.kind == :request, baud == mode_d_speed)
   }
 
   if sender is :reader { @answer_to(kind, characters) } else { :nothing }
@@ -85,8 +85,8 @@ fn Session.answer_to(self, kind: Kind, characters: [Character]) -> Due {
     :frame => :frame
     :command if is_break(characters) => :nothing
     :command => if is_read(characters) { :block_or_nak } else { :reply }
-    :acknowledgment if value_at(characters, 0) != nak and not @is_more_data_due => :nothing
-    :acknowledgment => if @last_kind == :block { :block } else { :reply }
+    :acknowledgment if value_at(characters, 0) != nak and not @last.is_partial => :nothing
+    :acknowledgment => if @last.kind == :block { :block } else { :reply }
     :wake_up | :identification | :block | :text | :garbled => :nothing
   }
 }

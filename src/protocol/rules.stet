@@ -13,9 +13,9 @@ spec fn is_of_kind(characters: [Character], kind: Kind, before: Session) -> Bool
   (kind is :block) == says(characters, 0, 0x02)
     and (kind is :request) == (says(characters, 0, '/') and says(characters, 1, '?'))
     and (kind is :frame) == (says(characters, 0, 0x7e) and before.is_binary)
-    and (if kind is :text { before.last_kind == :identification })
+    and (if kind is :text { before.last.kind == :identification })
     and (if kind is :option_select { says(characters, 0, 0x06) })
-    and (if before.last_kind == :identification and says(characters, 0, 0x06) {
+    and (if before.last.kind == :identification and says(characters, 0, 0x06) {
       kind is :option_select
     })
     and (if kind is :identification { says(characters, 0, '/') })
@@ -62,16 +62,18 @@ spec fn binds_only_to_offers(
   before: Session,
   after: Session,
 ) -> Bool {
-  if message.kind is :identification { return after.offered_speeds == after.speeds }
-  if message.kind is :wake_up | :request { return after.offered_speeds.is_empty() }
+  if message.kind is :identification { return after.speeds.offered == after.speeds.allowed }
+  if message.kind is :wake_up | :request { return after.speeds.offered.is_empty() }
 
-  after.offered_speeds == before.offered_speeds and every step in 0..7 {
+  after.speeds.offered == before.speeds.offered and every step in 0..7 {
     chosen = 300 << step
     if message.kind is :option_select and says(characters, 2, u8(0x30 + step)) {
-      if message.baud == chosen or before.offered_speeds.any(baud => baud == chosen) {
-        if before.speeds.any(baud => baud == chosen) { after.speeds is [only] and only == chosen }
-      } else if message.sender is :reader or before.speeds.size != 1 {
-        after.speeds is [switched, stayed] and switched == chosen and stayed == message.baud
+      if message.baud == chosen or before.speeds.offered.any(baud => baud == chosen) {
+        if before.speeds.allowed.any(baud => baud == chosen) {
+          after.speeds.allowed is [only] and only == chosen
+        }
+      } else if message.sender is :reader or before.speeds.allowed.size != 1 {
+        after.speeds.allowed is [switched, stayed] and switched == chosen and stayed == message.baud
       }
     }
   }
@@ -84,7 +86,7 @@ spec fn says_what_is_due(characters: [Character], message: Message, before: Sess
     return message.sender == (if characters.size > 1 { :meter } else { :unknown })
       and every code: u8 {
         if says(characters, 4, code) {
-          is_due_after_code(due, code, before.last_kind == :request, message.baud)
+          is_due_after_code(due, code, before.last.kind == :request, message.baud)
         }
       }
   }
@@ -102,9 +104,9 @@ spec fn says_what_is_due(characters: [Character], message: Message, before: Sess
     return due == if says(characters, 1, 'B') { :nothing } else { :reply }
   }
 
-  if kind is :acknowledgment and before.last_kind == :block {
+  if kind is :acknowledgment and before.last.kind == :block {
     return due
-      == if says(characters, 0, 0x15) or before.is_more_data_due { :block } else { :nothing }
+      == if says(characters, 0, 0x15) or before.last.is_partial { :block } else { :nothing }
   }
 
   kind is not :frame or due is :frame
@@ -125,14 +127,14 @@ spec fn keeps_an_answer_due(characters: [Character], message: Message, before: S
     return message.due is :nothing
   }
 
-  before.last_sender is not :reader
+  before.last.sender is not :reader
     or message.due is :reply | :repeat | :block | :block_or_nak | :frame
 }
 
 // Rule 7: a break answers nothing but a reader's command that any reply would do for.
 spec fn tells_who_breaks(characters: [Character], message: Message, before: Session) -> Bool {
   if says(characters, 0, 0x01) and says(characters, 1, 'B') {
-    is_answer = before.last_kind == :command and before.due is :reply
+    is_answer = before.last.kind == :command and before.last.due is :reply
     message.kind is :command and message.sender == if is_answer { :meter } else { :reader }
   }
 }
@@ -163,7 +165,7 @@ spec fn tells_quick_sessions(characters: [Character], message: Message, before: 
       and 0x61 <= third.raw % 128 <= 0x7a
       and says(characters, 3, third.raw % 128)
     :wake_up | :request => false
-    else => before.is_quick
+    else => before.last.is_quick
   }
 }
 
@@ -195,33 +197,33 @@ spec fn tells_sides_apart(
   after: Session,
 ) -> Bool {
   if message.kind is :option_select {
-    is_retry = speed.ratio(F64(before.opening_speed), measured_baud)
+    is_retry = speed.ratio(F64(before.speeds.opening), measured_baud)
       < speed.ratio(F64(message.baud), measured_baud)
-    return after.last_frame is none
-      and after.reader_addresses is none
+    return after.frames.latest is none
+      and after.frames.reader_addresses is none
       and after.is_binary == says(characters, 1, '2')
-      and (if before.is_binary and before.due is :repeat {
+      and (if before.is_binary and before.last.due is :repeat {
         message.sender == if is_retry { :reader } else { :meter }
       })
       and (if not before.is_binary { message.sender is :reader })
   }
 
-  keeps_addresses = after.reader_addresses == before.reader_addresses
+  keeps_addresses = after.frames.reader_addresses == before.frames.reader_addresses
   if message.kind is not :frame {
-    return after.last_frame == before.last_frame and keeps_addresses
+    return after.frames.latest == before.frames.latest and keeps_addresses
   }
 
   // By turns, the first frame since the option select or its repeat is the reader's. A frame that
   // follows the reader's is the meter's, unless it's a copy.
   bytes = characters.map(character => character.raw)
-  is_answer = before.last_frame is some(last)
+  is_answer = before.frames.latest is some(last)
     and last != bytes
-    and before.due is :reply | :repeat | :block | :block_or_nak | :frame
+    and before.last.due is :reply | :repeat | :block | :block_or_nak | :frame
   in_turn: Sender = if is_answer { :meter } else { :reader }
 
   is_sound = any addresses: Addresses { is_sound_frame(characters, addresses) }
   after.is_binary
-    and (after.last_frame is some(kept) and kept == bytes)
+    and (after.frames.latest is some(kept) and kept == bytes)
     and (is_sound or (message.sender == in_turn and keeps_addresses))
     and every addresses: Addresses {
       if is_sound_frame(characters, addresses) {
@@ -239,7 +241,8 @@ spec fn tells_sides_apart(
 
 // Whether this side's frames have these addresses, going by the session's latest sound frame.
 spec fn is_addressed_by(sender: Sender, addresses: Addresses, session: Session) -> Bool {
-  Addresses { destination: meter, source: reader } = session.reader_addresses else return false
+  Addresses { destination: meter, source: reader } =
+    session.frames.reader_addresses else return false
   match sender {
     :reader => addresses.source == reader and addresses.destination == meter
     :meter => addresses.source == meter and addresses.destination == reader
