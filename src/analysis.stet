@@ -1,10 +1,11 @@
 // Decodes a recording and judges each message in turn, keeping only what the report needs.
 import ./decoder { Decoder, Passage }
 import ./edges { Waveform }
-import ./judge { Judge, Judgment, Retries }
+import ./judge { Judge, Judgment }
 import ./limits { Limits }
 import ./listing { Listing }
 import ./speed { SampleRate }
+import ./tries { Retries }
 
 pub type Analysis { decoder: Decoder, judge: Judge, listing: Listing }
 

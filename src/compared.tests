@@ -3,11 +3,12 @@ import random
 import ./analysis { Analysis }
 import ./decoder { Decoder, Passage }
 import ./edges { Glitch, Waveform }
-import ./judge { Judgment, Retries }
+import ./judge { Judgment }
 import ./limits { Limits }
 import ./listing { Listing }
 import ./plain_decoder { Transcript }
 import ./plain_judge
+import ./tries { Retries }
 
 // Cuts a waveform into pieces of a few edges or many, as a finder would give them.
 pub fn pieces(waveform: Waveform) -> List<Waveform> {

@@ -13,6 +13,7 @@ import ./rows { Row }
 import ./speed { Baud, SampleRate, bit_at }
 import ./spikes { Span, Transition }
 import ./tally { Place, Tally }
+import ./tries { Retries, Tries }
 
 // With fewer, a pulse can be rounded to the wrong number of bits, or be missed altogether.
 const min_samples_per_bit = 4
@@ -32,9 +33,6 @@ pub table Reason  | text: Str {
 }
 
 pub data Doubt { position: Size, reason: Reason }
-
-// How many unanswered tries are excused in each run of copies from the reader.
-pub type Retries = Int where it >= 0
 
 pub data Judgment {
   tallies: List<Tally>,  // One for each row of the margins, in order.
@@ -84,7 +82,6 @@ pub fn Judgment.verdict(self) -> Verdict {
 
 pub type Judge {
   sample_rate: SampleRate,
-  retries: Retries,
   rows: List<Row>,
   tallies: List<Tally>,            // One for each row.
   long_glitches: List<Size> = [],  // Where each starts.
@@ -94,9 +91,7 @@ pub type Judge {
   previous: Message? = none,
   // For the wait after the previous message, if that is to be timed.
   wait_check: Check? = none,
-  last_try: List<u8>? = none,  // The previous message's bytes, if the reader could try it again.
-  excused_in_run: Size = 0,
-  excused_count: Size = 0,
+  tries: Tries,
 }
   claim @tallies.size == @rows.size and every index, tally in @tallies {
     row = @rows[index]
@@ -109,8 +104,6 @@ pub type Judge {
       and is_sound(message.last_character, message.kind)
       and not message.is_unfinished
   }
-  // No run has more tries excused than the lab allows.
-  claim @excused_in_run <= @retries and (@retries > 0 or @excused_count == 0)
 
 pub fn Judge.new(
   sample_rate: SampleRate,
@@ -122,12 +115,14 @@ pub fn Judge.new(
   claim result.sample_rate == sample_rate
     and every tally in result.tallies { tally.added.is_empty() }
   claim rows.are_right_for(result.rows, limits)
-  claim result.retries == retries and result.last_try is none and result.excused_count == 0
+  claim result.tries.retries == retries
+    and result.tries.last is none
+    and result.tries.excused_count == 0
 
   all_rows = rows.list(limits)
   Judge {
     sample_rate,
-    retries,
+    tries: Tries(retries),
     tallies: all_rows.map(row => Tally(row.check, row.limit, worst_count, row.exception?.name)),
     rows: all_rows,
   }
@@ -147,15 +142,15 @@ pub fn Judge.add(edit self, passage: Passage) {
   claim if @doubts.is_empty() and owes_data(old @previous) { may_follow(passage, old @previous) }
 
   // Each excused try is counted, and its silence isn't measured.
-  claim @excused_count == old @excused_count + Int((old self).is_excused_by(passage))
+  claim @tries.excused_count == old @tries.excused_count + Int((old self).is_excused_by(passage))
   claim if (old self).is_excused_by(passage) { identical(@tallies, old @tallies) }
 
   // Only the very next message can be a copy, and any other begins a new run.
-  claim @retries == old @retries and if @retries > 0 { @has_kept_try(passage) }
-  claim if @retries > 0 {
-    @excused_in_run
+  claim @tries.retries == old @tries.retries and if @tries.retries > 0 { @has_kept_try(passage) }
+  claim if @tries.retries > 0 {
+    @tries.excused_in_run
       == if (old self).is_copied_by(passage) {
-        old @excused_in_run + @excused_count - old @excused_count
+        old @tries.excused_in_run + @tries.excused_count - old @tries.excused_count
       } else {
         0
       }
@@ -201,7 +196,7 @@ pub fn Judge.add(edit self, passage: Passage) {
   is_timed = not (@is_too_fast(message.baud) or is_noise(passage) or fails_checksum(passage))
   is_readable = is_timed and message.kind is not :garbled
   is_answer = @previous is some(previous) and previous.due.is_met_by(message, passage.characters)
-  is_copy = @retries > 0 and @note_try(passage)
+  is_copy = @tries.retries > 0 and @note_try(passage)
   @time_wait(Sequel { message, start: message.start, is_answer, is_readable, is_copy })
 
   @note_damage(passage)
@@ -223,7 +218,7 @@ pub fn Judge.finish(take self, glitches: [Glitch], sample_count: Size) -> Judgme
     and result.has_meter_spoken == old @has_meter_spoken
 
   // The last try is never excused.
-  claim result.excused_count == old @excused_count
+  claim result.excused_count == old @tries.excused_count
 
   // Otherwise the end of the recording changes nothing.
   claim if (old self).is_clear()
@@ -260,7 +255,7 @@ pub fn Judge.finish(take self, glitches: [Glitch], sample_count: Size) -> Judgme
     tallies: @tallies,
     doubts,
     has_meter_spoken: @has_meter_spoken,
-    excused_count: @excused_count,
+    excused_count: @tries.excused_count,
   }
 }
 
@@ -415,15 +410,12 @@ fn Judge.time_characters(edit self, passage: Passage) {
 // Returns whether the message is a copy of the reader's previous one. Anything else ends the run.
 fn Judge.note_try(edit self, passage: Passage) -> Bool {
   claim result == (old self).is_copied_by(passage) and @has_kept_try(passage)
-  claim @excused_in_run == if result { old @excused_in_run } else { 0 }
+  claim @tries.excused_in_run == if result { old @tries.excused_in_run } else { 0 }
 
   (message, characters) = (passage.message, passage.characters)
   is_try =
     message.sender is :reader and characters.all(character => damage(character, message) is none)
-  bytes: List<u8>? = if is_try { protocol.raw_bytes(characters) } else { none }
-  is_copy = is_try and bytes == @last_try
-  if not is_copy { (@last_try, @excused_in_run) = (bytes, 0) }
-  is_copy
+  @tries.note(if is_try { protocol.raw_bytes(characters) } else { none })
 }
 
 // What comes after a message: another one or, if there's no `message`, the end of the recording.
@@ -444,11 +436,11 @@ fn Judge.time_wait(edit self, sequel: Sequel) {
     and sequel.is_copy
     and not owes_data(old @previous)
     and old @wait_check is not none
-    and old @excused_in_run < old @retries
+    and old @tries.excused_in_run < old @tries.retries
   claim carries_on(@tallies, old @tallies)
   claim @doubts.is_empty() == (old @doubts.is_empty() and (is_excused or not is_missing))
-  claim @excused_count == old @excused_count + Int(is_excused)
-    and @excused_in_run == old @excused_in_run + Int(is_excused)
+  claim @tries.excused_count == old @tries.excused_count + Int(is_excused)
+    and @tries.excused_in_run == old @tries.excused_in_run + Int(is_excused)
   claim if is_excused { identical(@tallies, old @tallies) and @doubts == old @doubts }
   claim checksum_doubts(@doubts) == checksum_doubts(old @doubts)
   claim if @doubts.is_empty() and not sequel.is_answer { identical(@tallies, old @tallies) }
@@ -469,9 +461,8 @@ fn Judge.time_wait(edit self, sequel: Sequel) {
   character = message.last_character
   if not sequel.is_answer {
     if message.due.is_waived_by(sequel.message?.kind) { return }
-    if sequel.is_copy and message.due.is_excusable and @excused_in_run < @retries {
-      @excused_in_run += 1
-      @excused_count += 1
+    if sequel.is_copy and message.due.is_excusable and @tries.can_excuse() {
+      @tries.excuse()
       return
     }
 

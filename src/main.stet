@@ -5,12 +5,12 @@ import json
 import system
 import ./analysis { Analysis }
 import ./edges { Edge, Finder }
-import ./judge { Retries }
 import ./levels { Thresholds }
 import ./limits { Verdict }
 import ./recording
 import ./report
 import ./speed { SampleRate }
+import ./tries { Retries }
 
 type Command =
   | judge(recording: cli.FileOrDash, JudgeOptions)  // decode the messages, and judge their timing

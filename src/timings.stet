@@ -111,12 +111,12 @@ spec fn is_try(passage: Passage) -> Bool {
 
 spec fn Judge.is_copied_by(self, passage: Passage) -> Bool {
   is_try(passage)
-    and @last_try is some(bytes)
+    and @tries.last is some(bytes)
     and bytes == passage.characters.map(character => character.raw)
 }
 
 spec fn Judge.has_kept_try(self, passage: Passage) -> Bool {
-  if is_try(passage) { @is_copied_by(passage) } else { @last_try is none }
+  if is_try(passage) { @is_copied_by(passage) } else { @tries.last is none }
 }
 
 // Whether this message shows that the previous one is tried again, is among its run's first, and
@@ -126,7 +126,7 @@ spec fn Judge.is_excused_by(self, passage: Passage) -> Bool {
   is_unanswered
     and not owes_data(@previous)
     and @is_copied_by(passage)
-    and @excused_in_run < @retries
+    and @tries.excused_in_run < @tries.retries
 }
 
 // The check that times the wait for what's due.
