@@ -195,9 +195,8 @@ pub fn Judge.add(edit self, passage: Passage) {
 
   is_timed = not (@is_too_fast(message.baud) or is_noise(passage) or fails_checksum(passage))
   is_readable = is_timed and message.kind is not :garbled
-  is_answer = @previous is some(previous) and previous.due.is_met_by(message, passage.characters)
   is_copy = @tries.retries > 0 and @note_try(passage)
-  @time_wait(Sequel { message, start: message.start, is_answer, is_readable, is_copy })
+  @end_wait(passage, is_readable, is_copy)
 
   @note_damage(passage)
   if is_readable and message.sender is :meter { @time_characters(passage) }
@@ -228,24 +227,8 @@ pub fn Judge.finish(take self, glitches: [Glitch], sample_count: Size) -> Judgme
   }
 
   @note_long_glitches(glitches, @previous?.next_baud else protocol.initial_speed)
-  if @previous is some(message) {
-    // A glitch at the very end may be the next message's first edge.
-    half_bit = bit_at(message.next_baud, @sample_rate) / 2.0
-    onset = glitches.first_where(glitch => F64(sample_count - glitch.end) < half_bit)
-    start = Transition {
-      time: F64(sample_count),
-      earliest: (onset?.start else sample_count) - 1,
-      latest: sample_count,
-      to: :active,
-    }
-
-    @time_wait(Sequel {
-      message: none,
-      start,
-      is_answer: false,
-      is_readable: false,
-      is_copy: false,
-    })
+  if @wait_for(none) is some(wait) and not wait.after.due.is_waived_by(none) {
+    @note_missing_reply(wait, @end_of_recording(glitches, sample_count, wait.after.next_baud))
   }
 
   var doubts = @long_glitches.map(position => Doubt { position, reason: :long_glitch })
@@ -418,22 +401,23 @@ fn Judge.note_try(edit self, passage: Passage) -> Bool {
   @tries.note(if is_try { protocol.raw_bytes(characters) } else { none })
 }
 
-// What comes after a message: another one or, if there's no `message`, the end of the recording.
-data Sequel {
-  message: Message?,
-  start: Transition,
-  is_answer: Bool,  // It's what was due.
-  is_readable: Bool,
-  is_copy: Bool,  // It's the reader's same message again.
+// A wait for what's due after a message. Its check and its profile choose the limit.
+data Wait { after: Message, check: Check, profile: Profile }
+
+type Reply = readable | unreadable | missing
+
+// The wait after the previous message, if it's to be judged. `next` is none at the recording's end.
+fn Judge.wait_for(self, next: Message?) -> Wait? {
+  after = try @previous
+  Wait { after, check: try @wait_check, profile: after.profile(next) }
 }
 
-// Times the silence between the previous message and what's due from the meter after it.
-fn Judge.time_wait(edit self, sequel: Sequel) {
-  proved require if sequel.is_answer { @previous?.due != :nothing }
-  spec due = old @previous?.due else :nothing
-  spec is_missing = not (sequel.is_answer or due.is_waived_by(sequel.message?.kind))
+// This message answers what was due, waives it, excuses the try before it, or leaves it missing.
+fn Judge.end_wait(edit self, passage: Passage, is_readable: Bool, is_copy: Bool) {
+  spec is_answer = answers(passage, old @previous?.due else :nothing)
+  spec is_missing = not may_follow(passage, old @previous)
   spec is_excused = is_missing
-    and sequel.is_copy
+    and is_copy
     and not owes_data(old @previous)
     and old @wait_check is not none
     and old @tries.excused_in_run < old @tries.retries
@@ -441,59 +425,78 @@ fn Judge.time_wait(edit self, sequel: Sequel) {
   claim @doubts.is_empty() == (old @doubts.is_empty() and (is_excused or not is_missing))
   claim @tries.excused_count == old @tries.excused_count + Int(is_excused)
     and @tries.excused_in_run == old @tries.excused_in_run + Int(is_excused)
+  claim @tries.retries == old @tries.retries and @tries.last == old @tries.last
   claim if is_excused { identical(@tallies, old @tallies) and @doubts == old @doubts }
   claim checksum_doubts(@doubts) == checksum_doubts(old @doubts)
-  claim if @doubts.is_empty() and not sequel.is_answer { identical(@tallies, old @tallies) }
-  claim if @is_clear() and sequel.is_answer and sequel.is_readable and @previous is some(message) {
+  claim if @doubts.is_empty() and not is_answer { identical(@tallies, old @tallies) }
+  claim if @is_clear() and is_answer and is_readable {
     every row, tally in @tallies {
-      tally.added
-        == (old @tallies)[row].added
-          + if check_for(due) == tally.check
-              and applies(@rows, row, message.profile(sequel.message)) {
-                silence_after(message.last_character, sequel.start, @sample_rate)
-              } else {
-                []
-              }
+      tally.added == (old @tallies)[row].added + waits(@rows, row, @previous, passage, @sample_rate)
     }
   }
 
-  (some(message), some(check)) = (@previous, @wait_check) else return
-  character = message.last_character
-  if not sequel.is_answer {
-    if message.due.is_waived_by(sequel.message?.kind) { return }
-    if sequel.is_copy and message.due.is_excusable and @tries.can_excuse() {
-      @tries.excuse()
-      return
-    }
-
-    @doubt(character.settled(), :no_reply)
-    if not message.due.can_be_overdue { return }
+  message = passage.message
+  wait = @wait_for(message) else return
+  due = wait.after.due
+  if due.is_met_by(message, passage.characters) {
+    @time_wait(wait, message.start, if is_readable { :readable } else { :unreadable })
+  } else if not due.is_waived_by(message.kind) {
+    can_excuse = is_copy and due.is_excusable and @tries.can_excuse()
+    if can_excuse { @tries.excuse() } else { @note_missing_reply(wait, message.start) }
   }
+}
 
-  if damage(character, message) is not none or message.is_unfinished { return }
+fn Judge.note_missing_reply(edit self, wait: Wait, end: Transition) {
+  claim carries_on(@tallies, old @tallies)
+  claim not @doubts.is_empty() and checksum_doubts(@doubts) == checksum_doubts(old @doubts)
 
-  // An answer that's too fast to sample may have gone unseen, unless a slower one was read.
-  if @is_too_fast(message.next_baud) and not (sequel.is_answer and sequel.is_readable) { return }
+  @doubt(wait.after.last_character.settled(), :no_reply)
+  if wait.after.due.can_be_overdue { @time_wait(wait, end, :missing) }
+}
 
-  wait = measure.silence(
-    character.start,
-    character.last,
-    @end_of_silence(character, sequel.start),
-    @sample_rate,
-  )
+fn Judge.time_wait(edit self, wait: Wait, end: Transition, reply: Reply) {
+  if not @can_time_after(wait.after, reply) { return }
 
-  // With no answer, the silence can only show that one is overdue. An unreadable one may be noise
-  // that came before the real one, so it can't show that one is early.
-  row = @row_for(check, message.profile(sequel.message))
-  limit = @tallies[row].limit
-  is_overdue = Limit { max: limit.max }.judge(wait) is :failed
-  is_early = Limit { min: limit.min }.judge(wait) is :failed
-  if is_overdue or (sequel.is_answer and (sequel.is_readable or not is_early)) {
-    @tallies[row].add(wait, Place {
+  character = wait.after.last_character
+  silence =
+    measure.silence(character.start, character.last, @end_of_silence(character, end), @sample_rate)
+  row = @row_for(wait.check, wait.profile)
+  if reply.counts(silence, @tallies[row].limit) {
+    @tallies[row].add(silence, Place {
       position: character.settled(),
       message: @message_count - 1,
-      character: message.character_count - 1,
+      character: wait.after.character_count - 1,
     })
+  }
+}
+
+fn Judge.can_time_after(self, message: Message, reply: Reply) -> Bool {
+  has_clear_end = damage(message.last_character, message) is none and not message.is_unfinished
+
+  // A reply that's too fast to sample may have gone unseen, unless a slower one was read.
+  has_clear_end and (reply is :readable or not @is_too_fast(message.next_baud))
+}
+
+// Whether the silence before it counts as a measurement.
+fn Reply.counts(self, silence: Interval, limit: Limit) -> Bool {
+  match self {
+    :readable => true
+    // It may be noise that came before the real reply, so it can't show that one is early.
+    :unreadable => Limit { min: limit.min }.judge(silence) is not :failed
+    // The silence can only show that a reply is overdue.
+    :missing => Limit { max: limit.max }.judge(silence) is :failed
+  }
+}
+
+// A glitch at the very end may be the first edge of a message at `baud`.
+fn Judge.end_of_recording(self, glitches: [Glitch], sample_count: Size, baud: Baud) -> Transition {
+  half_bit = bit_at(baud, @sample_rate) / 2.0
+  onset = glitches.first_where(glitch => F64(sample_count - glitch.end) < half_bit)
+  Transition {
+    time: F64(sample_count),
+    earliest: (onset?.start else sample_count) - 1,
+    latest: sample_count,
+    to: :active,
   }
 }
 
