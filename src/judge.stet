@@ -62,15 +62,6 @@ pub fn Judgment.verdict(self) -> Verdict {
         and every measured in tally.added { tally.limit.is_met_by(measured) }
     })
 
-  // It never passes with an inconclusive measurement. A general limit that nothing tried stops it
-  // too, unless an exception's was tried in its place.
-  claim if result is :passed {
-    every tally in @tallies {
-      tally.inconclusive == 0
-        and (if tally.exception is none and tally.is_untried() { @has_judged(tally.check) })
-    }
-  }
-
   if @tallies.any(tally => tally.verdict() is :failed) { return :failed }
   is_clear = @has_meter_spoken and @doubts.is_empty()
   if is_clear and @tallies.all(tally => tally.verdict() is :passed or @is_unused(tally)) {

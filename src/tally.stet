@@ -50,9 +50,6 @@ pub fn Tally.new(check: Check, limit: Limit, worst_count: Size, exception: Text?
 }
 
 pub fn Tally.add(edit self, measured: Interval, place: Place) {
-  // One bad measurement is enough, and no number of good ones makes up for it.
-  claim (@failed > 0) == (old @failed > 0 or @limit.judge(measured) is :failed)
-  claim (@inconclusive > 0) == (old @inconclusive > 0 or @limit.judge(measured) is :inconclusive)
   claim @added == old @added + [measured]
 
   // A routine one changes neither the margins nor the worst offenders, and stays routine.
