@@ -1,11 +1,10 @@
 // Reads one character: a start bit, eight bits with the lowest first, and a stop bit.
+import ./bounds { Outline, Pulse, Span }
 import ./edges { Glitch }
-import ./spikes { Cursor, Span, Transition, count_out_of_reach }
+import ./spikes { Cursor, Transition, count_out_of_reach }
 
 pub const character_bits = 10
 const stop_position = character_bits - 1
-
-const tolerance = 0.125  // An edge beside a spike may be off by so much of a bit.
 
 // A transition, and the number of the character's bits that came before it.
 pub data Boundary { position: Int, transition: Transition }
@@ -35,9 +34,6 @@ pub data Character {
   disturbance: Disturbance? = none,
 }
 
-// A light or dark pulse within a character. It begins where the one before it ends.
-pub data Pulse { end: Span, bits: Int }
-
 // The first sample that's certainly after the character's last transition.
 pub fn Character.settled(self) -> Size { @last.transition.latest }
 
@@ -48,8 +44,7 @@ pub fn Character.ascii(self) -> u8 { @raw & 0x7f }
 
 pub fn Character.is_one_pulse(self) -> Bool { @pulse_count <= 1 }
 
-// A spike within half a bit of an edge may have been mistaken for it. That's only suspected of an
-// edge that's well off a whole number of bits, or where other spikes could hide that it is.
+// Marks the character as disturbed, if the `recent` spikes may have moved one of its edges.
 pub inline fn Character.allowing_for(
   self,
   recent: [Glitch],
@@ -62,98 +57,10 @@ pub inline fn Character.allowing_for(
   outline = Outline { start: @start.span(), pulses, spikes: near, bit }
   if not outline.is_suspect() { return self }
 
-  // The wait before it is still timed. Several spikes can move its start further than one can.
-  beside = near.filter(spike => distance(spike, @start.span()) < bit)
-  var start = @start
-  for spike in beside {
-    if beside.size > 1 or is_near(spike, @start.span(), bit) {
-      start = Transition {
-        ..start,
-        earliest: min(start.earliest, spike.start - 1),
-        latest: max(start.latest, spike.end),
-      }
-    }
-  }
-
+  // The wait before it is still timed.
+  Span { earliest, latest } = outline.widened_start()
+  start = Transition { ..@start, earliest, latest }
   Character { ..self, start, disturbance: :spike }
-}
-
-// A character's edges, and the spikes around them.
-data Outline { start: Span, pulses: [Pulse], spikes: [Glitch], bit: F64 }
-
-// Whether one of the real edges may be outside its bounds.
-inline fn Outline.is_suspect(self) -> Bool {
-  for index in 0..@pulses.size {
-    if @has_misplaced_edge(index) or @has_long_burst(index) { return true }
-  }
-
-  @may_be_shifted((edge, spike) => edge.earliest + 1 - spike.start)
-    or @may_be_shifted((edge, spike) => spike.end - edge.latest)
-}
-
-// Where a pulse begins, or else where the last one ends.
-inline fn Outline.edge(self, index: Size) -> Span {
-  if index == 0 { @start } else { @pulses[index - 1].end }
-}
-
-// Whether a pulse by a spike is certainly too long or too short. A wide end could hide that of the
-// next pulse, so the two are then tried together as well.
-inline fn Outline.has_misplaced_edge(self, index: Size) -> Bool {
-  from = @edge(index)
-  var bits = 0
-  for pulse in @pulses[index..] {
-    bits += pulse.bits
-    (least, most) = @excess(from, pulse.end, bits)
-    if (least > tolerance or most < -tolerance)
-        and @spikes.any(spike => is_near(spike, from, @bit) or is_near(spike, pulse.end, @bit)) {
-      return true
-    }
-
-    if not @is_wide(pulse.end) { break }
-  }
-
-  false
-}
-
-// Whether a burst may have put a pulse nearly half a bit off. It may then run on past its bounds.
-inline fn Outline.has_long_burst(self, index: Size) -> Bool {
-  (from, Pulse { end, bits }) = (@edge(index), @pulses[index])
-  (least, most) = @excess(from, end, bits)
-  max(most, -least) > 0.5 - tolerance
-    and [from, end].any(edge => @spikes.count(spike => edge.covers(spike)) > 1)
-}
-
-// If spikes have moved every edge the same way, the pulses still look right. `overhang` is how far
-// a spike reaches past an edge's bounds in that direction.
-fn Outline.may_be_shifted(self, overhang: fn(Span, Glitch) -> Int) -> Bool {
-  var is_any_loose = false
-  for index in 0..=@pulses.size {
-    edge = @edge(index)
-    if @spikes.any(spike => 0.0 < F64(overhang(edge, spike)) < @bit / 2.0) {
-      is_any_loose = true
-    } else if not @is_wide(edge) {
-      return false
-    }
-  }
-
-  is_any_loose
-}
-
-// Whether spikes leave an edge too uncertain to check another against.
-inline fn Outline.is_wide(self, edge: Span) -> Bool {
-  F64(edge.latest - edge.earliest) > tolerance * @bit and @spikes.any(spike => edge.covers(spike))
-}
-
-// The least and the most by which two edges are more than `bits` apart, in bits.
-inline fn Outline.excess(self, from: Span, to: Span, bits: Int) -> (F64, F64) {
-  (shortest, longest) = (to.earliest - from.latest, to.latest - from.earliest)
-  (F64(shortest) / @bit - F64(bits), F64(longest) / @bit - F64(bits))
-}
-
-fn is_near(spike: Glitch, edge: Span, bit: F64) -> Bool { distance(spike, edge) < bit / 2.0 }
-
-fn distance(spike: Glitch, edge: Span) -> F64 {
-  F64(max(spike.start - edge.latest, edge.earliest - spike.end))
 }
 
 // The average length of a bit in samples, or none if no character is whole.

@@ -1,6 +1,7 @@
 // Reads a waveform into messages and glitches, changing speed as the conversation does. It takes
 // the waveform a piece at a time, and puts off any step that what comes next could change.
-import ./characters { Character, Pulse, character_bits, read_character }
+import ./bounds { Pulse }
+import ./characters { Character, character_bits, read_character }
 import ./edges { Edge, Glitch, Waveform }
 import ./glitch_queue { GlitchQueue }
 import ./protocol { Kind, Message, Session }

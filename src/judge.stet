@@ -1,7 +1,8 @@
 // Measures the meter's timing a message at a time, and reaches the verdict on the recording.
 part timings
 
-import ./characters { Character, Pulse, character_bits }
+import ./bounds { Pulse, Span }
+import ./characters { Character, character_bits }
 import ./checks { Check }
 import ./decoder { Passage }
 import ./edges { Glitch }
@@ -11,7 +12,7 @@ import ./protocol { Due, Kind, Message, Profile }
 import ./routine { Routine }
 import ./rows { Row }
 import ./speed { Baud, SampleRate, bit_at }
-import ./spikes { Span, Transition }
+import ./spikes { Transition }
 import ./tally { Place, Tally }
 import ./tries { Retries, Tries }
 

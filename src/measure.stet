@@ -1,9 +1,10 @@
 // Turns sample positions into intervals that hold the true value. The arithmetic is exact, and is
 // rounded outward just once, to millionths of a percent or of a millisecond.
+import ./bounds { Span }
 import ./characters { Boundary, character_bits }
 import ./limits { Interval }
 import ./speed { Baud, SampleRate }
-import ./spikes { Span, Transition }
+import ./spikes { Transition }
 
 const whole_bit = 100_000_000  // 100 percent
 const second = 1_000_000_000

@@ -1,6 +1,7 @@
 // The plain decoder, which sees the whole waveform at once and keeps all that it reads.
 // decoder.stet has to agree with it, and its comments explain the rules.
-import ./characters { Boundary, Character, Pulse, character_bits }
+import ./bounds { Pulse }
+import ./characters { Boundary, Character, character_bits }
 import ./edges { Glitch, Waveform }
 import ./plain_characters { Cursor, read_character }
 import ./protocol { Session }

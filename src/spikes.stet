@@ -2,18 +2,12 @@
 // spike depends on the speed, so each call is given the length of a bit, in samples.
 part proofs/spikes
 
+import ./bounds { Span, burst_around, is_burst, span_of }
 import ./edges { Edge, Glitch, Line }
 
 // A change of level that lasted. It happened between the samples `earliest` and `latest`, and
 // `time` is the best guess. Decoding goes by the guess, and measuring by the bounds.
 pub data Transition { time: F64, earliest: Size, latest: Size, to: Line } where earliest <= latest
-
-// A transition's bounds alone.
-pub data Span { earliest: Size, latest: Size } where earliest <= latest
-
-pub inline fn Span.covers(self, spike: Glitch) -> Bool {
-  @earliest < spike.start and spike.end <= @latest
-}
 
 pub inline fn Transition.span(self) -> Span { Span { earliest: @earliest, latest: @latest } }
 
@@ -234,9 +228,7 @@ pub inline fn Cursor.transition_before(edit self, deadline: F64, bit: F64) -> Tr
   none
 }
 
-// Where a spike is within a quarter of a bit of an edge, as in ringing, either could be the real
-// change. So could another that's as near to that spike, and so on through the burst, so the
-// transition's bounds cover them all.
+// The edge as a transition, whose bounds take in any burst of spikes around it.
 inline fn transition_among(spikes: [Glitch], edge: Edge, bit: F64) -> Transition {
   claim result.is_at(edge)
   claim is_burst(result.span(), edge, in_reach(spikes, edge.middle(), bit), bit)
@@ -245,78 +237,4 @@ inline fn transition_among(spikes: [Glitch], edge: Edge, bit: F64) -> Transition
   near = spikes[count_out_of_reach(spikes, time, bit)..]
   bounds = if near.is_empty() { span_of(edge) } else { burst_around(edge, near, bit) }
   Transition { time, earliest: bounds.earliest, latest: bounds.latest, to: edge.to }
-}
-
-inline fn span_of(edge: Edge) -> Span { Span { earliest: edge.before, latest: edge.after } }
-
-// Whether the bounds leave out no spike of the edge's burst, and nothing else has widened them.
-spec fn is_burst(bounds: Span, edge: Edge, spikes: [Glitch], bit: F64) -> Bool {
-  covers_all_beside(edge.middle(), bounds, spikes, bit)
-    and (bounds.earliest == edge.before
-      or covers_all_beside(F64(bounds.earliest), bounds, spikes, bit))
-    and (bounds.latest == edge.after or covers_all_beside(F64(bounds.latest), bounds, spikes, bit))
-    and is_widened_by(spikes, bounds, edge, bit)
-}
-
-spec fn covers_all_beside(time: F64, bounds: Span, spikes: [Glitch], bit: F64) -> Bool {
-  every spike in spikes {
-    if is_within_quarter(spike, time, bit) {
-      bounds.earliest < spike.start and spike.end <= bounds.latest
-    }
-  }
-}
-
-spec fn is_widened_by(spikes: [Glitch], bounds: Span, edge: Edge, bit: F64) -> Bool {
-  bounds.earliest <= edge.before
-    and edge.after <= bounds.latest
-    and (bounds.earliest == edge.before
-      or any spike in spikes { bounds.earliest == spike.start - 1 })
-    and (bounds.latest == edge.after or any spike in spikes { bounds.latest == spike.end })
-    and ((bounds.earliest == edge.before and bounds.latest == edge.after)
-      or any spike in spikes { is_within_quarter(spike, edge.middle(), bit) })
-}
-
-// The claims don't call `is_beside`, so that a slip there can't change them too.
-spec fn is_within_quarter(spike: Glitch, time: F64, bit: F64) -> Bool {
-  time - bit / 4.0 < F64(spike.end) and F64(spike.start) < time + bit / 4.0
-}
-
-// Spikes aren't found in the order of their times, so this goes over them until none is added. Two
-// rounds widen the bounds by at least a quarter of a bit, so there are few.
-inline fn burst_around(edge: Edge, spikes: [Glitch], bit: F64) -> Span {
-  claim is_burst(result, edge, spikes, bit)
-
-  var bounds = span_of(edge)
-  loop {
-    earlier = bounds
-    for index, spike in reverse spikes {
-      invariant is_widened_by(spikes, bounds, edge, bit)
-      invariant bounds.earliest <= earlier.earliest and earlier.latest <= bounds.latest
-      invariant if bounds == earlier {
-        every done in spikes[index..] {
-          if joins(done, edge, earlier, bit) { earlier.covers(done) }
-        }
-      }
-
-      if not bounds.covers(spike) and joins(spike, edge, bounds, bit) {
-        bounds = Span {
-          earliest: min(bounds.earliest, spike.start - 1),
-          latest: max(bounds.latest, spike.end),
-        }
-      }
-    }
-
-    if bounds == earlier or spikes.all(spike => bounds.covers(spike)) { return bounds }
-  }
-}
-
-// Whether a spike is beside the edge, or beside a bound that another spike has widened.
-inline fn joins(spike: Glitch, edge: Edge, bounds: Span, bit: F64) -> Bool {
-  is_beside(spike, edge.middle(), bit)
-    or (bounds.earliest < edge.before and is_beside(spike, F64(bounds.earliest), bit))
-    or (bounds.latest > edge.after and is_beside(spike, F64(bounds.latest), bit))
-}
-
-inline fn is_beside(spike: Glitch, time: F64, bit: F64) -> Bool {
-  F64(spike.end) > time - bit / 4.0 and F64(spike.start) < time + bit / 4.0
 }
