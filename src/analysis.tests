@@ -23,15 +23,23 @@ const allowed = [(97.0, 103.0), (97.0, 1e30), (0.0, 50.0), (200.0, 1500.0)]
 
 type Mode = a | b | c | programming | d | e
 
+// What a message of the reader's asks the meter for.
+type Asked = reply | data | repeat
+
+// How many tries in a row the meter sleeps through.
+type Sleep =
+  | awake
+  | up_to(Int)           // Of any message.
+  | mode_e_selects(Int)  // Exactly so many of mode E's option select, and none of any other.
+
 type Script {
   rng: Rng,
   is_faulty: Bool,          // Its meter breaks a limit now and then.
   drift: F64 = 5.0,         // How many percent off its bits are at worst.
   spoil_chance: F64 = 0.0,  // That a message with a checksum has a byte changed.
-  extra_selects: Int = 0,   // How many more times the reader sends mode E's option select.
-  most_missed: Int = 0,     // How many tries in a row its meter may sleep through.
-  retries: Int = 0,         // How many of those the lab excuses.
-  is_quick: Bool = false,   // Its identification announces 20 ms replies.
+  sleep: Sleep = :awake,
+  retries: Int = 0,        // How many tries in a row the lab excuses.
+  is_quick: Bool = false,  // Its identification announces 20 ms replies.
   // What follows a frame's format bytes. The rest is drawn, and by default that includes its
   // source.
   to_meter: List<u8> = [0x03],
@@ -58,7 +66,7 @@ fn Script.maybe_spoil(edit self, bytes: [u8]) -> List<u8> {
   // It's the checksum or some of what it covers, but not a frame's length or a block's ETX.
   from_end = if sent[0] == 0x7e { @rng.between(2, sent.size - 3) } else { [1, 3][@rng.below(2)] }
 
-  // A NUL that's left as the wrong checksum is a flash, which judge.tests covers.
+  // A NUL that's left as the wrong checksum is a flash, which judge_tests/glitches.tests covers.
   index = sent.size - if sent.last() == 0 { 1 } else { from_end }
   while sent[..] == bytes {
     sent[index] = with_parity("ABCDEFGHIJKLMNOP")[@rng.below(16)]
@@ -69,37 +77,41 @@ fn Script.maybe_spoil(edit self, bytes: [u8]) -> List<u8> {
 }
 
 // The reader's timing would often fail, and is never measured.
-fn Script.reader_sends(edit self, bytes: [u8], baud: Int) {
+fn Script.reader_sends(edit self, bytes: [u8], baud: Int, agreed: Int? = none) {
   @light.wait([0.03, 0.25, 2.0][@rng.below(3)])
   @light.send_bytes(@maybe_spoil(bytes), F64(baud) * (0.95 + 0.1 * @rng.float()))
-  @said.push((:reader, baud))
+  @said.push((:reader, agreed else baud))
+}
+
+// The reader sends this though its last message got no answer. Returns the silence, in
+// milliseconds.
+fn Script.reader_goes_on(edit self, bytes: [u8], baud: Int, agreed: Int? = none) -> F64 {
+  (end, next) = (@light.now, @light.changes.size)
+  @reader_sends(bytes, baud, agreed)
+  1000.0 * (@light.changes[next] - end)
+}
+
+fn Script.note_missing(edit self, asked: Asked, silence_ms: F64) {
+  @unexcused_count += 1
+  if silence_ms > 1500.0 and asked is not :repeat {
+    @truths[Int(Check.reply_delay)].push(silence_ms)
+  }
 }
 
 // Sends a message that leaves an answer due, again and again while the meter sleeps. An option
 // select's copies are listed at the speed that it has `agreed`.
-fn Script.reader_asks(
-  edit self,
-  bytes: [u8],
-  baud: Int,
-  agreed: Int? = none,
-  is_optional: Bool = false,
-  is_for_data: Bool = false,
-) {
+fn Script.reader_asks(edit self, asked: Asked, bytes: [u8], baud: Int, agreed: Int? = none) {
   @reader_sends(bytes, baud)
-  if @most_missed == 0 { return }
+  missed_count = match @sleep {
+    :awake => 0
+    :up_to(most) => @rng.between(0, most)
+    :mode_e_selects(count) => if asked is :repeat { count } else { 0 }
+  }
 
-  for missed in 0..@rng.between(0, @most_missed) {
-    (end, next) = (@light.now, @light.changes.size)
-    @reader_sends(bytes, baud)
-    @said[@said.size - 1] = (:reader, agreed else baud)
-    if missed < @retries and not is_for_data {
-      @excused_count += 1
-      continue
-    }
-
-    @unexcused_count += 1
-    wait_ms = 1000.0 * (@light.changes[next] - end)
-    if wait_ms > 1500.0 and not is_optional { @truths[Int(Check.reply_delay)].push(wait_ms) }
+  for missed in 0..missed_count {
+    silence_ms = @reader_goes_on(bytes, baud, agreed)
+    is_excused = missed < @retries and asked is not :data
+    if is_excused { @excused_count += 1 } else { @note_missing(asked, silence_ms) }
   }
 }
 
@@ -168,34 +180,29 @@ fn Script.begin(edit self, mode: Mode) -> Owed {
     else => Char(u8(0x30 + step))
   }
 
-  @reader_asks(with_parity("/?!\r\n"), 300)
+  @reader_asks(:reply, with_parity("/?!\r\n"), 300)
   @meter_sends(with_parity("/{maker}{code}M\r\n"), 300, :reply_delay)
   match mode {
     :a => return Owed { bytes: readout, baud: 300, timed_as: :pause }
     :b | :d => return Owed { bytes: readout, baud, timed_as: :reply_delay }
-    :c => @reader_asks(with_parity("\x060{step}0\r\n"), 300, baud, is_for_data: true)
+    :c => @reader_asks(:data, with_parity("\x060{step}0\r\n"), 300, baud)
     :programming => {
-      @reader_asks(with_parity("\x060{step}1\r\n"), 300, baud)
+      @reader_asks(:reply, with_parity("\x060{step}1\r\n"), 300, baud)
       @meter_sends(with_parity(with_checksum("\x01P0\x02(1)\x03")), baud, :reply_delay)
-      @reader_asks(with_parity(with_checksum("\x01P1\x02(2)\x03")), baud)
+      @reader_asks(:reply, with_parity(with_checksum("\x01P1\x02(2)\x03")), baud)
       @meter_sends(with_parity("\x06"), baud, :reply_delay)
-      @reader_asks(with_parity(with_checksum("\x01R1\x021.8()\x03")), baud, is_for_data: true)
+      @reader_asks(:data, with_parity(with_checksum("\x01R1\x021.8()\x03")), baud)
     }
     :e => {
       select = with_parity("\x062{step}2\r\n")
-      @reader_asks(select, 300, baud, is_optional: true)
-      for _ in 0..@extra_selects {
-        @reader_sends(select, 300)
-        @said[@said.size - 1] = (:reader, baud)
-      }
-
+      @reader_asks(:repeat, select, 300, baud)
       if @rng.chance(0.5) { @meter_sends(select, baud, :reply_delay) }
       for _ in 0..@rng.below(3) {
-        @reader_asks(@frame(@to_meter), baud)
+        @reader_asks(:reply, @frame(@to_meter), baud)
         @meter_sends(@frame(@to_reader), baud, :reply_delay)
       }
 
-      @reader_asks(@frame(@to_meter), baud)
+      @reader_asks(:reply, @frame(@to_meter), baud)
       return Owed { bytes: @frame(@to_reader), baud, timed_as: :reply_delay }
     }
   }
@@ -355,7 +362,7 @@ test "addresses tell each frame's sender, however many either side sends in a ro
   swap(edit script.to_meter, edit script.to_reader)
 
   baud = script.begin(:e).baud
-  var is_owed = true, unanswered = 0
+  var is_owed = true
   for is_from_meter in are_from_meter[..] + [true] {
     if is_from_meter {
       script.meter_sends(
@@ -363,12 +370,11 @@ test "addresses tell each frame's sender, however many either side sends in a ro
         baud,
         if is_owed { :reply_delay } else { none },
       )
+    } else if is_owed {
+      silence_ms = script.reader_goes_on(script.frame(script.to_meter), baud)
+      script.note_missing(:reply, silence_ms)
     } else {
-      (end, next) = (script.light.now, script.light.changes.size)
       script.reader_sends(script.frame(script.to_meter), baud)
-      wait_ms = 1000.0 * (script.light.changes[next] - end)
-      if is_owed { unanswered += 1 }
-      if is_owed and wait_ms > 1500.0 { script.truths[Int(Check.reply_delay)].push(wait_ms) }
     }
 
     is_owed = not is_from_meter
@@ -377,10 +383,16 @@ test "addresses tell each frame's sender, however many either side sends in a ro
   (listing, judgment) = script.analyze(2.0)
   expect listing.messages.entries.map(entry => (entry.sender, Int(entry.baud))) == script.said
   expect judgment.doubts.map(doubt => doubt.reason)
-    == List.filled(unanswered, judge.Reason.no_reply)
+    == List.filled(script.unexcused_count, judge.Reason.no_reply)
   has_failed = script.expect_true_measurements(judgment)
   expect judgment.verdict()
-    == if has_failed { :failed } else if unanswered == 0 { :passed } else { :inconclusive }
+    == if has_failed {
+      :failed
+    } else if script.unexcused_count == 0 {
+      :passed
+    } else {
+      :inconclusive
+    }
 }
 
 type Tries = Int where 1 <= it <= 3
@@ -392,7 +404,7 @@ test "a reader that tries mode E's option select again changes none of the meter
 ) {
   var script = Script { rng: random.new(seed), is_faulty }
   script.add_session()
-  script.extra_selects = extra_selects
+  script.sleep = :mode_e_selects(extra_selects)
   owed = script.begin(:e)
   script.meter_sends(owed.bytes, owed.baud, owed.timed_as)
 
@@ -409,7 +421,13 @@ test "a meter that sleeps through some tries is timed from the last, unless they
   is_faulty: Bool,
   most_missed: Tries,
 ) {
-  var script = Script { rng: random.new(seed), is_faulty, most_missed, retries: seed % 4 }
+  var script = Script {
+    rng: random.new(seed),
+    is_faulty,
+    sleep: :up_to(most_missed),
+    retries: seed % 4,
+  }
+
   for _ in 0..2 { script.add_session() }
   (listing, judgment) = script.analyze(0.1)
   expect listing.messages.entries.map(entry => (entry.sender, Int(entry.baud))) == script.said
@@ -427,7 +445,7 @@ test "a good meter that stops answering never passes, however many tries are exc
   var script = Script {
     rng: random.new(seed),
     is_faulty: false,
-    most_missed: 3,
+    sleep: :up_to(3),
     retries: Int.max_value(),
   }
 
