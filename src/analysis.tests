@@ -254,20 +254,30 @@ fn Script.expect_true_measurements(self, judgment: Judgment) -> Bool {
   has_failed
 }
 
+// Ends the recording, and checks all that's listed and judged against what was sent.
+fn Script.expect_true_judgment(edit self, silence: F64) {
+  (listing, judgment) = @analyze(silence)
+  entries = listing.messages.entries
+  expect entries.map(entry => (entry.sender, Int(entry.baud))) == @said
+  expect listing.glitches.size == 0
+
+  missing_count = judgment.doubts.count(doubt => doubt.reason is :no_reply)
+  expect (judgment.excused_count, missing_count) == (@excused_count, @unexcused_count)
+  others = judgment.doubts.filter(doubt => doubt.reason is not :no_reply)
+  expect others.all(doubt => doubt.reason.text == "a message has the wrong checksum")
+  expect others.map(doubt => doubt.position) == @spoiled.map(index => entries[index].latest)
+
+  has_failed = @expect_true_measurements(judgment)
+  has_replied = not @truths[Int(Check.reply_delay)].is_empty()
+  may_pass = has_replied and @spoiled.is_empty() and @unexcused_count == 0
+  expect judgment.verdict()
+    == if has_failed { :failed } else if may_pass { :passed } else { :inconclusive }
+}
+
 test "every sender, speed, count and extreme is the true one" (seed: u32, is_faulty: Bool) {
   var script = Script { rng: random.new(seed), is_faulty, spoil_chance: each(0.0, 0.3) }
   for _ in 0..3 { script.add_session() }
-  (listing, judgment) = script.analyze(0.1)
-  expect listing.messages.entries.map(entry => (entry.sender, Int(entry.baud))) == script.said
-  expect listing.glitches.size == 0
-  expect judgment.doubts.all(doubt => doubt.reason.text == "a message has the wrong checksum")
-  expect judgment.doubts.map(doubt => doubt.position)
-    == script.spoiled.map(index => listing.messages.entries[index].latest)
-
-  has_failed = script.expect_true_measurements(judgment)
-  may_pass = script.spoiled.is_empty() and not script.truths[Int(Check.reply_delay)].is_empty()
-  expect judgment.verdict()
-    == if has_failed { :failed } else if may_pass { :passed } else { :inconclusive }
+  script.expect_true_judgment(silence: 0.1)
 }
 
 fn limit_given(exception: Exception, check: Check) -> Limit? {
@@ -380,19 +390,7 @@ test "addresses tell each frame's sender, however many either side sends in a ro
     is_owed = not is_from_meter
   }
 
-  (listing, judgment) = script.analyze(2.0)
-  expect listing.messages.entries.map(entry => (entry.sender, Int(entry.baud))) == script.said
-  expect judgment.doubts.map(doubt => doubt.reason)
-    == List.filled(script.unexcused_count, judge.Reason.no_reply)
-  has_failed = script.expect_true_measurements(judgment)
-  expect judgment.verdict()
-    == if has_failed {
-      :failed
-    } else if script.unexcused_count == 0 {
-      :passed
-    } else {
-      :inconclusive
-    }
+  script.expect_true_judgment(silence: 2.0)
 }
 
 type Tries = Int where 1 <= it <= 3
@@ -407,13 +405,7 @@ test "a reader that tries mode E's option select again changes none of the meter
   script.sleep = :mode_e_selects(extra_selects)
   owed = script.begin(:e)
   script.meter_sends(owed.bytes, owed.baud, owed.timed_as)
-
-  (listing, judgment) = script.analyze(0.1)
-  expect listing.messages.entries.map(entry => (entry.sender, Int(entry.baud))) == script.said
-  expect judgment.doubts.map(doubt => doubt.reason)
-    == List.filled(extra_selects, judge.Reason.no_reply)
-  has_failed = script.expect_true_measurements(judgment)
-  expect judgment.verdict() == if has_failed { :failed } else { :inconclusive }
+  script.expect_true_judgment(silence: 0.1)
 }
 
 test "a meter that sleeps through some tries is timed from the last, unless they ask for data" (
@@ -429,16 +421,7 @@ test "a meter that sleeps through some tries is timed from the last, unless they
   }
 
   for _ in 0..2 { script.add_session() }
-  (listing, judgment) = script.analyze(0.1)
-  expect listing.messages.entries.map(entry => (entry.sender, Int(entry.baud))) == script.said
-  expect judgment.excused_count == script.excused_count
-  expect judgment.doubts.map(doubt => doubt.reason)
-    == List.filled(script.unexcused_count, judge.Reason.no_reply)
-
-  has_failed = script.expect_true_measurements(judgment)
-  may_pass = script.unexcused_count == 0 and not script.truths[Int(Check.reply_delay)].is_empty()
-  expect judgment.verdict()
-    == if has_failed { :failed } else if may_pass { :passed } else { :inconclusive }
+  script.expect_true_judgment(silence: 0.1)
 }
 
 test "a good meter that stops answering never passes, however many tries are excused" (seed: u32) {
