@@ -1,5 +1,5 @@
 // Measures the meter's timing a message at a time, and reaches the verdict on the recording.
-part timings
+part judge_rules, timings
 
 import ./bounds { Pulse, Span }
 import ./characters { Character, character_bits }
@@ -93,7 +93,7 @@ pub type Judge {
   // timed.
   claim if @doubts.is_empty() and @previous is some(message) {
     @wait_check == check_for(message.due)
-      and is_sound(message.last_character, message.kind)
+      and is_intact(message.last_character, message.kind)
       and not message.is_unfinished
   }
 
@@ -266,7 +266,7 @@ fn damage(character: Character, message: Message) -> Reason? {
 // Where so many characters are damaged, the others may have the right parity only by chance.
 fn is_noise(passage: Passage) -> Bool {
   claim if result {
-    any character in passage.characters { not is_sound(character, passage.message.kind) }
+    any character in passage.characters { not is_intact(character, passage.message.kind) }
   }
 
   damaged = passage.characters.count(character => damage(character, passage.message) is not none)

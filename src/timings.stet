@@ -1,4 +1,4 @@
-// What the judge's claims hold it to: README.md's rules on what's measured and what may pass.
+// What the judge's claims say is measured, and in which row.
 part of judge
 
 // Whether this row is the one that judges its check of such a message.
@@ -20,16 +20,6 @@ spec fn timings_for(
   timings(all_rows[index].check, passage, count, sample_rate)
 }
 
-// Whether a bound has been tried on any of this check's measurements.
-spec fn Judgment.has_judged(self, check: Check) -> Bool {
-  any tally in @tallies {
-    tally.check == check and tally.limit.is_set() and not tally.added.is_empty()
-  }
-}
-
-// Whether nothing so far will be listed as not judged.
-spec fn Judge.is_clear(self) -> Bool { @doubts.is_empty() and @long_glitches.is_empty() }
-
 // Whether these have the earlier tallies' titles and limits, and all of their measurements.
 spec fn carries_on(tallies: [Tally], earlier: [Tally]) -> Bool {
   tallies.size == earlier.size and every index, tally in earlier {
@@ -38,95 +28,6 @@ spec fn carries_on(tallies: [Tally], earlier: [Tally]) -> Bool {
       and tallies[index].limit == tally.limit
       and tally.added.is_prefix_of(tallies[index].added)
   }
-}
-
-spec fn is_sound(character: Character, kind: Kind) -> Bool {
-  character.ending is :stopped
-    and character.disturbance is none
-    and (kind is :frame or character.raw.count_ones() % 2 == 0)
-}
-
-spec fn is_legible(passage: Passage, sample_rate: SampleRate) -> Bool {
-  message = passage.message
-  message.kind is not :garbled
-    and message.sender is not :unknown
-    and not message.is_unfinished
-    and protocol.has_right_checksum(passage.characters, message.kind)
-    and sample_rate >= 4 * message.baud
-    and every character in passage.characters { is_sound(character, message.kind) }
-}
-
-// Whether a message has the wrong checksum, though it's finished and no character of it is listed.
-spec fn is_whole_but_wrong(passage: Passage) -> Bool {
-  message = passage.message
-  not message.is_unfinished
-    and not protocol.has_right_checksum(passage.characters, message.kind)
-    and every character in passage.characters { is_sound(character, message.kind) }
-}
-
-// Where a wrong checksum is listed.
-spec fn checksum_doubts(doubts: [Doubt]) -> [Size] {
-  doubts.filter(doubt => doubt.reason is :wrong_checksum).map(doubt => doubt.position)
-}
-
-// Whether this is what the meter owed.
-spec fn answers(passage: Passage, due: Due) -> Bool {
-  (kind, is_from_meter) = (passage.message.kind, passage.message.sender is :meter)
-  match due {
-    :nothing => false
-    :reply | :repeat => is_from_meter
-    :block => is_from_meter and kind is :block | :garbled
-    :block_or_nak =>
-      is_from_meter and (kind is :block | :garbled or protocol.says(passage.characters, 0, 0x15))
-    :frame => is_from_meter and kind is :frame | :garbled
-    :mode_a_data | :mode_b_data | :mode_d_data => kind is :block | :text
-    :possible_mode_d_data =>
-      protocol.says(passage.characters, 0, '\r') and protocol.says(passage.characters, 1, '\n')
-  }
-}
-
-// Whether the meter owes nothing after this message, or nothing that can be told from mode C.
-spec fn may_end(previous: Message?) -> Bool {
-  (previous?.due else :nothing) is :nothing | :possible_mode_d_data
-}
-
-spec fn owes_data(previous: Message?) -> Bool {
-  (previous?.due else :nothing) is :block | :block_or_nak | :mode_a_data | :mode_b_data
-    | :mode_d_data
-}
-
-spec fn may_follow(passage: Passage, previous: Message?) -> Bool {
-  due = previous?.due else :nothing
-  may_end(previous)
-    or answers(passage, due)
-    or (due is :repeat and passage.message.kind is :frame)
-    or (due is :mode_d_data and passage.message.kind is :option_select)
-}
-
-// Whether it's the reader's, and has no character that's listed as not judged.
-spec fn is_try(passage: Passage) -> Bool {
-  passage.message.sender is :reader
-    and every character in passage.characters { is_sound(character, passage.message.kind) }
-}
-
-spec fn Judge.is_copied_by(self, passage: Passage) -> Bool {
-  is_try(passage)
-    and @tries.last is some(bytes)
-    and bytes == passage.characters.map(character => character.raw)
-}
-
-spec fn Judge.has_kept_try(self, passage: Passage) -> Bool {
-  if is_try(passage) { @is_copied_by(passage) } else { @tries.last is none }
-}
-
-// Whether this message shows that the previous one is tried again, is among its run's first, and
-// made no data due.
-spec fn Judge.is_excused_by(self, passage: Passage) -> Bool {
-  is_unanswered = @wait_check is not none and not may_follow(passage, @previous)
-  is_unanswered
-    and not owes_data(@previous)
-    and @is_copied_by(passage)
-    and @tries.excused_in_run < @tries.retries
 }
 
 // The check that times the wait for what's due.
@@ -170,7 +71,7 @@ spec fn timings_at(
   require 0 <= index < passage.characters.size
 
   (character, baud) = (passage.characters[index], passage.message.baud)
-  if not is_sound(character, passage.message.kind) { return [] }
+  if not is_intact(character, passage.message.kind) { return [] }
   if check is :bit_length {
     return pulse_lengths(character.start.span(), pulses_at(passage, index), baud, sample_rate)
   }
