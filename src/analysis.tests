@@ -704,7 +704,7 @@ test "a lone acknowledgment that's over a tenth too fast is damaged, and doesn't
   expect judgment.doubts.map(doubt => doubt.reason) == [:unrecognized, :wrong_parity]
 }
 
-test "so is a repeat that's a tenth too slow, with a pause after its first character" {
+test "a repeat that's a tenth too slow is misread, if a pause follows its first character" {
   var script = Script { rng: random.new(1), is_faulty: false }
   script.meter_sends(with_parity("/ABC6M\r\n"), 300, none)
   script.reader_sends(with_parity("\x06262\r\n"), 300)

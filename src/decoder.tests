@@ -350,7 +350,7 @@ test "a crowded recording decodes the same if the decoder stops at every edge" (
   _ = decode_edge_by_edge(recording.waveform, recording.sample_rate)
 }
 
-test "so does a messy one" (seed: u32) {
+test "a messy recording decodes the same if the decoder stops at every edge" (seed: u32) {
   recording = messy.recording(seed)
   edges = recording.waveform.edges.first_items(1500)
   _ = decode_edge_by_edge(Waveform { ..recording.waveform, edges }, recording.sample_rate)

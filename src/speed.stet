@@ -17,6 +17,13 @@ const trial_characters = 5  // The shortest request, "/?!" and CR LF, has five.
 const trial_edges = 1024    // This bounds the work that noise can cause.
 const guessed_pulses = 12   // One of so many pulses is nearly always a single bit.
 
+// A character's own bit length confirms one that's within this ratio of it. Any further off, the
+// two would be over half a bit apart by the stop bit, so the bits may have been miscounted.
+const exact_ratio = 1.06
+
+// The largest Size. A recording of so many samples cuts no character off.
+const endless: Size = 1 << 56
+
 // The length of a bit, in samples.
 pub fn bit_at(baud: Baud, sample_rate: SampleRate) -> F64 { F64(sample_rate) / F64(baud) }
 
@@ -92,11 +99,11 @@ pub fn Estimator.estimate(self, edges: [Edge], expected: [F64]) -> F64? {
   average_bit(best.clean)
 }
 
-// The next character, going by a trial's edges alone.
+// The next character, going by a trial's edges alone, and not by how many samples have been read.
 pub fn first_character(edges: [Edge], bit: F64) -> Character? {
   var cursor = Cursor(edges.first_items(trial_edges))
   start = try cursor.transition_before(F64.infinity(), bit)
-  read_character(edit cursor, start, bit, 1 << 56, (_, _) => {})
+  read_character(edit cursor, start, bit, endless, (_, _) => {})
 }
 
 // The standard bit lengths and, for a sender that's far from them all, those of the next pulses.
@@ -173,7 +180,7 @@ fn Estimator.is_clean(self, character: Character, pulses: [TimedPulse], toleranc
 
 // One pulse fits too many lengths to count.
 fn is_exact(character: Character, bit: F64) -> Bool {
-  not character.is_one_pulse() and ratio(own_bit(character), bit) < 1.06
+  not character.is_one_pulse() and ratio(own_bit(character), bit) < exact_ratio
 }
 
 fn own_bit(character: Character) -> F64 {
