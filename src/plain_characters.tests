@@ -1,5 +1,5 @@
-// The plain way to filter spikes and read a character, which spikes.stet and characters.stet have
-// to agree with. Their comments explain the rules.
+// The plain way to filter spikes and read a character, which spikes.stet, bounds.stet and
+// characters.stet have to agree with. Their comments explain the rules.
 import ./characters { Boundary, Character, Ending }
 import ./edges { Edge, Glitch }
 import ./spikes { Transition }
